@@ -1,0 +1,63 @@
+// The model dates at which the components are due to save.
+import ./calendar { Calendar, ModelTime, seconds_per_day }
+
+// Restarts are at least a day apart, so the calendar has ended before this one.
+pub const restart_number_limit = 366_000_000
+
+// Restart 0 is the start of the run, and restart 1 is one interval later.
+pub type RestartNumber = Int where 0 <= it <= restart_number_limit
+
+type Count = Int where 1 <= it <= restart_number_limit
+pub type Interval = days(Count) | months(Count)
+
+pub data Schedule { calendar: Calendar, start: ModelTime, interval: Interval }
+
+// Reads text such as "5 days", "3 months" or "1 year".
+pub fn Interval.parse(text: Str) -> Interval? {
+  (digits, some(unit)) = text.cut(' ') else return none
+  count = try Count.of(try digits.parse_digits(10))
+  match unit {
+    "day" | "days" => :days(count)
+    "month" | "months" => :months(count)
+    "year" | "years" => :months(try Count.of(count * 12))
+    else => none
+  }
+}
+
+// Returns none past the end of the calendar. Each restart is counted from the start, so a short
+// month doesn't pull the later ones back.
+pub fn Schedule.date(self, number: RestartNumber) -> ModelTime? {
+  match @interval {
+    :days(days) => ModelTime.of(@start + try calendar.DayNumber.of(days * number) * seconds_per_day)
+    :months(months) => @calendar.plus_months(@start, try Size.of(months * number))
+  }
+}
+
+// Returns the first restart that's due at `time` or later. It may be past the end of the calendar.
+pub fn Schedule.first_from(self, time: Int) -> RestartNumber {
+  last_where(0, number => @date(number) is some(date) and date < time) + 1
+}
+
+// Bisects for the last restart that passes `test`, or returns `first` if no later one does. Once a
+// restart fails the test, all later ones have to.
+pub inline fn last_where(first: RestartNumber, test: fn(RestartNumber) -> Bool) -> RestartNumber {
+  var low = first, high: RestartNumber = restart_number_limit
+  while high - low > 1 {
+    middle = (low + high) / 2
+    if test(middle) { low = middle } else { high = middle }
+  }
+
+  low
+}
+
+pub proof fn restarts_are_in_order(
+  schedule: Schedule,
+  earlier: RestartNumber,
+  later: RestartNumber,
+) {
+  require earlier < later
+
+  claim if schedule.date(later) is some(second) {
+    schedule.date(earlier) is some(first) and first < second
+  }
+}
