@@ -1,0 +1,29 @@
+// Builds logs for other modules' tests.
+import ./calendar { seconds_per_day }
+import ./entry { Entry, Event }
+import ./timeline { Timeline }
+
+pub fn at(second: Int) -> Moment { Moment.epoch() + 1s * second }
+
+pub fn day(number: Int) -> Int { number * seconds_per_day }
+
+// Reads a short form of a log, such as "0 compute 0, 8 wait 1": the second, the event and the day.
+pub fn entries(script: Str) -> List<Entry> {
+  script.split(',').filter(line => not line.is_blank()).map(line => {
+    [second, event, date] = line.words().list() else panic("a line has three words")
+    Entry {
+      time: at(second.to_int() else panic("a second is a number")),
+      event: Event.from_name(event) else panic("there's no such event"),
+      date: day(date.to_int() else panic("a day is a number")),
+    }
+  })
+}
+
+pub fn timeline_of(script: Str) -> Timeline {
+  var built = Timeline.new()
+  for line in entries(script) {
+    built.add(line) catch _ { panic("the script is out of order") }
+  }
+
+  built
+}

@@ -1,0 +1,95 @@
+// What one component has done in its current job, worked out from its log.
+import ./calendar { ModelTime }
+import ./entry { Entry, Event, Problem }
+
+pub type Span = Duration where it >= 0s
+
+// `other` is starting up, idling, and time that a damaged line leaves unexplained.
+pub data Times { computing: Span = 0s, waiting: Span = 0s, saving: Span = 0s, other: Span = 0s }
+
+// A component's way to an exchange, from leaving the one before until leaving this one.
+pub data Leg { date: ModelTime, arrived: Moment, times: Times }
+
+pub type Timeline {
+  pub readonly first: Entry? = none,
+  pub readonly last: Entry? = none,
+  pub readonly totals: Times = Times {},
+  pub readonly legs: List<Leg> = [],
+  current_leg: Times = Times {},
+  has_gap: Bool = false,  // A line was lost since `last`.
+}
+  // The legs are charged with no more computing than the whole job is.
+  claim @legs.sum(leg => leg.times.computing.micros()) + @current_leg.computing.micros()
+    <= @totals.computing.micros()
+  claim (@first is none) == (@last is none)
+  claim @totals.computing
+    <= if @first is some(first) and @last is some(last) { last.time - first.time } else { 0s }
+
+pub fn Timeline.new() -> Timeline { Timeline {} }
+
+// Charges the time since the last line to what that line began.
+pub fn Timeline.add(edit self, entry: Entry) {
+  claim if fails { identical(self, old self) }
+  claim fails
+    == (entry.event != :start
+      and old @last is some(last)
+      and (entry.time < last.time or entry.date < last.date))
+  claim if entry.event == :start { @totals == Times {} }
+  claim if succeeds and entry.event != :start {
+    @totals.computing == old @totals.computing + time_in(old self, :compute, entry)
+      and @totals.waiting == old @totals.waiting + time_in(old self, :wait, entry)
+  }
+
+  claim if succeeds and not is_repeat(old self, entry) { @last == entry and not @has_gap }
+
+  if entry.event is :start { self = Timeline {} }
+  if @last is some(last) {
+    if entry.time < last.time { fail Problem.time_went_back }
+    if entry.date < last.date { fail Problem.date_went_back }
+
+    // A repeated line only says that the same wait or save is still going on.
+    if entry.event == last.event and entry.date == last.date { return }
+
+    activity = if @has_gap { none } else { some(last.event) }
+    @totals.charge(activity, entry.time - last.time)
+    @current_leg.charge(activity, entry.time - last.time)
+    if last.event is :wait {
+      @legs.push(Leg { date: last.date, arrived: last.time, times: @current_leg })
+      @current_leg = Times {}
+    }
+  } else {
+    @first = entry
+  }
+
+  @last = entry
+  @has_gap = false
+}
+
+// The lost line may have begun a wait, so the time around it can't count as computing.
+pub fn Timeline.mark_lost_line(edit self) {
+  claim identical(self, Timeline { ..old self, has_gap: true })
+
+  @has_gap = true
+}
+
+fn Times.charge(edit self, activity: Event?, span: Span) {
+  match activity {
+    some(:compute) => @computing += span
+    some(:wait) => @waiting += span
+    some(:save) => @saving += span
+    some(:start | :saved | :stop) | none => @other += span
+  }
+}
+
+pub fn Times.total(self) -> Span { @computing + @waiting + @saving + @other }
+
+spec fn is_repeat(timeline: Timeline, entry: Entry) -> Bool {
+  timeline.last is some(last) and last.event == entry.event and last.date == entry.date
+}
+
+// How long the log shows that the component was doing `activity`, just before `entry`.
+spec fn time_in(timeline: Timeline, activity: Event, entry: Entry) -> Duration {
+  last = timeline.last else return 0s
+  if last.event != activity or timeline.has_gap or is_repeat(timeline, entry) { return 0s }
+  entry.time - last.time
+}
