@@ -15,6 +15,8 @@ pub type Timeline {
   pub readonly last: Entry? = none,
   pub readonly totals: Times = Times {},
   pub readonly legs: List<Leg> = [],
+  pub readonly saves: Map<ModelTime, Moment> = Map(),  // When each save that's intact was finished.
+  pub readonly latest_save_took: Span? = none,
   current_leg: Times = Times {},
   has_gap: Bool = false,  // A line was lost since `last`.
 }
@@ -22,6 +24,9 @@ pub type Timeline {
   claim @legs.sum(leg => leg.times.computing.micros()) + @current_leg.computing.micros()
     <= @totals.computing.micros()
   claim (@first is none) == (@last is none)
+  claim if @last is some(last) and last.event is :save | :saved {
+    @saves.has(last.date) == (last.event is :saved)
+  }
   claim @totals.computing
     <= if @first is some(first) and @last is some(last) { last.time - first.time } else { 0s }
 
@@ -41,8 +46,18 @@ pub fn Timeline.add(edit self, entry: Entry) {
   }
 
   claim if succeeds and not is_repeat(old self, entry) { @last == entry and not @has_gap }
+  claim if succeeds {
+    every date: ModelTime {
+      @saves.has(date) == is_saved_after(entry, date, (old @saves).has(date))
+    }
+  }
 
-  if entry.event is :start { self = Timeline {} }
+  if entry.event is :start {
+    // The new job will write the later saves again, and they mustn't be mixed with the old job's.
+    @saves.retain((date, _) => date <= entry.date)
+    self = Timeline { saves: @saves, latest_save_took: @latest_save_took }
+  }
+
   if @last is some(last) {
     if entry.time < last.time { fail Problem.time_went_back }
     if entry.date < last.date { fail Problem.date_went_back }
@@ -53,6 +68,7 @@ pub fn Timeline.add(edit self, entry: Entry) {
     activity = if @has_gap { none } else { some(last.event) }
     @totals.charge(activity, entry.time - last.time)
     @current_leg.charge(activity, entry.time - last.time)
+    if last.event is :save and entry.event is :saved { @latest_save_took = entry.time - last.time }
     if last.event is :wait {
       @legs.push(Leg { date: last.date, arrived: last.time, times: @current_leg })
       @current_leg = Times {}
@@ -61,6 +77,8 @@ pub fn Timeline.add(edit self, entry: Entry) {
     @first = entry
   }
 
+  if entry.event is :save { _ = @saves.swap_remove(entry.date) }
+  if entry.event is :saved { @saves[entry.date] = entry.time }
   @last = entry
   @has_gap = false
 }
@@ -92,4 +110,13 @@ spec fn time_in(timeline: Timeline, activity: Event, entry: Entry) -> Duration {
   last = timeline.last else return 0s
   if last.event != activity or timeline.has_gap or is_repeat(timeline, entry) { return 0s }
   entry.time - last.time
+}
+
+spec fn is_saved_after(entry: Entry, date: Int, was_saved: Bool) -> Bool {
+  match entry.event {
+    :saved => was_saved or date == entry.date
+    :save => was_saved and date != entry.date
+    :start => was_saved and date <= entry.date
+    :compute | :wait | :stop => was_saved
+  }
 }
