@@ -1,6 +1,7 @@
 // Builds logs for other modules' tests.
 import ./calendar { seconds_per_day }
 import ./entry { Entry, Event }
+import ./exchanges { History }
 import ./timeline { Timeline }
 
 pub fn at(second: Int) -> Moment { Moment.epoch() + 1s * second }
@@ -26,4 +27,10 @@ pub fn timeline_of(script: Str) -> Timeline {
   }
 
   built
+}
+
+pub fn history_of(scripts: [Text]) -> History {
+  var history = History.new(scripts.size)
+  history.catch_up(scripts.map(script => timeline_of(script)))
+  history
 }

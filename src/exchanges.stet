@@ -1,0 +1,96 @@
+// Matches up the components' waits into exchanges, and works out who kept whom waiting.
+import ./calendar { ModelTime }
+import ./timeline { Span, Timeline, Times }
+
+// One component's part in an exchange. `times` covers its whole leg.
+pub data Part { component: Size, arrived: Moment, times: Times }
+
+// Components may couple at different rates, so some may have no part in an exchange.
+pub data Exchange { date: ModelTime, parts: List<Part> } where parts.size > 0
+
+// When the last component arrived.
+pub fn Exchange.met(self) -> Moment {
+  claim every part in @parts { part.arrived <= result }
+  claim any part in @parts { part.arrived == result }
+
+  var latest = @parts[0].arrived
+  for part in @parts { latest = max(latest, part.arrived) }
+  latest
+}
+
+// The part of a wait that came before the last arrival. The rest is the transfer itself, which is
+// nobody's fault.
+pub fn Exchange.held_up(self, part: Part) -> Duration {
+  min(part.times.waiting, @met() - part.arrived)
+}
+
+pub fn Exchange.total_waiting(self) -> Duration { @parts.sum(part => part.times.waiting) }
+
+// The waiting that this part caused the others. Components that tie for last share it.
+pub fn Exchange.waiting_caused(self, part: Part) -> Duration {
+  claim if any other in @parts { other.arrived > part.arrived } { result == 0s }
+
+  met = @met()
+  if part.arrived < met { return 0s }
+  @parts.sum(other => @held_up(other)) / @parts.count(other => other.arrived == met)
+}
+
+// How often, and for how long, one component has kept others waiting.
+pub data Blame { exchanges: Size = 0, waiting: Duration = 0s }
+
+// `blame` has an item for each component.
+pub fn add_blame(edit blame: [Blame], exchange: Exchange) {
+  for part in exchange.parts {
+    caused = exchange.waiting_caused(part)
+    if caused > 0s {
+      blame[part.component].exchanges += 1
+      blame[part.component].waiting += caused
+    }
+  }
+}
+
+// Returns the component that has caused the most waiting, or none if nobody has caused any.
+pub fn bottleneck(blame: [Blame]) -> Size? {
+  worst = try blame.find_max_by(item => item.waiting)
+  if blame[worst].waiting > 0s { worst } else { none }
+}
+
+// The job's exchanges so far, in the order of their dates.
+pub type History {
+  pub readonly exchanges: List<Exchange> = [],
+  pub readonly blame: List<Blame>,
+  legs_used: List<Size>,
+}
+
+pub fn History.new(components: Size) -> History {
+  History { blame: List.filled(components, Blame {}), legs_used: List.filled(components, Size(0)) }
+}
+
+// Takes in the legs that are new since the last call. Logs are flushed at different times, so an
+// exchange is held back until every log has reached its date.
+pub fn History.catch_up(edit self, timelines: [Timeline]) {
+  while @next_date(timelines) is some(date) {
+    var parts = List<Part>()
+    for component, source in timelines {
+      leg = source.legs[@legs_used[component]]
+      if leg.date == date {
+        parts.push(Part { component, arrived: leg.arrived, times: leg.times })
+        @legs_used[component] += 1
+      }
+    }
+
+    exchange = Exchange { date, parts }
+    add_blame(edit @blame, exchange)
+    @exchanges.push(exchange)
+  }
+}
+
+fn History.next_date(self, timelines: [Timeline]) -> ModelTime? {
+  var earliest: ModelTime? = none
+  for component, source in timelines {
+    leg = try source.legs.get(@legs_used[component])
+    earliest = min(leg.date, earliest else leg.date)
+  }
+
+  earliest
+}

@@ -1,0 +1,45 @@
+import ./samples { day, history_of, timeline_of }
+
+test "the last to arrive is blamed for the others' waiting, but not for the transfer" {
+  history = history_of([
+    "0 compute 0, 6 wait 1, 11 compute 1",
+    "0 compute 0, 10 wait 1, 11 compute 1",
+    "0 compute 0, 3 wait 1, 11 compute 1",
+  ])
+  expect history.blame == [Blame {}, Blame { exchanges: 1, waiting: 11s }, Blame {}]
+  expect bottleneck(history.blame) == 1
+  expect history.exchanges[0].total_waiting() == 14s
+}
+
+test "a tie shares the blame, and nobody is blamed if all arrive together" {
+  slow = "0 compute 0, 10 wait 1, 11 compute 1"
+  history = history_of([slow, slow, "0 compute 0, 4 wait 1, 11 compute 1"])
+  expect history.blame.map(item => item.waiting) == [3s, 3s, 0s]
+  expect bottleneck(history_of([slow, slow]).blame) is none
+}
+
+test "a component that sends and carries on wasn't held up for longer than it waited" {
+  history = history_of(["2 wait 1, 3 compute 1", "10 wait 1, 11 compute 1"])
+  expect history.blame[1].waiting == 1s
+}
+
+test "a component that couples less often has no part in the exchanges between" {
+  history = history_of([
+    "4 wait 1, 4 compute 1, 8 wait 2, 9 compute 2",
+    "9 wait 2, 9 compute 2",
+    "1 wait 1, 4 compute 1, 5 wait 2, 9 compute 2",
+  ])
+  expect history.exchanges.map(exchange => (exchange.date, exchange.parts.size))
+    == [(day(1), 2), (day(2), 3)]
+  expect history.blame.map(item => item.waiting) == [3s, 5s, 0s]
+}
+
+test "a log that lags behind doesn't shift the blame" {
+  ice = "1 wait 1, 5 compute 1, 6 wait 2, 10 compute 2"
+  ocean = "5 wait 1, 5 compute 1, 10 wait 2, 10 compute 2"
+  var history = History.new(2)
+  history.catch_up([timeline_of(ice), timeline_of("")])
+  expect history.exchanges.is_empty()
+  history.catch_up([timeline_of(ice), timeline_of(ocean)])
+  expect history == history_of([ice, ocean])
+}
