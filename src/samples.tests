@@ -34,3 +34,28 @@ pub fn history_of(scripts: [Text]) -> History {
   history.catch_up(scripts.map(script => timeline_of(script)))
   history
 }
+
+// The logs of a run with an exchange each day, whose transfer takes a second. `days` has the
+// seconds that each component computes for on each day. After every `save_every` days, all of them
+// save.
+pub fn coupled_run(days: [List<Int>], save_every: Int = 5, save_seconds: Int = 0) -> List<Text> {
+  var logs = List<Text>.filled(days[0].size, "0 start 0, 0 compute 0"), second = 0
+  for index, computing in days {
+    date = index + 1
+    left = second + (computing.max() else 0) + 1
+    saves = date % save_every == 0
+    resumed = if saves { left + save_seconds } else { left }
+    for component, seconds in computing {
+      logs[component] += ", {second + seconds} wait {date}"
+      if saves {
+        logs[component] += ", {left} save {date}, {resumed} saved {date}"
+      }
+
+      logs[component] += ", {resumed} compute {date}"
+    }
+
+    second = resumed
+  }
+
+  logs
+}
