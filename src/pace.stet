@@ -1,0 +1,60 @@
+// How fast the model's date advances.
+import ./calendar { Calendar, ModelTime, seconds_per_day }
+import ./exchanges { Exchange }
+import ./replay
+
+// A window of a month takes in the cost of monthly output, and still notices a slowdown soon.
+const window_model_seconds = 31 * seconds_per_day
+const window_steps = 30
+
+type Steps = Int where it > 0
+type Elapsed = Duration where it > 0s
+
+// A step goes from one exchange that every component attends to the next at a later date.
+pub data Pace { model_seconds: ModelTime, steps: Steps, elapsed: Elapsed } where model_seconds > 0
+
+// Returns the latest exchanges, from one that every component attended to the last such one.
+pub fn recent_window(history: [Exchange], components: Size) -> [Exchange] {
+  last = history.find_last_where(exchange => exchange.parts.size == components) else return []
+  var first = last, steps = 0
+  for index in reverse 0..last {
+    if history[index].parts.size < components { continue }
+    if history[index].date < history[first].date { steps += 1 }
+    first = index
+    if steps >= window_steps and history[last].date - history[first].date >= window_model_seconds {
+      break
+    }
+  }
+
+  history[first..last + 1]
+}
+
+// The pace over a window, without the time lost to saves. Returns none until there's been a step.
+pub fn between_saves(window: [Exchange], components: Size) -> Pace? {
+  full = replay.replay(window, components, :no_saves)
+    .filter(exchange => exchange.parts.size == components)
+  first = try full.first()
+  last = try full.last()
+  if last.date == first.date { return none }
+  Pace {
+    model_seconds: last.date - first.date,
+    steps: Set.of(full.map(exchange => exchange.date)).size - 1,
+    elapsed: try Elapsed.of(last.met() - first.met()),
+  }
+}
+
+pub fn Pace.years_per_day(self, calendar: Calendar) -> F64 {
+  years_per_day(calendar, @model_seconds, @elapsed)
+}
+
+// Simulated years per real day since the job's first exchange, with its saves.
+pub fn job_average(history: [Exchange], components: Size, calendar: Calendar) -> F64? {
+  first = try history.first_where(exchange => exchange.parts.size == components)
+  last = try history.last_where(exchange => exchange.parts.size == components)
+  years_per_day(calendar, last.date - first.date, try Elapsed.of(last.met() - first.met()))
+}
+
+fn years_per_day(calendar: Calendar, model_seconds: Int, elapsed: Elapsed) -> F64 {
+  days_in_mean_year = F64(calendar.days_in_400_years) / 400.0
+  F64(model_seconds) / elapsed.float_seconds() / days_in_mean_year
+}
