@@ -18,6 +18,11 @@ pub fn Exchange.met(self) -> Moment {
   latest
 }
 
+// When the last component left.
+pub fn Exchange.ended(self) -> Moment {
+  @parts.map(part => part.arrived + part.times.waiting).max() else panic("an exchange has a part")
+}
+
 // The part of a wait that came before the last arrival. The rest is the transfer itself, which is
 // nobody's fault.
 pub fn Exchange.held_up(self, part: Part) -> Duration {

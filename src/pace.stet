@@ -43,6 +43,11 @@ pub fn between_saves(window: [Exchange], components: Size) -> Pace? {
   }
 }
 
+// The real time that it takes to advance this far, which may be too long for a Duration.
+pub fn Pace.micros_for(self, model_seconds: Int) -> i128 {
+  i128(model_seconds) * @elapsed.micros() / @model_seconds
+}
+
 pub fn Pace.years_per_day(self, calendar: Calendar) -> F64 {
   years_per_day(calendar, @model_seconds, @elapsed)
 }

@@ -43,6 +43,9 @@ pub fn Schedule.first_from(self, time: Int) -> RestartNumber {
 pub inline fn last_where(first: RestartNumber, test: fn(RestartNumber) -> Bool) -> RestartNumber {
   var low = first, high: RestartNumber = restart_number_limit
   while high - low > 1 {
+    invariant low == first or test(low)
+    invariant high == restart_number_limit or not test(high)
+
     middle = (low + high) / 2
     if test(middle) { low = middle } else { high = middle }
   }

@@ -1,0 +1,64 @@
+import ./samples { at, coupled_run, day, history_of, timeline_of }
+
+fn forecast_from(logs: [Text]) -> Forecast {
+  history = history_of(logs)
+  window = pace.recent_window(history.exchanges, logs.size)
+  Forecast.new(
+    logs.map(log => timeline_of(log)),
+    Schedule { calendar: :equal_months, start: 0, interval: :days(5) },
+    window[window.size - 1],
+    pace.between_saves(window, logs.size) else panic("the run is too short"),
+  )
+}
+
+// A day takes 10 s, and every fifth is followed by a save of 30 s.
+fn steady(days: Size) -> Forecast {
+  forecast_from(coupled_run(List<List<Int>>.filled(days, [9, 4]), 5, 30))
+}
+
+test "a steady run finishes each save exactly when that was predicted" (
+  ocean: u8,
+  ice: u8,
+  save_seconds: u8,
+  extra_days: u8,
+) {
+  days = List<List<Int>>.filled(60, [ocean, ice])
+  early = forecast_from(coupled_run(days[..5 + extra_days % 50], 5, save_seconds))
+  finished = coupled_run(days, 5, save_seconds).map(log => timeline_of(log))
+  expect early.next == 2 + extra_days % 50 / 5
+  for number in early.next..=12 {
+    expect early.predict(number) == restarts.complete(finished, day(5 * number))
+  }
+}
+
+test "a save has to finish by the deadline, and not just begin" {
+  expect steady(7).predict(2) == RestartPoint { date: day(10), finished: at(160) }
+  expect steady(7).last_by(at(159)) is none
+  expect steady(7).last_by(at(160)) == 2
+  expect steady(7).last_by(at(799)) == 9
+  expect steady(7).last_by(at(800)) == 10
+}
+
+test "silence puts the predictions back, and then counts as a stall" {
+  // Seven days and a save took 100 s, so the next exchange is due at 110 s.
+  expect steady(7).as_of(at(110)).predict(2)?.finished == at(160)
+  expect steady(7).as_of(at(130)).predict(2)?.finished == at(180)
+  expect not steady(7).is_stalled(at(170)) and steady(7).is_stalled(at(171))
+}
+
+test "a save that overruns is never predicted to have finished already" {
+  log: Text = "0 start 3, 10 wait 4, 10 compute 4, 20 wait 5, 20 save 5"
+  saving = forecast_from([log + ", 50 saved 5", log])
+  expect saving.as_of(at(90)).predict(saving.next)
+    == RestartPoint { date: day(5), finished: at(90) }
+}
+
+test "a model may save before its exchange" {
+  log: Text = "0 start 2, 10 wait 3, 10 compute 3, 20 wait 4, 20 compute 4, 30 save 5, 60 saved 5"
+  expect forecast_from([log]).predict(2)?.finished == at(140)
+  expect forecast_from([log + ", 60 wait 5, 60 compute 5"]).predict(2)?.finished == at(140)
+}
+
+test "a booking that outlasts the calendar gives the calendar's last restart" {
+  expect steady(7).last_by(at(500_000_000_000)) == 366_000_000 / 5 - 1
+}
