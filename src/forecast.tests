@@ -1,4 +1,4 @@
-import ./samples { at, coupled_run, day, history_of, timeline_of }
+import ./samples { at, coupled_run, day, history_of, steady_logs, timeline_of }
 
 fn forecast_from(logs: [Text]) -> Forecast {
   history = history_of(logs)
@@ -11,10 +11,7 @@ fn forecast_from(logs: [Text]) -> Forecast {
   )
 }
 
-// A day takes 10 s, and every fifth is followed by a save of 30 s.
-fn steady(days: Size) -> Forecast {
-  forecast_from(coupled_run(List<List<Int>>.filled(days, [9, 4]), 5, 30))
-}
+fn steady(days: Size) -> Forecast { forecast_from(steady_logs(days)) }
 
 test "a steady run finishes each save exactly when that was predicted" (
   ocean: u8,

@@ -1,7 +1,11 @@
 // Builds logs for other modules' tests.
-import ./calendar { seconds_per_day }
+import ./calendar { Calendar, seconds_per_day }
 import ./entry { Entry, Event }
 import ./exchanges { History }
+import ./config { Config }
+import ./run { Run }
+import ./schedule { Schedule }
+import ./tail { News }
 import ./timeline { Timeline }
 
 pub fn at(second: Int) -> Moment { Moment.epoch() + 1s * second }
@@ -58,4 +62,33 @@ pub fn coupled_run(days: [List<Int>], save_every: Int = 5, save_seconds: Int = 0
   }
 
   logs
+}
+
+pub fn log_text(script: Str) -> Text {
+  entries(script)
+    .map(line => "{line.time} {line.event.name} {Calendar.equal_months.format(line.date)}\n")
+    .join("")
+}
+
+pub fn news(script: Str) -> News { News { lines: log_text(script).into_bytes() } }
+
+// A run of ocean and ice that saves every five days, with a margin of a minute.
+pub fn run_of(scripts: [Text], booking_ends: Moment = at(1000)) -> Run {
+  plan = Schedule { calendar: :equal_months, start: 0, interval: :days(5) }
+  var built = Run.new(Config {
+    name: "control",
+    components: ["ocean", "ice"],
+    plan,
+    booking_ends,
+    margin: 1m,
+  })
+
+  for component, script in scripts { built.take_in(component, news(script)) }
+  built
+}
+
+// A day takes 10 s, and every fifth is followed by a save of 30 s. The first component is the slow
+// one.
+pub fn steady_logs(days: Size) -> List<Text> {
+  coupled_run(List<List<Int>>.filled(days, [9, 4]), 5, 30)
 }

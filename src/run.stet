@@ -1,0 +1,100 @@
+// All that's known about a run. It takes in the logs' lines, and knows nothing of files or screens.
+import ./config { Config, Name }
+import ./entry { Entry, Problem }
+import ./exchanges { Exchange, History }
+import ./forecast { Forecast }
+import ./pace
+import ./restarts { RestartPoint }
+import ./tail { News }
+import ./timeline { Timeline }
+
+pub data BadLine { number: Size, problem: Problem }
+
+pub data LogState {
+  lines_read: Size = 0,
+  bad_lines: Size = 0,
+  latest_bad_line: BadLine? = none,
+  has_more: Bool = false,
+}
+
+// `reading` means that the logs have more in them, so what's known is out of date.
+pub type Outlook =
+  | reading
+  | measuring
+  | running(Forecast)
+  | stalled(Forecast)
+  | stopped
+  | out_of_time
+
+// The lists have an item for each component, in the order of `config.components`.
+pub type Run {
+  pub readonly config: Config,
+  pub readonly logs: List<LogState>,
+  pub readonly timelines: List<Timeline>,
+  pub readonly history: History,
+  pub readonly last_complete: RestartPoint? = none,
+  pub readonly forecast: Forecast? = none,
+}
+  claim if @last_complete is some(point) { restarts.is_saved_by_all(@timelines, point.date) }
+
+pub fn Run.new(take config: Config) -> Run {
+  count = config.components.size
+  Run {
+    config,
+    logs: List.filled(count, LogState {}),
+    timelines: List.filled(count, Timeline.new()),
+    history: History.new(count),
+  }
+}
+
+pub fn Run.names(self) -> [Name] { @config.components }
+
+pub fn Run.take_in(edit self, component: Size, news: News) {
+  if news.is_replaced { @logs[component] = LogState {} }
+  @logs[component].has_more = news.has_more
+  if news.lines.is_empty() and not news.is_replaced { return }
+
+  if news.is_replaced { @timelines[component] = Timeline.new() }
+  began_job = read_lines(edit @timelines[component], edit @logs[component], news.lines, @config)
+  if began_job or news.is_replaced { @history = History.new(@timelines.size) }
+  @history.catch_up(@timelines)
+  @last_complete = restarts.last_complete(@timelines)
+  @forecast = @fresh_forecast()
+}
+
+// Returns whether one of the lines began a new job.
+fn read_lines(edit component: Timeline, edit log: LogState, lines: [u8], config: Config) -> Bool {
+  var began_job = false
+  for line in (lines.strip_suffix("\n") else return false).split('\n') {
+    log.lines_read += 1
+    {
+      if Entry.parse(line, config.plan.calendar) is some(parsed) {
+        component.add(parsed)
+        if parsed.event is :start { began_job = true }
+      }
+    } catch problem {
+      component.mark_lost_line()
+      log.bad_lines += 1
+      log.latest_bad_line = BadLine { number: log.lines_read, problem }
+    }
+  }
+
+  began_job
+}
+
+// The exchanges that the pace, the bottleneck and the preview go by.
+pub fn Run.recent(self) -> [Exchange] { pace.recent_window(@history.exchanges, @timelines.size) }
+
+fn Run.fresh_forecast(self) -> Forecast? {
+  window = @recent()
+  measured = try pace.between_saves(window, @timelines.size)
+  Forecast.new(@timelines, @config.plan, try window.last(), measured)
+}
+
+pub fn Run.outlook(self, now: Moment) -> Outlook {
+  if @logs.any(log => log.has_more) { return :reading }
+  if @timelines.any(component => component.last?.event == :stop) { return :stopped }
+  if now >= @config.booking_ends { return :out_of_time }
+  known = @forecast else return :measuring
+  if known.is_stalled(now) { :stalled(known.as_of(now)) } else { :running(known.as_of(now)) }
+}

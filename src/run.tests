@@ -1,0 +1,78 @@
+import ./samples { at, day, log_text, news, run_of, steady_logs }
+
+test "the outlook follows the logs and the clock" {
+  expect run_of([]).outlook(at(0)) is :measuring
+  var control = run_of(steady_logs(7))
+  expect control.outlook(at(100)) is :running(_)
+  expect control.outlook(at(999)) is :stalled(_)
+  expect control.outlook(at(1000)) is :out_of_time
+  control.take_in(0, News { lines: [], has_more: true })
+  expect control.outlook(at(100)) is :reading
+  control.take_in(0, news("101 stop 7"))
+  expect control.outlook(at(101)) is :stopped
+}
+
+test "a bad line is reported, and the wait that it hides isn't computing" {
+  var control = run_of(["0 compute 0"])
+  control.take_in(0, News {
+    lines: concat(["\n# a note\n1970-01-01T00:00:02Z wa\n", log_text("9 compute 1")]),
+  })
+
+  expect control.logs[0].bad_lines == 1
+  expect control.logs[0].latest_bad_line == BadLine { number: 4, problem: :wrong_shape }
+  expect control.timelines[0].totals == timeline.Times { other: 9s }
+}
+
+test "a new job in the same logs is measured afresh, from the restart that it began at" {
+  var control = run_of(steady_logs(12))
+  for component in 0..2 {
+    control.take_in(
+      component,
+      news("500 start 5, 510 wait 6, 510 compute 6, 517 wait 7, 517 compute 7"),
+    )
+  }
+
+  expect control.last_complete?.date == day(5)
+  expect control.forecast?.pace == pace.Pace { model_seconds: day(1), steps: 1, elapsed: 7s }
+}
+
+test "logs that are replaced leave nothing behind" {
+  var control = run_of(steady_logs(12))
+  for component, log in steady_logs(3) {
+    control.take_in(component, News { ..news(log), is_replaced: true })
+  }
+
+  expect control == run_of(steady_logs(3))
+}
+
+test "the order in which the logs are flushed makes no difference" (turns: List<Bool>) {
+  var control = run_of([])
+  var unread = steady_logs(12).map(log => log.split(',').map(line => "{line}").reversed())
+  for is_ice in turns {
+    component = if is_ice { 1 } else { 0 }
+    if unread[component].pop() is some(line) { control.take_in(component, news(line)) }
+  }
+
+  for component, rest in unread { control.take_in(component, news(rest.reversed().join(","))) }
+  expect control == run_of(steady_logs(12))
+}
+
+type Step = Int where -1 <= it <= 2
+
+test "whatever the logs say, no restart is predicted for the past or behind a complete one" (
+  lines: List<(Bool?, entry.Event, Step)>,
+) {
+  var control = run_of(steady_logs(4)), dates = [4, 4]
+  for index, (only_ice, event, step) in lines {
+    for component in 0..2 {
+      if only_ice == (component == 0) { continue }
+      dates[component] = max(dates[component] + step, 0)
+      control.take_in(component, news("{40 + index} {event.name} {dates[component]}"))
+    }
+
+    if control.outlook(at(40 + index)) is :running(current) {
+      next = current.predict(current.next) else panic("the calendar has years left")
+      expect next.finished >= at(40 + index) and next.date > (control.last_complete?.date else 0)
+    }
+  }
+}
