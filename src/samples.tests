@@ -92,3 +92,11 @@ pub fn run_of(scripts: [Text], booking_ends: Moment = at(1000)) -> Run {
 pub fn steady_logs(days: Size) -> List<Text> {
   coupled_run(List<List<Int>>.filled(days, [9, 4]), 5, 30)
 }
+
+// The run.json for `run_of`.
+pub fn config_text(booking_ends: Moment = at(1000)) -> Text {
+  `{"name": "control", "components": ["ocean", "ice"], "calendar": "360_day", "margin": "1m", `
+    + `"start": "0000-01-01", "restart_every": "5 days", "booking_ends": "`
+    + "{booking_ends}"
+    + `"}`
+}
