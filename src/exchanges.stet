@@ -43,8 +43,14 @@ pub fn Exchange.waiting_caused(self, part: Part) -> Duration {
 // How often, and for how long, one component has kept others waiting.
 pub data Blame { exchanges: Size = 0, waiting: Duration = 0s }
 
-// `blame` has an item for each component.
-pub fn add_blame(edit blame: [Blame], exchange: Exchange) {
+// Returns an item for each component.
+pub fn blame_over(window: [Exchange], components: Size) -> List<Blame> {
+  var blame = List.filled(components, Blame {})
+  for exchange in window { add_blame(edit blame, exchange) }
+  blame
+}
+
+fn add_blame(edit blame: [Blame], exchange: Exchange) {
   for part in exchange.parts {
     caused = exchange.waiting_caused(part)
     if caused > 0s {

@@ -51,7 +51,10 @@ fn read_config(folder: Path) -> Config {
   Config.parse(io.read("{folder}/run.json")) catch e {
     match e {
       io.Error(problem) => fail FileProblem { message: "{problem.unquoted()}" }
-      json.Error(problem) => fail FileProblem { message: "run.json: {problem}" }
+      json.Error(problem) => {
+        place: Text = if problem.path.is_empty() { "run.json" } else { "run.json: {problem.path}" }
+        fail FileProblem { message: "{place}: {problem.reason}" }
+      }
     }
   }
 }

@@ -22,9 +22,12 @@ pub type Outlook =
   | reading
   | measuring
   | running(Forecast)
-  | stalled(Forecast)
+  | stalled(overdue: Duration)
   | stopped
   | out_of_time
+
+// Whether it's possible to say how the job will end.
+pub fn Outlook.is_known(self) -> Bool { self is :running(_) | :stopped | :out_of_time }
 
 // The lists have an item for each component, in the order of `config.components`.
 pub type Run {
@@ -96,5 +99,25 @@ pub fn Run.outlook(self, now: Moment) -> Outlook {
   if @timelines.any(component => component.last?.event == :stop) { return :stopped }
   if now >= @config.booking_ends { return :out_of_time }
   known = @forecast else return :measuring
-  if known.is_stalled(now) { :stalled(known.as_of(now)) } else { :running(known.as_of(now)) }
+  if known.is_stalled(now) { :stalled(known.overdue(now)) } else { :running(known.as_of(now)) }
+}
+
+// The latest restart point that there should be at the deadline. It's a coming one only while the
+// run is making progress.
+pub fn Run.last_restart_by(self, deadline: Moment, now: Moment) -> RestartPoint? {
+  if @outlook(now) is :running(expected) and expected.last_by(deadline) is some(number) {
+    return expected.predict(number)
+  }
+
+  @last_complete
+}
+
+// The components that others are waiting for at this moment.
+pub fn Run.awaited(self) -> List<Text> {
+  var names = List<Text>()
+  for component, source in @timelines {
+    if source.last?.event != :wait { names.push(@names()[component]) }
+  }
+
+  if names.size < @timelines.size { names } else { [] }
 }

@@ -1,0 +1,111 @@
+// The rows at the top of every page, which answer the main questions at a glance.
+part of view
+
+fn summary(source: Folder, now: Moment) {
+  current = source.run
+  title_row(current, now)
+  fact("Pace", pace_words(current))
+  fact("Bottleneck", bottleneck_words(current, now))
+  fact("Last complete", last_complete_words(current))
+  fact("Next restart", next_restart_words(current, now))
+  fact("Final restart", final_restart_words(current, now))
+}
+
+fn fact(heading: Str, take words: List<tui.Run>) {
+  ui.styled_text([styled(heading.pad_end(15), muted)] + words, wraps: false)
+}
+
+fn title_row(current: Run, now: Moment) {
+  left = current.config.booking_ends - now
+  ui.row(gap: 2, () => {
+    ui.styled_text(
+      [
+        styled(current.config.name, strong),
+        styled("  {current.config.plan.calendar.cf_name} calendar", muted),
+      ],
+      wraps: false,
+      width: :fill,
+    )
+    ui.label(
+      if left > 0s { "booking ends in {duration(left)}" } else { "booking has ended" },
+      style: strong,
+    )
+  })
+}
+
+fn pace_words(current: Run) -> List<tui.Run> {
+  chosen = current.config.plan.calendar
+  measured = current.forecast?.pace else return [styled("not known until the second exchange")]
+  var words: List<tui.Run> = [
+    styled("{wording.years(measured.years_per_day(chosen))} simulated years per day", strong),
+  ]
+  if pace.job_average(current.history.exchanges, current.names().size, chosen) is some(average) {
+    words.push(styled(" ({wording.years(average)} over the job, with saves)"))
+  }
+
+  words
+}
+
+fn bottleneck_words(current: Run, now: Moment) -> List<tui.Run> {
+  awaited = current.awaited()
+  if current.outlook(now) is :stalled(_) and not awaited.is_empty() {
+    return [styled("the others are stuck waiting for "), styled(awaited.join(", "), bad)]
+  }
+
+  window = current.recent()
+  blame = exchanges.blame_over(window, current.names().size)
+  worst = exchanges.bottleneck(blame) else return [styled("nobody has been kept waiting")]
+  [
+    styled(current.names()[worst], doubtful),
+    styled(" kept others waiting at {blame[worst].exchanges} of the last {window.size} exchanges"),
+  ]
+}
+
+fn last_complete_words(current: Run) -> List<tui.Run> {
+  point = current.last_complete else return [styled("no date has been saved by every component")]
+  [styled(date_text(current, point.date), strong), styled(" was saved by every component")]
+}
+
+fn next_restart_words(current: Run, now: Moment) -> List<tui.Run> {
+  match current.outlook(now) {
+    :reading => [styled("reading the logs…")]
+    :measuring => [styled("not known until the pace is")]
+    :stopped => [styled("none, since a component has stopped")]
+    :out_of_time => [styled("none, since the booking has ended")]
+    :stalled(overdue) => [
+      styled("STALLED", bad),
+      styled(" progress is {duration(overdue)} overdue"),
+    ]
+    :running(expected) => {
+      point = expected.predict(expected.next) else return [styled("OUT OF REACH", bad)]
+      [
+        styled(date_text(current, point.date) + " ", strong),
+        verdict(current, point.finished),
+        styled(" due in {duration(point.finished - now)}, {spare_text(current, point.finished)}"),
+      ]
+    }
+  }
+}
+
+fn final_restart_words(current: Run, now: Moment) -> List<tui.Run> {
+  if not current.outlook(now).is_known() { return [styled("not known")] }
+  point = current.last_restart_by(current.config.booking_ends, now)
+    else return [styled("no save will be complete in this booking", bad)]
+  date = styled(date_text(current, point.date), strong)
+  if point == current.last_complete { return [date, styled(" is the last of this booking")] }
+  [date, styled(" should be the last, with {spare_text(current, point.finished)}")]
+}
+
+fn verdict(current: Run, finished: Moment) -> tui.Run {
+  if finished > current.config.booking_ends { return styled("TOO LATE", bad) }
+  if finished > current.config.deadline() {
+    styled("TIGHT", doubtful)
+  } else {
+    styled("IN TIME", good)
+  }
+}
+
+fn spare_text(current: Run, finished: Moment) -> Text {
+  spare = current.config.booking_ends - finished
+  if spare >= 0s { "{duration(spare)} to spare" } else { "{duration(-spare)} over" }
+}
