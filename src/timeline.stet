@@ -5,6 +5,8 @@ import ./entry { Entry, Event, Problem }
 pub type Span = Duration where it >= 0s
 
 // `other` is starting up, idling, and time that a damaged line leaves unexplained.
+pub type Activity = computing | waiting | saving | other
+
 pub data Times { computing: Span = 0s, waiting: Span = 0s, saving: Span = 0s, other: Span = 0s }
 
 // A component's way to an exchange, from leaving the one before until leaving this one.
@@ -65,7 +67,7 @@ pub fn Timeline.add(edit self, entry: Entry) {
     // A repeated line only says that the same wait or save is still going on.
     if entry.event == last.event and entry.date == last.date { return }
 
-    activity = if @has_gap { none } else { some(last.event) }
+    activity = if @has_gap { Activity.other } else { activity_after(last.event) }
     @totals.charge(activity, entry.time - last.time)
     @current_leg.charge(activity, entry.time - last.time)
     if last.event is :save and entry.event is :saved { @latest_save_took = entry.time - last.time }
@@ -90,12 +92,28 @@ pub fn Timeline.mark_lost_line(edit self) {
   @has_gap = true
 }
 
-fn Times.charge(edit self, activity: Event?, span: Span) {
+table activity_after(event: Event) -> Activity {
+  :compute                  => :computing
+  :wait                     => :waiting
+  :save                     => :saving
+  :start or :saved or :stop => :other
+}
+
+fn Times.charge(edit self, activity: Activity, span: Span) {
   match activity {
-    some(:compute) => @computing += span
-    some(:wait) => @waiting += span
-    some(:save) => @saving += span
-    some(:start | :saved | :stop) | none => @other += span
+    :computing => @computing += span
+    :waiting => @waiting += span
+    :saving => @saving += span
+    :other => @other += span
+  }
+}
+
+pub fn Times.spent(self, activity: Activity) -> Span {
+  match activity {
+    :computing => @computing
+    :waiting => @waiting
+    :saving => @saving
+    :other => @other
   }
 }
 
@@ -105,10 +123,10 @@ spec fn is_repeat(timeline: Timeline, entry: Entry) -> Bool {
   timeline.last is some(last) and last.event == entry.event and last.date == entry.date
 }
 
-// How long the log shows that the component was doing `activity`, just before `entry`.
-spec fn time_in(timeline: Timeline, activity: Event, entry: Entry) -> Duration {
+// How long the log shows that the component was doing what `event` begins, just before `entry`.
+spec fn time_in(timeline: Timeline, event: Event, entry: Entry) -> Duration {
   last = timeline.last else return 0s
-  if last.event != activity or timeline.has_gap or is_repeat(timeline, entry) { return 0s }
+  if last.event != event or timeline.has_gap or is_repeat(timeline, entry) { return 0s }
   entry.time - last.time
 }
 

@@ -1,14 +1,16 @@
 // What the screen shows, and what each key does.
-part view_summary
+part view_summary, view_components
 
 import extra/term_ui as ui
 import extra/tui { Style }
 import ./calendar { ModelTime }
+import ./entry { Entry }
 import ./exchanges
 import ./folder { Folder }
 import ./forecast { Forecast }
 import ./pace
 import ./run { Run }
+import ./timeline { Activity, Times }
 import ./wording { duration }
 
 const poll_interval = 500ms
@@ -31,7 +33,8 @@ pub fn show(edit board: Board, now: Moment) {
 
   ui.column(padding: (1, 0), () => {
     summary(board.folder, now)
-    ui.spacer()
+    ui.label("")
+    components_page(board.folder.run, now)
     warning_line(board.folder)
     ui.key_help()
   })
@@ -56,6 +59,13 @@ fn warning_line(source: Folder) {
   turn = ui.elapsed() / 3s % warnings.size
   count = if warnings.size > 1 { "[{turn + 1}/{warnings.size}] " } else { "" }
   ui.label(count + warnings[turn], style: doubtful)
+}
+
+fn text_column(heading: Str, cells: [Text], align: ui.Align = :left, width: ui.Length = :auto) {
+  ui.column(width: width, () => {
+    ui.label(heading, style: muted, align: align)
+    for cell in cells { ui.label(cell, align: align) }
+  })
 }
 
 fn styled(take text: Text, style: Style = plain) -> tui.Run { tui.Run { text, style } }

@@ -68,3 +68,11 @@ test "the board follows the logs, and warns of a bad line" {
   expect rig.screen()
     .contains("ice.log:19: expected a time, an event and a model date (1 line skipped)")
 }
+
+test "each component's time is split into computing, waiting and saving" {
+  logs = steady_logs(7)
+  screen = first_screen([logs[0], logs[1] + ", 104 wait 8"], 107)
+  expect screen.contains("63% 7% 30% 35s") and screen.contains("31% 40% 29% 0s")
+  expect screen.contains("ocean 0000-01-08 computing for 7.0s")
+  expect screen.contains("ice 0000-01-09 waiting for 3.0s")
+}
