@@ -1,6 +1,8 @@
 // Matches up the components' waits into exchanges, and works out who kept whom waiting.
 import ./calendar { ModelTime }
-import ./timeline { Span, Timeline, Times }
+import ./timeline { Activity, Timeline, Times }
+
+const slowest_listed = 100
 
 // One component's part in an exchange. `times` covers its whole leg.
 pub data Part { component: Size, arrived: Moment, times: Times }
@@ -40,6 +42,19 @@ pub fn Exchange.waiting_caused(self, part: Part) -> Duration {
   @parts.sum(other => @held_up(other)) / @parts.count(other => other.arrived == met)
 }
 
+pub type Cause = transfer | late(component: Size, activity: Activity)
+
+// Names what the last arrival spent longer on than the first, unless the transfer took longer
+// still.
+pub fn Exchange.cause(self) -> Cause {
+  by_arrival = @parts.sorted_by(part => part.arrived)
+  (first, last) = (by_arrival[0], by_arrival[by_arrival.size - 1])
+  if @held_up(first) <= last.times.waiting { return :transfer }
+  activity =
+    Activity.all.max_by(activity => last.times.spent(activity) - first.times.spent(activity))
+  :late(last.component, activity else panic("there are activities"))
+}
+
 // How often, and for how long, one component has kept others waiting.
 pub data Blame { exchanges: Size = 0, waiting: Duration = 0s }
 
@@ -70,6 +85,7 @@ pub fn bottleneck(blame: [Blame]) -> Size? {
 pub type History {
   pub readonly exchanges: List<Exchange> = [],
   pub readonly blame: List<Blame>,
+  pub readonly slowest: List<Size> = [],  // Positions in `exchanges`, with the most waiting first.
   legs_used: List<Size>,
 }
 
@@ -92,8 +108,16 @@ pub fn History.catch_up(edit self, timelines: [Timeline]) {
 
     exchange = Exchange { date, parts }
     add_blame(edit @blame, exchange)
+    @rank(exchange.total_waiting())
     @exchanges.push(exchange)
   }
+}
+
+// Gives the exchange that's about to be added its place among the slowest.
+fn History.rank(edit self, waiting: Duration) {
+  place = @slowest.partition_point(position => @exchanges[position].total_waiting() >= waiting)
+  @slowest.insert(place, @exchanges.size)
+  @slowest.truncate(slowest_listed)
 }
 
 fn History.next_date(self, timelines: [Timeline]) -> ModelTime? {

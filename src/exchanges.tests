@@ -1,4 +1,4 @@
-import ./samples { day, history_of, timeline_of }
+import ./samples { coupled_run, day, history_of, timeline_of }
 
 test "the last to arrive is blamed for the others' waiting, but not for the transfer" {
   history = history_of([
@@ -42,4 +42,23 @@ test "a log that lags behind doesn't shift the blame" {
   expect history.exchanges.is_empty()
   history.catch_up([timeline_of(ice), timeline_of(ocean)])
   expect history == history_of([ice, ocean])
+}
+
+fn cause_of(ocean: Text, ice: Text) -> Cause { history_of([ocean, ice]).exchanges[0].cause() }
+
+test "the cause is what made the difference, and not what took longest" {
+  ocean: Text = "0 save 0, 30 saved 0, 30 compute 0, 34 wait 1, 40 compute 1"
+  expect cause_of(ocean, "0 save 0, 30 saved 0, 30 compute 0, 39 wait 1, 40 compute 1")
+    == :late(1, :computing)
+  expect cause_of(ocean, "0 save 0, 35 saved 0, 35 compute 0, 39 wait 1, 40 compute 1")
+    == :late(1, :saving)
+  expect cause_of(ocean, "0 compute 0, 35 wait 1, 40 compute 1") == :transfer
+}
+
+test "the slowest exchanges are those that a sort puts first" {
+  history = history_of(coupled_run(List<List<Int>>.filled_by(250, index => [index * 37 % 101, 20])))
+  sorted = List
+    .filled_by(250, index => index)
+    .sorted_by(index => -history.exchanges[index].total_waiting())
+  expect history.slowest == sorted[..100]
 }

@@ -1,11 +1,11 @@
 // What the screen shows, and what each key does.
-part view_summary, view_components
+part view_summary, view_components, view_exchanges
 
 import extra/term_ui as ui
 import extra/tui { Style }
 import ./calendar { ModelTime }
 import ./entry { Entry }
-import ./exchanges
+import ./exchanges { Exchange, History }
 import ./folder { Folder }
 import ./forecast { Forecast }
 import ./pace
@@ -22,7 +22,16 @@ const good = Style { color: :green, bold: true }
 const doubtful = Style { color: :yellow, bold: true }
 const bad = Style { color: :red, bold: true }
 
-pub type Board { folder: Folder }
+table Page   | key: Char | title: Str {
+  components | '1'       | "Components"
+  exchanges  | '2'       | "Exchanges"
+}
+
+pub type Board {
+  folder: Folder,
+  page: Page = :components,
+  exchange_list: ExchangeList = ExchangeList {},
+}
 
 pub fn Board.new(take opened: Folder) -> Board { Board { folder: opened } }
 
@@ -34,12 +43,30 @@ pub fn show(edit board: Board, now: Moment) {
   ui.column(padding: (1, 0), () => {
     summary(board.folder, now)
     ui.label("")
-    components_page(board.folder.run, now)
+    page_tabs(edit board.page)
+    match board.page {
+      :components => components_page(board.folder.run, now)
+      :exchanges => exchanges_page(board.folder.run, edit board.exchange_list)
+    }
+
     warning_line(board.folder)
     ui.key_help()
   })
 
   if ui.is_pressed(:char('q'), help: "quit") { ui.quit() }
+}
+
+fn page_tabs(edit shown: Page) {
+  ui.row(gap: 1, () => {
+    for page in Page.all {
+      ui.label(" {page.key} {page.title} ", style: Style { reverse: page == shown })
+      if ui.is_pressed(:char(page.key)) { shown = page }
+    }
+  })
+}
+
+fn empty_page(reason: Str) {
+  ui.panel("", height: :fill, padding: (1, 0), () => ui.text(reason))
 }
 
 fn warning_line(source: Folder) {

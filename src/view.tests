@@ -1,8 +1,10 @@
 // A Session runs the view with no terminal.
 import system { FakeDisk }
-import ./samples { at, config_text, log_text, steady_logs }
+import ./samples { at, config_text, coupled_run, log_text, steady_logs }
 
 with Fs, Disk = FakeDisk.new()
+
+const down = "\x1b[B"
 
 type Rig { board: Board, session: ui.Session, now: Moment }
 
@@ -75,4 +77,26 @@ test "each component's time is split into computing, waiting and saving" {
   expect screen.contains("63% 7% 30% 35s") and screen.contains("31% 40% 29% 0s")
   expect screen.contains("ocean 0000-01-08 computing for 7.0s")
   expect screen.contains("ice 0000-01-09 waiting for 3.0s")
+}
+
+test "exchanges are listed by their waiting or by date, with the selected one in detail" {
+  var rig = Rig.new(coupled_run([[9, 4], [9, 40], [9, 7]]), 61)
+  screen = rig.screen("2")
+  expect screen.contains("0000-01-03 1970-01-01 00:00:50 33s ice computing")
+  expect screen.contains("On the way to 0000-01-03")
+  expect screen.contains("9.0s 32s 0s 31s early") and screen.contains("40s 1.0s 0s last")
+  expect rig.screen(down).contains("On the way to 0000-01-02")
+  expect rig.screen("o").contains("On the way to 0000-01-04")
+}
+
+test "the selected exchange stays selected as others arrive, until its log is replaced" {
+  var rig = Rig.new(coupled_run([[9, 4], [9, 40]]), 51)
+  expect rig.screen(each("2", "2o") + down).contains("On the way to 0000-01-02")
+  write_logs(coupled_run([[9, 4], [9, 40], [99, 1]]))
+  rig.session.advance(poll_interval)
+  expect rig.screen().contains("of 3 exchanges")
+    and rig.screen().contains("On the way to 0000-01-02")
+  write_logs(["", ""])
+  rig.session.advance(poll_interval)
+  expect rig.screen().contains("No exchange has been logged yet.")
 }

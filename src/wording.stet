@@ -1,4 +1,5 @@
 // Numbers and times, as the screen words them.
+import time
 
 // The two largest units, rounded down.
 pub fn duration(span: Duration) -> Text {
@@ -13,6 +14,10 @@ pub fn duration(span: Duration) -> Text {
     3600..=86_399 => "{seconds / 3600}h {(seconds / 60 % 60).zero_pad(2)}m"
     else => "{seconds / 86_400}d {(seconds / 3600 % 24).zero_pad(2)}h"
   }
+}
+
+pub fn utc(moment: Moment) -> Text {
+  "{time.date(moment)} {time.time_of_day(moment.round_down(1s))}"
 }
 
 pub fn percent(part: Duration, whole: Duration) -> Text {
@@ -37,3 +42,4 @@ test duration {
 
 expect percent(1s, 3s) == "33%" and percent(0s, 0s) == "-"
 expect years(0.0421) == "0.042" and years(14.2) == "14.20" and years(240.4) == "240"
+expect utc(Moment.epoch() + 60_500ms) == "1970-01-01 00:01:00"
