@@ -1,15 +1,18 @@
-// The run's folder: run.json, and a log for each component.
+// The run's folder: run.json, a log for each component, and stop.json once a date has been saved.
 import io
 import json
+import ./calendar { ModelTime }
 import ./config { Config }
 import ./run { Run }
+import ./stop
 import ./tail { Tail }
 
-pub data FileProblem { message: Text }
+pub data Problem { message: Text }
 
 // `problems` has a message for each file that the last refresh couldn't read.
 pub type Folder {
   pub readonly run: Run,
+  pub readonly saved_stop: ModelTime? = none,
   pub readonly problems: List<Text> = [],
   path: Path,
   tails: List<Tail>,
@@ -30,6 +33,7 @@ fn Folder.unread(take path: Path, take described: Config) -> Folder {
 pub fn Folder.refresh(edit self) {
   @problems.clear()
   @follow_config() catch problem { @problems.push(problem.message) }
+  @follow_stop_file() catch problem { @problems.push(problem.message) }
   for component in 0..@tails.size {
     name = "{@run.names()[component]}.log"
     news = @tails[component].read("{@path}/{name}") catch e {
@@ -41,6 +45,30 @@ pub fn Folder.refresh(edit self) {
   }
 }
 
+// Saves the date that's recommended now, and returns it.
+pub fn Folder.save_stop(edit self, now: Moment) -> ModelTime {
+  point = stop.recommend(@run, now) else fail Problem { message: "there's no date to recommend" }
+  io.save("{@path}/stop.json", stop.encode(@run, point, now)) catch e {
+    fail Problem { message: "{e.unquoted()}" }
+  }
+
+  @saved_stop = point.date
+  point.date
+}
+
+// Someone else may be watching the same run, and save a date too.
+fn Folder.follow_stop_file(edit self) {
+  @saved_stop = none
+  source = io.read("{@path}/stop.json") catch e {
+    if e.reason is :missing { return }
+    fail Problem { message: "{e.unquoted()}" }
+  }
+
+  date = stop.decode(source, @run.config.plan.calendar)
+    else fail Problem { message: "stop.json doesn't hold a stopping date in this calendar" }
+  @saved_stop = date
+}
+
 // A booking may be extended, or the job submitted again, while the board is open.
 fn Folder.follow_config(edit self) {
   described = read_config(@path)
@@ -50,10 +78,10 @@ fn Folder.follow_config(edit self) {
 fn read_config(folder: Path) -> Config {
   Config.parse(io.read("{folder}/run.json")) catch e {
     match e {
-      io.Error(problem) => fail FileProblem { message: "{problem.unquoted()}" }
+      io.Error(problem) => fail Problem { message: "{problem.unquoted()}" }
       json.Error(problem) => {
         place: Text = if problem.path.is_empty() { "run.json" } else { "run.json: {problem.path}" }
-        fail FileProblem { message: "{place}: {problem.reason}" }
+        fail Problem { message: "{place}: {problem.reason}" }
       }
     }
   }

@@ -71,6 +71,23 @@ pub fn Forecast.last_by(self, deadline: Moment) -> RestartNumber? {
   schedule.last_where(@next, number => @fits(number, deadline))
 }
 
+pub fn Forecast.last_point_by(self, deadline: Moment) -> RestartPoint? {
+  claim every number: RestartNumber {
+    if number >= @next and @predict(number) is some(other) and other.finished <= deadline {
+      result is some(point) and point.date >= other.date
+    }
+  }
+
+  last = try @last_by(deadline)
+  prove every number in 0..last {
+    @plan.date(number) is some(earlier) and @plan.date(last) is some(later) and earlier < later
+  } by {
+    schedule.restarts_are_in_order(@plan, number, last)
+  }
+
+  @predict(last)
+}
+
 fn Forecast.fits(self, number: RestartNumber, deadline: Moment) -> Bool {
   @predict(number) is some(point) and point.finished <= deadline
 }

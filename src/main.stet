@@ -33,7 +33,7 @@ fn run_on_screen(edit board: Board) -> ui.Ending {
   ending
 }
 
-fn main() -> u8 {
+pub fn main() -> u8 {
   options = cli.read<Options>("paceboard") catch e { return cli.report(e) }
   opened = Folder.open(options.folder.path()) catch problem {
     return io.report(2, "paceboard: {system.unquoted_line(problem.message)}")

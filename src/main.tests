@@ -1,8 +1,9 @@
 // These tests run the real main on a fake terminal. Time is simulated, so waiting takes no time.
+import json
 import sockets { FakeSignals }
 import system { FakeDisk, FakeEnv, FakeLog, FakeStdin, FakeStdout }
 import unix { FakeTerminal }
-import ./samples { config_text }
+import ./samples { config_text, log_text }
 
 fn disk_with_run() -> FakeDisk {
   var disk = FakeDisk.new()
@@ -50,4 +51,20 @@ test "it says what's wrong with run.json" {
   expect main() == 2
   expect Log.lines
     == [`paceboard: run.json: restart_every: must be like 5 days, 3 months or 1 year`]
+}
+
+test "s writes stop.json, and nothing else is changed" {
+  run_as_written()
+  for name in ["ocean", "ice"] {
+    Fs.write_file("run/{name}.log", log_text("80 saved 5, 81 stop 5"))
+  }
+
+  before = copy Fs.files
+  Stdin.after(1s, "sq")
+  expect main() == 0
+  var after = copy Fs.files
+  saved = json.parse(after.swap_remove("run/stop.json") else panic("nothing was saved"))
+  expect saved.at("stop_date").text() == "0000-01-06" and saved.at("is_complete").bool()
+  expect saved.at("save_finishes").text() == "1970-01-01T00:01:20.000Z"
+  expect after == before
 }

@@ -105,8 +105,8 @@ pub fn Run.outlook(self, now: Moment) -> Outlook {
 // The latest restart point that there should be at the deadline. It's a coming one only while the
 // run is making progress.
 pub fn Run.last_restart_by(self, deadline: Moment, now: Moment) -> RestartPoint? {
-  if @outlook(now) is :running(expected) and expected.last_by(deadline) is some(number) {
-    return expected.predict(number)
+  if @outlook(now) is :running(expected) and expected.last_point_by(deadline) is some(point) {
+    return point
   }
 
   @last_complete

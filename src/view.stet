@@ -10,10 +10,12 @@ import ./folder { Folder }
 import ./forecast { Forecast }
 import ./pace
 import ./run { Run }
+import ./stop
 import ./timeline { Activity, Times }
 import ./wording { duration }
 
 const poll_interval = 500ms
+const notice_time = 5s
 
 const plain = Style {}
 const strong = Style { bold: true }
@@ -31,6 +33,7 @@ pub type Board {
   folder: Folder,
   page: Page = :components,
   exchange_list: ExchangeList = ExchangeList {},
+  notice: tui.Run? = none,
 }
 
 pub fn Board.new(take opened: Folder) -> Board { Board { folder: opened } }
@@ -50,10 +53,25 @@ pub fn show(edit board: Board, now: Moment) {
     }
 
     warning_line(board.folder)
-    ui.key_help()
+    notice_line(edit board.notice)
   })
 
+  if ui.is_pressed(:char('s'), help: "save stop date") {
+    board.notice = save_stop(edit board.folder, now)
+  }
+
   if ui.is_pressed(:char('q'), help: "quit") { ui.quit() }
+}
+
+fn save_stop(edit source: Folder, now: Moment) -> tui.Run {
+  date = source.save_stop(now) catch problem { return styled("Not saved: {problem.message}", bad) }
+  styled("Saved {date_text(source.run, date)} in stop.json", good)
+}
+
+fn notice_line(edit notice: tui.Run?) {
+  shown = notice else return ui.key_help()
+  ui.label(shown.text, style: shown.style)
+  if ui.after(shown.text, notice_time) { notice = none }
 }
 
 fn page_tabs(edit shown: Page) {

@@ -100,3 +100,26 @@ test "the selected exchange stays selected as others arrive, until its log is re
   rig.session.advance(poll_interval)
   expect rig.screen().contains("No exchange has been logged yet.")
 }
+
+test "s saves the recommended date, and the board warns when a slowdown puts it at risk" {
+  var rig = Rig.new(steady_logs(7), 100, 860)
+  expect rig.screen("s").contains("Saved 0000-02-21 in stop.json")
+  expect rig.screen().contains("Stop at 0000-02-21 (margin 1m 00s) saved: 0000-02-21 on track")
+  rig.session.advance(notice_time)
+  expect rig.screen().contains("q quit")
+
+  // Another board, opened a little later, finds the saved date.
+  expect first_screen(steady_logs(7), 120, 860)
+    .contains("0000-02-16 (margin 1m 00s) saved: 0000-02-21 AT RISK")
+}
+
+test "a date that can't be saved is reported, and the old one is kept" {
+  _ = first_screen(steady_logs(7), 100, 860, "s")
+  before = copy Fs.files["run/stop.json"]
+  expect first_screen(steady_logs(7), 400, 860, "s")
+    .contains("Not saved: there's no date to recommend")
+  var rig = Rig.new(steady_logs(7), 120, 860)
+  Fs.free_bytes = 0
+  expect rig.screen("s").contains("Not saved: run/stop.json")
+  expect Fs.files["run/stop.json"] == before
+}

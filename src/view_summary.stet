@@ -9,6 +9,7 @@ fn summary(source: Folder, now: Moment) {
   fact("Last complete", last_complete_words(current))
   fact("Next restart", next_restart_words(current, now))
   fact("Final restart", final_restart_words(current, now))
+  fact("Stop at", recommendation_words(current, now) + saved_stop_words(source, now))
 }
 
 fn fact(heading: Str, take words: List<tui.Run>) {
@@ -94,6 +95,31 @@ fn final_restart_words(current: Run, now: Moment) -> List<tui.Run> {
   date = styled(date_text(current, point.date), strong)
   if point == current.last_complete { return [date, styled(" is the last of this booking")] }
   [date, styled(" should be the last, with {spare_text(current, point.finished)}")]
+}
+
+fn recommendation_words(current: Run, now: Moment) -> List<tui.Run> {
+  point = stop.recommend(current, now) else return [styled("no date to recommend")]
+  reason: Text = if point == current.last_complete {
+    "complete"
+  } else {
+    "margin {duration(current.config.margin)}"
+  }
+
+  [styled(date_text(current, point.date), strong), styled(" ({reason})")]
+}
+
+fn saved_stop_words(source: Folder, now: Moment) -> List<tui.Run> {
+  date = source.saved_stop else return []
+  [
+    styled("  saved: {date_text(source.run, date)} "),
+    match stop.standing(source.run, date, now) {
+      :complete => styled("complete", good)
+      :on_track => styled("on track", good)
+      :at_risk => styled("AT RISK", bad)
+      :missed => styled("MISSED", bad)
+      :unknown => styled("unconfirmed", doubtful)
+    },
+  ]
 }
 
 fn verdict(current: Run, finished: Moment) -> tui.Run {

@@ -1,0 +1,79 @@
+// The recommended stopping date, and the file that it's saved in.
+import json { Json }
+import ./calendar { Calendar, ModelTime }
+import ./restarts { RestartPoint }
+import ./run { Run }
+import ./schedule { RestartNumber }
+
+// The last restart point that should be complete a margin before the booking ends. There's none
+// while the board can't tell, as when the run has stalled.
+pub fn recommend(current: Run, now: Moment) -> RestartPoint? {
+  // It's a date that every component has saved, or one that's predicted to be saved in time.
+  claim if result is some(point) {
+    restarts.is_saved_by_all(current.timelines, point.date)
+      or (current.outlook(now) is :running(expected)
+        and point.finished <= current.config.booking_ends - current.config.margin
+        and any number: RestartNumber {
+          number >= expected.next and expected.predict(number) == point
+        })
+  }
+
+  // No later restart would have fitted.
+  claim if current.outlook(now) is :running(expected) {
+    every number: RestartNumber {
+      if number >= expected.next
+          and expected.predict(number) is some(other)
+          and other.finished <= current.config.booking_ends - current.config.margin {
+        result is some(point) and point.date >= other.date
+      }
+    }
+  }
+
+  if not current.outlook(now).is_known() { return none }
+  current.last_restart_by(current.config.deadline(), now)
+}
+
+// What has become of a date that was saved earlier.
+pub type Standing = complete | missed | on_track | at_risk | unknown
+
+pub fn standing(current: Run, date: ModelTime, now: Moment) -> Standing {
+  if restarts.complete(current.timelines, date) is not none { return :complete }
+  if current.timelines.any(component => restarts.progress(component, date) is :missed) {
+    return :missed
+  }
+
+  if not current.outlook(now).is_known() { return :unknown }
+  if recommend(current, now) is some(point) and date <= point.date { :on_track } else { :at_risk }
+}
+
+// `save_finishes` is a prediction, unless `is_complete`.
+data StopFile {
+  stop_date: Text,
+  calendar: Text,
+  is_complete: Bool,
+  save_finishes: Moment,
+  booking_ends: Moment,
+  recommended_at: Moment,
+}
+
+StopFile is Json { is_saved = true }
+
+pub fn encode(current: Run, point: RestartPoint, now: Moment) -> Text {
+  chosen = current.config.plan.calendar
+  file = StopFile {
+    stop_date: chosen.format(point.date),
+    calendar: chosen.cf_name,
+    is_complete: point == current.last_complete,
+    save_finishes: point.finished,
+    booking_ends: current.config.booking_ends,
+    recommended_at: now,
+  }
+
+  json.pretty(json.encode(file)) + "\n"
+}
+
+// Returns none unless the file holds a date in this calendar.
+pub fn decode(source: [u8], chosen: Calendar) -> ModelTime? {
+  file = try json.try_decode<StopFile>(try source.utf8())
+  if file.calendar == chosen.cf_name { chosen.parse(file.stop_date) } else { none }
+}
