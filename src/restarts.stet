@@ -31,14 +31,24 @@ pub fn last_complete(timelines: [Timeline]) -> RestartPoint? {
   latest
 }
 
-// How far one component has got with saving a date.
-pub type Progress = not_reached | saving | saved | missed
+// Whether a component has gone past this date, or stopped, without saving it.
+pub fn is_missed(timelines: [Timeline], date: ModelTime) -> Bool {
+  timelines.any(
+    component => not component.saves.has(date)
+      and component.last is some(last)
+      and (last.date > date or last.event is :stop)
+  )
+}
 
-pub fn progress(component: Timeline, date: ModelTime) -> Progress {
-  if component.saves.has(date) { return :saved }
-  last = component.last else return :not_reached
-  if last.date > date or last.event is :stop { return :missed }
-  if last.date == date and last.event is :save { :saving } else { :not_reached }
+// The dates from `first` on that any component has saved or is saving, in order.
+pub fn dates_logged(timelines: [Timeline], first: ModelTime) -> List<ModelTime> {
+  var dates = Set<ModelTime>()
+  for component in timelines {
+    dates.extend(component.saves.keys())
+    if component.last is some(last) and last.event is :save { dates.add(last.date) }
+  }
+
+  dates.keys().filter(date => date >= first).sorted()
 }
 
 // Returns the first scheduled restart that isn't complete, and that no component has gone past
@@ -52,9 +62,11 @@ pub fn next_due(timelines: [Timeline], plan: Schedule) -> RestartNumber {
   done = timelines.filter_map(component => component.first?.date).max() else slowest
   from = max(done, last_complete(timelines)?.date else done) + 1
   number = plan.first_from(max(from, slowest))
-  is_missed = plan.date(number) is some(date)
-    and timelines.any(component => progress(component, date) is :missed)
-  if is_missed { plan.first_from(max(from, leading)) } else { number }
+  if plan.date(number) is some(date) and is_missed(timelines, date) {
+    return plan.first_from(max(from, leading))
+  }
+
+  number
 }
 
 // How long a restart holds the run up: the slowest of the components' latest saves.

@@ -114,10 +114,15 @@ pub fn Run.last_restart_by(self, deadline: Moment, now: Moment) -> RestartPoint?
 
 // The components that others are waiting for at this moment.
 pub fn Run.awaited(self) -> List<Text> {
+  names = @names_where(component => component.last?.event != :wait)
+  if names.size < @timelines.size { names } else { [] }
+}
+
+pub fn Run.names_where(self, test: fn(Timeline) -> Bool) -> List<Text> {
   var names = List<Text>()
   for component, source in @timelines {
-    if source.last?.event != :wait { names.push(@names()[component]) }
+    if test(source) { names.push(@names()[component]) }
   }
 
-  if names.size < @timelines.size { names } else { [] }
+  names
 }

@@ -38,10 +38,7 @@ pub type Standing = complete | missed | on_track | at_risk | unknown
 
 pub fn standing(current: Run, date: ModelTime, now: Moment) -> Standing {
   if restarts.complete(current.timelines, date) is not none { return :complete }
-  if current.timelines.any(component => restarts.progress(component, date) is :missed) {
-    return :missed
-  }
-
+  if restarts.is_missed(current.timelines, date) { return :missed }
   if not current.outlook(now).is_known() { return :unknown }
   if recommend(current, now) is some(point) and date <= point.date { :on_track } else { :at_risk }
 }

@@ -1,5 +1,5 @@
 // What the screen shows, and what each key does.
-part view_summary, view_components, view_exchanges
+part view_summary, view_components, view_exchanges, view_restarts
 
 import extra/term_ui as ui
 import extra/tui { Style }
@@ -9,6 +9,7 @@ import ./exchanges { Exchange, History }
 import ./folder { Folder }
 import ./forecast { Forecast }
 import ./pace
+import ./restarts
 import ./run { Run }
 import ./stop
 import ./timeline { Activity, Times }
@@ -27,12 +28,14 @@ const bad = Style { color: :red, bold: true }
 table Page   | key: Char | title: Str {
   components | '1'       | "Components"
   exchanges  | '2'       | "Exchanges"
+  restarts   | '3'       | "Restarts"
 }
 
 pub type Board {
   folder: Folder,
   page: Page = :components,
   exchange_list: ExchangeList = ExchangeList {},
+  selected_restart: Size = 0,
   notice: tui.Run? = none,
 }
 
@@ -50,6 +53,7 @@ pub fn show(edit board: Board, now: Moment) {
     match board.page {
       :components => components_page(board.folder.run, now)
       :exchanges => exchanges_page(board.folder.run, edit board.exchange_list)
+      :restarts => restarts_page(board.folder.run, now, edit board.selected_restart)
     }
 
     warning_line(board.folder)
@@ -96,6 +100,10 @@ fn warning_line(source: Folder) {
         "{source.run.names()[component]}.log:{line.number}: {line.problem.message} ({skipped} skipped)"
       )
     }
+  }
+
+  if source.run.forecast is not none and restarts.save_time(source.run.timelines) is none {
+    warnings.push("No save has been timed yet, so the predictions allow no time for saving")
   }
 
   if warnings.is_empty() { return }
