@@ -1,7 +1,7 @@
 // All that's known about a run. It takes in the logs' lines, and knows nothing of files or screens.
 import ./config { Config, Name }
 import ./entry { Entry, Problem }
-import ./exchanges { Exchange, History }
+import ./exchanges { Blame, Exchange, History }
 import ./forecast { Forecast }
 import ./pace
 import ./restarts { RestartPoint }
@@ -87,6 +87,8 @@ fn read_lines(edit component: Timeline, edit log: LogState, lines: [u8], config:
 
 // The exchanges that the pace, the bottleneck and the preview go by.
 pub fn Run.recent(self) -> [Exchange] { pace.recent_window(@history.exchanges, @timelines.size) }
+
+pub fn Run.recent_blame(self) -> List<Blame> { exchanges.blame_over(@recent(), @timelines.size) }
 
 fn Run.fresh_forecast(self) -> Forecast? {
   window = @recent()

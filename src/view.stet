@@ -1,5 +1,5 @@
 // What the screen shows, and what each key does.
-part view_summary, view_components, view_exchanges, view_restarts
+part view_summary, view_components, view_exchanges, view_restarts, view_preview
 
 import extra/term_ui as ui
 import extra/tui { Style }
@@ -9,6 +9,8 @@ import ./exchanges { Exchange, History }
 import ./folder { Folder }
 import ./forecast { Forecast }
 import ./pace
+import ./preview { Preview }
+import ./replay { Percent, Speedup }
 import ./restarts
 import ./run { Run }
 import ./stop
@@ -29,6 +31,7 @@ table Page   | key: Char | title: Str {
   components | '1'       | "Components"
   exchanges  | '2'       | "Exchanges"
   restarts   | '3'       | "Restarts"
+  preview    | '4'       | "Speed-up"
 }
 
 pub type Board {
@@ -36,6 +39,7 @@ pub type Board {
   page: Page = :components,
   exchange_list: ExchangeList = ExchangeList {},
   selected_restart: Size = 0,
+  trial: Trial = Trial {},
   notice: tui.Run? = none,
 }
 
@@ -54,6 +58,7 @@ pub fn show(edit board: Board, now: Moment) {
       :components => components_page(board.folder.run, now)
       :exchanges => exchanges_page(board.folder.run, edit board.exchange_list)
       :restarts => restarts_page(board.folder.run, now, edit board.selected_restart)
+      :preview => preview_page(board.folder.run, now, edit board.trial)
     }
 
     warning_line(board.folder)

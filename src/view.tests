@@ -149,3 +149,44 @@ test "the board says when it hasn't yet seen how long a save takes" {
   expect first_screen(steady_logs(3), 30).contains("No save has been timed yet")
   expect not first_screen(steady_logs(7), 100).contains("No save has been timed yet")
 }
+
+test "speeding up the bottleneck helps until another component is the slowest" {
+  var rig = Rig.new(steady_logs(7), 100)
+  screen = rig.screen("4")
+  expect screen.contains("If ocean computed in 20% less time")
+  expect screen.contains("Years per day 24.00 29.27") and screen.contains("Bottleneck ocean ocean")
+
+  // Ice's 4 s and the transfer's 1 s are all that's left of a day.
+  at_most = rig.screen("+".repeat(20))
+  expect at_most.contains("in 95% less time") and at_most.contains("would run 100% faster")
+  expect at_most.contains("Bottleneck ocean ice")
+  expect at_most.contains("Final restart 0000-03-01 0000-03-26")
+}
+
+test "speeding up a component that waits gains nothing" {
+  screen = first_screen(steady_logs(7), 100, keys: "4" + down)
+  expect screen.contains("Years per day 24.00 24.00") and screen.contains("No gain")
+}
+
+test "a preview doesn't change the date that's saved" {
+  expect first_screen(steady_logs(7), 100, 860, "4++++++s").contains("Saved 0000-02-21")
+}
+
+type Choices = List<u8> where it.size <= 30
+
+test "any keys work on a screen of any size, at any stage of a run" (
+  choices: Choices,
+  columns: u8,
+  rows: u8,
+  now: u8,
+) {
+  var rig = Rig.new(steady_logs(1 + now % 7), now, 250)
+  rig.session.resize((columns % 100, rows % 40))
+  _ = rig.screen()
+  for choice in choices {
+    events = rig.session.active_events()
+    rig.session.send_event(events[choice % events.size])
+    _ = rig.screen()
+    expect 5 <= rig.board.trial.percent <= 95
+  }
+}

@@ -54,7 +54,7 @@ fn bottleneck_words(current: Run, now: Moment) -> List<tui.Run> {
   }
 
   window = current.recent()
-  blame = exchanges.blame_over(window, current.names().size)
+  blame = current.recent_blame()
   worst = exchanges.bottleneck(blame) else return [styled("nobody has been kept waiting")]
   [
     styled(current.names()[worst], doubtful),
