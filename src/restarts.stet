@@ -58,15 +58,25 @@ pub fn next_due(timelines: [Timeline], plan: Schedule) -> RestartNumber {
   slowest = dates.min() else return 1
   leading = dates.max() else return 1
 
-  // A job doesn't save the date that it began from.
-  done = timelines.filter_map(component => component.first?.date).max() else slowest
-  from = max(done, last_complete(timelines)?.date else done) + 1
+  from = (settled_until(timelines) else slowest) + 1
   number = plan.first_from(max(from, slowest))
   if plan.date(number) is some(date) and is_missed(timelines, date) {
     return plan.first_from(max(from, leading))
   }
 
   number
+}
+
+// Returns the latest scheduled restart that was missed, unless a later save has made up for it.
+pub fn last_missed(timelines: [Timeline], plan: Schedule) -> ModelTime? {
+  date = try plan.date(next_due(timelines, plan) - 1)
+  if date > try settled_until(timelines) and is_missed(timelines, date) { date } else { none }
+}
+
+// No restart is due up to this date, since the job began there or has saved it.
+fn settled_until(timelines: [Timeline]) -> ModelTime? {
+  began = try timelines.filter_map(component => component.first?.date).max()
+  max(began, last_complete(timelines)?.date else began)
 }
 
 // How long a restart holds the run up: the slowest of the components' latest saves.

@@ -1,4 +1,5 @@
 // All that's known about a run. It takes in the logs' lines, and knows nothing of files or screens.
+import ./calendar { ModelTime }
 import ./config { Config, Name }
 import ./entry { Entry, Problem }
 import ./exchanges { Blame, Exchange, History }
@@ -36,6 +37,7 @@ pub type Run {
   pub readonly timelines: List<Timeline>,
   pub readonly history: History,
   pub readonly last_complete: RestartPoint? = none,
+  pub readonly last_missed: ModelTime? = none,
   pub readonly forecast: Forecast? = none,
 }
   claim if @last_complete is some(point) { restarts.is_saved_by_all(@timelines, point.date) }
@@ -62,6 +64,7 @@ pub fn Run.take_in(edit self, component: Size, news: News) {
   if began_job or news.is_replaced { @history = History.new(@timelines.size) }
   @history.catch_up(@timelines)
   @last_complete = restarts.last_complete(@timelines)
+  @last_missed = restarts.last_missed(@timelines, @config.plan)
   @forecast = @fresh_forecast()
 }
 

@@ -107,6 +107,11 @@ fn warning_line(source: Folder) {
     }
   }
 
+  if source.run.last_missed is some(date) {
+    lacking = source.run.names_where(component => not component.saves.has(date)).join(", ")
+    warnings.push("The restart at {date_text(source.run, date)} wasn't saved by {lacking}")
+  }
+
   if source.run.forecast is not none and restarts.save_time(source.run.timelines) is none {
     warnings.push("No save has been timed yet, so the predictions allow no time for saving")
   }

@@ -190,3 +190,11 @@ test "any keys work on a screen of any size, at any stage of a run" (
     expect 5 <= rig.board.trial.percent <= 95
   }
 }
+
+test "a scheduled restart that a component skipped doesn't count, and is reported" {
+  logs = steady_logs(7)
+  screen = first_screen([logs[0], logs[1].replace("80 saved 5, ", "")], 100)
+  expect screen.contains("no date has been saved by every component")
+  expect screen.contains("The restart at 0000-01-06 wasn't saved by ice")
+  expect not first_screen(logs, 100).contains("wasn't saved")
+}
