@@ -3,6 +3,7 @@
 ## Open questions
 - SPEC.md gives no log format. The board reads one of its own, so a real model needs a few print statements or a converter. Is there an existing format that it should read?
 - The components are taken to run side by side, and to meet at each exchange. If they take turns on the same processors, computing and waiting are still told apart, but who is blamed and the speed-up preview aren't reliable. Does that layout matter?
+- The CF calendar `standard`, also called `gregorian`, changes from Julian to Gregorian in 1582. It's refused, since `proleptic_gregorian` matches it only after that year. Does any run need it?
 
 ## Rules that must always hold
 1. A restart point counts only when every component has finished saving the same model date.
@@ -11,3 +12,18 @@
 4. I'm never told to stop at a save that's predicted to finish after my booking ends, nor earlier than I need to.
 5. A preview never promises more time than the speed-up takes off, and never changes the date that I save.
 6. The board never changes my logs, and never leaves half a recommendation.
+
+## Other rules
+- The last component to reach an exchange is blamed for the others' waiting up to its arrival, and a tie shares the blame. The rest of a wait is the transfer. This trusts the components' clocks to agree.
+- Components may couple at different rates. An exchange is listed once every log has reached its date. The pace needs two exchanges that all of them attended.
+- The pace, the bottleneck and the preview go by the last 31 model days, or the last 30 coupling steps if that's longer. A year is the calendar's mean year.
+- The slowest exchanges are the 100 with the most waiting. The list by date has them all.
+- A prediction adds, for each restart on the way, the slowest of the components' latest saves. Until one has been timed it adds nothing, and the board warns of that.
+- Time by which the next exchange is overdue puts every prediction back. The run is stalled once that's over a minute, and over three steps and a save.
+- No date is recommended while the logs are being read, the pace is unknown or the run is stalled. If no coming restart fits, a component has stopped or the booking has ended, the last complete one is recommended.
+- `s` replaces stop.json, and doesn't stop the model. The saved date is marked AT RISK if it becomes later than the recommendation.
+- Monthly restarts from the 31st fall on the last day of a shorter month. Years run from 0 to about a million.
+- A line counts only once its newline is written. One that repeats the event and date of the line before is ignored.
+- A line that can't be read, or whose time or date goes backward, is skipped with a warning. The time around it is charged as neither computing nor waiting, and is dotted in the bars, as starting up and idling are.
+- A `start` line begins a new job, which resets the timings and forgets that component's saves after its date. A log that's replaced is read afresh, and its old saves are forgotten. The board never looks at the restart files themselves.
+- Edits to run.json take effect while the board is open. If it's invalid at the start, the board exits with 2.
