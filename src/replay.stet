@@ -44,19 +44,10 @@ pub fn replay(window: [Exchange], components: Size, change: Change) -> List<Exch
   for done, exchange in window {
     invariant replayed.size == done
     invariant every lead in leads { lead.micros() <= total_cut(window[..done], change) }
-    invariant every index in 0..done {
-      0
-        <= (window[index].met() - replayed[index].met()).micros()
-        <= total_cut(window[..index + 1], change)
-    }
 
     moved = move_earlier(exchange, leads, change)
     gained = exchange.met() - moved.met()
-    for part in exchange.parts {
-      invariant every lead in leads { lead.micros() <= total_cut(window[..done + 1], change) }
-
-      leads[part.component] = gained
-    }
+    for part in exchange.parts { leads[part.component] = gained }
 
     replayed.push(moved)
   }

@@ -43,6 +43,7 @@ pub fn Schedule.first_from(self, time: Int) -> RestartNumber {
 pub inline fn last_where(first: RestartNumber, test: fn(RestartNumber) -> Bool) -> RestartNumber {
   var low = first, high: RestartNumber = restart_number_limit
   while high - low > 1 {
+    // The answer is from `low`, which passes, to just before `high`, which doesn't.
     invariant low == first or test(low)
     invariant high == restart_number_limit or not test(high)
 
