@@ -25,5 +25,5 @@
 - Monthly restarts from the 31st fall on the last day of a shorter month. Years run from 0 to about a million.
 - A line counts only once its newline is written. One that repeats the event and date of the line before is ignored.
 - A line that can't be read, or whose time or date goes backward, is skipped with a warning. The time around it is charged as neither computing nor waiting, and is dotted in the bars, as starting up and idling are.
-- A `start` line begins a new job, which resets the timings and forgets that component's saves after its date. A log that's replaced is read afresh, and its old saves are forgotten. The board never looks at the restart files themselves.
+- A `start` line begins a new job, which resets the timings and forgets that component's saves after its date. So does an earlier date straight after a skipped line, since that line may have been the `start`. A log that's replaced is read afresh, and its old saves are forgotten. The board never looks at the restart files themselves.
 - Edits to run.json take effect while the board is open. If it's invalid at the start, the board exits with 2.

@@ -75,6 +75,11 @@ fn read_lines(edit component: Timeline, edit log: LogState, lines: [u8], config:
     log.lines_read += 1
     {
       if Entry.parse(line, config.plan.calendar) is some(parsed) {
+        if component.has_lost_start(parsed) {
+          component.add(Entry { ..parsed, event: :start })
+          began_job = true
+        }
+
         component.add(parsed)
         if parsed.event is :start { began_job = true }
       }

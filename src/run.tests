@@ -36,6 +36,15 @@ test "a new job in the same logs is measured afresh, from the restart that it be
   expect control.forecast?.pace == pace.Pace { model_seconds: day(1), steps: 1, elapsed: 7s }
 }
 
+test "an old job's save isn't mixed with a new one's, even if a torn line hides the start" {
+  var control = run_of(steady_logs(12))
+  control.take_in(0, news("500 start 5, 501 compute 5, 550 wait 10, 550 save 10, 560 saved 10"))
+  ice = log_text("500 start 5, 501 compute 5, 540 wait 10, 550 save 10")
+  control.take_in(1, News { lines: concat(["1970-01-01T00:03:04Z wa", ice]) })
+  expect control.last_complete?.date == day(5)
+  expect control.logs[1].bad_lines == 1 and control.history.exchanges.size == 1
+}
+
 test "logs that are replaced leave nothing behind" {
   var control = run_of(steady_logs(12))
   for component, log in steady_logs(3) {

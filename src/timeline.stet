@@ -92,6 +92,11 @@ pub fn Timeline.mark_lost_line(edit self) {
   @has_gap = true
 }
 
+// A job that's killed can leave half a line, which then spoils the next job's `start`.
+pub fn Timeline.has_lost_start(self, next: Entry) -> Bool {
+  @has_gap and @last is some(last) and next.time >= last.time and next.date < last.date
+}
+
 table activity_after(event: Event) -> Activity {
   :compute                  => :computing
   :wait                     => :waiting
