@@ -41,6 +41,11 @@ pub type Run {
   pub readonly forecast: Forecast? = none,
 }
   claim if @last_complete is some(point) { restarts.is_saved_by_all(@timelines, point.date) }
+  claim every date: ModelTime {
+    if restarts.is_saved_by_all(@timelines, date) {
+      @last_complete is some(point) and point.date >= date
+    }
+  }
 
 pub fn Run.new(take config: Config) -> Run {
   count = config.components.size
