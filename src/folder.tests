@@ -45,3 +45,11 @@ test "no line is lost or read twice when the disk fails for a while" {
   opened.refresh()
   expect opened.run == run_of(steady_logs(7))
 }
+
+test "a stop.json that can't be understood is reported" {
+  write_run(7)
+  Fs.write_file("run/stop.json", "next Tuesday")
+  opened = Folder.open("run")
+  expect opened.problems == ["stop.json doesn't hold a stopping date in this calendar"]
+  expect opened.saved_stop is none
+}
