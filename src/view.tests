@@ -1,6 +1,8 @@
 // A Session runs the view with no terminal.
 import system { FakeDisk }
-import ./samples { at, config_text, coupled_run, log_text, steady_logs }
+import ./pretend { Component, Model, Order }
+import ./samples { at, config_text, coupled_run, day, log_text, steady_logs }
+import ./schedule { Schedule }
 
 with Fs, Disk = FakeDisk.new()
 
@@ -197,4 +199,105 @@ test "a scheduled restart that a component skipped doesn't count, and is reporte
   expect screen.contains("no date has been saved by every component")
   expect screen.contains("The restart at 0000-01-06 wasn't saved by ice")
   expect not first_screen(logs, 100).contains("wasn't saved")
+}
+
+// A run from 1850-01-01 with a restart each month, of which four have been played.
+fn monthly(atmosphere: Component, ocean: Component) -> Model {
+  plan = Schedule { calendar: :equal_months, start: day(1850 * 360), interval: :months(1) }
+  var model = Model.new([atmosphere, ocean], plan)
+  model.play(4)
+  model
+}
+
+// The ocean always has as much to do as the atmosphere, and saves after the exchange.
+fn evenly_matched(atmosphere: Order) -> Model {
+  monthly(
+    Component { step: 20, save: 60, order: atmosphere },
+    Component { step: 20, save: 60, order: :after },
+  )
+}
+
+// The ocean is quick to compute and slow to save.
+fn quick_ocean(order: Order) -> Model {
+  monthly(Component { step: 20, save: 30, order }, Component { step: 5, save: 45, order })
+}
+
+// The margin is the usual five minutes.
+fn Rig.watching(model: Model, now: Int, booking_ends: Int) -> Rig {
+  Fs.write_file(
+    "run/run.json",
+    `{"name": "control", "components": ["atmosphere", "ocean"], "calendar": "360_day", `
+      + `"start": "1850-01-01", "restart_every": "1 month", "booking_ends": "`
+      + "{at(booking_ends)}"
+      + `"}`,
+  )
+  Fs.write_file("run/atmosphere.log", model.log_at(0, at(now)))
+  Fs.write_file("run/ocean.log", model.log_at(1, at(now)))
+  Rig { board: Board.new(Folder.open("run")), session: ui.Session.new((80, 24)), now: at(now) }
+}
+
+// Checks the summary, and what `s` then saves.
+fn Rig.expect_stop(edit self, date: Str, finishes: Int) {
+  expect @screen("s").contains("Stop at {date} (margin 5m 00s) saved: {date} on track")
+  saved = Fs.files["run/stop.json"]
+  expect saved.contains(`"stop_date": "` + date)
+  expect saved.contains(`"save_finishes": "` + "{at(finishes)}")
+}
+
+test "a restart costs both saves when one comes before the exchange and one after" {
+  var rig = Rig.watching(evenly_matched(:before), 2360, 31_160)
+  summary = rig.screen()
+  expect summary.contains("Pace 12.00 simulated years per day")
+  expect summary.contains("Next restart 1850-05-01 IN TIME due in 8m 40s")
+  expect summary.contains("Final restart 1853-08-01 should be the last, with 3m 20s to spare")
+  expect rig.screen("4").contains("Final restart 1853-08-01 ")
+  expect rig.screen("3").contains("1850-05-01 1970-01-01 00:48:00 IN TIME")
+  last_rows = rig.screen(down.repeat(50))
+  expect last_rows.contains("1853-07-01 1970-01-01 08:24:00 IN TIME ← stop here")
+  expect last_rows.contains("1853-08-01 1970-01-01 08:36:00 TIGHT")
+  rig.expect_stop("1853-07-01", 30_240)
+}
+
+test "a slow save costs less when its component would have been waiting" {
+  var after = Rig.watching(quick_ocean(:after), 2090, 30_890)
+  expect after.screen().contains("Next restart 1850-05-01 IN TIME due in 7m 25s")
+  after.expect_stop("1854-01-01", 30_255)
+
+  var before = Rig.watching(quick_ocean(:before), 2090, 30_890)
+  expect before.screen().contains("Next restart 1850-05-01 IN TIME due in 7m 10s")
+  before.expect_stop("1854-01-01", 30_240)
+}
+
+test "saves that are alike cost as long as one of them" {
+  var rig = Rig.watching(evenly_matched(:after), 2180, 30_980)
+  rig.expect_stop("1853-11-01", 30_360)
+}
+
+test "the stop date is the same in the middle of a restart" {
+  (now, next) = each(
+    (2790, "1850-05-01 IN TIME due in 1m 30s"),
+    (2850, "1850-05-01 IN TIME due in 30s"),
+    (2890, "1850-06-01 IN TIME due in 11m 50s"),
+  )
+  var rig = Rig.watching(evenly_matched(:before), now, 31_160)
+  expect rig.screen().contains("Next restart {next}")
+  rig.expect_stop("1853-07-01", 30_240)
+}
+
+test "a saved date that allowed for only one of the saves is at risk" {
+  var alike = Rig.watching(evenly_matched(:after), 2180, 30_980)
+  _ = alike.screen("s")
+  var rig = Rig.watching(evenly_matched(:before), 2360, 31_160)
+  expect rig.screen().contains("saved: 1853-11-01 AT RISK")
+  rig.expect_stop("1853-07-01", 30_240)
+}
+
+test "a new job goes by what the old job's restarts cost" {
+  var model = evenly_matched(:before)
+  model.kill(at(2360))
+  model.launch(at(10_000), 1850 * 360 + 90)
+  model.play(1)
+  var rig = Rig.watching(model, 10_200, 39_000)
+  expect rig.screen().contains("Next restart 1850-05-01 IN TIME due in 8m 40s")
+  rig.expect_stop("1853-07-01", 38_080)
 }

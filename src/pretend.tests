@@ -1,0 +1,97 @@
+// A pretend model for other modules' tests. It plays a run step by step, and shares no code with
+// the predictions, so it says when each restart really becomes complete.
+import ./entry { Entry, Event }
+import ./restarts { RestartPoint }
+import ./samples { at, day }
+import ./schedule { Schedule }
+
+// Whether a component saves before the exchange for a restart date, or after it.
+pub type Order = before | after
+
+// The times are in seconds.
+pub data Component {
+  step: Int,
+  save: Int,
+  order: Order,
+  days_per_step: Int = 1,
+  transfer: Int = 0,
+  startup: Int = 0,
+}
+
+pub type Model {
+  pub components: List<Component>,
+  pub readonly plan: Schedule,
+  pub readonly logs: List<List<Entry>>,
+  pub readonly complete: List<RestartPoint> = [],
+  clocks: List<Moment> = [],
+  today: Int = 0,
+}
+
+// The job is launched at second 0, from the start of the plan.
+pub fn Model.new(take components: List<Component>, plan: Schedule) -> Model {
+  var model = Model { components, plan, logs: List.filled(components.size, []) }
+  model.launch(at(0), plan.start / day(1))
+  model
+}
+
+pub fn Model.launch(edit self, time: Moment, from_day: Int) {
+  @today = from_day
+  @clocks = List.filled(@components.size, time)
+  for index in 0..@components.size { @log(index, :start, @today, @components[index].startup) }
+}
+
+pub fn Model.kill(edit self, time: Moment) {
+  for edit log in @logs { log.retain(line => line.time <= time) }
+  @complete.retain(point => point.finished <= time)
+}
+
+// Plays until this many more restarts are complete.
+pub fn Model.play(edit self, restarts: Size) {
+  wanted = @complete.size + restarts
+  while @complete.size < wanted { @play_day() }
+}
+
+fn Model.play_day(edit self) {
+  @today += 1
+  is_restart = @plan.date(@plan.first_from(day(@today))) == day(@today)
+  attending = List
+    .filled_by(@components.size, index => index)
+    .filter(index => @today % @components[index].days_per_step == 0)
+
+  var saved = List<Moment>()
+  for index in attending {
+    component = @components[index]
+    @log(index, :compute, @today - component.days_per_step, component.step)
+    if is_restart and component.order is :before { saved.push(@save(index)) }
+    @log(index, :wait, @today)
+  }
+
+  met = attending.map(index => @clocks[index]).max() else return
+  for index in attending {
+    @clocks[index] = met + 1s * @components[index].transfer
+    if is_restart and @components[index].order is :after { saved.push(@save(index)) }
+  }
+
+  if saved.max() is some(finished) { @complete.push(RestartPoint { date: day(@today), finished }) }
+}
+
+// Returns when the save was finished.
+fn Model.save(edit self, index: Size) -> Moment {
+  @log(index, :save, @today, @components[index].save)
+  @log(index, :saved, @today)
+  @clocks[index]
+}
+
+fn Model.log(edit self, index: Size, event: Event, on_day: Int, seconds: Int = 0) {
+  @logs[index].push(Entry { time: @clocks[index], event, date: day(on_day) })
+  @clocks[index] += 1s * seconds
+}
+
+pub fn Model.text(self, lines: [Entry]) -> Text {
+  lines.map(line => "{line.time} {line.event.name} {@plan.calendar.format(line.date)}\n").join("")
+}
+
+// What a component's log holds at this time.
+pub fn Model.log_at(self, index: Size, time: Moment) -> Text {
+  @text(@logs[index].filter(line => line.time <= time))
+}
