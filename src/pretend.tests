@@ -24,18 +24,20 @@ pub type Model {
   pub readonly logs: List<List<Entry>>,
   pub readonly complete: List<RestartPoint> = [],
   clocks: List<Moment> = [],
+  all_left: Map<Int, Moment> = Map(),  // The job's exchanges that all attended, by their dates.
   today: Int = 0,
 }
 
-// The job is launched at second 0, from the start of the plan.
-pub fn Model.new(take components: List<Component>, plan: Schedule) -> Model {
+// The job is launched at second 0, and unless a day is given, from the start of the plan.
+pub fn Model.new(take components: List<Component>, plan: Schedule, from_day: Int? = none) -> Model {
   var model = Model { components, plan, logs: List.filled(components.size, []) }
-  model.launch(at(0), plan.start / day(1))
+  model.launch(at(0), from_day else (plan.start / day(1)))
   model
 }
 
 pub fn Model.launch(edit self, time: Moment, from_day: Int) {
   @today = from_day
+  @all_left.clear()
   @clocks = List.filled(@components.size, time)
   for index in 0..@components.size { @log(index, :start, @today, @components[index].startup) }
 }
@@ -67,8 +69,10 @@ fn Model.play_day(edit self) {
   }
 
   met = attending.map(index => @clocks[index]).max() else return
+  for index in attending { @clocks[index] = met + 1s * @components[index].transfer }
+  if attending.size == @components.size { @all_left[day(@today)] = @clocks.max() else met }
+
   for index in attending {
-    @clocks[index] = met + 1s * @components[index].transfer
     if is_restart and @components[index].order is :after { saved.push(@save(index)) }
   }
 
@@ -85,6 +89,11 @@ fn Model.save(edit self, index: Size) -> Moment {
 fn Model.log(edit self, index: Size, event: Event, on_day: Int, seconds: Int = 0) {
   @logs[index].push(Entry { time: @clocks[index], event, date: day(on_day) })
   @clocks[index] += 1s * seconds
+}
+
+// When every component has left the job's first exchange after this date that they all attend.
+pub fn Model.exchange_after(self, date: Int) -> Moment {
+  @all_left[@all_left.keys().first_where(later => later > date) else panic("the run is too short")]
 }
 
 pub fn Model.text(self, lines: [Entry]) -> Text {

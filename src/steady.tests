@@ -1,0 +1,140 @@
+// Watches steady runs of every shape, and compares what the board says with what really happens.
+import ./config { Config }
+import ./pretend { Component, Model, Order }
+import ./run { Run }
+import ./samples { at, day }
+import ./schedule { Schedule }
+import ./stop
+import ./tail { News }
+
+const margin = 5m
+
+type Small = Int where 1 <= it <= 3
+type Seconds = Int where 0 <= it <= 100
+
+data Drawn {
+  step: Seconds,
+  save: Seconds,
+  order: Order,
+  days_per_step: Small,
+  transfer: Seconds,
+  startup: Seconds,
+}
+
+type Components = List<Drawn> where 1 <= it.size <= 3
+
+// `rounds` is how many exchanges that all attend there are from one restart to the next, and the
+// job begins `rounds_in` of them after the start of the plan.
+data Shape { components: Components, rounds: Small, rounds_in: Small }
+
+fn Shape.days_per_round(self) -> Int {
+  var days = 1
+  for drawn in @components { days *= drawn.days_per_step / days.gcd(drawn.days_per_step) }
+  days
+}
+
+fn Shape.model(self) -> Model {
+  components = @components.map(drawn => Component {
+    step: drawn.step + 1,
+    save: drawn.save,
+    order: drawn.order,
+    days_per_step: drawn.days_per_step,
+    transfer: drawn.transfer / 10,
+    startup: drawn.startup,
+  })
+
+  round = @days_per_round()
+  plan = Schedule { calendar: :equal_months, start: 0, interval: :days(@rounds * round) }
+  Model.new(components, plan, from_day: @rounds_in * round)
+}
+
+// A board, and how many lines of each log it has read.
+type Watcher { run: Run, lines_read: List<Size> }
+
+fn Watcher.new(model: Model, booking_ends: Moment) -> Watcher {
+  count = model.components.size
+  described = Config {
+    name: "steady",
+    components: List.filled_by(count, index => "component{index}"),
+    plan: model.plan,
+    booking_ends,
+    margin,
+  }
+
+  Watcher { run: Run.new(described), lines_read: List.filled(count, Size(0)) }
+}
+
+fn Watcher.read_until(edit self, model: Model, now: Moment) {
+  for index, log in model.logs {
+    end = log.partition_point(line => line.time <= now)
+    @run.take_in(index, News { lines: model.text(log[@lines_read[index]..end]).into_bytes() })
+    @lines_read[index] = end
+  }
+}
+
+// Every moment in this range at which a line is written, and the last one before each.
+fn looks(model: Model, first: Moment, last: Moment) -> List<Moment> {
+  times = model.logs.flat_map(log => log.flat_map(line => [line.time - 1ms, line.time]))
+  Set.of(times.filter(time => first <= time <= last)).keys().sorted()
+}
+
+// Watches from `first` until the model's restart at position `last` is complete. The deadline is
+// on, or just before, the moment at which its last restart but one is complete.
+fn expect_exact(model: Model, first: Moment, last: Size, is_just_missed: Bool) {
+  deadline = model.complete[model.complete.size - 2].finished - if is_just_missed { 1s } else { 0s }
+  best = model.complete.filter(point => point.finished <= deadline).last()
+  var watcher = Watcher.new(model, deadline + margin)
+  for now in looks(model, first, model.complete[last].finished) {
+    watcher.read_until(model, now)
+    :running(expected) = watcher.run.outlook(now) else panic("it isn't running at {now}")
+    for ahead, point in model.complete.filter(point => point.finished > now) {
+      expect expected.predict(expected.next + ahead) == point
+    }
+
+    expect stop.recommend(watcher.run, now) == best
+  }
+}
+
+test "whenever I look, each restart is predicted exactly, and I stop at the last that fits" (
+  shape: Shape,
+  is_just_missed: Bool,
+) {
+  var model = shape.model()
+  model.play(6)
+  expect_exact(model, model.exchange_after(model.complete[0].date), 2, is_just_missed)
+}
+
+test "when the saves change, the predictions go by the latest restart that's shown in full" (
+  shape: Shape,
+  changed: Drawn,
+  which: Small,
+  is_just_missed: Bool,
+) {
+  var model = shape.model()
+  model.play(2)
+  edit component = model.components[which % shape.components.size]
+  component.save = changed.save
+  component.order = changed.order
+  model.play(5)
+  expect_exact(model, model.exchange_after(model.complete[2].date), 3, is_just_missed)
+}
+
+test "a new job is predicted exactly as soon as its pace is known, wherever the old one died" (
+  shape: Shape,
+  survived: u8,
+  failed_launches: Small,
+  is_just_missed: Bool,
+) {
+  var model = shape.model()
+  model.play(4)
+  killed = model.exchange_after(model.complete[0].date) + 1s * survived
+  model.kill(killed)
+  resumed = (model.complete.last() else panic("one restart was complete")).date
+  for attempt in 1..failed_launches { model.launch(killed + 1h * attempt, resumed / day(1)) }
+
+  model.launch(killed + 5h, resumed / day(1))
+  already = model.complete.size
+  model.play(6)
+  second_exchange = model.exchange_after(resumed + day(shape.days_per_round()))
+  expect_exact(model, second_exchange, already + 2, is_just_missed)
+}
