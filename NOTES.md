@@ -9,7 +9,7 @@
 1. A restart point counts only when every component has finished saving the same model date.
 2. Waiting for another component is never charged as computing, even when a log is damaged.
 3. Dates follow the chosen calendar exactly, including the one with twelve equal months.
-4. I'm never told to stop at a save that's predicted to finish after my booking ends, nor earlier than I need to.
+4. I'm never told to stop at a save that's predicted to finish after my booking ends, nor earlier than I need to. On a steady run, the date that I'm told to stop at is really complete a margin before my booking ends, and no later one is.
 5. A preview never promises more time than the speed-up takes off, and never changes the date that I save.
 6. The board never changes my logs, and never leaves half a recommendation.
 
@@ -18,7 +18,10 @@
 - Components may couple at different rates. An exchange is listed once every log has reached its date. The pace needs two exchanges that all of them attended.
 - The pace, the bottleneck and the preview go by the last 31 model days, or the last 30 coupling steps if that's longer. A year is the calendar's mean year.
 - The slowest exchanges are the 100 with the most waiting. The list by date has them all.
-- A prediction adds, for each restart on the way, the slowest of the components' latest saves. Until one has been timed it adds nothing, and the board warns of that.
+- A prediction goes by the latest restart that the logs show in full. Each restart on the way holds the run up for as long as that one's saves did, and is complete as long after its exchange as that one was.
+- A restart is shown in full once it's complete, and every component has left both its exchange and the next that all attend. It's passed over if a line was lost during one of its saves, or if another date was saved in the step before or after it, unless the schedule has a restart at every such exchange.
+- Until a restart is shown in full, a prediction adds the slowest of the components' latest saves for each one on the way. Until a save has been timed it adds nothing, and the board warns of that.
+- A restart that's complete, but not yet shown in full, moves the predictions once by as much as it was early or late.
 - Time by which the next exchange is overdue puts every prediction back. The run is stalled once that's over a minute, and over three steps and a save.
 - No date is recommended while the logs are being read, the pace is unknown or the run is stalled. If no coming restart fits, a component has stopped or the booking has ended, the last complete one is recommended.
 - `s` replaces stop.json, and doesn't stop the model. The saved date is marked AT RISK if it becomes later than the recommendation.

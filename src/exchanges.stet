@@ -1,6 +1,6 @@
 // Matches up the components' waits into exchanges, and works out who kept whom waiting.
 import ./calendar { ModelTime }
-import ./timeline { Activity, Timeline, Times }
+import ./timeline { Activity, Leg, Timeline, Times }
 
 const slowest_listed = 100
 
@@ -96,17 +96,8 @@ pub fn History.new(components: Size) -> History {
 // Takes in the legs that are new since the last call. Logs are flushed at different times, so an
 // exchange is held back until every log has reached its date.
 pub fn History.catch_up(edit self, timelines: [Timeline]) {
-  while @next_date(timelines) is some(date) {
-    var parts = List<Part>()
-    for component, source in timelines {
-      leg = source.legs[@legs_used[component]]
-      if leg.date == date {
-        parts.push(Part { component, arrived: leg.arrived, times: leg.times })
-        @legs_used[component] += 1
-      }
-    }
-
-    exchange = Exchange { date, parts }
+  legs = timelines.map(source => source.legs[..])
+  while next_exchange(legs, edit @legs_used) is some(exchange) {
     add_blame(edit @blame, exchange)
     @rank(exchange.total_waiting())
     @exchanges.push(exchange)
@@ -120,12 +111,30 @@ fn History.rank(edit self, waiting: Duration) {
   @slowest.truncate(slowest_listed)
 }
 
-fn History.next_date(self, timelines: [Timeline]) -> ModelTime? {
+// The exchanges that these legs make up. `legs` has an item for each component.
+pub fn match_up(legs: [[Leg]]) -> List<Exchange> {
+  var used = List.filled(legs.size, Size(0)), matched = List<Exchange>()
+  while next_exchange(legs, edit used) is some(exchange) { matched.push(exchange) }
+  matched
+}
+
+// Returns none once a component's legs have all been used.
+fn next_exchange(legs: [[Leg]], edit used: [Size]) -> Exchange? {
   var earliest: ModelTime? = none
-  for component, source in timelines {
-    leg = try source.legs.get(@legs_used[component])
+  for component, own in legs {
+    leg = try own.get(used[component])
     earliest = min(leg.date, earliest else leg.date)
   }
 
-  earliest
+  date = try earliest
+  var parts = List<Part>()
+  for component, own in legs {
+    leg = own[used[component]]
+    if leg.date == date {
+      parts.push(Part { component, arrived: leg.arrived, times: leg.times })
+      used[component] += 1
+    }
+  }
+
+  Exchange { date, parts }
 }

@@ -1,18 +1,22 @@
 // Predicts when each coming restart point will be complete.
 import ./calendar { ModelTime }
+import ./cost { Cost }
 import ./exchanges { Exchange }
 import ./pace { Pace }
 import ./restarts { RestartPoint }
 import ./schedule { RestartNumber, Schedule }
 import ./timeline { Span, Timeline }
 
-// The run is taken to have been at `from_date` at `from_time`, and to keep its pace from there.
+// The exchange for `from_date` is taken to end at `from_time`, and the run to keep its pace from
+// there. `save_time` only says how long a silence counts as a stall.
 pub data Forecast {
   plan: Schedule,
   next: RestartNumber,
   from_date: ModelTime,
   from_time: Moment,
+  is_from_restart: Bool,  // `from_date` has been saved, or is being saved.
   pace: Pace,
+  cost: Cost,
   save_time: Span,
 } where (plan.date(next) else from_date) >= from_date
 
@@ -22,32 +26,50 @@ pub fn Forecast.new(
   plan: Schedule,
   latest: Exchange,
   pace: Pace,
+  measured: Cost?,
 ) -> Forecast {
+  // Until a save has been timed, only the margin allows for them, and the board says so.
+  save_time = restarts.save_time(timelines) else 0s
+  cost = measured else Cost.assumed(save_time)
+  next = restarts.next_due(timelines, plan)
   var from_date = latest.date, from_time = latest.ended()
+  var is_from_restart = plan.date(next) == from_date
 
-  // A save that came after that exchange has used time too.
+  // A restart that has ended since then moves the run on by as much as it was early or late. But
+  // an early one gains nothing while its saves still take as long as the usual hold-up.
   if restarts.last_complete(timelines) is some(saved) and saved.date >= from_date {
-    (from_date, from_time) = (saved.date, max(from_time, saved.finished))
+    soonest = from_time - cost.after + (saved.finished - from_time).clamp(0s, cost.after)
+    (from_date, from_time) = (saved.date, max(soonest, saved.finished - cost.finish))
+    is_from_restart = true
   }
 
-  Forecast {
-    plan,
-    next: restarts.next_due(timelines, plan),
-    from_date,
-    from_time,
-    pace,
-    // Until a save has been timed, only the margin allows for them, and the board says so.
-    save_time: restarts.save_time(timelines) else 0s,
-  }
+  Forecast { plan, next, from_date, from_time, is_from_restart, pace, cost, save_time }
 }
 
 // Predicts restart `next` or a later one. Returns none if it's beyond either calendar.
 pub fn Forecast.predict(self, number: RestartNumber) -> RestartPoint? {
   date = try @plan.date(number)
   stepping = @pace.micros_for(date - @from_date)
-  saving = i128(number - @next + 1) * @save_time.micros()
-  micros = try Int.of(stepping + saving + @from_time.micros())
+  micros =
+    try Int.of(@from_time.micros() + stepping + @micros_held_up(number) + @cost.finish.micros())
   RestartPoint { date, finished: try Moment.checked_from_micros(micros) }
+}
+
+// The time that's lost to saves on the way to the exchange for this restart.
+fn Forecast.micros_held_up(self, number: RestartNumber) -> i128 {
+  if number < @first_ahead() { return 0 }
+  passed = i128(number - @first_ahead())
+  passed * @cost.after.micros() + (passed + 1) * @cost.before.micros() + @hold_up_left().micros()
+}
+
+// The first restart that's predicted for a date after `from_date`.
+fn Forecast.first_ahead(self) -> Int {
+  if @plan.date(@next) == @from_date { @next + 1 } else { @next }
+}
+
+// How much the saves of `from_date` put back the next exchange.
+fn Forecast.hold_up_left(self) -> Span {
+  if @is_from_restart { @cost.after } else { 0s }
 }
 
 // Returns the last coming restart that's predicted to be complete by the deadline.
@@ -94,14 +116,19 @@ fn Forecast.fits(self, number: RestartNumber, deadline: Moment) -> Bool {
 
 // How long ago the next exchange or restart should have shown up in the logs.
 pub fn Forecast.overdue(self, now: Moment) -> Span {
-  step_seconds = @pace.model_seconds / @pace.steps
-  due = if @predict(@next) is some(point) and point.date - @from_date <= step_seconds {
-    point.finished
-  } else {
-    @from_time + @step_time()
+  exchange_due = @from_time + @hold_up_left() + @step_time()
+  due = match @predict(@next) {
+    some(point) if @is_within_a_step(point.date) => point.finished
+    some(point) => min(point.finished, exchange_due)
+    none => exchange_due
   }
 
   max(now - due, 0s)
+}
+
+// Months differ in length, so a step from one restart to the next may be longer than the mean.
+fn Forecast.is_within_a_step(self, restart_date: ModelTime) -> Bool {
+  @cost.is_back_to_back or restart_date - @from_date <= @pace.model_seconds / @pace.steps
 }
 
 // Time that passes with no progress is lost, so it puts every prediction back.

@@ -3,11 +3,14 @@ import ./samples { at, coupled_run, day, history_of, steady_logs, timeline_of }
 fn forecast_from(logs: [Text]) -> Forecast {
   history = history_of(logs)
   window = pace.recent_window(history.exchanges, logs.size)
+  timelines = logs.map(log => timeline_of(log))
+  plan = Schedule { calendar: :equal_months, start: 0, interval: :days(5) }
   Forecast.new(
-    logs.map(log => timeline_of(log)),
-    Schedule { calendar: :equal_months, start: 0, interval: :days(5) },
+    timelines,
+    plan,
     window[window.size - 1],
     pace.between_saves(window, logs.size) else panic("the run is too short"),
+    cost.latest_in(timelines, plan)?.cost(),
   )
 }
 
@@ -58,4 +61,39 @@ test "a model may save before its exchange" {
 
 test "a booking that outlasts the calendar gives the calendar's last restart" {
   expect steady(7).last_by(at(500_000_000_000)) == 366_000_000 / 5 - 1
+}
+
+// A day takes 20 s, and its logs end as the save of day 5 does.
+const slow_saver: Text = "0 compute 3, 5 wait 4, 20 compute 4, 25 wait 5, 40 save 5, 85 saved 5"
+const quick_saver: Text = "0 compute 3, 20 wait 4, 20 compute 4, 40 wait 5, 40 save 5, 70 saved 5"
+
+test "until a restart is shown in full, each adds the slowest of the latest saves" {
+  early = forecast_from([slow_saver, quick_saver])
+  expect early.predict(2)?.finished == at(85 + 145) and early.predict(3)?.finished == at(85 + 290)
+}
+
+// These go on to the saves of day 10, which begin at 170 s. Then the run is held up for 30 s, and
+// the restart is complete after 45 s, if it's like the first.
+fn third_restart_after_saves_of(slow_seconds: Int, quick_seconds: Int) -> Int? {
+  var slow = slow_saver + ", 85 compute 5, 90 wait 6"
+  var quick = quick_saver + ", 70 compute 5, 90 wait 6"
+  for date in 6..10 {
+    left = 90 + 20 * (date - 6)
+    slow += ", {left} compute {date}, {left + 5} wait {date + 1}"
+    quick += ", {left} compute {date}, {left + 20} wait {date + 1}"
+  }
+
+  saved = forecast_from([
+    slow + ", 170 save 10, {170 + slow_seconds} saved 10",
+    quick + ", 170 save 10, {170 + quick_seconds} saved 10",
+  ])
+  saved.predict(3)?.finished.seconds()
+}
+
+// A restart that isn't yet shown in full changes where the run is, but not what the next will cost.
+test third_restart_after_saves_of {
+  45, 30  => 345
+  145, 30 => 445
+  10, 30  => 345
+  10, 10  => 325
 }

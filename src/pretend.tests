@@ -8,7 +8,7 @@ import ./schedule { Schedule }
 // Whether a component saves before the exchange for a restart date, or after it.
 pub type Order = before | after
 
-// The times are in seconds.
+// The times are in seconds. Whatever its step, it attends the exchange for each restart date.
 pub data Component {
   step: Int,
   save: Int,
@@ -58,12 +58,13 @@ fn Model.play_day(edit self) {
   is_restart = @plan.date(@plan.first_from(day(@today))) == day(@today)
   attending = List
     .filled_by(@components.size, index => index)
-    .filter(index => @today % @components[index].days_per_step == 0)
+    .filter(index => is_restart or @today % @components[index].days_per_step == 0)
 
   var saved = List<Moment>()
   for index in attending {
     component = @components[index]
-    @log(index, :compute, @today - component.days_per_step, component.step)
+    reached = (@logs[index].last() else panic("it was launched")).date
+    @log(index, :compute, reached / day(1), component.step)
     if is_restart and component.order is :before { saved.push(@save(index)) }
     @log(index, :wait, @today)
   }

@@ -1,6 +1,7 @@
 // All that's known about a run. It takes in the logs' lines, and knows nothing of files or screens.
 import ./calendar { ModelTime }
 import ./config { Config, Name }
+import ./cost { Sample }
 import ./entry { Entry, Problem }
 import ./exchanges { Blame, Exchange, History }
 import ./forecast { Forecast }
@@ -38,6 +39,7 @@ pub type Run {
   pub readonly history: History,
   pub readonly last_complete: RestartPoint? = none,
   pub readonly last_missed: ModelTime? = none,
+  pub readonly sample: Sample? = none,  // The latest restart that the logs show in full.
   pub readonly forecast: Forecast? = none,
 }
   claim if @last_complete is some(point) { restarts.is_saved_by_all(@timelines, point.date) }
@@ -70,6 +72,7 @@ pub fn Run.take_in(edit self, component: Size, news: News) {
   @history.catch_up(@timelines)
   @last_complete = restarts.last_complete(@timelines)
   @last_missed = restarts.last_missed(@timelines, @config.plan)
+  @sample = cost.latest_in(@timelines, @config.plan)
   @forecast = @fresh_forecast()
 }
 
@@ -106,7 +109,7 @@ pub fn Run.recent_blame(self) -> List<Blame> { exchanges.blame_over(@recent(), @
 fn Run.fresh_forecast(self) -> Forecast? {
   window = @recent()
   measured = try pace.between_saves(window, @timelines.size)
-  Forecast.new(@timelines, @config.plan, try window.last(), measured)
+  Forecast.new(@timelines, @config.plan, try window.last(), measured, @sample?.cost())
 }
 
 pub fn Run.outlook(self, now: Moment) -> Outlook {

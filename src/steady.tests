@@ -119,6 +119,18 @@ test "when the saves change, the predictions go by the latest restart that's sho
   expect_exact(model, model.exchange_after(model.complete[2].date), 3, is_just_missed)
 }
 
+test "months of different lengths are predicted exactly, even with one exchange in each" {
+  var model = Model.new(
+    [
+      Component { step: 20, save: 30, order: :before },
+      Component { step: 5, save: 45, order: :after, days_per_step: each(1, 1000) },
+    ],
+    Schedule { calendar: :no_leap, start: 0, interval: :months(1) },
+  )
+  model.play(6)
+  expect_exact(model, model.exchange_after(model.complete[0].date), 2, is_just_missed: false)
+}
+
 test "a new job is predicted exactly as soon as its pace is known, wherever the old one died" (
   shape: Shape,
   survived: u8,

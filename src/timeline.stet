@@ -12,12 +12,16 @@ pub data Times { computing: Span = 0s, waiting: Span = 0s, saving: Span = 0s, ot
 // A component's way to an exchange, from leaving the one before until leaving this one.
 pub data Leg { date: ModelTime, arrived: Moment, times: Times }
 
+// `is_timed` means that the log has both of the save's lines, with nothing lost between them.
+pub data Save { date: ModelTime, is_timed: Bool }
+
 pub type Timeline {
   pub readonly first: Entry? = none,
   pub readonly last: Entry? = none,
   pub readonly totals: Times = Times {},
   pub readonly legs: List<Leg> = [],
   pub readonly saves: Map<ModelTime, Moment> = Map(),  // When each save that's intact was finished.
+  pub readonly job_saves: List<Save> = [],             // Those that this job finished, in order.
   pub readonly latest_save_took: Span? = none,
   current_leg: Times = Times {},
   has_gap: Bool = false,  // A line was lost since `last`.
@@ -71,6 +75,10 @@ pub fn Timeline.add(edit self, entry: Entry) {
     @totals.charge(activity, entry.time - last.time)
     @current_leg.charge(activity, entry.time - last.time)
     if last.event is :save and entry.event is :saved { @latest_save_took = entry.time - last.time }
+    if entry.event is :saved {
+      @job_saves.push(Save { date: entry.date, is_timed: activity is :saving })
+    }
+
     if last.event is :wait {
       @legs.push(Leg { date: last.date, arrived: last.time, times: @current_leg })
       @current_leg = Times {}
@@ -95,6 +103,17 @@ pub fn Timeline.mark_lost_line(edit self) {
 // A job that's killed can leave half a line, which then spoils the next job's `start`.
 pub fn Timeline.has_lost_start(self, next: Entry) -> Bool {
   @has_gap and @last is some(last) and next.time >= last.time and next.date < last.date
+}
+
+// Both dates are included.
+pub fn Timeline.legs_between(self, first: ModelTime, last: ModelTime) -> [Leg] {
+  later = @legs[@legs.partition_point(leg => leg.date < first)..]
+  later[..later.partition_point(leg => leg.date <= last)]
+}
+
+pub fn Timeline.saves_between(self, first: ModelTime, last: ModelTime) -> [Save] {
+  later = @job_saves[@job_saves.partition_point(save => save.date < first)..]
+  later[..later.partition_point(save => save.date <= last)]
 }
 
 table activity_after(event: Event) -> Activity {

@@ -1,0 +1,123 @@
+// What a restart costs, going by the latest one that the logs show in full.
+import ./calendar { ModelTime }
+import ./exchanges { Exchange }
+import ./replay
+import ./schedule { Schedule }
+import ./timeline { Span, Timeline }
+
+// Saves can overlap, follow each other or fill time that was spent waiting, so the time that a run
+// loses to them isn't the length of any one.
+pub data Cost {
+  before: Span,      // How much the saves put back the exchange for the restart's date.
+  after: Span,       // How much further they put back the next exchange that all attend.
+  finish: Duration,  // From the end of the first of those until the restart is complete.
+  // Every exchange that all attend has a restart. One's saves then share a step with the next
+  // one's, and `after` covers that whole step.
+  is_back_to_back: Bool = false,
+}
+
+// What's assumed until there's a sample: everyone saves after the exchange, for this long.
+pub fn Cost.assumed(save_time: Span) -> Cost {
+  Cost { before: 0s, after: save_time, finish: save_time }
+}
+
+// A complete restart, and the exchanges that its saves could hold up.
+pub type Sample {
+  date: ModelTime,
+  around: List<Exchange>,
+  components: Size,
+  finish: Duration,
+  is_back_to_back: Bool,
+}
+
+// Returns the latest restart that a job shows in full. `job` has an item for each component.
+pub fn latest_in(job: [Timeline], plan: Schedule) -> Sample? {
+  for _, save in reverse (try job.first()).job_saves {
+    if Sample.of(job, plan, save.date) is some(sample) { return sample }
+  }
+
+  none
+}
+
+// Returns none unless every component has saved this date, and has left both its exchange and the
+// next that all attend.
+fn Sample.of(job: [Timeline], plan: Schedule, date: ModelTime) -> Sample? {
+  if not all_attend(job, date) { return none }
+  var finished = try job[0].saves.get(date)
+  for component in job { finished = max(finished, try component.saves.get(date)) }
+
+  fewest_legs = (try job.min_by(component => component.legs.size)).legs
+  place = fewest_legs.partition_point(leg => leg.date <= date)
+  last = (try fewest_legs[place..].first_where(leg => all_attend(job, leg.date))).date
+  previous = fewest_legs[..place].last_where(leg => leg.date < date and all_attend(job, leg.date))
+  is_back_to_back = plan.date(plan.first_from(date + 1)) == last and is_scheduled(plan, date)
+  first = if is_back_to_back { date } else { previous?.date else 0 }
+
+  // A save for another date, or one with a line lost, would spoil the measurement.
+  for component in job {
+    saves = component.saves_between(first, last)
+    if not saves.any(save => save.date == date) { return none }
+    for save in saves {
+      is_expected = save.date == date or (is_back_to_back and save.date == last)
+      if not (is_expected and save.is_timed) { return none }
+    }
+  }
+
+  around = exchanges.match_up(job.map(component => component.legs_between(first, last)))
+  shared = around.filter(exchange => exchange.parts.size == job.size)
+  own = try shared.last_where(exchange => exchange.date == date)
+  finish = finish_after(own, try shared.last(), finished)
+  Sample { date, around, components: job.size, finish, is_back_to_back }
+}
+
+fn all_attend(job: [Timeline], date: ModelTime) -> Bool {
+  job.all(component => not component.legs_between(date, date).is_empty())
+}
+
+fn is_scheduled(plan: Schedule, date: ModelTime) -> Bool {
+  plan.date(plan.first_from(date)) == date
+}
+
+// A restart may be complete before its exchange ends. If that's only because the transfer was
+// slower than the next one, later restarts won't be early by as much.
+fn finish_after(own: Exchange, next: Exchange, finished: Moment) -> Duration {
+  usual_end = own.met() + (next.ended() - next.met())
+  finished - min(max(finished, usual_end), own.ended())
+}
+
+// The cost is the time that's gained by taking the saves out, which is just what the pace omits.
+pub fn Sample.cost(self) -> Cost {
+  unsaved = replay.replay(@around, @components, :no_saves)
+  shared = List
+    .filled_by(@around.size, index => index)
+    .filter(index => @around[index].parts.size == @components)
+  own = shared.last_where(index => @around[index].date == @date) else panic("all attended it")
+  next = shared[shared.size - 1]
+  gained = List.filled_by(@around.size, index => @around[index].met() - unsaved[index].met())
+
+  before = if @is_back_to_back {
+    0s
+  } else if shared.last_where(index => @around[index].date < @date) is some(previous) {
+    gained[own] - gained[previous]
+  } else {
+    // Starting up has skewed the arrivals at a job's first exchange, so go by those at the next.
+    delay_from_saves(@around[own], unsaved[next])
+  }
+
+  Cost {
+    before,
+    after: gained[next] - gained[own],
+    finish: @finish,
+    is_back_to_back: @is_back_to_back,
+  }
+}
+
+// How much `usual` would be put back by the saves on the way to `saving`. All attend both.
+fn delay_from_saves(saving: Exchange, usual: Exchange) -> Span {
+  var met = usual.met()
+  for index, part in usual.parts {
+    met = max(met, part.arrived + saving.parts[index].times.saving)
+  }
+
+  met - usual.met()
+}
