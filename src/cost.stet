@@ -31,7 +31,7 @@ pub type Sample {
 }
 
 // Returns the latest restart that a job shows in full. `job` has an item for each component.
-pub fn latest_in(job: [Timeline], plan: Schedule) -> Sample? {
+pub fn latest_in(job: [read Timeline], plan: Schedule) -> Sample? {
   for _, save in reverse (try job.first()).job_saves {
     if Sample.of(job, plan, save.date) is some(sample) { return sample }
   }
@@ -41,7 +41,7 @@ pub fn latest_in(job: [Timeline], plan: Schedule) -> Sample? {
 
 // Returns none unless every component has saved this date, and has left both its exchange and the
 // next that all attend.
-fn Sample.of(job: [Timeline], plan: Schedule, date: ModelTime) -> Sample? {
+fn Sample.of(job: [read Timeline], plan: Schedule, date: ModelTime) -> Sample? {
   if not all_attend(job, date) { return none }
   var finished = try job[0].saves.get(date)
   for component in job { finished = max(finished, try component.saves.get(date)) }
@@ -70,7 +70,7 @@ fn Sample.of(job: [Timeline], plan: Schedule, date: ModelTime) -> Sample? {
   Sample { date, around, components: job.size, finish, is_back_to_back }
 }
 
-fn all_attend(job: [Timeline], date: ModelTime) -> Bool {
+fn all_attend(job: [read Timeline], date: ModelTime) -> Bool {
   job.all(component => not component.legs_between(date, date).is_empty())
 }
 

@@ -10,7 +10,7 @@ fn forecast_from(logs: [Text]) -> Forecast {
     plan,
     window[window.size - 1],
     pace.between_saves(window, logs.size) else panic("the run is too short"),
-    cost.latest_in(timelines, plan)?.cost(),
+    cost.latest_in(timelines.map(item => item), plan)?.cost(),
   )
 }
 

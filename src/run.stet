@@ -5,6 +5,7 @@ import ./cost { Sample }
 import ./entry { Entry, Problem }
 import ./exchanges { Blame, Exchange, History }
 import ./forecast { Forecast }
+import ./jobs { Earlier }
 import ./pace
 import ./restarts { RestartPoint }
 import ./tail { News }
@@ -41,6 +42,7 @@ pub type Run {
   pub readonly last_missed: ModelTime? = none,
   pub readonly sample: Sample? = none,  // The latest restart that the logs show in full.
   pub readonly forecast: Forecast? = none,
+  earlier: List<Earlier>,
 }
   claim if @last_complete is some(point) { restarts.is_saved_by_all(@timelines, point.date) }
   claim every date: ModelTime {
@@ -56,6 +58,7 @@ pub fn Run.new(take config: Config) -> Run {
     logs: List.filled(count, LogState {}),
     timelines: List.filled(count, Timeline.new()),
     history: History.new(count),
+    earlier: List.filled(count, Earlier.new()),
   }
 }
 
@@ -66,30 +69,47 @@ pub fn Run.take_in(edit self, component: Size, news: News) {
   @logs[component].has_more = news.has_more
   if news.lines.is_empty() and not news.is_replaced { return }
 
-  if news.is_replaced { @timelines[component] = Timeline.new() }
-  began_job = read_lines(edit @timelines[component], edit @logs[component], news.lines, @config)
+  if news.is_replaced {
+    @timelines[component] = Timeline.new()
+    @earlier[component] = Earlier.new()
+  }
+
+  began_job = read_lines(
+    edit @timelines[component],
+    edit @earlier[component],
+    edit @logs[component],
+    news.lines,
+    @config,
+  )
   if began_job or news.is_replaced { @history = History.new(@timelines.size) }
   @history.catch_up(@timelines)
   @last_complete = restarts.last_complete(@timelines)
   @last_missed = restarts.last_missed(@timelines, @config.plan)
-  @sample = cost.latest_in(@timelines, @config.plan)
+  @sample = jobs.latest_sample(edit @earlier, @timelines, @config.plan)
   @forecast = @fresh_forecast()
 }
 
 // Returns whether one of the lines began a new job.
-fn read_lines(edit component: Timeline, edit log: LogState, lines: [u8], config: Config) -> Bool {
+fn read_lines(
+  edit component: Timeline,
+  edit earlier: Earlier,
+  edit log: LogState,
+  lines: [u8],
+  config: Config,
+) -> Bool {
   var began_job = false
   for line in (lines.strip_suffix("\n") else return false).split('\n') {
     log.lines_read += 1
     {
       if Entry.parse(line, config.plan.calendar) is some(parsed) {
-        if component.has_lost_start(parsed) {
-          component.add(Entry { ..parsed, event: :start })
+        has_lost_start = component.has_lost_start(parsed)
+        if has_lost_start or parsed.event is :start {
+          earlier.keep(component)
           began_job = true
         }
 
+        if has_lost_start { component.add(Entry { ..parsed, event: :start }) }
         component.add(parsed)
-        if parsed.event is :start { began_job = true }
       }
     } catch problem {
       component.mark_lost_line()

@@ -1,0 +1,44 @@
+// The earlier jobs in the logs, whose restarts a new job goes by until it has shown its own.
+//
+// The logs are read one after another, so a job may have ended in one before another has been
+// opened. Each component's jobs are therefore kept, and matched up by when they ran.
+import ./cost { Sample }
+import ./schedule { Schedule }
+import ./timeline { Timeline }
+
+// One component's earlier jobs, oldest first.
+pub type Earlier { jobs: List<Timeline> = [] }
+
+pub fn Earlier.new() -> Earlier { Earlier {} }
+
+pub fn Earlier.keep(edit self, ended: Timeline) {
+  if not ended.job_saves.is_empty() { @jobs.push(ended) }
+}
+
+// Returns the latest restart that any job shows in full, and forgets the jobs before that one.
+// `earlier` and `current` have an item for each component.
+pub fn latest_sample(edit earlier: [Earlier], current: [Timeline], plan: Schedule) -> Sample? {
+  (sample, places) = try search(earlier, current, plan)
+  for component, place in places { earlier[component].jobs.remove_range(0, place) }
+  sample
+}
+
+// Also returns the job's place among each component's jobs, of which the current one is the last.
+fn search(earlier: [Earlier], current: [Timeline], plan: Schedule) -> (Sample, List<Size>)? {
+  var places: List<Size> = earlier.map(own => own.jobs.size)
+  loop {
+    var job = List<read Timeline>()
+    for component, place in places {
+      job.push(earlier[component].jobs.get(place) else current[component])
+    }
+
+    // A log has no part in a job that it failed to launch in, so the places needn't be the same.
+    launches = job.filter_map(source => source.first?.time)
+    if launches.size < job.size { return none }
+    newest = try launches.find_max_by(launch => launch)
+    is_one_job = job.all(source => source.last is some(last) and last.time > launches[newest])
+    if is_one_job and cost.latest_in(job, plan) is some(sample) { return (sample, places) }
+    if places[newest] == 0 { return none }
+    places[newest] -= 1
+  }
+}
