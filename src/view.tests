@@ -301,3 +301,20 @@ test "a new job goes by what the old job's restarts cost" {
   expect rig.screen().contains("Next restart 1850-05-01 IN TIME due in 8m 40s")
   rig.expect_stop("1853-07-01", 38_080)
 }
+
+test "a preview allows for a save that the quicker component would have to wait for" {
+  // A day would take the ocean's 5 s, but the one with a restart would still take 50 s.
+  var rig = Rig.watching(quick_ocean(:after), 2090, 30_890)
+  expect rig.screen("4" + "+".repeat(20)).contains("Final restart 1854-01-01 1862-07-01")
+}
+
+test "a preview takes nothing off computing that's been done already" {
+  // The ocean is 10 s from the end of its month, so 1850-05-01 can't be complete before 4,118 s.
+  model = monthly(
+    Component { step: 1, save: 30, order: :after },
+    Component { step: 1000, save: 30, order: :after, days_per_step: 30 },
+  )
+  var rig = Rig.watching(model, 4080, 4110)
+  expect rig.screen("4").contains("If ocean computed in 20% less time")
+  expect rig.screen().contains("Next restart TOO LATE TOO LATE")
+}
