@@ -1,6 +1,7 @@
 // A pretend model for other modules' tests. It plays a run step by step, and shares no code with
 // the predictions, so it says when each restart really becomes complete.
 import ./entry { Entry, Event }
+import ./replay { Speedup }
 import ./restarts { RestartPoint }
 import ./samples { at, day }
 import ./schedule { Schedule }
@@ -20,6 +21,7 @@ pub data Component {
 
 pub type Model {
   pub components: List<Component>,
+  pub quicker: (Speedup, Moment)? = none,  // It applies to all computing from that moment on.
   pub readonly plan: Schedule,
   pub readonly logs: List<List<Entry>>,
   pub readonly complete: List<RestartPoint> = [],
@@ -62,10 +64,8 @@ fn Model.play_day(edit self) {
 
   var saved = List<Moment>()
   for index in attending {
-    component = @components[index]
-    reached = (@logs[index].last() else panic("it was launched")).date
-    @log(index, :compute, reached / day(1), component.step)
-    if is_restart and component.order is :before { saved.push(@save(index)) }
+    @compute(index)
+    if is_restart and @components[index].order is :before { saved.push(@save(index)) }
     @log(index, :wait, @today)
   }
 
@@ -78,6 +78,15 @@ fn Model.play_day(edit self) {
   }
 
   if saved.max() is some(finished) { @complete.push(RestartPoint { date: day(@today), finished }) }
+}
+
+fn Model.compute(edit self, index: Size) {
+  began = @clocks[index]
+  reached = (@logs[index].last() else panic("it was launched")).date
+  @log(index, :compute, reached / day(1), @components[index].step)
+  if @quicker is some((speedup, since)) and speedup.component == index and @clocks[index] > since {
+    @clocks[index] -= (@clocks[index] - max(began, since)) * speedup.percent / 100
+  }
 }
 
 // Returns when the save was finished.

@@ -1,6 +1,8 @@
 // Watches steady runs of every shape, and compares what the board says with what really happens.
 import ./config { Config }
 import ./pretend { Component, Model, Order }
+import ./preview { Preview }
+import ./replay { Speedup }
 import ./run { Run }
 import ./samples { at, day }
 import ./schedule { Schedule }
@@ -149,4 +151,37 @@ test "a new job is predicted exactly as soon as its pace is known, wherever the 
   model.play(6)
   second_exchange = model.exchange_after(resumed + day(shape.days_per_round()))
   expect_exact(model, second_exchange, already + 2, is_just_missed)
+}
+
+type Offered = Int where 5 <= it <= 95
+
+test "no restart is previewed as sooner than it would be if the speed-up began now" (
+  shape: Shape,
+  which: Small,
+  percent: Offered,
+  look: u16,
+) {
+  speedup = Speedup { component: which % shape.components.size, percent }
+  var model = shape.model(), quicker = shape.model()
+  model.play(5)
+  moments = looks(model, model.exchange_after(model.complete[0].date), model.complete[2].finished)
+  now = moments[Int(look) * 7919 % moments.size]
+  quicker.quicker = (speedup, now)
+  quicker.play(5)
+
+  var watcher = Watcher.new(model, at(1_000_000))
+  watcher.read_until(model, now)
+  :running(actual) = watcher.run.outlook(now) else panic("it isn't running")
+  previewed = Preview.of(watcher.run, actual, speedup) else panic("steps take time")
+
+  // It may leave out the gain in the round that's under way, but no more.
+  sped_up = model.components[speedup.component]
+  round_gain = 1s * sped_up.step * (shape.days_per_round() / sped_up.days_per_step) * percent / 100
+  for ahead, real in quicker.complete.filter(point => point.finished > now) {
+    promised = previewed.forecast.predict(actual.next + ahead) else panic("it has a date")
+    expect promised.date == real.date
+    expect real.finished <= promised.finished <= real.finished + round_gain
+    expect actual.predict(actual.next + ahead) is some(as_is)
+      and promised.finished <= as_is.finished
+  }
 }
