@@ -50,8 +50,7 @@ pub fn Forecast.new(
 pub fn Forecast.predict(self, number: RestartNumber) -> RestartPoint? {
   date = try @plan.date(number)
   stepping = @pace.micros_for(date - @from_date)
-  micros =
-    try Int.of(@from_time.micros() + stepping + @micros_held_up(number) + @cost.finish.micros())
+  micros = try Int.of(stepping + @micros_held_up(number) + (@from_time + @cost.finish).micros())
   RestartPoint { date, finished: try Moment.checked_from_micros(micros) }
 }
 
