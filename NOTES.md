@@ -23,6 +23,7 @@
 - A new job in the same logs goes by the latest restart that an earlier job showed in full, until it has its own. Logs belong to the same job if they overlap in time.
 - Until a restart is shown in full, a prediction adds the slowest of the components' latest saves for each one on the way. Until a save has been timed it adds nothing, and the board warns of that.
 - A restart that's complete, but not yet shown in full, moves the predictions once by as much as it was early or late.
+- A preview speeds up only the computing that's still to do, and measures the restart's cost again with the quicker component. It may leave out the gain in the step that's under way, and is never later than the real prediction.
 - Time by which the next exchange is overdue puts every prediction back. The run is stalled once that's over a minute, and over three steps and a save.
 - No date is recommended while the logs are being read, the pace is unknown or the run is stalled. If no coming restart fits, a component has stopped or the booking has ended, the last complete one is recommended.
 - `s` replaces stop.json, and doesn't stop the model. The saved date is marked AT RISK if it becomes later than the recommendation.

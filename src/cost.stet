@@ -1,7 +1,7 @@
 // What a restart costs, going by the latest one that the logs show in full.
 import ./calendar { ModelTime }
 import ./exchanges { Exchange }
-import ./replay
+import ./replay { Speedup }
 import ./schedule { Schedule }
 import ./timeline { Span, Timeline }
 
@@ -83,6 +83,11 @@ fn is_scheduled(plan: Schedule, date: ModelTime) -> Bool {
 fn finish_after(own: Exchange, next: Exchange, finished: Moment) -> Duration {
   usual_end = own.met() + (next.ended() - next.met())
   finished - min(max(finished, usual_end), own.ended())
+}
+
+// The same restart, as it would have gone with one component faster.
+pub fn Sample.sped_up(self, speedup: Speedup) -> Sample {
+  Sample { ..self, around: replay.replay(@around, @components, :faster(speedup)) }
 }
 
 // The cost is the time that's gained by taking the saves out, which is just what the pace omits.

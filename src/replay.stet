@@ -7,6 +7,10 @@ pub type Percent = Int where 0 <= it <= 100
 // One component computes in `percent` less time.
 pub data Speedup { component: Size, percent: Percent }
 
+pub fn Speedup.time_cut(self, computing: Span) -> Span {
+  1us * Int(i128(computing.micros()) * @percent / 100)
+}
+
 pub type Change = no_saves | faster(Speedup)
 
 pub fn Change.time_cut(self, part: Part) -> Span {
@@ -21,9 +25,8 @@ pub fn Change.time_cut(self, part: Part) -> Span {
 
   match self {
     :no_saves => part.times.saving
-    :faster(speedup) if speedup.component == part.component => {
-      1us * Int(i128(part.times.computing.micros()) * speedup.percent / 100)
-    }
+    :faster(speedup) if speedup.component == part.component =>
+      speedup.time_cut(part.times.computing)
     :faster(_) => 0s
   }
 }

@@ -172,13 +172,16 @@ test "no restart is previewed as sooner than it would be if the speed-up began n
   var watcher = Watcher.new(model, at(1_000_000))
   watcher.read_until(model, now)
   :running(actual) = watcher.run.outlook(now) else panic("it isn't running")
-  previewed = Preview.of(watcher.run, actual, speedup) else panic("steps take time")
+  previewed = Preview.of(watcher.run, actual, speedup, now) else panic("steps take time")
 
-  // It may leave out the gain in the round that's under way, but no more.
+  // It may leave out the gain in the round that's under way, but no more. A round lasts until the
+  // slowest transfer ends, by when this component may have begun the next.
   sped_up = model.components[speedup.component]
-  round_gain = 1s * sped_up.step * (shape.days_per_round() / sped_up.days_per_step) * percent / 100
+  head_start = (model.components.map(other => other.transfer).max() else 0) - sped_up.transfer
+  round_seconds = sped_up.step * (shape.days_per_round() / sped_up.days_per_step) + head_start
+  round_gain = 1s * round_seconds * percent / 100
   for ahead, real in quicker.complete.filter(point => point.finished > now) {
-    promised = previewed.forecast.predict(actual.next + ahead) else panic("it has a date")
+    promised = previewed.predict(actual.next + ahead) else panic("it has a date")
     expect promised.date == real.date
     expect real.finished <= promised.finished <= real.finished + round_gain
     expect actual.predict(actual.next + ahead) is some(as_is)

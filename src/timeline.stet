@@ -116,6 +116,18 @@ pub fn Timeline.saves_between(self, first: ModelTime, last: ModelTime) -> [Save]
   later[..later.partition_point(save => save.date <= last)]
 }
 
+// The computing that's been done by now, on the way to exchanges after this date.
+pub fn Timeline.computing_since(self, date: ModelTime, now: Moment) -> Span {
+  left = @legs[@legs.partition_point(leg => leg.date <= date)..]
+  going_on = if @last is some(last) and last.event is :compute {
+    max(now - last.time, 0s)
+  } else {
+    0s
+  }
+
+  left.sum(leg => leg.times.computing) + @current_leg.computing + going_on
+}
+
 table activity_after(event: Event) -> Activity {
   :compute                  => :computing
   :wait                     => :waiting

@@ -305,7 +305,7 @@ test "a new job goes by what the old job's restarts cost" {
 test "a preview allows for a save that the quicker component would have to wait for" {
   // A day would take the ocean's 5 s, but the one with a restart would still take 50 s.
   var rig = Rig.watching(quick_ocean(:after), 2090, 30_890)
-  expect rig.screen("4" + "+".repeat(20)).contains("Final restart 1854-01-01 1862-07-01")
+  expect rig.screen("4" + "+".repeat(20)).contains("Final restart 1854-02-01 1862-07-01")
 }
 
 test "a preview takes nothing off computing that's been done already" {
@@ -317,4 +317,9 @@ test "a preview takes nothing off computing that's been done already" {
   var rig = Rig.watching(model, 4080, 4110)
   expect rig.screen("4").contains("If ocean computed in 20% less time")
   expect rig.screen().contains("Next restart TOO LATE TOO LATE")
+}
+
+test "a preview says when only the restarts would be quicker" {
+  var rig = Rig.watching(evenly_matched(:before), 2360, 31_160)
+  expect rig.screen("4").contains("No gain in pace, but each restart would cost 4.0s less.")
 }

@@ -10,7 +10,7 @@ fn preview_page(current: Run, now: Moment, edit trial: Trial) {
   :running(actual) =
     current.outlook(now) else return empty_page("A preview needs a run that's making progress.")
   count = current.names().size
-  as_is = Preview { forecast: actual, bottleneck: exchanges.bottleneck(current.recent_blame()) }
+  as_is = Preview.as_is(current, actual)
 
   var chosen: Size = trial.component else as_is.bottleneck else 0
   ui.row(height: :fill, () => {
@@ -22,7 +22,8 @@ fn preview_page(current: Run, now: Moment, edit trial: Trial) {
 
     title = "If {current.names()[chosen]} computed in {trial.percent}% less time"
     ui.panel(title, width: :fill, padding: (1, 0), () => {
-      faster = Preview.of(current, actual, Speedup { component: chosen, percent: trial.percent })
+      speedup = Speedup { component: chosen, percent: trial.percent }
+      faster = Preview.of(current, actual, speedup, now)
         else return ui.text("The exchanges would be too quick to measure.")
       comparison(current, as_is, faster)
     })
@@ -44,13 +45,16 @@ fn comparison(current: Run, as_is: Preview, faster: Preview) {
     text_column("Preview", preview_cells(current, faster))
   })
 
-  (before, after) = (as_is.forecast.pace.elapsed, faster.forecast.pace.elapsed)
+  (before, after) = (as_is.pace().elapsed, faster.pace().elapsed)
   ui.label("")
   if after < before {
     ui.text(
       "The whole model would run {wording.percent(before - after, after)} faster.",
       style: good,
     )
+  } else if faster.hold_up() < as_is.hold_up() {
+    gain = duration(as_is.hold_up() - faster.hold_up())
+    ui.text("No gain in pace, but each restart would cost {gain} less.", style: doubtful)
   } else {
     ui.text("No gain: it would only wait longer for the others.", style: doubtful)
   }
@@ -62,12 +66,11 @@ fn comparison(current: Run, as_is: Preview, faster: Preview) {
 }
 
 fn preview_cells(current: Run, shown: Preview) -> List<Text> {
-  expected = shown.forecast
-  final = expected.last_point_by(current.config.booking_ends) else current.last_complete
+  final = shown.last_point_by(current.config.booking_ends) else current.last_complete
   [
-    wording.years(expected.pace.years_per_day(current.config.plan.calendar)),
+    wording.years(shown.pace().years_per_day(current.config.plan.calendar)),
     shown.bottleneck.map(index => "{current.names()[index]}") else "none",
-    expected.predict(expected.next).map(point => verdict(current, point.finished).text) else "-",
+    shown.next_restart().map(point => verdict(current, point.finished).text) else "-",
     final.map(point => date_text(current, point.date)) else "none",
   ]
 }
