@@ -50,7 +50,8 @@ fn Sample.of(job: [read Timeline], plan: Schedule, date: ModelTime) -> Sample? {
   place = fewest_legs.partition_point(leg => leg.date <= date)
   last = (try fewest_legs[place..].first_where(leg => all_attend(job, leg.date))).date
   previous = fewest_legs[..place].last_where(leg => leg.date < date and all_attend(job, leg.date))
-  is_back_to_back = plan.date(plan.first_from(date + 1)) == last and is_scheduled(plan, date)
+  number = plan.first_from(date)
+  is_back_to_back = plan.date(number) == date and plan.date(number + 1) == last
   first = if is_back_to_back { date } else { previous?.date else 0 }
 
   // A save for another date, or one with a line lost, would spoil the measurement.
@@ -72,10 +73,6 @@ fn Sample.of(job: [read Timeline], plan: Schedule, date: ModelTime) -> Sample? {
 
 fn all_attend(job: [read Timeline], date: ModelTime) -> Bool {
   job.all(component => not component.legs_between(date, date).is_empty())
-}
-
-fn is_scheduled(plan: Schedule, date: ModelTime) -> Bool {
-  plan.date(plan.first_from(date)) == date
 }
 
 // A restart may be complete before its exchange ends. If that's only because the transfer was

@@ -12,7 +12,7 @@ pub type Earlier { jobs: List<Timeline> = [] }
 pub fn Earlier.new() -> Earlier { Earlier {} }
 
 pub fn Earlier.keep(edit self, ended: Timeline) {
-  if not ended.job_saves.is_empty() { @jobs.push(ended) }
+  if not ended.job_saves.is_empty() { @jobs.push(ended.job_alone()) }
 }
 
 // Returns the latest restart that any job shows in full, and forgets the jobs before that one.

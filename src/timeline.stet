@@ -30,6 +30,7 @@ pub type Timeline {
   claim @legs.sum(leg => leg.times.computing.micros()) + @current_leg.computing.micros()
     <= @totals.computing.micros()
   claim (@first is none) == (@last is none)
+  claim if @first is some(first) and @last is some(last) { first.date <= last.date }
   claim if @last is some(last) and last.event is :save | :saved {
     @saves.has(last.date) == (last.event is :saved)
   }
@@ -103,6 +104,12 @@ pub fn Timeline.mark_lost_line(edit self) {
 // A job that's killed can leave half a line, which then spoils the next job's `start`.
 pub fn Timeline.has_lost_start(self, next: Entry) -> Bool {
   @has_gap and @last is some(last) and next.time >= last.time and next.date < last.date
+}
+
+// A copy without the saves from before the job began, which grow with every job.
+pub fn Timeline.job_alone(self) -> Timeline {
+  began = @first?.date else 0
+  Timeline { ..self, saves: @saves.filter((date, _) => date >= began) }
 }
 
 // Both dates are included.
