@@ -188,3 +188,33 @@ test "no restart is previewed as sooner than it would be if the speed-up began n
       and promised.finished <= as_is.finished
   }
 }
+
+type Damage = List<(u16, Bool)> where it.size <= 8
+
+test "whichever lines are lost, no restart is predicted for the past, and a preview can be made" (
+  shape: Shape,
+  damage: Damage,
+) {
+  var model = shape.model()
+  model.play(3)
+  model.launch(model.complete[2].finished + 1h, model.complete[1].date / day(1))
+  model.play(3)
+  var lines = List<(Size, Text)>()
+  var watcher = Watcher.new(model, at(1_000_000))
+  for index, log in model.logs {
+    for line in log { lines.push((index, model.text([line]))) }
+  }
+
+  lines.sort_by(((_, text)) => text.cut(' ').0)
+  for (place, is_torn) in damage {
+    lines[place % lines.size].1 = if is_torn { "torn\n" } else { "" }
+  }
+
+  now = model.complete[5].finished
+  for (index, text) in lines {
+    watcher.run.take_in(index, News { lines: text.into_bytes() })
+    actual = (watcher.run.forecast else continue).as_of(now)
+    expect actual.predict(actual.next) is some(next) and next.finished >= now
+    _ = Preview.of(watcher.run, actual, Speedup { component: 0, percent: 95 }, now)
+  }
+}
