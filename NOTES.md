@@ -1,9 +1,7 @@
 # Notes
 
 ## Open questions
-- SPEC.md gives no log format. The board reads one of its own, so a real model needs a few print statements or a converter. Is there an existing format that it should read?
-- The components are taken to run side by side, and to meet at each exchange. If they take turns on the same processors, computing and waiting are still told apart, but who is blamed and the speed-up preview aren't reliable. Does that layout matter?
-- The CF calendar `standard`, also called `gregorian`, changes from Julian to Gregorian in 1582. It's refused, since `proleptic_gregorian` matches it only after that year. Does any run need it?
+- A pause between `saved` and a component's next line counts toward the pace, and not toward the restart's cost, since the pace has to stay as it is. A run that pauses after every save is therefore not predicted to the second. Do real models pause there for long enough to matter?
 
 ## Rules that must always hold
 1. A restart point counts only when every component has finished saving the same model date.
@@ -14,6 +12,7 @@
 6. The board never changes my logs, and never leaves half a recommendation.
 
 ## Other rules
+- The CF calendar `standard`, also called `gregorian`, is refused, since it changes from Julian to Gregorian in 1582.
 - The last component to reach an exchange is blamed for the others' waiting up to its arrival, and a tie shares the blame. The rest of a wait is the transfer. This trusts the components' clocks to agree.
 - Components may couple at different rates. An exchange is listed once every log has reached its date. The pace needs two exchanges that all of them attended.
 - The pace, the bottleneck and the preview go by the last 31 model days, or the last 30 coupling steps if that's longer. A year is the calendar's mean year.
@@ -21,10 +20,9 @@
 - A prediction goes by the latest restart that the logs show in full. Each restart on the way holds the run up for as long as that one's saves did, and is complete as long after its exchange as that one was.
 - A restart is shown in full once it's complete, and every component has left both its exchange and the next that all attend. It's passed over if a line was lost during one of its saves, or if another date was saved in the step before or after it, unless the schedule has a restart at every such exchange.
 - A new job in the same logs goes by the latest restart that an earlier job showed in full, until it has its own. Logs belong to the same job if they overlap in time.
-- Until a restart is shown in full, a prediction adds the slowest of the components' latest saves for each one on the way. Until a save has been timed it adds nothing, and the board warns of that.
 - A restart that's complete, but not yet shown in full, moves the predictions once by as much as it was early or late.
 - A preview speeds up only the computing that's still to do, and measures the restart's cost again with the quicker component. It may leave out the gain in the step that's under way, and is never later than the real prediction.
-- Time by which the next exchange is overdue puts every prediction back. The run is stalled once that's over a minute, and over three steps and a save.
+- Time by which the next exchange is overdue puts every prediction back. The run is stalled once that's over a minute, and over three steps and the slowest of the latest saves.
 - No date is recommended while the logs are being read, the pace is unknown or the run is stalled. If no coming restart fits, a component has stopped or the booking has ended, the last complete one is recommended.
 - `s` replaces stop.json, and doesn't stop the model. The saved date is marked AT RISK if it becomes later than the recommendation.
 - Monthly restarts from the 31st fall on the last day of a shorter month. Years run from 0 to about a million.
