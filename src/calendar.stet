@@ -104,11 +104,17 @@ fn Calendar.year_of(self, number: DayNumber) -> Year {
 // Keeps the day of the month and the time of day. A month that's too short gives its last day.
 // Returns none past the end of ModelTime.
 pub fn Calendar.plus_months(self, time: ModelTime, months: Size) -> ModelTime? {
+  claim if result is some(later) { is_months_after(self, time, months, later) }
+  claim every later: ModelTime {
+    if is_months_after(self, time, months, later) { result == later }
+  }
+
   from = @date_of(time / seconds_per_day)
   months_since_zero = from.year * 12 + from.month - 1 + months
   year = try Year.of(months_since_zero / 12)
   month = months_since_zero % 12 + 1
   date = Date { year, month, day: min(from.day, @days_in_month(year, month)) }
+  proof day_number_reads_back(self, date)
   ModelTime.of(@day_number(date) * seconds_per_day + time % seconds_per_day)
 }
 
@@ -179,9 +185,34 @@ spec fn is_next_day(calendar: Calendar, date: Date, next: Date) -> Bool {
   }
 }
 
+// `later` is this many months on, at the same time of day. It's on the same day of the month, or on
+// the last day of a month that's too short for that.
+pub spec fn is_months_after(
+  calendar: Calendar,
+  time: ModelTime,
+  months: Int,
+  later: ModelTime,
+) -> Bool {
+  from = calendar.date_of(time / seconds_per_day)
+  to = calendar.date_of(later / seconds_per_day)
+  12 * (to.year - from.year) + (to.month - from.month) == months
+    and to.day == min(from.day, month_length(calendar, to.year, to.month))
+    and later % seconds_per_day == time % seconds_per_day
+}
+
 // No day is skipped or counted twice, so subtracting day numbers counts days exactly.
 pub proof fn days_are_consecutive(calendar: Calendar, date: Date, next: Date) {
   require calendar.has(date), is_next_day(calendar, date, next)
 
   claim calendar.day_number(next) == calendar.day_number(date) + 1
+}
+
+// No two dates share a day number, so `date_of` finds the date that a number came from.
+pub proof fn day_number_reads_back(calendar: Calendar, date: Date) {
+  require calendar.has(date)
+
+  claim calendar.day_number(date) >= 0
+  claim if DayNumber.of(calendar.day_number(date)) is some(number) {
+    calendar.date_of(number) == date
+  }
 }

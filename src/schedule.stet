@@ -27,6 +27,11 @@ pub fn Interval.parse(text: Str) -> Interval? {
 // Returns none past the end of the calendar. Each restart is counted from the start, so a short
 // month doesn't pull the later ones back.
 pub fn Schedule.date(self, number: RestartNumber) -> ModelTime? {
+  claim if result is some(date) { is_due_at(self, number, date) }
+  claim every date: ModelTime {
+    if is_due_at(self, number, date) { result == date }
+  }
+
   match @interval {
     :days(days) => ModelTime.of(@start + try calendar.DayNumber.of(days * number) * seconds_per_day)
     :months(months) => @calendar.plus_months(@start, try Size.of(months * number))
@@ -35,6 +40,19 @@ pub fn Schedule.date(self, number: RestartNumber) -> ModelTime? {
 
 // Returns the first restart that's due at `time` or later. It may be past the end of the calendar.
 pub fn Schedule.first_from(self, time: Int) -> RestartNumber {
+  claim result >= 1
+  claim every number: RestartNumber {
+    if number >= 1 and @date(number) is some(date) { (date >= time) == (number >= result) }
+  }
+
+  prove every earlier: RestartNumber, later: RestartNumber {
+    if earlier < later and @date(later) is some(second) {
+      @date(earlier) is some(first) and first < second
+    }
+  } by {
+    restarts_are_in_order(self, earlier, later)
+  }
+
   last_where(0, number => @date(number) is some(date) and date < time) + 1
 }
 
@@ -52,6 +70,14 @@ pub inline fn last_where(first: RestartNumber, test: fn(RestartNumber) -> Bool) 
   }
 
   low
+}
+
+spec fn is_due_at(schedule: Schedule, number: RestartNumber, date: ModelTime) -> Bool {
+  match schedule.interval {
+    :days(days) => date - schedule.start == number * days * seconds_per_day
+    :months(months) =>
+      calendar.is_months_after(schedule.calendar, schedule.start, number * months, date)
+  }
 }
 
 pub proof fn restarts_are_in_order(
