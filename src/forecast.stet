@@ -28,6 +28,9 @@ pub fn Forecast.new(
   pace: Pace,
   measured: Cost?,
 ) -> Forecast {
+  claim result.plan == plan and result.pace == pace
+  claim result.next == restarts.next_due(timelines, plan)
+
   // Until a save has been timed, only the margin allows for them, and the board says so.
   save_time = restarts.save_time(timelines) else 0s
   cost = measured else Cost.assumed(save_time)
@@ -132,6 +135,9 @@ fn Forecast.is_within_a_step(self, restart_date: ModelTime) -> Bool {
 
 // Time that passes with no progress is lost, so it puts every prediction back.
 pub fn Forecast.as_of(self, now: Moment) -> Forecast {
+  claim result == Forecast { ..self, from_time: result.from_time }
+  claim result.from_time >= @from_time
+
   Forecast { ..self, from_time: @from_time + @overdue(now) }
 }
 

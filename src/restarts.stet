@@ -10,6 +10,10 @@ pub data RestartPoint { date: ModelTime, finished: Moment }
 pub fn complete(timelines: [Timeline], date: ModelTime) -> RestartPoint? {
   claim (result is not none) == is_saved_by_all(timelines, date)
   claim if result is some(point) { point.date == date }
+  claim if result is some(point) {
+    (every component in timelines { component.saves[date] <= point.finished })
+      and any component in timelines { component.saves[date] == point.finished }
+  }
 
   var finished = try (try timelines.first()).saves.get(date)
   for component in timelines { finished = max(finished, try component.saves.get(date)) }
@@ -18,6 +22,7 @@ pub fn complete(timelines: [Timeline], date: ModelTime) -> RestartPoint? {
 
 pub fn last_complete(timelines: [Timeline]) -> RestartPoint? {
   claim if result is some(point) { is_saved_by_all(timelines, point.date) }
+  claim if result is some(point) { complete(timelines, point.date) == point }
   claim every date: ModelTime {
     if is_saved_by_all(timelines, date) { result is some(point) and point.date >= date }
   }
@@ -54,6 +59,12 @@ pub fn dates_logged(timelines: [Timeline], first: ModelTime) -> List<ModelTime> 
 // Returns the first scheduled restart that isn't complete, and that no component has gone past
 // without saving.
 pub fn next_due(timelines: [Timeline], plan: Schedule) -> RestartNumber {
+  claim if plan.date(result) is some(due) {
+    every date: ModelTime {
+      if is_saved_by_all(timelines, date) { date < due }
+    }
+  }
+
   dates = timelines.filter_map(component => component.last?.date)
   slowest = dates.min() else return 1
   leading = dates.max() else return 1

@@ -8,6 +8,7 @@ import ./forecast { Forecast }
 import ./jobs { Earlier }
 import ./pace
 import ./restarts { RestartPoint }
+import ./schedule { Schedule }
 import ./tail { News }
 import ./timeline { Timeline }
 
@@ -45,10 +46,16 @@ pub type Run {
   earlier: List<Earlier>,
 }
   claim if @last_complete is some(point) { restarts.is_saved_by_all(@timelines, point.date) }
+  claim if @last_complete is some(point) { restarts.complete(@timelines, point.date) == point }
   claim every date: ModelTime {
     if restarts.is_saved_by_all(@timelines, date) {
       @last_complete is some(point) and point.date >= date
     }
+  }
+  // The forecast is for this run's schedule, and begins after its last complete restart.
+  claim if @forecast is some(known) { known.plan == @config.plan }
+  claim if @forecast is some(known) and @last_complete is some(point) {
+    if known.plan.date(known.next) is some(due) { point.date < due }
   }
 
 pub fn Run.new(take config: Config) -> Run {
@@ -86,7 +93,7 @@ pub fn Run.take_in(edit self, component: Size, news: News) {
   @last_complete = restarts.last_complete(@timelines)
   @last_missed = restarts.last_missed(@timelines, @config.plan)
   @sample = jobs.latest_sample(edit @earlier, @timelines, @config.plan)
-  @forecast = @fresh_forecast()
+  @forecast = forecast_from(@history, @timelines, @config.plan, @sample)
 }
 
 // Returns whether one of the lines began a new job.
@@ -126,13 +133,38 @@ pub fn Run.recent(self) -> [Exchange] { pace.recent_window(@history.exchanges, @
 
 pub fn Run.recent_blame(self) -> List<Blame> { exchanges.blame_over(@recent(), @timelines.size) }
 
-fn Run.fresh_forecast(self) -> Forecast? {
-  window = @recent()
-  measured = try pace.between_saves(window, @timelines.size)
-  Forecast.new(@timelines, @config.plan, try window.last(), measured, @sample?.cost())
+fn forecast_from(
+  history: History,
+  timelines: [Timeline],
+  plan: Schedule,
+  sample: Sample?,
+) -> Forecast? {
+  window = pace.recent_window(history.exchanges, timelines.size)
+  measured = try pace.between_saves(window, timelines.size)
+  Forecast.new(timelines, plan, try window.last(), measured, sample?.cost())
+}
+
+// The board has read all that the logs hold.
+pub spec fn Run.is_up_to_date(self) -> Bool {
+  every log in @logs { not log.has_more }
+}
+
+// No more restarts can be counted on.
+pub spec fn Run.has_ended(self, now: Moment) -> Bool {
+  now >= @config.booking_ends
+    or any component in @timelines { component.last is some(last) and last.event is :stop }
 }
 
 pub fn Run.outlook(self, now: Moment) -> Outlook {
+  claim (result is :reading) == not @is_up_to_date()
+  claim (result is :stopped | :out_of_time) == (@is_up_to_date() and @has_ended(now))
+  claim (result is :running(_))
+    == (@is_up_to_date()
+      and not @has_ended(now)
+      and @forecast is some(known)
+      and not known.is_stalled(now))
+  claim if result is :running(expected) { @forecast?.as_of(now) == expected }
+
   if @logs.any(log => log.has_more) { return :reading }
   if @timelines.any(component => component.last?.event == :stop) { return :stopped }
   if now >= @config.booking_ends { return :out_of_time }

@@ -1,6 +1,7 @@
 // The recommended stopping date, and the file that it's saved in.
 import json { Json }
 import ./calendar { Calendar, ModelTime }
+import ./forecast { Forecast }
 import ./restarts { RestartPoint }
 import ./run { Run }
 import ./schedule { RestartNumber }
@@ -29,8 +30,32 @@ pub fn recommend(current: Run, now: Moment) -> RestartPoint? {
     }
   }
 
+  // If no coming restart fits, or the job has ended, it's the last complete one.
+  claim if current.is_up_to_date() and current.has_ended(now) { result == current.last_complete }
+  claim if current.outlook(now) is :running(expected) {
+    result == current.last_complete or any number: RestartNumber { fits(current, expected, number) }
+  }
+
+  // There's no date while the board can't tell. Otherwise, no work that's been saved is given up.
+  claim if current.outlook(now) is :reading | :measuring | :stalled(_) {
+    result is none
+  } else {
+    every date: ModelTime {
+      if restarts.is_saved_by_all(current.timelines, date) {
+        result is some(point) and point.date >= date
+      }
+    }
+  }
+
   if not current.outlook(now).is_known() { return none }
   current.last_restart_by(current.config.deadline(), now)
+}
+
+// The restart is still to come, and is predicted to be complete a margin before the booking ends.
+spec fn fits(current: Run, expected: Forecast, number: RestartNumber) -> Bool {
+  number >= expected.next
+    and expected.predict(number) is some(point)
+    and point.finished <= current.config.booking_ends - current.config.margin
 }
 
 // What has become of a date that was saved earlier.

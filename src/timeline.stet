@@ -31,6 +31,7 @@ pub type Timeline {
     <= @totals.computing.micros()
   claim (@first is none) == (@last is none)
   claim if @first is some(first) and @last is some(last) { first.date <= last.date }
+  claim every date, _ in @saves { @last is some(last) and date <= last.date }
   claim if @last is some(last) and last.event is :save | :saved {
     @saves.has(last.date) == (last.event is :saved)
   }
