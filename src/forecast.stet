@@ -18,7 +18,7 @@ pub data Forecast {
   pace: Pace,
   cost: Cost,
   save_time: Span,
-} where (plan.date(next) else from_date) >= from_date
+} where next >= 1 and (plan.date(next) else from_date) >= from_date
 
 // `latest` is the last exchange that every component attended.
 pub fn Forecast.new(
@@ -112,6 +112,16 @@ pub fn Forecast.last_point_by(self, deadline: Moment) -> RestartPoint? {
   @predict(last)
 }
 
+// Whether a coming restart falls on this date, and is predicted to be complete by the deadline.
+pub fn Forecast.saves_by(self, date: ModelTime, deadline: Moment) -> Bool {
+  claim result == any number: RestartNumber {
+    number >= @next and @plan.date(number) == date and is_done_by(self, number, deadline)
+  }
+
+  number = max(@plan.first_from(date), @next)
+  @plan.date(number) == date and @fits(number, deadline)
+}
+
 fn Forecast.fits(self, number: RestartNumber, deadline: Moment) -> Bool {
   @predict(number) is some(point) and point.finished <= deadline
 }
@@ -166,5 +176,24 @@ proof fn earlier_restarts_finish_first(
   schedule.restarts_are_in_order(forecast.plan, early, late)
   if forecast.next < early {
     schedule.restarts_are_in_order(forecast.plan, forecast.next, early)
+  }
+}
+
+// A later coming restart has a later date, and is complete no sooner.
+pub proof fn dates_come_in_order(forecast: Forecast) {
+  claim every early: RestartNumber, late: RestartNumber {
+    if early < late and forecast.plan.date(late) is some(second) {
+      forecast.plan.date(early) is some(first) and first < second
+    }
+  } by {
+    schedule.restarts_are_in_order(forecast.plan, early, late)
+  }
+
+  claim every early: RestartNumber, late: RestartNumber {
+    if forecast.next <= early < late and forecast.predict(late) is some(second) {
+      forecast.predict(early) is some(first) and first.finished <= second.finished
+    }
+  } by {
+    earlier_restarts_finish_first(forecast, early, late)
   }
 }

@@ -59,6 +59,7 @@ pub fn dates_logged(timelines: [Timeline], first: ModelTime) -> List<ModelTime> 
 // Returns the first scheduled restart that isn't complete, and that no component has gone past
 // without saving.
 pub fn next_due(timelines: [Timeline], plan: Schedule) -> RestartNumber {
+  claim result >= 1
   claim if plan.date(result) is some(due) {
     every date: ModelTime {
       if is_saved_by_all(timelines, date) { date < due }

@@ -5,6 +5,7 @@ import ./forecast { Forecast }
 import ./restarts { RestartPoint }
 import ./run { Run }
 import ./schedule { RestartNumber }
+import ./timeline { Timeline }
 
 // The last restart point that should be complete a margin before the booking ends. There's none
 // while the board can't tell, as when the run has stalled.
@@ -62,10 +63,49 @@ spec fn fits(current: Run, expected: Forecast, number: RestartNumber) -> Bool {
 pub type Standing = complete | missed | on_track | at_risk | unknown
 
 pub fn standing(current: Run, date: ModelTime, now: Moment) -> Standing {
+  claim (result is :complete) == restarts.is_saved_by_all(current.timelines, date)
+  claim (result is :missed) == any component in current.timelines { has_skipped(component, date) }
+  claim if result is not :complete | :missed {
+    (result is :at_risk)
+      == (current.outlook(now) is :running(_) | :stopped | :out_of_time
+        and not (recommend(current, now) is some(point) and date <= point.date))
+  }
+
+  // Nobody is reassured about a date unless a save of that very date is predicted to be in time.
+  claim if result is not :complete | :missed {
+    (result is :on_track)
+      == (current.outlook(now) is :running(expected) and any number: RestartNumber {
+        fits(current, expected, number) and current.config.plan.date(number) == date
+      })
+  }
+
+  // A coming restart that no longer fits is always marked.
+  claim if result is not :missed and current.outlook(now) is :running(expected) {
+    every number: RestartNumber {
+      if number >= expected.next and current.config.plan.date(number) == date {
+        fits(current, expected, number) or result is :at_risk
+      }
+    }
+  }
+
+  proof if current.outlook(now) is :running(expected) { forecast.dates_come_in_order(expected) }
+
   if restarts.complete(current.timelines, date) is not none { return :complete }
   if restarts.is_missed(current.timelines, date) { return :missed }
-  if not current.outlook(now).is_known() { return :unknown }
-  if recommend(current, now) is some(point) and date <= point.date { :on_track } else { :at_risk }
+  outlook = current.outlook(now)
+  if not outlook.is_known() { return :unknown }
+  if outlook is :running(expected) and expected.saves_by(date, current.config.deadline()) {
+    return :on_track
+  }
+
+  // An edit to run.json can leave a date that's early enough, but is no longer a restart.
+  if recommend(current, now) is some(point) and date <= point.date { :unknown } else { :at_risk }
+}
+
+// The component hasn't saved this date, and won't in this job.
+spec fn has_skipped(component: Timeline, date: ModelTime) -> Bool {
+  last = component.last else return false
+  not component.saves.has(date) and (last.date > date or last.event is :stop)
 }
 
 // `save_finishes` is a prediction, unless `is_complete`.

@@ -33,6 +33,11 @@ test standing_of {
   50, 100 => :on_track
   50, 111 => :at_risk
   50, 400 => :unknown
+  50, 900 => :at_risk
+  6, 100  => :missed
+  10, 100 => :on_track
+  12, 100 => :unknown  // It was saved before restart_every was edited, and is no longer a restart.
+  52, 100 => :at_risk
 }
 
 test "a saved date reads back, but only in its own calendar" (date: ModelTime) {

@@ -115,6 +115,24 @@ test "s saves the recommended date, and the board warns when a slowdown puts it 
     .contains("0000-02-16 (margin 1m 00s) saved: 0000-02-21 AT RISK")
 }
 
+test "a saved date is marked with what has become of it" {
+  _ = first_screen(steady_logs(7), 100, 220, "s")
+  logs = steady_logs(12)
+  expect first_screen(logs, 180, 220).contains("saved: 0000-01-11 complete")
+  expect first_screen([logs[0], logs[1].replace("160 saved 10, ", "")], 180, 220)
+    .contains("saved: 0000-01-11 MISSED")
+  expect first_screen(steady_logs(7), 400).contains("saved: 0000-01-11 unconfirmed")
+  expect first_screen(steady_logs(7), 400, 220).contains("saved: 0000-01-11 AT RISK")
+}
+
+test "a saved date isn't on track once run.json no longer has a restart on it" {
+  var rig = Rig.new(steady_logs(7), 100, 860)
+  expect rig.screen("s").contains("saved: 0000-02-21 on track")
+  Fs.write_file("run/run.json", config_text(at(2000)).replace("5 days", "1 month"))
+  rig.session.advance(poll_interval)
+  expect rig.screen().contains("saved: 0000-02-21 unconfirmed")
+}
+
 test "a date that can't be saved is reported, and the old one is kept" {
   _ = first_screen(steady_logs(7), 100, 860, "s")
   before = copy Fs.files["run/stop.json"]
