@@ -18,13 +18,16 @@ pub table Problem | message: Str {
   bad_time        | "the time isn't like 2027-01-08T06:00:00Z"
   bad_event       | "the event is unknown"
   bad_date        | "the date isn't in this calendar"
+  bad_comment     | "a comment has swallowed another line"
   time_went_back  | "the time went backward"
   date_went_back  | "the date went backward"
 }
 
 // Returns none for a blank line or a comment.
 pub fn Entry.parse(line: [u8], calendar: Calendar) -> Entry? {
-  words = line.cut('#').0.words().list()
+  (fields, comment) = line.cut('#')
+  if comment is some(text) and hides_a_line(text, calendar) { fail Problem.bad_comment }
+  words = fields.words().list()
   if words.is_empty() { return none }
   [time_word, event_word, date_word] = words else fail Problem.wrong_shape
   Entry {
@@ -32,4 +35,20 @@ pub fn Entry.parse(line: [u8], calendar: Calendar) -> Entry? {
     event: Event.from_name(event_word.utf8_lossy()) else fail Problem.bad_event,
     date: calendar.parse(date_word) else fail Problem.bad_date,
   }
+}
+
+// A comment that loses its newline takes in the next line, which may have begun a wait. That shows
+// as the end of a time, an event and a date, or as the zeros that a crash leaves in a file.
+fn hides_a_line(comment: [u8], calendar: Calendar) -> Bool {
+  if comment.has(0) { return true }
+  words = comment.words().list()
+  for index in 2..words.size {
+    if words[index - 2].count(byte => byte == ':') >= 2
+        and Event.from_name(words[index - 1].utf8_lossy()) is not none
+        and calendar.parse(words[index].cut('#').0) is not none {
+      return true
+    }
+  }
+
+  false
 }

@@ -10,3 +10,18 @@ expect Entry.parse("# ocean, 512 ranks", :no_leap) is none
 expect Entry.parse("Segmentation fault", :no_leap) fails :wrong_shape
 expect Entry.parse("06:00:00 wait 1850-01-01", :no_leap) fails :bad_time
 expect Entry.parse("2027-01-08T06:00:00Z nap 1850-01-01", :no_leap) fails :bad_event
+
+test "a comment that has swallowed a line is damage" {
+  line = each(
+    "2027-01-08T06:00:00Z compute 1850-01-01 # st2027-01-08T06:00:09Z wait 1850-01-02",
+    "# ste2027-01-08T06:00:09Z wait 1850-01-02# step",
+    "#027-01-08T06:00:09Z wait 1850-01-02",
+    "# st\0\0\0\0it 1850-01-02",
+  )
+  expect Entry.parse(line, :no_leap) fails :bad_comment
+}
+
+test "a comment may still speak of times, events and dates" {
+  line = each("# will save 1850-01-02", "# 06:00:00 start of run", "# 06:00:00 at 1850-01-02")
+  expect Entry.parse(line, :no_leap) is none
+}
