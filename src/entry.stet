@@ -25,6 +25,18 @@ pub table Problem | message: Str {
 
 // Returns none for a blank line or a comment.
 pub fn Entry.parse(line: [u8], calendar: Calendar) -> Entry? {
+  // Only a line with no words outside its comment is passed over. Any other is read word for word.
+  spec written = line.cut('#').0.word_list()
+  claim if succeeds {
+    match result {
+      none => written.is_empty()
+      some(entry) => written.size == 3
+        and time.parse(written[0]) == entry.time
+        and written[1] == entry.event.name.bytes
+        and calendar.parse(written[2]) == entry.date
+    }
+  }
+
   (fields, comment) = line.cut('#')
   if comment is some(text) and hides_a_line(text, calendar) { fail Problem.bad_comment }
   words = fields.words().list()
@@ -32,10 +44,12 @@ pub fn Entry.parse(line: [u8], calendar: Calendar) -> Entry? {
   [time_word, event_word, date_word] = words else fail Problem.wrong_shape
   Entry {
     time: time.parse(time_word) else fail Problem.bad_time,
-    event: Event.from_name(event_word.utf8_lossy()) else fail Problem.bad_event,
+    event: event_named(event_word) else fail Problem.bad_event,
     date: calendar.parse(date_word) else fail Problem.bad_date,
   }
 }
+
+fn event_named(word: [u8]) -> Event? { Event.all.first_where(event => event.name.bytes == word) }
 
 // A comment that loses its newline takes in the next line, which may have begun a wait. That shows
 // as the end of a time, an event and a date, or as the zeros that a crash leaves in a file.
@@ -44,7 +58,7 @@ fn hides_a_line(comment: [u8], calendar: Calendar) -> Bool {
   words = comment.words().list()
   for index in 2..words.size {
     if words[index - 2].count(byte => byte == ':') >= 2
-        and Event.from_name(words[index - 1].utf8_lossy()) is not none
+        and event_named(words[index - 1]) is not none
         and calendar.parse(words[index].cut('#').0) is not none {
       return true
     }

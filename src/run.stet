@@ -11,6 +11,7 @@ import ./restarts { RestartPoint }
 import ./schedule { Schedule }
 import ./tail { News }
 import ./timeline { Timeline }
+import ./vouched { Vouched }
 
 pub data BadLine { number: Size, problem: Problem }
 
@@ -45,6 +46,7 @@ pub type Run {
   pub readonly forecast: Forecast? = none,
   earlier: List<Earlier>,
 }
+  claim @logs.size == @timelines.size == @config.components.size
   claim if @last_complete is some(point) { restarts.is_saved_by_all(@timelines, point.date) }
   claim if @last_complete is some(point) { restarts.complete(@timelines, point.date) == point }
   claim every date: ModelTime {
@@ -72,6 +74,13 @@ pub fn Run.new(take config: Config) -> Run {
 pub fn Run.names(self) -> [Name] { @config.components }
 
 pub fn Run.take_in(edit self, component: Size, news: News) {
+  // Whatever bytes arrive, no more is charged as computing than the lines vouch for.
+  spec before = if news.is_replaced { Timeline.new() } else { (old @timelines)[component] }
+  claim Vouched.after(before, news.lines, @config.plan.calendar).covers(@timelines[component])
+  claim @timelines.size == (old @timelines).size and every other in 0..@timelines.size {
+    if other != component { identical(@timelines[other], (old @timelines)[other]) }
+  }
+
   if news.is_replaced { @logs[component] = LogState {} }
   @logs[component].has_more = news.has_more
   if news.lines.is_empty() and not news.is_replaced { return }
@@ -104,8 +113,17 @@ fn read_lines(
   lines: [u8],
   config: Config,
 ) -> Bool {
+  claim Vouched.after(old component, lines, config.plan.calendar).covers(component)
+
   var began_job = false
-  for line in (lines.strip_suffix("\n") else return false).split('\n') {
+  whole = lines.strip_suffix("\n") else return false
+  spec all = whole.parts('\n')
+  for line in whole.split('\n') {
+    spec done = all.size - _rest.remaining().size
+
+    invariant done >= 0 and _rest.remaining() == all[done..]
+    invariant Vouched.by(old component).over(all[..done], config.plan.calendar).covers(component)
+
     log.lines_read += 1
     {
       if Entry.parse(line, config.plan.calendar) is some(parsed) {

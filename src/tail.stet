@@ -9,6 +9,7 @@ const remembered_bytes = 256
 pub data News { lines: List<u8>, is_replaced: Bool = false, has_more: Bool = false }
 
 pub type Tail { offset: Size = 0, last_bytes: List<u8> = [], unfinished_line: List<u8> = [] }
+  claim not @unfinished_line.has('\n')
 
 pub fn Tail.new() -> Tail { Tail {} }
 
@@ -34,6 +35,10 @@ pub fn Tail.read(edit self, path: Path, max_bytes: Size = 1 << 20) -> News {
 }
 
 fn Tail.finish_lines(edit self, fresh: [u8]) -> List<u8> {
+  // No byte is dropped, and only whole lines are passed on.
+  claim result + @unfinished_line == old @unfinished_line + fresh
+  claim if result.last() is some(byte) { byte == '\n' }
+
   newline = fresh.find_last('\n') else {
     @unfinished_line.extend(fresh)
     return []

@@ -102,6 +102,11 @@ pub fn Timeline.mark_lost_line(edit self) {
   @has_gap = true
 }
 
+// When the component began the computing that its next line would be charged for.
+pub spec fn Timeline.computing_from(self) -> Moment? {
+  if @last is some(last) and last.event is :compute and not @has_gap { last.time } else { none }
+}
+
 // A job that's killed can leave half a line, which then spoils the next job's `start`.
 pub fn Timeline.has_lost_start(self, next: Entry) -> Bool {
   @has_gap and @last is some(last) and next.time >= last.time and next.date < last.date
