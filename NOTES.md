@@ -27,7 +27,7 @@
 - `s` replaces stop.json, and doesn't stop the model. The saved date is marked complete once all have saved it, and MISSED once a component has passed it or stopped without saving it. Until then it's on track if a restart on that very date is predicted to fit, AT RISK if it's later than the recommendation or no restart can be recommended, and unconfirmed if the board can't tell or it's no longer a restart date.
 - Monthly restarts from the 31st fall on the last day of a shorter month. Years run from 0 to about a million.
 - A line counts only once its newline is written. One that repeats the event and date of the line before is ignored.
-- A line that can't be read, or whose time or date goes backward, is skipped with a warning. The time around it is charged as neither computing nor waiting, and is dotted in the bars, as starting up and idling are.
+- A line that can't be read, or whose time or date goes backward, is skipped with a warning. The time around it is charged as neither computing nor waiting, and is dotted in the bars, as starting up and idling are. Until the next good line, what that component is doing is shown as not known.
 - A line whose comment holds another line's time, event and date, or a zero byte, counts as one that can't be read, since a comment that's torn swallows the next line. So does a line that's been commented out.
 - A `start` line begins a new job, which resets the pace, the blame and the totals, and forgets that component's saves after its date. So does an earlier date straight after a skipped line, since that line may have been the `start`. A log that's replaced is read afresh, and its old saves are forgotten. The board never looks at the restart files themselves.
 - Edits to run.json take effect while the board is open. If it's invalid at the start, the board exits with 2.

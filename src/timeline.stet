@@ -23,8 +23,8 @@ pub type Timeline {
   pub readonly saves: Map<ModelTime, Moment> = Map(),  // When each save that's intact was finished.
   pub readonly job_saves: List<Save> = [],             // Those that this job finished, in order.
   pub readonly latest_save_took: Span? = none,
+  pub readonly has_gap: Bool = false,  // A line was lost since `last`.
   current_leg: Times = Times {},
-  has_gap: Bool = false,  // A line was lost since `last`.
 }
   // The legs are charged with no more computing than the whole job is.
   claim @legs.sum(leg => leg.times.computing.micros()) + @current_leg.computing.micros()

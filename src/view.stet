@@ -4,7 +4,6 @@ part view_summary, view_components, view_exchanges, view_restarts, view_preview
 import extra/term_ui as ui
 import extra/tui { Style }
 import ./calendar { ModelTime }
-import ./entry { Entry }
 import ./exchanges { Exchange, History }
 import ./folder { Folder }
 import ./forecast { Forecast }
@@ -14,7 +13,7 @@ import ./replay { Percent, Speedup }
 import ./restarts
 import ./run { Run }
 import ./stop
-import ./timeline { Activity, Times }
+import ./timeline { Activity, Timeline, Times }
 import ./wording { duration }
 
 const poll_interval = 500ms

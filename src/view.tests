@@ -81,6 +81,16 @@ test "each component's time is split into computing, waiting and saving" {
   expect screen.contains("ice 0000-01-09 waiting for 3.0s")
 }
 
+test "a wait whose line is damaged isn't shown as computing while it goes on" {
+  logs = steady_logs(7)
+  var rig = Rig.new(logs, 107)
+  Fs.write_file("run/ice.log", log_text(logs[1]) + "1970-01-01T00:01:44Z wa\n")
+  _ = rig.screen()
+  rig.session.advance(poll_interval)
+  expect rig.screen().contains("ice 0000-01-08 not known, since a line was skipped")
+  expect rig.screen().contains("ocean 0000-01-08 computing for 7.0s")
+}
+
 test "exchanges are listed by their waiting or by date, with the selected one in detail" {
   var rig = Rig.new(coupled_run([[9, 4], [9, 40], [9, 7]]), 61)
   screen = rig.screen("2")

@@ -41,14 +41,13 @@ fn activity_table(current: Run, now: Moment) {
       lines.map(line => line.map(last => date_text(current, last.date)) else "-"),
       width: :fixed(19),
     )
-    text_column(
-      "Doing",
-      lines.map(line => line.map(last => activity_text(last, now)) else "nothing logged yet"),
-    )
+    text_column("Doing", current.timelines.map(component => activity_text(component, now)))
   })
 }
 
-fn activity_text(last: Entry, now: Moment) -> Text {
+fn activity_text(component: Timeline, now: Moment) -> Text {
+  last = component.last else return "nothing logged yet"
+  if component.has_gap { return "not known, since a line was skipped" }
   activity = match last.event {
     :start => "starting"
     :compute => "computing"
