@@ -15,10 +15,12 @@ pub data Pace { model_seconds: ModelTime, steps: Steps, elapsed: Elapsed } where
 
 // Returns the latest exchanges, from one that every component attended to the last such one.
 pub fn recent_window(history: [Exchange], components: Size) -> [Exchange] {
+  claim result.is_empty() or is_whole_steps(result, components)
+
   last = history.find_last_where(exchange => exchange.parts.size == components) else return []
   var first = last, steps = 0
   for index in reverse 0..last {
-    if history[index].parts.size < components { continue }
+    if history[index].parts.size != components { continue }
     if history[index].date < history[first].date { steps += 1 }
     first = index
     if steps >= window_steps and history[last].date - history[first].date >= window_model_seconds {
@@ -31,6 +33,13 @@ pub fn recent_window(history: [Exchange], components: Size) -> [Exchange] {
 
 // The pace over a window, without the time lost to saves. Returns none until there's been a step.
 pub fn between_saves(window: [Exchange], components: Size) -> Pace? {
+  claim if result is some(pace) and is_whole_steps(window, components) {
+    pace.model_seconds == window[window.size - 1].date - window[0].date
+      and pace.elapsed == time_across(replay.replay(window, components, :no_saves))
+  }
+
+  claim if window.is_empty() { result is none }
+
   full = replay.replay(window, components, :no_saves)
     .filter(exchange => exchange.parts.size == components)
   first = try full.first()
@@ -62,4 +71,13 @@ pub fn job_average(history: [Exchange], components: Size, calendar: Calendar) ->
 fn years_per_day(calendar: Calendar, model_seconds: Int, elapsed: Elapsed) -> F64 {
   days_in_mean_year = F64(calendar.days_in_400_years) / 400.0
   F64(model_seconds) / elapsed.float_seconds() / days_in_mean_year
+}
+
+// It begins and ends with an exchange that every component attended.
+pub spec fn is_whole_steps(window: [Exchange], components: Int) -> Bool {
+  window.first()?.parts.size == components and window.last()?.parts.size == components
+}
+
+pub spec fn time_across(window: [Exchange]) -> Duration {
+  if window.is_empty() { 0s } else { window[window.size - 1].met() - window[0].met() }
 }

@@ -18,8 +18,18 @@ pub fn Preview.as_is(current: Run, actual: Forecast) -> Preview {
 
 // Returns none if the exchanges would take no time at all.
 pub fn Preview.of(current: Run, actual: Forecast, speedup: Speedup, now: Moment) -> Preview? {
+  proved require current.forecast?.pace == actual.pace
+
+  // The recent steps are shortened by no more than the percentage of the computing in them.
+  claim if result is some(previewed) {
+    previewed.pace().model_seconds == actual.pace.model_seconds
+      and 100 * (actual.pace.elapsed - previewed.pace().elapsed).micros()
+        <= speedup.percent * replay.micros_computed(current.recent()[1..], speedup.component)
+  }
+
   components = current.names().size
   window = replay.replay(current.recent(), components, :faster(speedup))
+  spec plain = replay.replay(current.recent(), components, :no_saves)
   done = current.timelines[speedup.component].computing_since(actual.from_date, now)
   faster = Forecast {
     ..actual,
@@ -28,6 +38,10 @@ pub fn Preview.of(current: Run, actual: Forecast, speedup: Speedup, now: Moment)
     // There may be less waiting for a save to hide in, or more.
     cost: current.sample?.sped_up(speedup).cost() else actual.cost,
   }
+
+  spec both = replay.replay(window, components, :no_saves)
+  proof replay.gain_is_limited(current.recent(), speedup, plain, window, both, window.size)
+  proof replay.cut_is_a_share(current.recent()[1..], speedup)
 
   bottleneck = exchanges.bottleneck(exchanges.blame_over(window, components))
   Preview { actual, faster, bottleneck }

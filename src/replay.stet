@@ -1,6 +1,11 @@
 // Plays exchanges again as they would have gone if some of the work had been quicker.
+part proofs/replay
+
 import ./exchanges { Exchange, Part }
 import ./timeline { Span }
+
+// Arithmetic on a Moment stops here.
+const earliest_micros = -(1 << 59)
 
 pub type Percent = Int where 0 <= it <= 100
 
@@ -41,16 +46,35 @@ pub fn replay(window: [Exchange], components: Size, change: Change) -> List<Exch
       <= total_cut(window[..index + 1], change)
   }
 
+  claim is_replay(window, result, change)
+
   // How far ahead of its real self each component is.
   var leads = List<Span>.filled(components, 0s)
   var replayed = List<Exchange>()
   for done, exchange in window {
     invariant replayed.size == done
     invariant every lead in leads { lead.micros() <= total_cut(window[..done], change) }
+    invariant every component, lead in leads {
+      lead.micros() == lead_of(component, window[..done], replayed)
+    }
+
+    invariant is_replay(window[..done], replayed, change)
 
     moved = move_earlier(exchange, leads, change)
     gained = exchange.met() - moved.met()
-    for part in exchange.parts { leads[part.component] = gained }
+    spec leads_before = leads
+    for seen, part in exchange.parts {
+      invariant leads.size == components and every component, lead in leads {
+        lead
+          == if has_part(exchange.parts[..seen], component) {
+            gained
+          } else {
+            leads_before[component]
+          }
+      }
+
+      leads[part.component] = gained
+    }
 
     replayed.push(moved)
   }
@@ -59,6 +83,12 @@ pub fn replay(window: [Exchange], components: Size, change: Change) -> List<Exch
 }
 
 fn move_earlier(exchange: Exchange, leads: [Span], change: Change) -> Exchange {
+  claim result.date == exchange.date and result.parts.size == exchange.parts.size
+  claim every index, part in exchange.parts {
+    part.component < leads.size
+      and is_moved(part, result.parts[index], leads[part.component].micros(), change)
+  }
+
   claim result.met() <= exchange.met()
   claim any part in exchange.parts {
     part.component < leads.size
@@ -82,4 +112,47 @@ fn move_earlier(exchange: Exchange, leads: [Span], change: Change) -> Exchange {
 
 spec fn total_cut(window: [Exchange], change: Change) -> Int {
   window.sum(exchange => exchange.parts.sum(part => change.time_cut(part).micros()))
+}
+
+// Each component arrives earlier by what it gained at its last exchange, and by what's cut since.
+pub spec fn is_replay(window: [Exchange], replayed: [Exchange], change: Change) -> Bool {
+  replayed.size == window.size and every done in 0..window.size {
+    replayed[done].date == window[done].date
+      and replayed[done].parts.size == window[done].parts.size
+      and every index, part in window[done].parts {
+        is_moved(
+          part,
+          replayed[done].parts[index],
+          lead_of(part.component, window[..done], replayed[..done]),
+          change,
+        )
+      }
+  }
+}
+
+spec fn is_moved(part: Part, moved: Part, lead: Int, change: Change) -> Bool {
+  moved.component == part.component
+    and moved.times.saving == part.times.saving
+    and moved.arrived.micros()
+      == max(part.arrived.micros() - lead - change.time_cut(part).micros(), earliest_micros)
+}
+
+spec fn lead_of(component: Int, window: [Exchange], replayed: [Exchange]) -> Int {
+  real = window.last() else return 0
+  moved = replayed.last() else return 0
+  if has_part(real.parts, component) { return real.met().micros() - moved.met().micros() }
+  lead_of(component, window[..window.size - 1], replayed[..replayed.size - 1])
+}
+
+spec fn has_part(parts: [Part], component: Int) -> Bool {
+  any part in parts { part.component == component }
+}
+
+// How long a component computed for, on its way to these exchanges.
+pub spec fn micros_computed(window: [Exchange], component: Int) -> Int {
+  window.sum(exchange => exchange.parts.sum(part => micros_by(component, part)))
+}
+
+spec fn micros_by(component: Int, part: Part) -> Int {
+  if part.component == component { part.times.computing.micros() } else { 0 }
 }

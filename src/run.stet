@@ -54,6 +54,13 @@ pub type Run {
       @last_complete is some(point) and point.date >= date
     }
   }
+  // The pace is never out of date.
+  claim if @forecast is some(known) {
+    known.pace == pace.between_saves(
+      pace.recent_window(@history.exchanges, @timelines.size),
+      @timelines.size,
+    )
+  }
   // The forecast is for this run's schedule, and begins after its last complete restart.
   claim if @forecast is some(known) { known.plan == @config.plan }
   claim if @forecast is some(known) and @last_complete is some(point) {
