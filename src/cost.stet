@@ -21,6 +21,8 @@ pub fn Cost.assumed(save_time: Span) -> Cost {
   Cost { before: 0s, after: save_time, finish: save_time }
 }
 
+pub fn Cost.hold_up(self) -> Span { @before + @after }
+
 // A complete restart, and the exchanges that its saves could hold up.
 pub type Sample {
   date: ModelTime,

@@ -155,6 +155,12 @@ pub fn Forecast.is_stalled(self, now: Moment) -> Bool {
   @overdue(now) > max(@step_time() * 3 + @save_time, 1m)
 }
 
+// The model time from the next restart to the one after, or 0 if the calendar ends first.
+pub fn Forecast.interval(self) -> Int {
+  following = RestartNumber.of(@next + 1) else return 0
+  (@plan.date(following) else return 0) - (@plan.date(@next) else return 0)
+}
+
 fn Forecast.step_time(self) -> Duration { @pace.elapsed / @pace.steps }
 
 pub spec fn is_done_by(forecast: Forecast, number: RestartNumber, deadline: Moment) -> Bool {

@@ -4,8 +4,9 @@ part proofs/replay
 import ./exchanges { Exchange, Part }
 import ./timeline { Span }
 
-// Arithmetic on a Moment stops here.
+// Arithmetic on a Moment or a Duration stops at these.
 const earliest_micros = -(1 << 59)
+const longest_micros = 1 << 60
 
 pub type Percent = Int where 0 <= it <= 100
 
@@ -110,6 +111,28 @@ fn move_earlier(exchange: Exchange, leads: [Span], change: Change) -> Exchange {
   Exchange { date: exchange.date, parts }
 }
 
+// How long a component computed for, on its way to these exchanges.
+pub fn time_computing(window: [Exchange], component: Size) -> Span {
+  claim result.micros() == min(micros_computed(window, component), longest_micros)
+
+  var total: Span = 0s
+  for done, exchange in window {
+    invariant total.micros() == min(micros_computed(window[..done], component), longest_micros)
+
+    for seen, part in exchange.parts {
+      invariant total.micros() == min(
+        micros_computed(window[..done], component)
+          + exchange.parts[..seen].sum(item => micros_by(component, item)),
+        longest_micros,
+      )
+
+      if part.component == component { total += part.times.computing }
+    }
+  }
+
+  total
+}
+
 spec fn total_cut(window: [Exchange], change: Change) -> Int {
   window.sum(exchange => exchange.parts.sum(part => change.time_cut(part).micros()))
 }
@@ -148,7 +171,6 @@ spec fn has_part(parts: [Part], component: Int) -> Bool {
   any part in parts { part.component == component }
 }
 
-// How long a component computed for, on its way to these exchanges.
 pub spec fn micros_computed(window: [Exchange], component: Int) -> Int {
   window.sum(exchange => exchange.parts.sum(part => micros_by(component, part)))
 }

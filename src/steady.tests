@@ -172,7 +172,7 @@ test "no restart is previewed as sooner than it would be if the speed-up began n
   var watcher = Watcher.new(model, at(1_000_000))
   watcher.read_until(model, now)
   :running(actual) = watcher.run.outlook(now) else panic("it isn't running")
-  previewed = Preview.of(watcher.run, actual, speedup, now) else panic("steps take time")
+  previewed = Preview.of(watcher.run, speedup, now) else panic("steps take time")
 
   // It may leave out the gain in the round that's under way, but no more. A round lasts until the
   // slowest transfer ends, by when this component may have begun the next.
@@ -215,6 +215,6 @@ test "whichever lines are lost, no restart is predicted for the past, and a prev
     watcher.run.take_in(index, News { lines: text.into_bytes() })
     actual = (watcher.run.forecast else continue).as_of(now)
     expect actual.predict(actual.next) is some(next) and next.finished >= now
-    _ = Preview.of(watcher.run, actual, Speedup { component: 0, percent: 95 }, now)
+    _ = Preview.of(watcher.run, Speedup { component: 0, percent: 95 }, now)
   }
 }

@@ -351,3 +351,22 @@ test "a preview says when only the restarts would be quicker" {
   var rig = Rig.watching(evenly_matched(:before), 2360, 31_160)
   expect rig.screen("4").contains("No gain in pace, but each restart would cost 4.0s less.")
 }
+
+test "a preview promises no more than is left to cut, if the sampled restart had slower steps" {
+  // In the old job, a quicker ocean would have hidden 200 s of its save. But it now computes for
+  // only 300 s a month, of which a fifth is 60 s.
+  var model = monthly(
+    Component { step: 1000, save: 0, order: :before },
+    Component { step: 1000, save: 600, order: :before },
+  )
+  for edit component in model.components { component.step = 10 }
+  model.launch(at(200_000), 1850 * 360 + 120)
+  model.play(1)
+
+  // Restarts are 900 s apart, so the 14th is just in time.
+  // The 15th would be too, if there were 20 s more than the 880 s to cut before it.
+  var rig = Rig.watching(model, 200_100, 212_600)
+  screen = rig.screen("4" + down)
+  expect screen.contains("Final restart 1851-07-01 1851-07-01")
+  expect screen.contains("each restart would cost 1m 00s")
+}

@@ -23,7 +23,7 @@ fn preview_page(current: Run, now: Moment, edit trial: Trial) {
     title = "If {current.names()[chosen]} computed in {trial.percent}% less time"
     ui.panel(title, width: :fill, padding: (1, 0), () => {
       speedup = Speedup { component: chosen, percent: trial.percent }
-      faster = Preview.of(current, actual, speedup, now)
+      faster = Preview.of(current, speedup, now)
         else return ui.text("The exchanges would be too quick to measure.")
       comparison(current, as_is, faster)
     })
@@ -52,8 +52,8 @@ fn comparison(current: Run, as_is: Preview, faster: Preview) {
       "The whole model would run {wording.percent(before - after, after)} faster.",
       style: good,
     )
-  } else if faster.hold_up() < as_is.hold_up() {
-    gain = duration(as_is.hold_up() - faster.hold_up())
+  } else if faster.gain_per_restart() > 0s {
+    gain = duration(faster.gain_per_restart())
     ui.text("No gain in pace, but each restart would cost {gain} less.", style: doubtful)
   } else {
     ui.text("No gain: it would only wait longer for the others.", style: doubtful)
