@@ -21,7 +21,7 @@
 - A restart is shown in full once it's complete, and every component has left both its exchange and the next that all attend. It's passed over if a line was lost during one of its saves, or if another date was saved in the step before or after it, unless the schedule has a restart at every such exchange.
 - A new job in the same logs goes by the latest restart that an earlier job showed in full, until it has its own. Logs belong to the same job if they overlap in time.
 - A restart that's complete, but not yet shown in full, moves the predictions once by as much as it was early or late.
-- A preview speeds up only the computing that's still to do, and measures the restart's cost again with the quicker component. It may leave out the gain in the step that's under way, and is never later than the real prediction. Whatever the restart's cost says, it gains no more than the percentage of the computing that's left, at the component's recent rate.
+- A preview speeds up only the computing that's still to do, and measures the restart's cost again with the quicker component. Dotted time since the last exchange counts as computing that's done. It may leave out the gain in the step that's under way, and is never later than the real prediction. Whatever the restart's cost says, it gains no more than the percentage of the computing that's left, at the component's recent rate.
 - Time by which the next exchange is overdue puts every prediction back. The run is stalled once that's over a minute, and over three steps and the slowest of the latest saves.
 - No date is recommended while the logs are being read, the pace is unknown or the run is stalled. If no coming restart fits, a component has stopped or the booking has ended, the last complete one is recommended.
 - `s` replaces stop.json, and doesn't stop the model. The saved date is marked complete once all have saved it, and MISSED once a component has passed it or stopped without saving it. Until then it's on track if a restart on that very date is predicted to fit, AT RISK if it's later than the recommendation or no restart can be recommended, and unconfirmed if the board can't tell or it's no longer a restart date.

@@ -129,16 +129,20 @@ pub fn Timeline.saves_between(self, first: ModelTime, last: ModelTime) -> [Save]
   later[..later.partition_point(save => save.date <= last)]
 }
 
-// The computing that's been done by now, on the way to exchanges after this date.
+// The most computing that may have been done by now, on the way to exchanges after this date. Time
+// that the log leaves unexplained counts, since a damaged line can hide computing too.
 pub fn Timeline.computing_since(self, date: ModelTime, now: Moment) -> Span {
   left = @legs[@legs.partition_point(leg => leg.date <= date)..]
-  going_on = if @last is some(last) and last.event is :compute {
+  going_on = if @last is some(last) and (last.event is :compute or @has_gap) {
     max(now - last.time, 0s)
   } else {
     0s
   }
 
-  left.sum(leg => leg.times.computing) + @current_leg.computing + going_on
+  left.sum(leg => leg.times.computing + leg.times.other)
+    + @current_leg.computing
+    + @current_leg.other
+    + going_on
 }
 
 table activity_after(event: Event) -> Activity {

@@ -43,3 +43,13 @@ test "every second is charged exactly once" (steps: List<(u8, Event?)>) {
       and ice.totals.total() == last.time - first.time
   }
 }
+
+test "computing that a damaged line may hide counts as done" {
+  var ice = timeline_of("0 compute 0, 5 wait 1, 9 compute 1, 15 wait 2, 20 compute 2")
+  expect ice.computing_since(day(1), at(23)) == 9s
+  ice.mark_lost_line()
+  ice.add(entries("26 wait 3")[0])
+  expect ice.computing_since(day(1), at(28)) == 12s and ice.computing_since(day(2), at(28)) == 6s
+  ice.mark_lost_line()
+  expect ice.computing_since(day(2), at(28)) == 8s
+}

@@ -370,3 +370,18 @@ test "a preview promises no more than is left to cut, if the sampled restart had
   expect screen.contains("Final restart 1851-07-01 1851-07-01")
   expect screen.contains("each restart would cost 1m 00s")
 }
+
+test "a preview takes nothing off computing that was done around a damaged line" {
+  // The ocean has finished its month, and its save makes 1850-05-01 complete at 4,120 s.
+  model = monthly(
+    Component { step: 1, save: 0, order: :before },
+    Component { step: 1000, save: 30, order: :before, days_per_step: 30 },
+  )
+  var rig = Rig.watching(model, 4100, 4110)
+  save_line = "{at(4090)} save"
+  Fs.write_file("run/ocean.log", model.log_at(1, at(4100)).replace(save_line, "oops\n" + save_line))
+  _ = rig.screen("4")
+  rig.session.advance(poll_interval)
+  expect rig.screen().contains("1 line skipped") and rig.screen().contains("If ocean computed")
+  expect rig.screen().contains("Next restart TOO LATE TOO LATE")
+}
