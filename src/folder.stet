@@ -47,8 +47,23 @@ pub fn Folder.refresh(edit self) {
 
 // Saves the date that's recommended now, and returns it.
 pub fn Folder.save_stop(edit self, now: Moment) -> ModelTime {
+  // It goes by the run alone, so no preview can change it, and the file is replaced in one step.
+  claim before io.save(_, contents, is_durable) {
+    is_durable
+      and stop.recommend(old @run, now) is some(point)
+      and contents == stop.encode(old @run, point, now).bytes
+  }
+
+  claim never uses files except [io.save]
+  claim if succeeds {
+    io.save returned _ and stop.recommend(old @run, now)?.date == result
+  }
+
   point = stop.recommend(@run, now) else fail Problem { message: "there's no date to recommend" }
-  io.save("{@path}/stop.json", stop.encode(@run, point, now)) catch e {
+
+  // `inside` refuses a link, which could lead to a log.
+  file = @path.inside("stop.json") else panic("a folder that was opened has a path")
+  io.save(file, stop.encode(@run, point, now)) catch e {
     fail Problem { message: "{e.unquoted()}" }
   }
 

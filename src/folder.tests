@@ -1,3 +1,4 @@
+import file_details
 import system { FakeDisk }
 import ./samples { at, config_text, log_text, run_of, steady_logs }
 
@@ -52,4 +53,12 @@ test "a stop.json that can't be understood is reported" {
   opened = Folder.open("run")
   expect opened.problems == ["stop.json doesn't hold a stopping date in this calendar"]
   expect opened.saved_stop is none
+}
+
+test "a stop.json that's a link isn't followed to a log" {
+  write_run(7)
+  file_details.make_symlink("ocean.log", "run/stop.json")
+  var opened = Folder.open("run")
+  expect opened.save_stop(at(100)) fails Problem { .. }
+  expect Fs.files["run/ocean.log"] == log_text(steady_logs(7)[0])
 }

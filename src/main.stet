@@ -10,6 +10,9 @@ import extra/term_ui as ui
 import ./folder { Folder }
 import ./view { Board }
 
+// Saving a stopping date is the only thing that changes a file.
+claim never uses files except [files.read, Folder.save_stop]
+
 // Shows which component of a climate run keeps the others waiting, and which restart will be the
 // last before its booking ends. FOLDER holds run.json and a timing log for each component.
 data Options { folder: cli.File }
