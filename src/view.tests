@@ -385,3 +385,11 @@ test "a preview takes nothing off computing that was done around a damaged line"
   expect rig.screen().contains("1 line skipped") and rig.screen().contains("If ocean computed")
   expect rig.screen().contains("Next restart TOO LATE TOO LATE")
 }
+
+test "the preview goes on when run.json loses the chosen component" {
+  var rig = Rig.new(steady_logs(7), 100)
+  expect rig.screen("4" + down).contains("If ice computed")
+  Fs.write_file("run/run.json", config_text().replace(`, "ice"`, ""))
+  rig.session.advance(poll_interval)
+  expect rig.screen().contains("If ocean computed")
+}
