@@ -200,6 +200,7 @@ pub proof fn dates_come_in_order(forecast: Forecast) {
       forecast.predict(early) is some(first) and first.finished <= second.finished
     }
   } by {
+    // This is the same fact, for one pair.
     earlier_restarts_finish_first(forecast, early, late)
   }
 }

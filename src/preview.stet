@@ -83,6 +83,13 @@ pub fn Preview.of(current: Run, speedup: Speedup, now: Moment) -> Preview? {
 
   bottleneck = exchanges.bottleneck(exchanges.blame_over(window, components))
   recent = replay.time_computing(current.recent()[1..], speedup.component)
+
+  // The limit goes by a rate that's no higher than the component's own.
+  prove every seconds: Int {
+    max(seconds * recent.micros() / actual.pace.model_seconds, 0)
+      <= micros_needed(current, speedup.component, seconds)
+  }
+
   Preview {
     actual,
     faster,
@@ -115,6 +122,12 @@ pub fn Preview.predict(self, number: RestartNumber) -> RestartPoint? {
 
 // The most that can be cut from the computing for this much model time, of which some is done.
 fn Preview.most_gained(self, model_seconds: Int, done: Span) -> Span {
+  claim 100 * result.micros()
+    <= @workload.percent * max(
+      model_seconds * @workload.recent.micros() / @actual.pace.model_seconds - done.micros(),
+      0,
+    )
+
   needed = i128(model_seconds) * @workload.recent.micros() / @actual.pace.model_seconds
   cut = max(needed - done.micros(), 0) * @workload.percent / 100
   1us * Int(min(cut, Int.max_value()))

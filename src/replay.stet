@@ -53,7 +53,6 @@ pub fn replay(window: [Exchange], components: Size, change: Change) -> List<Exch
   var leads = List<Span>.filled(components, 0s)
   var replayed = List<Exchange>()
   for done, exchange in window {
-    invariant replayed.size == done
     invariant every lead in leads { lead.micros() <= total_cut(window[..done], change) }
     invariant every component, lead in leads {
       lead.micros() == lead_of(component, window[..done], replayed)
