@@ -1,6 +1,7 @@
 # Notes
 
 ## Open questions
+- Rule 2 can't be kept if damage leaves a valid log: a `wait` line that vanishes without a trace, or a time whose digits change. The board believes such a log, so it charges that wait as computing. A missing `wait` could be noticed if no model ever logs `compute` twice in a row for different dates. Do any, to show their progress?
 - A pause between `saved` and a component's next line counts toward the pace, and not toward the restart's cost, since the pace has to stay as it is. A run that pauses after every save is therefore not predicted to the second. Do real models pause there for long enough to matter?
 
 ## Rules that must always hold
