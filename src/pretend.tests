@@ -6,8 +6,12 @@ import ./restarts { RestartPoint }
 import ./samples { at, day }
 import ./schedule { Schedule }
 
-// Whether a component saves before the exchange for a restart date, or after it.
-pub type Order = before | after
+// Whether a component saves before the exchange for a restart date, or after it. If the date has
+// a second exchange, `after` is between the two.
+pub type Order = before | after | after_second
+
+// The dates on which the components compute for `second_step`, and then meet again.
+pub type SecondExchange = on_no_date | on_restarts | on_every_date
 
 // The times are in seconds. Whatever its step, it attends the exchange for each restart date.
 pub data Component {
@@ -17,10 +21,12 @@ pub data Component {
   days_per_step: Int = 1,
   transfer: Int = 0,
   startup: Int = 0,
+  second_step: Int = 0,
 }
 
 pub type Model {
   pub components: List<Component>,
+  pub second_exchange: SecondExchange = :on_no_date,
   pub quicker: (Speedup, Moment)? = none,  // It applies to all computing from that moment on.
   pub readonly plan: Schedule,
   pub readonly logs: List<List<Entry>>,
@@ -58,42 +64,53 @@ pub fn Model.play(edit self, restarts: Size) {
 fn Model.play_day(edit self) {
   @today += 1
   is_restart = @plan.date(@plan.first_from(day(@today))) == day(@today)
-  attending = List
-    .filled_by(@components.size, index => index)
+  attending: List<Size> = List
+    .filled_by(@components.size, index => Size(index))
     .filter(index => is_restart or @today % @components[index].days_per_step == 0)
 
-  var saved = List<Moment>()
-  for index in attending {
-    @compute(index)
-    if is_restart and @components[index].order is :before { saved.push(@save(index)) }
-    @log(index, :wait, @today)
+  savers: List<Size> = if is_restart { attending } else { [] }
+  for index in attending { @compute(index, @components[index].step) }
+  var saved = @save_in_order(savers, :before)
+  left = @meet(attending) else return
+  if attending.size == @components.size { @all_left[day(@today)] = left }
+  saved += @save_in_order(savers, :after)
+  if @second_exchange is :on_every_date or (@second_exchange is :on_restarts and is_restart) {
+    for index in attending { @compute(index, @components[index].second_step) }
+    _ = @meet(attending)
   }
 
-  met = attending.map(index => @clocks[index]).max() else return
-  for index in attending { @clocks[index] = met + 1s * @components[index].transfer }
-  if attending.size == @components.size { @all_left[day(@today)] = @clocks.max() else met }
-
-  for index in attending {
-    if is_restart and @components[index].order is :after { saved.push(@save(index)) }
-  }
-
+  saved += @save_in_order(savers, :after_second)
   if saved.max() is some(finished) { @complete.push(RestartPoint { date: day(@today), finished }) }
 }
 
-fn Model.compute(edit self, index: Size) {
+// Returns when the last of them left, or none if nobody attends.
+fn Model.meet(edit self, attending: [Size]) -> Moment? {
+  for index in attending { @log(index, :wait, @today) }
+  met = try attending.map(index => @clocks[index]).max()
+  for index in attending { @clocks[index] = met + 1s * @components[index].transfer }
+  attending.map(index => @clocks[index]).max()
+}
+
+fn Model.compute(edit self, index: Size, seconds: Int) {
   began = @clocks[index]
   reached = (@logs[index].last() else panic("it was launched")).date
-  @log(index, :compute, reached / day(1), @components[index].step)
+  @log(index, :compute, reached / day(1), seconds)
   if @quicker is some((speedup, since)) and speedup.component == index and @clocks[index] > since {
     @clocks[index] -= (@clocks[index] - max(began, since)) * speedup.percent / 100
   }
 }
 
-// Returns when the save was finished.
-fn Model.save(edit self, index: Size) -> Moment {
-  @log(index, :save, @today, @components[index].save)
-  @log(index, :saved, @today)
-  @clocks[index]
+// Returns when each save was finished.
+fn Model.save_in_order(edit self, savers: [Size], order: Order) -> List<Moment> {
+  var finished = List<Moment>()
+  for index in savers {
+    if @components[index].order != order { continue }
+    @log(index, :save, @today, @components[index].save)
+    finished.push(@clocks[index])
+    @log(index, :saved, @today)
+  }
+
+  finished
 }
 
 fn Model.log(edit self, index: Size, event: Event, on_day: Int, seconds: Int = 0) {

@@ -1,6 +1,6 @@
 // A Session runs the view with no terminal.
 import system { FakeDisk }
-import ./pretend { Component, Model, Order }
+import ./pretend { Component, Model, Order, SecondExchange }
 import ./samples { at, config_text, coupled_run, day, log_text, steady_logs }
 import ./schedule { Schedule }
 
@@ -230,9 +230,10 @@ test "a scheduled restart that a component skipped doesn't count, and is reporte
 }
 
 // A run from 1850-01-01 with a restart each month, of which four have been played.
-fn monthly(atmosphere: Component, ocean: Component) -> Model {
+fn monthly(atmosphere: Component, ocean: Component, second: SecondExchange = :on_no_date) -> Model {
   plan = Schedule { calendar: :equal_months, start: day(1850 * 360), interval: :months(1) }
   var model = Model.new([atmosphere, ocean], plan)
+  model.second_exchange = second
   model.play(4)
   model
 }
@@ -310,6 +311,30 @@ test "the stop date is the same in the middle of a restart" {
   var rig = Rig.watching(evenly_matched(:before), now, 31_160)
   expect rig.screen().contains("Next restart {next}")
   rig.expect_stop("1853-07-01", 30_240)
+}
+
+test "the stop date is the same after either of a date's two exchanges" {
+  // Restart n is complete at 630n.
+  model = monthly(
+    Component { step: 4, second_step: 16, save: 30, order: :after_second },
+    Component { step: 3, second_step: 10, save: 30, order: :after_second },
+    :on_every_date,
+  )
+  var rig = Rig.watching(model, each(1461, 1466), 86_400)
+  expect rig.screen().contains("Pace 12.00 simulated years per day")
+  rig.expect_stop("1861-05-01", 85_680)
+}
+
+test "a restart isn't due at once when the components meet again after saving it" {
+  // Restart n is complete at 1000n, so the 20th is a second too late.
+  model = monthly(
+    Component { step: 20, save: 400, order: :after },
+    Component { step: 10, save: 30, order: :after },
+    :on_restarts,
+  )
+  var rig = Rig.watching(model, 2610, 20_299)
+  expect rig.screen().contains("Next restart 1850-04-01 IN TIME due in 6m 30s")
+  rig.expect_stop("1851-08-01", 19_000)
 }
 
 test "a saved date that allowed for only one of the saves is at risk" {
