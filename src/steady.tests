@@ -21,13 +21,14 @@ data Drawn {
   days_per_step: Small,
   transfer: Seconds,
   startup: Seconds,
+  second_step: Seconds,
 }
 
 type Components = List<Drawn> where 1 <= it.size <= 3
 
-// `rounds` is how many exchanges that all attend there are from one restart to the next, and the
-// job begins `rounds_in` of them after the start of the plan.
-data Shape { components: Components, rounds: Small, rounds_in: Small }
+// `rounds` is on how many dates all of them meet from one restart to the next, and the job begins
+// `rounds_in` of those after the start of the plan.
+data Shape { components: Components, rounds: Small, rounds_in: Small, meets_twice: Bool }
 
 fn Shape.days_per_round(self) -> Int {
   var days = 1
@@ -43,11 +44,14 @@ fn Shape.model(self) -> Model {
     days_per_step: drawn.days_per_step,
     transfer: drawn.transfer / 10,
     startup: drawn.startup,
+    second_step: if @meets_twice { drawn.second_step } else { 0 },
   })
 
   round = @days_per_round()
   plan = Schedule { calendar: :equal_months, start: 0, interval: :days(@rounds * round) }
-  Model.new(components, plan, from_day: @rounds_in * round)
+  var model = Model.new(components, plan, from_day: @rounds_in * round)
+  if @meets_twice { model.second_exchange = :on_every_date }
+  model
 }
 
 // A board, and how many lines of each log it has read.
@@ -178,7 +182,8 @@ test "no restart is previewed as sooner than it would be if the speed-up began n
   // slowest transfer ends, by when this component may have begun the next.
   sped_up = model.components[speedup.component]
   head_start = (model.components.map(other => other.transfer).max() else 0) - sped_up.transfer
-  round_seconds = sped_up.step * (shape.days_per_round() / sped_up.days_per_step) + head_start
+  steps = shape.days_per_round() / sped_up.days_per_step
+  round_seconds = (sped_up.step + sped_up.second_step) * steps + head_start
   round_gain = 1s * round_seconds * percent / 100
   for ahead, real in quicker.complete.filter(point => point.finished > now) {
     promised = previewed.predict(actual.next + ahead) else panic("it has a date")
