@@ -6,7 +6,7 @@ import ./schedule { Schedule }
 import ./timeline { Span, Timeline }
 
 // Saves can overlap, follow each other or fill time that was spent waiting, so the time that a run
-// loses to them isn't the length of any one.
+// loses to them isn't the length of any one. A date's exchange is its first, if it has several.
 pub data Cost {
   before: Span,      // How much the saves put back the exchange for the restart's date.
   after: Span,       // How much further they put back the next exchange that all attend.
@@ -67,9 +67,9 @@ fn Sample.of(job: [read Timeline], plan: Schedule, date: ModelTime) -> Sample? {
   }
 
   around = exchanges.match_up(job.map(component => component.legs_between(first, last)))
-  shared = around.filter(exchange => exchange.parts.size == job.size)
-  own = try shared.last_where(exchange => exchange.date == date)
-  finish = finish_after(own, try shared.last(), finished)
+  shared = exchanges.step_ends(around, job.size)
+  own = try shared.last_where(index => around[index].date == date)
+  finish = finish_after(around[own], around[try shared.last()], finished)
   Sample { date, around, components: job.size, finish, is_back_to_back }
 }
 
@@ -92,9 +92,7 @@ pub fn Sample.sped_up(self, speedup: Speedup) -> Sample {
 // The cost is the time that's gained by taking the saves out, which is just what the pace omits.
 pub fn Sample.cost(self) -> Cost {
   unsaved = replay.replay(@around, @components, :no_saves)
-  shared = List
-    .filled_by(@around.size, index => index)
-    .filter(index => @around[index].parts.size == @components)
+  shared = exchanges.step_ends(@around, @components)
   own = shared.last_where(index => @around[index].date == @date) else panic("all attended it")
   next = shared[shared.size - 1]
   gained = List.filled_by(@around.size, index => @around[index].met() - unsaved[index].met())

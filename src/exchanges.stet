@@ -55,6 +55,20 @@ pub fn Exchange.cause(self) -> Cause {
   :late(last.component, activity else panic("there are activities"))
 }
 
+// A step ends at a date's first exchange, if all attend it. More may follow on the same date, but
+// time is only measured between first ones, which are the same distance into their dates.
+pub fn ends_step(history: [Exchange], position: Size, components: Size) -> Bool {
+  history[position].parts.size == components
+    and (position == 0 or history[position - 1].date < history[position].date)
+}
+
+// The positions of the exchanges that end a step.
+pub fn step_ends(history: [Exchange], components: Size) -> List<Size> {
+  List
+    .filled_by(history.size, position => Size(position))
+    .filter(position => ends_step(history, position, components))
+}
+
 // How often, and for how long, one component has kept others waiting.
 pub data Blame { exchanges: Size = 0, waiting: Duration = 0s }
 

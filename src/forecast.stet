@@ -20,7 +20,7 @@ pub data Forecast {
   save_time: Span,
 } where next >= 1 and (plan.date(next) else from_date) >= from_date
 
-// `latest` is the last exchange that every component attended.
+// `latest` is the exchange that ended the last step.
 pub fn Forecast.new(
   timelines: [Timeline],
   plan: Schedule,

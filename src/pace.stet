@@ -10,18 +10,24 @@ const window_steps = 30
 type Steps = Int where it > 0
 type Elapsed = Duration where it > 0s
 
-// A step goes from one exchange that every component attends to the next at a later date.
+// A step goes from one date on which all the components meet to the next.
 pub data Pace { model_seconds: ModelTime, steps: Steps, elapsed: Elapsed } where model_seconds > 0
 
-// Returns the latest exchanges, from one that every component attended to the last such one.
+// Returns the exchanges of the latest whole steps.
 pub fn recent_window(history: [Exchange], components: Size) -> [Exchange] {
   claim result.is_empty() or is_whole_steps(result, components)
 
-  last = history.find_last_where(exchange => exchange.parts.size == components) else return []
+  last = last_step_end(history, components) else return []
   var first = last, steps = 0
   for index in reverse 0..last {
-    if history[index].parts.size != components { continue }
-    if history[index].date < history[first].date { steps += 1 }
+    if not exchanges.ends_step(history, index, components) { continue }
+
+    // A job that carries on from between a date's exchanges begins with only part of a step.
+    if index == 0 and steps > 0 and count_on_date(history) < count_on_date(history[first..]) {
+      break
+    }
+
+    steps += 1
     first = index
     if steps >= window_steps and history[last].date - history[first].date >= window_model_seconds {
       break
@@ -29,6 +35,23 @@ pub fn recent_window(history: [Exchange], components: Size) -> [Exchange] {
   }
 
   history[first..last + 1]
+}
+
+fn last_step_end(history: [Exchange], components: Size) -> Size? {
+  claim if result is some(last) {
+    last < history.size and history[last].parts.size == components
+  }
+
+  for position in reverse 0..history.size {
+    if exchanges.ends_step(history, position, components) { return position }
+  }
+
+  none
+}
+
+// How many of these exchanges are on the same date as the first.
+fn count_on_date(history: [Exchange]) -> Size {
+  history.partition_point(exchange => exchange.date == history[0].date)
 }
 
 // The pace over a window, without the time lost to saves. Returns none until there's been a step.
@@ -64,7 +87,7 @@ pub fn Pace.years_per_day(self, calendar: Calendar) -> F64 {
 // Simulated years per real day since the job's first exchange, with its saves.
 pub fn job_average(history: [Exchange], components: Size, calendar: Calendar) -> F64? {
   first = try history.first_where(exchange => exchange.parts.size == components)
-  last = try history.last_where(exchange => exchange.parts.size == components)
+  last = history[try last_step_end(history, components)]
   years_per_day(calendar, last.date - first.date, try Elapsed.of(last.met() - first.met()))
 }
 

@@ -34,6 +34,14 @@ test "only exchanges that everyone attends mark a step" {
     == Pace { model_seconds: day(2), steps: 1, elapsed: 7s }
 }
 
+test "a job that begins between a date's two exchanges isn't measured from there" {
+  // The two parts of a day take 16 s and 4 s.
+  log: Text = "0 start 5, 0 wait 5, 0 compute 5, 4 wait 6, 4 compute 6, 20 wait 6, 20 compute 6, "
+    + "24 wait 7, 24 compute 7"
+  expect recent_pace([log + each("", ", 40 wait 7, 40 compute 7")])
+    == Pace { model_seconds: day(1), steps: 1, elapsed: 20s }
+}
+
 expect recent_pace([""]) is none
 expect recent_pace(["1 wait 1, 2 compute 1"]) is none
 expect recent_pace(["1 wait 1, 1 compute 1, 1 wait 2, 1 compute 2"]) is none

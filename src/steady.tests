@@ -184,11 +184,14 @@ test "no restart is previewed as sooner than it would be if the speed-up began n
   head_start = (model.components.map(other => other.transfer).max() else 0) - sped_up.transfer
   steps = shape.days_per_round() / sped_up.days_per_step
   round_seconds = (sped_up.step + sped_up.second_step) * steps + head_start
-  round_gain = 1s * round_seconds * percent / 100
+
+  // It also leaves out any gain between the two exchanges of the restart's own date.
+  left_out = 1s * (round_seconds + sped_up.second_step) * percent / 100
   for ahead, real in quicker.complete.filter(point => point.finished > now) {
     promised = previewed.predict(actual.next + ahead) else panic("it has a date")
     expect promised.date == real.date
-    expect real.finished <= promised.finished <= real.finished + round_gain
+    expect real.finished <= promised.finished
+    expect promised.finished <= real.finished + left_out
     expect actual.predict(actual.next + ahead) is some(as_is)
       and promised.finished <= as_is.finished
   }

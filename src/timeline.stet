@@ -129,10 +129,11 @@ pub fn Timeline.saves_between(self, first: ModelTime, last: ModelTime) -> [Save]
   later[..later.partition_point(save => save.date <= last)]
 }
 
-// The most computing that may have been done by now, on the way to exchanges after this date. Time
-// that the log leaves unexplained counts, since a damaged line can hide computing too.
+// The most computing that may have been done by now, since this date's first exchange. Time that
+// the log leaves unexplained counts, since a damaged line can hide computing too.
 pub fn Timeline.computing_since(self, date: ModelTime, now: Moment) -> Span {
-  left = @legs[@legs.partition_point(leg => leg.date <= date)..]
+  later = @legs[@legs.partition_point(leg => leg.date < date)..]
+  left = if later.first()?.date == date { later[1..] } else { later }
   going_on = if @last is some(last) and (last.event is :compute or @has_gap) {
     max(now - last.time, 0s)
   } else {
