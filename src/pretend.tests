@@ -22,6 +22,7 @@ pub data Component {
   transfer: Int = 0,
   startup: Int = 0,
   second_step: Int = 0,
+  pause: Int = 0,  // After each save.
 }
 
 pub type Model {
@@ -107,7 +108,7 @@ fn Model.save_in_order(edit self, savers: [Size], order: Order) -> List<Moment> 
     if @components[index].order != order { continue }
     @log(index, :save, @today, @components[index].save)
     finished.push(@clocks[index])
-    @log(index, :saved, @today)
+    @log(index, :saved, @today, @components[index].pause)
   }
 
   finished

@@ -252,11 +252,13 @@ fn quick_ocean(order: Order) -> Model {
 }
 
 // The margin is the usual five minutes.
-fn Rig.watching(model: Model, now: Int, booking_ends: Int) -> Rig {
+fn Rig.watching(model: Model, now: Int, booking_ends: Int, interval: Str = "1 month") -> Rig {
   Fs.write_file(
     "run/run.json",
     `{"name": "control", "components": ["atmosphere", "ocean"], "calendar": "360_day", `
-      + `"start": "1850-01-01", "restart_every": "1 month", "booking_ends": "`
+      + `"start": "1850-01-01", "restart_every": "`
+      + interval
+      + `", "booking_ends": "`
       + "{at(booking_ends)}"
       + `"}`,
   )
@@ -335,6 +337,21 @@ test "a restart isn't due at once when the components meet again after saving it
   var rig = Rig.watching(model, 2610, 20_299)
   expect rig.screen().contains("Next restart 1850-04-01 IN TIME due in 6m 30s")
   rig.expect_stop("1851-08-01", 19_000)
+}
+
+test "a pause after each save is part of what a restart costs" {
+  // A year takes 720 s, then its save 30 s and the pause 20 s, so restart n is complete at
+  // 770n - 20.
+  var model = Model.new(
+    [
+      Component { step: 2, save: 30, order: :after, pause: 20 },
+      Component { step: 1, save: 30, order: :after, pause: 20 },
+    ],
+    Schedule { calendar: :equal_months, start: day(1850 * 360), interval: :months(12) },
+  )
+  model.play(3)
+  var rig = Rig.watching(model, each(1560, 1820), 86_400, interval: "1 year")
+  rig.expect_stop("1961-01-01", 85_450)
 }
 
 test "a saved date that allowed for only one of the saves is at risk" {
