@@ -22,6 +22,7 @@ data Drawn {
   transfer: Seconds,
   startup: Seconds,
   second_step: Seconds,
+  pause: Seconds,
 }
 
 type Components = List<Drawn> where 1 <= it.size <= 3
@@ -44,6 +45,7 @@ fn Shape.model(self) -> Model {
     days_per_step: drawn.days_per_step,
     transfer: drawn.transfer / 10,
     startup: drawn.startup,
+    pause: drawn.pause,
     second_step: if @meets_twice { drawn.second_step } else { 0 },
   })
 
