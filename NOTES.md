@@ -2,7 +2,6 @@
 
 ## Open questions
 - Rule 2 can't be kept if damage leaves a valid log: a `wait` line that vanishes without a trace, or a time whose digits change. The board believes such a log, so it charges that wait as computing. A missing `wait` could be noticed if no model ever logs `compute` twice in a row for different dates. Do any, to show their progress?
-- A pause between `saved` and a component's next line counts toward the pace, and not toward the restart's cost, since the pace has to stay as it is. A run that pauses after every save is therefore not predicted to the second. Do real models pause there for long enough to matter?
 
 ## Rules that must always hold
 1. A restart point counts only when every component has finished saving the same model date.
@@ -20,10 +19,11 @@
 - The pace, the bottleneck and the preview go by the last 31 model days, or the last 30 coupling steps if that's longer. A year is the calendar's mean year.
 - The slowest exchanges are the 100 with the most waiting. The list by date has them all.
 - A prediction goes by the latest restart that the logs show in full. Each restart on the way holds the run up for as long as that one's saves did, and is complete as long after its exchange as that one was.
+- A pause between `saved` and a component's next line for the same date is part of the restart's cost, and is left out of the pace. It's still dotted in the bars.
 - A restart is shown in full once it's complete, and every component has left both its exchange and the next that all attend. It's passed over if a line was lost during one of its saves, or if another date was saved in the step before or after it, unless the schedule has a restart at every such exchange.
 - A new job in the same logs goes by the latest restart that an earlier job showed in full, until it has its own. Logs belong to the same job if they overlap in time.
 - A restart that's complete, but not yet shown in full, moves the predictions once by as much as it was early or late.
-- A preview speeds up only the computing that's still to do, and measures the restart's cost again with the quicker component. Dotted time since the last exchange counts as computing that's done. It may leave out the gain in the step that's under way and between a restart date's own exchanges, and is never later than the real prediction. Whatever the restart's cost says, it gains no more than the percentage of the computing that's left, at the component's recent rate.
+- A preview speeds up only the computing that's still to do, and measures the restart's cost again with the quicker component. Dotted time since the last exchange counts as computing that's done, unless it's a pause after a save. A previewed restart is complete no sooner than the last arrival at its exchange. It may leave out the gain in the step that's under way and between a restart date's own exchanges, and is never later than the real prediction. Whatever the restart's cost says, it gains no more than the percentage of the computing that's left, at the component's recent rate.
 - Time by which the next exchange is overdue puts every prediction back. The run is stalled once that's over a minute, and over three steps and the slowest of the latest saves.
 - No date is recommended while the logs are being read, the pace is unknown or the run is stalled. If no coming restart fits, a component has stopped or the booking has ended, the last complete one is recommended.
 - `s` replaces stop.json, and doesn't stop the model. It's refused if stop.json is a symbolic link, since that could lead to a log. The saved date is marked complete once all have saved it, and MISSED once a component has passed it or stopped without saving it. Until then it's on track if a restart on that very date is predicted to fit, AT RISK if it's later than the recommendation or no restart can be recommended, and unconfirmed if the board can't tell or it's no longer a restart date.

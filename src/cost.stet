@@ -69,12 +69,34 @@ fn Sample.of(job: [read Timeline], plan: Schedule, date: ModelTime) -> Sample? {
   around = exchanges.match_up(job.map(component => component.legs_between(first, last)))
   shared = exchanges.step_ends(around, job.size)
   own = try shared.last_where(index => around[index].date == date)
-  finish = finish_after(around[own], around[try shared.last()], finished)
+  next = try shared.last()
+
+  // Starting up has skewed the arrivals at a job's first exchange, and so any saves before it.
+  is_saved_first =
+    job.all(component => component.saves_between(date, date).all(save => save.is_before_exchange))
+  if previous is none and is_saved_first {
+    usual = replay.replay(around, job.size, :no_saves)[next]
+    finished = around[own].met() - time_since_saves(job, around[own], usual)
+  }
+
+  finish = finish_after(around[own], around[next], finished)
   Sample { date, around, components: job.size, finish, is_back_to_back }
 }
 
 fn all_attend(job: [read Timeline], date: ModelTime) -> Bool {
   job.all(component => not component.legs_between(date, date).is_empty())
+}
+
+// How long there would be from the last save until `saving` is met, had the components been on
+// course to arrive as they do at `usual`. All attend both, and all have saved on the way.
+fn time_since_saves(job: [read Timeline], saving: Exchange, usual: Exchange) -> Duration {
+  met = usual.met() + delay_from_saves(saving, usual)
+  times = saving.parts.map(part => {
+    arrived = usual.parts[part.component].arrived + part.lost_to_saves
+    (met - arrived) + (part.arrived - job[part.component].saves[saving.date])
+  })
+
+  times.min() else panic("an exchange has a part")
 }
 
 // A restart may be complete before its exchange ends. If that's only because the transfer was
@@ -86,7 +108,13 @@ fn finish_after(own: Exchange, next: Exchange, finished: Moment) -> Duration {
 
 // The same restart, as it would have gone with one component faster.
 pub fn Sample.sped_up(self, speedup: Speedup) -> Sample {
-  Sample { ..self, around: replay.replay(@around, @components, :faster(speedup)) }
+  own = @around.first_where(exchange => exchange.date == @date) else panic("all attended it")
+  Sample {
+    ..self,
+    around: replay.replay(@around, @components, :faster(speedup)),
+    // A restart that's complete before the last arrival needn't gain all that its exchange does.
+    finish: max(@finish, own.met() - own.ended()),
+  }
 }
 
 // The cost is the time that's gained by taking the saves out, which is just what the pace omits.
@@ -118,7 +146,7 @@ pub fn Sample.cost(self) -> Cost {
 fn delay_from_saves(saving: Exchange, usual: Exchange) -> Span {
   var met = usual.met()
   for index, part in usual.parts {
-    met = max(met, part.arrived + saving.parts[index].times.saving)
+    met = max(met, part.arrived + saving.parts[index].lost_to_saves)
   }
 
   met - usual.met()

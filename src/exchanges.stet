@@ -1,11 +1,12 @@
 // Matches up the components' waits into exchanges, and works out who kept whom waiting.
 import ./calendar { ModelTime }
-import ./timeline { Activity, Leg, Timeline, Times }
+import ./timeline { Activity, Leg, Span, Timeline, Times }
 
 const slowest_listed = 100
 
-// One component's part in an exchange. `times` covers its whole leg.
-pub data Part { component: Size, arrived: Moment, times: Times }
+// One component's part in an exchange. `times` covers its whole leg, and so does `lost_to_saves`,
+// which is its saving and the pauses after that.
+pub data Part { component: Size, arrived: Moment, times: Times, lost_to_saves: Span }
 
 // Components may couple at different rates, so some may have no part in an exchange.
 pub data Exchange { date: ModelTime, parts: List<Part> } where parts.size > 0
@@ -145,7 +146,13 @@ fn next_exchange(legs: [[Leg]], edit used: [Size]) -> Exchange? {
   for component, own in legs {
     leg = own[used[component]]
     if leg.date == date {
-      parts.push(Part { component, arrived: leg.arrived, times: leg.times })
+      parts.push(Part {
+        component,
+        arrived: leg.arrived,
+        times: leg.times,
+        lost_to_saves: leg.times.saving + leg.pauses,
+      })
+
       used[component] += 1
     }
   }

@@ -30,7 +30,7 @@ pub fn Change.time_cut(self, part: Part) -> Span {
   }
 
   match self {
-    :no_saves => part.times.saving
+    :no_saves => part.lost_to_saves
     :faster(speedup) if speedup.component == part.component =>
       speedup.time_cut(part.times.computing)
     :faster(_) => 0s
@@ -154,7 +154,7 @@ pub spec fn is_replay(window: [Exchange], replayed: [Exchange], change: Change) 
 
 spec fn is_moved(part: Part, moved: Part, lead: Int, change: Change) -> Bool {
   moved.component == part.component
-    and moved.times.saving == part.times.saving
+    and moved.lost_to_saves == part.lost_to_saves
     and moved.arrived.micros()
       == max(part.arrived.micros() - lead - change.time_cut(part).micros(), earliest_micros)
 }

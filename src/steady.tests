@@ -127,6 +127,19 @@ test "when the saves change, the predictions go by the latest restart that's sho
   expect_exact(model, model.exchange_after(model.complete[2].date), 3, is_just_missed)
 }
 
+test "a pause before a job's first exchange is measured as if nobody had started late" {
+  var model = Model.new(
+    [
+      Component { step: 20, save: 30, order: :before, pause: 10 },
+      Component { step: 20, save: 30, order: :before, startup: 100 },
+    ],
+    Schedule { calendar: :equal_months, start: 0, interval: :days(5) },
+    from_day: 4,
+  )
+  model.play(6)
+  expect_exact(model, model.exchange_after(model.complete[0].date), 2, is_just_missed: false)
+}
+
 test "months of different lengths are predicted exactly, even with one exchange in each" {
   var model = Model.new(
     [
@@ -187,8 +200,10 @@ test "no restart is previewed as sooner than it would be if the speed-up began n
   steps = shape.days_per_round() / sped_up.days_per_step
   round_seconds = (sped_up.step + sped_up.second_step) * steps + head_start
 
-  // It also leaves out any gain between the two exchanges of the restart's own date.
-  left_out = 1s * (round_seconds + sped_up.second_step) * percent / 100
+  // It also leaves out any gain between the two exchanges of the restart's own date, and takes a
+  // pause between the last save and the exchange to be part of the restart.
+  pause = model.components.map(other => if other.order is :before { other.pause } else { 0 }).max()
+  left_out = 1s * (round_seconds + sped_up.second_step) * percent / 100 + 1s * (pause else 0)
   for ahead, real in quicker.complete.filter(point => point.finished > now) {
     promised = previewed.predict(actual.next + ahead) else panic("it has a date")
     expect promised.date == real.date

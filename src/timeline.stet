@@ -10,10 +10,11 @@ pub type Activity = computing | waiting | saving | other
 pub data Times { computing: Span = 0s, waiting: Span = 0s, saving: Span = 0s, other: Span = 0s }
 
 // A component's way to an exchange, from leaving the one before until leaving this one.
-pub data Leg { date: ModelTime, arrived: Moment, times: Times }
+// `pauses` is the part of `times.other` between a `saved` line and the next for the same date.
+pub data Leg { date: ModelTime, arrived: Moment, times: Times, pauses: Span = 0s }
 
 // `is_timed` means that the log has both of the save's lines, with nothing lost between them.
-pub data Save { date: ModelTime, is_timed: Bool }
+pub data Save { date: ModelTime, is_timed: Bool, is_before_exchange: Bool }
 
 pub type Timeline {
   pub readonly first: Entry? = none,
@@ -25,6 +26,7 @@ pub type Timeline {
   pub readonly latest_save_took: Span? = none,
   pub readonly has_gap: Bool = false,  // A line was lost since `last`.
   current_leg: Times = Times {},
+  current_pauses: Span = 0s,
 }
   // The legs are charged with no more computing than the whole job is.
   claim @legs.sum(leg => leg.times.computing.micros()) + @current_leg.computing.micros()
@@ -78,12 +80,24 @@ pub fn Timeline.add(edit self, entry: Entry) {
     @current_leg.charge(activity, entry.time - last.time)
     if last.event is :save and entry.event is :saved { @latest_save_took = entry.time - last.time }
     if entry.event is :saved {
-      @job_saves.push(Save { date: entry.date, is_timed: activity is :saving })
+      is_before_exchange = @legs.last()?.date != entry.date
+      @job_saves.push(Save { date: entry.date, is_timed: activity is :saving, is_before_exchange })
+    }
+
+    if last.event is :saved and entry.date == last.date and not @has_gap {
+      @current_pauses += entry.time - last.time
     }
 
     if last.event is :wait {
-      @legs.push(Leg { date: last.date, arrived: last.time, times: @current_leg })
+      @legs.push(Leg {
+        date: last.date,
+        arrived: last.time,
+        times: @current_leg,
+        pauses: @current_pauses,
+      })
+
       @current_leg = Times {}
+      @current_pauses = 0s
     }
   } else {
     @first = entry
@@ -140,11 +154,12 @@ pub fn Timeline.computing_since(self, date: ModelTime, now: Moment) -> Span {
     0s
   }
 
-  left.sum(leg => leg.times.computing + leg.times.other)
-    + @current_leg.computing
-    + @current_leg.other
+  left.sum(leg => most_computing(leg.times, leg.pauses))
+    + most_computing(@current_leg, @current_pauses)
     + going_on
 }
+
+fn most_computing(times: Times, pauses: Span) -> Span { times.computing + (times.other - pauses) }
 
 table activity_after(event: Event) -> Activity {
   :compute                  => :computing
