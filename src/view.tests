@@ -175,6 +175,18 @@ test "restarts are listed up to the first that's too late, with who has yet to s
   ]
 }
 
+test "the job's last restart is still expected when the first to save it has stopped" {
+  logs = steady_logs(9)
+  ending = [
+    logs[0] + ", 129 wait 10, 130 save 10",
+    logs[1] + ", 124 wait 10, 130 save 10, 133 saved 10",
+  ]
+  expect first_screen(ending, 133, 230, "s").contains("saved: 0000-01-11 on track")
+  screen = first_screen([ending[0], ending[1] + ", 134 stop 10"], 140, 230)
+  expect screen.contains("Final restart 0000-01-11 should be the last")
+  expect screen.contains("Stop at 0000-01-11 (margin 1m 00s) saved: 0000-01-11 on track")
+}
+
 test "the board says when it hasn't yet seen how long a save takes" {
   expect first_screen(steady_logs(3), 30).contains("No save has been timed yet")
   expect not first_screen(steady_logs(7), 100).contains("No save has been timed yet")
