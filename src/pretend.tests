@@ -56,6 +56,11 @@ pub fn Model.kill(edit self, time: Moment) {
   @complete.retain(point => point.finished <= time)
 }
 
+// Each component stops as soon as it has done all that's been played.
+pub fn Model.stop(edit self) {
+  for index in 0..@components.size { @log(index, :stop, @today) }
+}
+
 // Plays until this many more restarts are complete.
 pub fn Model.play(edit self, restarts: Size) {
   wanted = @complete.size + restarts

@@ -172,6 +172,23 @@ test "a new job is predicted exactly as soon as its pace is known, wherever the 
   expect_exact(model, second_exchange, already + 2, is_just_missed)
 }
 
+test "from the first component's stop to the last's, I'm told of the job's real last restart" (
+  shape: Shape,
+) {
+  var model = shape.model()
+  model.play(3)
+  model.stop()
+  stops = model.logs.map(log => log[log.size - 1].time).sorted()
+  var watcher = Watcher.new(model, at(1_000_000))
+  for now in looks(model, stops[0], stops[stops.size - 1]) {
+    watcher.read_until(model, now)
+    expect stop.recommend(watcher.run, now) == model.complete[2]
+    expect watcher.run.last_restart_by(at(1_000_000), now) == model.complete[2]
+  }
+
+  expect watcher.run.outlook(stops[stops.size - 1]) is :stopped
+}
+
 type Offered = Int where 5 <= it <= 95
 
 test "no restart is previewed as sooner than it would be if the speed-up began now" (
