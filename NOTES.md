@@ -25,7 +25,8 @@
 - A restart that's complete, but not yet shown in full, moves the predictions once by as much as it was early or late.
 - A preview speeds up only the computing that's still to do, and measures the restart's cost again with the quicker component. Dotted time since the last exchange counts as computing that's done, unless it's a pause after a save. A previewed restart is complete no sooner than the last arrival at its exchange. It may leave out the gain in the step that's under way and between a restart date's own exchanges, and is never later than the real prediction. Whatever the restart's cost says, it gains no more than the percentage of the computing that's left, at the component's recent rate.
 - Time by which the next exchange is overdue puts every prediction back. The run is stalled once that's over a minute, and over three steps and the slowest of the latest saves.
-- No date is recommended while the logs are being read, the pace is unknown or the run is stalled. If no coming restart fits, a component has stopped or the booking has ended, the last complete one is recommended.
+- No date is recommended while the logs are being read, the pace is unknown or the run is stalled. If no coming restart fits or the job has ended, the last complete one is recommended.
+- The job has ended once the booking has, or a component has stopped. But if the pace is known and those that stopped have saved the next scheduled restart, that one is still predicted, and no later one. If the others never finish saving it, the run shows as stalled.
 - `s` replaces stop.json, and doesn't stop the model. It's refused if stop.json is a symbolic link, since that could lead to a log. The saved date is marked complete once all have saved it, and MISSED once a component has passed it or stopped without saving it. Until then it's on track if a restart on that very date is predicted to fit, AT RISK if it's later than the recommendation or no restart can be recommended, and unconfirmed if the board can't tell or it's no longer a restart date.
 - Monthly restarts from the 31st fall on the last day of a shorter month. Years run from 0 to about a million.
 - A line counts only once its newline is written. One that repeats the event and date of the line before is ignored.

@@ -15,6 +15,7 @@ pub data Forecast {
   from_date: ModelTime,
   from_time: Moment,
   is_from_restart: Bool,  // `from_date` has been saved, or is being saved.
+  is_ending: Bool,  // A component has stopped, so `next` is the last restart that there can be.
   pace: Pace,
   cost: Cost,
   save_time: Span,
@@ -30,6 +31,7 @@ pub fn Forecast.new(
 ) -> Forecast {
   claim result.plan == plan and result.pace == pace
   claim result.next == restarts.next_due(timelines, plan)
+  claim result.is_ending == restarts.has_a_stop(timelines)
 
   // Until a save has been timed, only the margin allows for them, and the board says so.
   save_time = restarts.save_time(timelines) else 0s
@@ -46,11 +48,14 @@ pub fn Forecast.new(
     is_from_restart = true
   }
 
-  Forecast { plan, next, from_date, from_time, is_from_restart, pace, cost, save_time }
+  is_ending = restarts.has_a_stop(timelines)
+  Forecast { plan, next, from_date, from_time, is_from_restart, is_ending, pace, cost, save_time }
 }
 
-// Predicts restart `next` or a later one. Returns none if it's beyond either calendar.
+// Predicts restart `next` or a later one. Returns none if it's beyond either calendar, or if the
+// job will have ended.
 pub fn Forecast.predict(self, number: RestartNumber) -> RestartPoint? {
+  if @is_ending and number > @next { return none }
   date = try @plan.date(number)
   stepping = @pace.micros_for(date - @from_date)
   micros = try Int.of(stepping + @micros_held_up(number) + (@from_time + @cost.finish).micros())

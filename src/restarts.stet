@@ -45,6 +45,12 @@ pub fn is_missed(timelines: [Timeline], date: ModelTime) -> Bool {
   )
 }
 
+pub fn has_a_stop(timelines: [Timeline]) -> Bool {
+  claim result == any component in timelines { component.last?.event == :stop }
+
+  timelines.any(component => component.last?.event == :stop)
+}
+
 // The dates from `first` on that any component has saved or is saving, in order.
 pub fn dates_logged(timelines: [Timeline], first: ModelTime) -> List<ModelTime> {
   var dates = Set<ModelTime>()

@@ -63,6 +63,7 @@ pub type Run {
   }
   // The forecast is for this run's schedule, and begins after its last complete restart.
   claim if @forecast is some(known) { known.plan == @config.plan }
+  claim if @forecast is some(known) { known.is_ending == restarts.has_a_stop(@timelines) }
   claim if @forecast is some(known) and @last_complete is some(point) {
     if known.plan.date(known.next) is some(due) { point.date < due }
   }
@@ -177,7 +178,16 @@ pub spec fn Run.is_up_to_date(self) -> Bool {
 // No more restarts can be counted on.
 pub spec fn Run.has_ended(self, now: Moment) -> Bool {
   now >= @config.booking_ends
-    or any component in @timelines { component.last is some(last) and last.event is :stop }
+    or (not @can_complete_next()
+      and any component in @timelines { component.last is some(last) and last.event is :stop })
+}
+
+// Nobody has passed the next restart, or stopped, without saving it. In a job that ends normally,
+// the quickest component saves it and stops while the others are still saving.
+pub fn Run.can_complete_next(self) -> Bool {
+  @forecast is some(known)
+    and known.plan.date(known.next) is some(due)
+    and not restarts.is_missed(@timelines, due)
 }
 
 pub fn Run.outlook(self, now: Moment) -> Outlook {
@@ -191,7 +201,7 @@ pub fn Run.outlook(self, now: Moment) -> Outlook {
   claim if result is :running(expected) { @forecast?.as_of(now) == expected }
 
   if @logs.any(log => log.has_more) { return :reading }
-  if @timelines.any(component => component.last?.event == :stop) { return :stopped }
+  if restarts.has_a_stop(@timelines) and not @can_complete_next() { return :stopped }
   if now >= @config.booking_ends { return :out_of_time }
   known = @forecast else return :measuring
   if known.is_stalled(now) { :stalled(known.overdue(now)) } else { :running(known.as_of(now)) }

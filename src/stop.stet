@@ -37,6 +37,13 @@ pub fn recommend(current: Run, now: Moment) -> RestartPoint? {
     result == current.last_complete or any number: RestartNumber { fits(current, expected, number) }
   }
 
+  // It's never a date that a component has stopped without saving.
+  claim if result is some(point) {
+    every component in current.timelines {
+      if component.last?.event == :stop { component.saves.has(point.date) }
+    }
+  }
+
   // There's no date while the board can't tell. Otherwise, no work that's been saved is given up.
   claim if current.outlook(now) is :reading | :measuring | :stalled(_) {
     result is none
