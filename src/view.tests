@@ -384,6 +384,15 @@ test "a new job goes by what the old job's restarts cost" {
   rig.expect_stop("1853-07-01", 38_080)
 }
 
+test "a slow atmosphere that couples more often than the ocean isn't said to be saving" {
+  model = monthly(
+    Component { step: 5, save: 30, order: :after },
+    Component { step: 12, save: 30, order: :after, days_per_step: 5 },
+  )
+  var rig = Rig.watching(model, 60, 10_000)
+  expect rig.screen("2").contains("1850-01-06 1970-01-01 00:00:25 13s atmosphere computing")
+}
+
 test "a preview allows for a save that the quicker component would have to wait for" {
   // A day would take the ocean's 5 s, but the one with a restart would still take 50 s.
   var rig = Rig.watching(quick_ocean(:after), 2090, 30_890)
