@@ -1,4 +1,7 @@
-import ./samples { coupled_run, day, history_of, timeline_of }
+import ./entry { Entry }
+import ./pretend { Component, Model }
+import ./samples { at, coupled_run, day, history_of, timeline_of }
+import ./schedule { Schedule }
 
 test "the last to arrive is blamed for the others' waiting, but not for the transfer" {
   history = history_of([
@@ -53,6 +56,56 @@ test "the cause is what made the difference, and not what took longest" {
   expect cause_of(ocean, "0 save 0, 35 saved 0, 35 compute 0, 39 wait 1, 40 compute 1")
     == :late(1, :saving)
   expect cause_of(ocean, "0 compute 0, 35 wait 1, 40 compute 1") == :transfer
+}
+
+type Days = Int where 1 <= it <= 3
+type Seconds = Int where 1 <= it <= 100
+type Slowness = computing | saving | starting | launched_late | transfer
+
+test "whatever makes one of two equal components late is given as the cause, at any rates" (
+  days_per_step: (Days, Days),
+  day_seconds: Seconds,
+  extra: Seconds,
+  slowness: Slowness,
+) {
+  var components = [days_per_step.0, days_per_step.1].map(days => Component {
+    step: days * day_seconds,
+    save: 0,
+    order: :after,
+    days_per_step: days,
+  })
+
+  edit slow = components[1]
+  match slowness {
+    :computing => slow.step += extra
+    :saving => slow.save = extra
+    :starting | :launched_late => slow.startup = extra
+    :transfer => slow.transfer = extra
+  }
+
+  var model =
+    Model.new(components, Schedule { calendar: :equal_months, start: 0, interval: :days(6) })
+  model.play(3)
+  var timelines = List.filled(2, Timeline.new())
+  for component, log in model.logs {
+    for line in log {
+      is_late = slowness is :launched_late and component == 1 and line.event is :start
+      timelines[component].add(if is_late { Entry { ..line, time: at(extra) } } else { line })
+    }
+  }
+
+  var history = History.new(2)
+  history.catch_up(timelines)
+  causes = history.exchanges.map(exchange => exchange.cause()).filter(cause => cause != :transfer)
+  activity: Activity = match slowness {
+    :computing => :computing
+    :saving => :saving
+    :starting | :launched_late => :other
+    :transfer => :waiting
+  }
+
+  expect causes.all(cause => cause == :late(1, activity))
+  expect not causes.is_empty() or slowness is :transfer
 }
 
 test "the slowest exchanges are those that a sort puts first" {
