@@ -14,6 +14,7 @@
 ## Other rules
 - The CF calendar `standard`, also called `gregorian`, is refused, since it changes from Julian to Gregorian in 1582.
 - The last component to reach an exchange is blamed for the others' waiting up to its arrival, and a tie shares the blame. The rest of a wait is the transfer. This trusts the components' clocks to agree.
+- An exchange's main cause is what its last arrival spent longer on than its first, since those two last met. That may be waiting at an earlier exchange. It's the transfer if that took longer still.
 - Components may couple at different rates. An exchange is listed once every log has reached its date. The pace needs two dates on which all of them met.
 - A date may have several exchanges. Steps and restarts are then measured from each date's first. If a job's first date has fewer than its next, the pace leaves that step out as soon as it has another.
 - The pace, the bottleneck and the preview go by the last 31 model days, or the last 30 coupling steps if that's longer. A year is the calendar's mean year.

@@ -45,15 +45,42 @@ pub fn Exchange.waiting_caused(self, part: Part) -> Duration {
 
 pub type Cause = transfer | late(component: Size, activity: Activity)
 
-// Names what the last arrival spent longer on than the first, unless the transfer took longer
-// still.
-pub fn Exchange.cause(self) -> Cause {
-  by_arrival = @parts.sorted_by(part => part.arrived)
+// Names what the last arrival at this exchange spent longer on than the first, unless the transfer
+// took longer still. They may couple at different rates, so it counts from when they last met.
+pub fn cause_of(history: [Exchange], position: Size) -> Cause {
+  exchange = history[position]
+  by_arrival = exchange.parts.sorted_by(part => part.arrived)
   (first, last) = (by_arrival[0], by_arrival[by_arrival.size - 1])
-  if @held_up(first) <= last.times.waiting { return :transfer }
-  activity =
-    Activity.all.max_by(activity => last.times.spent(activity) - first.times.spent(activity))
+  if exchange.held_up(first) <= last.times.waiting { return :transfer }
+
+  met_before = history[..position].find_last_where(
+    earlier => earlier.has(first.component) and earlier.has(last.component)
+  )
+  since = history[(met_before else -1) + 1..position + 1]
+  var longer_by = Activity.all.map(
+    activity => time_spent(since, last.component, activity)
+      - time_spent(since, first.component, activity)
+  )
+
+  // Their waits at this exchange aren't a cause. What's left of the delay is that one of them set
+  // out later, from a longer wait at that meeting or from a later launch.
+  longer_by[Int(Activity.waiting)] -= last.times.waiting - first.times.waiting
+  set_out_later = (last.arrived - first.arrived) - longer_by.sum()
+  longer_by[Int(if met_before is none { Activity.other } else { :waiting })] += set_out_later
+
+  activity = Activity.all.max_by(activity => longer_by[Int(activity)])
   :late(last.component, activity else panic("there are activities"))
+}
+
+fn Exchange.has(self, component: Size) -> Bool { @parts.any(part => part.component == component) }
+
+fn time_spent(window: [Exchange], component: Size, activity: Activity) -> Duration {
+  window.sum(
+    exchange => exchange.parts
+        .first_where(part => part.component == component)?.times
+        .spent(activity)
+      else 0s
+  )
 }
 
 // A step ends at a date's first exchange, if all attend it. More may follow on the same date, but

@@ -47,15 +47,15 @@ test "a log that lags behind doesn't shift the blame" {
   expect history == history_of([ice, ocean])
 }
 
-fn cause_of(ocean: Text, ice: Text) -> Cause { history_of([ocean, ice]).exchanges[0].cause() }
+fn first_cause(ocean: Text, ice: Text) -> Cause { cause_of(history_of([ocean, ice]).exchanges, 0) }
 
 test "the cause is what made the difference, and not what took longest" {
   ocean: Text = "0 save 0, 30 saved 0, 30 compute 0, 34 wait 1, 40 compute 1"
-  expect cause_of(ocean, "0 save 0, 30 saved 0, 30 compute 0, 39 wait 1, 40 compute 1")
+  expect first_cause(ocean, "0 save 0, 30 saved 0, 30 compute 0, 39 wait 1, 40 compute 1")
     == :late(1, :computing)
-  expect cause_of(ocean, "0 save 0, 35 saved 0, 35 compute 0, 39 wait 1, 40 compute 1")
+  expect first_cause(ocean, "0 save 0, 35 saved 0, 35 compute 0, 39 wait 1, 40 compute 1")
     == :late(1, :saving)
-  expect cause_of(ocean, "0 compute 0, 35 wait 1, 40 compute 1") == :transfer
+  expect first_cause(ocean, "0 compute 0, 35 wait 1, 40 compute 1") == :transfer
 }
 
 type Days = Int where 1 <= it <= 3
@@ -96,7 +96,9 @@ test "whatever makes one of two equal components late is given as the cause, at 
 
   var history = History.new(2)
   history.catch_up(timelines)
-  causes = history.exchanges.map(exchange => exchange.cause()).filter(cause => cause != :transfer)
+  causes = List
+    .filled_by(history.exchanges.size, position => cause_of(history.exchanges, position))
+    .filter(cause => cause != :transfer)
   activity: Activity = match slowness {
     :computing => :computing
     :saving => :saving

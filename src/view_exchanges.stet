@@ -24,7 +24,7 @@ fn exchanges_page(current: Run, edit list: ExchangeList) {
     () => {
       before = list.selected_row(history)
       after = ui.table_list("exchanges", exchange_columns, count, before, (row, column) => {
-        text = exchange_cell(current, history.exchanges[list.position(history, row)], column)
+        text = exchange_cell(current, list.position(history, row), column)
         ui.label(text, align: exchange_columns[column].align)
       })
 
@@ -59,12 +59,13 @@ fn ExchangeList.selected_row(self, history: History) -> Size {
   row else 0
 }
 
-fn exchange_cell(current: Run, exchange: Exchange, column: Size) -> Text {
+fn exchange_cell(current: Run, position: Size, column: Size) -> Text {
+  exchange = current.history.exchanges[position]
   match column {
     0 => date_text(current, exchange.date)
     1 => wording.utc(exchange.met())
     2 => duration(exchange.total_waiting())
-    else => match exchange.cause() {
+    else => match exchanges.cause_of(current.history.exchanges, position) {
       :transfer => "the transfer"
       :late(component, :other) => "{current.names()[component]} starting or idle"
       :late(component, activity) => "{current.names()[component]} {activity.name}"
