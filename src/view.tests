@@ -135,6 +135,14 @@ test "a saved date is marked with what has become of it" {
   expect first_screen(steady_logs(7), 400, 220).contains("saved: 0000-01-11 AT RISK")
 }
 
+test "the date that a job with fresh logs carries on from isn't marked as missed" {
+  expect first_screen(steady_logs(7), 100, 220, "s").contains("Saved 0000-01-11")
+  fresh: Text =
+    "500 start 10, 500 compute 10, 510 wait 11, 510 compute 11, 520 wait 12, 520 compute 12"
+  expect first_screen([fresh, fresh], 520, each(5000, 530))
+    .contains("saved: 0000-01-11 unconfirmed")
+}
+
 test "a saved date isn't on track once run.json no longer has a restart on it" {
   var rig = Rig.new(steady_logs(7), 100, 860)
   expect rig.screen("s").contains("saved: 0000-02-21 on track")
