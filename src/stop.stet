@@ -95,6 +95,11 @@ pub fn standing(current: Run, date: ModelTime, now: Moment) -> Standing {
     }
   }
 
+  // There's no alarm about a date that was over before this job began.
+  claim if every component in current.timelines { has_begun_since(component, date) } {
+    result is not :missed | :at_risk
+  }
+
   proof if current.outlook(now) is :running(expected) { forecast.dates_come_in_order(expected) }
 
   if restarts.complete(current.timelines, date) is not none { return :complete }
@@ -113,6 +118,11 @@ pub fn standing(current: Run, date: ModelTime, now: Moment) -> Standing {
 spec fn has_skipped(component: Timeline, date: ModelTime) -> Bool {
   last = component.last else return false
   not component.saves.has(date) and (last.date > date or last.event is :stop)
+}
+
+// The component's job carries on from this date or a later one.
+spec fn has_begun_since(component: Timeline, date: ModelTime) -> Bool {
+  component.first is some(first) and first.date >= date
 }
 
 // `save_finishes` is a prediction, unless `is_complete`.
