@@ -36,10 +36,11 @@ pub fn last_complete(timelines: [Timeline]) -> RestartPoint? {
   latest
 }
 
-// Whether a component has gone past this date, or stopped, without saving it.
+// Whether a component has gone past this date in this job, or stopped, without saving it.
 pub fn is_missed(timelines: [Timeline], date: ModelTime) -> Bool {
   timelines.any(
     component => not component.saves.has(date)
+      and not component.has_begun_since(date)
       and component.last is some(last)
       and (last.date > date or last.event is :stop)
   )
@@ -70,6 +71,10 @@ pub fn next_due(timelines: [Timeline], plan: Schedule) -> RestartNumber {
     every date: ModelTime {
       if is_saved_by_all(timelines, date) { date < due }
     }
+  }
+
+  claim if plan.date(result) is some(due) {
+    every component in timelines { not component.has_begun_since(due) }
   }
 
   dates = timelines.filter_map(component => component.last?.date)

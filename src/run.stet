@@ -64,6 +64,9 @@ pub type Run {
   // The forecast is for this run's schedule, and begins after its last complete restart.
   claim if @forecast is some(known) { known.plan == @config.plan }
   claim if @forecast is some(known) { known.is_ending == restarts.has_a_stop(@timelines) }
+  claim if @forecast is some(known) and known.plan.date(known.next) is some(due) {
+    every component in @timelines { not component.has_begun_since(due) }
+  }
   claim if @forecast is some(known) and @last_complete is some(point) {
     if known.plan.date(known.next) is some(due) { point.date < due }
   }

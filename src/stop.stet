@@ -75,6 +75,7 @@ pub fn standing(current: Run, date: ModelTime, now: Moment) -> Standing {
   claim if result is not :complete | :missed {
     (result is :at_risk)
       == (current.outlook(now) is :running(_) | :stopped | :out_of_time
+        and (every component in current.timelines { not has_begun_since(component, date) })
         and not (recommend(current, now) is some(point) and date <= point.date))
   }
 
@@ -110,14 +111,19 @@ pub fn standing(current: Run, date: ModelTime, now: Moment) -> Standing {
     return :on_track
   }
 
+  // Fresh logs don't show what an earlier job saved.
+  if current.timelines.any(component => component.has_begun_since(date)) { return :unknown }
+
   // An edit to run.json can leave a date that's early enough, but is no longer a restart.
   if recommend(current, now) is some(point) and date <= point.date { :unknown } else { :at_risk }
 }
 
-// The component hasn't saved this date, and won't in this job.
+// The date was for this job to save, but the component hasn't saved it, and won't.
 spec fn has_skipped(component: Timeline, date: ModelTime) -> Bool {
   last = component.last else return false
-  not component.saves.has(date) and (last.date > date or last.event is :stop)
+  not component.saves.has(date)
+    and not has_begun_since(component, date)
+    and (last.date > date or last.event is :stop)
 }
 
 // The component's job carries on from this date or a later one.

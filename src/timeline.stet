@@ -121,6 +121,11 @@ pub spec fn Timeline.computing_from(self) -> Moment? {
   if @last is some(last) and last.event is :compute and not @has_gap { last.time } else { none }
 }
 
+// The job carries on from this date or a later one, so it isn't for this job to save.
+pub fn Timeline.has_begun_since(self, date: ModelTime) -> Bool {
+  @first is some(first) and first.date >= date
+}
+
 // A job that's killed can leave half a line, which then spoils the next job's `start`.
 pub fn Timeline.has_lost_start(self, next: Entry) -> Bool {
   @has_gap and @last is some(last) and next.time >= last.time and next.date < last.date
