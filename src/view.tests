@@ -62,6 +62,11 @@ test "a stalled run isn't called in time, and the board says who is stuck" {
   expect screen.contains("stuck waiting for ice") and screen.contains("Final restart not known")
 }
 
+test "a run that hangs at its first exchange isn't said to have no waiting" {
+  screen = first_screen(["0 start 0, 1 compute 0", "0 start 0, 1 compute 0, 5 wait 1"], 900)
+  expect screen.contains("Bottleneck not known until all have left an exchange")
+}
+
 test "the board follows the logs, and warns of a bad line" {
   var rig = Rig.new(["", ""], 100)
   expect rig.screen().contains("Pace not known")
