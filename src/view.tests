@@ -67,6 +67,12 @@ test "a run that hangs at its first exchange isn't said to have no waiting" {
   expect screen.contains("Bottleneck not known until all have left an exchange")
 }
 
+test "wherever either log has got to, the board doesn't deny waiting that there's been" {
+  lines = steady_logs(2).map(log => log.split(',').map(line => "{line}"))
+  cut = lines.map(log => log[..each(0..=log.size)].join(","))
+  expect not first_screen(cut, 900).contains("nobody")
+}
+
 test "the board follows the logs, and warns of a bad line" {
   var rig = Rig.new(["", ""], 100)
   expect rig.screen().contains("Pace not known")
