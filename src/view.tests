@@ -73,6 +73,11 @@ test "wherever either log has got to, the board doesn't deny waiting that there'
   expect not first_screen(cut, 900).contains("nobody")
 }
 
+test "components that arrive together have no bottleneck" {
+  expect first_screen(coupled_run([[9, 9], [9, 9]]), 20)
+    .contains("Bottleneck nobody was kept waiting at the last 2 exchanges")
+}
+
 test "the board follows the logs, and warns of a bad line" {
   var rig = Rig.new(["", ""], 100)
   expect rig.screen().contains("Pace not known")
