@@ -113,6 +113,8 @@ fn warning_line(source: Folder) {
 
   if source.run.forecast is not none and restarts.save_time(source.run.timelines) is none {
     warnings.push("No save has been timed yet, so the predictions allow no time for saving")
+  } else if source.run.forecast is not none and source.run.sample is none {
+    warnings.push("No restart has been timed in full yet, so the predictions may be too early")
   }
 
   if warnings.is_empty() { return }

@@ -398,6 +398,13 @@ test "a saved date that allowed for only one of the saves is at risk" {
   rig.expect_stop("1853-07-01", 30_240)
 }
 
+test "the board warns until it has timed a restart in full" {
+  // The ocean has yet to save at 670 s. At 725 s, the next exchange is still to come.
+  (now, warns) = each((670, true), (725, true), (740, false))
+  var rig = Rig.watching(evenly_matched(:before), now, 31_160)
+  expect rig.screen().contains("No restart has been timed in full yet") == warns
+}
+
 test "a new job goes by what the old job's restarts cost" {
   var model = evenly_matched(:before)
   model.kill(at(2360))
