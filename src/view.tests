@@ -1,5 +1,6 @@
 // A Session runs the view with no terminal.
 import system { FakeDisk }
+import ./entry { Event }
 import ./pretend { Component, Model, Order, SecondExchange }
 import ./samples { at, config_text, coupled_run, day, log_text, steady_logs }
 import ./schedule { Schedule }
@@ -255,6 +256,36 @@ test "any keys work on a screen of any size, at any stage of a run" (
     _ = rig.screen()
     expect 5 <= rig.board.trial.percent <= 95
   }
+}
+
+// Who writes it (none is both), the seconds and the days since their last line, and the event, or
+// none for a line that can't be read.
+data OddLine { is_ice: Bool?, seconds: Jump, days: Jump, event: Event? }
+
+type Jump = Int where -1 <= it <= 3
+type OddLines = List<OddLine> where it.size <= 40
+
+test "every page can be drawn, whatever the logs go on to say" (days: Jump, lines: OddLines) {
+  begun = 5 + 2 * days
+  var logs = steady_logs(begun).map(script => log_text(script))
+  var latest = List.filled(2, (10 * begun + 30 * (begun / 5), begun))
+  for line in lines {
+    for component in 0..2 {
+      if line.is_ice == (component == 0) { continue }
+      (second, date) = latest[component]
+      latest[component] = (second + line.seconds, max(date + line.days, 0))
+      logs[component] += match line.event {
+        some(event) => log_text("{latest[component].0} {event.name} {latest[component].1}")
+        none => "oops\n"
+      }
+    }
+  }
+
+  var rig = Rig.new(["", ""], latest[0].0)
+  Fs.write_file("run/ocean.log", logs[0])
+  Fs.write_file("run/ice.log", logs[1])
+  rig.board.folder.refresh()
+  for keys in ["s", "2", "o", "3", "4", down] { expect rig.screen(keys).contains("Stop at") }
 }
 
 test "a scheduled restart that a component skipped doesn't count, and is reported" {
