@@ -2,6 +2,10 @@
 
 ## Open questions
 - Rule 2 can't be kept if damage leaves a valid log: a `wait` line that vanishes without a trace, or a time whose digits change. The board believes such a log, so it charges that wait as computing. A missing `wait` could be noticed if no model ever logs `compute` twice in a row for different dates. Do any, to show their progress?
+- Can the components' clocks disagree by seconds? The board trusts them. With the ocean's 15 s ahead, it named the ocean as the bottleneck, though that waited half of the time, and gave no warning. It could warn when one component leaves an exchange before another arrives, but lagged coupling does that too.
+- Do any of your models use lagged coupling, where a component leaves an exchange before the others arrive? The board takes it for ordinary coupling. In three trials the stop date was right, but the pace was up to 3% too high.
+- Should a `start` line count as proof that its date was saved? It doesn't now, since a cold start has no restart files. So a job with fresh logs has no last complete restart until it saves one.
+- Do your logs live elsewhere, with links to them in the run's folder? A link that leaves the folder gives "access is denied". Following it would mean letting the board read more than that folder.
 
 ## Rules that must always hold
 1. A restart point counts only when every component has finished saving the same model date.
@@ -33,5 +37,5 @@
 - A line counts only once its newline is written. One that repeats the event and date of the line before is ignored.
 - A line that can't be read, or whose time or date goes backward, is skipped with a warning. The time around it is charged as neither computing nor waiting, and is dotted in the bars, as starting up and idling are. Until the next good line, what that component is doing is shown as not known.
 - A line whose comment holds another line's time, event and date, or a zero byte, counts as one that can't be read, since a comment that's torn swallows the next line. So does a line that's been commented out.
-- A `start` line begins a new job, which resets the pace, the blame and the totals, and forgets that component's saves after its date. So does an earlier date straight after a skipped line, since that line may have been the `start`. A log that's replaced is read afresh, and its old saves are forgotten. The board never looks at the restart files themselves.
+- A `start` line begins a new job, which resets the pace, the blame and the totals, and forgets that component's saves after its date. So does an earlier date straight after a skipped line, since that line may have been the `start`. A log that's replaced is read afresh, and its old saves are forgotten. That's noticed by the last 256 bytes read, so an earlier edit that keeps the length shows only when the board is opened again. The board never looks at the restart files themselves.
 - Edits to run.json take effect while the board is open. If it's invalid at the start, the board exits with 2.
