@@ -75,12 +75,11 @@ pub fn cause_of(history: [Exchange], position: Size) -> Cause {
 fn Exchange.has(self, component: Size) -> Bool { @parts.any(part => part.component == component) }
 
 fn time_spent(window: [Exchange], component: Size, activity: Activity) -> Duration {
-  window.sum(
-    exchange => exchange.parts
-        .first_where(part => part.component == component)?.times
-        .spent(activity)
-      else 0s
-  )
+  window.sum(exchange => exchange.parts.sum(part => if part.component == component {
+    part.times.spent(activity)
+  } else {
+    0s
+  }))
 }
 
 // A step ends at a date's first exchange, if all attend it. More may follow on the same date, but
