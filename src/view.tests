@@ -1,6 +1,6 @@
 // A Session runs the view with no terminal.
 import system { FakeDisk }
-import ./entry { Event }
+import ./entry { Entry, Event }
 import ./pretend { Component, Model, Order, SecondExchange }
 import ./samples { at, config_text, coupled_run, day, log_text, steady_logs }
 import ./schedule { Schedule }
@@ -517,4 +517,64 @@ test "the preview goes on when run.json loses the chosen component" {
   Fs.write_file("run/run.json", config_text().replace(`, "ice"`, ""))
   rig.session.advance(poll_interval)
   expect rig.screen().contains("If ocean computed")
+}
+
+// The atmosphere computes for twice as long as the ocean, and each takes a second to start.
+fn uneven(transfer: Int = 0) -> Model {
+  monthly(
+    Component { step: 20, save: 60, order: :after, startup: 1, transfer },
+    Component { step: 10, save: 60, order: :after, startup: 1, transfer },
+  )
+}
+
+// Each log as far as its `wait` for the exchange that ends this many days.
+fn lines_until(model: Model, days: Int) -> List<List<Entry>> {
+  model.logs.map(log => {
+    end = log.find_where(line => line.event is :wait and line.date == model.plan.start + day(days))
+    copy log[..(end else panic("the run is too short")) + 1]
+  })
+}
+
+// The atmosphere has just written its last line, and the booking has 8 hours left.
+fn Rig.reading(model: Model, logs: [List<Entry>]) -> Rig {
+  now = (logs[0][logs[0].size - 1].time - at(0)).seconds()
+  var rig = Rig.watching(model, now, now + 8 * 3600)
+  Fs.write_file("run/atmosphere.log", model.text(logs[0]))
+  Fs.write_file("run/ocean.log", model.text(logs[1]))
+  Rig { ..rig, board: Board.new(Folder.open("run")) }
+}
+
+// Enough screens for each warning to have had its turn.
+fn Rig.all_turns(edit self) -> Text {
+  var screens = ""
+  for _ in 0..4 {
+    screens += @screen() + "\n"
+    @session.advance(3s)
+  }
+
+  screens
+}
+
+test "a wait whose line is missing isn't charged as computing, and the board says where" {
+  model = uneven()
+  var logs = lines_until(model, 10)
+  _ = logs[1].remove(10)
+  var rig = Rig.reading(model, logs)
+  ocean = rig.board.folder.run.timelines[1].totals
+  expect ocean == Times { computing: 90s, waiting: 80s, other: 21s }
+  screens = rig.all_turns()
+  expect screens.contains("47% 42% 0%") and screens.contains("Pace 12.00")
+  expect screens.contains("ocean.log:11: a line is missing") and not screens.contains("skipped")
+}
+
+test "no line is said to be missing from a whole log, even if it repeats a compute" {
+  model = uneven()
+  var logs = lines_until(model, 10)
+  if each(false, true) {
+    logs[1].insert(10, Entry { ..logs[1][9], time: logs[1][9].time + 3s })
+  }
+
+  var rig = Rig.reading(model, logs)
+  screens = rig.all_turns()
+  expect screens.contains("52% 47% 0%") and not screens.contains("missing")
 }
