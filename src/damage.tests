@@ -1,9 +1,10 @@
 // Damages a log's bytes in every place, and checks that none of its waiting becomes computing.
 //
 // Two kinds of damage are left out, since the result is a log that a component could really have
-// written: a time whose digits are changed, and lines that vanish without a trace.
+// written: a time whose digits are changed, and lines whose loss leaves no trace.
+import ./entry { Entry }
 import ./run { Run }
-import ./samples { log_text, run_of }
+import ./samples { entries, log_text, run_of }
 import ./tail { News }
 
 // Each of the three steps computes for a second. Every wait and save is longer than all of them
@@ -77,4 +78,24 @@ test "nor wherever other output lands in the log" (output: List<u8>, place: u16,
   at = place % log.size
   if is_in_time(log, at) and output.all(byte => byte.is_digit()) { return }
   expect computing_in(concat([log[..at], output, log[at..]])) <= computed
+}
+
+// The log shows nothing missing between these two lines.
+fn is_seamless(first: Entry, second: Entry) -> Bool {
+  first.event is :compute and second.event is :wait | :save | :stop
+}
+
+test "nor whichever lines vanish, wherever that shows" {
+  lines = script.split(',').map(line => "{line}")
+  whole = entries(script)
+  for choice in 0..1 << lines.size {
+    kept = List.filled_by(lines.size, index => index).filter(index => (choice >> index) % 2 == 1)
+    var seamless = 0s
+    for place in 1..kept.size {
+      (first, second) = (whole[kept[place - 1]], whole[kept[place]])
+      if is_seamless(first, second) { seamless += second.time - first.time }
+    }
+
+    expect computing_in(log_text(kept.map(index => lines[index]).join(","))) == seamless
+  }
 }

@@ -116,9 +116,9 @@ pub fn Timeline.mark_lost_line(edit self) {
   @has_gap = true
 }
 
-// When the component began the computing that its next line would be charged for.
-pub spec fn Timeline.computing_from(self) -> Moment? {
-  if @last is some(last) and last.event is :compute and not @has_gap { last.time } else { none }
+// The line that began the computing that the component's next line may be charged for.
+pub spec fn Timeline.computing_from(self) -> Entry? {
+  if @last is some(last) and last.event is :compute and not @has_gap { last } else { none }
 }
 
 // The job carries on from this date or a later one, so it isn't for this job to save.
