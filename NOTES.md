@@ -1,7 +1,6 @@
 # Notes
 
 ## Open questions
-- Rule 2 can't be kept if damage leaves a valid log: a `wait` line that vanishes without a trace, or a time whose digits change. The board believes such a log, so it charges that wait as computing. A missing `wait` could be noticed if no model ever logs `compute` twice in a row for different dates. Do any, to show their progress?
 - Can the components' clocks disagree by seconds? The board trusts them. With the ocean's 15 s ahead, it named the ocean as the bottleneck, though that waited half of the time, and gave no warning. It could warn when one component leaves an exchange before another arrives, but lagged coupling does that too.
 - Do any of your models use lagged coupling, where a component leaves an exchange before the others arrive? The board takes it for ordinary coupling. In three trials the stop date was right, but the pace was up to 3% too high.
 - Should a `start` line count as proof that its date was saved? It doesn't now, since a cold start has no restart files. So a job with fresh logs has no last complete restart until it saves one.
@@ -9,7 +8,7 @@
 
 ## Rules that must always hold
 1. A restart point counts only when every component has finished saving the same model date.
-2. Waiting for another component is never charged as computing, even when a log is damaged.
+2. Waiting for another component is never charged as computing, wherever the log shows that something's missing.
 3. Dates follow the chosen calendar exactly, including the one with twelve equal months.
 4. I'm never told to stop at a save that's predicted to finish after my booking ends, nor earlier than I need to. On a steady run, the date that I'm told to stop at is really complete a margin before my booking ends, and no later one is.
 5. A preview never promises more time than the speed-up takes off, and never changes the date that I save.
@@ -36,6 +35,7 @@
 - Monthly restarts from the 31st fall on the last day of a shorter month. Years run from 0 to about a million.
 - A line counts only once its newline is written. One that repeats the event and date of the line before is ignored.
 - A line that can't be read, or whose time or date goes backward, is skipped with a warning. The time around it is charged as neither computing nor waiting, and is dotted in the bars, as starting up and idling are. Until the next good line, what that component is doing is shown as not known.
+- If `compute` is followed straight away by `compute` for a later date, a line is missing. Both lines count, and the time between them is treated as that around a skipped line. The warning names the log and the second line, of the latest such pair. The time from `compute` straight to `saved` is dotted too, with no warning.
 - A line whose comment holds another line's time, event and date, or a zero byte, counts as one that can't be read, since a comment that's torn swallows the next line. So does a line that's been commented out.
 - A `start` line begins a new job, which resets the pace, the blame and the totals, and forgets that component's saves after its date. So does an earlier date straight after a skipped line, since that line may have been the `start`. A log that's replaced is read afresh, and its old saves are forgotten. That's noticed by the last 256 bytes read, so an earlier edit that keeps the length shows only when the board is opened again. The board never looks at the restart files themselves.
 - Edits to run.json take effect while the board is open. If it's invalid at the start, the board exits with 2.

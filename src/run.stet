@@ -19,6 +19,7 @@ pub data LogState {
   lines_read: Size = 0,
   bad_lines: Size = 0,
   latest_bad_line: BadLine? = none,
+  latest_after_missing: Size? = none,  // The number of a line that follows a missing one.
   has_more: Bool = false,
 }
 
@@ -145,7 +146,9 @@ fn read_lines(
         }
 
         if has_lost_start { component.add(Entry { ..parsed, event: :start }) }
+        has_lost_wait = component.has_lost_wait(parsed)
         component.add(parsed)
+        if has_lost_wait { log.latest_after_missing = log.lines_read }
       }
     } catch problem {
       component.mark_lost_line()

@@ -23,6 +23,22 @@ test "a bad line is reported, and the wait that it hides isn't computing" {
   expect control.timelines[0].totals == timeline.Times { other: 9s }
 }
 
+test "a missing wait is like one that can't be read, except in how it's reported" {
+  logs = steady_logs(7)
+  (ice, line) = (log_text(logs[1]), log_text("24 wait 3"))
+  var missing = run_of(logs[..1]), torn = run_of(logs[..1])
+  missing.take_in(1, News { lines: ice.replace(line, "# a note\n").into_bytes() })
+  torn.take_in(1, News { lines: ice.replace(line, "torn\n").into_bytes() })
+  expect missing.timelines == torn.timelines and missing.forecast == torn.forecast
+  expect missing.logs[1] == LogState { lines_read: 18, latest_after_missing: 8 }
+  expect torn.logs[1].bad_lines == 1 and torn.logs[1].latest_after_missing is none
+}
+
+test "a second compute that goes backward is skipped, and no line is said to be missing" {
+  log = run_of(["10 compute 5, " + each("20 compute 4", "5 compute 6")]).logs[0]
+  expect log.bad_lines == 1 and log.latest_after_missing is none
+}
+
 test "a new job in the same logs is measured afresh, from the restart that it began at" {
   var control = run_of(steady_logs(12))
   for component in 0..2 {

@@ -4,7 +4,7 @@ import ./entry { Entry, Event, Problem }
 
 pub type Span = Duration where it >= 0s
 
-// `other` is starting up, idling, and time that a damaged line leaves unexplained.
+// `other` is starting up, idling, and time that a damaged or missing line leaves unexplained.
 pub type Activity = computing | waiting | saving | other
 
 pub data Times { computing: Span = 0s, waiting: Span = 0s, saving: Span = 0s, other: Span = 0s }
@@ -75,7 +75,9 @@ pub fn Timeline.add(edit self, entry: Entry) {
     // A repeated line only says that the same wait or save is still going on.
     if entry.event == last.event and entry.date == last.date { return }
 
-    activity = if @has_gap { Activity.other } else { activity_after(last.event) }
+    // Neither of these can end computing, so the lines between are gone, and may have had a wait.
+    skips_lines = last.event is :compute and entry.event is :compute | :saved
+    activity = if @has_gap or skips_lines { Activity.other } else { activity_after(last.event) }
     @totals.charge(activity, entry.time - last.time)
     @current_leg.charge(activity, entry.time - last.time)
     if last.event is :save and entry.event is :saved { @latest_save_took = entry.time - last.time }
@@ -129,6 +131,12 @@ pub fn Timeline.has_begun_since(self, date: ModelTime) -> Bool {
 // A job that's killed can leave half a line, which then spoils the next job's `start`.
 pub fn Timeline.has_lost_start(self, next: Entry) -> Bool {
   @has_gap and @last is some(last) and next.time >= last.time and next.date < last.date
+}
+
+// No model logs `compute` twice in a row, so a line is missing, unless it's one that was skipped.
+pub fn Timeline.has_lost_wait(self, next: Entry) -> Bool {
+  last = @last else return false
+  not @has_gap and last.event is :compute and next.event is :compute and next.date > last.date
 }
 
 // A copy without the saves from before the job began, which grow with every job.
@@ -201,6 +209,7 @@ spec fn is_repeat(timeline: Timeline, entry: Entry) -> Bool {
 spec fn time_in(timeline: Timeline, event: Event, entry: Entry) -> Duration {
   last = timeline.last else return 0s
   if last.event != event or timeline.has_gap or is_repeat(timeline, entry) { return 0s }
+  if event is :compute and entry.event is not :wait | :save | :stop { return 0s }
   entry.time - last.time
 }
 

@@ -98,11 +98,14 @@ fn empty_page(reason: Str) {
 fn warning_line(source: Folder) {
   var warnings = copy source.problems
   for component, log in source.run.logs {
+    name = "{source.run.names()[component]}.log"
     if log.latest_bad_line is some(line) {
       skipped = log.bad_lines.with_noun("line", "lines")
-      warnings.push(
-        "{source.run.names()[component]}.log:{line.number}: {line.problem.message} ({skipped} skipped)"
-      )
+      warnings.push("{name}:{line.number}: {line.problem.message} ({skipped} skipped)")
+    }
+
+    if log.latest_after_missing is some(number) {
+      warnings.push("{name}:{number}: a line is missing before this one")
     }
   }
 
