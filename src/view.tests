@@ -578,3 +578,42 @@ test "no line is said to be missing from a whole log, even if it repeats a compu
   screens = rig.all_turns()
   expect screens.contains("52% 47% 0%") and not screens.contains("missing")
 }
+
+// The first `count` lines, or all, are written by a clock that's this far ahead.
+fn skewed(log: [Entry], ahead: Duration, count: Size? = none) -> List<Entry> {
+  end = count else log.size
+  log[..end].map(line => Entry { ..line, time: line.time + ahead }) + log[end..]
+}
+
+const clocks_warning = "arrived\nClocks may differ, or coupling may lag"
+
+test "the board warns when one component left an exchange before another arrived" {
+  (ahead, gap, blamed) = each(
+    (15s, "atmosphere left 4.0s before ocean", "ocean"),
+    (-15s, "ocean left 14s before atmosphere", "atmosphere"),
+  )
+  model = uneven(transfer: 1)
+  logs = lines_until(model, 10)
+  var rig = Rig.reading(model, [logs[0], skewed(logs[1], ahead)])
+  screens = rig.all_turns()
+  expect screens.contains("{gap} {clocks_warning}")
+  expect screens.contains("Pace 11.43") and screens.contains("Bottleneck {blamed} kept")
+}
+
+test "a gap of exactly a second isn't warned of" {
+  (ahead, warns) = each((-2s, false), (-2001ms, true))
+  model = uneven(transfer: 1)
+  logs = lines_until(model, 10)
+  var rig = Rig.reading(model, [logs[0], skewed(logs[1], ahead)])
+  expect rig.all_turns().contains(clocks_warning) == warns
+}
+
+test "the warning about clocks goes once the bottleneck no longer goes by those exchanges" {
+  (days, warns) = each((10, true), (70, false))
+  model = uneven(transfer: 1)
+  logs = lines_until(model, days)
+
+  // The eighth line leaves the exchange for 1850-01-04.
+  var rig = Rig.reading(model, [logs[0], skewed(logs[1], -15s, count: 8)])
+  expect rig.all_turns().contains(clocks_warning) == warns
+}
