@@ -617,3 +617,58 @@ test "the warning about clocks goes once the bottleneck no longer goes by those 
   var rig = Rig.reading(model, [logs[0], skewed(logs[1], -15s, count: 8)])
   expect rig.all_turns().contains(clocks_warning) == warns
 }
+
+type Seconds = Int where 1 <= it <= 20
+type Days = Int where 1 <= it <= 3
+type Skew = Int where -20 <= it <= 20
+
+data Drawn { step: Seconds, save: Seconds, order: Order, days_per_step: Days, transfer: Jump }
+
+// When it arrived at each exchange and left it, by the date and how many came before on that date.
+fn visits(log: [Entry]) -> Map<(Int, Int), (Moment, Moment)> {
+  var found = Map<(Int, Int), (Moment, Moment)>()
+  for index, line in log[..log.size - 1] {
+    if line.event is not :wait { continue }
+    before = log[..index].count(earlier => earlier.event is :wait and earlier.date == line.date)
+    found[(line.date, before)] = (line.time, log[index + 1].time)
+  }
+
+  found
+}
+
+test "whatever the run and its clocks, the board warns of just the gap that the logs show" (
+  drawn: (Drawn, Drawn),
+  meets_twice: Bool,
+  skew: Skew,
+) {
+  components = [drawn.0, drawn.1].map(own => Component {
+    step: own.step,
+    save: own.save,
+    order: own.order,
+    days_per_step: own.days_per_step,
+    transfer: own.transfer + 1,
+  })
+
+  var model = Model.new(components, Schedule {
+    calendar: :equal_months,
+    start: day(1850 * 360),
+    interval: :days(6),
+  })
+
+  if meets_twice { model.second_exchange = :on_every_date }
+  model.play(3)
+  whole = lines_until(model, 18)
+  logs = [whole[0], skewed(whole[1], 1s * skew)]
+
+  // Only the one whose clock is behind can seem to leave early.
+  (behind, ahead) = if skew > 0 { (0, 1) } else { (1, 0) }
+  arrivals = visits(logs[ahead])
+  gaps = visits(logs[behind]).filter_map((key, visit) => (try arrivals.get(key)).0 - visit.1)
+  gap = gaps.max() else panic("they met")
+  names = ["atmosphere", "ocean"]
+  var rig = Rig.reading(model, logs)
+  screens = rig.all_turns()
+  expect screens.contains(clocks_warning) == (gap > 1s)
+  expect gap <= 1s
+    or screens.contains("{names[behind]} left {duration(gap)} before {names[ahead]} arrived")
+}
