@@ -1,8 +1,6 @@
 # Notes
 
 ## Open questions
-- Can the components' clocks disagree by seconds? The board trusts them. With the ocean's 15 s ahead, it named the ocean as the bottleneck, though that waited half of the time, and gave no warning. It could warn when one component leaves an exchange before another arrives, but lagged coupling does that too.
-- Do any of your models use lagged coupling, where a component leaves an exchange before the others arrive? The board takes it for ordinary coupling. In three trials the stop date was right, but the pace was up to 3% too high.
 - Should a `start` line count as proof that its date was saved? It doesn't now, since a cold start has no restart files. So a job with fresh logs has no last complete restart until it saves one.
 - Do your logs live elsewhere, with links to them in the run's folder? A link that leaves the folder gives "access is denied". Following it would mean letting the board read more than that folder.
 
@@ -13,10 +11,12 @@
 4. I'm never told to stop at a save that's predicted to finish after my booking ends, nor earlier than I need to. On a steady run, the date that I'm told to stop at is really complete a margin before my booking ends, and no later one is.
 5. A preview never promises more time than the speed-up takes off, and never changes the date that I save.
 6. The board never changes my logs, and never leaves half a recommendation.
+7. Whole logs from components whose clocks agree, and that wait for each other at every exchange, raise no warning of a missing line or of clocks.
 
 ## Other rules
 - The CF calendar `standard`, also called `gregorian`, is refused, since it changes from Julian to Gregorian in 1582.
 - The last component to reach an exchange is blamed for the others' waiting up to its arrival, and a tie shares the blame. The rest of a wait is the transfer. This trusts the components' clocks to agree.
+- The board warns while, at any exchange that the bottleneck goes by, one component left more than a second before another arrived. It names the two and the gap, taking the largest, and of equals the latest. No figure changes. If a skipped line hides when a component left, its next good line counts as its leaving. The warning waits until the logs have been read.
 - An exchange's main cause is what its last arrival spent longer on than its first, since those two last met. That may be waiting at an earlier exchange. It's the transfer if that took longer still.
 - Components may couple at different rates. An exchange is listed once every log has reached its date. The pace needs two dates on which all of them met.
 - A date may have several exchanges. Steps and restarts are then measured from each date's first. If a job's first date has fewer than its next, the pace leaves that step out as soon as it has another.

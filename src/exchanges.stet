@@ -3,10 +3,20 @@ import ./calendar { ModelTime }
 import ./timeline { Activity, Leg, Span, Timeline, Times }
 
 const slowest_listed = 100
+const tolerated_gap = 1s
 
 // One component's part in an exchange. `times` covers its whole leg, and so does `lost_to_saves`,
 // which is its saving and the pauses after that.
-pub data Part { component: Size, arrived: Moment, times: Times, lost_to_saves: Span }
+pub data Part {
+  component: Size,
+  arrived: Moment,
+  times: Times,
+  lost_to_saves: Span,
+  unsure_wait: Span,
+}
+
+// The latest that the component can have left.
+fn Part.left_by(self) -> Moment { @arrived + @times.waiting + @unsure_wait }
 
 // Components may couple at different rates, so some may have no part in an exchange.
 pub data Exchange { date: ModelTime, parts: List<Part> } where parts.size > 0
@@ -122,6 +132,42 @@ pub fn bottleneck(blame: [Blame]) -> Size? {
   if blame[worst].waiting > 0s { worst } else { none }
 }
 
+// One component left an exchange `gap` before another arrived. Either their clocks differ or their
+// coupling lags, and the logs can't tell which.
+pub data Mismatch { leaver: Size, arriver: Size, gap: Duration }
+
+// Returns the largest that's over a second, and of equals the latest.
+pub fn worst_mismatch(window: [Exchange]) -> Mismatch? {
+  claim (result is none) == every exchange in window {
+    every one in exchange.parts {
+      every other in exchange.parts { other.arrived - one.left_by() <= 1s }
+    }
+  }
+
+  claim if result is some(worst) {
+    every exchange in window {
+      every one in exchange.parts {
+        every other in exchange.parts { other.arrived - one.left_by() <= worst.gap }
+      }
+    }
+  }
+
+  var worst: Mismatch? = none
+  for exchange in window {
+    found = exchange.mismatch()
+    if found.gap > tolerated_gap and found.gap >= (worst?.gap else 0s) { worst = found }
+  }
+
+  worst
+}
+
+// The gap is zero or less if all of them were there at once.
+fn Exchange.mismatch(self) -> Mismatch {
+  first = @parts.min_by(part => part.left_by()) else panic("an exchange has a part")
+  last = @parts.max_by(part => part.arrived) else panic("an exchange has a part")
+  Mismatch { leaver: first.component, arriver: last.component, gap: last.arrived - first.left_by() }
+}
+
 // The job's exchanges so far, in the order of their dates.
 pub type History {
   pub readonly exchanges: List<Exchange> = [],
@@ -177,6 +223,7 @@ fn next_exchange(legs: [[Leg]], edit used: [Size]) -> Exchange? {
         arrived: leg.arrived,
         times: leg.times,
         lost_to_saves: leg.times.saving + leg.pauses,
+        unsure_wait: leg.unsure_wait,
       })
 
       used[component] += 1

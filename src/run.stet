@@ -3,7 +3,7 @@ import ./calendar { ModelTime }
 import ./config { Config, Name }
 import ./cost { Sample }
 import ./entry { Entry, Problem }
-import ./exchanges { Blame, Exchange, History }
+import ./exchanges { Blame, Exchange, History, Mismatch }
 import ./forecast { Forecast }
 import ./jobs { Earlier }
 import ./pace
@@ -164,6 +164,11 @@ fn read_lines(
 pub fn Run.recent(self) -> [Exchange] { pace.recent_window(@history.exchanges, @timelines.size) }
 
 pub fn Run.recent_blame(self) -> List<Blame> { exchanges.blame_over(@recent(), @timelines.size) }
+
+// While the logs are being read, one may have got to a later job than another.
+pub fn Run.recent_mismatch(self) -> Mismatch? {
+  if @logs.any(log => log.has_more) { none } else { exchanges.worst_mismatch(@recent()) }
+}
 
 fn forecast_from(
   history: History,

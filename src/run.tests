@@ -39,6 +39,20 @@ test "a second compute that goes backward is skipped, and no line is said to be 
   expect log.bad_lines == 1 and log.latest_after_missing is none
 }
 
+test "a skipped line during a wait neither makes a mismatch nor hides one" {
+  (left, gap) = each<(Int, Duration?)>((10, none), (6, 3s))
+  var control = run_of(["0 compute 0, 9 wait 1, 10 compute 1", "0 compute 0, 4 wait 1"])
+  control.take_in(1, News { lines: concat(["torn\n", log_text("{left} compute 1")]) })
+  expect control.recent().size == 1 and control.recent_mismatch()?.gap == gap
+}
+
+test "there's no mismatch while one log has been read into a later job than another" {
+  logs = steady_logs(3)
+  var control = run_of([logs[0] + ", 500 start 0, 500 compute 0, 509 wait 1, 510 compute 1"])
+  control.take_in(1, News { ..news(logs[1]), has_more: true })
+  expect control.recent_mismatch() is none
+}
+
 test "a new job in the same logs is measured afresh, from the restart that it began at" {
   var control = run_of(steady_logs(12))
   for component in 0..2 {

@@ -189,6 +189,25 @@ test "from the first component's stop to the last's, I'm told of the job's real 
   expect watcher.run.outlook(stops[stops.size - 1]) is :stopped
 }
 
+test "whole logs never show a missing line or a mismatch, even as one job follows another" (
+  shape: Shape,
+  survived: u8,
+) {
+  var model = shape.model()
+  model.play(2)
+  killed = model.complete[0].finished + 1s * survived
+  model.kill(killed)
+  model.launch(killed + 1h, model.complete[0].date / day(1) - shape.days_per_round())
+  model.play(2)
+  model.stop()
+  var watcher = Watcher.new(model, at(1_000_000))
+  for now in looks(model, at(0), at(1_000_000)) {
+    watcher.read_until(model, now)
+    expect watcher.run.recent_mismatch() is none
+    expect watcher.run.logs.all(log => log.latest_after_missing is none)
+  }
+}
+
 type Offered = Int where 5 <= it <= 95
 
 test "no restart is previewed as sooner than it would be if the speed-up began now" (

@@ -11,7 +11,14 @@ pub data Times { computing: Span = 0s, waiting: Span = 0s, saving: Span = 0s, ot
 
 // A component's way to an exchange, from leaving the one before until leaving this one.
 // `pauses` is the part of `times.other` between a `saved` line and the next for the same date.
-pub data Leg { date: ModelTime, arrived: Moment, times: Times, pauses: Span = 0s }
+// `unsure_wait` is the part after its arrival, where a skipped line hides when it left.
+pub data Leg {
+  date: ModelTime,
+  arrived: Moment,
+  times: Times,
+  pauses: Span = 0s,
+  unsure_wait: Span = 0s,
+}
 
 // `is_timed` means that the log has both of the save's lines, with nothing lost between them.
 pub data Save { date: ModelTime, is_timed: Bool, is_before_exchange: Bool }
@@ -96,6 +103,7 @@ pub fn Timeline.add(edit self, entry: Entry) {
         arrived: last.time,
         times: @current_leg,
         pauses: @current_pauses,
+        unsure_wait: if @has_gap { entry.time - last.time } else { 0s },
       })
 
       @current_leg = Times {}

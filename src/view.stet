@@ -109,6 +109,14 @@ fn warning_line(source: Folder) {
     }
   }
 
+  if source.run.recent_mismatch() is some(found) {
+    (leaver, arriver) = (source.run.names()[found.leaver], source.run.names()[found.arriver])
+    warnings.push(
+      "{leaver} left {duration(found.gap)} before {arriver} arrived\n"
+        + "Clocks may differ, or coupling may lag"
+    )
+  }
+
   if source.run.last_missed is some(date) {
     lacking = source.run.names_where(component => not component.saves.has(date)).join(", ")
     warnings.push("The restart at {date_text(source.run, date)} wasn't saved by {lacking}")
@@ -122,10 +130,13 @@ fn warning_line(source: Folder) {
 
   if warnings.is_empty() { return }
 
-  // They share one row, so they take turns.
+  // They take turns, in room for the tallest, so that the page above keeps still.
+  rows = warnings.map(warning => warning.lines().size).max() else panic("there's a warning")
   turn = ui.elapsed() / 3s % warnings.size
   count = if warnings.size > 1 { "[{turn + 1}/{warnings.size}] " } else { "" }
-  ui.label(count + warnings[turn], style: doubtful)
+  ui.column(height: :fixed(rows), () => {
+    for line in (count + warnings[turn]).lines() { ui.label(line, style: doubtful) }
+  })
 }
 
 fn text_column(heading: Str, cells: [Text], align: ui.Align = :left, width: ui.Length = :auto) {
