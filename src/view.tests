@@ -672,3 +672,42 @@ test "whatever the run and its clocks, the board warns of just the gap that the 
   expect gap <= 1s
     or screens.contains("{names[behind]} left {duration(gap)} before {names[ahead]} arrived")
 }
+
+fn write_stop(date: Str) {
+  Fs.write_file(
+    "run/stop.json",
+    """
+      \{"stop_date": "{date}", "calendar": "360_day", "is_complete": false,
+      "save_finishes": "{at(0)}", "booking_ends": "{at(0)}", "recommended_at": "{at(0)}"}
+      """,
+  )
+}
+
+// `uneven` after 100 days, with each of its dates later by `offset` seconds.
+fn Rig.offset_by(offset: Int, margin: Str = "5m") -> Rig {
+  model = uneven()
+  logs =
+    lines_until(model, 100).map(log => log.map(line => Entry { ..line, date: line.date + offset }))
+  var rig = Rig.reading(model, logs)
+  start = model.plan.calendar.format(model.plan.start + offset)
+  described = Fs.files["run/run.json"].utf8_lossy()
+    .replace(`"1850-01-01"`, "\"{start}\", \"margin\": \"{margin}\"")
+  Fs.write_file("run/run.json", described)
+  rig.board.folder.refresh()
+  rig
+}
+
+fn Rig.stop_row(edit self, keys: Str = "") -> Text { @screen(keys).lines()[6] }
+
+test "the mark on a saved date is whole at 80 columns, with dates that have a time" {
+  write_stop("1860-01-01T12:00")
+  var rig = Rig.offset_by(12 * 3600)
+  expect rig.stop_row() == "Stop at 1853-11-01T12:00 saved: 1860-01-01T12:00 AT RISK"
+  expect rig.stop_row("s") == "Stop at 1853-11-01T12:00 saved: 1853-11-01T12:00 on track"
+
+  write_stop("1851-01-07T12:00")
+  rig = Rig.offset_by(12 * 3600, margin: "1h 30m")
+  expect rig.stop_row() == "Stop at 1853-03-01T12:00 saved: 1851-01-07T12:00 unconfirmed"
+  rig.session.resize((100, 24))
+  expect rig.stop_row().ends_with("(margin 1h 30m) saved: 1851-01-07T12:00 unconfirmed")
+}
