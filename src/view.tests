@@ -711,3 +711,30 @@ test "the mark on a saved date is whole at 80 columns, with dates that have a ti
   rig.session.resize((100, 24))
   expect rig.stop_row().ends_with("(margin 1h 30m) saved: 1851-01-07T12:00 unconfirmed")
 }
+
+test "both dates and the whole mark fit in 80 columns, however long each is" {
+  offset = day(360 * each(0, 1_000_000)) + each(0, 12 * 3600, 12 * 3600 + 1)
+  var rig = Rig.offset_by(offset, margin: each("0s", "1h 30m"))
+  current = rig.board.folder.run
+
+  (running, stalled, ended) = (rig.now, rig.now + 1h, rig.now + 9h)
+  marks = [
+    (running, 45, "MISSED"),
+    (running, 90, "complete"),
+    (running, 120, "on track"),
+    (running, 366, "unconfirmed"),
+    (running, 3600, "AT RISK"),
+    (stalled, 120, "unconfirmed"),
+    (ended, 0, "unconfirmed"),
+    (ended, 120, "AT RISK"),
+  ]
+  for (now, days, mark) in marks {
+    saved = date_text(current, current.config.plan.start + day(days))
+    write_stop(saved)
+    rig.board.folder.refresh()
+    rig.now = now
+    recommended = stop.recommend(current, now).map(point => date_text(current, point.date))
+    expect rig.stop_row().starts_with("Stop at {recommended else "no date to recommend"} ")
+    expect rig.stop_row().ends_with(" {saved} {mark}")
+  }
+}
