@@ -1,6 +1,8 @@
 // The rows at the top of every page, which answer the main questions at a glance.
 part of view
 
+const heading_width = 15
+
 fn summary(source: Folder, now: Moment) {
   current = source.run
   title_row(current, now)
@@ -9,11 +11,13 @@ fn summary(source: Folder, now: Moment) {
   fact("Last complete", last_complete_words(current))
   fact("Next restart", next_restart_words(current, now))
   fact("Final restart", final_restart_words(current, now))
-  fact("Stop at", recommendation_words(current, now) + saved_stop_words(source, now))
+  ui.with_size(height: :fixed(1), (columns, _) => {
+    fact("Stop at", stop_words(source, now, columns - heading_width))
+  })
 }
 
 fn fact(heading: Str, take words: List<tui.Run>) {
-  ui.styled_text([styled(heading.pad_end(15), muted)] + words, wraps: false)
+  ui.styled_text([styled(heading.pad_end(heading_width), muted)] + words, wraps: false)
 }
 
 fn title_row(current: Run, now: Moment) {
@@ -100,21 +104,33 @@ fn final_restart_words(current: Run, now: Moment) -> List<tui.Run> {
   [date, styled(" should be the last, with {spare_text(current, point.finished)}")]
 }
 
-fn recommendation_words(current: Run, now: Moment) -> List<tui.Run> {
-  point = stop.recommend(current, now) else return [styled("no date to recommend")]
+// The mark on the saved date is the user's alarm, so the words before it give way to it.
+fn stop_words(source: Folder, now: Moment, columns: Int) -> List<tui.Run> {
+  (date, reason) = recommendation_words(source.run, now)
+  saved = saved_stop_words(source, now, "  saved: ")
+  for words in [[date, styled(reason)] + saved, [date] + saved] {
+    if tui.row_width(words) <= columns { return words }
+  }
+
+  [date] + saved_stop_words(source, now, " saved ")
+}
+
+// The date, and the reason for it.
+fn recommendation_words(current: Run, now: Moment) -> (tui.Run, Text) {
+  point = stop.recommend(current, now) else return (styled("no date to recommend"), "")
   reason: Text = if point == current.last_complete {
     "complete"
   } else {
     "margin {duration(current.config.margin)}"
   }
 
-  [styled(date_text(current, point.date), strong), styled(" ({reason})")]
+  (styled(date_text(current, point.date), strong), " ({reason})")
 }
 
-fn saved_stop_words(source: Folder, now: Moment) -> List<tui.Run> {
+fn saved_stop_words(source: Folder, now: Moment, label: Str) -> List<tui.Run> {
   date = source.saved_stop else return []
   [
-    styled("  saved: {date_text(source.run, date)} "),
+    styled("{label}{date_text(source.run, date)} "),
     match stop.standing(source.run, date, now) {
       :complete => styled("complete", good)
       :on_track => styled("on track", good)
