@@ -1,11 +1,13 @@
 // A Session runs the view with no terminal.
+import file_details
+import io
 import system { FakeDisk }
 import ./entry { Entry, Event }
 import ./pretend { Component, Model, Order, SecondExchange }
 import ./samples { at, config_text, coupled_run, day, log_text, steady_logs }
 import ./schedule { Schedule }
 
-with Fs, Disk = FakeDisk.new()
+with Fs, Disk, FileInfo, FileControl = FakeDisk.new()
 
 const down = "\x1b[B"
 
@@ -737,4 +739,20 @@ test "both dates and the whole mark fit in 80 columns, however long each is" {
     expect rig.stop_row().starts_with("Stop at {recommended else "no date to recommend"} ")
     expect rig.stop_row().ends_with(" {saved} {mark}")
   }
+}
+
+test "s refuses to replace a log that's a link to stop.json, but not one that leads elsewhere" {
+  (name, notice) = each(
+    ("stop.json", "Not saved: ocean.log is the same file as stop.json"),
+    ("ocean.1.log", "Saved 1853-11-01 in stop.json"),
+  )
+  model = uneven()
+  logs = lines_until(model, 100)
+  var rig = Rig.reading(model, logs)
+  io.rename("run/ocean.log", "run/{name}")
+  file_details.make_symlink_below(io.Folder.open_to_edit("run"), "ocean.log", name)
+  rig.board = Board.new(Folder.open("run"))
+  screen = rig.screen("s")
+  expect io.read_text("run/ocean.log") == model.text(logs[1])
+  expect screen.contains(notice)
 }
