@@ -1,6 +1,6 @@
 import file_details
 import system { FakeDisk }
-import ./samples { at, config_text, log_text, run_of, steady_logs }
+import ./samples { at, config_text, day, log_text, run_of, steady_logs }
 
 with Fs, Disk, FileInfo, FileControl = FakeDisk.new()
 
@@ -61,4 +61,44 @@ test "a stop.json that's a link isn't followed to a log" {
   var opened = Folder.open("run")
   expect opened.save_stop(at(100)) fails Problem { .. }
   expect Fs.files["run/ocean.log"] == log_text(steady_logs(7)[0])
+}
+
+type Link = direct | chained | roundabout | hard | dangling
+
+// Moves one of the run's files to `home`, and leaves a link to it.
+fn move_and_link(name: Str, home: Str, link: Link) {
+  folder = io.Folder.open_to_edit("run")
+  io.rename("run/{name}", "run/{home}")
+  match link {
+    :direct | :dangling => file_details.make_symlink_below(folder, name, home)
+    :hard => file_details.make_hard_link("run/{home}", "run/{name}")
+    :chained => {
+      file_details.make_symlink_below(folder, "latest", home)
+      file_details.make_symlink("latest", "run/{name}")
+    }
+    :roundabout => {
+      io.make_folders("run/logs")
+      file_details.make_symlink_below(folder, "logs/latest", "../{home}")
+      file_details.make_symlink("logs/latest", "run/{name}")
+    }
+  }
+
+  if link is :dangling { io.remove("run/{home}") }
+}
+
+const inputs: List<Text> = ["run.json", "ocean.log", "ice.log"]
+
+fn read_inputs() -> List<List<u8>?> {
+  inputs.map(name => if io.stat("run/{name}") is none { none } else { io.read("run/{name}") })
+}
+
+test "however the run's files are linked, saving changes none of them" {
+  (name, home, link) = (each(inputs), each("stop.json", "other"), each(Link.all))
+  write_run(7)
+  var opened = Folder.open("run")
+  move_and_link(name, home, link)
+  before = read_inputs()
+  is_saved = (opened.save_stop(at(100)) == day(55)) catch _ { false }
+  expect read_inputs() == before
+  expect is_saved == (home == "other" and link != :dangling)
 }
