@@ -1,4 +1,5 @@
 // The run's folder: run.json, a log for each component, and stop.json once a date has been saved.
+import file_details
 import io
 import json
 import ./calendar { ModelTime }
@@ -54,7 +55,7 @@ pub fn Folder.save_stop(edit self, now: Moment) -> ModelTime {
       and contents == stop.encode(old @run, point, now).bytes
   }
 
-  claim never uses files except [io.save]
+  claim never uses files except [files.read, io.save]
   claim if succeeds {
     io.save returned _ and stop.recommend(old @run, now)?.date == result
   }
@@ -63,12 +64,30 @@ pub fn Folder.save_stop(edit self, now: Moment) -> ModelTime {
 
   // `inside` refuses a link, which could lead to a log.
   file = @path.inside("stop.json") else panic("a folder that was opened has a path")
-  io.save(file, stop.encode(@run, point, now)) catch e {
+  {
+    check_apart(@path, "run.json", file)
+    for name in @run.names() { check_apart(@path, "{name}.log", file) }
+    io.save(file, stop.encode(@run, point, now))
+  } catch io.Error(e) {
     fail Problem { message: "{e.unquoted()}" }
   }
 
   @saved_stop = point.date
   point.date
+}
+
+// Fails if saving could change the file of this name, as it would through a link to stop.json.
+fn check_apart(folder: Path, name: Str, stop_file: Path) {
+  input: Path = "{folder}/{name}"
+  if io.is_same_file(input, stop_file) {
+    fail Problem { message: "{name} is the same file as stop.json" }
+  }
+
+  is_broken_link =
+    io.stat(input) is none and file_details.metadata(input, follow: false) is not none
+  if is_broken_link and io.stat(stop_file) is none {
+    fail Problem { message: "{name} links to a missing file, which may be stop.json" }
+  }
 }
 
 // Someone else may be watching the same run, and save a date too.

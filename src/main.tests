@@ -12,7 +12,7 @@ fn disk_with_run() -> FakeDisk {
 }
 
 with Env = FakeEnv { vars: Map(), arguments: ["run"] },
-  Fs, Disk = disk_with_run(),
+  Fs, Disk, FileInfo = disk_with_run(),
   Log = FakeLog.new(),
   Signals = FakeSignals.new(),
   Stdin = FakeStdin { input: [], stays_open: true },
