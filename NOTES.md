@@ -40,3 +40,4 @@
 - A line whose comment holds another line's time, event and date, or a zero byte, counts as one that can't be read, since a comment that's torn swallows the next line. So does a line that's been commented out.
 - A `start` line begins a new job, which resets the pace, the blame and the totals, and forgets that component's saves after its date. So does an earlier date straight after a skipped line, since that line may have been the `start`. A log that's replaced is read afresh, and its old saves are forgotten. That's noticed by the last 256 bytes read, so an earlier edit that keeps the length shows only when the board is opened again. The board never looks at the restart files themselves.
 - Edits to run.json take effect while the board is open. If it's invalid at the start, the board exits with 2.
+- A log or a stop.json that's a named pipe gets a warning, and the board carries on. `s` doesn't replace such a stop.json. A run.json that's a pipe is invalid.

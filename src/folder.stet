@@ -93,7 +93,7 @@ fn check_apart(folder: Path, name: Str, stop_file: Path) {
 // Someone else may be watching the same run, and save a date too.
 fn Folder.follow_stop_file(edit self) {
   @saved_stop = none
-  source = io.read("{@path}/stop.json") catch e {
+  source = read_whole("{@path}/stop.json") catch e {
     if e.reason is :missing { return }
     fail Problem { message: "{e.unquoted()}" }
   }
@@ -110,7 +110,7 @@ fn Folder.follow_config(edit self) {
 }
 
 fn read_config(folder: Path) -> Config {
-  Config.parse(io.read("{folder}/run.json")) catch e {
+  Config.parse(read_whole("{folder}/run.json")) catch e {
     match e {
       io.Error(problem) => fail Problem { message: "{problem.unquoted()}" }
       json.Error(problem) => {
@@ -120,3 +120,6 @@ fn read_config(folder: Path) -> Config {
     }
   }
 }
+
+// `io.read` would wait for a named pipe's writer, and the board would hang.
+fn read_whole(path: Path) -> List<u8> { file_details.open_regular_file(path).read_all() }
