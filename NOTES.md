@@ -1,8 +1,7 @@
 # Notes
 
 ## Open questions
-- Should a `start` line count as proof that its date was saved? It doesn't now, since a cold start has no restart files. So a job with fresh logs has no last complete restart until it saves one.
-- Do your logs live elsewhere, with links to them in the run's folder? A link that leaves the folder gives "access is denied". Following it would mean letting the board read more than that folder.
+None.
 
 ## Rules that must always hold
 1. A restart point counts only when every component has finished saving the same model date.
@@ -38,6 +37,7 @@
 - A line that can't be read, or whose time or date goes backward, is skipped with a warning. The time around it is charged as neither computing nor waiting, and is dotted in the bars, as starting up and idling are. Until the next good line, what that component is doing is shown as not known.
 - If `compute` is followed straight away by `compute` for a later date, a line is missing. Both lines count, and the time between them is treated as that around a skipped line. The warning names the log and the second line, of the latest such pair. The time from `compute` straight to `saved` is dotted too, with no warning.
 - A line whose comment holds another line's time, event and date, or a zero byte, counts as one that can't be read, since a comment that's torn swallows the next line. So does a line that's been commented out.
+- A `start` line is no proof that its date was saved, so a job with fresh logs has no last complete restart until it saves one.
 - A `start` line begins a new job, which resets the pace, the blame and the totals, and forgets that component's saves after its date. So does an earlier date straight after a skipped line, since that line may have been the `start`. A log that's replaced is read afresh, and its old saves are forgotten. That's noticed by the last 256 bytes read, so an earlier edit that keeps the length shows only when the board is opened again. The board never looks at the restart files themselves.
 - Edits to run.json take effect while the board is open. If it's invalid at the start, the board exits with 2.
 - A log or a stop.json that's a named pipe gets a warning, and the board carries on. `s` doesn't replace such a stop.json. A run.json that's a pipe is invalid.
