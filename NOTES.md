@@ -1,33 +1,45 @@
 # Notes
 
 ## Open questions
-None.
+1. When last arrivals tie, what do they take equal parts of? I took it to be all the waiting to blame, with each wait for a turn along any of their chains counted once. So an ocean that ties with ice and the atmosphere takes half of the atmosphere's wait for its turn. The other reading leaves each chain's waits for turns with that chain.
 
 ## Rules that must always hold
 1. A restart point counts only when every component has finished saving the same model date.
 2. Waiting for another component is never charged as computing, wherever the log shows that something's missing.
 3. Dates follow the chosen calendar exactly, including the one with twelve equal months.
-4. I'm never told to stop at a save that's predicted to finish after my booking ends, nor earlier than I need to. On a steady run, the date that I'm told to stop at is really complete a margin before my booking ends, and no later one is.
+4. I'm never told to stop at a save that's predicted to finish after my booking ends, nor earlier than I need to. On a steady run, side by side or in turns, the date that I'm told to stop at is really complete a margin before my booking ends, and no later one is.
 5. A preview never promises more time than the speed-up takes off, and never changes the date that I save.
 6. The board never changes my logs, and never leaves half a recommendation.
 7. Whole logs from components whose clocks agree, and that wait for each other at every exchange, raise no warning of a missing line or of clocks.
+8. No waiting is blamed twice, and none on a component outside the exchange's chains.
 
 ## Other rules
 - The CF calendar `standard`, also called `gregorian`, is refused, since it changes from Julian to Gregorian in 1582.
-- The last component to reach an exchange is blamed for the others' waiting up to its arrival, and a tie shares the blame. The rest of a wait is the transfer. This trusts the components' clocks to agree.
+- An unknown name, a repeated one or a circle in `runs_after` makes run.json invalid.
+- A component begins a step on leaving the previous exchange, or at its first line after `start`. An order in `runs_after` counts at a step if both attend its exchanges, and the follower began no sooner than the other arrived. Otherwise they're side by side for that step, as they are if a lost line hides that, or if it's the first step of a log with no `start`.
+- While a step is under way, the follower is taken to be heading for the other's next exchange. Until the other's log shows that arrival, the order counts if it did at the step before. The latest exchanges are corrected once the logs show more.
+- The board warns of each order that counts at fewer than half of the follower's steps, among the exchanges that the bottleneck goes by. The warning waits until the logs have been read.
+- Where an order counts, the follower waited for its turn from when the first component left the previous exchange, or from its own arrival if that's later, until it left too. That's waiting in the bars. In the list of exchanges and their details, it belongs to the exchange that the step leads to, and is never the transfer.
+- Page 1 says "waiting for its turn" while a follower is still at an exchange that one in its list has left, and gives the time since that wait for a turn began.
+- If a skipped line hides when a chain's first member began, it began when the first other component left. If only followers are known to have left, it's taken to have left at the last arrival.
+- An exchange's chain is its last arrival, the one that it waited for, and so on back. Of several whose order counts, it waited for the last to arrive, and of equals the first in its list.
+- The waiting to blame is everyone's up to the last arrival, plus the waits for turns along the chain. The chain's members share it in proportion to how long each took from beginning to arriving, or equally if none took any time. Each with a share has kept others waiting there. Last arrivals that tie take equal parts, each for its own chain. Any other wait for a turn is blamed on nobody, and the rest of a wait is the transfer. This trusts the components' clocks to agree.
 - The board warns while, at any exchange that the bottleneck goes by, one component left more than a second before another arrived. It names the two and the gap, taking the largest, and of equals the latest. No figure changes. If a skipped line hides when a component left, its next good line counts as its leaving. The warning waits until the logs have been read.
 - An exchange's main cause is what its last arrival spent longer on than its first, since those two last met. That may be waiting at an earlier exchange. It's the transfer if that took longer still.
+- For a chain of two or more, the main cause is instead the most time that any member spent computing, or saving, in that step. Of equals it's the earliest member's, and computing before saving. It's the transfer if that took longer still. Where last arrivals tie, it goes by all of their chains that have two or more.
 - Components may couple at different rates. An exchange is listed once every log has reached its date. The pace needs two dates on which all of them met.
 - A date may have several exchanges. Steps and restarts are then measured from each date's first. If a job's first date has fewer than its next, the pace leaves that step out as soon as it has another.
 - The pace, the bottleneck and the preview go by the last 31 model days, or the last 30 coupling steps if that's longer. A year is the calendar's mean year.
 - The slowest exchanges are the 100 with the most waiting. The list by date has them all.
 - A prediction goes by the latest restart that the logs show in full. Each restart on the way holds the run up for as long as that one's saves did, and is complete as long after its exchange as that one was.
+- Saves that come in turns add up, and the pace leaves all of them out. They add up before any restart has been shown in full too, going by each component's latest save and the orders that counted in the latest step.
 - A pause between `saved` and a component's next line for the same date is part of the restart's cost, and is left out of the pace. It's still dotted in the bars.
-- A restart is shown in full once it's complete, and every component has left both its exchange and the next that all attend. It's passed over if a line was lost during one of its saves, or if another date was saved in the step before or after it, unless the schedule has a restart at every such exchange.
+- A restart is shown in full once it's complete, and every component has left both its exchange and the next that all attend. It's passed over if a line was lost during one of its saves, if a lost line may have hidden a turn in its steps, or if another date was saved in the step before or after it, unless the schedule has a restart at every such exchange.
 - A new job in the same logs goes by the latest restart that an earlier job showed in full, until it has its own. Logs belong to the same job if they overlap in time.
 - A restart that's complete, but not yet shown in full, moves the predictions once by as much as it was early or late.
 - A preview speeds up only the computing that's still to do, and measures the restart's cost again with the quicker component. Dotted time since the last exchange counts as computing that's done, unless it's a pause after a save. A previewed restart is complete no sooner than the last arrival at its exchange. It may leave out the gain in the step that's under way and between a restart date's own exchanges, and is never later than the real prediction. Whatever the restart's cost says, it gains no more than the percentage of the computing that's left, at the component's recent rate.
-- Time by which the next exchange is overdue puts every prediction back. The run is stalled once that's over a minute, and over three steps and the slowest of the latest saves.
+- In a preview, a quicker component lets those after it begin that much sooner, until another in their list is the last to arrive. That brings forward a save that they make at the beginning of their turn too.
+- Time by which the next exchange is overdue puts every prediction back. An exchange isn't overdue once the only ones still at it are followers whose order counted on the way there. The run is stalled once that's over a minute, and over three steps and the slowest of the latest saves.
 - No date is recommended while the logs are being read, the pace is unknown or the run is stalled. If no coming restart fits or the job has ended, the last complete one is recommended.
 - The job has ended once the booking has, or a component has stopped. But if the pace is known and those that stopped have saved the next scheduled restart, that one is still predicted, and no later one. If the others never finish saving it, the run shows as stalled.
 - `s` replaces stop.json, and doesn't stop the model. It's refused if stop.json is a symbolic link, since that could lead to a log. It's also refused if a log or run.json is the same file as stop.json, by any kind of link, or if the board can't tell: one of them can't be looked up, or links to a missing file while stop.json is missing too. The saved date is marked complete once all have saved it, and MISSED once a component has passed it or stopped without saving it. Until then it's on track if a restart on that very date is predicted to fit, AT RISK if it's later than the recommendation or no restart can be recommended, and unconfirmed if the board can't tell or it's no longer a restart date. A date that this job carries on from, or an earlier one, is either complete or unconfirmed.
