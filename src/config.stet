@@ -2,6 +2,7 @@
 import json { Json }
 import time
 import ./calendar { Calendar }
+import ./order { Order }
 import ./schedule { Interval, Schedule }
 import ./timeline { Span }
 
@@ -17,6 +18,7 @@ pub data Config {
   plan: Schedule,
   booking_ends: Moment,
   margin: Span,
+  order: Order = Order.side_by_side(),
 }
 
 data Written is Json {
@@ -27,6 +29,7 @@ data Written is Json {
   restart_every: Text,
   booking_ends: Moment,
   margin: Text = "5m",
+  runs_after: Map<Text, List<Text>> = Map(),
 }
 
 pub fn Config.parse(source: [u8]) -> Config {
@@ -47,6 +50,7 @@ pub fn Config.parse(source: [u8]) -> Config {
     },
     booking_ends: written.booking_ends,
     margin: parse_span(written.margin) else fail invalid("margin", "must be like 90s, 5m or 1h"),
+    order: parse_order(written),
   }
 }
 
@@ -54,6 +58,16 @@ pub fn Config.parse(source: [u8]) -> Config {
 pub fn Config.deadline(self) -> Moment { @booking_ends - @margin }
 
 fn parse_span(text: Str) -> Span? { Span.of(try time.parse_duration(text)) }
+
+fn parse_order(written: Written) -> Order {
+  Order.of(written.components.map(name => name[..]), written.runs_after) catch problem {
+    fail invalid("runs_after", match problem {
+      :unknown(name) => "{name} isn't one of the components"
+      :repeated(name) => "{name} is in the same list twice"
+      :circle => "goes round in a circle"
+    })
+  }
+}
 
 fn invalid(field: Str, take reason: LogLine) -> json.Error { json.Error { path: field, reason } }
 

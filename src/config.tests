@@ -28,3 +28,34 @@ test field_at_fault {
   `"name"`, `"margn": "1m", "name"`   => "margn"
   `"name"`, `"margin": "0s", "name"`  => none
 }
+
+fn with_order(lists: Str) -> Config {
+  Config.parse(
+    sample.replace(`"ocean", "ice"]`, `"atmosphere", "ocean", "ice"], "runs_after": ` + lists)
+  )
+}
+
+test "each follower is placed after those in its list, which keeps its own order" {
+  expect with_order(`{"atmosphere": ["ice", "ocean"], "ocean": ["ice"]}`).order.followers
+    == [order.Follower { component: 1, after: [2] }, order.Follower { component: 0, after: [2, 1] }]
+  expect with_order(each(`{}`, `{"atmosphere": []}`)).order == Order.side_by_side()
+}
+
+fn order_fault(lists: Str) -> Text? {
+  _ = with_order(lists) catch e { return "{e.path}: {e.reason}" }
+  none
+}
+
+test order_fault {
+  `{"atmosphere": ["snow"]}`       => `runs_after: "snow" isn't one of the components`
+  `{"snow": ["ice"]}`              => `runs_after: "snow" isn't one of the components`
+  `{"snow": []}`                   => `runs_after: "snow" isn't one of the components`
+  `{"ice": ["ice"]}`               => "runs_after: goes round in a circle"
+  `{"atmosphere": ["ice", "ice"]}` => `runs_after: "ice" is in the same list twice`
+  `{"atmosphere": ["ice"], "ice": ["ocean"], "ocean": ["atmosphere"]}` => "runs_after: goes round in a circle"
+}
+
+test "a follower that's named twice, or a list of the wrong shape, is refused too" {
+  lists = each(`{"ice": ["ocean"], "ice": []}`, `{"ice": "ocean"}`, `["ice"]`, `null`)
+  expect order_fault(lists) is some(message) and message.starts_with("runs_after")
+}

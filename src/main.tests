@@ -53,6 +53,21 @@ test "it says what's wrong with run.json" {
     == [`paceboard: run.json: restart_every: must be like 5 days, 3 months or 1 year`]
 }
 
+test "it exits with 2 for an order that can't be followed" {
+  lists = each(
+    `{"atmosphere": ["snow"]}`,
+    `{"snow": ["ice"]}`,
+    `{"ice": ["ice"]}`,
+    `{"atmosphere": ["ice", "ice"]}`,
+    `{"atmosphere": ["ice"], "ice": ["ocean"], "ocean": ["atmosphere"]}`,
+  )
+  described = config_text().replace(`"ice"]`, `"ice", "atmosphere"], "runs_after": ` + lists)
+  Fs.write_file("run/run.json", described)
+  Stdin.after(1s, "q")
+  expect main() == 2
+  expect Log.lines is [line] and line.starts_with("paceboard: run.json: runs_after: ")
+}
+
 test "s writes stop.json, and nothing else is changed" {
   run_as_written()
   for name in ["ocean", "ice"] {
