@@ -10,6 +10,12 @@ pub type Problem = unknown(Text) | repeated(Text) | circle
 
 pub fn Order.side_by_side() -> Order { Order {} }
 
+// The components that this one runs after, in the order that they were given.
+pub fn Order.list_of(self, component: Size) -> [Size] {
+  follower = @followers.first_where(one => one.component == component) else return []
+  follower.after
+}
+
 // `lists` has the names that each component runs after.
 pub fn Order.of(names: [Str], lists: Map<Text, List<Text>>) -> Order {
   var unplaced = List<Follower>()

@@ -3,6 +3,7 @@ import ./calendar { Calendar, seconds_per_day }
 import ./entry { Entry, Event }
 import ./exchanges { History }
 import ./config { Config }
+import ./order { Order }
 import ./run { Run }
 import ./schedule { Schedule }
 import ./tail { News }
@@ -31,6 +32,14 @@ pub fn timeline_of(script: Str) -> Timeline {
   }
 
   built
+}
+
+// `lists` has the components that each one runs after, by their positions.
+pub fn order_of(lists: [List<Size>]) -> Order {
+  names = List.filled_by(lists.size, index => "{index}")
+  var named = Map<Text, List<Text>>()
+  for index, list in lists { named[names[index]] = list.map(leader => names[leader]) }
+  Order.of(names.map(name => name[..]), named) catch _ { panic("the order is invalid") }
 }
 
 pub fn history_of(scripts: [Text]) -> History {

@@ -20,6 +20,11 @@ pub data Leg {
   unsure_wait: Span = 0s,
 }
 
+// Returns none if a skipped line hides it.
+pub fn Leg.left(self) -> Moment? {
+  if @unsure_wait > 0s { none } else { @arrived + @times.waiting }
+}
+
 // `is_timed` means that the log has both of the save's lines, with nothing lost between them.
 pub data Save { date: ModelTime, is_timed: Bool, is_before_exchange: Bool }
 
@@ -32,6 +37,7 @@ pub type Timeline {
   pub readonly job_saves: List<Save> = [],             // Those that this job finished, in order.
   pub readonly latest_save_took: Span? = none,
   pub readonly has_gap: Bool = false,  // A line was lost since `last`.
+  set_out: Moment? = none,             // The time of the line straight after `start`.
   current_leg: Times = Times {},
   current_pauses: Span = 0s,
 }
@@ -87,6 +93,7 @@ pub fn Timeline.add(edit self, entry: Entry) {
     activity = if @has_gap or skips_lines { Activity.other } else { activity_after(last.event) }
     @totals.charge(activity, entry.time - last.time)
     @current_leg.charge(activity, entry.time - last.time)
+    if last.event is :start and not @has_gap { @set_out = entry.time }
     if last.event is :save and entry.event is :saved { @latest_save_took = entry.time - last.time }
     if entry.event is :saved {
       is_before_exchange = @legs.last()?.date != entry.date
@@ -151,6 +158,33 @@ pub fn Timeline.has_lost_wait(self, next: Entry) -> Bool {
 pub fn Timeline.job_alone(self) -> Timeline {
   began = @first?.date else 0
   Timeline { ..self, saves: @saves.filter((date, _) => date >= began) }
+}
+
+// A component's steps are numbered as its legs are. This also returns the leg so far, if the
+// component has arrived at the exchange that ends it and has yet to leave.
+pub fn Timeline.leg(self, step: Size) -> Leg? {
+  if step < @legs.size { return @legs[step] }
+  last = try @last
+  if step > @legs.size or last.event is not :wait { return none }
+  Leg { date: last.date, arrived: last.time, times: @current_leg, pauses: @current_pauses }
+}
+
+// Returns none if the step hasn't begun, or a lost line hides when it did.
+pub fn Timeline.began(self, step: Size) -> Moment? {
+  if step == 0 { @set_out } else { (try @legs.get(step - 1)).left() }
+}
+
+// The first step that can end on this date or a later one.
+pub fn Timeline.first_step_to(self, date: ModelTime) -> Size {
+  @legs.partition_point(leg => leg.date < date)
+}
+
+// The step that brought this component to the exchange at which the other's step ended. A date's
+// exchanges are matched up in order.
+pub fn Timeline.step_meeting(self, other: Timeline, step: Size) -> Size? {
+  date = (try other.leg(step)).date
+  own = @first_step_to(date) + (step - other.first_step_to(date))
+  if @leg(own)?.date == date { own } else { none }
 }
 
 // Both dates are included.

@@ -1,0 +1,64 @@
+// Whether the logs bear out the order in run.json, step by step, and how long each turn was waited
+// for. `job` has an item for each component.
+import ./order { Order }
+import ./timeline { Span, Timeline }
+
+// `after` has those in the follower's list whose order counts at this step.
+pub data Turn { after: List<Size> = [], waited: Span = 0s }
+
+// The step may still be under way, in which case later lines can change the answer.
+pub fn turn_for(job: [read Timeline], order: Order, component: Size, step: Size) -> Turn {
+  own = job[component]
+  began = own.began(step) else return Turn {}
+  after = order.list_of(component).filter(leader => counts(job[leader], own, step, began))
+  if after.is_empty() or step == 0 { return Turn { after } }
+  Turn { after, waited: max(began - wait_began(job, order, own, step - 1), 0s) }
+}
+
+fn counts(leader: Timeline, follower: Timeline, step: Size, began: Moment) -> Bool {
+  next = if step == 0 {
+    0
+  } else {
+    (leader.step_meeting(follower, step - 1) else return false) + 1
+  }
+
+  if leader.step_meeting(follower, step) is some(same) { return has_arrived(leader, same, began) }
+  if follower.leg(step) is some(leg) and leader.last is some(last) and last.date > leg.date {
+    return false
+  }
+
+  // The logs don't yet show where both are heading, so take it to be the leader's next exchange.
+  if leader.leg(next) is not none { return has_arrived(leader, next, began) }
+
+  // Its line may just not have been flushed or read yet, so go by the step before.
+  step > 0 and follower.began(step - 1) is some(then) and counts(leader, follower, step - 1, then)
+}
+
+fn has_arrived(component: Timeline, step: Size, by_time: Moment) -> Bool {
+  component.leg(step) is some(leg) and leg.arrived <= by_time
+}
+
+// When a wait for a turn would begin, at the exchange that ends this step.
+fn wait_began(job: [read Timeline], order: Order, own: Timeline, step: Size) -> Moment {
+  max(first_leaving(job, order, own, step), (own.leg(step) else panic("it arrived")).arrived)
+}
+
+// When the first component left the exchange that ends this step.
+fn first_leaving(job: [read Timeline], order: Order, own: Timeline, step: Size) -> Moment {
+  var arrivals = List<Moment>(), leavings = List<Moment>()
+  var is_any_hidden = false, are_all_followers = true
+  for component, other in job {
+    same = other.step_meeting(own, step) else continue
+    arrivals.push((other.leg(same) else panic("it arrived")).arrived)
+    if other.began(same + 1) is some(left) {
+      leavings.push(left)
+      if order.list_of(component).is_empty() { are_all_followers = false }
+    } else if same < other.legs.size {
+      is_any_hidden = true
+    }
+  }
+
+  // If only followers are seen to leave, they may have been waiting for the one that isn't.
+  first = if is_any_hidden and are_all_followers { arrivals.max() } else { leavings.min() }
+  first else panic("one of them has left")
+}
