@@ -1,6 +1,7 @@
 // What a restart costs, going by the latest one that the logs show in full.
 import ./calendar { ModelTime }
 import ./exchanges { Exchange }
+import ./order { Order }
 import ./replay { Speedup }
 import ./schedule { Schedule }
 import ./timeline { Span, Timeline }
@@ -33,9 +34,9 @@ pub type Sample {
 }
 
 // Returns the latest restart that a job shows in full. `job` has an item for each component.
-pub fn latest_in(job: [read Timeline], plan: Schedule) -> Sample? {
+pub fn latest_in(job: [read Timeline], plan: Schedule, order: Order) -> Sample? {
   for _, save in reverse (try job.first()).job_saves {
-    if Sample.of(job, plan, save.date) is some(sample) { return sample }
+    if Sample.of(job, plan, order, save.date) is some(sample) { return sample }
   }
 
   none
@@ -43,7 +44,7 @@ pub fn latest_in(job: [read Timeline], plan: Schedule) -> Sample? {
 
 // Returns none unless every component has saved this date, and has left both its exchange and the
 // next that all attend.
-fn Sample.of(job: [read Timeline], plan: Schedule, date: ModelTime) -> Sample? {
+fn Sample.of(job: [read Timeline], plan: Schedule, order: Order, date: ModelTime) -> Sample? {
   if not all_attend(job, date) { return none }
   var finished = try job[0].saves.get(date)
   for component in job { finished = max(finished, try component.saves.get(date)) }
@@ -66,7 +67,7 @@ fn Sample.of(job: [read Timeline], plan: Schedule, date: ModelTime) -> Sample? {
     }
   }
 
-  around = exchanges.match_up(job.map(component => component.legs_between(first, last)))
+  around = exchanges.match_up(job, order, first, last)
   shared = exchanges.step_ends(around, job.size)
   own = try shared.last_where(index => around[index].date == date)
   next = try shared.last()
@@ -91,8 +92,9 @@ fn all_attend(job: [read Timeline], date: ModelTime) -> Bool {
 // course to arrive as they do at `usual`. All attend both, and all have saved on the way.
 fn time_since_saves(job: [read Timeline], saving: Exchange, usual: Exchange) -> Duration {
   met = usual.met() + delay_from_saves(saving, usual)
-  times = saving.parts.map(part => {
-    arrived = usual.parts[part.component].arrived + part.lost_to_saves
+  times = List.filled_by(saving.parts.size, index => {
+    part = saving.parts[index]
+    arrived = usual.parts[index].arrived + part.lost_to_saves
     (met - arrived) + (part.arrived - job[part.component].saves[saving.date])
   })
 

@@ -3,7 +3,9 @@ import ./samples { day, timeline_of }
 
 const every_5_days = Schedule { calendar: :equal_months, start: 0, interval: :days(5) }
 
-fn cost_of(job: [Timeline]) -> Cost? { latest_in(job.map(item => item), every_5_days)?.cost() }
+fn cost_of(job: [Timeline]) -> Cost? {
+  latest_in(job.map(item => item), every_5_days, Order.side_by_side())?.cost()
+}
 
 fn cost_in(logs: [Text]) -> Cost? { cost_of(logs.map(log => timeline_of(log))) }
 

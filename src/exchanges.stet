@@ -1,25 +1,39 @@
 // Matches up the components' waits into exchanges, and works out who kept whom waiting.
 import ./calendar { ModelTime }
-import ./timeline { Activity, Leg, Span, Timeline, Times }
+import ./order { Order }
+import ./timeline { Activity, Span, Timeline, Times }
+import ./turns
 
 const slowest_listed = 100
 const tolerated_gap = 1s
 
 // One component's part in an exchange. `times` covers its whole leg, and so does `lost_to_saves`,
-// which is its saving and the pauses after that.
+// which is its saving and the pauses after that. But a wait for a turn belongs to the exchange that
+// it leads to, so `times.waiting` has none of it.
 pub data Part {
   component: Size,
   arrived: Moment,
   times: Times,
   lost_to_saves: Span,
-  unsure_wait: Span,
+  stayed_on: Span,    // After `times.waiting`, for its next turn or where a skipped line hides it.
+  after: List<Size>,  // The positions of the parts whose order counts, as its list has them.
+  turn_wait: Span,    // At its previous exchange.
+}
+
+// The times as they're listed, with the wait for its turn.
+pub fn Part.times_in_step(self) -> Times {
+  Times { ..@times, waiting: @turn_wait + @times.waiting }
 }
 
 // The latest that the component can have left.
-fn Part.left_by(self) -> Moment { @arrived + @times.waiting + @unsure_wait }
+fn Part.left_by(self) -> Moment { @arrived + @times.waiting + @stayed_on }
 
-// Components may couple at different rates, so some may have no part in an exchange.
-pub data Exchange { date: ModelTime, parts: List<Part> } where parts.size > 0
+// Components may couple at different rates, so some may have no part in an exchange. A follower's
+// part comes later than those that it ran after.
+pub data Exchange { date: ModelTime, parts: List<Part> }
+  where parts.size > 0 and every position, part in parts {
+    every leader in part.after { leader < position }
+  }
 
 // When the last component arrived.
 pub fn Exchange.met(self) -> Moment {
@@ -31,7 +45,7 @@ pub fn Exchange.met(self) -> Moment {
   latest
 }
 
-// When the last component left.
+// When the last component left, or had only its turn left to wait for.
 pub fn Exchange.ended(self) -> Moment {
   @parts.map(part => part.arrived + part.times.waiting).max() else panic("an exchange has a part")
 }
@@ -42,7 +56,7 @@ pub fn Exchange.held_up(self, part: Part) -> Duration {
   min(part.times.waiting, @met() - part.arrived)
 }
 
-pub fn Exchange.total_waiting(self) -> Duration { @parts.sum(part => part.times.waiting) }
+pub fn Exchange.total_waiting(self) -> Duration { @parts.sum(part => part.times_in_step().waiting) }
 
 // The waiting that this part caused the others. Components that tie for last share it.
 pub fn Exchange.waiting_caused(self, part: Part) -> Duration {
@@ -59,7 +73,7 @@ pub type Cause = transfer | late(component: Size, activity: Activity)
 // took longer still. They may couple at different rates, so it counts from when they last met.
 pub fn cause_of(history: [Exchange], position: Size) -> Cause {
   exchange = history[position]
-  by_arrival = exchange.parts.sorted_by(part => part.arrived)
+  by_arrival = exchange.parts.sorted_by(part => (part.arrived, part.component))
   (first, last) = (by_arrival[0], by_arrival[by_arrival.size - 1])
   if exchange.held_up(first) <= last.times.waiting { return :transfer }
 
@@ -86,7 +100,7 @@ fn Exchange.has(self, component: Size) -> Bool { @parts.any(part => part.compone
 
 fn time_spent(window: [Exchange], component: Size, activity: Activity) -> Duration {
   window.sum(exchange => exchange.parts.sum(part => if part.component == component {
-    part.times.spent(activity)
+    part.times_in_step().spent(activity)
   } else {
     0s
   }))
@@ -163,8 +177,9 @@ pub fn worst_mismatch(window: [Exchange]) -> Mismatch? {
 
 // The gap is zero or less if all of them were there at once.
 fn Exchange.mismatch(self) -> Mismatch {
-  first = @parts.min_by(part => part.left_by()) else panic("an exchange has a part")
-  last = @parts.max_by(part => part.arrived) else panic("an exchange has a part")
+  first =
+    @parts.min_by(part => (part.left_by(), part.component)) else panic("an exchange has a part")
+  last = @parts.max_by(part => (part.arrived, -part.component)) else panic("an exchange has a part")
   Mismatch { leaver: first.component, arriver: last.component, gap: last.arrived - first.left_by() }
 }
 
@@ -174,7 +189,11 @@ pub type History {
   pub readonly blame: List<Blame>,
   pub readonly slowest: List<Size> = [],  // Positions in `exchanges`, with the most waiting first.
   legs_used: List<Size>,
+  settled: Checkpoint? = none,
 }
+
+// A history as it was after this many exchanges.
+type Checkpoint { exchanges: Size, blame: List<Blame>, slowest: List<Size>, legs_used: List<Size> }
 
 pub fn History.new(components: Size) -> History {
   History { blame: List.filled(components, Blame {}), legs_used: List.filled(components, Size(0)) }
@@ -182,9 +201,29 @@ pub fn History.new(components: Size) -> History {
 
 // Takes in the legs that are new since the last call. Logs are flushed at different times, so an
 // exchange is held back until every log has reached its date.
-pub fn History.catch_up(edit self, timelines: [Timeline]) {
-  legs = timelines.map(source => source.legs[..])
-  while next_exchange(legs, edit @legs_used) is some(exchange) {
+pub fn History.catch_up(edit self, timelines: [Timeline], order: Order) {
+  // Whether a wait was for a turn depends on the step after it, so the latest exchanges are redone.
+  if @settled.take() is some(earlier) {
+    @exchanges.truncate(earlier.exchanges)
+    (@blame, @slowest, @legs_used) = (earlier.blame, earlier.slowest, earlier.legs_used)
+  }
+
+  job: List<read Timeline> = timelines.map(source => source)
+  if turns.settled_before(job, order) is some(date) {
+    @extend(job, order, last: date - 1)
+    @settled = Checkpoint {
+      exchanges: @exchanges.size,
+      blame: @blame,
+      slowest: @slowest,
+      legs_used: @legs_used,
+    }
+  }
+
+  @extend(job, order, last: Int.max_value())
+}
+
+fn History.extend(edit self, job: [read Timeline], order: Order, last: Int) {
+  while next_exchange(job, order, edit @legs_used, last) is some(exchange) {
     add_blame(edit @blame, exchange)
     @rank(exchange.total_waiting())
     @exchanges.push(exchange)
@@ -198,37 +237,56 @@ fn History.rank(edit self, waiting: Duration) {
   @slowest.truncate(slowest_listed)
 }
 
-// The exchanges that these legs make up. `legs` has an item for each component.
-pub fn match_up(legs: [[Leg]]) -> List<Exchange> {
-  var used = List.filled(legs.size, Size(0)), matched = List<Exchange>()
-  while next_exchange(legs, edit used) is some(exchange) { matched.push(exchange) }
+// A job's exchanges between these dates, which are included. `job` has an item for each component.
+pub fn match_up(
+  job: [read Timeline],
+  order: Order,
+  first: ModelTime,
+  last: ModelTime,
+) -> List<Exchange> {
+  var used = job.map(own => own.first_step_to(first)), matched = List<Exchange>()
+  while next_exchange(job, order, edit used, last) is some(exchange) { matched.push(exchange) }
   matched
 }
 
-// Returns none once a component's legs have all been used.
-fn next_exchange(legs: [[Leg]], edit used: [Size]) -> Exchange? {
+// Returns none once a component's legs have all been used, or the next date is after `last`.
+fn next_exchange(job: [read Timeline], order: Order, edit used: [Size], last: Int) -> Exchange? {
   var earliest: ModelTime? = none
-  for component, own in legs {
-    leg = try own.get(used[component])
+  for component, own in job {
+    leg = try own.legs.get(used[component])
     earliest = min(leg.date, earliest else leg.date)
   }
 
   date = try earliest
-  var parts = List<Part>()
-  for component, own in legs {
-    leg = own[used[component]]
-    if leg.date == date {
-      parts.push(Part {
-        component,
-        arrived: leg.arrived,
-        times: leg.times,
-        lost_to_saves: leg.times.saving + leg.pauses,
-        unsure_wait: leg.unsure_wait,
-      })
+  if date > last { return none }
+  exchange = try Exchange.of(job, order, used, date)
+  for part in exchange.parts { used[part.component] += 1 }
+  exchange
+}
 
-      used[component] += 1
-    }
+// `steps` has each component's step. Returns none if none of those ends on this date.
+fn Exchange.of(job: [read Timeline], order: Order, steps: [Size], date: ModelTime) -> Exchange? {
+  var parts = List<Part>()
+  for component in order.sequence(job.size) {
+    step = steps[component]
+    leg = job[component].leg(step) else continue
+    if leg.date != date { continue }
+    turn = turns.turn_for(job, order, component, step)
+    next_turn = turns.turn_for(job, order, component, step + 1)
+    parts.push(Part {
+      component,
+      arrived: leg.arrived,
+      times: Times { ..leg.times, waiting: leg.times.waiting - next_turn.waited },
+      lost_to_saves: leg.times.saving + leg.pauses,
+      stayed_on: leg.unsure_wait + next_turn.waited,
+      after: turn.after.map(leader => position_of(parts, leader)),
+      turn_wait: turn.waited,
+    })
   }
 
-  Exchange { date, parts }
+  if parts.is_empty() { none } else { Exchange { date, parts } }
+}
+
+fn position_of(parts: [Part], component: Size) -> Size {
+  parts.find_where(part => part.component == component) else panic("it attends")
 }

@@ -1,6 +1,6 @@
 import ./entry { Entry }
 import ./pretend { Component, Model }
-import ./samples { at, coupled_run, day, history_of, timeline_of }
+import ./samples { at, coupled_run, day, history_of, order_of, timeline_of }
 import ./schedule { Schedule }
 
 test "the last to arrive is blamed for the others' waiting, but not for the transfer" {
@@ -41,9 +41,9 @@ test "a log that lags behind doesn't shift the blame" {
   ice = "1 wait 1, 5 compute 1, 6 wait 2, 10 compute 2"
   ocean = "5 wait 1, 5 compute 1, 10 wait 2, 10 compute 2"
   var history = History.new(2)
-  history.catch_up([timeline_of(ice), timeline_of("")])
+  history.catch_up([timeline_of(ice), timeline_of("")], Order.side_by_side())
   expect history.exchanges.is_empty()
-  history.catch_up([timeline_of(ice), timeline_of(ocean)])
+  history.catch_up([timeline_of(ice), timeline_of(ocean)], Order.side_by_side())
   expect history == history_of([ice, ocean])
 }
 
@@ -95,7 +95,7 @@ test "whatever makes one of two equal components late is given as the cause, at 
   }
 
   var history = History.new(2)
-  history.catch_up(timelines)
+  history.catch_up(timelines, Order.side_by_side())
   causes = List
     .filled_by(history.exchanges.size, position => cause_of(history.exchanges, position))
     .filter(cause => cause != :transfer)
@@ -129,4 +129,15 @@ test "the worst mismatch is the largest, and of equals the latest" {
     "1 wait 1, 7 compute 1, {third} wait 2, 36 compute 2",
   ])
   expect worst_mismatch(history.exchanges) == worst
+}
+
+test "the latest exchange is corrected if the follower turns out not to have taken its turn" {
+  follower = timeline_of("0 start 0, 16 compute 0, 21 wait 1, 30 compute 1")
+  ice = "0 start 0, 1 compute 0, 16 wait 1, 21 compute 1"
+  var history = History.new(2)
+  for (more, waiting) in [("", 5s), (", 36 wait 2", 14s)] {
+    history.catch_up([follower, timeline_of(ice + more)], order_of([[1], []]))
+    expect history.exchanges.map(exchange => exchange.total_waiting()) == [waiting]
+    expect history.slowest == [0]
+  }
 }

@@ -3,6 +3,7 @@
 // The logs are read one after another, so a job may have ended in one before another has been
 // opened. Each component's jobs are therefore kept, and matched up by when they ran.
 import ./cost { Sample }
+import ./order { Order }
 import ./schedule { Schedule }
 import ./timeline { Timeline }
 
@@ -17,14 +18,24 @@ pub fn Earlier.keep(edit self, ended: Timeline) {
 
 // Returns the latest restart that any job shows in full, and forgets the jobs before that one.
 // `earlier` and `current` have an item for each component.
-pub fn latest_sample(edit earlier: [Earlier], current: [Timeline], plan: Schedule) -> Sample? {
-  (sample, places) = try search(earlier, current, plan)
+pub fn latest_sample(
+  edit earlier: [Earlier],
+  current: [Timeline],
+  plan: Schedule,
+  order: Order,
+) -> Sample? {
+  (sample, places) = try search(earlier, current, plan, order)
   for component, place in places { earlier[component].jobs.remove_range(0, place) }
   sample
 }
 
 // Also returns the job's place among each component's jobs, of which the current one is the last.
-fn search(earlier: [Earlier], current: [Timeline], plan: Schedule) -> (Sample, List<Size>)? {
+fn search(
+  earlier: [Earlier],
+  current: [Timeline],
+  plan: Schedule,
+  order: Order,
+) -> (Sample, List<Size>)? {
   var places: List<Size> = earlier.map(own => own.jobs.size)
   loop {
     var job = List<read Timeline>()
@@ -37,7 +48,7 @@ fn search(earlier: [Earlier], current: [Timeline], plan: Schedule) -> (Sample, L
     if launches.size < job.size { return none }
     newest = try launches.find_max_by(launch => launch)
     is_one_job = job.all(source => source.last is some(last) and last.time > launches[newest])
-    if is_one_job and cost.latest_in(job, plan) is some(sample) { return (sample, places) }
+    if is_one_job and cost.latest_in(job, plan, order) is some(sample) { return (sample, places) }
     if places[newest] == 0 { return none }
     places[newest] -= 1
   }

@@ -16,6 +16,12 @@ pub fn Order.list_of(self, component: Size) -> [Size] {
   follower.after
 }
 
+// All of this many components, each later than those that it runs after.
+pub fn Order.sequence(self, components: Size) -> List<Size> {
+  all = List.filled_by(components, component => Size(component))
+  all.filter(component => @list_of(component).is_empty()) + @followers.map(one => one.component)
+}
+
 // `lists` has the names that each component runs after.
 pub fn Order.of(names: [Str], lists: Map<Text, List<Text>>) -> Order {
   var unplaced = List<Follower>()

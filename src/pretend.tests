@@ -1,9 +1,10 @@
 // A pretend model for other modules' tests. It plays a run step by step, and shares no code with
 // the predictions, so it says when each restart really becomes complete.
 import ./entry { Entry, Event }
+import ./order as running
 import ./replay { Speedup }
 import ./restarts { RestartPoint }
-import ./samples { at, day }
+import ./samples { at, day, order_of }
 import ./schedule { Schedule }
 
 // Whether a component saves before the exchange for a restart date, or after it. If the date has
@@ -23,6 +24,9 @@ pub data Component {
   startup: Int = 0,
   second_step: Int = 0,
   pause: Int = 0,  // After each save.
+  // It begins each step `transfer` after the last of these has arrived. They couple at its rate,
+  // and any save after an exchange comes at the beginning of its next turn.
+  runs_after: List<Size> = [],
 }
 
 pub type Model {
@@ -33,8 +37,10 @@ pub type Model {
   pub readonly logs: List<List<Entry>>,
   pub readonly complete: List<RestartPoint> = [],
   clocks: List<Moment> = [],
-  all_left: Map<Int, Moment> = Map(),  // The job's exchanges that all attended, by their dates.
+  met_by_all: List<Int> = [],  // The dates of the job's exchanges that all attended.
   today: Int = 0,
+  owed: Map<Size, Int> = Map(),  // The day that each follower will save when its turn comes.
+  savers: Map<Int, List<Moment>> = Map(),  // When each save of a day's restart was finished.
 }
 
 // The job is launched at second 0, and unless a day is given, from the start of the plan.
@@ -46,10 +52,14 @@ pub fn Model.new(take components: List<Component>, plan: Schedule, from_day: Int
 
 pub fn Model.launch(edit self, time: Moment, from_day: Int) {
   @today = from_day
-  @all_left.clear()
+  @met_by_all.clear()
+  @owed.clear()
+  @savers.clear()
   @clocks = List.filled(@components.size, time)
   for index in 0..@components.size { @log(index, :start, @today, @components[index].startup) }
 }
+
+pub fn Model.order(self) -> running.Order { order_of(@components.map(own => own.runs_after)) }
 
 pub fn Model.kill(edit self, time: Moment) {
   for edit log in @logs { log.retain(line => line.time <= time) }
@@ -58,7 +68,10 @@ pub fn Model.kill(edit self, time: Moment) {
 
 // Each component stops as soon as it has done all that's been played.
 pub fn Model.stop(edit self) {
-  for index in 0..@components.size { @log(index, :stop, @today) }
+  for index in @in_turn() {
+    @begin_turn(index)
+    @log(index, :stop, @today)
+  }
 }
 
 // Plays until this many more restarts are complete.
@@ -70,31 +83,52 @@ pub fn Model.play(edit self, restarts: Size) {
 fn Model.play_day(edit self) {
   @today += 1
   is_restart = @plan.date(@plan.first_from(day(@today))) == day(@today)
-  attending: List<Size> = List
-    .filled_by(@components.size, index => Size(index))
-    .filter(index => is_restart or @today % @components[index].days_per_step == 0)
+  attending =
+    @in_turn().filter(index => is_restart or @today % @components[index].days_per_step == 0)
+  if attending.is_empty() { return }
 
-  savers: List<Size> = if is_restart { attending } else { [] }
-  for index in attending { @compute(index, @components[index].step) }
-  var saved = @save_in_order(savers, :before)
-  left = @meet(attending) else return
-  if attending.size == @components.size { @all_left[day(@today)] = left }
-  saved += @save_in_order(savers, :after)
-  if @second_exchange is :on_every_date or (@second_exchange is :on_restarts and is_restart) {
-    for index in attending { @compute(index, @components[index].second_step) }
-    _ = @meet(attending)
+  for index in attending {
+    @begin_turn(index)
+    @compute(index, @components[index].step)
+    if is_restart and @components[index].order is :before { @save(index, @today) }
   }
 
-  saved += @save_in_order(savers, :after_second)
-  if saved.max() is some(finished) { @complete.push(RestartPoint { date: day(@today), finished }) }
+  @meet(attending)
+  if is_restart { @save_on_leaving(attending, :after) }
+  if @second_exchange is :on_every_date or (@second_exchange is :on_restarts and is_restart) {
+    for index in attending {
+      @begin_turn(index)
+      @compute(index, @components[index].second_step)
+    }
+
+    @meet(attending)
+  }
+
+  if is_restart { @save_on_leaving(attending, :after_second) }
 }
 
-// Returns when the last of them left, or none if nobody attends.
-fn Model.meet(edit self, attending: [Size]) -> Moment? {
+// Every component, each later than those that it runs after.
+fn Model.in_turn(self) -> List<Size> {
+  List.filled_by(@components.size, index => Size(index)).sorted_by(index => @depth(index))
+}
+
+fn Model.depth(self, index: Size) -> Int {
+  @components[index].runs_after.map(leader => @depth(leader) + 1).max() else 0
+}
+
+fn Model.begin_turn(edit self, index: Size) {
+  if @components[index].runs_after.map(leader => @clocks[leader]).max() is some(freed) {
+    @clocks[index] = max(@clocks[index], freed + 1s * @components[index].transfer)
+  }
+
+  if @owed.swap_remove(index) is some(on_day) { @save(index, on_day) }
+}
+
+fn Model.meet(edit self, attending: [Size]) {
   for index in attending { @log(index, :wait, @today) }
-  met = try attending.map(index => @clocks[index]).max()
+  met = attending.map(index => @clocks[index]).max() else panic("somebody attends")
   for index in attending { @clocks[index] = met + 1s * @components[index].transfer }
-  attending.map(index => @clocks[index]).max()
+  if attending.size == @components.size { @met_by_all.push_unique(day(@today)) }
 }
 
 fn Model.compute(edit self, index: Size, seconds: Int) {
@@ -106,17 +140,26 @@ fn Model.compute(edit self, index: Size, seconds: Int) {
   }
 }
 
-// Returns when each save was finished.
-fn Model.save_in_order(edit self, savers: [Size], order: Order) -> List<Moment> {
-  var finished = List<Moment>()
-  for index in savers {
+fn Model.save_on_leaving(edit self, attending: [Size], order: Order) {
+  for index in attending {
     if @components[index].order != order { continue }
-    @log(index, :save, @today, @components[index].save)
-    finished.push(@clocks[index])
-    @log(index, :saved, @today, @components[index].pause)
+    if @components[index].runs_after.is_empty() {
+      @save(index, @today)
+    } else {
+      @owed[index] = @today
+    }
+  }
+}
+
+fn Model.save(edit self, index: Size, on_day: Int) {
+  @log(index, :save, on_day, @components[index].save)
+  edit times = @savers.get_or_insert(on_day, [])
+  times.push(@clocks[index])
+  if times.size == @components.size and times.max() is some(finished) {
+    @complete.push(RestartPoint { date: day(on_day), finished })
   }
 
-  finished
+  @log(index, :saved, on_day, @components[index].pause)
 }
 
 fn Model.log(edit self, index: Size, event: Event, on_day: Int, seconds: Int = 0) {
@@ -126,7 +169,14 @@ fn Model.log(edit self, index: Size, event: Event, on_day: Int, seconds: Int = 0
 
 // When every component has left the job's first exchange after this date that they all attend.
 pub fn Model.exchange_after(self, date: Int) -> Moment {
-  @all_left[@all_left.keys().first_where(later => later > date) else panic("the run is too short")]
+  next = @met_by_all.first_where(later => later > date) else panic("the run is too short")
+  leavings = @logs.map(log => {
+    job = log[(log.find_last_where(line => line.event is :start) else 0)..]
+    arrival = job.find_where(line => line.event is :wait and line.date == next)
+    job[(arrival else panic("it attended")) + 1].time
+  })
+
+  leavings.max() else panic("there's a component")
 }
 
 pub fn Model.text(self, lines: [Entry]) -> Text {

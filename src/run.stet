@@ -110,10 +110,10 @@ pub fn Run.take_in(edit self, component: Size, news: News) {
     @config,
   )
   if began_job or news.is_replaced { @history = History.new(@timelines.size) }
-  @history.catch_up(@timelines)
+  @history.catch_up(@timelines, @config.order)
   @last_complete = restarts.last_complete(@timelines)
   @last_missed = restarts.last_missed(@timelines, @config.plan)
-  @sample = jobs.latest_sample(edit @earlier, @timelines, @config.plan)
+  @sample = jobs.latest_sample(edit @earlier, @timelines, @config.plan, @config.order)
   @forecast = forecast_from(@history, @timelines, @config.plan, @sample)
 }
 

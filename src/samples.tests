@@ -44,7 +44,7 @@ pub fn order_of(lists: [List<Size>]) -> Order {
 
 pub fn history_of(scripts: [Text]) -> History {
   var history = History.new(scripts.size)
-  history.catch_up(scripts.map(script => timeline_of(script)))
+  history.catch_up(scripts.map(script => timeline_of(script)), Order.side_by_side())
   history
 }
 

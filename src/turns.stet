@@ -1,5 +1,6 @@
 // Whether the logs bear out the order in run.json, step by step, and how long each turn was waited
 // for. `job` has an item for each component.
+import ./calendar { ModelTime }
 import ./order { Order }
 import ./timeline { Span, Timeline }
 
@@ -13,6 +14,18 @@ pub fn turn_for(job: [read Timeline], order: Order, component: Size, step: Size)
   after = order.list_of(component).filter(leader => counts(job[leader], own, step, began))
   if after.is_empty() or step == 0 { return Turn { after } }
   Turn { after, waited: max(began - wait_began(job, order, own, step - 1), 0s) }
+}
+
+// No later line can change the turns that lead to or from an exchange before this date. Returns
+// none if there are no turns to change.
+pub fn settled_before(job: [read Timeline], order: Order) -> ModelTime? {
+  all_reached = job.map(component => component.last?.date else 0).min() else 0
+  dates = order.followers.map(follower => {
+    own = job[follower.component]
+    own.legs[..own.first_step_to(all_reached)].last()?.date else 0
+  })
+
+  dates.min()
 }
 
 fn counts(leader: Timeline, follower: Timeline, step: Size, began: Moment) -> Bool {

@@ -756,3 +756,69 @@ test "s refuses to replace a log that's a link to stop.json, but not one that le
   expect io.read_text("run/ocean.log") == model.text(logs[1])
   expect screen.contains(notice)
 }
+
+// A run from 1850-01-01 whose components may take turns, and its `runs_after`.
+type Layout { components: List<Component>, runs_after: Text = `{"atmosphere": ["ice"]}` }
+
+const layout_names = ["atmosphere", "ocean", "ice", "land"]
+
+// Ice computes for 15 s a day, the atmosphere for 5 s after it, and the ocean beside them.
+fn Layout.usual(ocean: Int = 10, save: Int = 60, order: Order = :before) -> Layout {
+  Layout {
+    components: [
+      Component { step: 5, save, order, startup: 1, runs_after: [2] },
+      Component { step: ocean, save, order, startup: 1 },
+      Component { step: 15, save, order, startup: 1 },
+    ],
+  }
+}
+
+fn Layout.model(self) -> Model {
+  plan = Schedule { calendar: :equal_months, start: day(1850 * 360), interval: :months(1) }
+  var model = Model.new(@components, plan)
+  model.play(6)
+  model
+}
+
+fn Layout.write_config(self, booking_ends: Int = 30_500) {
+  names = layout_names[..@components.size].map(name => "\"{name}\"").join(", ")
+  Fs.write_file(
+    "run/run.json",
+    """
+      \{"name": "control", "components": [{names}], "runs_after": {@runs_after},
+      "calendar": "360_day", "start": "1850-01-01", "restart_every": "1 month",
+      "booking_ends": "{at(booking_ends)}"}
+      """,
+  )
+}
+
+// The last of them has just left the exchange that ends this many days.
+fn Layout.after_days(self, days: Int, booking_ends: Int = 30_500) -> Rig {
+  model = @model()
+  @seen_at((model.exchange_after(model.plan.start + day(days - 1)) - at(0)).seconds(), booking_ends)
+}
+
+fn Layout.seen_at(self, now: Int, booking_ends: Int = 30_500) -> Rig {
+  @write_config(booking_ends)
+  model = @model()
+  for index in 0..@components.size {
+    Fs.write_file("run/{layout_names[index]}.log", model.log_at(index, at(now)))
+  }
+
+  Rig { board: Board.new(Folder.open("run")), session: ui.Session.new((80, 24)), now: at(now) }
+}
+
+fn Rig.waiting_listed(self) -> List<Duration> {
+  @board.folder.run.history.exchanges.map(exchange => exchange.total_waiting())
+}
+
+test "a wait for a turn is listed at the exchange that its step leads to, and stays in the bars" {
+  var rig = Layout.usual().after_days(10)
+  expect rig.waiting_listed() == [15s] + List.filled(9, 30s)
+  expect rig.board.folder.run.timelines[0].totals.waiting == 150s
+  screen = rig.screen("2")
+  expect screen.contains("Slowest of 10 exchanges") and screen.contains("On the way to 1850-01-03")
+  details = screen.lines().filter(line => line.contains(" 0s "))
+  expect details[0].starts_with("│ atmosphere") and details[0].contains("5.0s 15s 0s last")
+  expect details[2].starts_with("│ ice") and details[2].contains("15s 5.0s 0s 5.0s early")
+}

@@ -74,15 +74,15 @@ fn exchange_cell(current: Run, position: Size, column: Size) -> Text {
 }
 
 fn exchange_details(current: Run, exchange: Exchange) {
-  parts = exchange.parts
+  parts = exchange.parts.sorted_by(part => part.component)
   ui.panel(
     "On the way to {date_text(current, exchange.date)}",
     padding: (1, 0),
     () => ui.row(gap: 2, () => {
       text_column("", parts.map(part => "{current.names()[part.component]}"))
-      bar_column(parts.map(part => part.times))
+      bar_column(parts.map(part => part.times_in_step()))
       for activity in [Activity.computing, :waiting, :saving] {
-        activity_column(activity, parts.map(part => duration(part.times.spent(activity))))
+        activity_column(activity, parts.map(part => duration(part.times_in_step().spent(activity))))
       }
 
       text_column("Arrived", parts.map(part => arrival_text(exchange.met() - part.arrived)), :right)
