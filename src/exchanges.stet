@@ -18,6 +18,7 @@ pub data Part {
   stayed_on: Span,    // After `times.waiting`, for its next turn or where a skipped line hides it.
   after: List<Size>,  // The positions of the parts whose order counts, as its list has them.
   turn_wait: Span,    // At its previous exchange.
+  took: Span,         // From beginning the step to arriving.
 }
 
 // The times as they're listed, with the wait for its turn.
@@ -58,13 +59,52 @@ pub fn Exchange.held_up(self, part: Part) -> Duration {
 
 pub fn Exchange.total_waiting(self) -> Duration { @parts.sum(part => part.times_in_step().waiting) }
 
-// The waiting that this part caused the others. Components that tie for last share it.
-pub fn Exchange.waiting_caused(self, part: Part) -> Duration {
-  claim if any other in @parts { other.arrived > part.arrived } { result == 0s }
-
+// A chain is a last arrival, the one that it waited for, and so on back. Each is a list of
+// positions in `parts`.
+fn Exchange.chains(self) -> List<List<Size>> {
   met = @met()
-  if part.arrived < met { return 0s }
-  @parts.sum(other => @held_up(other)) / @parts.count(other => other.arrived == met)
+  var chains = List<List<Size>>()
+  for position, part in @parts {
+    if part.arrived == met { chains.push(@chain_from(position)) }
+  }
+
+  chains
+}
+
+fn Exchange.chain_from(self, last: Size) -> List<Size> {
+  var chain: List<Size> = [last], member = last
+  while @parts[member].after.max_by(leader => @parts[leader].arrived) is some(awaited) {
+    member = awaited
+    chain.push(member)
+  }
+
+  chain
+}
+
+// The waiting that each part caused. Last arrivals that tie take equal portions for their chains.
+pub fn Exchange.waiting_caused(self) -> List<Span> {
+  chains = @chains()
+  var to_blame: Span = 0s
+  for position, part in @parts {
+    to_blame += @held_up(part)
+    if chains.any(chain => chain.has(position)) { to_blame += part.turn_wait }
+  }
+
+  var caused = List<Span>.filled(@parts.size, 0s)
+  for chain in chains {
+    for index, share in shares(to_blame / chains.size, chain.map(member => @parts[member].took)) {
+      caused[chain[index]] += share
+    }
+  }
+
+  caused
+}
+
+// Shares it out in proportion to these times, or equally if they're all zero.
+fn shares(waiting: Span, times: [Span]) -> List<Span> {
+  whole = times.sum(time => i128(time.micros()))
+  if whole == 0 { return times.map(_ => waiting / times.size) }
+  times.map(time => 1us * Int(i128(waiting.micros()) * time.micros() / whole))
 }
 
 pub type Cause = transfer | late(component: Size, activity: Activity)
@@ -73,6 +113,8 @@ pub type Cause = transfer | late(component: Size, activity: Activity)
 // took longer still. They may couple at different rates, so it counts from when they last met.
 pub fn cause_of(history: [Exchange], position: Size) -> Cause {
   exchange = history[position]
+  if exchange.cause_in_turns() is some(cause) { return cause }
+
   by_arrival = exchange.parts.sorted_by(part => (part.arrived, part.component))
   (first, last) = (by_arrival[0], by_arrival[by_arrival.size - 1])
   if exchange.held_up(first) <= last.times.waiting { return :transfer }
@@ -94,6 +136,22 @@ pub fn cause_of(history: [Exchange], position: Size) -> Cause {
 
   activity = Activity.all.max_by(activity => longer_by[Int(activity)])
   :late(last.component, activity else panic("there are activities"))
+}
+
+// Names the most computing or saving in a chain of two or more. Returns none if there's no such
+// chain.
+fn Exchange.cause_in_turns(self) -> Cause? {
+  chains = @chains().filter(chain => chain.size > 1)
+  members = chains.flat_map(chain => chain.reversed()).map(member => @parts[member])
+  work = members
+    .sorted_by(part => part.arrived - part.took)
+    .flat_map(part => [(part, Activity.computing), (part, Activity.saving)])
+  (part, activity) = try work.max_by(((one, doing)) => one.times.spent(doing))
+  if chains.any(chain => @parts[chain[0]].times.waiting > part.times.spent(activity)) {
+    return :transfer
+  }
+
+  :late(part.component, activity)
 }
 
 fn Exchange.has(self, component: Size) -> Bool { @parts.any(part => part.component == component) }
@@ -131,11 +189,11 @@ pub fn blame_over(window: [Exchange], components: Size) -> List<Blame> {
 }
 
 fn add_blame(edit blame: [Blame], exchange: Exchange) {
-  for part in exchange.parts {
-    caused = exchange.waiting_caused(part)
+  for position, caused in exchange.waiting_caused() {
     if caused > 0s {
-      blame[part.component].exchanges += 1
-      blame[part.component].waiting += caused
+      edit own = blame[exchange.parts[position].component]
+      own.exchanges += 1
+      own.waiting += caused
     }
   }
 }
@@ -281,6 +339,7 @@ fn Exchange.of(job: [read Timeline], order: Order, steps: [Size], date: ModelTim
       stayed_on: leg.unsure_wait + next_turn.waited,
       after: turn.after.map(leader => position_of(parts, leader)),
       turn_wait: turn.waited,
+      took: turns.time_taken(job, order, component, step),
     })
   }
 

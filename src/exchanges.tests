@@ -141,3 +141,40 @@ test "the latest exchange is corrected if the follower turns out not to have tak
     expect history.slowest == [0]
   }
 }
+
+// The first exchange of components that begin, arrive and leave at these seconds.
+fn first_in_turns(lists: [List<Size>], seconds: [(Int, Int, Int)]) -> History {
+  var history = History.new(seconds.size)
+  logs = seconds.map(((began, arrived, left)) => {
+    timeline_of("0 start 0, {began} compute 0, {arrived} wait 1, {left} stop 1")
+  })
+
+  history.catch_up(logs, order_of(lists))
+  history
+}
+
+test "a chain whose members took no time shares the blame equally" {
+  history = first_in_turns([[], [0], []], [(8, 8, 10), (10, 10, 10), (0, 4, 10)])
+  expect history.blame.map(item => item.waiting) == [4s, 4s, 0s]
+}
+
+test "a chain's cause is its longest work, and the transfer only if that took longer still" {
+  (second, transfer, cause) = each<(Int, Int, Cause)>(
+    (5, 5, :late(1, :computing)),
+    (6, 0, :late(0, :computing)),
+    (5, 6, :transfer),
+  )
+  left = 5 + second + transfer
+  history = first_in_turns([[1], []], [(5, 5 + second, left), (0, 5, left)])
+  expect cause_of(history.exchanges, 0) == cause
+}
+
+test "the blame for a turn stays with the other, though a line hides when it began" {
+  var ice = timeline_of("0 start 0, 1 compute 0, 16 wait 1")
+  ice.mark_lost_line()
+  for line in samples.entries("36 wait 2, 41 compute 2") { ice.add(line) }
+  air = timeline_of("0 start 0, 16 compute 0, 21 wait 1, 36 compute 1, 41 wait 2, 56 compute 2")
+  var history = History.new(2)
+  history.catch_up([air, ice], order_of([[1], []]))
+  expect blame_over(history.exchanges[1..], 2).map(item => item.waiting) == [5s, 15s]
+}

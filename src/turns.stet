@@ -16,6 +16,21 @@ pub fn turn_for(job: [read Timeline], order: Order, component: Size, step: Size)
   Turn { after, waited: max(began - wait_began(job, order, own, step - 1), 0s) }
 }
 
+// How long the component took from beginning this step to arriving.
+pub fn time_taken(job: [read Timeline], order: Order, component: Size, step: Size) -> Span {
+  own = job[component]
+  arrived = (own.leg(step) else panic("it arrived")).arrived
+  if own.began(step) is some(began) { return arrived - began }
+
+  // A lost line hides the beginning, so go by the soonest that it's likely to have been.
+  if step == 0 {
+    return arrived - (own.first else panic("it has a line")).time
+  }
+
+  before = own.legs[step - 1]
+  arrived - min(wait_began(job, order, own, step - 1), before.arrived + before.unsure_wait)
+}
+
 // No later line can change the turns that lead to or from an exchange before this date. Returns
 // none if there are no turns to change.
 pub fn settled_before(job: [read Timeline], order: Order) -> ModelTime? {

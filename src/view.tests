@@ -822,3 +822,62 @@ test "a wait for a turn is listed at the exchange that its step leads to, and st
   expect details[0].starts_with("│ atmosphere") and details[0].contains("5.0s 15s 0s last")
   expect details[2].starts_with("│ ice") and details[2].contains("15s 5.0s 0s 5.0s early")
 }
+
+fn Rig.waiting_caused(self) -> List<Duration> {
+  @board.folder.run.history.blame.map(blame => blame.waiting)
+}
+
+test "those that take turns share the blame by how long each took" {
+  var rig = Layout.usual().after_days(10)
+  screen = rig.screen()
+  expect screen.contains("Pace 12.00") and screen.contains("3m 33s") and screen.contains("1m 11s")
+  expect screen.contains("Bottleneck ice kept others waiting at 10 of the last 10 exchanges")
+  expect rig.waiting_caused() == [71_250ms, 0s, 213_750ms]
+  expect rig.screen("2o").contains("1850-01-11 1970-01-01 00:03:21 30s ice computing")
+  expect rig.screen(down.repeat(9)).contains("1850-01-02 1970-01-01 00:00:21 15s ice computing")
+  history = rig.board.folder.run.history.exchanges
+  for position in 0..10 {
+    expect exchanges.cause_of(history, position) == :late(2, :computing)
+  }
+}
+
+test "a wait for a turn that held nothing up is blamed on nobody" {
+  var rig = Layout.usual(ocean: 21).after_days(10)
+  expect rig.screen().contains("Pace 11.43") and rig.waiting_caused() == [0s, 70s, 0s]
+  expect rig.screen("2").contains("22s ocean computing")
+}
+
+// Land takes 12 s, and the atmosphere runs after it too.
+fn Layout.with_land() -> Layout {
+  var layout = Layout { ..Layout.usual(), runs_after: `{"atmosphere": ["land", "ice"]}` }
+  layout.components.push(Component { step: 12, save: 60, order: :before, startup: 1 })
+  layout.components[0].runs_after = [3, 2]
+  layout
+}
+
+test "of those that a follower runs after, only the last to arrive is in its chain" {
+  expect Layout.with_land().after_days(10).waiting_caused() == [91_250ms, 0s, 273_750ms, 0s]
+}
+
+// Ice takes 10 s, then the atmosphere 5 s and the ocean 25 s, and the transfer 2 s.
+fn Layout.one_by_one() -> Layout {
+  var layout = Layout.usual(ocean: 25)
+  layout.components[1].runs_after = [0]
+  layout.components[2] = Component { ..layout.components[2], step: 10, transfer: 2 }
+  Layout { ..layout, runs_after: `{"atmosphere": ["ice"], "ocean": ["atmosphere"]}` }
+}
+
+test "a chain goes all the way back, and the transfer is nobody's fault" {
+  var rig = Layout.one_by_one().after_days(10)
+  expect rig.screen().contains("Pace 5.71")
+  expect rig.waiting_caused() == [96_875ms, 484_375ms, 193_750ms]
+  expect rig.screen("2").contains("1850-01-03 1970-01-01 00:01:23 1m 26s ocean computing")
+}
+
+test "an order takes effect for past exchanges when it's added while the board is open" {
+  var rig = Layout { ..Layout.usual(), runs_after: each(`{}`, `{"atmosphere": []}`) }.after_days(10)
+  expect rig.screen().contains("Bottleneck atmosphere kept")
+  Layout.usual().write_config()
+  rig.session.advance(poll_interval)
+  expect rig.screen().contains("Bottleneck ice kept others waiting at 10 of the last 10 exchanges")
+}
