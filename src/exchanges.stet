@@ -204,6 +204,25 @@ pub fn bottleneck(blame: [Blame]) -> Size? {
   if blame[worst].waiting > 0s { worst } else { none }
 }
 
+// At how many of the follower's steps its order after the leader counts.
+pub data Tally { follower: Size, leader: Size, counted: Size, steps: Size }
+
+// Returns an item for each order between two components.
+pub fn tally_orders(window: [Exchange], order: Order) -> List<Tally> {
+  order.followers.flat_map(follower => follower.after.map(leader => Tally {
+    follower: follower.component,
+    leader,
+    counted: window.count(exchange => exchange.has_turn(follower.component, leader)),
+    steps: window.count(exchange => exchange.has(follower.component)),
+  }))
+}
+
+fn Exchange.has_turn(self, follower: Size, leader: Size) -> Bool {
+  @parts.any(
+    part => part.component == follower and part.after.any(one => @parts[one].component == leader)
+  )
+}
+
 // One component left an exchange `gap` before another arrived. Either their clocks differ or their
 // coupling lags, and the logs can't tell which.
 pub data Mismatch { leaver: Size, arriver: Size, gap: Duration }

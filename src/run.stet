@@ -3,7 +3,7 @@ import ./calendar { ModelTime }
 import ./config { Config, Name }
 import ./cost { Sample }
 import ./entry { Entry, Problem }
-import ./exchanges { Blame, Exchange, History, Mismatch }
+import ./exchanges { Blame, Exchange, History, Mismatch, Tally }
 import ./forecast { Forecast }
 import ./jobs { Earlier }
 import ./pace
@@ -11,6 +11,7 @@ import ./restarts { RestartPoint }
 import ./schedule { Schedule }
 import ./tail { News }
 import ./timeline { Timeline }
+import ./turns
 import ./vouched { Vouched }
 
 pub data BadLine { number: Size, problem: Problem }
@@ -168,6 +169,18 @@ pub fn Run.recent_blame(self) -> List<Blame> { exchanges.blame_over(@recent(), @
 // While the logs are being read, one may have got to a later job than another.
 pub fn Run.recent_mismatch(self) -> Mismatch? {
   if @logs.any(log => log.has_more) { none } else { exchanges.worst_mismatch(@recent()) }
+}
+
+// The orders that count at fewer than half of their followers' recent steps. These wait for the
+// logs to be read, as a mismatch does.
+pub fn Run.doubtful_orders(self) -> List<Tally> {
+  if @logs.any(log => log.has_more) { return [] }
+  exchanges.tally_orders(@recent(), @config.order).filter(tally => 2 * tally.counted < tally.steps)
+}
+
+// When the component began to wait for its turn, if it's doing that now.
+pub fn Run.turn_awaited_since(self, component: Size) -> Moment? {
+  turns.waiting_since(@timelines.map(source => source), @config.order, component)
 }
 
 fn forecast_from(

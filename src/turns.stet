@@ -16,6 +16,16 @@ pub fn turn_for(job: [read Timeline], order: Order, component: Size, step: Size)
   Turn { after, waited: max(began - wait_began(job, order, own, step - 1), 0s) }
 }
 
+// Returns none unless the component is still at an exchange that one in its list has left.
+pub fn waiting_since(job: [read Timeline], order: Order, component: Size) -> Moment? {
+  own = job[component]
+  step = own.legs.size
+  has_left = order.list_of(component).any(
+    leader => job[leader].step_meeting(own, step) is some(same) and same < job[leader].legs.size
+  )
+  if has_left { wait_began(job, order, own, step) } else { none }
+}
+
 // How long the component took from beginning this step to arriving.
 pub fn time_taken(job: [read Timeline], order: Order, component: Size, step: Size) -> Span {
   own = job[component]

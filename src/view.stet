@@ -117,6 +117,14 @@ fn warning_line(source: Folder) {
     )
   }
 
+  for tally in source.run.doubtful_orders() {
+    (follower, leader) = (source.run.names()[tally.follower], source.run.names()[tally.leader])
+    steps = tally.steps.with_noun("step", "steps")
+    warnings.push(
+      "runs_after: {follower} ran after {leader} at only {tally.counted} of its last {steps}"
+    )
+  }
+
   if source.run.last_missed is some(date) {
     lacking = source.run.names_where(component => not component.saves.has(date)).join(", ")
     warnings.push("The restart at {date_text(source.run, date)} wasn't saved by {lacking}")

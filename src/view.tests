@@ -881,3 +881,57 @@ test "an order takes effect for past exchanges when it's added while the board i
   rig.session.advance(poll_interval)
   expect rig.screen().contains("Bottleneck ice kept others waiting at 10 of the last 10 exchanges")
 }
+
+test "a follower is waiting for its turn while it's at an exchange that one in its list has left" {
+  var rig = Layout.usual().seen_at(211)
+  expect rig.screen().contains("atmosphere 1850-01-11 waiting for its turn for 10s")
+  expect rig.screen().contains("ocean 1850-01-12 waiting for 0s")
+
+  // The atmosphere arrived at 21 s, and the others leave at 22 s.
+  (now, doing) = each((21, "waiting for 0s"), (23, "waiting for its turn for 1.0s"))
+  rig = Layout.usual(ocean: 21).seen_at(now)
+  expect rig.screen().contains("atmosphere 1850-01-02 {doing}")
+
+  // The ocean runs after the atmosphere, which has yet to leave.
+  rig = Layout.one_by_one().seen_at(45)
+  expect rig.screen().contains("ocean 1850-01-02 waiting for 4.0s")
+}
+
+test "components that really run side by side are treated so, and the board warns of the order" {
+  var layout = Layout.usual()
+  layout.components[0].runs_after = []
+  var rig = layout.after_days(10)
+  screens = rig.all_turns()
+  expect screens.contains("Pace 16.00") and rig.waiting_caused() == [0s, 0s, 150s]
+  expect screens.contains("] runs_after: atmosphere ran after ice at only 0 of its last 10 steps")
+}
+
+test "the warning about an order comes only once it counts at fewer than half of the steps" {
+  var layout = Layout.usual()
+  plan = Schedule { calendar: :equal_months, start: day(1850 * 360), interval: :days(1) }
+  var model = Model.new(layout.components.map(own => Component { ..own, save: 0 }), plan)
+  model.play(5)
+  model.components[0].runs_after = []
+  (days, warns) = each((5, false), (6, true))
+  model.play(days)
+  model.stop()
+  layout.write_config()
+  for index in 0..3 {
+    Fs.write_file("run/{layout_names[index]}.log", model.text(model.logs[index]))
+  }
+
+  expect Folder.open("run").run.doubtful_orders().size == if warns { 1 } else { 0 }
+}
+
+test "a run that takes its turns raises no warning of its order or of clocks" {
+  layout = each(
+    Layout.usual(),
+    Layout.usual(ocean: 21),
+    Layout.usual(order: :after),
+    Layout.with_land(),
+    Layout.one_by_one(),
+  )
+  var rig = layout.after_days(each(10, 100))
+  screens = rig.all_turns()
+  expect not screens.contains("runs_after") and not screens.contains(clocks_warning)
+}

@@ -41,13 +41,21 @@ fn activity_table(current: Run, now: Moment) {
       lines.map(line => line.map(last => date_text(current, last.date)) else "-"),
       width: :fixed(19),
     )
-    text_column("Doing", current.timelines.map(component => activity_text(component, now)))
+    text_column(
+      "Doing",
+      List.filled_by(lines.size, component => activity_text(current, component, now)),
+    )
   })
 }
 
-fn activity_text(component: Timeline, now: Moment) -> Text {
-  last = component.last else return "nothing logged yet"
-  if component.has_gap { return "not known, since a line was skipped" }
+fn activity_text(current: Run, component: Size, now: Moment) -> Text {
+  own = current.timelines[component]
+  last = own.last else return "nothing logged yet"
+  if own.has_gap { return "not known, since a line was skipped" }
+  if current.turn_awaited_since(component) is some(since) {
+    return lasting("waiting for its turn", since, now)
+  }
+
   activity = match last.event {
     :start => "starting"
     :compute => "computing"
@@ -57,8 +65,12 @@ fn activity_text(component: Timeline, now: Moment) -> Text {
     :stop => "stopped"
   }
 
+  lasting(activity, last.time, now)
+}
+
+fn lasting(activity: Str, since: Moment, now: Moment) -> Text {
   // The component's clock may be ahead of this machine's.
-  if now < last.time { activity } else { "{activity.pad_end(9)} for {duration(now - last.time)}" }
+  if now < since { activity } else { "{activity.pad_end(9)} for {duration(now - since)}" }
 }
 
 // The heading doubles as the key to the bars.
