@@ -1,6 +1,8 @@
 // Plays runs whose steps vary, in turns or not, and compares the board's figures with a slow model
 // of the rules. The model knows when each component began and arrived, and reads no logs.
+import arrays
 import ./exchanges { Cause, History }
+import ./replay { Speedup }
 import ./samples { entries, order_of }
 import ./timeline { Timeline }
 
@@ -175,4 +177,43 @@ test "the waiting, the blame and the causes are as the rules say, however the lo
     sequence.sum(component => samples.timeline_of(script(model.played, component)).totals.waiting)
   expect history.exchanges.sum(exchange => exchange.total_waiting()) <= logged
   expect history.blame.sum(own => own.waiting) <= logged
+}
+
+// The same steps, with one component computing in no time or nobody saving.
+fn without(steps: Steps, change: replay.Change) -> Steps {
+  steps.map(step => {
+    var changed = step
+    for component in 0..4 {
+      match change {
+        :no_saves => changed[component].saving = 0
+        :faster(speedup) => if speedup.component == component { changed[component].computing = 0 }
+      }
+    }
+
+    changed
+  })
+}
+
+test "a replay has the arrivals and the blame of a run that really had less to do" (
+  bits: u8,
+  drawn: Steps,
+  quicker: Seconds?,
+) {
+  change: replay.Change = if quicker is some(component) {
+    :faster(Speedup { component, percent: 100 })
+  } else {
+    :no_saves
+  }
+
+  lists = lists_from(bits)
+  steps: Steps = drawn.map(step => arrays.map(step, work => Work { ..work, jumps_in: 0 }))
+  real = history_from(Model { lists, played: play(lists, steps) }, [])
+  less = Model { lists, played: play(lists, without(steps, change)) }
+  for step, exchange in replay.replay(real.exchanges, 4, change) {
+    for part in exchange.parts {
+      expect part.arrived == samples.at(less.played[step][part.component].arrived)
+    }
+
+    expect exchanges.blame_over([exchange], 4).map(own => own.waiting) == less.caused(step)
+  }
 }

@@ -46,6 +46,11 @@ pub fn Exchange.met(self) -> Moment {
   latest
 }
 
+// When the last of the parts at these positions arrived.
+pub fn last_arrival(parts: [Part], positions: [Size]) -> Moment {
+  positions.map(position => parts[position].arrived).max() else panic("there's a position")
+}
+
 // When the last component left, or had only its turn left to wait for.
 pub fn Exchange.ended(self) -> Moment {
   @parts.map(part => part.arrived + part.times.waiting).max() else panic("an exchange has a part")

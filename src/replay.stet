@@ -38,7 +38,7 @@ pub fn Change.time_cut(self, part: Part) -> Span {
 }
 
 // Moves each arrival and adjusts each wait. An exchange still waits for its last component, so a
-// quicker one gains only until another becomes the slowest.
+// quicker one gains only until another becomes the slowest. So does a follower's turn.
 pub fn replay(window: [Exchange], components: Size, change: Change) -> List<Exchange> {
   claim result.size == window.size
   claim every index in 0..window.size {
@@ -86,26 +86,35 @@ fn move_earlier(exchange: Exchange, leads: [Span], change: Change) -> Exchange {
   claim result.date == exchange.date and result.parts.size == exchange.parts.size
   claim every index, part in exchange.parts {
     part.component < leads.size
-      and is_moved(part, result.parts[index], leads[part.component].micros(), change)
+      and is_moved(exchange.parts, result.parts, index, leads[part.component].micros(), change)
   }
 
   claim result.met() <= exchange.met()
-  claim any part in exchange.parts {
-    part.component < leads.size
-      and (exchange.met() - result.met()).micros()
-        <= leads[part.component].micros() + change.time_cut(part).micros()
+
+  var parts = List<Part>()
+  for part in exchange.parts {
+    lead = leads[part.component]
+    began_sooner = if part.after.is_empty() {
+      lead
+    } else {
+      exchanges.last_arrival(exchange.parts, part.after) - exchanges.last_arrival(parts, part.after)
+    }
+
+    cut = change.time_cut(part)
+    parts.push(Part {
+      ..part,
+      arrived: part.arrived - began_sooner - cut,
+      took: part.took - cut,
+      // A job's first step has no wait for a turn to shorten.
+      turn_wait: max(part.turn_wait - (began_sooner - lead), 0s),
+    })
   }
 
-  arrivals =
-    exchange.parts.map(part => part.arrived - leads[part.component] - change.time_cut(part))
-  met = arrivals.max() else panic("an exchange has a part")
-  parts = List.filled_by(arrivals.size, index => {
-    var part = exchange.parts[index]
-    transfer = part.times.waiting - exchange.held_up(part)
-    part.arrived = arrivals[index]
-    part.times.waiting = (met - part.arrived) + transfer
-    part
-  })
+  met = parts.map(part => part.arrived).max() else panic("an exchange has a part")
+  for index, real in exchange.parts {
+    transfer = real.times.waiting - exchange.held_up(real)
+    parts[index].times.waiting = (met - parts[index].arrived) + transfer
+  }
 
   Exchange { date: exchange.date, parts }
 }
@@ -136,15 +145,17 @@ spec fn total_cut(window: [Exchange], change: Change) -> Int {
   window.sum(exchange => exchange.parts.sum(part => change.time_cut(part).micros()))
 }
 
-// Each component arrives earlier by what it gained at its last exchange, and by what's cut since.
+// Each component arrives earlier by what it gained at its last exchange, or by as much as its turn
+// comes sooner, and by what's cut since.
 pub spec fn is_replay(window: [Exchange], replayed: [Exchange], change: Change) -> Bool {
   replayed.size == window.size and every done in 0..window.size {
     replayed[done].date == window[done].date
       and replayed[done].parts.size == window[done].parts.size
       and every index, part in window[done].parts {
         is_moved(
-          part,
-          replayed[done].parts[index],
+          window[done].parts,
+          replayed[done].parts,
+          index,
           lead_of(part.component, window[..done], replayed[..done]),
           change,
         )
@@ -152,11 +163,28 @@ pub spec fn is_replay(window: [Exchange], replayed: [Exchange], change: Change) 
   }
 }
 
-spec fn is_moved(part: Part, moved: Part, lead: Int, change: Change) -> Bool {
+spec fn is_moved(parts: [Part], replayed: [Part], index: Int, lead: Int, change: Change) -> Bool {
+  part = parts.get(index) else return false
+  moved = replayed.get(index) else return false
+  sooner = if part.after.is_empty() {
+    lead
+  } else {
+    latest_micros(parts, part.after) - latest_micros(replayed, part.after)
+  }
+
   moved.component == part.component
     and moved.lost_to_saves == part.lost_to_saves
+    and moved.after == part.after
     and moved.arrived.micros()
-      == max(part.arrived.micros() - lead - change.time_cut(part).micros(), earliest_micros)
+      == max(part.arrived.micros() - sooner - change.time_cut(part).micros(), earliest_micros)
+}
+
+spec fn latest_micros(parts: [Part], positions: [Size]) -> Int {
+  last = positions.last() else return earliest_micros
+  max(
+    latest_micros(parts, positions[..positions.size - 1]),
+    parts.get(last)?.arrived.micros() else earliest_micros,
+  )
 }
 
 spec fn lead_of(component: Int, window: [Exchange], replayed: [Exchange]) -> Int {

@@ -935,3 +935,40 @@ test "a run that takes its turns raises no warning of its order or of clocks" {
   screens = rig.all_turns()
   expect not screens.contains("runs_after") and not screens.contains(clocks_warning)
 }
+
+fn Layout.preview(self, component: Size, percent: Int = 20) -> Text {
+  var rig = @after_days(10)
+  rig.board.trial = Trial { component, percent }
+  rig.screen("4")
+}
+
+test "a quicker component lets those after it begin sooner" {
+  (component, percent, pace, bottleneck) = each(
+    (2, 20, "14.12", "ice"),
+    (2, 80, "24.00", "ocean"),
+    (0, 20, "12.63", "ice"),
+    (1, 20, "12.00", "ice"),
+  )
+  screen = Layout.usual().preview(component, percent)
+  expect screen.contains("Years per day 12.00 {pace}")
+    and screen.contains("Bottleneck ice {bottleneck}")
+}
+
+test "a quicker chain gains nothing beside a slower component" {
+  layout = Layout.usual(ocean: 21)
+  expect layout.preview(2).contains("Years per day 11.43 11.43")
+    and layout.preview(2).contains("No gain")
+  screen = layout.preview(1)
+  expect screen.contains("Years per day 11.43 12.00") and screen.contains("Bottleneck ocean ice")
+}
+
+test "a follower begins sooner only until another in its list is the last to arrive" {
+  screen = Layout.with_land().preview(2, 50)
+  expect screen.contains("Years per day 12.00 14.12") and screen.contains("Bottleneck ice land")
+  expect Layout.with_land().preview(3).contains("Years per day 12.00 12.00")
+}
+
+test "the pace leaves out all of the saves that come in turns" {
+  var rig = Layout.usual(order: each(:before, :after)).after_days(100)
+  expect rig.screen().contains("Pace 12.00")
+}
