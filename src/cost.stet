@@ -17,9 +17,17 @@ pub data Cost {
   is_back_to_back: Bool = false,
 }
 
-// What's assumed until there's a sample: everyone saves after the exchange, for this long.
-pub fn Cost.assumed(save_time: Span) -> Cost {
-  Cost { before: 0s, after: save_time, finish: save_time }
+// What's assumed until there's a sample: everyone saves after the exchange, for as long as it last
+// did, and in the same turns as on the way to `latest`.
+pub fn Cost.assumed(timelines: [Timeline], latest: Exchange) -> Cost {
+  var saved_after = List<Span>()
+  for part in latest.parts {
+    begins = part.after.map(leader => saved_after[leader]).max() else 0s
+    saved_after.push(begins + (timelines[part.component].latest_save_took else 0s))
+  }
+
+  longest = saved_after.max() else panic("an exchange has a part")
+  Cost { before: 0s, after: longest, finish: longest }
 }
 
 pub fn Cost.hold_up(self) -> Span { @before + @after }
@@ -68,6 +76,7 @@ fn Sample.of(job: [read Timeline], plan: Schedule, order: Order, date: ModelTime
   }
 
   around = exchanges.match_up(job, order, first, last)
+  if may_hide_a_turn(around, order) { return none }
   shared = exchanges.step_ends(around, job.size)
   own = try shared.last_where(index => around[index].date == date)
   next = try shared.last()
@@ -84,6 +93,17 @@ fn Sample.of(job: [read Timeline], plan: Schedule, order: Order, date: ModelTime
   Sample { date, around, components: job.size, finish, is_back_to_back }
 }
 
+// Saves in a step whose turn is hidden would seem to overlap, and so to cost too little. The sign
+// is an order that counts at only some of these steps, along with time that the logs don't explain.
+fn may_hide_a_turn(around: [Exchange], order: Order) -> Bool {
+  exchanges.tally_orders(around, order).any(tally => 0 < tally.counted < tally.steps)
+    and around.any(
+      exchange => exchange.parts.any(
+        part => part.times.saving + part.times.other > part.lost_to_saves
+      )
+    )
+}
+
 fn all_attend(job: [read Timeline], date: ModelTime) -> Bool {
   job.all(component => not component.legs_between(date, date).is_empty())
 }
@@ -91,11 +111,11 @@ fn all_attend(job: [read Timeline], date: ModelTime) -> Bool {
 // How long there would be from the last save until `saving` is met, had the components been on
 // course to arrive as they do at `usual`. All attend both, and all have saved on the way.
 fn time_since_saves(job: [read Timeline], saving: Exchange, usual: Exchange) -> Duration {
-  met = usual.met() + delay_from_saves(saving, usual)
+  later = put_back_by_saves(saving, usual)
   times = List.filled_by(saving.parts.size, index => {
     part = saving.parts[index]
-    arrived = usual.parts[index].arrived + part.lost_to_saves
-    (met - arrived) + (part.arrived - job[part.component].saves[saving.date])
+    (later.met() - later.parts[index].arrived)
+      + (part.arrived - job[part.component].saves[saving.date])
   })
 
   times.min() else panic("an exchange has a part")
@@ -146,10 +166,19 @@ pub fn Sample.cost(self) -> Cost {
 
 // How much `usual` would be put back by the saves on the way to `saving`. All attend both.
 fn delay_from_saves(saving: Exchange, usual: Exchange) -> Span {
-  var met = usual.met()
+  put_back_by_saves(saving, usual).met() - usual.met()
+}
+
+// Only the arrivals are moved. A follower is also put back by as much as its turn is.
+fn put_back_by_saves(saving: Exchange, usual: Exchange) -> Exchange {
+  var parts = usual.parts
   for index, part in usual.parts {
-    met = max(met, part.arrived + saving.parts[index].lost_to_saves)
+    parts[index].arrived += saving.parts[index].lost_to_saves
+    if not part.after.is_empty() {
+      parts[index].arrived += exchanges.last_arrival(parts, part.after)
+        - exchanges.last_arrival(usual.parts, part.after)
+    }
   }
 
-  met - usual.met()
+  Exchange { ..usual, parts }
 }

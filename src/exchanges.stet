@@ -331,6 +331,20 @@ pub fn match_up(
   matched
 }
 
+// An exchange isn't listed until each follower's turn has come, which can take most of the next
+// step. This returns the one that ends a step on the latest date that all have reached, as soon as
+// nobody is still at it but those that took their turns on the way.
+pub fn just_ended(job: [read Timeline], order: Order) -> Exchange? {
+  date = turns.reached_by_all(job)
+  steps = job.map(own => own.first_step_to(date))
+  if not job.all(own => own.leg(own.first_step_to(date))?.date == date) { return none }
+  exchange = Exchange.of(job, order, steps, date)
+  is_over = exchange.parts.all(
+    part => steps[part.component] < job[part.component].legs.size or not part.after.is_empty()
+  )
+  if is_over { exchange } else { none }
+}
+
 // Returns none once a component's legs have all been used, or the next date is after `last`.
 fn next_exchange(job: [read Timeline], order: Order, edit used: [Size], last: Int) -> Exchange? {
   var earliest: ModelTime? = none
@@ -341,17 +355,17 @@ fn next_exchange(job: [read Timeline], order: Order, edit used: [Size], last: In
 
   date = try earliest
   if date > last { return none }
-  exchange = try Exchange.of(job, order, used, date)
+  exchange = Exchange.of(job, order, used, date)
   for part in exchange.parts { used[part.component] += 1 }
   exchange
 }
 
-// `steps` has each component's step. Returns none if none of those ends on this date.
-fn Exchange.of(job: [read Timeline], order: Order, steps: [Size], date: ModelTime) -> Exchange? {
+// `steps` has each component's step. It has to be known of each whether that ends on this date.
+fn Exchange.of(job: [read Timeline], order: Order, steps: [Size], date: ModelTime) -> Exchange {
   var parts = List<Part>()
   for component in order.sequence(job.size) {
     step = steps[component]
-    leg = job[component].leg(step) else continue
+    leg = job[component].leg(step) else panic("it has arrived somewhere")
     if leg.date != date { continue }
     turn = turns.turn_for(job, order, component, step)
     next_turn = turns.turn_for(job, order, component, step + 1)
@@ -367,7 +381,7 @@ fn Exchange.of(job: [read Timeline], order: Order, steps: [Size], date: ModelTim
     })
   }
 
-  if parts.is_empty() { none } else { Exchange { date, parts } }
+  Exchange { date, parts }
 }
 
 fn position_of(parts: [Part], component: Size) -> Size {

@@ -178,3 +178,15 @@ test "the blame for a turn stays with the other, though a line hides when it beg
   history.catch_up([air, ice], order_of([[1], []]))
   expect blame_over(history.exchanges[1..], 2).map(item => item.waiting) == [5s, 15s]
 }
+
+test "an exchange has ended once only followers are still at it, whichever log lags" {
+  air = timeline_of("0 start 0, 16 compute 0, 21 wait 1, 36 compute 1, 41 wait 2")
+  (more, ended) = each<(Str, Moment?)>(
+    (", 30 save 2", none),
+    (", 36 wait 2", none),
+    (", 36 wait 2, 43 compute 2", at(43)),
+  )
+  job = [air, timeline_of("0 start 0, 1 compute 0, 16 wait 1, 21 compute 1" + more)]
+  expect just_ended(job.map(own => own), order_of([[1], []]))?.ended() == ended
+  expect just_ended(job.map(own => own), Order.side_by_side()) is none
+}

@@ -35,7 +35,7 @@ pub fn Forecast.new(
 
   // Until a save has been timed, only the margin allows for them, and the board says so.
   save_time = restarts.save_time(timelines) else 0s
-  cost = measured else Cost.assumed(save_time)
+  cost = measured else Cost.assumed(timelines, latest)
   next = restarts.next_due(timelines, plan)
   var from_date = latest.date, from_time = latest.ended()
   var is_from_restart = plan.date(next) == from_date

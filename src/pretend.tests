@@ -38,7 +38,7 @@ pub type Model {
   pub readonly complete: List<RestartPoint> = [],
   clocks: List<Moment> = [],
   met_by_all: List<Int> = [],  // The dates of the job's exchanges that all attended.
-  today: Int = 0,
+  pub readonly today: Int = 0,
   owed: Map<Size, Int> = Map(),  // The day that each follower will save when its turn comes.
   savers: Map<Int, List<Moment>> = Map(),  // When each save of a day's restart was finished.
 }
@@ -74,7 +74,8 @@ pub fn Model.stop(edit self) {
   }
 }
 
-// Plays until this many more restarts are complete.
+// Plays until this many more restarts are complete. That takes in the next day too, if a follower
+// saves after the exchange.
 pub fn Model.play(edit self, restarts: Size) {
   wanted = @complete.size + restarts
   while @complete.size < wanted { @play_day() }

@@ -102,7 +102,7 @@ fn settled_until(timelines: [Timeline]) -> ModelTime? {
   max(began, last_complete(timelines)?.date else began)
 }
 
-// How long a restart holds the run up: the slowest of the components' latest saves.
+// The slowest of the components' latest saves.
 pub fn save_time(timelines: [Timeline]) -> Span? {
   timelines.filter_map(component => component.latest_save_took).max()
 }

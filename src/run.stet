@@ -6,6 +6,7 @@ import ./entry { Entry, Problem }
 import ./exchanges { Blame, Exchange, History, Mismatch, Tally }
 import ./forecast { Forecast }
 import ./jobs { Earlier }
+import ./order { Order }
 import ./pace
 import ./restarts { RestartPoint }
 import ./schedule { Schedule }
@@ -115,7 +116,7 @@ pub fn Run.take_in(edit self, component: Size, news: News) {
   @last_complete = restarts.last_complete(@timelines)
   @last_missed = restarts.last_missed(@timelines, @config.plan)
   @sample = jobs.latest_sample(edit @earlier, @timelines, @config.plan, @config.order)
-  @forecast = forecast_from(@history, @timelines, @config.plan, @sample)
+  @forecast = forecast_from(@history, @timelines, @config.plan, @config.order, @sample)
 }
 
 // Returns whether one of the lines began a new job.
@@ -187,11 +188,13 @@ fn forecast_from(
   history: History,
   timelines: [Timeline],
   plan: Schedule,
+  order: Order,
   sample: Sample?,
 ) -> Forecast? {
   window = pace.recent_window(history.exchanges, timelines.size)
   measured = try pace.between_saves(window, timelines.size)
-  Forecast.new(timelines, plan, try window.last(), measured, sample?.cost())
+  latest = exchanges.just_ended(timelines.map(source => source), order) else try window.last()
+  Forecast.new(timelines, plan, latest, measured, sample?.cost())
 }
 
 // The board has read all that the logs hold.

@@ -23,22 +23,39 @@ data Drawn {
   startup: Seconds,
   second_step: Seconds,
   pause: Seconds,
+  follows: [Bool; 4],
 }
 
-type Components = List<Drawn> where 1 <= it.size <= 3
+type Components = List<Drawn> where 1 <= it.size <= 4
 
 // `rounds` is on how many dates all of them meet from one restart to the next, and the job begins
 // `rounds_in` of those after the start of the plan.
-data Shape { components: Components, rounds: Small, rounds_in: Small, meets_twice: Bool }
+data Shape {
+  components: Components,
+  rounds: Small,
+  rounds_in: Small,
+  meets_twice: Bool,
+  first: Small,
+}
 
-fn Shape.days_per_round(self) -> Int {
+// A component may run after those that come before it, counting round from `first`.
+fn Shape.runs_after(self, follower: Size) -> List<Size> {
+  count = @components.size
+  List
+    .filled_by(count, leader => Size(leader))
+    .filter(leader => (leader + @first) % count < (follower + @first) % count)
+    .filter(leader => @components[follower].follows[leader])
+}
+
+fn days_per_round(components: [Component]) -> Int {
   var days = 1
-  for drawn in @components { days *= drawn.days_per_step / days.gcd(drawn.days_per_step) }
+  for own in components { days *= own.days_per_step / days.gcd(own.days_per_step) }
   days
 }
 
-fn Shape.model(self) -> Model {
-  components = @components.map(drawn => Component {
+// Those that take turns couple at one rate, and the others at any.
+fn Shape.model(self, in_turns: Bool) -> Model {
+  var components = @components.map(drawn => Component {
     step: drawn.step + 1,
     save: drawn.save,
     order: drawn.order,
@@ -49,7 +66,17 @@ fn Shape.model(self) -> Model {
     second_step: if @meets_twice { drawn.second_step } else { 0 },
   })
 
-  round = @days_per_round()
+  if in_turns {
+    for follower in 0..components.size {
+      components[follower].runs_after = @runs_after(follower)
+      for leader in @runs_after(follower) {
+        components[leader].days_per_step = @components[0].days_per_step
+        components[follower].days_per_step = @components[0].days_per_step
+      }
+    }
+  }
+
+  round = days_per_round(components)
   plan = Schedule { calendar: :equal_months, start: 0, interval: :days(@rounds * round) }
   var model = Model.new(components, plan, from_day: @rounds_in * round)
   if @meets_twice { model.second_exchange = :on_every_date }
@@ -67,6 +94,7 @@ fn Watcher.new(model: Model, booking_ends: Moment) -> Watcher {
     plan: model.plan,
     booking_ends,
     margin,
+    order: model.order(),
   }
 
   Watcher { run: Run.new(described), lines_read: List.filled(count, Size(0)) }
@@ -107,7 +135,7 @@ test "whenever I look, each restart is predicted exactly, and I stop at the last
   shape: Shape,
   is_just_missed: Bool,
 ) {
-  var model = shape.model()
+  var model = shape.model(in_turns: each(false, true))
   model.play(6)
   expect_exact(model, model.exchange_after(model.complete[0].date), 2, is_just_missed)
 }
@@ -118,13 +146,15 @@ test "when the saves change, the predictions go by the latest restart that's sho
   which: Small,
   is_just_missed: Bool,
 ) {
-  var model = shape.model()
+  var model = shape.model(in_turns: each(false, true))
   model.play(2)
   edit component = model.components[which % shape.components.size]
   component.save = changed.save
   component.order = changed.order
-  model.play(5)
-  expect_exact(model, model.exchange_after(model.complete[2].date), 3, is_just_missed)
+  changed_on = day(model.today)
+  model.play(6)
+  first = model.complete.count(point => point.date <= changed_on)
+  expect_exact(model, model.exchange_after(model.complete[first].date), first + 1, is_just_missed)
 }
 
 test "a pause before a job's first exchange is measured as if nobody had started late" {
@@ -158,7 +188,7 @@ test "a new job is predicted exactly as soon as its pace is known, wherever the 
   failed_launches: Small,
   is_just_missed: Bool,
 ) {
-  var model = shape.model()
+  var model = shape.model(in_turns: each(false, true))
   model.play(4)
   killed = model.exchange_after(model.complete[0].date) + 1s * survived
   model.kill(killed)
@@ -168,22 +198,28 @@ test "a new job is predicted exactly as soon as its pace is known, wherever the 
   model.launch(killed + 5h, resumed / day(1))
   already = model.complete.size
   model.play(6)
-  second_exchange = model.exchange_after(resumed + day(shape.days_per_round()))
+  second_exchange = model.exchange_after(resumed + day(days_per_round(model.components)))
   expect_exact(model, second_exchange, already + 2, is_just_missed)
 }
 
 test "from the first component's stop to the last's, I'm told of the job's real last restart" (
   shape: Shape,
 ) {
-  var model = shape.model()
+  var model = shape.model(in_turns: each(false, true))
   model.play(3)
   model.stop()
+  real = model.complete[model.complete.size - 1]
+
+  // A last save that waits for its turn comes early, since no computing comes before it.
+  is_steady = model.components.all(own => own.runs_after.is_empty() or own.order is :before)
   stops = model.logs.map(log => log[log.size - 1].time).sorted()
   var watcher = Watcher.new(model, at(1_000_000))
   for now in looks(model, stops[0], stops[stops.size - 1]) {
     watcher.read_until(model, now)
-    expect stop.recommend(watcher.run, now) == model.complete[2]
-    expect watcher.run.last_restart_by(at(1_000_000), now) == model.complete[2]
+    told = stop.recommend(watcher.run, now) else panic("there's no date at {now}")
+    expect told.date == real.date and told.finished >= real.finished
+    expect told == real or not is_steady
+    expect watcher.run.last_restart_by(at(1_000_000), now) == told
   }
 
   expect watcher.run.outlook(stops[stops.size - 1]) is :stopped
@@ -193,11 +229,11 @@ test "whole logs never show a missing line or a mismatch, even as one job follow
   shape: Shape,
   survived: u8,
 ) {
-  var model = shape.model()
+  var model = shape.model(in_turns: each(false, true))
   model.play(2)
   killed = model.complete[0].finished + 1s * survived
   model.kill(killed)
-  model.launch(killed + 1h, model.complete[0].date / day(1) - shape.days_per_round())
+  model.launch(killed + 1h, model.complete[0].date / day(1) - days_per_round(model.components))
   model.play(2)
   model.stop()
   var watcher = Watcher.new(model, at(1_000_000))
@@ -217,7 +253,7 @@ test "no restart is previewed as sooner than it would be if the speed-up began n
   look: u16,
 ) {
   speedup = Speedup { component: which % shape.components.size, percent }
-  var model = shape.model(), quicker = shape.model()
+  var model = shape.model(in_turns: false), quicker = shape.model(in_turns: false)
   model.play(5)
   moments = looks(model, model.exchange_after(model.complete[0].date), model.complete[2].finished)
   now = moments[Int(look) * 7919 % moments.size]
@@ -233,7 +269,7 @@ test "no restart is previewed as sooner than it would be if the speed-up began n
   // slowest transfer ends, by when this component may have begun the next.
   sped_up = model.components[speedup.component]
   head_start = (model.components.map(other => other.transfer).max() else 0) - sped_up.transfer
-  steps = shape.days_per_round() / sped_up.days_per_step
+  steps = days_per_round(model.components) / sped_up.days_per_step
   round_seconds = (sped_up.step + sped_up.second_step) * steps + head_start
 
   // It also leaves out any gain between the two exchanges of the restart's own date, and takes a
@@ -256,7 +292,7 @@ test "whichever lines are lost, no restart is predicted for the past, and a prev
   shape: Shape,
   damage: Damage,
 ) {
-  var model = shape.model()
+  var model = shape.model(in_turns: each(false, true))
   model.play(3)
   model.launch(model.complete[2].finished + 1h, model.complete[1].date / day(1))
   model.play(3)

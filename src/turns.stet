@@ -44,13 +44,16 @@ pub fn time_taken(job: [read Timeline], order: Order, component: Size, step: Siz
 // No later line can change the turns that lead to or from an exchange before this date. Returns
 // none if there are no turns to change.
 pub fn settled_before(job: [read Timeline], order: Order) -> ModelTime? {
-  all_reached = job.map(component => component.last?.date else 0).min() else 0
   dates = order.followers.map(follower => {
     own = job[follower.component]
-    own.legs[..own.first_step_to(all_reached)].last()?.date else 0
+    own.legs[..own.first_step_to(reached_by_all(job))].last()?.date else 0
   })
 
   dates.min()
+}
+
+pub fn reached_by_all(job: [read Timeline]) -> ModelTime {
+  job.map(component => component.last?.date else 0).min() else panic("a run has a component")
 }
 
 fn counts(leader: Timeline, follower: Timeline, step: Size, began: Moment) -> Bool {

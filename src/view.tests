@@ -972,3 +972,51 @@ test "the pace leaves out all of the saves that come in turns" {
   var rig = Layout.usual(order: each(:before, :after)).after_days(100)
   expect rig.screen().contains("Pace 12.00")
 }
+
+test "saves that come in turns add up, and the dates keep still all through the next restart" {
+  (order, later) = each((Order.before, 0), (Order.after, 15))
+  layout = Layout.usual(order: order)
+  var rig = layout.after_days(100)
+  expect rig.screen().contains("Final restart 1853-07-01 should be the last")
+  rig.expect_stop("1853-06-01", 29_521 + later)
+
+  // The next restart's exchange is met at 2,881 s if they save before it, and else 120 s sooner.
+  model = layout.model()
+  for now in 2700..2960 by 5 {
+    for index in 0..3 {
+      Fs.write_file("run/{layout_names[index]}.log", model.log_at(index, at(now)))
+    }
+
+    rig.board.folder.refresh()
+    current = rig.board.folder.run
+    expect current.last_restart_by(at(30_500), at(now))?.finished == at(30_241 + later)
+    expect stop.recommend(current, at(now))?.finished == at(29_521 + later)
+  }
+}
+
+test "the first to save in turn is the cause of a restart's wait" {
+  var rig = Layout.usual().after_days(100)
+  expect rig.screen("2").contains("1850-02-01 1970-01-01 00:12:01 3m 30s ice saving")
+}
+
+test "saves in turns add up even before a restart has been timed in full" {
+  var rig = Layout.usual().seen_at(730)
+  expect rig.screen().contains("No restart has been timed in full yet")
+  rig.expect_stop("1853-06-01", 29_521)
+}
+
+test "a late turn puts the predictions back only as the exchange that it leads to is late" {
+  // Nothing is logged after 211 s, and the next exchange is due at 221 s.
+  var rig = Layout.usual().seen_at(211)
+  (now, overdue) = each((221, 0s), (230, 9s))
+  expect rig.board.folder.run.forecast?.overdue(at(now)) == overdue
+}
+
+test "a restart is passed over if a lost line hides a turn in its steps" {
+  var rig = Layout.usual().after_days(100)
+  name = each("atmosphere", "ice")
+  log = io.read_text("run/{name}.log")
+  lost = log.lines().first_where(line => line.ends_with("wait 1850-03-30")) else panic("it's there")
+  Fs.write_file("run/{name}.log", log.replace(lost, each("torn", "", lost + "\ntorn")))
+  expect Folder.open("run").run.forecast?.cost == rig.board.folder.run.forecast?.cost
+}
