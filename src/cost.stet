@@ -37,6 +37,7 @@ pub type Sample {
   date: ModelTime,
   around: List<Exchange>,
   components: Size,
+  saved: List<Moment>,  // When each component finished.
   finish: Duration,
   is_back_to_back: Bool,
 }
@@ -54,8 +55,9 @@ pub fn latest_in(job: [read Timeline], plan: Schedule, order: Order) -> Sample? 
 // next that all attend.
 fn Sample.of(job: [read Timeline], plan: Schedule, order: Order, date: ModelTime) -> Sample? {
   if not all_attend(job, date) { return none }
-  var finished = try job[0].saves.get(date)
-  for component in job { finished = max(finished, try component.saves.get(date)) }
+  saved = job.filter_map(component => component.saves.get(date))
+  if saved.size < job.size { return none }
+  var finished = try saved.max()
 
   fewest_legs = (try job.min_by(component => component.legs.size)).legs
   place = fewest_legs.partition_point(leg => leg.date <= date)
@@ -90,7 +92,7 @@ fn Sample.of(job: [read Timeline], plan: Schedule, order: Order, date: ModelTime
   }
 
   finish = finish_after(around[own], around[next], finished)
-  Sample { date, around, components: job.size, finish, is_back_to_back }
+  Sample { date, around, components: job.size, saved, finish, is_back_to_back }
 }
 
 // Saves in a step whose turn is hidden would seem to overlap, and so to cost too little. The sign
@@ -130,13 +132,30 @@ fn finish_after(own: Exchange, next: Exchange, finished: Moment) -> Duration {
 
 // The same restart, as it would have gone with one component faster.
 pub fn Sample.sped_up(self, speedup: Speedup) -> Sample {
-  own = @around.first_where(exchange => exchange.date == @date) else panic("all attended it")
+  own = @around.find_where(exchange => exchange.date == @date) else panic("all attended it")
+  faster = replay.replay(@around, @components, :faster(speedup))
+  sooner = gain_from_turns(@saved, @around[own + 1..], faster[own + 1..])
   Sample {
     ..self,
-    around: replay.replay(@around, @components, :faster(speedup)),
+    around: faster,
     // A restart that's complete before the last arrival needn't gain all that its exchange does.
-    finish: max(@finish, own.met() - own.ended()),
+    finish: max(@finish - sooner, @around[own].met() - @around[own].ended()),
   }
+}
+
+// How much sooner the last save ends, because those in these steps wait less for their turns.
+fn gain_from_turns(saved: [Moment], real: [Exchange], faster: [Exchange]) -> Duration {
+  var moved = copy saved
+  for index, exchange in real {
+    for position, part in exchange.parts {
+      if part.arrived - part.took <= saved[part.component] <= part.arrived {
+        gain = part.turn_wait - faster[index].parts[position].turn_wait
+        moved[part.component] = saved[part.component] - gain
+      }
+    }
+  }
+
+  (saved.max() else panic("somebody saved")) - (moved.max() else panic("somebody saved"))
 }
 
 // The cost is the time that's gained by taking the saves out, which is just what the pace omits.

@@ -16,6 +16,10 @@ pub fn Order.list_of(self, component: Size) -> [Size] {
   follower.after
 }
 
+pub fn Order.has_follower(self, leader: Size) -> Bool {
+  @followers.any(one => one.after.has(leader))
+}
+
 // All of this many components, each later than those that it runs after.
 pub fn Order.sequence(self, components: Size) -> List<Size> {
   all = List.filled_by(components, component => Size(component))

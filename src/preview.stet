@@ -23,6 +23,7 @@ data Workload {
   percent: Percent = 0,
   recent: Span = 0s,  // In the steps that the pace goes by.
   done: Span = 0s,    // Since the exchange that the forecast starts from.
+  beyond: Int = 0,    // The model time after its date that a restart's last save waits for.
 }
 
 // `actual` is the run's own forecast.
@@ -84,6 +85,11 @@ pub fn Preview.of(current: Run, speedup: Speedup, now: Moment) -> Preview? {
   bottleneck = exchanges.bottleneck(exchanges.blame_over(window, components))
   recent = replay.time_computing(current.recent()[1..], speedup.component)
 
+  // A follower that saves as its turn begins has waited for the others' step after the exchange.
+  is_waited_for =
+    current.config.order.has_follower(speedup.component) and faster.cost.finish < actual.cost.finish
+  beyond = if is_waited_for { actual.pace.model_seconds / actual.pace.steps } else { 0 }
+
   // The limit goes by a rate that's no higher than the component's own.
   prove every seconds: Int {
     max(seconds * recent.micros() / actual.pace.model_seconds, 0)
@@ -93,7 +99,7 @@ pub fn Preview.of(current: Run, speedup: Speedup, now: Moment) -> Preview? {
   Preview {
     actual,
     faster,
-    workload: Workload { percent: speedup.percent, recent, done },
+    workload: Workload { percent: speedup.percent, recent, done, beyond },
     bottleneck,
   }
 }
@@ -116,7 +122,7 @@ pub fn Preview.next_restart(self) -> RestartPoint? {
 pub fn Preview.predict(self, number: RestartNumber) -> RestartPoint? {
   real = try @actual.predict(number)
   gain = real.finished - (@faster.predict(number) else real).finished
-  limit = @most_gained(real.date - @actual.from_date, @workload.done)
+  limit = @most_gained(real.date - @actual.from_date + @workload.beyond, @workload.done)
   RestartPoint { ..real, finished: real.finished - gain.clamp(0s, limit) }
 }
 
@@ -162,10 +168,17 @@ spec fn micros_needed(current: Run, component: Size, model_seconds: Int) -> Int 
   model_seconds * recent / known.pace.model_seconds
 }
 
-// The computing that's still to do before this date.
+// The computing that's still to do before this date's restart is complete. If others run after the
+// component, their saves may wait for its next step too.
 spec fn micros_left(current: Run, component: Size, date: Int, now: Moment) -> Int {
   known = current.forecast else return 0
   source = current.timelines.get(component) else return 0
   done = source.computing_since(known.from_date, now)
-  max(micros_needed(current, component, date - known.from_date) - done.micros(), 0)
+  step = if current.config.order.has_follower(component) {
+    known.pace.model_seconds / known.pace.steps
+  } else {
+    0
+  }
+
+  max(micros_needed(current, component, date - known.from_date + step) - done.micros(), 0)
 }

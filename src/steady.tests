@@ -253,7 +253,8 @@ test "no restart is previewed as sooner than it would be if the speed-up began n
   look: u16,
 ) {
   speedup = Speedup { component: which % shape.components.size, percent }
-  var model = shape.model(in_turns: false), quicker = shape.model(in_turns: false)
+  in_turns = each(false, true)
+  var model = shape.model(in_turns), quicker = shape.model(in_turns)
   model.play(5)
   moments = looks(model, model.exchange_after(model.complete[0].date), model.complete[2].finished)
   now = moments[Int(look) * 7919 % moments.size]

@@ -1020,3 +1020,13 @@ test "a restart is passed over if a lost line hides a turn in its steps" {
   Fs.write_file("run/{name}.log", log.replace(lost, each("torn", "", lost + "\ntorn")))
   expect Folder.open("run").run.forecast?.cost == rig.board.folder.run.forecast?.cost
 }
+
+test "a preview brings forward a save that waits for the quicker component's turn to end" {
+  // Ice would gain 3 s on each of 20 days, and on the day after if the saves come then.
+  (order, finishes) = each((Order.before, 2881 - 60), (Order.after, 2896 - 63))
+  for (booking_ends, final) in [(finishes, "1850-05-01"), (finishes - 1, "1850-04-01")] {
+    var rig = Layout.usual(order: order).seen_at(2361, booking_ends)
+    expect rig.screen("4").contains("If ice computed in 20% less time")
+    expect rig.screen().contains("Final restart 1850-04-01 {final}")
+  }
+}
