@@ -67,9 +67,17 @@ pub fn Exchange.total_waiting(self) -> Duration { @parts.sum(part => part.times_
 // A chain is a last arrival, the one that it waited for, and so on back. Each is a list of
 // positions in `parts`.
 fn Exchange.chains(self) -> List<List<Size>> {
+  claim every chain in result {
+    every member in chain { is_in_a_chain(self, member) }
+  }
+
   met = @met()
   var chains = List<List<Size>>()
   for position, part in @parts {
+    invariant every chain in chains {
+      every member in chain { is_in_a_chain(self, member) }
+    }
+
     if part.arrived == met { chains.push(@chain_from(position)) }
   }
 
@@ -77,8 +85,17 @@ fn Exchange.chains(self) -> List<List<Size>> {
 }
 
 fn Exchange.chain_from(self, last: Size) -> List<Size> {
+  claim if is_in_a_chain(self, last) {
+    every member in result { is_in_a_chain(self, member) }
+  }
+
   var chain: List<Size> = [last], member = last
   while @parts[member].after.max_by(leader => @parts[leader].arrived) is some(awaited) {
+    invariant if is_in_a_chain(self, last) {
+      is_in_a_chain(self, member) and every one in chain { is_in_a_chain(self, one) }
+    }
+
+    prove has_waited_for(@parts, member, awaited)
     member = awaited
     chain.push(member)
   }
@@ -88,28 +105,78 @@ fn Exchange.chain_from(self, last: Size) -> List<Size> {
 
 // The waiting that each part caused. Last arrivals that tie take equal portions for their chains.
 pub fn Exchange.waiting_caused(self) -> List<Span> {
+  claim result.size == @parts.size
+  claim every position, caused in result { caused == 0s or is_in_a_chain(self, position) }
+
+  // No more is blamed than the waiting that's listed for this exchange.
+  claim result.sum(caused => caused.micros())
+    <= @parts.sum(part => part.turn_wait.micros() + part.times.waiting.micros())
+
   chains = @chains()
   var to_blame: Span = 0s
   for position, part in @parts {
+    invariant to_blame.micros()
+      <= @parts[..position].sum(one => one.turn_wait.micros() + one.times.waiting.micros())
+
     to_blame += @held_up(part)
     if chains.any(chain => chain.has(position)) { to_blame += part.turn_wait }
   }
 
   var caused = List<Span>.filled(@parts.size, 0s)
-  for chain in chains {
-    for index, share in shares(to_blame / chains.size, chain.map(member => @parts[member].took)) {
-      caused[chain[index]] += share
-    }
+  portion = to_blame / chains.size
+  for done, chain in chains {
+    invariant caused.sum(own => own.micros()) <= done * portion.micros()
+    invariant every position, own in caused { own == 0s or is_in_a_chain(self, position) }
+
+    @share_out(portion, chain, edit caused)
   }
 
   caused
 }
 
-// Shares it out in proportion to these times, or equally if they're all zero.
-fn shares(waiting: Span, times: [Span]) -> List<Span> {
-  whole = times.sum(time => i128(time.micros()))
-  if whole == 0 { return times.map(_ => waiting / times.size) }
-  times.map(time => 1us * Int(i128(waiting.micros()) * time.micros() / whole))
+// Shares go by how long each member took, and are equal if none took any time.
+fn Exchange.share_out(self, waiting: Span, chain: [Size], edit caused: [Span]) {
+  claim caused.sum(own => own.micros()) <= (old caused).sum(own => own.micros()) + waiting.micros()
+  claim every position, own in caused {
+    own == (old caused)[position] or any member in chain { member == position }
+  }
+
+  is_equal = chain.all(member => @parts[member].took == 0s)
+  weights = chain.map(member => if is_equal { i128(1) } else { i128(@parts[member].took.micros()) })
+  whole = weights.sum()
+  spec var given = 0
+  for done, member in chain {
+    invariant caused.sum(own => own.micros()) <= (old caused).sum(own => own.micros()) + given
+    invariant given * whole <= waiting.micros() * weights[..done].sum()
+    invariant done == 0 or whole > 0
+    invariant every position, own in caused {
+      own == (old caused)[position] or any one in chain { one == position }
+    }
+
+    share = Int(waiting.micros() * weights[done] / whole)
+    caused[member] += 1us * share
+    spec given += share
+  }
+}
+
+// It's a last arrival, or a member of a chain waited for it.
+spec fn is_in_a_chain(exchange: Exchange, position: Int) -> Bool {
+  decreases exchange.parts.size - position
+
+  own = exchange.parts.get(position) else return false
+  (every other in exchange.parts { other.arrived <= own.arrived })
+    or any follower in position + 1..exchange.parts.size {
+      has_waited_for(exchange.parts, follower, position) and is_in_a_chain(exchange, follower)
+    }
+}
+
+// Of those whose order counts, none arrived later.
+spec fn has_waited_for(parts: [Part], follower: Int, leader: Int) -> Bool {
+  waiter = parts.get(follower) else return false
+  awaited = parts.get(leader) else return false
+  (any one in waiter.after { one == leader }) and every other in waiter.after {
+    parts.get(other) is some(part) and part.arrived <= awaited.arrived
+  }
 }
 
 pub type Cause = transfer | late(component: Size, activity: Activity)

@@ -90,18 +90,58 @@ fn move_earlier(exchange: Exchange, leads: [Span], change: Change) -> Exchange {
   }
 
   claim result.met() <= exchange.met()
+  claim (exchange.met() - result.met()).micros()
+    <= (leads.max() else 0s).micros() + cut_of(exchange.parts, change)
 
-  var parts = List<Part>()
-  for part in exchange.parts {
+  moved = move_arrivals(exchange, leads, change)
+  met = moved.map(part => part.arrived).max() else panic("an exchange has a part")
+  parts = List.filled_by(moved.size, index => {
+    var part = moved[index]
+    transfer = part.times.waiting - exchange.held_up(exchange.parts[index])
+    part.times.waiting = (met - part.arrived) + transfer
+    part
+  })
+
+  Exchange { date: exchange.date, parts }
+}
+
+fn move_arrivals(exchange: Exchange, leads: [Span], change: Change) -> List<Part> {
+  spec most = (leads.max() else 0s).micros()
+  claim result.size == exchange.parts.size
+  claim every index, part in exchange.parts {
+    part.component < leads.size
+      and is_moved(exchange.parts, result, index, leads[part.component].micros(), change)
+  }
+
+  claim every index, part in exchange.parts {
+    0
+      <= part.arrived.micros() - result[index].arrived.micros()
+      <= most + cut_of(exchange.parts, change)
+  }
+
+  var moved = List<Part>()
+  for done, part in exchange.parts {
+    invariant moved.size == done
+    invariant every index, real in exchange.parts[..done] {
+      real.component < leads.size
+        and is_moved(exchange.parts, moved, index, leads[real.component].micros(), change)
+    }
+
+    invariant every index, real in exchange.parts[..done] {
+      0
+        <= real.arrived.micros() - moved[index].arrived.micros()
+        <= most + cut_of(exchange.parts[..done], change)
+    }
+
     lead = leads[part.component]
     began_sooner = if part.after.is_empty() {
       lead
     } else {
-      exchanges.last_arrival(exchange.parts, part.after) - exchanges.last_arrival(parts, part.after)
+      exchanges.last_arrival(exchange.parts, part.after) - exchanges.last_arrival(moved, part.after)
     }
 
     cut = change.time_cut(part)
-    parts.push(Part {
+    moved.push(Part {
       ..part,
       arrived: part.arrived - began_sooner - cut,
       took: part.took - cut,
@@ -110,13 +150,7 @@ fn move_earlier(exchange: Exchange, leads: [Span], change: Change) -> Exchange {
     })
   }
 
-  met = parts.map(part => part.arrived).max() else panic("an exchange has a part")
-  for index, real in exchange.parts {
-    transfer = real.times.waiting - exchange.held_up(real)
-    parts[index].times.waiting = (met - parts[index].arrived) + transfer
-  }
-
-  Exchange { date: exchange.date, parts }
+  moved
 }
 
 // How long a component computed for, on its way to these exchanges.
@@ -142,7 +176,11 @@ pub fn time_computing(window: [Exchange], component: Size) -> Span {
 }
 
 spec fn total_cut(window: [Exchange], change: Change) -> Int {
-  window.sum(exchange => exchange.parts.sum(part => change.time_cut(part).micros()))
+  window.sum(exchange => cut_of(exchange.parts, change))
+}
+
+spec fn cut_of(parts: [Part], change: Change) -> Int {
+  parts.sum(part => change.time_cut(part).micros())
 }
 
 // Each component arrives earlier by what it gained at its last exchange, or by as much as its turn
@@ -179,12 +217,19 @@ spec fn is_moved(parts: [Part], replayed: [Part], index: Int, lead: Int, change:
       == max(part.arrived.micros() - sooner - change.time_cut(part).micros(), earliest_micros)
 }
 
+// When the last of the parts at these positions arrived.
 spec fn latest_micros(parts: [Part], positions: [Size]) -> Int {
+  claim every position in positions { arrival_micros(parts, position) <= result }
+  claim positions.is_empty()
+    or any position in positions { arrival_micros(parts, position) == result }
+  claim if positions.is_empty() { result == earliest_micros }
+
   last = positions.last() else return earliest_micros
-  max(
-    latest_micros(parts, positions[..positions.size - 1]),
-    parts.get(last)?.arrived.micros() else earliest_micros,
-  )
+  max(latest_micros(parts, positions[..positions.size - 1]), arrival_micros(parts, last))
+}
+
+spec fn arrival_micros(parts: [Part], position: Int) -> Int {
+  if 0 <= position < parts.size { parts[position].arrived.micros() } else { earliest_micros }
 }
 
 spec fn lead_of(component: Int, window: [Exchange], replayed: [Exchange]) -> Int {
