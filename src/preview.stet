@@ -153,7 +153,9 @@ pub fn Preview.last_point_by(self, deadline: Moment) -> RestartPoint? {
   proof forecast.dates_come_in_order(@actual)
   first = @actual.last_by(deadline) else @actual.next
   if not @fits(first, deadline) { return none }
-  @predict(schedule.last_where(first, number => @fits(number, deadline)))
+  last = schedule.last_where(first, number => @fits(number, deadline))
+  prove last >= first >= @actual.next and @fits(last, deadline)
+  @predict(last)
 }
 
 fn Preview.fits(self, number: RestartNumber, deadline: Moment) -> Bool {
