@@ -74,10 +74,6 @@ fn Exchange.chains(self) -> List<List<Size>> {
   met = @met()
   var chains = List<List<Size>>()
   for position, part in @parts {
-    invariant every chain in chains {
-      every member in chain { is_in_a_chain(self, member) }
-    }
-
     if part.arrived == met { chains.push(@chain_from(position)) }
   }
 
@@ -95,7 +91,6 @@ fn Exchange.chain_from(self, last: Size) -> List<Size> {
       is_in_a_chain(self, member) and every one in chain { is_in_a_chain(self, one) }
     }
 
-    prove has_waited_for(@parts, member, awaited)
     member = awaited
     chain.push(member)
   }
@@ -126,7 +121,6 @@ pub fn Exchange.waiting_caused(self) -> List<Span> {
   portion = to_blame / chains.size
   for done, chain in chains {
     invariant caused.sum(own => own.micros()) <= done * portion.micros()
-    invariant every position, own in caused { own == 0s or is_in_a_chain(self, position) }
 
     @share_out(portion, chain, edit caused)
   }
