@@ -284,6 +284,13 @@ test "every page can be drawn, whatever the logs go on to say" (days: Jump, line
   }
 
   var rig = Rig.new(["", ""], latest[0].0)
+  if each(false, true) {
+    Fs.write_file(
+      "run/run.json",
+      config_text().replace(`"ice"]`, `"ice"], "runs_after": {"ocean": ["ice"]}`),
+    )
+  }
+
   Fs.write_file("run/ocean.log", logs[0])
   Fs.write_file("run/ice.log", logs[1])
   rig.board.folder.refresh()

@@ -1,6 +1,6 @@
 #!/usr/bin/env python3
 """Opens a century of logs, a million lines, in the built program. The date that it saves is checked
-against Python's own calendar."""
+against Python's own calendar. It does that for components side by side, and again in turns."""
 import fcntl
 import json
 import os
@@ -17,81 +17,100 @@ COUPLING = timedelta(hours=6)
 START, REACHED = datetime(1850, 1, 1), datetime(1950, 7, 1)
 
 
-def steps(clock):
-    """Yields each step's start time, its model dates, and whether a save follows it."""
-    date = START
+def turn_comes(name, runs_after, saves):
+    """How long after an exchange the component begins, if each one `saves` as its turn begins."""
+    return max((SAVE * saves + timedelta(seconds=COMPUTING[leader])
+                for leader in runs_after.get(name, [])), default=timedelta())
+
+
+def steps(clock, runs_after):
+    """Yields each step's start time, its model dates, and whether it begins with a save."""
+    saving_step = SAVE + max(turn_comes(name, runs_after, True) + timedelta(seconds=seconds)
+                             for name, seconds in COMPUTING.items())
+    date, saves = START, False
     while True:
         after = date + COUPLING
-        saves = after.year != date.year
         yield clock, date, after, saves
-        clock += STEP + SAVE * saves
-        date = after
+        clock += saving_step if saves else STEP
+        date, saves = after, after.year != date.year
 
 
-def write_log(name, launched):
+def write_log(name, launched, runs_after):
+    turns = {saves: turn_comes(name, runs_after, saves) for saves in (False, True)}
     with open(f"run/{name}.log", "w") as log:
         def write(clock, event, date):
             print(clock.isoformat(), event, date.isoformat(), file=log)
 
-        for clock, date, after, saves in steps(launched):
+        for clock, date, after, saves in steps(launched, runs_after):
+            clock += turns[saves]
+            if saves:
+                write(clock, "save", date)
+                clock += SAVE
+                write(clock, "saved", date)
             write(clock, "compute", date)
             if date == REACHED:
                 return
             write(clock + timedelta(seconds=COMPUTING[name]), "wait", after)
-            if saves:
-                write(clock + STEP, "save", after)
-                write(clock + STEP + SAVE, "saved", after)
 
 
-def last_save_by(deadline, launched):
-    for clock, _, after, saves in steps(launched):
-        if clock + STEP + SAVE > deadline:
+def last_save_by(deadline, launched, runs_after):
+    saving = SAVE + max(turn_comes(name, runs_after, True) for name in COMPUTING)
+    for clock, date, _, saves in steps(launched, runs_after):
+        if clock + saving > deadline:
             return last
         if saves:
-            last = after
+            last = date
 
 
-def press(keys, expected):
+def press(keyboard, keys, expected):
     os.write(keyboard, keys)
     output = b""
     while expected not in output:
         output += os.read(keyboard, 1 << 16)
 
 
-signal.alarm(120)
-now = datetime.now(timezone.utc)
-launched = now - (REACHED - START) // COUPLING * STEP - 100 * SAVE
+def check(runs_after):
+    signal.alarm(120)
+    now = datetime.now(timezone.utc)
+    reached = next(clock for clock, date, _, _ in steps(now, runs_after) if date == REACHED)
+    launched = now - (reached - now)
 
-# The deadline is over ten minutes from any save, so a slow machine gets the same answer.
-deadline = now + timedelta(hours=6, minutes=10)
-os.mkdir("run")
-with open("run/run.json", "w") as file:
-    json.dump({
-        "name": "century",
-        "components": list(COMPUTING),
-        "calendar": "proleptic_gregorian",
-        "start": "1850-01-01",
-        "restart_every": "1 year",
-        "booking_ends": (deadline + timedelta(minutes=5)).isoformat(),
-    }, file)
-for component in COMPUTING:
-    write_log(component, launched)
+    # The deadline is over ten minutes from any save, so a slow machine gets the same answer.
+    deadline = now + timedelta(hours=6, minutes=10)
+    os.makedirs("run", exist_ok=True)
+    with open("run/run.json", "w") as file:
+        json.dump({
+            "name": "century",
+            "components": list(COMPUTING),
+            "calendar": "proleptic_gregorian",
+            "start": "1850-01-01",
+            "restart_every": "1 year",
+            "booking_ends": (deadline + timedelta(minutes=5)).isoformat(),
+        } | ({"runs_after": runs_after} if runs_after else {}), file)
+    for component in COMPUTING:
+        write_log(component, launched, runs_after)
 
-keyboard, terminal = pty.openpty()
-fcntl.ioctl(terminal, termios.TIOCSWINSZ, struct.pack("4H", 24, 80, 0, 0))
-program = subprocess.Popen([os.environ["PROGRAM"], "run"], stdin=terminal, stdout=terminal)
-os.close(terminal)
-try:
-    press(b"", b"TIME")
-    press(b"2", b"Slowest")
-    press(b"3", b"1951-01-01")
-    press(b"4", b"25%")
-    press(b"s", b"stop.json")
-    press(b"q", b"\x1b[?1049l")  # This leaves the full screen.
-    assert program.wait() == 0
-finally:
-    program.kill()
+    keyboard, terminal = pty.openpty()
+    fcntl.ioctl(terminal, termios.TIOCSWINSZ, struct.pack("4H", 24, 80, 0, 0))
+    program = subprocess.Popen([os.environ["PROGRAM"], "run"], stdin=terminal, stdout=terminal)
+    os.close(terminal)
+    try:
+        press(keyboard, b"", b"TIME")
+        press(keyboard, b"2", b"Slowest")
+        press(keyboard, b"3", b"1951-01-01")
+        press(keyboard, b"4", b"25%")
+        press(keyboard, b"s", b"stop.json")
+        press(keyboard, b"q", b"\x1b[?1049l")  # This leaves the full screen.
+        assert program.wait() == 0
+    finally:
+        program.kill()
 
-with open("run/stop.json") as file:
-    saved = json.load(file)
-assert saved["stop_date"] == last_save_by(deadline, launched).date().isoformat(), saved
+    with open("run/stop.json") as file:
+        saved = json.load(file)
+    os.remove("run/stop.json")
+    expected = last_save_by(deadline, launched, runs_after)
+    assert saved["stop_date"] == expected.date().isoformat(), saved
+
+
+check({})
+check({"atmosphere": ["ice", "land"]})
