@@ -21,7 +21,7 @@
 - The board warns of each order that counts at fewer than half of the follower's steps, among the exchanges that the bottleneck goes by. The warning waits until the logs have been read.
 - Where an order counts, the follower waited for its turn from when the first component left the previous exchange, or from its own arrival if that's later, until it left too. That's waiting in the bars. In the list of exchanges and their details, it belongs to the exchange that the step leads to, and is never the transfer.
 - Page 1 says "waiting for its turn" while a follower is still at an exchange that one in its list has left, and gives the time since that wait for a turn began.
-- If a skipped line hides when a chain's first member began, it began when the first other component left. If only followers are known to have left, it's taken to have left at the last arrival.
+- If a skipped line hides when a chain's first member began, it's taken to have begun when the first other component left, or at `start` in its first step. If only followers are known to have left, the first leaving is put at the last arrival.
 - An exchange's chain is its last arrival, the one that it waited for, and so on back. Of several whose order counts, it waited for the last to arrive, and of equals the first in its list.
 - The waiting to blame is everyone's up to the last arrival, plus the waits for turns along the chain. The chain's members share it in proportion to how long each took from beginning to arriving, or equally if none took any time. Each with a share has kept others waiting there. Last arrivals that tie take equal parts, each for its own chain. Any other wait for a turn is blamed on nobody, and the rest of a wait is the transfer. This trusts the components' clocks to agree.
 - The board warns while, at any exchange that the bottleneck goes by, one component left more than a second before another arrived. It names the two and the gap, taking the largest, and of equals the latest. No figure changes. If a skipped line hides when a component left, its next good line counts as its leaving. The warning waits until the logs have been read.
