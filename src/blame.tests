@@ -1,6 +1,5 @@
 // Plays runs whose steps vary, in turns or not, and compares the board's figures with a slow model
 // of the rules. The model knows when each component began and arrived, and reads no logs.
-import arrays
 import ./exchanges { Cause, History }
 import ./replay { Speedup }
 import ./samples { entries, order_of }
@@ -206,7 +205,11 @@ test "a replay has the arrivals and the blame of a run that really had less to d
   }
 
   lists = lists_from(bits)
-  steps: Steps = drawn.map(step => arrays.map(step, work => Work { ..work, jumps_in: 0 }))
+  var steps = drawn
+  for edit step in steps {
+    for edit work in step { work.jumps_in = 0 }
+  }
+
   real = history_from(Model { lists, played: play(lists, steps) }, [])
   less = Model { lists, played: play(lists, without(steps, change)) }
   for step, exchange in replay.replay(real.exchanges, 4, change) {
