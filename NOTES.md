@@ -1,21 +1,24 @@
 # Notes
 
 ## Open questions
-1. When last arrivals tie, what do they take equal parts of? I took it to be all the waiting to blame, with each wait for a turn along any of their chains counted once. So an ocean that ties with ice and the atmosphere takes half of the atmosphere's wait for its turn. The other reading leaves each chain's waits for turns with that chain.
+1. What if `stop_every` rounds to a date that won't be saved? It may not be a restart date, as with `3 months` and restarts every `2 months`, or a component may have passed it without saving. I keep the unrounded date, with the warning. Stopping at the rounded one would leave nothing to restart from (rule 4), and going back to an earlier one would cost a whole interval (rule 9).
+2. Should "← stop here" on page 3 follow `stop_every`? The ticket says that the four pages don't depend on it, so the arrow stays at the unrounded date, and can differ from "Stop at".
 
 ## Rules that must always hold
 1. A restart point counts only when every component has finished saving the same model date.
 2. Waiting for another component is never charged as computing, wherever the log shows that something's missing.
 3. Dates follow the chosen calendar exactly, including the one with twelve equal months.
-4. I'm never told to stop at a save that's predicted to finish after my booking ends, nor earlier than I need to. On a steady run, side by side or in turns, the date that I'm told to stop at is really complete a margin before my booking ends, and no later one is.
+4. I'm never told to stop at a save that's predicted to finish after my booking ends, nor earlier than I need to, except as `stop_every` asks. On a steady run, side by side or in turns, the date that I'm told to stop at is really complete a margin before my booking ends. No later one is, unless `stop_every` rounded it down.
 5. A preview never promises more time than the speed-up takes off, and never changes the date that I save.
 6. The board never changes my logs, and never leaves half a recommendation.
 7. Whole logs from components whose clocks agree, and that wait for each other at every exchange, raise no warning of a missing line or of clocks.
 8. No waiting is blamed twice, and none on a component outside the exchange's chains.
+9. Rounding to `stop_every` never costs me a whole interval, or any work that's already been saved.
 
 ## Other rules
 - The CF calendar `standard`, also called `gregorian`, is refused, since it changes from Julian to Gregorian in 1582.
 - An unknown name, a repeated one or a circle in `runs_after` makes run.json invalid.
+- A `stop_every` that can't be read, even `null`, makes run.json invalid. It needn't be a multiple of `restart_every`.
 - A component begins a step on leaving the previous exchange, or at its first line after `start`. An order in `runs_after` counts at a step if both attend its exchanges, and the follower began no sooner than the other arrived. Otherwise they're side by side for that step, as they are if a lost line hides that, or if it's the first step of a log with no `start`.
 - While a step is under way, the follower is taken to be heading for the other's next exchange. Until the other's log shows that arrival, the order counts if it did at the step before. The latest exchanges are corrected once the logs show more.
 - The board warns of each order that counts at fewer than half of the follower's steps, among the exchanges that the bottleneck goes by. The warning waits until the logs have been read.
@@ -23,7 +26,7 @@
 - Page 1 says "waiting for its turn" while a follower is still at an exchange that one in its list has left, and gives the time since that wait for a turn began.
 - If a skipped line hides when a chain's first member began, it's taken to have begun when the first other component left, or at `start` in its first step. If only followers are known to have left, the first leaving is put at the last arrival.
 - An exchange's chain is its last arrival, the one that it waited for, and so on back. Of several whose order counts, it waited for the last to arrive, and of equals the first in its list.
-- The waiting to blame is everyone's up to the last arrival, plus the waits for turns along the chain. The chain's members share it in proportion to how long each took from beginning to arriving, or equally if none took any time. Each with a share has kept others waiting there. Last arrivals that tie take equal parts, each for its own chain. Any other wait for a turn is blamed on nobody, and the rest of a wait is the transfer. This trusts the components' clocks to agree.
+- The waiting to blame is everyone's up to the last arrival, plus the waits for turns along the chain. The chain's members share it in proportion to how long each took from beginning to arriving, or equally if none took any time. Each with a share has kept others waiting there. Last arrivals that tie take equal parts of all the waiting to blame, each for its own chain, with each wait for a turn along any of their chains counted once. Any other wait for a turn is blamed on nobody, and the rest of a wait is the transfer. This trusts the components' clocks to agree.
 - The board warns while, at any exchange that the bottleneck goes by, one component left more than a second before another arrived. It names the two and the gap, taking the largest, and of equals the latest. No figure changes. If a skipped line hides when a component left, its next good line counts as its leaving. The warning waits until the logs have been read.
 - An exchange's main cause is what its last arrival spent longer on than its first, since those two last met. That may be waiting at an earlier exchange. It's the transfer if that took longer still.
 - For a chain of two or more, the main cause is instead the most time that any member spent computing, or saving, in that step. Of equals it's the earliest member's, and computing before saving. It's the transfer if that took longer still. Where last arrivals tie, it goes by all of their chains that have two or more.
@@ -41,8 +44,10 @@
 - In a preview, a quicker component lets those after it begin that much sooner, until another in their list is the last to arrive. That brings forward a save that they make at the beginning of their turn too.
 - Time by which the next exchange is overdue puts every prediction back. An exchange isn't overdue once the only ones still at it are followers whose order counted on the way there. The run is stalled once that's over a minute, and over three steps and the slowest of the latest saves.
 - No date is recommended while the logs are being read, the pace is unknown or the run is stalled. If no coming restart fits or the job has ended, the last complete one is recommended.
+- `stop_every` rounds that date down to a whole number of its intervals from `start`, for "Stop at" and `s` alone. The date stays unrounded if rounding gives one that's no later than the last complete restart or the date that this job began from, that isn't a coming restart, or that a component has passed without saving. If the components began from different dates, the latest counts.
+- The board warns, naming `stop_every`, while the recommended date isn't a whole number of those intervals from `start`. `start` itself is one, and no earlier date is.
 - The job has ended once the booking has, or a component has stopped. But if the pace is known and those that stopped have saved the next scheduled restart, that one is still predicted, and no later one. If the others never finish saving it, the run shows as stalled.
-- `s` replaces stop.json, and doesn't stop the model. It's refused if stop.json is a symbolic link, since that could lead to a log. It's also refused if a log or run.json is the same file as stop.json, by any kind of link, or if the board can't tell: one of them can't be looked up, or links to a missing file while stop.json is missing too. The saved date is marked complete once all have saved it, and MISSED once a component has passed it or stopped without saving it. Until then it's on track if a restart on that very date is predicted to fit, AT RISK if it's later than the recommendation or no restart can be recommended, and unconfirmed if the board can't tell or it's no longer a restart date. A date that this job carries on from, or an earlier one, is either complete or unconfirmed.
+- `s` replaces stop.json, and doesn't stop the model. It's refused if stop.json is a symbolic link, since that could lead to a log. It's also refused if a log or run.json is the same file as stop.json, by any kind of link, or if the board can't tell: one of them can't be looked up, or links to a missing file while stop.json is missing too. The saved date is marked complete once all have saved it, and MISSED once a component has passed it or stopped without saving it. Until then it's on track if a restart on that very date is predicted to fit, AT RISK if it's later than the unrounded recommendation or no restart can be recommended, and unconfirmed if the board can't tell or it's no longer a restart date. A date that this job carries on from, or an earlier one, is either complete or unconfirmed.
 - The recommended date, the saved date and its whole mark always fit in 80 columns. Where the row has no room for it, the note of the margin, or "(complete)", is left out.
 - Monthly restarts from the 31st fall on the last day of a shorter month. Years run from 0 to about a million.
 - A line counts only once its newline is written. One that repeats the event and date of the line before is ignored.
