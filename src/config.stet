@@ -19,9 +19,10 @@ pub data Config {
   booking_ends: Moment,
   margin: Span,
   order: Order = Order.side_by_side(),
+  stop_every: Interval? = none,
 }
 
-data Written is Json {
+data Written {
   name: Text,
   components: Names,
   calendar: Text,
@@ -30,7 +31,10 @@ data Written is Json {
   booking_ends: Moment,
   margin: Text = "5m",
   runs_after: Map<Text, List<Text>> = Map(),
+  stop_every: Text? = none,
 }
+
+Written is Json { null_is_none = false }
 
 pub fn Config.parse(source: [u8]) -> Config {
   written = json.decode_strict<Written>(source)
@@ -45,17 +49,21 @@ pub fn Config.parse(source: [u8]) -> Config {
       calendar: chosen,
       start: chosen.parse(written.start)
         else fail invalid("start", "must be a date in the run's calendar, such as 1850-01-01"),
-      interval: Interval.parse(written.restart_every)
-        else fail invalid("restart_every", "must be like 5 days, 3 months or 1 year"),
+      interval: parse_interval("restart_every", written.restart_every),
     },
     booking_ends: written.booking_ends,
     margin: parse_span(written.margin) else fail invalid("margin", "must be like 90s, 5m or 1h"),
     order: parse_order(written),
+    stop_every: written.stop_every.map(text => parse_interval("stop_every", text)),
   }
 }
 
 // A recommended save has to be predicted to finish by this time.
 pub fn Config.deadline(self) -> Moment { @booking_ends - @margin }
+
+fn parse_interval(field: Str, text: Str) -> Interval {
+  Interval.parse(text) else fail invalid(field, "must be like 5 days, 3 months or 1 year")
+}
 
 fn parse_span(text: Str) -> Span? { Span.of(try time.parse_duration(text)) }
 

@@ -29,6 +29,16 @@ test field_at_fault {
   `"name"`, `"margin": "0s", "name"`  => none
 }
 
+fn stop_interval(written: Str) -> Interval? {
+  Config.parse(sample.replace(`"name"`, `"stop_every": ` + written + `, "name"`)).stop_every
+}
+
+test stop_interval {
+  `"1 year"`   => :months(12)
+  `"6 months"` => :months(6)
+  `"720 days"` => :days(720)
+}
+
 fn with_order(lists: Str) -> Config {
   Config.parse(
     sample.replace(`"ocean", "ice"]`, `"atmosphere", "ocean", "ice"], "runs_after": ` + lists)

@@ -68,6 +68,14 @@ test "it exits with 2 for an order that can't be followed" {
   expect Log.lines is [line] and line.starts_with("paceboard: run.json: runs_after: ")
 }
 
+test "it exits with 2 for a stop_every that can't be read" {
+  written = each(`"yearly"`, `"0 years"`, `12`, `""`, `null`)
+  Fs.write_file("run/run.json", config_text().replace(`"ice"]`, `"ice"], "stop_every": ` + written))
+  Stdin.after(1s, "q")
+  expect main() == 2
+  expect Log.lines is [line] and line.starts_with("paceboard: run.json: stop_every: ")
+}
+
 test "s writes stop.json, and nothing else is changed" {
   run_as_written()
   for name in ["ocean", "ice"] {
