@@ -123,8 +123,13 @@ pub fn Forecast.saves_by(self, date: ModelTime, deadline: Moment) -> Bool {
     number >= @next and @plan.date(number) == date and is_done_by(self, number, deadline)
   }
 
+  @predict_on(date) is some(point) and point.finished <= deadline
+}
+
+// Returns none unless a coming restart falls on this date.
+pub fn Forecast.predict_on(self, date: ModelTime) -> RestartPoint? {
   number = max(@plan.first_from(date), @next)
-  @plan.date(number) == date and @fits(number, deadline)
+  if @plan.date(number) == date { @predict(number) } else { none }
 }
 
 fn Forecast.fits(self, number: RestartNumber, deadline: Moment) -> Bool {

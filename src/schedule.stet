@@ -56,6 +56,12 @@ pub fn Schedule.first_from(self, time: Int) -> RestartNumber {
   last_where(0, number => @date(number) is some(date) and date < time) + 1
 }
 
+// Returns the last date up to `time` that's a whole number of intervals from the start. There's
+// none before the start.
+pub fn Schedule.round_down(self, time: ModelTime) -> ModelTime? {
+  if time < @start { none } else { @date(@first_from(time + 1) - 1) }
+}
+
 // Bisects for the last restart that passes `test`, or returns `first` if no later one does. Once a
 // restart fails the test, all later ones have to.
 pub inline fn last_where(first: RestartNumber, test: fn(RestartNumber) -> Bool) -> RestartNumber {

@@ -21,6 +21,27 @@ test next_restart {
   :all_leap, "0000-01-01", "1 year", "999999-01-02"              => none
 }
 
+fn rounded_down(calendar: Calendar, start: Str, interval: Str, date: Str) -> Text? {
+  schedule = Schedule {
+    calendar,
+    start: try calendar.parse(start),
+    interval: try Interval.parse(interval),
+  }
+
+  calendar.format(try schedule.round_down(try calendar.parse(date)))
+}
+
+test rounded_down {
+  :equal_months, "1850-04-01", "1 year", "1853-04-01"       => "1853-04-01"
+  :equal_months, "1850-04-01T12:00", "1 year", "1853-04-01" => "1852-04-01T12:00"
+  :equal_months, "1850-04-01", "1 year", "1850-04-01"       => "1850-04-01"
+  :equal_months, "1850-04-01", "1 year", "1849-04-01"       => none
+  :gregorian, "1852-01-01", "365 days", "1853-01-01"        => "1852-12-31"
+  :gregorian, "1852-02-29", "1 year", "1855-12-01"          => "1855-02-28"
+  :gregorian, "1852-02-29", "1 year", "1856-02-29"          => "1856-02-29"
+  :all_leap, "0000-01-01", "1 year", "999999-12-31"         => "999999-01-01"
+}
+
 test "what isn't an interval is refused" {
   text = each("", "month", "0 days", "-1 days", "1.5 years", "2 weeks", "366000000 years")
   expect Interval.parse(text) is none

@@ -7,9 +7,19 @@ import ./run { Run }
 import ./schedule { RestartNumber }
 import ./timeline { Timeline }
 
+// The date to stop at, which is the last that's in time, rounded down to `stop_every`. It stays
+// unrounded unless that gives a restart which this job has yet to complete, and still can.
+pub fn recommend(current: Run, now: Moment) -> RestartPoint? {
+  latest = try last_in_time(current, now)
+  whole = current.config.stop_plan()?.round_down(latest.date) else return latest
+  :running(expected) = current.outlook(now) else return latest
+  if restarts.is_missed(current.timelines, whole) { return latest }
+  expected.predict_on(whole) else latest
+}
+
 // The last restart point that should be complete a margin before the booking ends. There's none
 // while the board can't tell, as when the run has stalled.
-pub fn recommend(current: Run, now: Moment) -> RestartPoint? {
+pub fn last_in_time(current: Run, now: Moment) -> RestartPoint? {
   // It's a date that every component has saved, or one that's predicted to be saved in time.
   claim if result is some(point) {
     restarts.is_saved_by_all(current.timelines, point.date)
@@ -76,7 +86,7 @@ pub fn standing(current: Run, date: ModelTime, now: Moment) -> Standing {
     (result is :at_risk)
       == (current.outlook(now) is :running(_) | :stopped | :out_of_time
         and (every component in current.timelines { not has_begun_since(component, date) })
-        and not (recommend(current, now) is some(point) and date <= point.date))
+        and not (last_in_time(current, now) is some(point) and date <= point.date))
   }
 
   // Nobody is reassured about a date unless a save of that very date is predicted to be in time.
@@ -115,7 +125,7 @@ pub fn standing(current: Run, date: ModelTime, now: Moment) -> Standing {
   if current.timelines.any(component => component.has_begun_since(date)) { return :unknown }
 
   // An edit to run.json can leave a date that's early enough, but is no longer a restart.
-  if recommend(current, now) is some(point) and date <= point.date { :unknown } else { :at_risk }
+  if last_in_time(current, now) is some(point) and date <= point.date { :unknown } else { :at_risk }
 }
 
 // The date was for this job to save, but the component hasn't saved it, and won't.

@@ -1,3 +1,4 @@
+import ./config { Config }
 import ./samples { at, day, news, run_of, steady_logs }
 
 // In a steady run, the save of day 5n is finished at 80n seconds. The margin is 60.
@@ -43,4 +44,13 @@ test standing_of {
 test "a saved date reads back, but only in its own calendar" (date: ModelTime) {
   text = encode(run_of([]), RestartPoint { date, finished: at(800) }, at(100))
   expect decode(text, :equal_months) == date and decode(text, :all_leap) is none
+}
+
+test "a date that a component has passed without saving isn't rounded to, even if others lag" {
+  var control = Run.new(Config { ..run_of([], at(700)).config, stop_every: :days(25) })
+  (days_run, stop_day) = each((17, 25), (27, 40))
+  logs = steady_logs(days_run)
+  control.take_in(0, news(logs[0].replace("400 saved 25, ", "")))
+  control.take_in(1, news(steady_logs(17)[1]))
+  expect recommend(control, at(260))?.date == day(stop_day)
 }

@@ -1037,3 +1037,132 @@ test "a preview brings forward a save that waits for the quicker component's tur
     expect rig.screen().contains("Final restart 1850-04-01 {final}")
   }
 }
+
+// `uneven` for four years, from this many months into 1850.
+fn four_years(months_in: Int = 0) -> Model {
+  plan = Schedule { ..uneven().plan, start: day(1850 * 360 + 30 * months_in) }
+  var model = Model.new(uneven().components, plan)
+  model.play(48)
+  model
+}
+
+fn write_archived(model: Model, stop_every: Str?, booking_ends: Int = 30_500) {
+  field: Text = stop_every.map(interval => ", \"stop_every\": \"{interval}\"") else ""
+  Fs.write_file(
+    "run/run.json",
+    """
+      \{"name": "control", "components": ["atmosphere", "ocean"], "calendar": "360_day",
+      "start": "{model.plan.calendar.format(model.plan.start)}", "restart_every": "1 month",
+      "booking_ends": "{at(booking_ends)}"{field}}
+      """,
+  )
+}
+
+// Both have just logged `compute` for this date.
+fn Rig.archiving(
+  stop_every: Str? = "1 year",
+  booking_ends: Int = 30_500,
+  date: Str = "1850-04-11",
+  model: Model = four_years(),
+) -> Rig {
+  reached = model.plan.calendar.parse(date)
+  line = model.logs[0].last_where(line => line.event is :compute and line.date == reached)
+  now = (line else panic("the run is too short")).time
+  write_archived(model, stop_every, booking_ends)
+  Fs.write_file("run/atmosphere.log", model.log_at(0, now))
+  Fs.write_file("run/ocean.log", model.log_at(1, now))
+  Rig { board: Board.new(Folder.open("run")), session: ui.Session.new((80, 24)), now }
+}
+
+test "the stop date is rounded down to stop_every, and saved with its own finishing time" {
+  (stop_every, date, finishes) = each(
+    ("1 year", "1853-01-01", 23_761),
+    ("6 months", "1853-07-01", 27_721),
+    ("3 months", "1853-10-01", 29_701),
+    ("720 days", "1852-01-01", 15_841),
+  )
+  var rig = Rig.archiving(stop_every)
+  expect rig.screen().contains("Final restart 1853-11-01")
+  rig.expect_stop(date, finishes)
+  expect Fs.files["run/stop.json"].contains(`"is_complete": false`)
+}
+
+test "a whole year that ends within the margin isn't recommended" {
+  (booking_ends, date) = each((24_000, "1852-01-01"), (24_100, "1853-01-01"))
+  var rig = Rig.archiving(booking_ends: booking_ends)
+  expect rig.screen().contains("Final restart 1853-01-01")
+  expect rig.stop_row() == "Stop at {date} (margin 5m 00s)"
+}
+
+test "whole years are counted from the run's start" {
+  (stop_every, date) = each((some("1 year"), "1853-04-01"), (none, "1854-01-01"))
+  var rig = Rig.archiving(stop_every, date: "1850-07-11", model: four_years(months_in: 3))
+  expect rig.stop_row() == "Stop at {date} (margin 5m 00s)"
+}
+
+test "the date stays unrounded when there's no interval left to finish" {
+  (booking_ends, reached, date) = each(
+    (7000, "1850-04-11", "1850-11-01"),
+    (30_500, "1853-01-01", "1853-10-01"),
+    (30_500, "1853-03-11", "1853-10-01"),
+  )
+  var rig = Rig.archiving(booking_ends: booking_ends, date: reached)
+  expect rig.stop_row() == "Stop at {date} (margin 5m 00s)"
+}
+
+test "a job that stopped at the end of a year is complete there" {
+  var model = uneven()
+  model.play(32)
+  model.stop()
+  var rig = Rig.watching(model, 23_761, 30_500)
+  write_archived(model, "1 year")
+  rig.board.folder.refresh()
+  expect rig.stop_row() == "Stop at 1853-01-01 (complete)"
+}
+
+test "a job with fresh logs isn't told to stop at or before the date that it began from" {
+  // No save has been timed, so nine months of 600 s fit.
+  (months_in, reached, date) =
+    each((0, "1853-01-11", "1853-10-01"), (1, "1853-02-11", "1853-11-01"))
+  var model = Model.new(uneven().components, uneven().plan, from_day: 1853 * 360 + 30 * months_in)
+  model.play(2)
+  var rig = Rig.archiving(booking_ends: 6000, date: reached, model: model)
+  expect rig.stop_row() == "Stop at {date} (margin 5m 00s)"
+}
+
+test "the date stays unrounded if the interval ends where there's no restart" {
+  var rig = Rig.archiving("100 days")
+  rig.expect_stop("1853-10-01", 29_701)
+}
+
+test "the date stays unrounded if a component passed the end of the year without saving it" {
+  var rig = Rig.archiving(date: "1853-01-11")
+  lines = Fs.files["run/ocean.log"].utf8_lossy().lines().map(line => "{line}\n")
+  Fs.write_file("run/ocean.log", lines.filter(line => not line.contains("saved 1853-01")).join(""))
+  rig.board = Board.new(Folder.open("run"))
+  expect rig.screen().contains("Last complete 1852-12-01")
+  rig.expect_stop("1853-10-01", 29_701)
+}
+
+test "stop_every takes effect while the board is open, and leaves the saved date on track" {
+  var rig = Rig.archiving(stop_every: none)
+  rig.expect_stop("1853-10-01", 29_701)
+  before = copy Fs.files["run/stop.json"]
+  write_archived(four_years(), "1 year")
+  rig.session.advance(poll_interval)
+  expect rig.stop_row() == "Stop at 1853-01-01 (margin 5m 00s) saved: 1853-10-01 on track"
+  expect Fs.files["run/stop.json"] == before
+}
+
+test "the other rows, the pages and the mark on a saved date don't depend on stop_every" {
+  write_stop(each("1853-05-11", "1853-11-01"))
+  page = each("1", "2", "3", "4")
+  screens = [none, some("1 year")].map(stop_every => {
+    var rig = Rig.archiving(stop_every, date: "1852-11-11")
+    rig.session.resize((80, 40))
+    rig.screen(page)
+  })
+
+  expect screens[0].contains("← stop here") == (page == "3")
+  expect screens[1] == screens[0].replace("Stop at 1853-10-01", "Stop at 1853-01-01")
+}
