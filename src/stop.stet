@@ -17,6 +17,13 @@ pub fn recommend(current: Run, now: Moment) -> RestartPoint? {
   expected.predict_on(whole) else latest
 }
 
+// The recommended date, if it isn't a whole number of `stop_every` from the start.
+pub fn odd_date(current: Run, now: Moment) -> ModelTime? {
+  stops = try current.config.stop_plan()
+  date = (try recommend(current, now)).date
+  if stops.round_down(date) == date { none } else { date }
+}
+
 // The last restart point that should be complete a margin before the booking ends. There's none
 // while the board can't tell, as when the run has stalled.
 pub fn last_in_time(current: Run, now: Moment) -> RestartPoint? {

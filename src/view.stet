@@ -60,7 +60,7 @@ pub fn show(edit board: Board, now: Moment) {
       :preview => preview_page(board.folder.run, now, edit board.trial)
     }
 
-    warning_line(board.folder)
+    warning_line(board.folder, now)
     notice_line(edit board.notice)
   })
 
@@ -95,7 +95,7 @@ fn empty_page(reason: Str) {
   ui.panel("", height: :fill, padding: (1, 0), () => ui.text(reason))
 }
 
-fn warning_line(source: Folder) {
+fn warning_line(source: Folder, now: Moment) {
   var warnings = copy source.problems
   for component, log in source.run.logs {
     name = "{source.run.names()[component]}.log"
@@ -134,6 +134,10 @@ fn warning_line(source: Folder) {
     warnings.push("No save has been timed yet, so the predictions allow no time for saving")
   } else if source.run.forecast is not none and source.run.sample is none {
     warnings.push("No restart has been timed in full yet, so the predictions may be too early")
+  }
+
+  if stop.odd_date(source.run, now) is some(date) {
+    warnings.push("stop_every: {date_text(source.run, date)} isn't at the end of an interval")
   }
 
   if warnings.is_empty() { return }

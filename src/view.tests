@@ -1074,6 +1074,13 @@ fn Rig.archiving(
   Rig { board: Board.new(Folder.open("run")), session: ui.Session.new((80, 24)), now }
 }
 
+// The warning that names stop_every, whichever turn it takes.
+fn Rig.stop_warning(edit self) -> Text? {
+  screens = @all_turns()
+  line = try screens.lines().first_where(line => line.contains("stop_every"))
+  copy try line.cut_text("stop_every: ").1
+}
+
 test "the stop date is rounded down to stop_every, and saved with its own finishing time" {
   (stop_every, date, finishes) = each(
     ("1 year", "1853-01-01", 23_761),
@@ -1083,6 +1090,9 @@ test "the stop date is rounded down to stop_every, and saved with its own finish
   )
   var rig = Rig.archiving(stop_every)
   expect rig.screen().contains("Final restart 1853-11-01")
+
+  // With no row of warnings, the page's border comes just above the keys.
+  expect rig.screen("3").lines()[22].contains("─────")
   rig.expect_stop(date, finishes)
   expect Fs.files["run/stop.json"].contains(`"is_complete": false`)
 }
@@ -1108,6 +1118,21 @@ test "the date stays unrounded when there's no interval left to finish" {
   )
   var rig = Rig.archiving(booking_ends: booking_ends, date: reached)
   expect rig.stop_row() == "Stop at {date} (margin 5m 00s)"
+  expect rig.stop_warning() == "{date} isn't at the end of an interval"
+}
+
+test "once the booking has ended, the last complete date is kept, with the warning" {
+  var rig = Rig.archiving(date: "1851-03-11")
+  rig.now = at(30_500)
+  expect rig.stop_row() == "Stop at 1851-03-01 (complete)"
+  expect rig.stop_warning() == "1851-03-01 isn't at the end of an interval"
+}
+
+test "with no date to recommend, there's none to round or to warn of" {
+  (reached, silence) = each(("1850-01-01", 0s), ("1850-04-11", 1h))
+  var rig = Rig.archiving(date: reached)
+  rig.now += silence
+  expect rig.stop_row() == "Stop at no date to recommend" and rig.stop_warning() is none
 }
 
 test "a job that stopped at the end of a year is complete there" {
@@ -1117,7 +1142,7 @@ test "a job that stopped at the end of a year is complete there" {
   var rig = Rig.watching(model, 23_761, 30_500)
   write_archived(model, "1 year")
   rig.board.folder.refresh()
-  expect rig.stop_row() == "Stop at 1853-01-01 (complete)"
+  expect rig.stop_row() == "Stop at 1853-01-01 (complete)" and rig.stop_warning() is none
 }
 
 test "a job with fresh logs isn't told to stop at or before the date that it began from" {
@@ -1128,11 +1153,13 @@ test "a job with fresh logs isn't told to stop at or before the date that it beg
   model.play(2)
   var rig = Rig.archiving(booking_ends: 6000, date: reached, model: model)
   expect rig.stop_row() == "Stop at {date} (margin 5m 00s)"
+  expect rig.stop_warning() == "{date} isn't at the end of an interval"
 }
 
 test "the date stays unrounded if the interval ends where there's no restart" {
   var rig = Rig.archiving("100 days")
   rig.expect_stop("1853-10-01", 29_701)
+  expect rig.stop_warning() == "1853-10-01 isn't at the end of an interval"
 }
 
 test "the date stays unrounded if a component passed the end of the year without saving it" {
@@ -1142,11 +1169,13 @@ test "the date stays unrounded if a component passed the end of the year without
   rig.board = Board.new(Folder.open("run"))
   expect rig.screen().contains("Last complete 1852-12-01")
   rig.expect_stop("1853-10-01", 29_701)
+  expect rig.stop_warning() == "1853-10-01 isn't at the end of an interval"
 }
 
 test "stop_every takes effect while the board is open, and leaves the saved date on track" {
   var rig = Rig.archiving(stop_every: none)
   rig.expect_stop("1853-10-01", 29_701)
+  expect rig.stop_warning() is none
   before = copy Fs.files["run/stop.json"]
   write_archived(four_years(), "1 year")
   rig.session.advance(poll_interval)
