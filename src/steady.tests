@@ -140,6 +140,35 @@ test "whenever I look, each restart is predicted exactly, and I stop at the last
   expect_exact(model, model.exchange_after(model.complete[0].date), 2, is_just_missed)
 }
 
+type Several = Int where 1 <= it <= 8
+
+test "with stop_every, I stop at a real restart, and lose no whole interval and nothing saved" (
+  shape: Shape,
+  count: Several,
+  is_just_missed: Bool,
+) {
+  var model = shape.model(in_turns: each(false, true))
+  began = day(model.today)
+  model.play(6)
+
+  // Its intervals either end on restarts, or need not.
+  days = count * each(shape.rounds * days_per_round(model.components), 1)
+  deadline = model.complete[4].finished - if is_just_missed { 1s } else { 0s }
+  best = model.complete.last_where(point => point.finished <= deadline) else panic("some fit")
+  rounded = model.complete.first_where(point => point.date == best.date - best.date % day(days))
+
+  var watcher = Watcher.new(model, deadline + margin)
+  watcher.run = Run.new(Config { ..watcher.run.config, stop_every: :days(days) })
+  for now in looks(model, model.exchange_after(model.complete[0].date), deadline) {
+    watcher.read_until(model, now)
+    saved = model.complete.last_where(point => point.finished <= now)?.date else began
+    told = stop.recommend(watcher.run, now) else panic("there's no date at {now}")
+    expect told == if rounded is some(point) and point.date > saved { point } else { best }
+    expect told.date >= saved and best.date - told.date < day(days)
+    expect (stop.odd_date(watcher.run, now) is none) == (told.date % day(days) == 0)
+  }
+}
+
 test "when the saves change, the predictions go by the latest restart that's shown in full" (
   shape: Shape,
   changed: Drawn,

@@ -1,6 +1,7 @@
 #!/usr/bin/env python3
 """Opens a century of logs, a million lines, in the built program. The date that it saves is checked
-against Python's own calendar. It does that for components side by side, and again in turns."""
+against Python's own calendar. It does that for components side by side, again in turns, and
+again with whole decades to stop at."""
 import fcntl
 import json
 import os
@@ -53,12 +54,12 @@ def write_log(name, launched, runs_after):
             write(clock + timedelta(seconds=COMPUTING[name]), "wait", after)
 
 
-def last_save_by(deadline, launched, runs_after):
+def last_save_by(deadline, launched, runs_after, years):
     saving = SAVE + max(turn_comes(name, runs_after, True) for name in COMPUTING)
     for clock, date, _, saves in steps(launched, runs_after):
         if clock + saving > deadline:
             return last
-        if saves:
+        if saves and (date.year - START.year) % years == 0:
             last = date
 
 
@@ -69,7 +70,7 @@ def press(keyboard, keys, expected):
         output += os.read(keyboard, 1 << 16)
 
 
-def check(runs_after):
+def check(runs_after, stop_years=None):
     signal.alarm(120)
     now = datetime.now(timezone.utc)
     reached = next(clock for clock, date, _, _ in steps(now, runs_after) if date == REACHED)
@@ -86,7 +87,8 @@ def check(runs_after):
             "start": "1850-01-01",
             "restart_every": "1 year",
             "booking_ends": (deadline + timedelta(minutes=5)).isoformat(),
-        } | ({"runs_after": runs_after} if runs_after else {}), file)
+        } | ({"runs_after": runs_after} if runs_after else {})
+          | ({"stop_every": f"{stop_years} years"} if stop_years else {}), file)
     for component in COMPUTING:
         write_log(component, launched, runs_after)
 
@@ -108,9 +110,10 @@ def check(runs_after):
     with open("run/stop.json") as file:
         saved = json.load(file)
     os.remove("run/stop.json")
-    expected = last_save_by(deadline, launched, runs_after)
+    expected = last_save_by(deadline, launched, runs_after, stop_years or 1)
     assert saved["stop_date"] == expected.date().isoformat(), saved
 
 
 check({})
 check({"atmosphere": ["ice", "land"]})
+check({}, stop_years=10)
