@@ -128,6 +128,17 @@ pub fn Forecast.saves_by(self, date: ModelTime, deadline: Moment) -> Bool {
 
 // Returns none unless a coming restart falls on this date.
 pub fn Forecast.predict_on(self, date: ModelTime) -> RestartPoint? {
+  claim if result is some(point) {
+    point.date == date
+      and any number: RestartNumber { number >= @next and @predict(number) == point }
+  }
+
+  claim every number: RestartNumber {
+    if number >= @next and @plan.date(number) == date { result == @predict(number) }
+  }
+
+  proof dates_come_in_order(self)
+
   number = max(@plan.first_from(date), @next)
   if @plan.date(number) == date { @predict(number) } else { none }
 }

@@ -59,7 +59,26 @@ pub fn Schedule.first_from(self, time: Int) -> RestartNumber {
 // Returns the last date up to `time` that's a whole number of intervals from the start. There's
 // none before the start.
 pub fn Schedule.round_down(self, time: ModelTime) -> ModelTime? {
-  if time < @start { none } else { @date(@first_from(time + 1) - 1) }
+  claim if result is some(date) { date <= time and @has(date) }
+  claim every date: ModelTime {
+    if date <= time and @has(date) { result is some(last) and last >= date }
+  }
+
+  prove @date(0) == @start
+  prove every number: RestartNumber {
+    if number > 0 and @date(number) is some(date) { date > @start }
+  } by {
+    restarts_are_in_order(self, 0, number)
+  }
+
+  last = @first_from(time + 1) - 1
+  prove every earlier in 0..last {
+    if @date(last) is some(second) { @date(earlier) is some(first) and first < second }
+  } by {
+    restarts_are_in_order(self, earlier, last)
+  }
+
+  if time < @start { none } else { @date(last) }
 }
 
 // Bisects for the last restart that passes `test`, or returns `first` if no later one does. Once a
@@ -76,6 +95,11 @@ pub inline fn last_where(first: RestartNumber, test: fn(RestartNumber) -> Bool) 
   }
 
   low
+}
+
+// The date is a whole number of intervals from the start.
+pub spec fn Schedule.has(self, date: ModelTime) -> Bool {
+  any number: RestartNumber { @date(number) == date }
 }
 
 spec fn is_due_at(schedule: Schedule, number: RestartNumber, date: ModelTime) -> Bool {

@@ -10,6 +10,54 @@ import ./timeline { Timeline }
 // The date to stop at, which is the last that's in time, rounded down to `stop_every`. It stays
 // unrounded unless that gives a restart which this job has yet to complete, and still can.
 pub fn recommend(current: Run, now: Moment) -> RestartPoint? {
+  spec unrounded = last_in_time(current, now)
+  claim if current.config.stop_every is none { result == unrounded }
+  claim (result is none) == (unrounded is none)
+
+  // Rounding gives a whole date that's still for this job to save, and is predicted to be in time.
+  claim if result is some(point) and unrounded is some(latest) and point != latest {
+    point.date < latest.date
+      and (if current.last_complete is some(saved) { saved.date < point.date })
+      and current.config.stop_plan() is some(stops)
+      and stops.has(point.date)
+      and (every component in current.timelines {
+        not has_begun_since(component, point.date) and not has_skipped(component, point.date)
+      })
+      and current.outlook(now) is :running(expected)
+      and any number: RestartNumber {
+        fits(current, expected, number) and expected.predict(number) == point
+      }
+  }
+
+  // It does round, whenever the last whole date is a coming restart that nobody has skipped.
+  claim if unrounded is some(latest)
+      and current.config.stop_plan()?.round_down(latest.date) is some(whole)
+      and current.outlook(now) is :running(expected)
+      and every component in current.timelines { not has_skipped(component, whole) } {
+    every number: RestartNumber {
+      if number >= expected.next and current.config.plan.date(number) == whole {
+        result == expected.predict(number)
+      }
+    }
+  }
+
+  // It never costs a whole interval, or any work that's been saved.
+  claim if result is some(point)
+      and unrounded is some(latest)
+      and current.config.stop_plan() is some(stops) {
+    every date: ModelTime {
+      if stops.has(date) and date <= latest.date { date <= point.date }
+    }
+  }
+
+  claim if result is some(point) {
+    every date: ModelTime {
+      if restarts.is_saved_by_all(current.timelines, date) { date <= point.date }
+    }
+  }
+
+  proof if current.outlook(now) is :running(expected) { forecast.dates_come_in_order(expected) }
+
   latest = try last_in_time(current, now)
   whole = current.config.stop_plan()?.round_down(latest.date) else return latest
   :running(expected) = current.outlook(now) else return latest
@@ -19,6 +67,13 @@ pub fn recommend(current: Run, now: Moment) -> RestartPoint? {
 
 // The recommended date, if it isn't a whole number of `stop_every` from the start.
 pub fn odd_date(current: Run, now: Moment) -> ModelTime? {
+  claim every date: ModelTime {
+    (result == date)
+      == (recommend(current, now)?.date == date
+        and current.config.stop_plan() is some(stops)
+        and not stops.has(date))
+  }
+
   stops = try current.config.stop_plan()
   date = (try recommend(current, now)).date
   if stops.round_down(date) == date { none } else { date }
