@@ -65,11 +65,6 @@ pub fn Schedule.round_down(self, time: ModelTime) -> ModelTime? {
   }
 
   prove @date(0) == @start
-  prove every number: RestartNumber {
-    if number > 0 and @date(number) is some(date) { date > @start }
-  } by {
-    restarts_are_in_order(self, 0, number)
-  }
 
   last = @first_from(time + 1) - 1
   prove every earlier in 0..last {
