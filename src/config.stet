@@ -62,7 +62,14 @@ pub fn Config.parse(source: [u8]) -> Config {
 pub fn Config.deadline(self) -> Moment { @booking_ends - @margin }
 
 // The dates that are a whole number of `stop_every` from the start. They needn't be restarts.
-pub fn Config.stop_plan(self) -> Schedule? { Schedule { ..@plan, interval: try @stop_every } }
+pub fn Config.stop_plan(self) -> Schedule? {
+  claim result?.interval == @stop_every
+  claim if result is some(stops) {
+    stops.start == @plan.start and stops.calendar == @plan.calendar
+  }
+
+  Schedule { ..@plan, interval: try @stop_every }
+}
 
 fn parse_interval(field: Str, text: Str) -> Interval {
   Interval.parse(text) else fail invalid(field, "must be like 5 days, 3 months or 1 year")
