@@ -14,6 +14,9 @@ pub type Order = before | after | after_second
 // The dates on which the components compute for `second_step`, and then meet again.
 pub type SecondExchange = on_no_date | on_restarts | on_every_date
 
+// The dates between restarts that a component saves too, if it attends their exchanges.
+pub type Extras = days_after_restart(List<Int>) | days_of_month(List<Int>)
+
 // The times are in seconds. Whatever its step, it attends the exchange for each restart date.
 pub data Component {
   step: Int,
@@ -24,6 +27,8 @@ pub data Component {
   startup: Int = 0,
   second_step: Int = 0,
   pause: Int = 0,  // After each save.
+  extras: Extras = :days_of_month([]),
+  extra_save: Int = 0,
   // It begins each step `transfer` after the last of these has arrived. They couple at its rate,
   // and any save after an exchange comes at the beginning of its next turn.
   runs_after: List<Size> = [],
@@ -35,7 +40,7 @@ pub type Model {
   pub quicker: (Speedup, Moment)? = none,  // It applies to all computing from that moment on.
   pub readonly plan: Schedule,
   pub readonly logs: List<List<Entry>>,
-  pub readonly complete: List<RestartPoint> = [],
+  pub readonly complete: List<RestartPoint> = [],  // The scheduled restarts only.
   clocks: List<Moment> = [],
   met_by_all: List<Int> = [],  // The dates of the job's exchanges that all attended.
   pub readonly today: Int = 0,
@@ -83,19 +88,20 @@ pub fn Model.play(edit self, restarts: Size) {
 
 fn Model.play_day(edit self) {
   @today += 1
-  is_restart = @plan.date(@plan.first_from(day(@today))) == day(@today)
+  is_restart = @is_restart(@today)
   attending =
     @in_turn().filter(index => is_restart or @today % @components[index].days_per_step == 0)
   if attending.is_empty() { return }
 
+  saving = attending.filter(index => is_restart or @is_extra_due(index))
   for index in attending {
     @begin_turn(index)
     @compute(index, @components[index].step)
-    if is_restart and @components[index].order is :before { @save(index, @today) }
+    if saving.has(index) and @components[index].order is :before { @save(index, @today) }
   }
 
   @meet(attending)
-  if is_restart { @save_on_leaving(attending, :after) }
+  @save_on_leaving(saving, :after)
   if @second_exchange is :on_every_date or (@second_exchange is :on_restarts and is_restart) {
     for index in attending {
       @begin_turn(index)
@@ -105,7 +111,19 @@ fn Model.play_day(edit self) {
     @meet(attending)
   }
 
-  if is_restart { @save_on_leaving(attending, :after_second) }
+  @save_on_leaving(saving, :after_second)
+}
+
+fn Model.is_restart(self, on_day: Int) -> Bool {
+  @plan.date(@plan.first_from(day(on_day))) == day(on_day)
+}
+
+fn Model.is_extra_due(self, index: Size) -> Bool {
+  match @components[index].extras {
+    :days_after_restart(days) =>
+      days.any(since => @plan.round_down(day(@today)) == day(@today - since))
+    :days_of_month(days) => days.has(@plan.calendar.date_of(@today).day)
+  }
 }
 
 // Every component, each later than those that it runs after.
@@ -141,8 +159,8 @@ fn Model.compute(edit self, index: Size, seconds: Int) {
   }
 }
 
-fn Model.save_on_leaving(edit self, attending: [Size], order: Order) {
-  for index in attending {
+fn Model.save_on_leaving(edit self, saving: [Size], order: Order) {
+  for index in saving {
     if @components[index].order != order { continue }
     if @components[index].runs_after.is_empty() {
       @save(index, @today)
@@ -153,10 +171,11 @@ fn Model.save_on_leaving(edit self, attending: [Size], order: Order) {
 }
 
 fn Model.save(edit self, index: Size, on_day: Int) {
-  @log(index, :save, on_day, @components[index].save)
+  (own, is_restart) = (@components[index], @is_restart(on_day))
+  @log(index, :save, on_day, if is_restart { own.save } else { own.extra_save })
   edit times = @savers.get_or_insert(on_day, [])
   times.push(@clocks[index])
-  if times.size == @components.size and times.max() is some(finished) {
+  if is_restart and times.size == @components.size and times.max() is some(finished) {
     @complete.push(RestartPoint { date: day(on_day), finished })
   }
 

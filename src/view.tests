@@ -329,17 +329,19 @@ fn quick_ocean(order: Order) -> Model {
 
 // The margin is the usual five minutes.
 fn Rig.watching(model: Model, now: Int, booking_ends: Int, interval: Str = "1 month") -> Rig {
+  names = ["atmosphere", "ocean", "icesheet"].first_items(model.components.size).map(name => name)
   Fs.write_file(
     "run/run.json",
-    `{"name": "control", "components": ["atmosphere", "ocean"], "calendar": "360_day", `
-      + `"start": "1850-01-01", "restart_every": "`
-      + interval
-      + `", "booking_ends": "`
-      + "{at(booking_ends)}"
-      + `"}`,
+    """
+      \{"name": "control", "components": [{names.map(name => "\"{name}\"").join(", ")}],
+      "calendar": "360_day", "start": "1850-01-01", "restart_every": "{interval}",
+      "booking_ends": "{at(booking_ends)}"}
+      """,
   )
-  Fs.write_file("run/atmosphere.log", model.log_at(0, at(now)))
-  Fs.write_file("run/ocean.log", model.log_at(1, at(now)))
+  for index, name in names {
+    Fs.write_file("run/{name}.log", model.log_at(index, at(now)))
+  }
+
   Rig { board: Board.new(Folder.open("run")), session: ui.Session.new((80, 24)), now: at(now) }
 }
 
@@ -1194,4 +1196,45 @@ test "the other rows, the pages and the mark on a saved date don't depend on sto
 
   expect screens[0].contains("← stop here") == (page == "3")
   expect screens[1] == screens[0].replace("Stop at 1853-10-01", "Stop at 1853-01-01")
+}
+
+const usual_air = Component { step: 20, save: 60, order: :after }
+const usual_ocean = Component { step: 10, save: 60, order: :after }
+
+// A run from 1850-01-01 that restarts after this many months, and has yet to be played.
+fn from_1850(take components: List<Component>, months: Int = 1) -> Model {
+  plan = Schedule { calendar: :equal_months, start: day(1850 * 360), interval: :months(months) }
+  Model.new(components, plan)
+}
+
+fn played(take model: Model, restarts: Size = 4) -> Model {
+  var playing = model
+  playing.play(restarts)
+  playing
+}
+
+fn saving_on(component: Component, take days: List<Int>, seconds: Int = 60) -> Component {
+  Component { ..component, extras: :days_of_month(days), extra_save: seconds }
+}
+
+test "saves between restarts put the predictions back, and stay out of the pace" {
+  model = played(from_1850([saving_on(usual_air, [11, 21]), usual_ocean]))
+  var rig = Rig.watching(model, 2620, 30_500)
+  expect rig.screen().contains("Pace 12.00") and rig.screen().contains("Final restart 1853-04-01")
+  rig.expect_stop("1853-03-01", 29_640)
+}
+
+test "saves between restarts cost nothing if they hold nobody up" {
+  model = played(from_1850([usual_air, saving_on(usual_ocean, [11, 21], 5)]))
+  var rig = Rig.watching(model, 2200, 30_500)
+  rig.expect_stop("1853-10-01", 29_700)
+}
+
+test "monthly saves count when restarts are yearly, whether one component makes them or both" {
+  components: List<Component> = [
+    saving_on(usual_air, [1]),
+    each(usual_ocean, saving_on(usual_ocean, [1])),
+  ]
+  var rig = Rig.watching(played(from_1850(components, months: 12), 2), 8800, 38_400, "1 year")
+  rig.expect_stop("1854-01-01", 31_680)
 }
