@@ -53,8 +53,23 @@ fn days_per_round(components: [Component]) -> Int {
   days
 }
 
+// Saves between restarts, which are this many times further apart to make room for them.
+data Extras { savers: [Saver; 4], longer: Small }
+
+// It saves on the days after a restart that `days` has a bit for, counting round every eight.
+data Saver { days: u8, seconds: Seconds }
+
+fn Extras.give_to(self, edit components: [Component]) {
+  for index in 0..components.size {
+    own = @savers[index]
+    days = List.filled_by(54, since => since).filter(since => (own.days >> (since % 8)) % 2 == 1)
+    components[index].extras = :days_after_restart(days)
+    components[index].extra_save = own.seconds
+  }
+}
+
 // Those that take turns couple at one rate, and the others at any.
-fn Shape.model(self, in_turns: Bool) -> Model {
+fn Shape.model(self, in_turns: Bool, extras: Extras? = none) -> Model {
   var components = @components.map(drawn => Component {
     step: drawn.step + 1,
     save: drawn.save,
@@ -77,7 +92,9 @@ fn Shape.model(self, in_turns: Bool) -> Model {
   }
 
   round = days_per_round(components)
-  plan = Schedule { calendar: :equal_months, start: 0, interval: :days(@rounds * round) }
+  if extras is some(drawn) { drawn.give_to(edit components) }
+  rounds = @rounds * (extras?.longer else 1)
+  plan = Schedule { calendar: :equal_months, start: 0, interval: :days(rounds * round) }
   var model = Model.new(components, plan, from_day: @rounds_in * round)
   if @meets_twice { model.second_exchange = :on_every_date }
   model
@@ -138,6 +155,69 @@ test "whenever I look, each restart is predicted exactly, and I stop at the last
   var model = shape.model(in_turns: each(false, true))
   model.play(6)
   expect_exact(model, model.exchange_after(model.complete[0].date), 2, is_just_missed)
+}
+
+test "so it is with saves between restarts, once the logs show a whole interval" (
+  shape: Shape,
+  extras: Extras,
+  is_just_missed: Bool,
+) {
+  var model = shape.model(in_turns: each(false, true), extras: extras)
+  first = if model.plan.round_down(day(model.today)) == day(model.today) { 0 } else { 1 }
+  model.play(6)
+  expect_exact(model, model.exchange_after(model.complete[first].date), first + 1, is_just_missed)
+}
+
+test "when the saves between restarts change, the predictions go by the latest whole interval" (
+  shape: Shape,
+  before: Extras,
+  after: Extras,
+  is_just_missed: Bool,
+) {
+  var model = shape.model(in_turns: each(false, true), extras: before)
+  model.play(2)
+  after.give_to(edit model.components)
+  changed_on = day(model.today)
+  model.play(6)
+  first = model.complete.count(point => point.date < changed_on) + 1
+  expect_exact(model, model.exchange_after(model.complete[first].date), first + 1, is_just_missed)
+}
+
+test "saves are alike on the same days of each month, or as long after each restart" {
+  extras = each<pretend.Extras>(
+    :days_of_month([1]),
+    :days_of_month([11, 21]),
+    :days_after_restart([10, 35, 50]),
+  )
+  var model = Model.new(
+    [
+      Component { step: 20, save: 30, order: :after, extras, extra_save: 200 },
+      Component { step: 5, save: 45, order: :before, extras, extra_save: 10 },
+    ],
+    Schedule { calendar: :gregorian, start: 0, interval: :months(2) },
+  )
+  model.play(6)
+  expect_exact(model, model.exchange_after(model.complete[0].date), 2, is_just_missed: false)
+}
+
+test "a job that carries on from between restarts goes by the old job's whole interval" {
+  extras = pretend.Extras.days_of_month([1, 28])
+  var model = Model.new(
+    [
+      Component { step: 20, save: 30, order: :after, extras, extra_save: 200 },
+      Component { step: 5, save: 45, order: :before, extras, extra_save: 10 },
+    ],
+    Schedule { calendar: :no_leap, start: day(59), interval: :months(2) },
+  )
+  model.play(3)
+
+  // The whole interval is July and August, and these are in September and October.
+  resumed = each(243, 270, 273, 300)
+  killed = model.complete[2].finished + 1m
+  model.kill(killed)
+  model.launch(killed + 5h, resumed)
+  model.play(5)
+  expect_exact(model, model.exchange_after(day(resumed + 1)), 4, is_just_missed: false)
 }
 
 type Several = Int where 1 <= it <= 8
@@ -277,15 +357,17 @@ type Offered = Int where 5 <= it <= 95
 
 test "no restart is previewed as sooner than it would be if the speed-up began now" (
   shape: Shape,
+  extras: Extras?,
   which: Small,
   percent: Offered,
   look: u16,
 ) {
   speedup = Speedup { component: which % shape.components.size, percent }
   in_turns = each(false, true)
-  var model = shape.model(in_turns), quicker = shape.model(in_turns)
+  var model = shape.model(in_turns, extras), quicker = shape.model(in_turns, extras)
   model.play(5)
-  moments = looks(model, model.exchange_after(model.complete[0].date), model.complete[2].finished)
+  shown = model.complete[if extras is none { 0 } else { 1 }].date
+  moments = looks(model, model.exchange_after(shown), model.complete[2].finished)
   now = moments[Int(look) * 7919 % moments.size]
   quicker.quicker = (speedup, now)
   quicker.play(5)
