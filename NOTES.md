@@ -8,7 +8,7 @@
 1. A restart point counts only when every component has finished saving the same model date.
 2. Waiting for another component is never charged as computing, wherever the log shows that something's missing.
 3. Dates follow the chosen calendar exactly, including the one with twelve equal months.
-4. I'm never told to stop at a save that's predicted to finish after my booking ends, nor earlier than I need to, except as `stop_every` asks. On a steady run, side by side or in turns, the date that I'm told to stop at is really complete a margin before my booking ends. No later one is, unless `stop_every` rounded it down.
+4. I'm never told to stop at a save that's predicted to finish after my booking ends, nor earlier than I need to, except as `stop_every` asks. Once exactly timed logs show a whole interval of a steady run, and its restart in full, the date that I'm told to stop at is really complete a margin before my booking ends, side by side or in turns, extra saves or not. No later one is, unless `stop_every` rounded it down.
 5. A preview never promises more time than the speed-up takes off, and never changes the date that I save.
 6. The board never changes my logs, and never leaves half a recommendation.
 7. Whole logs from components whose clocks agree, and that wait for each other at every exchange, raise no warning of a missing line or of clocks.
@@ -35,9 +35,11 @@
 - The pace, the bottleneck and the preview go by the last 31 model days, or the last 30 coupling steps if that's longer. A year is the calendar's mean year.
 - The slowest exchanges are the 100 with the most waiting. The list by date has them all.
 - A prediction goes by the latest restart that the logs show in full. Each restart on the way holds the run up for as long as that one's saves did, and is complete as long after its exchange as that one was.
+- An extra save is one for a date that isn't a scheduled restart. An interval is whole if one job ran all of it and its restart is shown in full. If the latest whole one has extra saves, each interval on the way is held up for as long as that one was, and the predictions go by its restart even if a later one is shown in full.
+- The extra saves still to come in the current interval are the whole one's, less as many as have been made. A job that began within the interval also leaves out those up to its first date. An exchange isn't overdue for the usual hold-up of an extra save that has begun.
 - Saves that come in turns add up, and the pace leaves all of them out. They add up before any restart has been shown in full too, going by each component's latest save and the orders that counted in the latest step.
 - A pause between `saved` and a component's next line for the same date is part of the restart's cost, and is left out of the pace. It's still dotted in the bars.
-- A restart is shown in full once it's complete, and every component has left both its exchange and the next that all attend. It's passed over if a line was lost during one of its saves, if a lost line may have hidden a turn in its steps, or if another date was saved in the step before or after it, unless the schedule has a restart at every such exchange.
+- A restart is shown in full once it's complete, and every component has left both its exchange and the next that all attend. It's passed over if a line was lost during one of its saves, if a lost line may have hidden a turn in its steps, or if another date was saved in the step before or after it, unless the schedule has a restart at every such exchange. Extra saves may be in those steps if the restart ends a whole interval that has some, so long as none of that interval's lost a line.
 - A new job in the same logs goes by the latest restart that an earlier job showed in full, until it has its own. Logs belong to the same job if they overlap in time.
 - A restart that's complete, but not yet shown in full, moves the predictions once by as much as it was early or late.
 - A preview speeds up only the computing that's still to do, and measures the restart's cost again with the quicker component. Dotted time since the last exchange counts as computing that's done, unless it's a pause after a save. A previewed restart is complete no sooner than the last arrival at its exchange. It may leave out the gain in the step that's under way and between a restart date's own exchanges, and is never later than the real prediction. Whatever the restart's cost says, it gains no more than the percentage of the computing that's left, at the component's recent rate.

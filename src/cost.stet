@@ -1,4 +1,5 @@
-// What a restart costs, going by the latest one that the logs show in full.
+// What a restart costs, going by the latest one that the logs show in full, and what the extra
+// saves between restarts cost, going by the latest whole interval.
 import ./calendar { ModelTime }
 import ./exchanges { Exchange }
 import ./order { Order }
@@ -32,7 +33,16 @@ pub fn Cost.assumed(timelines: [Timeline], latest: Exchange) -> Cost {
 
 pub fn Cost.hold_up(self) -> Span { @before + @after }
 
-// A complete restart, and the exchanges that its saves could hold up.
+// How long the extra saves hold the run up. Those in the step before or after a restart are left
+// out, since they're part of its `Cost`.
+pub data Extras {
+  each_interval: Span = 0s,
+  left: Span = 0s,       // In the interval that the run is in.
+  under_way: Span = 0s,  // The part of `left` that's for saves which have begun.
+}
+
+// A complete restart, and the exchanges that its saves could hold up. If it ends a whole interval
+// that has extra saves, those go back to the first that all attended in the interval.
 pub type Sample {
   date: ModelTime,
   around: List<Exchange>,
@@ -40,7 +50,11 @@ pub type Sample {
   saved: List<Moment>,  // When each component finished.
   finish: Duration,
   is_back_to_back: Bool,
+  extra_places: List<Int>,  // Each extra save's place in the interval.
+  extras_made: List<Size>,  // How many there had been by the end of each step before the restart's.
 }
+
+pub fn Sample.has_extras(self) -> Bool { not @extra_places.is_empty() }
 
 // Returns the latest restart that a job shows in full. `job` has an item for each component.
 pub fn latest_in(job: [read Timeline], plan: Schedule, order: Order) -> Sample? {
@@ -49,6 +63,27 @@ pub fn latest_in(job: [read Timeline], plan: Schedule, order: Order) -> Sample? 
   }
 
   none
+}
+
+// The same, but only a scheduled restart that the job shows a whole interval for.
+pub fn latest_whole_in(job: [read Timeline], plan: Schedule, order: Order) -> Sample? {
+  saves = (try job.first()).job_saves
+  numbers = (plan.first_from((try saves.first()).date), plan.first_from((try saves.last()).date))
+  for number in reverse numbers.0..=numbers.1 {
+    date = plan.date(number) else continue
+    if Sample.of(job, plan, order, date) is some(sample)
+        and (sample.is_back_to_back or whole_interval_to(job, plan, date) is not none) {
+      return sample
+    }
+  }
+
+  none
+}
+
+// The date that the interval began, if this one ends it and the job has run all of it.
+fn whole_interval_to(job: [read Timeline], plan: Schedule, date: ModelTime) -> ModelTime? {
+  (began, ended) = plan.interval_from(date - 1)
+  if ended == date and not job.any(own => own.has_begun_since(began + 1)) { began } else { none }
 }
 
 // Returns none unless every component has saved this date, and has left both its exchange and the
@@ -65,14 +100,33 @@ fn Sample.of(job: [read Timeline], plan: Schedule, order: Order, date: ModelTime
   previous = fewest_legs[..place].last_where(leg => leg.date < date and all_attend(job, leg.date))
   number = plan.first_from(date)
   is_back_to_back = plan.date(number) == date and plan.date(number + 1) == last
-  first = if is_back_to_back { date } else { previous?.date else 0 }
+  (began, ended) = if is_back_to_back {
+    (date, last)
+  } else {
+    (whole_interval_to(job, plan, date) else date, date)
+  }
 
-  // A save for another date, or one with a line lost, would spoil the measurement.
+  extra_places = job.flat_map(
+    component => component.saves_between(began + 1, ended - 1).map(save => plan.place_of(save.date))
+  )
+  has_extras = not extra_places.is_empty()
+  var first = if is_back_to_back { date } else { previous?.date else 0 }
+  if has_extras
+      and fewest_legs.first_where(leg => leg.date > began and all_attend(job, leg.date))
+        is some(leg) {
+    first = min(first, leg.date)
+  }
+
+  // A save with a line lost would spoil the measurement. So would one for another date, unless the
+  // whole interval shows that it's one of the extra saves.
+  following = plan.interval_from(date).1
   for component in job {
     saves = component.saves_between(first, last)
     if not saves.any(save => save.date == date) { return none }
     for save in saves {
-      is_expected = save.date == date or (is_back_to_back and save.date == last)
+      is_expected = save.date == date
+        or (is_back_to_back and save.date == last)
+        or (has_extras and began < save.date < following)
       if not (is_expected and save.is_timed) { return none }
     }
   }
@@ -92,7 +146,19 @@ fn Sample.of(job: [read Timeline], plan: Schedule, order: Order, date: ModelTime
   }
 
   finish = finish_after(around[own], around[next], finished)
-  Sample { date, around, components: job.size, saved, finish, is_back_to_back }
+  extras_made = shared
+    .filter(index => index < own)
+    .map(index => Size(job.sum(component => component.saves_on_way(began, around[index].date))))
+  Sample {
+    date,
+    around,
+    components: job.size,
+    saved,
+    finish,
+    is_back_to_back,
+    extra_places,
+    extras_made,
+  }
 }
 
 // Saves in a step whose turn is hidden would seem to overlap, and so to cost too little. The sign
@@ -180,6 +246,34 @@ pub fn Sample.cost(self) -> Cost {
     after: gained[next] - gained[own],
     finish: @finish,
     is_back_to_back: @is_back_to_back,
+  }
+}
+
+// For a run that has got to this date's first exchange. Intervals can differ in length, so its
+// extra saves are matched with the sample's by counting them, and by date only before the job
+// began.
+pub fn Sample.extras(self, timelines: [Timeline], plan: Schedule, date: ModelTime) -> Extras {
+  if not @has_extras() or @extras_made.is_empty() { return Extras {} }
+  (began, ends) = plan.interval_from(date)
+  since = max(began, timelines.filter_map(own => own.first?.date).max() else began)
+  skipped = @extra_places.count(place => place <= plan.place_of(since))
+  done = skipped + timelines.sum(own => own.saves_on_way(since, date))
+  begun = skipped
+    + timelines.sum(own => own.saves_between(since + 1, ends - 1).size)
+    + timelines.count(
+      own => own.last is some(last) and last.event is :save and since < last.date < ends
+    )
+
+  unsaved = replay.replay(@around, @components, :no_saves)
+  gained = exchanges.step_ends(@around, @components)[..@extras_made.size]
+    .map(index => @around[index].met() - unsaved[index].met())
+  last = gained.size - 1
+  passed = @extras_made.find_last_where(made => made <= done) else 0
+  reaching = max(passed, @extras_made.find_where(made => made >= begun) else last)
+  Extras {
+    each_interval: gained[last] - gained[0],
+    left: gained[last] - gained[passed],
+    under_way: gained[reaching] - gained[passed],
   }
 }
 

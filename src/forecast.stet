@@ -1,6 +1,6 @@
 // Predicts when each coming restart point will be complete.
 import ./calendar { ModelTime }
-import ./cost { Cost }
+import ./cost { Cost, Extras, Sample }
 import ./exchanges { Exchange }
 import ./pace { Pace }
 import ./restarts { RestartPoint }
@@ -18,6 +18,7 @@ pub data Forecast {
   is_ending: Bool,  // A component has stopped, so `next` is the last restart that there can be.
   pace: Pace,
   cost: Cost,
+  extras: Extras,
   save_time: Span,
 } where next >= 1 and (plan.date(next) else from_date) >= from_date
 
@@ -27,7 +28,7 @@ pub fn Forecast.new(
   plan: Schedule,
   latest: Exchange,
   pace: Pace,
-  measured: Cost?,
+  sample: Sample?,
 ) -> Forecast {
   claim result.plan == plan and result.pace == pace
   claim result.next == restarts.next_due(timelines, plan)
@@ -35,21 +36,40 @@ pub fn Forecast.new(
 
   // Until a save has been timed, only the margin allows for them, and the board says so.
   save_time = restarts.save_time(timelines) else 0s
-  cost = measured else Cost.assumed(timelines, latest)
+  cost = sample?.cost() else Cost.assumed(timelines, latest)
   next = restarts.next_due(timelines, plan)
   var from_date = latest.date, from_time = latest.ended()
   var is_from_restart = plan.date(next) == from_date
 
+  // A date that all have saved costs what a restart does, unless `extras` allows for it.
+  complete = if sample?.has_extras() == true {
+    plan.date(next - 1).map(date => restarts.complete(timelines, date)) else none
+  } else {
+    restarts.last_complete(timelines)
+  }
+
   // A restart that has ended since then moves the run on by as much as it was early or late. But
   // an early one gains nothing while its saves still take as long as the usual hold-up.
-  if restarts.last_complete(timelines) is some(saved) and saved.date >= from_date {
+  if complete is some(saved) and saved.date >= from_date {
     soonest = from_time - cost.after + (saved.finished - from_time).clamp(0s, cost.after)
     (from_date, from_time) = (saved.date, max(soonest, saved.finished - cost.finish))
     is_from_restart = true
   }
 
   is_ending = restarts.has_a_stop(timelines)
-  Forecast { plan, next, from_date, from_time, is_from_restart, is_ending, pace, cost, save_time }
+  extras = sample?.extras(timelines, plan, from_date) else Extras {}
+  Forecast {
+    plan,
+    next,
+    from_date,
+    from_time,
+    is_from_restart,
+    is_ending,
+    pace,
+    cost,
+    extras,
+    save_time,
+  }
 }
 
 // Predicts restart `next` or a later one. Returns none if it's beyond either calendar, or if the
@@ -66,8 +86,11 @@ pub fn Forecast.predict(self, number: RestartNumber) -> RestartPoint? {
 fn Forecast.micros_held_up(self, number: RestartNumber) -> i128 {
   if number < @first_ahead() { return 0 }
   passed = i128(number - @first_ahead())
-  passed * @cost.after.micros() + (passed + 1) * @cost.before.micros() + @hold_up_left().micros()
+  passed * @hold_up_per_interval().micros()
+    + (@hold_up_left() + @extras.left + @cost.before).micros()
 }
+
+pub fn Forecast.hold_up_per_interval(self) -> Span { @cost.hold_up() + @extras.each_interval }
 
 // The first restart that's predicted for a date after `from_date`.
 fn Forecast.first_ahead(self) -> Int {
@@ -149,7 +172,7 @@ fn Forecast.fits(self, number: RestartNumber, deadline: Moment) -> Bool {
 
 // How long ago the next exchange or restart should have shown up in the logs.
 pub fn Forecast.overdue(self, now: Moment) -> Span {
-  exchange_due = @from_time + @hold_up_left() + @step_time()
+  exchange_due = @from_time + @hold_up_left() + @extras.under_way + @step_time()
   due = match @predict(@next) {
     some(point) if @is_within_a_step(point.date) => point.finished
     some(point) => min(point.finished, exchange_due)

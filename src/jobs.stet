@@ -16,7 +16,8 @@ pub fn Earlier.keep(edit self, ended: Timeline) {
   if not ended.job_saves.is_empty() { @jobs.push(ended.job_alone()) }
 }
 
-// Returns the latest restart that any job shows in full, and forgets the jobs before that one.
+// Returns the restart of the latest whole interval if that has extra saves, or else the latest that
+// any job shows in full. It forgets the jobs that are too old to be gone by again.
 // `earlier` and `current` have an item for each component.
 pub fn latest_sample(
   edit earlier: [Earlier],
@@ -29,7 +30,8 @@ pub fn latest_sample(
   sample
 }
 
-// Also returns the job's place among each component's jobs, of which the current one is the last.
+// Also returns the place of the oldest job that matters among each component's jobs, of which the
+// current one is the last.
 fn search(
   earlier: [Earlier],
   current: [Timeline],
@@ -37,6 +39,7 @@ fn search(
   order: Order,
 ) -> (Sample, List<Size>)? {
   var places: List<Size> = earlier.map(own => own.jobs.size)
+  var latest: (Sample, List<Size>)? = none
   loop {
     var job = List<read Timeline>()
     for component, place in places {
@@ -45,11 +48,20 @@ fn search(
 
     // A log has no part in a job that it failed to launch in, so the places needn't be the same.
     launches = job.filter_map(source => source.first?.time)
-    if launches.size < job.size { return none }
+    if launches.size < job.size { return latest }
     newest = try launches.find_max_by(launch => launch)
     is_one_job = job.all(source => source.last is some(last) and last.time > launches[newest])
-    if is_one_job and cost.latest_in(job, plan, order) is some(sample) { return (sample, places) }
-    if places[newest] == 0 { return none }
+    if is_one_job {
+      whole = cost.latest_whole_in(job, plan, order)
+      if whole is some(sample) and sample.has_extras() { return (sample, places) }
+      if latest is none and cost.latest_in(job, plan, order) is some(sample) {
+        latest = (sample, places)
+      }
+
+      if whole is not none { return ((try latest).0, places) }
+    }
+
+    if places[newest] == 0 { return latest }
     places[newest] -= 1
   }
 }

@@ -70,12 +70,14 @@ pub fn Preview.of(current: Run, speedup: Speedup, now: Moment) -> Preview? {
   window = replay.replay(current.recent(), components, :faster(speedup))
   spec plain = replay.replay(current.recent(), components, :no_saves)
   done = current.timelines[speedup.component].computing_since(actual.from_date, now)
+  sample = current.sample?.sped_up(speedup)
   faster = Forecast {
     ..actual,
     from_time: actual.from_time + speedup.time_cut(done),
     pace: try pace.between_saves(window, components),
     // There may be less waiting for a save to hide in, or more.
-    cost: current.sample?.sped_up(speedup).cost() else actual.cost,
+    cost: sample?.cost() else actual.cost,
+    extras: sample?.extras(current.timelines, actual.plan, actual.from_date) else actual.extras,
   }
 
   spec both = replay.replay(window, components, :no_saves)
@@ -106,9 +108,9 @@ pub fn Preview.of(current: Run, speedup: Speedup, now: Moment) -> Preview? {
 
 pub fn Preview.pace(self) -> Pace { @faster.pace }
 
-// How much less each restart would hold the run up.
+// How much less each restart would hold the run up, with the extra saves on the way to it.
 pub fn Preview.gain_per_restart(self) -> Duration {
-  gain = @actual.cost.hold_up() - @faster.cost.hold_up()
+  gain = @actual.hold_up_per_interval() - @faster.hold_up_per_interval()
   min(gain, @most_gained(@actual.interval(), done: 0s))
 }
 

@@ -194,7 +194,7 @@ fn forecast_from(
   window = pace.recent_window(history.exchanges, timelines.size)
   measured = try pace.between_saves(window, timelines.size)
   latest = exchanges.just_ended(timelines.map(source => source), order) else try window.last()
-  Forecast.new(timelines, plan, latest, measured, sample?.cost())
+  Forecast.new(timelines, plan, latest, measured, sample)
 }
 
 // The board has read all that the logs hold.

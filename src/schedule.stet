@@ -76,6 +76,28 @@ pub fn Schedule.round_down(self, time: ModelTime) -> ModelTime? {
   if time < @start { none } else { @date(last) }
 }
 
+// The restarts at the two ends of the interval that carries on from this date. The last interval
+// lasts until the calendar ends.
+pub fn Schedule.interval_from(self, date: Int) -> (ModelTime, Int) {
+  number = @first_from(date + 1)
+  (
+    @date(number - 1) else panic("it's the start, or is by this date"),
+    @date(number) else Int.max_value(),
+  )
+}
+
+// How far into its interval a date is. Months all count as 31 days, so that a day of the month has
+// the same place in every interval.
+pub fn Schedule.place_of(self, date: ModelTime) -> Int {
+  began = @interval_from(date).0
+  if @interval is :days(_) { date - began } else { @in_long_months(date) - @in_long_months(began) }
+}
+
+fn Schedule.in_long_months(self, time: ModelTime) -> Int {
+  date = @calendar.date_of(time / seconds_per_day)
+  ((date.year * 12 + date.month) * 31 + date.day) * seconds_per_day + time % seconds_per_day
+}
+
 // Bisects for the last restart that passes `test`, or returns `first` if no later one does. Once a
 // restart fails the test, all later ones have to.
 pub inline fn last_where(first: RestartNumber, test: fn(RestartNumber) -> Bool) -> RestartNumber {

@@ -201,7 +201,7 @@ test "saves are alike on the same days of each month, or as long after each rest
 }
 
 test "a job that carries on from between restarts goes by the old job's whole interval" {
-  extras = pretend.Extras.days_of_month([1, 28])
+  extras = pretend.Extras.days_of_month([1, 27])
   var model = Model.new(
     [
       Component { step: 20, save: 30, order: :after, extras, extra_save: 200 },
@@ -212,7 +212,7 @@ test "a job that carries on from between restarts goes by the old job's whole in
   model.play(3)
 
   // The whole interval is July and August, and these are in September and October.
-  resumed = each(243, 270, 273, 300)
+  resumed = each(243, 269, 273, 299)
   killed = model.complete[2].finished + 1m
   model.kill(killed)
   model.launch(killed + 5h, resumed)
@@ -311,6 +311,25 @@ test "a new job is predicted exactly as soon as its pace is known, wherever the 
   expect_exact(model, second_exchange, already + 2, is_just_missed)
 }
 
+test "so it is from any date that all saved, once the old job has shown a whole interval" (
+  shape: Shape,
+  extras: Extras,
+  survived: u8,
+  is_just_missed: Bool,
+) {
+  var model = shape.model(in_turns: each(false, true), extras: extras)
+  model.play(5)
+  killed = model.exchange_after(model.complete[1].date) + 10s * survived
+  model.kill(killed)
+  saved = model.logs.map(log => log.filter(line => line.event is :saved).map(line => line.date))
+  resumed = saved[0].last_where(date => saved.all(own => own.has(date))) else panic("some are")
+  model.launch(killed + 5h, resumed / day(1))
+  already = model.complete.size
+  model.play(6)
+  second_exchange = model.exchange_after(resumed + day(days_per_round(model.components)))
+  expect_exact(model, second_exchange, already + 2, is_just_missed)
+}
+
 test "from the first component's stop to the last's, I'm told of the job's real last restart" (
   shape: Shape,
 ) {
@@ -366,8 +385,12 @@ test "no restart is previewed as sooner than it would be if the speed-up began n
   in_turns = each(false, true)
   var model = shape.model(in_turns, extras), quicker = shape.model(in_turns, extras)
   model.play(5)
-  shown = model.complete[if extras is none { 0 } else { 1 }].date
-  moments = looks(model, model.exchange_after(shown), model.complete[2].finished)
+  shown = if extras is none { 0 } else { 1 }
+  moments = looks(
+    model,
+    model.exchange_after(model.complete[shown].date),
+    model.complete[shown + 2].finished,
+  )
   now = moments[Int(look) * 7919 % moments.size]
   quicker.quicker = (speedup, now)
   quicker.play(5)

@@ -193,9 +193,15 @@ pub fn Timeline.legs_between(self, first: ModelTime, last: ModelTime) -> [Leg] {
   later[..later.partition_point(leg => leg.date <= last)]
 }
 
-pub fn Timeline.saves_between(self, first: ModelTime, last: ModelTime) -> [Save] {
+pub fn Timeline.saves_between(self, first: Int, last: Int) -> [Save] {
   later = @job_saves[@job_saves.partition_point(save => save.date < first)..]
   later[..later.partition_point(save => save.date <= last)]
+}
+
+// How many saves for dates after `since` it made on the way to this date's first exchange.
+pub fn Timeline.saves_on_way(self, since: ModelTime, date: ModelTime) -> Size {
+  saves = @saves_between(since + 1, date)
+  saves.partition_point(save => save.date < date or save.is_before_exchange)
 }
 
 // The most computing that may have been done by now, since this date's first exchange. Time that
