@@ -1238,3 +1238,19 @@ test "monthly saves count when restarts are yearly, whether one component makes 
   var rig = Rig.watching(played(from_1850(components, months: 12), 2), 8800, 38_400, "1 year")
   rig.expect_stop("1854-01-01", 31_680)
 }
+
+// It exchanges only on each 1 January, when there's a restart.
+fn with_ice_sheet(computing: Int = 5) -> Model {
+  ice_sheet = Component { step: computing, save: 60, order: :after, days_per_step: 360 }
+  from_1850([usual_air, usual_ocean, ice_sheet], months: 12)
+}
+
+fn Rig.yearly(model: Model, now: Int) -> Rig { Rig.watching(model, now, 44_500, "1 year") }
+
+test "exchanges are listed and blamed while an ice sheet waits for next January" {
+  var rig = Rig.yearly(played(with_ice_sheet(), 1), 3601)
+  expect rig.waiting_caused() == [30m, 0s, 0s]
+  expect rig.screen().contains("30m 00s") and rig.screen().contains("Pace not known")
+  expect rig.screen("2o").contains("Latest of 180 exchanges")
+  expect rig.screen().contains("On the way to 1850-07-01")
+}
