@@ -1,5 +1,7 @@
 // Watches steady runs of every shape, and compares what the board says with what really happens.
 import ./config { Config }
+import ./entry { Entry }
+import ./exchanges
 import ./pretend { Component, Model, Order }
 import ./preview { Preview }
 import ./replay { Speedup }
@@ -118,11 +120,14 @@ fn Watcher.new(model: Model, booking_ends: Moment) -> Watcher {
 }
 
 fn Watcher.read_until(edit self, model: Model, now: Moment) {
-  for index, log in model.logs {
-    end = log.partition_point(line => line.time <= now)
-    @run.take_in(index, News { lines: model.text(log[@lines_read[index]..end]).into_bytes() })
-    @lines_read[index] = end
-  }
+  for index in 0..model.logs.size { @read_log(model, index, now) }
+}
+
+fn Watcher.read_log(edit self, model: Model, index: Size, until: Moment) {
+  log = model.logs[index]
+  end = log.partition_point(line => line.time <= until)
+  @run.take_in(index, News { lines: model.text(log[@lines_read[index]..end]).into_bytes() })
+  @lines_read[index] = end
 }
 
 // Every moment in this range at which a line is written, and the last one before each.
@@ -369,6 +374,37 @@ test "whole logs never show a missing line or a mismatch, even as one job follow
     watcher.read_until(model, now)
     expect watcher.run.recent_mismatch() is none
     expect watcher.run.logs.all(log => log.latest_after_missing is none)
+  }
+}
+
+// The date of each exchange in these lines, and how many attend it.
+fn exchanges_in(logs: [List<Entry>]) -> List<(Int, Int)> {
+  var attending = Map<(Int, Int), Int>()
+  for log in logs {
+    for waits in log.filter(line => line.event is :wait).chunks_by(line => line.date) {
+      for repeat, line in waits { attending.increment((line.date, repeat)) }
+    }
+  }
+
+  attending.keys().sorted().map(key => (key.0, attending[key]))
+}
+
+test "an exchange is listed whole, once every log has passed its date, however they lag" (
+  shape: Shape,
+  lags: [Seconds; 4],
+) {
+  var model = shape.model(in_turns: each(false, true))
+  model.play(3)
+  real = exchanges_in(model.logs)
+  var watcher = Watcher.new(model, at(1_000_000))
+  for now in looks(model, at(0), at(1_000_000)) {
+    for index in 0..model.logs.size { watcher.read_log(model, index, now - 1s * lags[index]) }
+    history = watcher.run.history
+    listed = history.exchanges.map(exchange => (Int(exchange.date), Int(exchange.parts.size)))
+    reached = watcher.run.timelines.map(own => own.last?.date else 0).min() else 0
+    expect listed == real[..listed.size] and listed.all(((date, _)) => date <= reached)
+    expect listed.size >= real.count(((date, _)) => date < reached)
+    expect history.blame == exchanges.blame_over(history.exchanges, model.logs.size)
   }
 }
 
