@@ -30,7 +30,7 @@
 - The board warns while, at any exchange that the bottleneck goes by, one component left more than a second before another arrived. It names the two and the gap, taking the largest, and of equals the latest. No figure changes. If a skipped line hides when a component left, its next good line counts as its leaving. The warning waits until the logs have been read.
 - An exchange's main cause is what its last arrival spent longer on than its first, since those two last met. That may be waiting at an earlier exchange. It's the transfer if that took longer still.
 - For a chain of two or more, the main cause is instead the most time that any member spent computing, or saving, in that step. Of equals it's the earliest member's, and computing before saving. It's the transfer if that took longer still. Where last arrivals tie, it goes by all of their chains that have two or more.
-- Components may couple at different rates. An exchange is listed once every log has reached its date. The pace needs two dates on which all of them met.
+- Components may couple at different rates. An exchange is listed, and its waiting blamed, once every log has reached its date: each component has left it, or has a line for a later date. So the list is held back while a rare coupler is still computing. The pace needs two dates on which all of them met.
 - A date may have several exchanges. Steps and restarts are then measured from each date's first. If a job's first date has fewer than its next, the pace leaves that step out as soon as it has another.
 - The pace, the bottleneck and the preview go by the last 31 model days, or the last 30 coupling steps if that's longer. A year is the calendar's mean year.
 - The slowest exchanges are the 100 with the most waiting. The list by date has them all.

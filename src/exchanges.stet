@@ -406,16 +406,20 @@ pub fn just_ended(job: [read Timeline], order: Order) -> Exchange? {
   if is_over { exchange } else { none }
 }
 
-// Returns none once a component's legs have all been used, or the next date is after `last`.
+// Returns none while a component may yet attend the next exchange, or is still at it, or if its
+// date is after `last`.
 fn next_exchange(job: [read Timeline], order: Order, edit used: [Size], last: Int) -> Exchange? {
-  var earliest: ModelTime? = none
+  var earliest: ModelTime? = none, passed = last
   for component, own in job {
-    leg = try own.legs.get(used[component])
-    earliest = min(leg.date, earliest else leg.date)
+    if own.legs.get(used[component]) is some(leg) {
+      earliest = min(leg.date, earliest else leg.date)
+    } else {
+      passed = min(passed, (try own.last).date - 1)
+    }
   }
 
   date = try earliest
-  if date > last { return none }
+  if date > passed { return none }
   exchange = Exchange.of(job, order, used, date)
   for part in exchange.parts { used[part.component] += 1 }
   exchange
@@ -426,7 +430,7 @@ fn Exchange.of(job: [read Timeline], order: Order, steps: [Size], date: ModelTim
   var parts = List<Part>()
   for component in order.sequence(job.size) {
     step = steps[component]
-    leg = job[component].leg(step) else panic("it has arrived somewhere")
+    leg = job[component].leg(step) else continue
     if leg.date != date { continue }
     turn = turns.turn_for(job, order, component, step)
     next_turn = turns.turn_for(job, order, component, step + 1)
