@@ -34,10 +34,14 @@ pub data Component {
   runs_after: List<Size> = [],
 }
 
+// The component hangs for this long, just before it writes the line at this position in its log.
+pub data Hang { component: Size, line: Size, lasts: Duration }
+
 pub type Model {
   pub components: List<Component>,
   pub second_exchange: SecondExchange = :on_no_date,
   pub quicker: (Speedup, Moment)? = none,  // It applies to all computing from that moment on.
+  pub hang: Hang? = none,
   pub readonly plan: Schedule,
   pub readonly logs: List<List<Entry>>,
   pub readonly complete: List<RestartPoint> = [],  // The scheduled restarts only.
@@ -173,16 +177,19 @@ fn Model.save_on_leaving(edit self, saving: [Size], order: Order) {
 fn Model.save(edit self, index: Size, on_day: Int) {
   (own, is_restart) = (@components[index], @is_restart(on_day))
   @log(index, :save, on_day, if is_restart { own.save } else { own.extra_save })
+  @log(index, :saved, on_day, own.pause)
   edit times = @savers.get_or_insert(on_day, [])
-  times.push(@clocks[index])
+  times.push(@clocks[index] - 1s * own.pause)
   if is_restart and times.size == @components.size and times.max() is some(finished) {
     @complete.push(RestartPoint { date: day(on_day), finished })
   }
-
-  @log(index, :saved, on_day, @components[index].pause)
 }
 
 fn Model.log(edit self, index: Size, event: Event, on_day: Int, seconds: Int = 0) {
+  if @hang is some(hang) and hang.component == index and hang.line == @logs[index].size {
+    @clocks[index] += hang.lasts
+  }
+
   @logs[index].push(Entry { time: @clocks[index], event, date: day(on_day) })
   @clocks[index] += 1s * seconds
 }

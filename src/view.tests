@@ -3,7 +3,7 @@ import file_details
 import io
 import system { FakeDisk }
 import ./entry { Entry, Event }
-import ./pretend { Component, Model, Order, SecondExchange }
+import ./pretend { Component, Hang, Model, Order, SecondExchange }
 import ./samples { at, config_text, coupled_run, day, log_text, steady_logs }
 import ./schedule { Schedule }
 
@@ -1253,4 +1253,43 @@ test "exchanges are listed and blamed while an ice sheet waits for next January"
   expect rig.screen().contains("30m 00s") and rig.screen().contains("Pace not known")
   expect rig.screen("2o").contains("Latest of 180 exchanges")
   expect rig.screen().contains("On the way to 1850-07-01")
+}
+
+// The ocean logs `compute 1853-02-01`, and hangs.
+fn hanging(model: Model, lasts: Duration) -> Model {
+  date = model.plan.calendar.parse("1853-02-02")
+  line = played(model).logs[1].find_where(line => line.date == date) else panic("it gets there")
+  var hung = model
+  hung.hang = Hang { component: 1, line, lasts }
+  played(hung)
+}
+
+test "a hang is seen as soon as it would be without the ice sheet, whether that waits or computes" {
+  (model, hung_at) = each(
+    (from_1850([usual_air, usual_ocean], months: 12), 22_380),
+    (with_ice_sheet(), 22_380),
+    (with_ice_sheet(9000), 27_780),
+  )
+  hung = hanging(model, 24h)
+  var rig = Rig.yearly(hung, hung_at + 140)
+  expect rig.screen().contains("1854-01-01 IN TIME")
+  for seconds in [141, 200, 3600] {
+    rig.now = at(hung_at + seconds)
+    screen = rig.screen("s")
+    expect screen.contains("STALLED progress is {duration(1s * (seconds - 20))} overdue")
+    expect screen.contains("the others are stuck waiting for ocean\n")
+    expect screen.contains("Stop at no date to recommend") and screen.contains("Not saved")
+  }
+}
+
+test "a delay between the ice sheet's exchanges puts the predictions back" {
+  var rig = Rig.yearly(hanging(with_ice_sheet(), 3610s), 28_380)
+  rig.expect_stop("1855-01-01", 39_900)
+}
+
+test "a healthy run isn't stalled, even while it waits for a slow ice sheet" {
+  (computing, now, date, finishes) =
+    each((5, 22_380, "1856-01-01", 43_560), (9000, 26_900, "1854-01-01", 36_240))
+  var rig = Rig.yearly(played(with_ice_sheet(computing)), now)
+  rig.expect_stop(date, finishes)
 }
