@@ -2,7 +2,7 @@
 import ./config { Config }
 import ./entry { Entry }
 import ./exchanges
-import ./pretend { Component, Model, Order }
+import ./pretend { Component, Hang, Model, Order }
 import ./preview { Preview }
 import ./replay { Speedup }
 import ./run { Run }
@@ -484,5 +484,121 @@ test "whichever lines are lost, no restart is predicted for the past, and a prev
     actual = (watcher.run.forecast else continue).as_of(now)
     expect actual.predict(actual.next) is some(next) and next.finished >= now
     _ = Preview.of(watcher.run, Speedup { component: 0, percent: 95 }, now)
+  }
+}
+
+// A component that couples once in several of the others' rounds, and may be far slower than them.
+data Rare { drawn: Drawn, rarity: Small, slowness: Seconds }
+
+// The shape's run with the rare coupler as its last component, and the same run without it.
+fn Rare.added_to(self, shape: Shape, in_turns: Bool, extras: Extras?) -> (Model, Model) {
+  others = shape.model(in_turns, extras).components
+  days = 2 * (@rarity + 1) * days_per_round(others)
+  rare = Component {
+    step: @drawn.step + 30 * @slowness,
+    save: @drawn.save,
+    order: @drawn.order,
+    days_per_step: days,
+    transfer: @drawn.transfer / 10,
+    pause: @drawn.pause,
+    second_step: if shape.meets_twice { @drawn.second_step } else { 0 },
+  }
+
+  plan = Schedule { calendar: :equal_months, start: 0, interval: :days(shape.rounds * days) }
+  var beside = Model.new(others + [rare], plan), without = Model.new(others, plan)
+  if shape.meets_twice {
+    (beside.second_exchange, without.second_exchange) = (:on_every_date, :on_every_date)
+  }
+
+  (beside, without)
+}
+
+fn played(model: Model, restarts: Size, hang: Hang? = none) -> Model {
+  var playing = model
+  playing.hang = hang
+  playing.play(restarts)
+  playing
+}
+
+test "beside a rare coupler, a healthy run is never stalled, and is predicted exactly" (
+  shape: Shape,
+  rare: Rare,
+  extras: Extras?,
+  is_just_missed: Bool,
+) {
+  model = played(rare.added_to(shape, each(false, true), extras).0, 5)
+  expect_exact(model, model.exchange_after(model.complete[0].date), 2, is_just_missed)
+}
+
+// A hang in one of the others, before a line that it writes for a date in this range.
+fn hang_in(healthy: Model, which: Int, place: Int, first: Int, last: Int, lasts: Duration) -> Hang {
+  component = which % (healthy.components.size - 1)
+  log = healthy.logs[component]
+  from = log.partition_point(line => line.date < first)
+  lines = log.partition_point(line => line.date <= last) - from
+  Hang { component, line: from + place * 7919 % lines, lasts }
+}
+
+test "a hang is seen as soon as it would be without the rare coupler" (
+  shape: Shape,
+  rare: Rare,
+  extras: Extras?,
+  which: Small,
+  place: u16,
+) {
+  (beside, without) = rare.added_to(shape, each(false, true), extras)
+  healthy = (played(beside, 4), played(without, 4))
+  (first, last) = (healthy.0.complete[1].date + 1, healthy.0.complete[2].date)
+  hang = hang_in(healthy.0, which, place, first, last, lasts: 1000h)
+  (hung, alone) = (played(beside, 4, hang), played(without, 4, hang))
+  booking_ends = at(0) + hang.lasts
+
+  var watcher = Watcher.new(alone, booking_ends)
+  watcher.read_until(alone, booking_ends)
+  ends = watcher.run.timelines.filter_map(own => own.last)
+  var seen = ends.map(line => line.time).max() else panic("they ran")
+  while watcher.run.outlook(seen) is :running(_) { seen += 1s }
+  expect watcher.run.outlook(seen) is :stalled(_)
+
+  // The rare coupler has held the others up by this much, as far as they got.
+  reached = ends.map(line => line.date).max() else panic("they ran")
+  var later = 0s
+  for index, log in healthy.1.logs {
+    for position, line in log[..log.partition_point(line => line.date <= reached)] {
+      later = max(later, healthy.0.logs[index][position].time - line.time)
+    }
+  }
+
+  watcher = Watcher.new(hung, booking_ends)
+  for now in [seen + later] + looks(hung, seen + later, booking_ends) {
+    watcher.read_until(hung, now)
+    expect now >= booking_ends or watcher.run.outlook(now) is :stalled(_)
+  }
+}
+
+test "a delay between a rare coupler's exchanges puts the restart back by just what it costs" (
+  shape: Shape,
+  rare: Rare,
+  extras: Extras?,
+  which: Small,
+  place: u16,
+  minutes: Seconds,
+) {
+  beside = rare.added_to(Shape { ..shape, rounds: 1 }, each(false, true), extras).0
+  healthy = played(beside, 4)
+  round = day(days_per_round(healthy.components[..shape.components.size]))
+  (began, due) = (healthy.complete[1].date, healthy.complete[2].date)
+  hang = hang_in(healthy, which, place, began + round + 1, began + 2 * round, 1m * minutes)
+  model = played(beside, 4, hang)
+
+  // From when the others have all met since the delay, until one gets to the restart's date.
+  others = model.logs[..shape.components.size]
+  shown = others.filter_map(log => log.last_where(line => line.date == began + 3 * round)?.time)
+  ending = others.filter_map(log => log.first_where(line => line.date == due)?.time)
+  var watcher = Watcher.new(model, at(1_000_000))
+  for now in looks(model, shown.max() else at(0), (ending.min() else at(0)) - 1ms) {
+    watcher.read_until(model, now)
+    :running(expected) = watcher.run.outlook(now) else panic("it isn't running at {now}")
+    expect expected.predict_on(due) == model.complete[2]
   }
 }
