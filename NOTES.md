@@ -4,6 +4,8 @@
 1. What if `stop_every` rounds to a date that won't be saved? It may not be a restart date, as with `3 months` and restarts every `2 months`, or a component may have passed it without saving. I keep the unrounded date, with the warning. Stopping at the rounded one would leave nothing to restart from (rule 4), and going back to an earlier one would cost a whole interval (rule 9).
 2. Should "← stop here" on page 3 follow `stop_every`? The ticket says that the four pages don't depend on it, so the arrow stays at the unrounded date, and can differ from "Stop at".
 
+3. Should a long first save look stalled beside a rare coupler? Nothing tells it from a hang, so the two halves of rule 10 pull apart. I show STALLED, as the same run would without the rare coupler.
+
 ## Rules that must always hold
 1. A restart point counts only when every component has finished saving the same model date.
 2. Waiting for another component is never charged as computing, wherever the log shows that something's missing.
@@ -14,6 +16,7 @@
 7. Whole logs from components whose clocks agree, and that wait for each other at every exchange, raise no warning of a missing line or of clocks.
 8. No waiting is blamed twice, and none on a component outside the exchange's chains.
 9. Rounding to `stop_every` never costs me a whole interval, or any work that's already been saved.
+10. A component that couples rarely never hides a hang in the others, and never makes a healthy steady run look stalled once its pace is known.
 
 ## Other rules
 - The CF calendar `standard`, also called `gregorian`, is refused, since it changes from Julian to Gregorian in 1582.
@@ -45,6 +48,10 @@
 - A preview speeds up only the computing that's still to do, and measures the restart's cost again with the quicker component. Dotted time since the last exchange counts as computing that's done, unless it's a pause after a save. A previewed restart is complete no sooner than the last arrival at its exchange. It may leave out the gain in the step that's under way and between a restart date's own exchanges, and is never later than the real prediction. Whatever the restart's cost says, it gains no more than the percentage of the computing that's left, at the component's recent rate.
 - In a preview, a quicker component lets those after it begin that much sooner, until another in their list is the last to arrive. That brings forward a save that they make at the beginning of their turn too.
 - Time by which the next exchange is overdue puts every prediction back. An exchange isn't overdue once the only ones still at it are followers whose order counted on the way there. The run is stalled once that's over a minute, and over three steps and the slowest of the latest saves.
+- A component couples rarely beside another if it attended at most three quarters as many exchanges in that one's last 31 model days, or its last 30 exchanges if that's longer. The other is then watched on its own, even before the pace is known. The run is stalled once its next line is overdue by over a minute, and over three of its own steps and the slowest of the latest saves. The rare coupler's saves and any waiting for it are left out of both, and it isn't named as the one that the others are stuck waiting for.
+- A watched component's line is due after its usual computing, or its longest save of that kind or pause in the restart and interval that the predictions go by. Except at a restart, it isn't due before its next exchange is.
+- A watched component that's waiting isn't overdue while its turn has yet to come, or while one that hasn't arrived may attend. That's so on a restart date, before its first exchange, and once its shortest recent step would get it there, allowing up to three days for short months. After the last arrival it has as long as it took to leave when the rarest of those attending last did.
+- A hang in the rarest coupler itself is a stall only after three of the steps that all attend, though it puts the predictions back as soon as their exchange is overdue.
 - No date is recommended while the logs are being read, the pace is unknown or the run is stalled. If no coming restart fits or the job has ended, the last complete one is recommended.
 - `stop_every` rounds that date down to a whole number of its intervals from `start`, for "Stop at" and `s` alone. The date stays unrounded if rounding gives one that's no later than the last complete restart or the date that this job began from, that isn't a coming restart, or that a component has passed without saving. If the components began from different dates, the latest counts.
 - The board warns, naming `stop_every`, while the recommended date isn't a whole number of those intervals from `start`. `start` itself is one, and no earlier date is.

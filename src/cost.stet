@@ -41,6 +41,38 @@ pub data Extras {
   under_way: Span = 0s,  // The part of `left` that's for saves which have begun.
 }
 
+// The longest that one component has taken over each kind of save, and paused after one.
+pub data SaveTimes { restart: Span, extra: Span, pause: Span }
+
+// Goes by the sample, or until there is one by this interval and the one before.
+pub fn SaveTimes.usual(
+  sample: Sample?,
+  job: [read Timeline],
+  plan: Schedule,
+  component: Size,
+) -> SaveTimes {
+  if sample is some(known) { return known.save_times[component] }
+  reached = job[component].last?.date else 0
+  since = plan.interval_from(plan.interval_from(reached).0 - 1).0
+  SaveTimes.between(job[component], plan, min(since, reached), reached)
+}
+
+fn SaveTimes.between(
+  own: Timeline,
+  plan: Schedule,
+  first: ModelTime,
+  last: ModelTime,
+) -> SaveTimes {
+  timed =
+    own.saves_between(first, last).filter_map(save => (plan.is_restart(save.date), try save.took))
+  restart = timed.filter(save => save.0).map(save => save.1).max()
+  SaveTimes {
+    restart: restart else own.latest_save_took else 0s,
+    extra: timed.filter(save => not save.0).map(save => save.1).max() else 0s,
+    pause: own.legs_between(first, last).map(leg => leg.pauses).max() else 0s,
+  }
+}
+
 // A complete restart, and the exchanges that its saves could hold up. If it ends a whole interval
 // that has extra saves, those go back to the first that all attended in the interval.
 pub type Sample {
@@ -50,6 +82,7 @@ pub type Sample {
   saved: List<Moment>,  // When each component finished.
   finish: Duration,
   is_back_to_back: Bool,
+  save_times: List<SaveTimes>,
   extra_places: List<Int>,  // Each extra save's place in the interval.
   extras_made: List<Size>,  // How many there had been by the end of each step before the restart's.
 }
@@ -127,7 +160,7 @@ fn Sample.of(job: [read Timeline], plan: Schedule, order: Order, date: ModelTime
       is_expected = save.date == date
         or (is_back_to_back and save.date == last)
         or (has_extras and began < save.date < following)
-      if not (is_expected and save.is_timed) { return none }
+      if not is_expected or save.took is none { return none }
     }
   }
 
@@ -156,6 +189,7 @@ fn Sample.of(job: [read Timeline], plan: Schedule, order: Order, date: ModelTime
     saved,
     finish,
     is_back_to_back,
+    save_times: job.map(component => SaveTimes.between(component, plan, min(began, first), last)),
     extra_places,
     extras_made,
   }

@@ -220,7 +220,9 @@ fn Exchange.cause_in_turns(self) -> Cause? {
   :late(part.component, activity)
 }
 
-fn Exchange.has(self, component: Size) -> Bool { @parts.any(part => part.component == component) }
+pub fn Exchange.has(self, component: Size) -> Bool {
+  @parts.any(part => part.component == component)
+}
 
 fn time_spent(window: [Exchange], component: Size, activity: Activity) -> Duration {
   window.sum(exchange => exchange.parts.sum(part => if part.component == component {
@@ -242,6 +244,15 @@ pub fn step_ends(history: [Exchange], components: Size) -> List<Size> {
   List
     .filled_by(history.size, position => Size(position))
     .filter(position => ends_step(history, position, components))
+}
+
+// The positions of the first exchange that one component attends on each date.
+pub fn own_step_ends(history: [Exchange], component: Size) -> List<Size> {
+  var ends = List
+    .filled_by(history.size, position => Size(position))
+    .filter(position => history[position].has(component))
+  ends.dedup_by(position => history[position].date)
+  ends
 }
 
 // How often, and for how long, one component has kept others waiting.
@@ -392,6 +403,25 @@ pub fn match_up(
   matched
 }
 
+// The same, but without waiting for any log. Each exchange has those that have arrived at it so
+// far.
+pub fn arrivals_between(
+  job: [read Timeline],
+  order: Order,
+  first: ModelTime,
+  last: ModelTime,
+) -> List<Exchange> {
+  var used = job.map(own => own.first_step_to(first)), matched = List<Exchange>()
+  loop {
+    dates = List.filled_by(job.size, component => job[component].leg(used[component])?.date)
+    date = dates.filter_map(next => next).min() else return matched
+    if date > last { return matched }
+    exchange = Exchange.of(job, order, used, date)
+    for part in exchange.parts { used[part.component] += 1 }
+    matched.push(exchange)
+  }
+}
+
 // An exchange isn't listed until each follower's turn has come, which can take most of the next
 // step. This returns the one that ends a step on the latest date that all have reached, as soon as
 // nobody is still at it but those that took their turns on the way.
@@ -425,7 +455,7 @@ fn next_exchange(job: [read Timeline], order: Order, edit used: [Size], last: In
   exchange
 }
 
-// `steps` has each component's step. It has to be known of each whether that ends on this date.
+// `steps` has each component's step. Any that isn't known to end on this date is left out.
 fn Exchange.of(job: [read Timeline], order: Order, steps: [Size], date: ModelTime) -> Exchange {
   var parts = List<Part>()
   for component in order.sequence(job.size) {
@@ -440,15 +470,11 @@ fn Exchange.of(job: [read Timeline], order: Order, steps: [Size], date: ModelTim
       times: Times { ..leg.times, waiting: leg.times.waiting - next_turn.waited },
       lost_to_saves: leg.times.saving + leg.pauses,
       stayed_on: leg.unsure_wait + next_turn.waited,
-      after: turn.after.map(leader => position_of(parts, leader)),
+      after: turn.after.filter_map(leader => parts.find_where(part => part.component == leader)),
       turn_wait: turn.waited,
       took: turns.time_taken(job, order, component, step),
     })
   }
 
   Exchange { date, parts }
-}
-
-fn position_of(parts: [Part], component: Size) -> Size {
-  parts.find_where(part => part.component == component) else panic("it attends")
 }

@@ -6,6 +6,7 @@ import ./pace { Pace }
 import ./restarts { RestartPoint }
 import ./schedule { RestartNumber, Schedule }
 import ./timeline { Span, Timeline }
+import ./watch
 
 // The exchange for `from_date` is taken to end at `from_time`, and the run to keep its pace from
 // there. `save_time` only says how long a silence counts as a stall.
@@ -196,7 +197,7 @@ pub fn Forecast.as_of(self, now: Moment) -> Forecast {
 }
 
 pub fn Forecast.is_stalled(self, now: Moment) -> Bool {
-  @overdue(now) > max(@step_time() * 3 + @save_time, 1m)
+  @overdue(now) > watch.patience(@step_time(), @save_time)
 }
 
 // The model time from the next restart to the one after, or 0 if the calendar ends first.

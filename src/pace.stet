@@ -4,8 +4,8 @@ import ./exchanges { Exchange }
 import ./replay
 
 // A window of a month takes in the cost of monthly output, and still notices a slowdown soon.
-const window_model_seconds = 31 * seconds_per_day
-const window_steps = 30
+pub const window_model_seconds = 31 * seconds_per_day
+pub const window_steps = 30
 
 type Steps = Int where it > 0
 type Elapsed = Duration where it > 0s

@@ -14,6 +14,7 @@ import ./tail { News }
 import ./timeline { Timeline }
 import ./turns
 import ./vouched { Vouched }
+import ./watch { Watch }
 
 pub data BadLine { number: Size, problem: Problem }
 
@@ -47,6 +48,7 @@ pub type Run {
   pub readonly last_missed: ModelTime? = none,
   pub readonly sample: Sample? = none,  // The latest restart that the logs show in full.
   pub readonly forecast: Forecast? = none,
+  watches: List<Watch> = [],
   earlier: List<Earlier>,
 }
   claim @logs.size == @timelines.size == @config.components.size
@@ -96,8 +98,8 @@ pub fn Run.take_in(edit self, component: Size, news: News) {
   }
 
   if news.is_replaced { @logs[component] = LogState {} }
-  @logs[component].has_more = news.has_more
-  if news.lines.is_empty() and not news.is_replaced { return }
+  had_more = replace(edit @logs[component].has_more, news.has_more)
+  if news.lines.is_empty() and not news.is_replaced and not had_more { return }
 
   if news.is_replaced {
     @timelines[component] = Timeline.new()
@@ -116,6 +118,15 @@ pub fn Run.take_in(edit self, component: Size, news: News) {
   @last_complete = restarts.last_complete(@timelines)
   @last_missed = restarts.last_missed(@timelines, @config.plan)
   @sample = jobs.latest_sample(edit @earlier, @timelines, @config.plan, @config.order)
+
+  // While the logs are being read, one can be decades behind another, and would seem to couple
+  // rarely.
+  @watches = if @logs.any(log => log.has_more) {
+    []
+  } else {
+    watch.frequent_in(@timelines.map(source => source), @config.plan, @config.order, @sample)
+  }
+
   @forecast = forecast_from(@history, @timelines, @config.plan, @config.order, @sample)
 }
 
@@ -217,6 +228,11 @@ pub fn Run.can_complete_next(self) -> Bool {
     and not restarts.is_missed(@timelines, due)
 }
 
+// How long progress is overdue, if a component has hung between the exchanges that all attend.
+pub fn Run.hung_for(self, now: Moment) -> Duration? {
+  @watches.filter_map(one => one.stalled_for(now)).max()
+}
+
 pub fn Run.outlook(self, now: Moment) -> Outlook {
   claim (result is :reading) == not @is_up_to_date()
   claim (result is :stopped | :out_of_time) == (@is_up_to_date() and @has_ended(now))
@@ -224,12 +240,14 @@ pub fn Run.outlook(self, now: Moment) -> Outlook {
     == (@is_up_to_date()
       and not @has_ended(now)
       and @forecast is some(known)
-      and not known.is_stalled(now))
+      and not known.is_stalled(now)
+      and @hung_for(now) is none)
   claim if result is :running(expected) { @forecast?.as_of(now) == expected }
 
   if @logs.any(log => log.has_more) { return :reading }
   if restarts.has_a_stop(@timelines) and not @can_complete_next() { return :stopped }
   if now >= @config.booking_ends { return :out_of_time }
+  if @hung_for(now) is some(overdue) { return :stalled(overdue) }
   known = @forecast else return :measuring
   if known.is_stalled(now) { :stalled(known.overdue(now)) } else { :running(known.as_of(now)) }
 }
@@ -244,10 +262,18 @@ pub fn Run.last_restart_by(self, deadline: Moment, now: Moment) -> RestartPoint?
   @last_complete
 }
 
-// The components that others are waiting for at this moment.
-pub fn Run.awaited(self) -> List<Text> {
-  names = @names_where(component => component.last?.event != :wait)
-  if names.size < @timelines.size { names } else { [] }
+// The components that others are waiting for at this moment. A rare coupler isn't one of them if
+// the hang is among the rest.
+pub fn Run.awaited(self, now: Moment) -> List<Text> {
+  if @timelines.all(component => component.last?.event != :wait) { return [] }
+  hung = @watches.filter(one => one.stalled_for(now) is not none)
+  var names = List<Text>()
+  for component, source in @timelines {
+    is_involved = hung.is_empty() or hung.any(one => one.peers.has(component))
+    if is_involved and source.last?.event != :wait { names.push(@names()[component]) }
+  }
+
+  names
 }
 
 pub fn Run.names_where(self, test: fn(Timeline) -> Bool) -> List<Text> {

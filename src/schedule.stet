@@ -86,6 +86,8 @@ pub fn Schedule.interval_from(self, date: Int) -> (ModelTime, Int) {
   )
 }
 
+pub fn Schedule.is_restart(self, date: ModelTime) -> Bool { @date(@first_from(date)) == date }
+
 // How far into its interval a date is. Months all count as 31 days, so that a day of the month has
 // the same place in every interval.
 pub fn Schedule.place_of(self, date: ModelTime) -> Int {

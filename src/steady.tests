@@ -569,6 +569,12 @@ test "a hang is seen as soon as it would be without the rare coupler" (
     }
   }
 
+  // If the others' rates differ too, the two boards take their mean steps from different stretches.
+  if alone.components.any(own => own.days_per_step != alone.components[0].days_per_step) {
+    measured = watcher.run.forecast?.pace else panic("it has a pace")
+    later += measured.elapsed / measured.steps
+  }
+
   watcher = Watcher.new(hung, booking_ends)
   for now in [seen + later] + looks(hung, seen + later, booking_ends) {
     watcher.read_until(hung, now)
@@ -600,5 +606,29 @@ test "a delay between a rare coupler's exchanges puts the restart back by just w
     watcher.read_until(model, now)
     :running(expected) = watcher.run.outlook(now) else panic("it isn't running at {now}")
     expect expected.predict_on(due) == model.complete[2]
+  }
+}
+
+test "waiting for a slow component isn't a stall, however short the month that it couples after" {
+  var model = Model.new(
+    [
+      Component { step: 2, save: 30, order: :after },
+      Component { step: 2000, save: 30, order: :after, days_per_step: 1000 },
+    ],
+    Schedule { calendar: :no_leap, start: day(304), interval: :months(1) },
+  )
+  model.play(6)
+
+  // The board expects a restart only once a year, so it has to guess when the two will meet.
+  var watcher = Watcher.new(model, at(1_000_000))
+  plan = Schedule { ..model.plan, interval: :months(12) }
+  watcher.run = Run.new(Config { ..watcher.run.config, plan })
+  for now in looks(
+    model,
+    model.exchange_after(model.complete[0].date),
+    model.complete[5].finished,
+  ) {
+    watcher.read_until(model, now)
+    expect watcher.run.outlook(now) is :running(_)
   }
 }

@@ -25,8 +25,8 @@ pub fn Leg.left(self) -> Moment? {
   if @unsure_wait > 0s { none } else { @arrived + @times.waiting }
 }
 
-// `is_timed` means that the log has both of the save's lines, with nothing lost between them.
-pub data Save { date: ModelTime, is_timed: Bool, is_before_exchange: Bool }
+// `took` is none unless the log has both of the save's lines, with nothing lost between them.
+pub data Save { date: ModelTime, took: Span?, is_before_exchange: Bool }
 
 pub type Timeline {
   pub readonly first: Entry? = none,
@@ -97,7 +97,8 @@ pub fn Timeline.add(edit self, entry: Entry) {
     if last.event is :save and entry.event is :saved { @latest_save_took = entry.time - last.time }
     if entry.event is :saved {
       is_before_exchange = @legs.last()?.date != entry.date
-      @job_saves.push(Save { date: entry.date, is_timed: activity is :saving, is_before_exchange })
+      took: Span? = if activity is :saving { entry.time - last.time } else { none }
+      @job_saves.push(Save { date: entry.date, took, is_before_exchange })
     }
 
     if last.event is :saved and entry.date == last.date and not @has_gap {
@@ -218,6 +219,17 @@ pub fn Timeline.computing_since(self, date: ModelTime, now: Moment) -> Span {
   left.sum(leg => most_computing(leg.times, leg.pauses))
     + most_computing(@current_leg, @current_pauses)
     + going_on
+}
+
+// The computing that's left in its current step, as of its last line. That goes by the mean of its
+// steps from the same exchange of these earlier dates, each of which it has attended.
+pub fn Timeline.computing_left(self, dates: [ModelTime]) -> Span {
+  require not dates.is_empty()
+
+  attended = @legs.size - @first_step_to((@legs.last() else panic("it has attended")).date)
+  alike = dates.map(date => @legs[@first_step_to(date) + attended])
+  usual = alike.sum(leg => most_computing(leg.times, leg.pauses)) / alike.size
+  max(usual - most_computing(@current_leg, @current_pauses), 0s)
 }
 
 fn most_computing(times: Times, pauses: Span) -> Span { times.computing + (times.other - pauses) }

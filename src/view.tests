@@ -1293,3 +1293,14 @@ test "a healthy run isn't stalled, even while it waits for a slow ice sheet" {
   var rig = Rig.yearly(played(with_ice_sheet(computing)), now)
   rig.expect_stop(date, finishes)
 }
+
+test "a hang is seen before the ice sheet's pace is known, but waiting for it isn't one" {
+  var model = with_ice_sheet(each(5, 9000))
+  var healthy = Rig.yearly(played(model, 2), 7199 + each(0, 1000))
+  expect healthy.screen().contains("Next restart not known until the pace is")
+
+  // This is the ocean's `wait 1850-02-21`.
+  model.hang = Hang { component: 1, line: 100, lasts: 24h }
+  var rig = Rig.yearly(played(model, 1), 1200)
+  expect rig.screen().contains("STALLED") and rig.screen().contains("waiting for ocean\n")
+}

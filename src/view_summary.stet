@@ -52,7 +52,7 @@ fn pace_words(current: Run) -> List<tui.Run> {
 }
 
 fn bottleneck_words(current: Run, now: Moment) -> List<tui.Run> {
-  awaited = current.awaited()
+  awaited = current.awaited(now)
   if current.outlook(now) is :stalled(_) and not awaited.is_empty() {
     return [styled("the others are stuck waiting for "), styled(awaited.join(", "), bad)]
   }
