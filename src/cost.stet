@@ -41,8 +41,9 @@ pub data Extras {
   under_way: Span = 0s,  // The part of `left` that's for saves which have begun.
 }
 
-// The longest that one component has taken over each kind of save, and paused after one.
-pub data SaveTimes { restart: Span, extra: Span, pause: Span }
+// The longest that one component has taken over each kind of save, paused after one, and lost to
+// them on its way from one exchange to the next.
+pub data SaveTimes { restart: Span, extra: Span, pause: Span, in_a_step: Span }
 
 // Goes by the sample, or until there is one by this interval and the one before.
 pub fn SaveTimes.usual(
@@ -66,10 +67,12 @@ fn SaveTimes.between(
   timed =
     own.saves_between(first, last).filter_map(save => (plan.is_restart(save.date), try save.took))
   restart = timed.filter(save => save.0).map(save => save.1).max()
+  legs = own.legs_between(first, last)
   SaveTimes {
     restart: restart else own.latest_save_took else 0s,
     extra: timed.filter(save => not save.0).map(save => save.1).max() else 0s,
-    pause: own.legs_between(first, last).map(leg => leg.pauses).max() else 0s,
+    pause: legs.map(leg => leg.pauses).max() else 0s,
+    in_a_step: legs.map(leg => leg.times.saving + leg.pauses).max() else 0s,
   }
 }
 

@@ -409,7 +409,7 @@ pub fn arrivals_between(
   job: [read Timeline],
   order: Order,
   first: ModelTime,
-  last: ModelTime,
+  last: Int,
 ) -> List<Exchange> {
   var used = job.map(own => own.first_step_to(first)), matched = List<Exchange>()
   loop {

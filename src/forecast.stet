@@ -1,6 +1,7 @@
 // Predicts when each coming restart point will be complete.
 import ./calendar { ModelTime }
 import ./cost { Cost, Extras, Sample }
+import ./delay { Delay }
 import ./exchanges { Exchange }
 import ./pace { Pace }
 import ./restarts { RestartPoint }
@@ -20,6 +21,7 @@ pub data Forecast {
   pace: Pace,
   cost: Cost,
   extras: Extras,
+  held_up_from: Moment?,  // When a silence between the exchanges that all attend holds up the next.
   save_time: Span,
 } where next >= 1 and (plan.date(next) else from_date) >= from_date
 
@@ -30,6 +32,7 @@ pub fn Forecast.new(
   latest: Exchange,
   pace: Pace,
   sample: Sample?,
+  delayed: Delay = Delay {},
 ) -> Forecast {
   claim result.plan == plan and result.pace == pace
   claim result.next == restarts.next_due(timelines, plan)
@@ -57,6 +60,12 @@ pub fn Forecast.new(
     is_from_restart = true
   }
 
+  // A delay since `latest` includes any lateness of its restart.
+  held_up_from = if from_date == latest.date { delayed.grows_from } else { none }
+  if from_date == latest.date and delayed.logged > 0s {
+    from_time = max(from_time, latest.ended() + delayed.logged)
+  }
+
   is_ending = restarts.has_a_stop(timelines)
   extras = sample?.extras(timelines, plan, from_date) else Extras {}
   Forecast {
@@ -69,6 +78,7 @@ pub fn Forecast.new(
     pace,
     cost,
     extras,
+    held_up_from,
     save_time,
   }
 }
@@ -180,7 +190,7 @@ pub fn Forecast.overdue(self, now: Moment) -> Span {
     none => exchange_due
   }
 
-  max(now - due, 0s)
+  max(now - min(due, @held_up_from else due), 0s)
 }
 
 // Months differ in length, so a step from one restart to the next may be longer than the mean.

@@ -2,6 +2,7 @@
 import ./calendar { ModelTime }
 import ./config { Config, Name }
 import ./cost { Sample }
+import ./delay { Delay }
 import ./entry { Entry, Problem }
 import ./exchanges { Blame, Exchange, History, Mismatch, Tally }
 import ./forecast { Forecast }
@@ -127,7 +128,7 @@ pub fn Run.take_in(edit self, component: Size, news: News) {
     watch.frequent_in(@timelines.map(source => source), @config.plan, @config.order, @sample)
   }
 
-  @forecast = forecast_from(@history, @timelines, @config.plan, @config.order, @sample)
+  @forecast = forecast_from(@history, @timelines, @config.plan, @config.order, @sample, @watches)
 }
 
 // Returns whether one of the lines began a new job.
@@ -201,11 +202,14 @@ fn forecast_from(
   plan: Schedule,
   order: Order,
   sample: Sample?,
+  watches: [Watch],
 ) -> Forecast? {
   window = pace.recent_window(history.exchanges, timelines.size)
   measured = try pace.between_saves(window, timelines.size)
-  latest = exchanges.just_ended(timelines.map(source => source), order) else try window.last()
-  Forecast.new(timelines, plan, latest, measured, sample)
+  job: List<read Timeline> = timelines.map(source => source)
+  latest = exchanges.just_ended(job, order) else try window.last()
+  delayed = Delay.since(latest, window, job, order, watches, plan, sample)
+  Forecast.new(timelines, plan, latest, measured, sample, delayed)
 }
 
 // The board has read all that the logs hold.

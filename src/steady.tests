@@ -582,7 +582,7 @@ test "a hang is seen as soon as it would be without the rare coupler" (
   }
 }
 
-test "a delay between a rare coupler's exchanges puts the restart back by just what it costs" (
+test "a delay between a rare coupler's exchanges puts the restart back by what it costs" (
   shape: Shape,
   rare: Rare,
   extras: Extras?,
@@ -597,15 +597,26 @@ test "a delay between a rare coupler's exchanges puts the restart back by just w
   hang = hang_in(healthy, which, place, began + round + 1, began + 2 * round, 1m * minutes)
   model = played(beside, 4, hang)
 
-  // From when the others have all met since the delay, until one gets to the restart's date.
+  // The delay is measured with the saves taken out, so it's out by any that it overlaps. The
+  // longest pause isn't counted on as slack, and may come to lie between the last save and the
+  // exchange.
+  pause = model.components.map(own => own.pause).max() else 0
+  savers = model.components.filter(own => own.extras != :days_of_month([]))
+  overlap = 2s * pause
+    + 1s * savers.sum(own => max(own.save, own.extra_save) + own.pause) * (round / day(1))
+
+  // From when the pace is known and the others have all met since the delay, until one gets to the
+  // restart's date.
+  paced = model.exchange_after(model.complete[0].date)
   others = model.logs[..shape.components.size]
   shown = others.filter_map(log => log.last_where(line => line.date == began + 3 * round)?.time)
   ending = others.filter_map(log => log.first_where(line => line.date == due)?.time)
   var watcher = Watcher.new(model, at(1_000_000))
-  for now in looks(model, shown.max() else at(0), (ending.min() else at(0)) - 1ms) {
+  for now in looks(model, max(shown.max() else at(0), paced), (ending.min() else at(0)) - 1ms) {
     watcher.read_until(model, now)
     :running(expected) = watcher.run.outlook(now) else panic("it isn't running at {now}")
-    expect expected.predict_on(due) == model.complete[2]
+    told = expected.predict_on(due) else panic("it's still to come")
+    expect -overlap <= told.finished - model.complete[2].finished <= overlap
   }
 }
 
@@ -631,4 +642,21 @@ test "waiting for a slow component isn't a stall, however short the month that i
     watcher.read_until(model, now)
     expect watcher.run.outlook(now) is :running(_)
   }
+}
+
+test "a delay isn't taken to fit in a rare coupler's pause, which comes after the restart" {
+  unhung = Model.new(
+    [
+      Component { step: 1, save: 0, order: :before },
+      Component { step: 0, save: 0, order: :before, days_per_step: 4, pause: 65 },
+    ],
+    Schedule { calendar: :equal_months, start: 0, interval: :days(4) },
+  )
+  model = played(unhung, 4, hang_in(played(unhung, 4), 0, 0, day(10), day(10), 2m))
+  now = model.complete[2].finished - 1ms
+  var watcher = Watcher.new(model, at(1_000_000))
+  watcher.read_until(model, now)
+  expect watcher.run.outlook(now) is :running(expected)
+    and expected.predict(3) is some(told)
+    and told.finished >= model.complete[2].finished
 }

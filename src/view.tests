@@ -1304,3 +1304,26 @@ test "a hang is seen before the ice sheet's pace is known, but waiting for it is
   var rig = Rig.yearly(played(model, 1), 1200)
   expect rig.screen().contains("STALLED") and rig.screen().contains("waiting for ocean\n")
 }
+
+test "a delay puts the predictions back only by what a slow ice sheet doesn't leave room for" {
+  // The others wait 30 minutes a year for it, and 1854-01-01 would be complete at 36,240 s.
+  (lasts, date, finishes) = each((1010s, "1854-01-01", 36_240), (3610s, "1854-01-01", 38_040))
+  var rig = Rig.yearly(hanging(with_ice_sheet(9000), lasts), 33_000)
+  rig.expect_stop(date, finishes)
+}
+
+test "the predictions go back as soon as the ocean is late, and stay there once it carries on" {
+  model = hanging(with_ice_sheet(), 3610s)
+  (now, finishes) = each((22_400, 43_560), (22_450, 43_610), (26_000, 39_900), (26_005, 39_900))
+  var rig = Rig.yearly(model, now)
+  rig.expect_stop(if now < 26_000 { "1856-01-01" } else { "1855-01-01" }, finishes)
+}
+
+test "a delay counts even before the exchange that it holds up has been left" {
+  var model = with_ice_sheet()
+  for edit component in model.components { component.transfer = 2 }
+
+  // A year takes 7,980 s. The ocean arrives at 28,220 s, an hour late, and leaves 2 s later.
+  var rig = Rig.yearly(hanging(model, 3610s), 28_221)
+  rig.expect_stop("1855-01-01", 43_500)
+}
