@@ -17,7 +17,8 @@ pub type SecondExchange = on_no_date | on_restarts | on_every_date
 // The dates between restarts that a component saves too, if it attends their exchanges.
 pub type Extras = days_after_restart(List<Int>) | days_of_month(List<Int>)
 
-// The times are in seconds. Whatever its step, it attends the exchange for each restart date.
+// The times are in the model's ticks. Whatever its step, it attends the exchange for each restart
+// date.
 pub data Component {
   step: Int,
   save: Int,
@@ -45,6 +46,7 @@ pub type Model {
   pub readonly plan: Schedule,
   pub readonly logs: List<List<Entry>>,
   pub readonly complete: List<RestartPoint> = [],  // The scheduled restarts only.
+  tick: Duration,
   clocks: List<Moment> = [],
   met_by_all: List<Int> = [],  // The dates of the job's exchanges that all attended.
   pub readonly today: Int = 0,
@@ -53,8 +55,13 @@ pub type Model {
 }
 
 // The job is launched at second 0, and unless a day is given, from the start of the plan.
-pub fn Model.new(take components: List<Component>, plan: Schedule, from_day: Int? = none) -> Model {
-  var model = Model { components, plan, logs: List.filled(components.size, []) }
+pub fn Model.new(
+  take components: List<Component>,
+  plan: Schedule,
+  from_day: Int? = none,
+  tick: Duration = 1s,
+) -> Model {
+  var model = Model { components, plan, logs: List.filled(components.size, []), tick }
   model.launch(at(0), from_day else (plan.start / day(1)))
   model
 }
@@ -69,6 +76,12 @@ pub fn Model.launch(edit self, time: Moment, from_day: Int) {
 }
 
 pub fn Model.order(self) -> running.Order { order_of(@components.map(own => own.runs_after)) }
+
+// The same run, logged by a clock that drops the fractions of a second.
+pub fn Model.in_whole_seconds(self) -> Model {
+  logs = @logs.map(log => log.map(line => Entry { ..line, time: line.time.round_down(1s) }))
+  Model { ..self, logs }
+}
 
 pub fn Model.kill(edit self, time: Moment) {
   for edit log in @logs { log.retain(line => line.time <= time) }
@@ -141,7 +154,7 @@ fn Model.depth(self, index: Size) -> Int {
 
 fn Model.begin_turn(edit self, index: Size) {
   if @components[index].runs_after.map(leader => @clocks[leader]).max() is some(freed) {
-    @clocks[index] = max(@clocks[index], freed + 1s * @components[index].transfer)
+    @clocks[index] = max(@clocks[index], freed + @tick * @components[index].transfer)
   }
 
   if @owed.swap_remove(index) is some(on_day) { @save(index, on_day) }
@@ -150,14 +163,14 @@ fn Model.begin_turn(edit self, index: Size) {
 fn Model.meet(edit self, attending: [Size]) {
   for index in attending { @log(index, :wait, @today) }
   met = attending.map(index => @clocks[index]).max() else panic("somebody attends")
-  for index in attending { @clocks[index] = met + 1s * @components[index].transfer }
+  for index in attending { @clocks[index] = met + @tick * @components[index].transfer }
   if attending.size == @components.size { @met_by_all.push_unique(day(@today)) }
 }
 
-fn Model.compute(edit self, index: Size, seconds: Int) {
+fn Model.compute(edit self, index: Size, ticks: Int) {
   began = @clocks[index]
   reached = (@logs[index].last() else panic("it was launched")).date
-  @log(index, :compute, reached / day(1), seconds)
+  @log(index, :compute, reached / day(1), ticks)
   if @quicker is some((speedup, since)) and speedup.component == index and @clocks[index] > since {
     @clocks[index] -= (@clocks[index] - max(began, since)) * speedup.percent / 100
   }
@@ -179,19 +192,19 @@ fn Model.save(edit self, index: Size, on_day: Int) {
   @log(index, :save, on_day, if is_restart { own.save } else { own.extra_save })
   @log(index, :saved, on_day, own.pause)
   edit times = @savers.get_or_insert(on_day, [])
-  times.push(@clocks[index] - 1s * own.pause)
+  times.push(@clocks[index] - @tick * own.pause)
   if is_restart and times.size == @components.size and times.max() is some(finished) {
     @complete.push(RestartPoint { date: day(on_day), finished })
   }
 }
 
-fn Model.log(edit self, index: Size, event: Event, on_day: Int, seconds: Int = 0) {
+fn Model.log(edit self, index: Size, event: Event, on_day: Int, ticks: Int = 0) {
   if @hang is some(hang) and hang.component == index and hang.line == @logs[index].size {
     @clocks[index] += hang.lasts
   }
 
   @logs[index].push(Entry { time: @clocks[index], event, date: day(on_day) })
-  @clocks[index] += 1s * seconds
+  @clocks[index] += @tick * ticks
 }
 
 // When every component has left the job's first exchange after this date that they all attend.

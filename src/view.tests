@@ -1327,3 +1327,26 @@ test "a delay counts even before the exchange that it holds up has been left" {
   var rig = Rig.yearly(hanging(model, 3610s), 28_221)
   rig.expect_stop("1855-01-01", 43_500)
 }
+
+// The atmosphere computes for 1.3 s a day and the ocean for 0.7 s, and both save for 6 s.
+fn fast_run() -> Model {
+  components: List<Component> = [13, 7].map(step => Component { step, save: 60, order: :after })
+  played(Model.new(components, from_1850([]).plan, tick: 100ms), 81)
+}
+
+const seconds_warning = "Times are in whole seconds, but the logs need fractions of a second"
+
+test "the board warns when whole seconds are too coarse for a fast run" {
+  var rig = Rig.watching(fast_run().in_whole_seconds(), each(3612, 3614, 3615), 86_400)
+  expect rig.all_turns().contains(seconds_warning)
+}
+
+test "it doesn't if the logs have fractions, or the run is slow enough to do without" {
+  (model, now, booking_ends, date, finishes) = each(
+    (fast_run(), 3612, 86_400, "2009-06-01", 86_085),
+    (played(from_1850([usual_air, usual_ocean])), 2180, 30_500, "1853-10-01", 29_700),
+  )
+  var rig = Rig.watching(model, now, booking_ends)
+  expect not rig.all_turns().contains("whole seconds")
+  rig.expect_stop(date, finishes)
+}
