@@ -1350,3 +1350,31 @@ test "it doesn't if the logs have fractions, or the run is slow enough to do wit
   expect not rig.all_turns().contains("whole seconds")
   rig.expect_stop(date, finishes)
 }
+
+type Hours = Int where 1 <= it <= 48
+
+test "with whole seconds, my stop date is complete within the margin of its time, or I'm warned" (
+  drawn: (Drawn, Drawn),
+  extra_save: Seconds?,
+  look: u8,
+  hours: Hours,
+) {
+  var components: List<Component> = [drawn.0, drawn.1].map(own => Component {
+    step: own.step,
+    save: own.save,
+    order: own.order,
+    days_per_step: own.days_per_step,
+    transfer: own.transfer + 1,
+  })
+
+  if extra_save is some(ticks) { components[0] = saving_on(components[0], [7, 19], ticks) }
+  model = played(Model.new(components, from_1850([]).plan, tick: 130ms), 12)
+  (first, second) = (model.complete[0], model.complete[1])
+  month = second.finished - first.finished
+  now = (second.finished + month * Int(look) / 64 - at(0)).seconds() + 5
+
+  var rig = Rig.watching(model.in_whole_seconds(), now, now + 3600 * hours)
+  told = stop.recommend(rig.board.folder.run, rig.now) else panic("there's no date")
+  real = first.finished + month * ((told.date - first.date) / day(30))
+  expect -5m <= real - told.finished <= 5m or rig.all_turns().contains(seconds_warning)
+}
