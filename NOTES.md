@@ -54,6 +54,7 @@
 - Between the exchanges that all attend, a watched component's delay puts every prediction back, and so does time by which its line is overdue. The delay is how much later its latest exchange was met than the mean for that point in the recent steps, with saves of the usual length left out. The slack that the latest such step had is taken off, less the longest pause after a save. Being early brings nothing forward.
 - A hang in the rarest coupler itself is a stall only after three of the steps that all attend, though it puts the predictions back as soon as their exchange is overdue.
 - No date is recommended while the logs are being read, the pace is unknown or the run is stalled. If no coming restart fits or the job has ended, the last complete one is recommended.
+- The board warns that the logs need fractions of a second while every time in the exchanges that the pace goes by is a whole second, and that could move the save in "Stop at" by more than the margin. It allows a second for those steps and for each save that's measured, as often as the prediction repeats each. No figure changes, and a date that's already complete has no warning.
 - `stop_every` rounds that date down to a whole number of its intervals from `start`, for "Stop at" and `s` alone. The date stays unrounded if rounding gives one that's no later than the last complete restart or the date that this job began from, that isn't a coming restart, or that a component has passed without saving. If the components began from different dates, the latest counts.
 - The board warns, naming `stop_every`, while the recommended date isn't a whole number of those intervals from `start`. `start` itself is one, and no earlier date is.
 - The job has ended once the booking has, or a component has stopped. But if the pace is known and those that stopped have saved the next scheduled restart, that one is still predicted, and no later one. If the others never finish saving it, the run shows as stalled.

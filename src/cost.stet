@@ -80,7 +80,7 @@ fn SaveTimes.between(
 // that has extra saves, those go back to the first that all attended in the interval.
 pub type Sample {
   date: ModelTime,
-  around: List<Exchange>,
+  pub readonly around: List<Exchange>,
   components: Size,
   saved: List<Moment>,  // When each component finished.
   finish: Duration,

@@ -2,6 +2,7 @@
 import ./config { Config }
 import ./entry { Entry }
 import ./exchanges
+import ./precision
 import ./pretend { Component, Hang, Model, Order }
 import ./preview { Preview }
 import ./replay { Speedup }
@@ -71,7 +72,7 @@ fn Extras.give_to(self, edit components: [Component]) {
 }
 
 // Those that take turns couple at one rate, and the others at any.
-fn Shape.model(self, in_turns: Bool, extras: Extras? = none) -> Model {
+fn Shape.model(self, in_turns: Bool, extras: Extras? = none, tick: Duration = 1s) -> Model {
   var components = @components.map(drawn => Component {
     step: drawn.step + 1,
     save: drawn.save,
@@ -97,7 +98,7 @@ fn Shape.model(self, in_turns: Bool, extras: Extras? = none) -> Model {
   if extras is some(drawn) { drawn.give_to(edit components) }
   rounds = @rounds * (extras?.longer else 1)
   plan = Schedule { calendar: :equal_months, start: 0, interval: :days(rounds * round) }
-  var model = Model.new(components, plan, from_day: @rounds_in * round)
+  var model = Model.new(components, plan, from_day: @rounds_in * round, tick: tick)
   if @meets_twice { model.second_exchange = :on_every_date }
   model
 }
@@ -406,6 +407,28 @@ test "an exchange is listed whole, once every log has passed its date, however t
     expect listed.size >= real.count(((date, _)) => date < reached)
     expect history.blame == exchanges.blame_over(history.exchanges, model.logs.size)
   }
+}
+
+test "whole seconds move my stop date's save by no more than the margin, unless I'm warned" (
+  shape: Shape,
+  extras: Extras?,
+  restarts: u8,
+  look: u8,
+) {
+  var model = shape.model(each(false, true), extras, tick: 130ms)
+  model.play(5)
+  (first, second) = (model.complete[2], model.complete[3])
+  interval = second.finished - first.finished
+  logged = model.in_whole_seconds()
+  now = first.finished + interval * Int(look) / 256
+  var watcher = Watcher.new(logged, second.finished + interval * 4 * Int(restarts) + margin)
+  watcher.read_until(logged, now)
+
+  // A run that's quicker than its clock has no pace yet, and a complete date isn't a prediction.
+  told = stop.recommend(watcher.run, now) else return
+  if told == watcher.run.last_complete { return }
+  real = first.finished + interval * ((told.date - first.date) / (second.date - first.date))
+  expect -margin <= real - told.finished <= margin or precision.is_too_coarse(watcher.run, now)
 }
 
 type Offered = Int where 5 <= it <= 95

@@ -8,6 +8,7 @@ import ./exchanges { Exchange, History }
 import ./folder { Folder }
 import ./forecast { Forecast }
 import ./pace
+import ./precision
 import ./preview { Preview }
 import ./replay { Percent, Speedup }
 import ./restarts
@@ -134,6 +135,10 @@ fn warning_line(source: Folder, now: Moment) {
     warnings.push("No save has been timed yet, so the predictions allow no time for saving")
   } else if source.run.forecast is not none and source.run.sample is none {
     warnings.push("No restart has been timed in full yet, so the predictions may be too early")
+  }
+
+  if precision.is_too_coarse(source.run, now) {
+    warnings.push("Times are in whole seconds, but the logs need fractions of a second")
   }
 
   if stop.odd_date(source.run, now) is some(date) {
