@@ -1378,3 +1378,18 @@ test "with whole seconds, my stop date is complete within the margin of its time
   real = first.finished + month * ((told.date - first.date) / day(30))
   expect -5m <= real - told.finished <= 5m or rig.all_turns().contains(seconds_warning)
 }
+
+test "a line with a far-future date is skipped with a warning, and doesn't stop a healthy run" {
+  model = played(from_1850([usual_air, usual_ocean]))
+  var rig = Rig.watching(model, 2180, 30_500)
+  log = model.log_at(1, at(2180))
+  Fs.write_file(
+    "run/ocean.log",
+    log + "{at(2180)} {each("saved 999999-01-01", "wait 2850-04-12")}\n",
+  )
+  rig.board.folder.refresh()
+  expect rig.stop_row() == "Stop at 1853-10-01 (margin 5m 00s)"
+  screens = rig.all_turns()
+  expect screens.contains("ocean.log:{log.lines().size + 1}: the date jumped by over 100 years")
+  expect not screens.contains("wasn't saved")
+}
