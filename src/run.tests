@@ -1,3 +1,4 @@
+import ./calendar { Calendar }
 import ./samples { at, day, log_text, news, run_of, steady_logs }
 
 test "the outlook follows the logs and the clock" {
@@ -114,4 +115,42 @@ test "whatever the logs say, no restart is predicted for the past or behind a co
       expect next.finished >= at(40 + index) and next.date > (control.last_complete?.date else 0)
     }
   }
+}
+
+type Beyond = Int where 1 <= it <= 30_000_000_000_000
+
+test "a line that's over 100 years ahead is just like one that can't be read, unless it's a start" (
+  event: entry.Event,
+  beyond: Beyond,
+  place: u8,
+) {
+  logs = steady_logs(12)
+  ice = samples.entries(logs[1])
+  cut = 1 + place % ice.size
+  lines = logs[1].split(',').map(line => "{line}")
+  (before, after) = (log_text(lines[..cut].join(",")), log_text(lines[cut..].join(",")))
+  date = Calendar.equal_months.format(ice[cut - 1].date + day(100 * 360) + beyond)
+
+  var stray = run_of(logs[..1]), torn = run_of(logs[..1])
+  stray.take_in(1, News { lines: concat([before, "{ice[cut - 1].time} {event.name} {date}\n"]) })
+  if event is :start {
+    expect stray.logs[1].bad_lines == 0
+    return
+  }
+
+  stray.take_in(1, News { lines: after.into_bytes() })
+  torn.take_in(1, News { lines: concat([before, "torn\n", after]) })
+  expect stray.timelines == torn.timelines and stray.forecast == torn.forecast
+  expect stray.logs[1].bad_lines == 1 and stray.logs[1].latest_bad_line?.number == cut + 1
+}
+
+test "the 100 years are the calendar's own, to the second" {
+  plan = Schedule { ..run_of([]).config.plan, calendar: each(Calendar.all) }
+  (date, skipped) = each(("1950-03-01", 0), ("1950-03-01T00:00:01", 1))
+  var control = Run.new(Config { ..run_of([]).config, plan })
+  control.take_in(0, News {
+    lines: "{at(0)} compute 1850-03-01\n{at(9)} wait {date}\n".into_bytes(),
+  })
+
+  expect control.logs[0].bad_lines == skipped
 }
