@@ -62,7 +62,7 @@
 - The recommended date, the saved date and its whole mark always fit in 80 columns. Where the row has no room for it, the note of the margin, or "(complete)", is left out.
 - Monthly restarts from the 31st fall on the last day of a shorter month. Years run from 0 to about a million.
 - A line counts only once its newline is written. One that repeats the event and date of the line before is ignored.
-- A line that can't be read, or whose time or date goes backward, is skipped with a warning. The time around it is charged as neither computing nor waiting, and is dotted in the bars, as starting up and idling are. Until the next good line, what that component is doing is shown as not known.
+- A line that can't be read, or whose time or date goes backward, is skipped with a warning. So is one, other than `start`, whose date is more than 100 calendar years after that of the log's last good line. The time around it is charged as neither computing nor waiting, and is dotted in the bars, as starting up and idling are. Until the next good line, what that component is doing is shown as not known.
 - If `compute` is followed straight away by `compute` for a later date, a line is missing. Both lines count, and the time between them is treated as that around a skipped line. The warning names the log and the second line, of the latest such pair. The time from `compute` straight to `saved` is dotted too, with no warning.
 - A line whose comment holds another line's time, event and date, or a zero byte, counts as one that can't be read, since a comment that's torn swallows the next line. So does a line that's been commented out.
 - A `start` line is no proof that its date was saved, so a job with fresh logs has no last complete restart until it saves one.

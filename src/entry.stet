@@ -21,6 +21,7 @@ pub table Problem | message: Str {
   bad_comment     | "a comment has swallowed another line"
   time_went_back  | "the time went backward"
   date_went_back  | "the date went backward"
+  date_jumped     | "the date jumped by over 100 years"
 }
 
 // Returns none for a blank line or a comment.

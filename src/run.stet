@@ -153,6 +153,7 @@ fn read_lines(
     log.lines_read += 1
     {
       if Entry.parse(line, config.plan.calendar) is some(parsed) {
+        if component.is_too_far_ahead(parsed, config.plan.calendar) { fail Problem.date_jumped }
         has_lost_start = component.has_lost_start(parsed)
         if has_lost_start or parsed.event is :start {
           earlier.keep(component)

@@ -1,6 +1,8 @@
 // What one component has done in its current job, worked out from its log.
-import ./calendar { ModelTime }
+import ./calendar { Calendar, ModelTime, seconds_per_day }
 import ./entry { Entry, Event, Problem }
+
+const longest_step_years = 100
 
 pub type Span = Duration where it >= 0s
 
@@ -147,6 +149,17 @@ pub fn Timeline.has_begun_since(self, date: ModelTime) -> Bool {
 // A job that's killed can leave half a line, which then spoils the next job's `start`.
 pub fn Timeline.has_lost_start(self, next: Entry) -> Bool {
   @has_gap and @last is some(last) and next.time >= last.time and next.date < last.date
+}
+
+// Only a new job can be this far on. Any other such line would seem to pass every restart between.
+pub fn Timeline.is_too_far_ahead(self, next: Entry, calendar: Calendar) -> Bool {
+  last = @last else return false
+
+  // No year has fewer than 360 days, which spares nearly every line the calendar's arithmetic.
+  next.event is not :start
+    and next.date - last.date > longest_step_years * 360 * seconds_per_day
+    and calendar.plus_months(last.date, longest_step_years * 12) is some(limit)
+    and next.date > limit
 }
 
 // No model logs `compute` twice in a row, so a line is missing, unless it's one that was skipped.
