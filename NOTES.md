@@ -1,10 +1,7 @@
 # Notes
 
 ## Open questions
-1. What if `stop_every` rounds to a date that won't be saved? It may not be a restart date, as with `3 months` and restarts every `2 months`, or a component may have passed it without saving. I keep the unrounded date, with the warning. Stopping at the rounded one would leave nothing to restart from (rule 4), and going back to an earlier one would cost a whole interval (rule 9).
-2. Should "← stop here" on page 3 follow `stop_every`? The ticket says that the four pages don't depend on it, so the arrow stays at the unrounded date, and can differ from "Stop at".
-
-3. Should a long first save look stalled beside a rare coupler? Nothing tells it from a hang, so the two halves of rule 10 pull apart. I show STALLED, as the same run would without the rare coupler.
+1. Should a long first save look stalled beside a rare coupler? Nothing tells it from a hang, so the two halves of rule 10 pull apart. I show STALLED, as the same run would without the rare coupler.
 
 ## Rules that must always hold
 1. A restart point counts only when every component has finished saving the same model date.
@@ -55,7 +52,7 @@
 - A hang in the rarest coupler itself is a stall only after three of the steps that all attend, though it puts the predictions back as soon as their exchange is overdue.
 - No date is recommended while the logs are being read, the pace is unknown or the run is stalled. If no coming restart fits or the job has ended, the last complete one is recommended.
 - The board warns that the logs need fractions of a second while every time in the exchanges that the pace goes by is a whole second, and that could move the save in "Stop at" by more than the margin. It allows a second for those steps and for each save that's measured, as often as the prediction repeats each. No figure changes, and a date that's already complete has no warning.
-- `stop_every` rounds that date down to a whole number of its intervals from `start`, for "Stop at" and `s` alone. The date stays unrounded if rounding gives one that's no later than the last complete restart or the date that this job began from, that isn't a coming restart, or that a component has passed without saving. If the components began from different dates, the latest counts.
+- `stop_every` rounds that date down to a whole number of its intervals from `start`, for "Stop at", `s` and page 3's "← stop here" alone. The date stays unrounded if rounding gives one that's no later than the last complete restart or the date that this job began from, that isn't a coming restart, or that a component has passed without saving. If the components began from different dates, the latest counts.
 - The board warns, naming `stop_every`, while the recommended date isn't a whole number of those intervals from `start`. `start` itself is one, and no earlier date is.
 - The job has ended once the booking has, or a component has stopped. But if the pace is known and those that stopped have saved the next scheduled restart, that one is still predicted, and no later one. If the others never finish saving it, the run shows as stalled.
 - `s` replaces stop.json, and doesn't stop the model. It's refused if stop.json is a symbolic link, since that could lead to a log. It's also refused if a log or run.json is the same file as stop.json, by any kind of link, or if the board can't tell: one of them can't be looked up, or links to a missing file while stop.json is missing too. The saved date is marked complete once all have saved it, and MISSED once a component has passed it or stopped without saving it. Until then it's on track if a restart on that very date is predicted to fit, AT RISK if it's later than the unrounded recommendation or no restart can be recommended, and unconfirmed if the board can't tell or it's no longer a restart date. A date that this job carries on from, or an earlier one, is either complete or unconfirmed.

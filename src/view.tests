@@ -1185,7 +1185,16 @@ test "stop_every takes effect while the board is open, and leaves the saved date
   expect Fs.files["run/stop.json"] == before
 }
 
-test "the other rows, the pages and the mark on a saved date don't depend on stop_every" {
+test "page 3 marks the date to stop at, and no other, whether it's rounded or not" {
+  (stop_every, date) = each(("1 year", "1853-01-01"), ("100 days", "1853-10-01"))
+  var rig = Rig.archiving(stop_every)
+  rig.session.resize((80, 70))
+  expect rig.stop_row("3") == "Stop at {date} (margin 5m 00s)"
+  marked = rig.screen().lines().filter(line => line.contains("← stop here")).map(line => "{line}")
+  expect marked.size == 1 and marked[0].starts_with("│ {date} ")
+}
+
+test "nothing else on the screen depends on stop_every" {
   write_stop(each("1853-05-11", "1853-11-01"))
   page = each("1", "2", "3", "4")
   screens = [none, some("1 year")].map(stop_every => {
@@ -1194,8 +1203,9 @@ test "the other rows, the pages and the mark on a saved date don't depend on sto
     rig.screen(page)
   })
 
-  expect screens[0].contains("← stop here") == (page == "3")
-  expect screens[1] == screens[0].replace("Stop at 1853-10-01", "Stop at 1853-01-01")
+  expect screens.all(screen => screen.contains("← stop here") == (page == "3"))
+  unmarked = screens.map(screen => screen.replace(" ← stop here", ""))
+  expect unmarked[1] == unmarked[0].replace("Stop at 1853-10-01", "Stop at 1853-01-01")
 }
 
 const usual_air = Component { step: 20, save: 60, order: :after }

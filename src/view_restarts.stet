@@ -7,8 +7,7 @@ fn restarts_page(current: Run, now: Moment, edit selected: Size) {
     return empty_page("No save has been logged, and none can be predicted.")
   }
 
-  // The pages don't depend on `stop_every`.
-  recommended = stop.last_in_time(current, now)?.date
+  recommended = stop.recommend(current, now)?.date
   columns = [
     ui.TableColumn { title: "Model date", width: :fit },
     ui.TableColumn { title: "Complete (UTC)", width: :fixed(19) },
