@@ -47,7 +47,7 @@
 - Time by which the next exchange is overdue puts every prediction back. An exchange isn't overdue once the only ones still at it are followers whose order counted on the way there. The run is stalled once that's over a minute, and over three steps and the slowest of the latest saves.
 - A component couples rarely beside another if it attended at most three quarters as many exchanges in that one's last 31 model days, or its last 30 exchanges if that's longer. The other is then watched on its own, even before the pace is known. The run is stalled once its next line is overdue by over a minute, and over three of its own steps and the slowest of the latest saves. The rare coupler's saves and any waiting for it are left out of both, and it isn't named as the one that the others are stuck waiting for.
 - A watched component's line is due after its usual computing, or its longest save of that kind or pause in the restart and interval that the predictions go by. Except at a restart, it isn't due before its next exchange is.
-- A watched component that's waiting isn't overdue while its turn has yet to come, or while one that hasn't arrived may attend. That's so on a restart date, before its first exchange, and once its shortest recent step would get it there, allowing up to three days for short months. After the last arrival it has as long as it took to leave when the rarest of those attending last did.
+- A watched component that's waiting isn't overdue while its turn has yet to come, or while one that hasn't arrived may attend. That's so on a restart date, and once its shortest recent step would get it there, allowing up to three days for short months. Before its first exchange it may attend any that nobody has left. After the last arrival it has as long as it took to leave when the rarest of those attending last did.
 - Between the exchanges that all attend, a watched component's delay puts every prediction back, and so does time by which its line is overdue. The delay is how much later its latest exchange was met than the mean for that point in the recent steps, with saves of the usual length left out. The slack that the latest such step had is taken off, less the longest pause after a save. Being early brings nothing forward.
 - A hang in the rarest coupler itself is a stall only after three of the steps that all attend, though it puts the predictions back as soon as their exchange is overdue.
 - No date is recommended while the logs are being read, the pace is unknown or the run is stalled. If no coming restart fits or the job has ended, the last complete one is recommended.

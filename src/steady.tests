@@ -484,9 +484,10 @@ type Damage = List<(u16, Bool)> where it.size <= 8
 
 test "whichever lines are lost, no restart is predicted for the past, and a preview can be made" (
   shape: Shape,
+  extras: Extras?,
   damage: Damage,
 ) {
-  var model = shape.model(in_turns: each(false, true))
+  var model = shape.model(in_turns: each(false, true), extras: extras)
   model.play(3)
   model.launch(model.complete[2].finished + 1h, model.complete[1].date / day(1))
   model.play(3)

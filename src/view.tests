@@ -1309,10 +1309,12 @@ test "a hang is seen before the ice sheet's pace is known, but waiting for it is
   var healthy = Rig.yearly(played(model, 2), 7199 + each(0, 1000))
   expect healthy.screen().contains("Next restart not known until the pace is")
 
-  // This is the ocean's `wait 1850-02-21`.
-  model.hang = Hang { component: 1, line: 100, lasts: 24h }
+  // These are the ocean's `wait 1850-02-21`, and the line with which it leaves that exchange.
+  (line, is_named) = each((100, true), (101, false))
+  model.hang = Hang { component: 1, line, lasts: 24h }
   var rig = Rig.yearly(played(model, 1), 1200)
-  expect rig.screen().contains("STALLED") and rig.screen().contains("waiting for ocean\n")
+  expect rig.screen().contains("STALLED")
+  expect rig.screen().contains("waiting for ocean\n") == is_named
 }
 
 test "a delay puts the predictions back only by what a slow ice sheet doesn't leave room for" {

@@ -133,9 +133,13 @@ fn leaving_due(job: [read Timeline], plan: Schedule, order: Order, component: Si
   step = own.legs.size
   date = (try own.leg(step)).date
   attending = job.filter(other => other.step_meeting(own, step) is not none)
-  if job.any(other => other.step_meeting(own, step) is none and may_attend(other, plan, date)) {
-    return none
-  }
+
+  // Nothing says when a component first attends, but it isn't at an exchange that another has left.
+  has_one_left = attending.any(other => other.step_meeting(own, step) != other.legs.size)
+  absent = job.filter(
+    other => other.step_meeting(own, step) is none and not (has_one_left and other.legs.is_empty())
+  )
+  if absent.any(other => may_attend(other, plan, date)) { return none }
 
   // An exchange can take longer when a rare coupler attends, so go by the last that it did.
   rarest = try attending.min_by(other => other.legs.size)

@@ -1,7 +1,7 @@
 #!/usr/bin/env python3
 """Opens a century of logs, a million lines, in the built program. The date that it saves is checked
-against Python's own calendar. It does that for components side by side, again in turns, and
-again with whole decades to stop at."""
+against Python's own calendar. It does that for components side by side, again in turns, again
+with whole decades to stop at, and again beside an ice sheet that couples once a year."""
 import fcntl
 import json
 import os
@@ -54,6 +54,23 @@ def write_log(name, launched, runs_after):
             write(clock + timedelta(seconds=COMPUTING[name]), "wait", after)
 
 
+def write_ice_sheet_log(launched):
+    with open("run/icesheet.log", "w") as log:
+        def write(clock, event, date):
+            print(clock.isoformat(), event, date.isoformat(), file=log)
+
+        for clock, date, _, saves in steps(launched, {}):
+            if saves:
+                write(clock, "save", date)
+                clock += SAVE
+                write(clock, "saved", date)
+            if saves or date == START:
+                write(clock, "compute", date)
+                write(clock + STEP, "wait", date.replace(year=date.year + 1))
+            if date == REACHED:
+                return
+
+
 def last_save_by(deadline, launched, runs_after, years):
     saving = SAVE + max(turn_comes(name, runs_after, True) for name in COMPUTING)
     for clock, date, _, saves in steps(launched, runs_after):
@@ -70,7 +87,7 @@ def press(keyboard, keys, expected):
         output += os.read(keyboard, 1 << 16)
 
 
-def check(runs_after, stop_years=None):
+def check(runs_after, stop_years=None, has_ice_sheet=False):
     signal.alarm(120)
     now = datetime.now(timezone.utc)
     reached = next(clock for clock, date, _, _ in steps(now, runs_after) if date == REACHED)
@@ -82,7 +99,7 @@ def check(runs_after, stop_years=None):
     with open("run/run.json", "w") as file:
         json.dump({
             "name": "century",
-            "components": list(COMPUTING),
+            "components": list(COMPUTING) + ["icesheet"] * has_ice_sheet,
             "calendar": "proleptic_gregorian",
             "start": "1850-01-01",
             "restart_every": "1 year",
@@ -91,6 +108,8 @@ def check(runs_after, stop_years=None):
           | ({"stop_every": f"{stop_years} years"} if stop_years else {}), file)
     for component in COMPUTING:
         write_log(component, launched, runs_after)
+    if has_ice_sheet:
+        write_ice_sheet_log(launched)
 
     keyboard, terminal = pty.openpty()
     fcntl.ioctl(terminal, termios.TIOCSWINSZ, struct.pack("4H", 24, 80, 0, 0))
@@ -117,3 +136,4 @@ def check(runs_after, stop_years=None):
 check({})
 check({"atmosphere": ["ice", "land"]})
 check({}, stop_years=10)
+check({}, has_ice_sheet=True)
