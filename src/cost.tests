@@ -34,7 +34,7 @@ test "a restart isn't measured if another save shares its steps" {
 }
 
 test "a restart with a line lost in a save is passed over for the one before" {
-  var model = Model.new([Component { step: 10, save: 30, order: :after }], every_5_days)
+  var model = Model.new([Component { step: 10, save: 30, saves: :after }], every_5_days)
   model.play(1)
   model.components[0].save = 99
   model.play(2)

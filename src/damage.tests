@@ -53,7 +53,7 @@ test "no waiting is charged as computing, whichever byte is changed" {
   }
 }
 
-test "nor wherever a line is torn, with or without its newline" {
+test "no waiting is charged as computing, wherever a line is torn, with or without its newline" {
   log = log_with(each(Ending.all))
   keeps_newline = each(false, true)
   for place in 0..log.size {
@@ -64,7 +64,7 @@ test "nor wherever a line is torn, with or without its newline" {
   }
 }
 
-test "nor wherever a crash leaves a run of zero bytes" {
+test "no waiting is charged as computing, wherever a crash leaves a run of zero bytes" {
   log = log_with(each(Ending.all))
   length = each(5, 40, 60, 130)
   for place in 0..log.size - length {
@@ -73,7 +73,11 @@ test "nor wherever a crash leaves a run of zero bytes" {
   }
 }
 
-test "nor wherever other output lands in the log" (output: List<u8>, place: u16, ending: Ending) {
+test "no waiting is charged as computing, wherever other output lands in the log" (
+  output: List<u8>,
+  place: u16,
+  ending: Ending,
+) {
   log = log_with(ending)
   at = place % log.size
   if is_in_time(log, at) and output.all(byte => byte.is_digit()) { return }
@@ -85,7 +89,7 @@ fn is_seamless(first: Entry, second: Entry) -> Bool {
   first.event is :compute and second.event is :wait | :save | :stop
 }
 
-test "nor whichever lines vanish, wherever that shows" {
+test "no waiting is charged as computing, whichever lines vanish, so long as that shows" {
   lines = script.split(',').map(line => "{line}")
   whole = entries(script)
   for choice in 0..1 << lines.size {

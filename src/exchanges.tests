@@ -71,7 +71,7 @@ test "whatever makes one of two equal components late is given as the cause, at 
   var components = [days_per_step.0, days_per_step.1].map(days => Component {
     step: days * day_seconds,
     save: 0,
-    order: :after,
+    saves: :after,
     days_per_step: days,
   })
 

@@ -1,7 +1,7 @@
 // A pretend model for other modules' tests. It plays a run step by step, and shares no code with
 // the predictions, so it says when each restart really becomes complete.
 import ./entry { Entry, Event }
-import ./order as running
+import ./order { Order }
 import ./replay { Speedup }
 import ./restarts { RestartPoint }
 import ./samples { at, day, order_of }
@@ -9,7 +9,7 @@ import ./schedule { Schedule }
 
 // Whether a component saves before the exchange for a restart date, or after it. If the date has
 // a second exchange, `after` is between the two.
-pub type Order = before | after | after_second
+pub type SaveTiming = before | after | after_second
 
 // The dates on which the components compute for `second_step`, and then meet again.
 pub type SecondExchange = on_no_date | on_restarts | on_every_date
@@ -22,7 +22,7 @@ pub type Extras = days_after_restart(List<Int>) | days_of_month(List<Int>)
 pub data Component {
   step: Int,
   save: Int,
-  order: Order,
+  saves: SaveTiming,
   days_per_step: Int = 1,
   transfer: Int = 0,
   startup: Int = 0,
@@ -42,11 +42,11 @@ pub type Model {
   pub components: List<Component>,
   pub second_exchange: SecondExchange = :on_no_date,
   pub quicker: (Speedup, Moment)? = none,  // It applies to all computing from that moment on.
-  pub hang: Hang? = none,
   pub readonly plan: Schedule,
   pub readonly logs: List<List<Entry>>,
   pub readonly complete: List<RestartPoint> = [],  // The scheduled restarts only.
   tick: Duration,
+  hang: Hang? = none,
   clocks: List<Moment> = [],
   met_by_all: List<Int> = [],  // The dates of the job's exchanges that all attended.
   pub readonly today: Int = 0,
@@ -75,7 +75,7 @@ pub fn Model.launch(edit self, time: Moment, from_day: Int) {
   for index in 0..@components.size { @log(index, :start, @today, @components[index].startup) }
 }
 
-pub fn Model.order(self) -> running.Order { order_of(@components.map(own => own.runs_after)) }
+pub fn Model.order(self) -> Order { order_of(@components.map(own => own.runs_after)) }
 
 // The same run, logged by a clock that drops the fractions of a second.
 pub fn Model.in_whole_seconds(self) -> Model {
@@ -103,6 +103,13 @@ pub fn Model.play(edit self, restarts: Size) {
   while @complete.size < wanted { @play_day() }
 }
 
+// A copy that has been played for this many more restarts.
+pub fn Model.played(self, restarts: Size, hang: Hang? = none) -> Model {
+  var playing = Model { ..self, hang }
+  playing.play(restarts)
+  playing
+}
+
 fn Model.play_day(edit self) {
   @today += 1
   is_restart = @is_restart(@today)
@@ -114,7 +121,7 @@ fn Model.play_day(edit self) {
   for index in attending {
     @begin_turn(index)
     @compute(index, @components[index].step)
-    if saving.has(index) and @components[index].order is :before { @save(index, @today) }
+    if saving.has(index) and @components[index].saves is :before { @save(index, @today) }
   }
 
   @meet(attending)
@@ -176,9 +183,9 @@ fn Model.compute(edit self, index: Size, ticks: Int) {
   }
 }
 
-fn Model.save_on_leaving(edit self, saving: [Size], order: Order) {
+fn Model.save_on_leaving(edit self, saving: [Size], timing: SaveTiming) {
   for index in saving {
-    if @components[index].order != order { continue }
+    if @components[index].saves != timing { continue }
     if @components[index].runs_after.is_empty() {
       @save(index, @today)
     } else {

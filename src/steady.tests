@@ -3,7 +3,7 @@ import ./config { Config }
 import ./entry { Entry }
 import ./exchanges
 import ./precision
-import ./pretend { Component, Hang, Model, Order }
+import ./pretend { Component, Hang, Model, SaveTiming }
 import ./preview { Preview }
 import ./replay { Speedup }
 import ./run { Run }
@@ -20,7 +20,7 @@ type Seconds = Int where 0 <= it <= 100
 data Drawn {
   step: Seconds,
   save: Seconds,
-  order: Order,
+  saves: SaveTiming,
   days_per_step: Small,
   transfer: Seconds,
   startup: Seconds,
@@ -76,7 +76,7 @@ fn Shape.model(self, in_turns: Bool, extras: Extras? = none, tick: Duration = 1s
   var components = @components.map(drawn => Component {
     step: drawn.step + 1,
     save: drawn.save,
-    order: drawn.order,
+    saves: drawn.saves,
     days_per_step: drawn.days_per_step,
     transfer: drawn.transfer / 10,
     startup: drawn.startup,
@@ -163,7 +163,7 @@ test "whenever I look, each restart is predicted exactly, and I stop at the last
   expect_exact(model, model.exchange_after(model.complete[0].date), 2, is_just_missed)
 }
 
-test "so it is with saves between restarts, once the logs show a whole interval" (
+test "with extra saves, each restart is predicted exactly once the logs show a whole interval" (
   shape: Shape,
   extras: Extras,
   is_just_missed: Bool,
@@ -197,8 +197,8 @@ test "saves are alike on the same days of each month, or as long after each rest
   )
   var model = Model.new(
     [
-      Component { step: 20, save: 30, order: :after, extras, extra_save: 200 },
-      Component { step: 5, save: 45, order: :before, extras, extra_save: 10 },
+      Component { step: 20, save: 30, saves: :after, extras, extra_save: 200 },
+      Component { step: 5, save: 45, saves: :before, extras, extra_save: 10 },
     ],
     Schedule { calendar: :gregorian, start: 0, interval: :months(2) },
   )
@@ -210,8 +210,8 @@ test "a job that carries on from between restarts goes by the old job's whole in
   extras = pretend.Extras.days_of_month([1, 27])
   var model = Model.new(
     [
-      Component { step: 20, save: 30, order: :after, extras, extra_save: 200 },
-      Component { step: 5, save: 45, order: :before, extras, extra_save: 10 },
+      Component { step: 20, save: 30, saves: :after, extras, extra_save: 200 },
+      Component { step: 5, save: 45, saves: :before, extras, extra_save: 10 },
     ],
     Schedule { calendar: :no_leap, start: day(59), interval: :months(2) },
   )
@@ -265,7 +265,7 @@ test "when the saves change, the predictions go by the latest restart that's sho
   model.play(2)
   edit component = model.components[which % shape.components.size]
   component.save = changed.save
-  component.order = changed.order
+  component.saves = changed.saves
   changed_on = day(model.today)
   model.play(6)
   first = model.complete.count(point => point.date <= changed_on)
@@ -275,8 +275,8 @@ test "when the saves change, the predictions go by the latest restart that's sho
 test "a pause before a job's first exchange is measured as if nobody had started late" {
   var model = Model.new(
     [
-      Component { step: 20, save: 30, order: :before, pause: 10 },
-      Component { step: 20, save: 30, order: :before, startup: 100 },
+      Component { step: 20, save: 30, saves: :before, pause: 10 },
+      Component { step: 20, save: 30, saves: :before, startup: 100 },
     ],
     Schedule { calendar: :equal_months, start: 0, interval: :days(5) },
     from_day: 4,
@@ -288,8 +288,8 @@ test "a pause before a job's first exchange is measured as if nobody had started
 test "months of different lengths are predicted exactly, even with one exchange in each" {
   var model = Model.new(
     [
-      Component { step: 20, save: 30, order: :before },
-      Component { step: 5, save: 45, order: :after, days_per_step: each(1, 1000) },
+      Component { step: 20, save: 30, saves: :before },
+      Component { step: 5, save: 45, saves: :after, days_per_step: each(1, 1000) },
     ],
     Schedule { calendar: :no_leap, start: 0, interval: :months(1) },
   )
@@ -317,7 +317,7 @@ test "a new job is predicted exactly as soon as its pace is known, wherever the 
   expect_exact(model, second_exchange, already + 2, is_just_missed)
 }
 
-test "so it is from any date that all saved, once the old job has shown a whole interval" (
+test "with extra saves, a new job is predicted exactly from any date that all saved" (
   shape: Shape,
   extras: Extras,
   survived: u8,
@@ -345,7 +345,7 @@ test "from the first component's stop to the last's, I'm told of the job's real 
   real = model.complete[model.complete.size - 1]
 
   // A last save that waits for its turn comes early, since no computing comes before it.
-  is_steady = model.components.all(own => own.runs_after.is_empty() or own.order is :before)
+  is_steady = model.components.all(own => own.runs_after.is_empty() or own.saves is :before)
   stops = model.logs.map(log => log[log.size - 1].time).sorted()
   var watcher = Watcher.new(model, at(1_000_000))
   for now in looks(model, stops[0], stops[stops.size - 1]) {
@@ -468,7 +468,7 @@ test "no restart is previewed as sooner than it would be if the speed-up began n
 
   // It also leaves out any gain between the two exchanges of the restart's own date, and takes a
   // pause between the last save and the exchange to be part of the restart.
-  pause = model.components.map(other => if other.order is :before { other.pause } else { 0 }).max()
+  pause = model.components.map(other => if other.saves is :before { other.pause } else { 0 }).max()
   left_out = 1s * (round_seconds + sped_up.second_step) * percent / 100 + 1s * (pause else 0)
   for ahead, real in quicker.complete.filter(point => point.finished > now) {
     promised = previewed.predict(actual.next + ahead) else panic("it has a date")
@@ -521,7 +521,7 @@ fn Rare.added_to(self, shape: Shape, in_turns: Bool, extras: Extras?) -> (Model,
   rare = Component {
     step: @drawn.step + 30 * @slowness,
     save: @drawn.save,
-    order: @drawn.order,
+    saves: @drawn.saves,
     days_per_step: days,
     transfer: @drawn.transfer / 10,
     pause: @drawn.pause,
@@ -537,20 +537,13 @@ fn Rare.added_to(self, shape: Shape, in_turns: Bool, extras: Extras?) -> (Model,
   (beside, without)
 }
 
-fn played(model: Model, restarts: Size, hang: Hang? = none) -> Model {
-  var playing = model
-  playing.hang = hang
-  playing.play(restarts)
-  playing
-}
-
 test "beside a rare coupler, a healthy run is never stalled, and is predicted exactly" (
   shape: Shape,
   rare: Rare,
   extras: Extras?,
   is_just_missed: Bool,
 ) {
-  model = played(rare.added_to(shape, each(false, true), extras).0, 5)
+  model = rare.added_to(shape, each(false, true), extras).0.played(5)
   expect_exact(model, model.exchange_after(model.complete[0].date), 2, is_just_missed)
 }
 
@@ -571,10 +564,10 @@ test "a hang is seen as soon as it would be without the rare coupler" (
   place: u16,
 ) {
   (beside, without) = rare.added_to(shape, each(false, true), extras)
-  healthy = (played(beside, 4), played(without, 4))
+  healthy = (beside.played(4), without.played(4))
   (first, last) = (healthy.0.complete[1].date + 1, healthy.0.complete[2].date)
   hang = hang_in(healthy.0, which, place, first, last, lasts: 1000h)
-  (hung, alone) = (played(beside, 4, hang), played(without, 4, hang))
+  (hung, alone) = (beside.played(4, hang), without.played(4, hang))
   booking_ends = at(0) + hang.lasts
 
   var watcher = Watcher.new(alone, booking_ends)
@@ -615,11 +608,11 @@ test "a delay between a rare coupler's exchanges puts the restart back by what i
   minutes: Seconds,
 ) {
   beside = rare.added_to(Shape { ..shape, rounds: 1 }, each(false, true), extras).0
-  healthy = played(beside, 4)
+  healthy = beside.played(4)
   round = day(days_per_round(healthy.components[..shape.components.size]))
   (began, due) = (healthy.complete[1].date, healthy.complete[2].date)
   hang = hang_in(healthy, which, place, began + round + 1, began + 2 * round, 1m * minutes)
-  model = played(beside, 4, hang)
+  model = beside.played(4, hang)
 
   // The delay is measured with the saves taken out, so it's out by any that it overlaps. The
   // longest pause isn't counted on as slack, and may come to lie between the last save and the
@@ -647,8 +640,8 @@ test "a delay between a rare coupler's exchanges puts the restart back by what i
 test "waiting for a slow component isn't a stall, however short the month that it couples after" {
   var model = Model.new(
     [
-      Component { step: 2, save: 30, order: :after },
-      Component { step: 2000, save: 30, order: :after, days_per_step: 1000 },
+      Component { step: 2, save: 30, saves: :after },
+      Component { step: 2000, save: 30, saves: :after, days_per_step: 1000 },
     ],
     Schedule { calendar: :no_leap, start: day(304), interval: :months(1) },
   )
@@ -671,12 +664,12 @@ test "waiting for a slow component isn't a stall, however short the month that i
 test "a delay isn't taken to fit in a rare coupler's pause, which comes after the restart" {
   unhung = Model.new(
     [
-      Component { step: 1, save: 0, order: :before },
-      Component { step: 0, save: 0, order: :before, days_per_step: 4, pause: 65 },
+      Component { step: 1, save: 0, saves: :before },
+      Component { step: 0, save: 0, saves: :before, days_per_step: 4, pause: 65 },
     ],
     Schedule { calendar: :equal_months, start: 0, interval: :days(4) },
   )
-  model = played(unhung, 4, hang_in(played(unhung, 4), 0, 0, day(10), day(10), 2m))
+  model = unhung.played(4, hang_in(unhung.played(4), 0, 0, day(10), day(10), 2m))
   now = model.complete[2].finished - 1ms
   var watcher = Watcher.new(model, at(1_000_000))
   watcher.read_until(model, now)

@@ -3,7 +3,7 @@ import file_details
 import io
 import system { FakeDisk }
 import ./entry { Entry, Event }
-import ./pretend { Component, Hang, Model, Order, SecondExchange }
+import ./pretend { Component, Hang, Model, SaveTiming, SecondExchange }
 import ./samples { at, config_text, coupled_run, day, log_text, steady_logs }
 import ./schedule { Schedule }
 
@@ -315,16 +315,16 @@ fn monthly(atmosphere: Component, ocean: Component, second: SecondExchange = :on
 }
 
 // The ocean always has as much to do as the atmosphere, and saves after the exchange.
-fn evenly_matched(atmosphere: Order) -> Model {
+fn evenly_matched(atmosphere: SaveTiming) -> Model {
   monthly(
-    Component { step: 20, save: 60, order: atmosphere },
-    Component { step: 20, save: 60, order: :after },
+    Component { step: 20, save: 60, saves: atmosphere },
+    Component { step: 20, save: 60, saves: :after },
   )
 }
 
 // The ocean is quick to compute and slow to save.
-fn quick_ocean(order: Order) -> Model {
-  monthly(Component { step: 20, save: 30, order }, Component { step: 5, save: 45, order })
+fn quick_ocean(saves: SaveTiming) -> Model {
+  monthly(Component { step: 20, save: 30, saves }, Component { step: 5, save: 45, saves })
 }
 
 // The margin is the usual five minutes.
@@ -396,8 +396,8 @@ test "the stop date is the same in the middle of a restart" {
 test "the stop date is the same after either of a date's two exchanges" {
   // Restart n is complete at 630n.
   model = monthly(
-    Component { step: 4, second_step: 16, save: 30, order: :after_second },
-    Component { step: 3, second_step: 10, save: 30, order: :after_second },
+    Component { step: 4, second_step: 16, save: 30, saves: :after_second },
+    Component { step: 3, second_step: 10, save: 30, saves: :after_second },
     :on_every_date,
   )
   var rig = Rig.watching(model, each(1461, 1466), 86_400)
@@ -408,8 +408,8 @@ test "the stop date is the same after either of a date's two exchanges" {
 test "a restart isn't due at once when the components meet again after saving it" {
   // Restart n is complete at 1000n, so the 20th is a second too late.
   model = monthly(
-    Component { step: 20, save: 400, order: :after },
-    Component { step: 10, save: 30, order: :after },
+    Component { step: 20, save: 400, saves: :after },
+    Component { step: 10, save: 30, saves: :after },
     :on_restarts,
   )
   var rig = Rig.watching(model, 2610, 20_299)
@@ -422,8 +422,8 @@ test "a pause after each save is part of what a restart costs" {
   // 770n - 20.
   var model = Model.new(
     [
-      Component { step: 2, save: 30, order: :after, pause: 20 },
-      Component { step: 1, save: 30, order: :after, pause: 20 },
+      Component { step: 2, save: 30, saves: :after, pause: 20 },
+      Component { step: 1, save: 30, saves: :after, pause: 20 },
     ],
     Schedule { calendar: :equal_months, start: day(1850 * 360), interval: :months(12) },
   )
@@ -459,8 +459,8 @@ test "a new job goes by what the old job's restarts cost" {
 
 test "a slow atmosphere that couples more often than the ocean isn't said to be saving" {
   model = monthly(
-    Component { step: 5, save: 30, order: :after },
-    Component { step: 12, save: 30, order: :after, days_per_step: 5 },
+    Component { step: 5, save: 30, saves: :after },
+    Component { step: 12, save: 30, saves: :after, days_per_step: 5 },
   )
   var rig = Rig.watching(model, 60, 10_000)
   expect rig.screen("2").contains("1850-01-06 1970-01-01 00:00:25 13s atmosphere computing")
@@ -475,8 +475,8 @@ test "a preview allows for a save that the quicker component would have to wait 
 test "a preview takes nothing off computing that's been done already" {
   // The ocean is 10 s from the end of its month, so 1850-05-01 can't be complete before 4,118 s.
   model = monthly(
-    Component { step: 1, save: 30, order: :after },
-    Component { step: 1000, save: 30, order: :after, days_per_step: 30 },
+    Component { step: 1, save: 30, saves: :after },
+    Component { step: 1000, save: 30, saves: :after, days_per_step: 30 },
   )
   var rig = Rig.watching(model, 4080, 4110)
   expect rig.screen("4").contains("If ocean computed in 20% less time")
@@ -492,8 +492,8 @@ test "a preview promises no more than is left to cut, if the sampled restart had
   // In the old job, a quicker ocean would have hidden 200 s of its save. But it now computes for
   // only 300 s a month, of which a fifth is 60 s.
   var model = monthly(
-    Component { step: 1000, save: 0, order: :before },
-    Component { step: 1000, save: 600, order: :before },
+    Component { step: 1000, save: 0, saves: :before },
+    Component { step: 1000, save: 600, saves: :before },
   )
   for edit component in model.components { component.step = 10 }
   model.launch(at(200_000), 1850 * 360 + 120)
@@ -510,8 +510,8 @@ test "a preview promises no more than is left to cut, if the sampled restart had
 test "a preview takes nothing off computing that was done around a damaged line" {
   // The ocean has finished its month, and its save makes 1850-05-01 complete at 4,120 s.
   model = monthly(
-    Component { step: 1, save: 0, order: :before },
-    Component { step: 1000, save: 30, order: :before, days_per_step: 30 },
+    Component { step: 1, save: 0, saves: :before },
+    Component { step: 1000, save: 30, saves: :before, days_per_step: 30 },
   )
   var rig = Rig.watching(model, 4100, 4110)
   save_line = "{at(4090)} save"
@@ -533,8 +533,8 @@ test "the preview goes on when run.json loses the chosen component" {
 // The atmosphere computes for twice as long as the ocean, and each takes a second to start.
 fn uneven(transfer: Int = 0) -> Model {
   monthly(
-    Component { step: 20, save: 60, order: :after, startup: 1, transfer },
-    Component { step: 10, save: 60, order: :after, startup: 1, transfer },
+    Component { step: 20, save: 60, saves: :after, startup: 1, transfer },
+    Component { step: 10, save: 60, saves: :after, startup: 1, transfer },
   )
 }
 
@@ -633,7 +633,7 @@ type Seconds = Int where 1 <= it <= 20
 type Days = Int where 1 <= it <= 3
 type Skew = Int where -20 <= it <= 20
 
-data Drawn { step: Seconds, save: Seconds, order: Order, days_per_step: Days, transfer: Jump }
+data Drawn { step: Seconds, save: Seconds, saves: SaveTiming, days_per_step: Days, transfer: Jump }
 
 // When it arrived at each exchange and left it, by the date and how many came before on that date.
 fn visits(log: [Entry]) -> Map<(Int, Int), (Moment, Moment)> {
@@ -655,7 +655,7 @@ test "whatever the run and its clocks, the board warns of just the gap that the 
   components = [drawn.0, drawn.1].map(own => Component {
     step: own.step,
     save: own.save,
-    order: own.order,
+    saves: own.saves,
     days_per_step: own.days_per_step,
     transfer: own.transfer + 1,
   })
@@ -772,12 +772,12 @@ type Layout { components: List<Component>, runs_after: Text = `{"atmosphere": ["
 const layout_names = ["atmosphere", "ocean", "ice", "land"]
 
 // Ice computes for 15 s a day, the atmosphere for 5 s after it, and the ocean beside them.
-fn Layout.usual(ocean: Int = 10, save: Int = 60, order: Order = :before) -> Layout {
+fn Layout.usual(ocean: Int = 10, save: Int = 60, saves: SaveTiming = :before) -> Layout {
   Layout {
     components: [
-      Component { step: 5, save, order, startup: 1, runs_after: [2] },
-      Component { step: ocean, save, order, startup: 1 },
-      Component { step: 15, save, order, startup: 1 },
+      Component { step: 5, save, saves, startup: 1, runs_after: [2] },
+      Component { step: ocean, save, saves, startup: 1 },
+      Component { step: 15, save, saves, startup: 1 },
     ],
   }
 }
@@ -859,7 +859,7 @@ test "a wait for a turn that held nothing up is blamed on nobody" {
 // Land takes 12 s, and the atmosphere runs after it too.
 fn Layout.with_land() -> Layout {
   var layout = Layout { ..Layout.usual(), runs_after: `{"atmosphere": ["land", "ice"]}` }
-  layout.components.push(Component { step: 12, save: 60, order: :before, startup: 1 })
+  layout.components.push(Component { step: 12, save: 60, saves: :before, startup: 1 })
   layout.components[0].runs_after = [3, 2]
   layout
 }
@@ -936,7 +936,7 @@ test "a run that takes its turns raises no warning of its order or of clocks" {
   layout = each(
     Layout.usual(),
     Layout.usual(ocean: 21),
-    Layout.usual(order: :after),
+    Layout.usual(saves: :after),
     Layout.with_land(),
     Layout.one_by_one(),
   )
@@ -978,13 +978,13 @@ test "a follower begins sooner only until another in its list is the last to arr
 }
 
 test "the pace leaves out all of the saves that come in turns" {
-  var rig = Layout.usual(order: each(:before, :after)).after_days(100)
+  var rig = Layout.usual(saves: each(:before, :after)).after_days(100)
   expect rig.screen().contains("Pace 12.00")
 }
 
 test "saves that come in turns add up, and the dates keep still all through the next restart" {
-  (order, later) = each((Order.before, 0), (Order.after, 15))
-  layout = Layout.usual(order: order)
+  (saves, later) = each((SaveTiming.before, 0), (SaveTiming.after, 15))
+  layout = Layout.usual(saves: saves)
   var rig = layout.after_days(100)
   expect rig.screen().contains("Final restart 1853-07-01 should be the last")
   rig.expect_stop("1853-06-01", 29_521 + later)
@@ -1032,9 +1032,9 @@ test "a restart is passed over if a lost line hides a turn in its steps" {
 
 test "a preview brings forward a save that waits for the quicker component's turn to end" {
   // Ice would gain 3 s on each of 20 days, and on the day after if the saves come then.
-  (order, finishes) = each((Order.before, 2881 - 60), (Order.after, 2896 - 63))
+  (saves, finishes) = each((SaveTiming.before, 2881 - 60), (SaveTiming.after, 2896 - 63))
   for (booking_ends, final) in [(finishes, "1850-05-01"), (finishes - 1, "1850-04-01")] {
-    var rig = Layout.usual(order: order).seen_at(2361, booking_ends)
+    var rig = Layout.usual(saves: saves).seen_at(2361, booking_ends)
     expect rig.screen("4").contains("If ice computed in 20% less time")
     expect rig.screen().contains("Final restart 1850-04-01 {final}")
   }
@@ -1208,8 +1208,8 @@ test "nothing else on the screen depends on stop_every" {
   expect unmarked[1] == unmarked[0].replace("Stop at 1853-10-01", "Stop at 1853-01-01")
 }
 
-const usual_air = Component { step: 20, save: 60, order: :after }
-const usual_ocean = Component { step: 10, save: 60, order: :after }
+const usual_air = Component { step: 20, save: 60, saves: :after }
+const usual_ocean = Component { step: 10, save: 60, saves: :after }
 
 // A run from 1850-01-01 that restarts after this many months, and has yet to be played.
 fn from_1850(take components: List<Component>, months: Int = 1) -> Model {
@@ -1217,25 +1217,19 @@ fn from_1850(take components: List<Component>, months: Int = 1) -> Model {
   Model.new(components, plan)
 }
 
-fn played(take model: Model, restarts: Size = 4) -> Model {
-  var playing = model
-  playing.play(restarts)
-  playing
-}
-
 fn saving_on(component: Component, take days: List<Int>, seconds: Int = 60) -> Component {
   Component { ..component, extras: :days_of_month(days), extra_save: seconds }
 }
 
 test "saves between restarts put the predictions back, and stay out of the pace" {
-  model = played(from_1850([saving_on(usual_air, [11, 21]), usual_ocean]))
+  model = from_1850([saving_on(usual_air, [11, 21]), usual_ocean]).played(4)
   var rig = Rig.watching(model, 2620, 30_500)
   expect rig.screen().contains("Pace 12.00") and rig.screen().contains("Final restart 1853-04-01")
   rig.expect_stop("1853-03-01", 29_640)
 }
 
 test "saves between restarts cost nothing if they hold nobody up" {
-  model = played(from_1850([usual_air, saving_on(usual_ocean, [11, 21], 5)]))
+  model = from_1850([usual_air, saving_on(usual_ocean, [11, 21], 5)]).played(4)
   var rig = Rig.watching(model, 2200, 30_500)
   rig.expect_stop("1853-10-01", 29_700)
 }
@@ -1245,20 +1239,20 @@ test "monthly saves count when restarts are yearly, whether one component makes 
     saving_on(usual_air, [1]),
     each(usual_ocean, saving_on(usual_ocean, [1])),
   ]
-  var rig = Rig.watching(played(from_1850(components, months: 12), 2), 8800, 38_400, "1 year")
+  var rig = Rig.watching(from_1850(components, months: 12).played(2), 8800, 38_400, "1 year")
   rig.expect_stop("1854-01-01", 31_680)
 }
 
 // It exchanges only on each 1 January, when there's a restart.
 fn with_ice_sheet(computing: Int = 5) -> Model {
-  ice_sheet = Component { step: computing, save: 60, order: :after, days_per_step: 360 }
+  ice_sheet = Component { step: computing, save: 60, saves: :after, days_per_step: 360 }
   from_1850([usual_air, usual_ocean, ice_sheet], months: 12)
 }
 
 fn Rig.yearly(model: Model, now: Int) -> Rig { Rig.watching(model, now, 44_500, "1 year") }
 
 test "exchanges are listed and blamed while an ice sheet waits for next January" {
-  var rig = Rig.yearly(played(with_ice_sheet(), 1), 3601)
+  var rig = Rig.yearly(with_ice_sheet().played(1), 3601)
   expect rig.waiting_caused() == [30m, 0s, 0s]
   expect rig.screen().contains("30m 00s") and rig.screen().contains("Pace not known")
   expect rig.screen("2o").contains("Latest of 180 exchanges")
@@ -1268,10 +1262,8 @@ test "exchanges are listed and blamed while an ice sheet waits for next January"
 // The ocean logs `compute 1853-02-01`, and hangs.
 fn hanging(model: Model, lasts: Duration) -> Model {
   date = model.plan.calendar.parse("1853-02-02")
-  line = played(model).logs[1].find_where(line => line.date == date) else panic("it gets there")
-  var hung = model
-  hung.hang = Hang { component: 1, line, lasts }
-  played(hung)
+  line = model.played(4).logs[1].find_where(line => line.date == date) else panic("it gets there")
+  model.played(4, Hang { component: 1, line, lasts })
 }
 
 test "a hang is seen as soon as it would be without the ice sheet, whether that waits or computes" {
@@ -1300,19 +1292,18 @@ test "a delay between the ice sheet's exchanges puts the predictions back" {
 test "a healthy run isn't stalled, even while it waits for a slow ice sheet" {
   (computing, now, date, finishes) =
     each((5, 22_380, "1856-01-01", 43_560), (9000, 26_900, "1854-01-01", 36_240))
-  var rig = Rig.yearly(played(with_ice_sheet(computing)), now)
+  var rig = Rig.yearly(with_ice_sheet(computing).played(4), now)
   rig.expect_stop(date, finishes)
 }
 
 test "a hang is seen before the ice sheet's pace is known, but waiting for it isn't one" {
-  var model = with_ice_sheet(each(5, 9000))
-  var healthy = Rig.yearly(played(model, 2), 7199 + each(0, 1000))
+  model = with_ice_sheet(each(5, 9000))
+  var healthy = Rig.yearly(model.played(2), 7199 + each(0, 1000))
   expect healthy.screen().contains("Next restart not known until the pace is")
 
   // These are the ocean's `wait 1850-02-21`, and the line with which it leaves that exchange.
   (line, is_named) = each((100, true), (101, false))
-  model.hang = Hang { component: 1, line, lasts: 24h }
-  var rig = Rig.yearly(played(model, 1), 1200)
+  var rig = Rig.yearly(model.played(1, Hang { component: 1, line, lasts: 24h }), 1200)
   expect rig.screen().contains("STALLED")
   expect rig.screen().contains("waiting for ocean\n") == is_named
 }
@@ -1342,8 +1333,8 @@ test "a delay counts even before the exchange that it holds up has been left" {
 
 // The atmosphere computes for 1.3 s a day and the ocean for 0.7 s, and both save for 6 s.
 fn fast_run() -> Model {
-  components: List<Component> = [13, 7].map(step => Component { step, save: 60, order: :after })
-  played(Model.new(components, from_1850([]).plan, tick: 100ms), 81)
+  components: List<Component> = [13, 7].map(step => Component { step, save: 60, saves: :after })
+  Model.new(components, from_1850([]).plan, tick: 100ms).played(81)
 }
 
 const seconds_warning = "Times are in whole seconds, but the logs need fractions of a second"
@@ -1353,10 +1344,10 @@ test "the board warns when whole seconds are too coarse for a fast run" {
   expect rig.all_turns().contains(seconds_warning)
 }
 
-test "it doesn't if the logs have fractions, or the run is slow enough to do without" {
+test "there's no warning of whole seconds if the logs have fractions, or the run is slow enough" {
   (model, now, booking_ends, date, finishes) = each(
     (fast_run(), 3612, 86_400, "2009-06-01", 86_085),
-    (played(from_1850([usual_air, usual_ocean])), 2180, 30_500, "1853-10-01", 29_700),
+    (from_1850([usual_air, usual_ocean]).played(4), 2180, 30_500, "1853-10-01", 29_700),
   )
   var rig = Rig.watching(model, now, booking_ends)
   expect not rig.all_turns().contains("whole seconds")
@@ -1374,13 +1365,13 @@ test "with whole seconds, my stop date is complete within the margin of its time
   var components: List<Component> = [drawn.0, drawn.1].map(own => Component {
     step: own.step,
     save: own.save,
-    order: own.order,
+    saves: own.saves,
     days_per_step: own.days_per_step,
     transfer: own.transfer + 1,
   })
 
   if extra_save is some(ticks) { components[0] = saving_on(components[0], [7, 19], ticks) }
-  model = played(Model.new(components, from_1850([]).plan, tick: 130ms), 12)
+  model = Model.new(components, from_1850([]).plan, tick: 130ms).played(12)
   (first, second) = (model.complete[0], model.complete[1])
   month = second.finished - first.finished
   now = (second.finished + month * Int(look) / 64 - at(0)).seconds() + 5
@@ -1392,7 +1383,7 @@ test "with whole seconds, my stop date is complete within the margin of its time
 }
 
 test "a line with a far-future date is skipped with a warning, and doesn't stop a healthy run" {
-  model = played(from_1850([usual_air, usual_ocean]))
+  model = from_1850([usual_air, usual_ocean]).played(4)
   var rig = Rig.watching(model, 2180, 30_500)
   log = model.log_at(1, at(2180))
   Fs.write_file(
