@@ -28,7 +28,7 @@ test "a new booking is taken up, and a broken run.json is reported" {
   Fs.write_file("run/run.json", "\{")
   opened.refresh()
   expect opened.problems.size == 1 and opened.run == run_of(steady_logs(7))
-  Fs.write_file("run/run.json", config_text(at(5000)))
+  Fs.write_file("run/run.json", config_text(5000))
   opened.refresh()
   expect opened.problems.is_empty() and opened.run == run_of(steady_logs(7), at(5000))
 }

@@ -102,10 +102,37 @@ pub fn steady_logs(days: Size) -> List<Text> {
   coupled_run(List<List<Int>>.filled(days, [9, 4]), 5, 30)
 }
 
+// What a run.json says, in the 360_day calendar. A field that's none is left out.
+pub data RunJson {
+  components: List<Text> = ["atmosphere", "ocean"],
+  start: Text = "1850-01-01",
+  restart_every: Text = "1 month",
+  booking_ends: Int = 30_500,  // In seconds.
+  margin: Text? = none,
+  stop_every: Text? = none,
+  runs_after: Text? = none,  // As JSON.
+}
+
+pub fn RunJson.text(self) -> Text {
+  names = @components.map(name => "\"{name}\"").join(", ")
+  var fields = "\"name\": \"control\", \"components\": [{names}], \"calendar\": \"360_day\", "
+    + "\"start\": \"{@start}\", \"restart_every\": \"{@restart_every}\", "
+    + "\"booking_ends\": \"{at(@booking_ends)}\""
+  if @margin is some(margin) { fields += ", \"margin\": \"{margin}\"" }
+  if @stop_every is some(interval) { fields += ", \"stop_every\": \"{interval}\"" }
+  if @runs_after is some(lists) { fields += ", \"runs_after\": {lists}" }
+  "\{{fields}}"
+}
+
 // The run.json for `run_of`.
-pub fn config_text(booking_ends: Moment = at(1000)) -> Text {
-  `{"name": "control", "components": ["ocean", "ice"], "calendar": "360_day", "margin": "1m", `
-    + `"start": "0000-01-01", "restart_every": "5 days", "booking_ends": "`
-    + "{booking_ends}"
-    + `"}`
+pub const ocean_and_ice = RunJson {
+  components: ["ocean", "ice"],
+  start: "0000-01-01",
+  restart_every: "5 days",
+  booking_ends: 1000,
+  margin: "1m",
+}
+
+pub fn config_text(booking_ends: Int = 1000) -> Text {
+  RunJson { ..ocean_and_ice, booking_ends }.text()
 }

@@ -4,8 +4,8 @@ import io
 import system { FakeDisk }
 import ./entry { Entry, Event }
 import ./pretend { Component, Hang, Model, SaveTiming, SecondExchange }
-import ./samples { at, config_text, coupled_run, day, log_text, steady_logs }
-import ./schedule { Schedule }
+import ./samples { RunJson, at, coupled_run, day, log_text, ocean_and_ice, steady_logs }
+import ./schedule { Interval, Schedule }
 
 with Fs, Disk, FileInfo, FileControl = FakeDisk.new()
 
@@ -13,16 +13,23 @@ const down = "\x1b[B"
 
 type Rig { board: Board, session: ui.Session, now: Moment }
 
+fn write_config(described: RunJson) { Fs.write_file("run/run.json", described.text()) }
+
 fn write_logs(logs: [Text]) {
   Fs.write_file("run/ocean.log", log_text(logs[0]))
   Fs.write_file("run/ice.log", log_text(logs[1]))
 }
 
+// Opens the folder as it stands.
+fn Rig.open(now: Moment) -> Rig {
+  Rig { board: Board.new(Folder.open("run")), session: ui.Session.new((80, 24)), now }
+}
+
 // The times are in seconds.
 fn Rig.new(logs: [Text], now: Int, booking_ends: Int = 1000) -> Rig {
-  Fs.write_file("run/run.json", config_text(at(booking_ends)))
+  write_config(RunJson { ..ocean_and_ice, booking_ends })
   write_logs(logs)
-  Rig { board: Board.new(Folder.open("run")), session: ui.Session.new((80, 24)), now: at(now) }
+  Rig.open(at(now))
 }
 
 // Types the keys and returns the screen, with each run of spaces as one.
@@ -165,7 +172,7 @@ test "the date that a job with fresh logs carries on from isn't marked as missed
 test "a saved date isn't on track once run.json no longer has a restart on it" {
   var rig = Rig.new(steady_logs(7), 100, 860)
   expect rig.screen("s").contains("saved: 0000-02-21 on track")
-  Fs.write_file("run/run.json", config_text(at(2000)).replace("5 days", "1 month"))
+  write_config(RunJson { ..ocean_and_ice, booking_ends: 2000, restart_every: "1 month" })
   rig.session.advance(poll_interval)
   expect rig.screen().contains("saved: 0000-02-21 unconfirmed")
 }
@@ -285,10 +292,7 @@ test "every page can be drawn, whatever the logs go on to say" (days: Jump, line
 
   var rig = Rig.new(["", ""], latest[0].0)
   if each(false, true) {
-    Fs.write_file(
-      "run/run.json",
-      config_text().replace(`"ice"]`, `"ice"], "runs_after": {"ocean": ["ice"]}`),
-    )
+    write_config(RunJson { ..ocean_and_ice, runs_after: `{"ocean": ["ice"]}` })
   }
 
   Fs.write_file("run/ocean.log", logs[0])
@@ -305,44 +309,41 @@ test "a scheduled restart that a component skipped doesn't count, and is reporte
   expect not first_screen(logs, 100).contains("wasn't saved")
 }
 
-// A run from 1850-01-01 with a restart each month, of which four have been played.
-fn monthly(atmosphere: Component, ocean: Component, second: SecondExchange = :on_no_date) -> Model {
-  plan = Schedule { calendar: :equal_months, start: day(1850 * 360), interval: :months(1) }
-  var model = Model.new([atmosphere, ocean], plan)
-  model.second_exchange = second
-  model.play(4)
+// A run from 1850-01-01, which has yet to be played.
+fn from_1850(
+  take components: List<Component>,
+  interval: Interval = :months(1),
+  second_exchange: SecondExchange = :on_no_date,
+  tick: Duration = 1s,
+) -> Model {
+  plan = Schedule { calendar: :equal_months, start: day(1850 * 360), interval }
+  var model = Model.new(components, plan, tick: tick)
+  model.second_exchange = second_exchange
   model
 }
 
 // The ocean always has as much to do as the atmosphere, and saves after the exchange.
 fn evenly_matched(atmosphere: SaveTiming) -> Model {
-  monthly(
+  from_1850([
     Component { step: 20, save: 60, saves: atmosphere },
     Component { step: 20, save: 60, saves: :after },
-  )
+  ]).played(4)
 }
 
 // The ocean is quick to compute and slow to save.
 fn quick_ocean(saves: SaveTiming) -> Model {
-  monthly(Component { step: 20, save: 30, saves }, Component { step: 5, save: 45, saves })
+  from_1850([Component { step: 20, save: 30, saves }, Component { step: 5, save: 45, saves }])
+    .played(4)
 }
 
-// The margin is the usual five minutes.
-fn Rig.watching(model: Model, now: Int, booking_ends: Int, interval: Str = "1 month") -> Rig {
-  names = ["atmosphere", "ocean", "icesheet"].first_items(model.components.size).map(name => name)
-  Fs.write_file(
-    "run/run.json",
-    """
-      \{"name": "control", "components": [{names.map(name => "\"{name}\"").join(", ")}],
-      "calendar": "360_day", "start": "1850-01-01", "restart_every": "{interval}",
-      "booking_ends": "{at(booking_ends)}"}
-      """,
-  )
-  for index, name in names {
+// The logs hold what the model has written by this second.
+fn Rig.watching(model: Model, now: Int, described: RunJson = RunJson {}) -> Rig {
+  write_config(described)
+  for index, name in described.components {
     Fs.write_file("run/{name}.log", model.log_at(index, at(now)))
   }
 
-  Rig { board: Board.new(Folder.open("run")), session: ui.Session.new((80, 24)), now: at(now) }
+  Rig.open(at(now))
 }
 
 // Checks the summary, and what `s` then saves.
@@ -354,7 +355,7 @@ fn Rig.expect_stop(edit self, date: Str, finishes: Int) {
 }
 
 test "a restart costs both saves when one comes before the exchange and one after" {
-  var rig = Rig.watching(evenly_matched(:before), 2360, 31_160)
+  var rig = Rig.watching(evenly_matched(:before), 2360, RunJson { booking_ends: 31_160 })
   summary = rig.screen()
   expect summary.contains("Pace 12.00 simulated years per day")
   expect summary.contains("Next restart 1850-05-01 IN TIME due in 8m 40s")
@@ -368,17 +369,17 @@ test "a restart costs both saves when one comes before the exchange and one afte
 }
 
 test "a slow save costs less when its component would have been waiting" {
-  var after = Rig.watching(quick_ocean(:after), 2090, 30_890)
+  var after = Rig.watching(quick_ocean(:after), 2090, RunJson { booking_ends: 30_890 })
   expect after.screen().contains("Next restart 1850-05-01 IN TIME due in 7m 25s")
   after.expect_stop("1854-01-01", 30_255)
 
-  var before = Rig.watching(quick_ocean(:before), 2090, 30_890)
+  var before = Rig.watching(quick_ocean(:before), 2090, RunJson { booking_ends: 30_890 })
   expect before.screen().contains("Next restart 1850-05-01 IN TIME due in 7m 10s")
   before.expect_stop("1854-01-01", 30_240)
 }
 
 test "saves that are alike cost as long as one of them" {
-  var rig = Rig.watching(evenly_matched(:after), 2180, 30_980)
+  var rig = Rig.watching(evenly_matched(:after), 2180, RunJson { booking_ends: 30_980 })
   rig.expect_stop("1853-11-01", 30_360)
 }
 
@@ -388,31 +389,35 @@ test "the stop date is the same in the middle of a restart" {
     (2850, "1850-05-01 IN TIME due in 30s"),
     (2890, "1850-06-01 IN TIME due in 11m 50s"),
   )
-  var rig = Rig.watching(evenly_matched(:before), now, 31_160)
+  var rig = Rig.watching(evenly_matched(:before), now, RunJson { booking_ends: 31_160 })
   expect rig.screen().contains("Next restart {next}")
   rig.expect_stop("1853-07-01", 30_240)
 }
 
 test "the stop date is the same after either of a date's two exchanges" {
   // Restart n is complete at 630n.
-  model = monthly(
-    Component { step: 4, second_step: 16, save: 30, saves: :after_second },
-    Component { step: 3, second_step: 10, save: 30, saves: :after_second },
-    :on_every_date,
-  )
-  var rig = Rig.watching(model, each(1461, 1466), 86_400)
+  model = from_1850(
+    [
+      Component { step: 4, second_step: 16, save: 30, saves: :after_second },
+      Component { step: 3, second_step: 10, save: 30, saves: :after_second },
+    ],
+    second_exchange: :on_every_date,
+  ).played(4)
+  var rig = Rig.watching(model, each(1461, 1466), RunJson { booking_ends: 86_400 })
   expect rig.screen().contains("Pace 12.00 simulated years per day")
   rig.expect_stop("1861-05-01", 85_680)
 }
 
 test "a restart isn't due at once when the components meet again after saving it" {
   // Restart n is complete at 1000n, so the 20th is a second too late.
-  model = monthly(
-    Component { step: 20, save: 400, saves: :after },
-    Component { step: 10, save: 30, saves: :after },
-    :on_restarts,
-  )
-  var rig = Rig.watching(model, 2610, 20_299)
+  model = from_1850(
+    [
+      Component { step: 20, save: 400, saves: :after },
+      Component { step: 10, save: 30, saves: :after },
+    ],
+    second_exchange: :on_restarts,
+  ).played(4)
+  var rig = Rig.watching(model, 2610, RunJson { booking_ends: 20_299 })
   expect rig.screen().contains("Next restart 1850-04-01 IN TIME due in 6m 30s")
   rig.expect_stop("1851-08-01", 19_000)
 }
@@ -420,22 +425,18 @@ test "a restart isn't due at once when the components meet again after saving it
 test "a pause after each save is part of what a restart costs" {
   // A year takes 720 s, then its save 30 s and the pause 20 s, so restart n is complete at
   // 770n - 20.
-  var model = Model.new(
-    [
-      Component { step: 2, save: 30, saves: :after, pause: 20 },
-      Component { step: 1, save: 30, saves: :after, pause: 20 },
-    ],
-    Schedule { calendar: :equal_months, start: day(1850 * 360), interval: :months(12) },
-  )
-  model.play(3)
-  var rig = Rig.watching(model, each(1560, 1820), 86_400, interval: "1 year")
+  components: List<Component> =
+    [2, 1].map(step => Component { step, save: 30, saves: :after, pause: 20 })
+  model = from_1850(components, :months(12)).played(3)
+  described = RunJson { restart_every: "1 year", booking_ends: 86_400 }
+  var rig = Rig.watching(model, each(1560, 1820), described)
   rig.expect_stop("1961-01-01", 85_450)
 }
 
 test "a saved date that allowed for only one of the saves is at risk" {
-  var alike = Rig.watching(evenly_matched(:after), 2180, 30_980)
+  var alike = Rig.watching(evenly_matched(:after), 2180, RunJson { booking_ends: 30_980 })
   _ = alike.screen("s")
-  var rig = Rig.watching(evenly_matched(:before), 2360, 31_160)
+  var rig = Rig.watching(evenly_matched(:before), 2360, RunJson { booking_ends: 31_160 })
   expect rig.screen().contains("saved: 1853-11-01 AT RISK")
   rig.expect_stop("1853-07-01", 30_240)
 }
@@ -443,7 +444,7 @@ test "a saved date that allowed for only one of the saves is at risk" {
 test "the board warns until it has timed a restart in full" {
   // The ocean has yet to save at 670 s. At 725 s, the next exchange is still to come.
   (now, warns) = each((670, true), (725, true), (740, false))
-  var rig = Rig.watching(evenly_matched(:before), now, 31_160)
+  var rig = Rig.watching(evenly_matched(:before), now, RunJson { booking_ends: 31_160 })
   expect rig.screen().contains("No restart has been timed in full yet") == warns
 }
 
@@ -452,56 +453,56 @@ test "a new job goes by what the old job's restarts cost" {
   model.kill(at(2360))
   model.launch(at(10_000), 1850 * 360 + 90)
   model.play(1)
-  var rig = Rig.watching(model, 10_200, 39_000)
+  var rig = Rig.watching(model, 10_200, RunJson { booking_ends: 39_000 })
   expect rig.screen().contains("Next restart 1850-05-01 IN TIME due in 8m 40s")
   rig.expect_stop("1853-07-01", 38_080)
 }
 
 test "a slow atmosphere that couples more often than the ocean isn't said to be saving" {
-  model = monthly(
+  model = from_1850([
     Component { step: 5, save: 30, saves: :after },
     Component { step: 12, save: 30, saves: :after, days_per_step: 5 },
-  )
-  var rig = Rig.watching(model, 60, 10_000)
+  ]).played(4)
+  var rig = Rig.watching(model, 60, RunJson { booking_ends: 10_000 })
   expect rig.screen("2").contains("1850-01-06 1970-01-01 00:00:25 13s atmosphere computing")
 }
 
 test "a preview allows for a save that the quicker component would have to wait for" {
   // A day would take the ocean's 5 s, but the one with a restart would still take 50 s.
-  var rig = Rig.watching(quick_ocean(:after), 2090, 30_890)
+  var rig = Rig.watching(quick_ocean(:after), 2090, RunJson { booking_ends: 30_890 })
   expect rig.screen("4" + "+".repeat(20)).contains("Final restart 1854-02-01 1862-07-01")
 }
 
 test "a preview takes nothing off computing that's been done already" {
   // The ocean is 10 s from the end of its month, so 1850-05-01 can't be complete before 4,118 s.
-  model = monthly(
+  model = from_1850([
     Component { step: 1, save: 30, saves: :after },
     Component { step: 1000, save: 30, saves: :after, days_per_step: 30 },
-  )
-  var rig = Rig.watching(model, 4080, 4110)
+  ]).played(4)
+  var rig = Rig.watching(model, 4080, RunJson { booking_ends: 4110 })
   expect rig.screen("4").contains("If ocean computed in 20% less time")
   expect rig.screen().contains("Next restart TOO LATE TOO LATE")
 }
 
 test "a preview says when only the restarts would be quicker" {
-  var rig = Rig.watching(evenly_matched(:before), 2360, 31_160)
+  var rig = Rig.watching(evenly_matched(:before), 2360, RunJson { booking_ends: 31_160 })
   expect rig.screen("4").contains("No gain in pace, but each restart would cost 4.0s less.")
 }
 
 test "a preview promises no more than is left to cut, if the sampled restart had slower steps" {
   // In the old job, a quicker ocean would have hidden 200 s of its save. But it now computes for
   // only 300 s a month, of which a fifth is 60 s.
-  var model = monthly(
+  var model = from_1850([
     Component { step: 1000, save: 0, saves: :before },
     Component { step: 1000, save: 600, saves: :before },
-  )
+  ]).played(4)
   for edit component in model.components { component.step = 10 }
   model.launch(at(200_000), 1850 * 360 + 120)
   model.play(1)
 
   // Restarts are 900 s apart, so the 14th is just in time.
   // The 15th would be too, if there were 20 s more than the 880 s to cut before it.
-  var rig = Rig.watching(model, 200_100, 212_600)
+  var rig = Rig.watching(model, 200_100, RunJson { booking_ends: 212_600 })
   screen = rig.screen("4" + down)
   expect screen.contains("Final restart 1851-07-01 1851-07-01")
   expect screen.contains("each restart would cost 1m 00s")
@@ -509,11 +510,11 @@ test "a preview promises no more than is left to cut, if the sampled restart had
 
 test "a preview takes nothing off computing that was done around a damaged line" {
   // The ocean has finished its month, and its save makes 1850-05-01 complete at 4,120 s.
-  model = monthly(
+  model = from_1850([
     Component { step: 1, save: 0, saves: :before },
     Component { step: 1000, save: 30, saves: :before, days_per_step: 30 },
-  )
-  var rig = Rig.watching(model, 4100, 4110)
+  ]).played(4)
+  var rig = Rig.watching(model, 4100, RunJson { booking_ends: 4110 })
   save_line = "{at(4090)} save"
   Fs.write_file("run/ocean.log", model.log_at(1, at(4100)).replace(save_line, "oops\n" + save_line))
   _ = rig.screen("4")
@@ -525,17 +526,17 @@ test "a preview takes nothing off computing that was done around a damaged line"
 test "the preview goes on when run.json loses the chosen component" {
   var rig = Rig.new(steady_logs(7), 100)
   expect rig.screen("4" + down).contains("If ice computed")
-  Fs.write_file("run/run.json", config_text().replace(`, "ice"`, ""))
+  write_config(RunJson { ..ocean_and_ice, components: ["ocean"] })
   rig.session.advance(poll_interval)
   expect rig.screen().contains("If ocean computed")
 }
 
 // The atmosphere computes for twice as long as the ocean, and each takes a second to start.
 fn uneven(transfer: Int = 0) -> Model {
-  monthly(
+  from_1850([
     Component { step: 20, save: 60, saves: :after, startup: 1, transfer },
     Component { step: 10, save: 60, saves: :after, startup: 1, transfer },
-  )
+  ]).played(4)
 }
 
 // Each log as far as its `wait` for the exchange that ends this many days.
@@ -547,12 +548,14 @@ fn lines_until(model: Model, days: Int) -> List<List<Entry>> {
 }
 
 // The atmosphere has just written its last line, and the booking has 8 hours left.
-fn Rig.reading(model: Model, logs: [List<Entry>]) -> Rig {
-  now = (logs[0][logs[0].size - 1].time - at(0)).seconds()
-  var rig = Rig.watching(model, now, now + 8 * 3600)
-  Fs.write_file("run/atmosphere.log", model.text(logs[0]))
-  Fs.write_file("run/ocean.log", model.text(logs[1]))
-  Rig { ..rig, board: Board.new(Folder.open("run")) }
+fn Rig.reading(model: Model, logs: [List<Entry>], described: RunJson = RunJson {}) -> Rig {
+  now = logs[0][logs[0].size - 1].time
+  write_config(RunJson { ..described, booking_ends: (now + 8h).seconds() })
+  for index, name in described.components {
+    Fs.write_file("run/{name}.log", model.text(logs[index]))
+  }
+
+  Rig.open(now)
 }
 
 // Enough screens for each warning to have had its turn.
@@ -660,14 +663,8 @@ test "whatever the run and its clocks, the board warns of just the gap that the 
     transfer: own.transfer + 1,
   })
 
-  var model = Model.new(components, Schedule {
-    calendar: :equal_months,
-    start: day(1850 * 360),
-    interval: :days(6),
-  })
-
-  if meets_twice { model.second_exchange = :on_every_date }
-  model.play(3)
+  model = from_1850(components, :days(6), if meets_twice { :on_every_date } else { :on_no_date })
+    .played(3)
   whole = lines_until(model, 18)
   logs = [whole[0], skewed(whole[1], 1s * skew)]
 
@@ -699,13 +696,8 @@ fn Rig.offset_by(offset: Int, margin: Str = "5m") -> Rig {
   model = uneven()
   logs =
     lines_until(model, 100).map(log => log.map(line => Entry { ..line, date: line.date + offset }))
-  var rig = Rig.reading(model, logs)
   start = model.plan.calendar.format(model.plan.start + offset)
-  described = Fs.files["run/run.json"].utf8_lossy()
-    .replace(`"1850-01-01"`, "\"{start}\", \"margin\": \"{margin}\"")
-  Fs.write_file("run/run.json", described)
-  rig.board.folder.refresh()
-  rig
+  Rig.reading(model, logs, RunJson { start, margin })
 }
 
 fn Rig.stop_row(edit self, keys: Str = "") -> Text { @screen(keys).lines()[6] }
@@ -782,23 +774,11 @@ fn Layout.usual(ocean: Int = 10, save: Int = 60, saves: SaveTiming = :before) ->
   }
 }
 
-fn Layout.model(self) -> Model {
-  plan = Schedule { calendar: :equal_months, start: day(1850 * 360), interval: :months(1) }
-  var model = Model.new(@components, plan)
-  model.play(6)
-  model
-}
+fn Layout.model(self) -> Model { from_1850(@components).played(6) }
 
-fn Layout.write_config(self, booking_ends: Int = 30_500) {
-  names = layout_names[..@components.size].map(name => "\"{name}\"").join(", ")
-  Fs.write_file(
-    "run/run.json",
-    """
-      \{"name": "control", "components": [{names}], "runs_after": {@runs_after},
-      "calendar": "360_day", "start": "1850-01-01", "restart_every": "1 month",
-      "booking_ends": "{at(booking_ends)}"}
-      """,
-  )
+fn Layout.described(self, booking_ends: Int = 30_500) -> RunJson {
+  names: List<Text> = layout_names[..@components.size].map(name => "{name}")
+  RunJson { components: names, runs_after: @runs_after, booking_ends }
 }
 
 // The last of them has just left the exchange that ends this many days.
@@ -808,13 +788,7 @@ fn Layout.after_days(self, days: Int, booking_ends: Int = 30_500) -> Rig {
 }
 
 fn Layout.seen_at(self, now: Int, booking_ends: Int = 30_500) -> Rig {
-  @write_config(booking_ends)
-  model = @model()
-  for index in 0..@components.size {
-    Fs.write_file("run/{layout_names[index]}.log", model.log_at(index, at(now)))
-  }
-
-  Rig { board: Board.new(Folder.open("run")), session: ui.Session.new((80, 24)), now: at(now) }
+  Rig.watching(@model(), now, @described(booking_ends))
 }
 
 fn Rig.waiting_listed(self) -> List<Duration> {
@@ -886,7 +860,7 @@ test "a chain goes all the way back, and the transfer is nobody's fault" {
 test "an order takes effect for past exchanges when it's added while the board is open" {
   var rig = Layout { ..Layout.usual(), runs_after: each(`{}`, `{"atmosphere": []}`) }.after_days(10)
   expect rig.screen().contains("Bottleneck atmosphere kept")
-  Layout.usual().write_config()
+  write_config(Layout.usual().described())
   rig.session.advance(poll_interval)
   expect rig.screen().contains("Bottleneck ice kept others waiting at 10 of the last 10 exchanges")
 }
@@ -917,14 +891,13 @@ test "components that really run side by side are treated so, and the board warn
 
 test "the warning about an order comes only once it counts at fewer than half of the steps" {
   var layout = Layout.usual()
-  plan = Schedule { calendar: :equal_months, start: day(1850 * 360), interval: :days(1) }
-  var model = Model.new(layout.components.map(own => Component { ..own, save: 0 }), plan)
+  var model = from_1850(layout.components.map(own => Component { ..own, save: 0 }), :days(1))
   model.play(5)
   model.components[0].runs_after = []
   (days, warns) = each((5, false), (6, true))
   model.play(days)
   model.stop()
-  layout.write_config()
+  write_config(layout.described())
   for index in 0..3 {
     Fs.write_file("run/{layout_names[index]}.log", model.text(model.logs[index]))
   }
@@ -1048,21 +1021,9 @@ fn four_years(months_in: Int = 0) -> Model {
   model
 }
 
-fn write_archived(model: Model, stop_every: Str?, booking_ends: Int = 30_500) {
-  field: Text = stop_every.map(interval => ", \"stop_every\": \"{interval}\"") else ""
-  Fs.write_file(
-    "run/run.json",
-    """
-      \{"name": "control", "components": ["atmosphere", "ocean"], "calendar": "360_day",
-      "start": "{model.plan.calendar.format(model.plan.start)}", "restart_every": "1 month",
-      "booking_ends": "{at(booking_ends)}"{field}}
-      """,
-  )
-}
-
 // Both have just logged `compute` for this date.
 fn Rig.archiving(
-  stop_every: Str? = "1 year",
+  stop_every: Text? = "1 year",
   booking_ends: Int = 30_500,
   date: Str = "1850-04-11",
   model: Model = four_years(),
@@ -1070,10 +1031,8 @@ fn Rig.archiving(
   reached = model.plan.calendar.parse(date)
   line = model.logs[0].last_where(line => line.event is :compute and line.date == reached)
   now = (line else panic("the run is too short")).time
-  write_archived(model, stop_every, booking_ends)
-  Fs.write_file("run/atmosphere.log", model.log_at(0, now))
-  Fs.write_file("run/ocean.log", model.log_at(1, now))
-  Rig { board: Board.new(Folder.open("run")), session: ui.Session.new((80, 24)), now }
+  start = model.plan.calendar.format(model.plan.start)
+  Rig.watching(model, now.seconds(), RunJson { start, stop_every, booking_ends })
 }
 
 // The warning that names stop_every, whichever turn it takes.
@@ -1141,9 +1100,7 @@ test "a job that stopped at the end of a year is complete there" {
   var model = uneven()
   model.play(32)
   model.stop()
-  var rig = Rig.watching(model, 23_761, 30_500)
-  write_archived(model, "1 year")
-  rig.board.folder.refresh()
+  var rig = Rig.watching(model, 23_761, RunJson { stop_every: "1 year" })
   expect rig.stop_row() == "Stop at 1853-01-01 (complete)" and rig.stop_warning() is none
 }
 
@@ -1179,7 +1136,7 @@ test "stop_every takes effect while the board is open, and leaves the saved date
   rig.expect_stop("1853-10-01", 29_701)
   expect rig.stop_warning() is none
   before = copy Fs.files["run/stop.json"]
-  write_archived(four_years(), "1 year")
+  write_config(RunJson { stop_every: "1 year" })
   rig.session.advance(poll_interval)
   expect rig.stop_row() == "Stop at 1853-01-01 (margin 5m 00s) saved: 1853-10-01 on track"
   expect Fs.files["run/stop.json"] == before
@@ -1211,26 +1168,20 @@ test "nothing else on the screen depends on stop_every" {
 const usual_air = Component { step: 20, save: 60, saves: :after }
 const usual_ocean = Component { step: 10, save: 60, saves: :after }
 
-// A run from 1850-01-01 that restarts after this many months, and has yet to be played.
-fn from_1850(take components: List<Component>, months: Int = 1) -> Model {
-  plan = Schedule { calendar: :equal_months, start: day(1850 * 360), interval: :months(months) }
-  Model.new(components, plan)
-}
-
 fn saving_on(component: Component, take days: List<Int>, seconds: Int = 60) -> Component {
   Component { ..component, extras: :days_of_month(days), extra_save: seconds }
 }
 
 test "saves between restarts put the predictions back, and stay out of the pace" {
   model = from_1850([saving_on(usual_air, [11, 21]), usual_ocean]).played(4)
-  var rig = Rig.watching(model, 2620, 30_500)
+  var rig = Rig.watching(model, 2620)
   expect rig.screen().contains("Pace 12.00") and rig.screen().contains("Final restart 1853-04-01")
   rig.expect_stop("1853-03-01", 29_640)
 }
 
 test "saves between restarts cost nothing if they hold nobody up" {
   model = from_1850([usual_air, saving_on(usual_ocean, [11, 21], 5)]).played(4)
-  var rig = Rig.watching(model, 2200, 30_500)
+  var rig = Rig.watching(model, 2200)
   rig.expect_stop("1853-10-01", 29_700)
 }
 
@@ -1239,17 +1190,23 @@ test "monthly saves count when restarts are yearly, whether one component makes 
     saving_on(usual_air, [1]),
     each(usual_ocean, saving_on(usual_ocean, [1])),
   ]
-  var rig = Rig.watching(from_1850(components, months: 12).played(2), 8800, 38_400, "1 year")
+  described = RunJson { restart_every: "1 year", booking_ends: 38_400 }
+  var rig = Rig.watching(from_1850(components, :months(12)).played(2), 8800, described)
   rig.expect_stop("1854-01-01", 31_680)
 }
 
 // It exchanges only on each 1 January, when there's a restart.
 fn with_ice_sheet(computing: Int = 5) -> Model {
   ice_sheet = Component { step: computing, save: 60, saves: :after, days_per_step: 360 }
-  from_1850([usual_air, usual_ocean, ice_sheet], months: 12)
+  from_1850([usual_air, usual_ocean, ice_sheet], :months(12))
 }
 
-fn Rig.yearly(model: Model, now: Int) -> Rig { Rig.watching(model, now, 44_500, "1 year") }
+// The model may have the ice sheet or not.
+fn Rig.yearly(model: Model, now: Int, booking_ends: Int = 44_500) -> Rig {
+  names: List<Text> = ["atmosphere", "ocean", "icesheet"]
+  components = copy names[..model.components.size]
+  Rig.watching(model, now, RunJson { components, restart_every: "1 year", booking_ends })
+}
 
 test "exchanges are listed and blamed while an ice sheet waits for next January" {
   var rig = Rig.yearly(with_ice_sheet().played(1), 3601)
@@ -1268,7 +1225,7 @@ fn hanging(model: Model, lasts: Duration) -> Model {
 
 test "a hang is seen as soon as it would be without the ice sheet, whether that waits or computes" {
   (model, hung_at) = each(
-    (from_1850([usual_air, usual_ocean], months: 12), 22_380),
+    (from_1850([usual_air, usual_ocean], :months(12)), 22_380),
     (with_ice_sheet(), 22_380),
     (with_ice_sheet(9000), 27_780),
   )
@@ -1334,13 +1291,16 @@ test "a delay counts even before the exchange that it holds up has been left" {
 // The atmosphere computes for 1.3 s a day and the ocean for 0.7 s, and both save for 6 s.
 fn fast_run() -> Model {
   components: List<Component> = [13, 7].map(step => Component { step, save: 60, saves: :after })
-  Model.new(components, from_1850([]).plan, tick: 100ms).played(81)
+  from_1850(components, tick: 100ms).played(81)
 }
 
 const seconds_warning = "Times are in whole seconds, but the logs need fractions of a second"
 
 test "the board warns when whole seconds are too coarse for a fast run" {
-  var rig = Rig.watching(fast_run().in_whole_seconds(), each(3612, 3614, 3615), 86_400)
+  var rig = Rig.watching(fast_run().in_whole_seconds(), each(3612, 3614, 3615), RunJson {
+    booking_ends: 86_400,
+  })
+
   expect rig.all_turns().contains(seconds_warning)
 }
 
@@ -1349,7 +1309,7 @@ test "there's no warning of whole seconds if the logs have fractions, or the run
     (fast_run(), 3612, 86_400, "2009-06-01", 86_085),
     (from_1850([usual_air, usual_ocean]).played(4), 2180, 30_500, "1853-10-01", 29_700),
   )
-  var rig = Rig.watching(model, now, booking_ends)
+  var rig = Rig.watching(model, now, RunJson { booking_ends })
   expect not rig.all_turns().contains("whole seconds")
   rig.expect_stop(date, finishes)
 }
@@ -1371,12 +1331,13 @@ test "with whole seconds, my stop date is complete within the margin of its time
   })
 
   if extra_save is some(ticks) { components[0] = saving_on(components[0], [7, 19], ticks) }
-  model = Model.new(components, from_1850([]).plan, tick: 130ms).played(12)
+  model = from_1850(components, tick: 130ms).played(12)
   (first, second) = (model.complete[0], model.complete[1])
   month = second.finished - first.finished
   now = (second.finished + month * Int(look) / 64 - at(0)).seconds() + 5
 
-  var rig = Rig.watching(model.in_whole_seconds(), now, now + 3600 * hours)
+  var rig =
+    Rig.watching(model.in_whole_seconds(), now, RunJson { booking_ends: now + 3600 * hours })
   told = stop.recommend(rig.board.folder.run, rig.now) else panic("there's no date")
   real = first.finished + month * ((told.date - first.date) / day(30))
   expect -5m <= real - told.finished <= 5m or rig.all_turns().contains(seconds_warning)
@@ -1384,7 +1345,7 @@ test "with whole seconds, my stop date is complete within the margin of its time
 
 test "a line with a far-future date is skipped with a warning, and doesn't stop a healthy run" {
   model = from_1850([usual_air, usual_ocean]).played(4)
-  var rig = Rig.watching(model, 2180, 30_500)
+  var rig = Rig.watching(model, 2180)
   log = model.log_at(1, at(2180))
   Fs.write_file(
     "run/ocean.log",
