@@ -5,45 +5,119 @@ import system { FakeDisk }
 import ./entry { Entry, Event }
 import ./pretend { Component, Hang, Model, SaveTiming, SecondExchange }
 import ./samples { RunJson, at, coupled_run, day, log_text, ocean_and_ice, steady_logs }
-import ./schedule { Interval, Schedule }
+import ./schedule { Schedule }
+import ./screens/runs {
+  evenly_matched, from_1850, lines_until, quick_ocean, saving_on, uneven, usual_air, usual_ocean,
+}
 
 with Fs, Disk, FileInfo, FileControl = FakeDisk.new()
 
-const down = "\x1b[B"
+pub const down = "\x1b[B"
 
-type Rig { board: Board, session: ui.Session, now: Moment }
+pub type Rig { board: Board, pub session: ui.Session, pub now: Moment }
 
-fn write_config(described: RunJson) { Fs.write_file("run/run.json", described.text()) }
+pub fn write_config(described: RunJson) { Fs.write_file("run/run.json", described.text()) }
 
-fn write_logs(logs: [Text]) {
+// Writes the scripts as the logs of `ocean_and_ice`.
+pub fn write_logs(logs: [Text]) {
   Fs.write_file("run/ocean.log", log_text(logs[0]))
   Fs.write_file("run/ice.log", log_text(logs[1]))
 }
 
+pub fn write_stop(date: Str) {
+  Fs.write_file(
+    "run/stop.json",
+    """
+      \{"stop_date": "{date}", "calendar": "360_day", "is_complete": false,
+      "save_finishes": "{at(0)}", "booking_ends": "{at(0)}", "recommended_at": "{at(0)}"}
+      """,
+  )
+}
+
 // Opens the folder as it stands.
-fn Rig.open(now: Moment) -> Rig {
+pub fn Rig.open(now: Moment) -> Rig {
   Rig { board: Board.new(Folder.open("run")), session: ui.Session.new((80, 24)), now }
 }
 
-// The times are in seconds.
-fn Rig.new(logs: [Text], now: Int, booking_ends: Int = 1000) -> Rig {
+// Watches scripts for `ocean_and_ice`. The times are in seconds.
+pub fn Rig.new(logs: [Text], now: Int, booking_ends: Int = 1000) -> Rig {
   write_config(RunJson { ..ocean_and_ice, booking_ends })
   write_logs(logs)
   Rig.open(at(now))
 }
 
+// The logs hold what the model has written by this second.
+pub fn Rig.watching(model: Model, now: Int, described: RunJson = RunJson {}) -> Rig {
+  write_config(described)
+  for index, name in described.components {
+    Fs.write_file("run/{name}.log", model.log_at(index, at(now)))
+  }
+
+  Rig.open(at(now))
+}
+
+// The first component has just written its last line, and the booking has 8 hours left.
+pub fn Rig.reading(model: Model, logs: [List<Entry>], described: RunJson = RunJson {}) -> Rig {
+  now = logs[0][logs[0].size - 1].time
+  write_config(RunJson { ..described, booking_ends: (now + 8h).seconds() })
+  for index, name in described.components {
+    Fs.write_file("run/{name}.log", model.text(logs[index]))
+  }
+
+  Rig.open(now)
+}
+
+pub fn Rig.run(self) -> read Run { @board.folder.run }
+
+// Reads the folder again at once.
+pub fn Rig.refresh(edit self) { @board.folder.refresh() }
+
+// Waits until the next screen will read the folder again.
+pub fn Rig.poll(edit self) { @session.advance(poll_interval) }
+
+pub fn Rig.outlast_notice(edit self) { @session.advance(notice_time) }
+
+pub fn Rig.choose_trial(edit self, component: Size, percent: Percent) {
+  @board.trial = Trial { component, percent }
+}
+
 // Types the keys and returns the screen, with each run of spaces as one.
-fn Rig.screen(edit self, keys: Str = "") -> Text {
+pub fn Rig.screen(edit self, keys: Str = "") -> Text {
   @session.send_keys(keys)
   frame =
     @session.render((edit provider) => with ui.View = edit provider { show(edit @board, @now) })
   frame.text().lines().map(line => line.words().list().join(" ")).join("\n")
 }
 
-fn first_screen(logs: [Text], now: Int, booking_ends: Int = 1000, keys: Str = "") -> Text {
+pub fn first_screen(logs: [Text], now: Int, booking_ends: Int = 1000, keys: Str = "") -> Text {
   var rig = Rig.new(logs, now, booking_ends)
   rig.screen(keys)
 }
+
+// Enough screens for each warning to have had its turn.
+pub fn Rig.all_turns(edit self) -> Text {
+  var screens = ""
+  for _ in 0..4 {
+    screens += @screen() + "\n"
+    @session.advance(3s)
+  }
+
+  screens
+}
+
+// The "Stop at" row.
+pub fn Rig.stop_row(edit self, keys: Str = "") -> Text { @screen(keys).lines()[6] }
+
+// Checks the summary, and what `s` then saves.
+pub fn Rig.expect_stop(edit self, date: Str, finishes: Int) {
+  expect @screen("s").contains("Stop at {date} (margin 5m 00s) saved: {date} on track")
+  saved = Fs.files["run/stop.json"]
+  expect saved.contains(`"stop_date": "` + date)
+  expect saved.contains(`"save_finishes": "` + "{at(finishes)}")
+}
+
+// The waiting that each component has caused in this job.
+pub fn Rig.waiting_caused(self) -> List<Duration> { @run().history.blame.map(one => one.waiting) }
 
 test "the summary gives the pace, the bottleneck and the restarts" {
   expect first_screen(steady_logs(7), 100).lines()[..6] == [
@@ -93,7 +167,7 @@ test "the board follows the logs, and warns of a bad line" {
   expect rig.screen().contains("Pace not known")
   write_logs(steady_logs(7))
   Fs.write_file("run/ice.log", log_text(steady_logs(7)[1]) + "Segmentation fault\n")
-  rig.session.advance(poll_interval)
+  rig.poll()
   expect rig.screen().contains("Pace 24.00")
   expect rig.screen()
     .contains("ice.log:19: expected a time, an event and a model date (1 line skipped)")
@@ -112,7 +186,7 @@ test "a wait whose line is damaged isn't shown as computing while it goes on" {
   var rig = Rig.new(logs, 107)
   Fs.write_file("run/ice.log", log_text(logs[1]) + "1970-01-01T00:01:44Z wa\n")
   _ = rig.screen()
-  rig.session.advance(poll_interval)
+  rig.poll()
   expect rig.screen().contains("ice 0000-01-08 not known, since a line was skipped")
   expect rig.screen().contains("ocean 0000-01-08 computing for 7.0s")
 }
@@ -131,11 +205,11 @@ test "the selected exchange stays selected as others arrive, until its log is re
   var rig = Rig.new(coupled_run([[9, 4], [9, 40]]), 51)
   expect rig.screen(each("2", "2o") + down).contains("On the way to 0000-01-02")
   write_logs(coupled_run([[9, 4], [9, 40], [99, 1]]))
-  rig.session.advance(poll_interval)
+  rig.poll()
   expect rig.screen().contains("of 3 exchanges")
     and rig.screen().contains("On the way to 0000-01-02")
   write_logs(["", ""])
-  rig.session.advance(poll_interval)
+  rig.poll()
   expect rig.screen().contains("No exchange has been logged yet.")
 }
 
@@ -143,7 +217,7 @@ test "s saves the recommended date, and the board warns when a slowdown puts it 
   var rig = Rig.new(steady_logs(7), 100, 860)
   expect rig.screen("s").contains("Saved 0000-02-21 in stop.json")
   expect rig.screen().contains("Stop at 0000-02-21 (margin 1m 00s) saved: 0000-02-21 on track")
-  rig.session.advance(notice_time)
+  rig.outlast_notice()
   expect rig.screen().contains("q quit")
 
   // Another board, opened a little later, finds the saved date.
@@ -173,7 +247,7 @@ test "a saved date isn't on track once run.json no longer has a restart on it" {
   var rig = Rig.new(steady_logs(7), 100, 860)
   expect rig.screen("s").contains("saved: 0000-02-21 on track")
   write_config(RunJson { ..ocean_and_ice, booking_ends: 2000, restart_every: "1 month" })
-  rig.session.advance(poll_interval)
+  rig.poll()
   expect rig.screen().contains("saved: 0000-02-21 unconfirmed")
 }
 
@@ -297,7 +371,7 @@ test "every page can be drawn, whatever the logs go on to say" (days: Jump, line
 
   Fs.write_file("run/ocean.log", logs[0])
   Fs.write_file("run/ice.log", logs[1])
-  rig.board.folder.refresh()
+  rig.refresh()
   for keys in ["s", "2", "o", "3", "4", down] { expect rig.screen(keys).contains("Stop at") }
 }
 
@@ -307,51 +381,6 @@ test "a scheduled restart that a component skipped doesn't count, and is reporte
   expect screen.contains("no date has been saved by every component")
   expect screen.contains("The restart at 0000-01-06 wasn't saved by ice")
   expect not first_screen(logs, 100).contains("wasn't saved")
-}
-
-// A run from 1850-01-01, which has yet to be played.
-fn from_1850(
-  take components: List<Component>,
-  interval: Interval = :months(1),
-  second_exchange: SecondExchange = :on_no_date,
-  tick: Duration = 1s,
-) -> Model {
-  plan = Schedule { calendar: :equal_months, start: day(1850 * 360), interval }
-  var model = Model.new(components, plan, tick: tick)
-  model.second_exchange = second_exchange
-  model
-}
-
-// The ocean always has as much to do as the atmosphere, and saves after the exchange.
-fn evenly_matched(atmosphere: SaveTiming) -> Model {
-  from_1850([
-    Component { step: 20, save: 60, saves: atmosphere },
-    Component { step: 20, save: 60, saves: :after },
-  ]).played(4)
-}
-
-// The ocean is quick to compute and slow to save.
-fn quick_ocean(saves: SaveTiming) -> Model {
-  from_1850([Component { step: 20, save: 30, saves }, Component { step: 5, save: 45, saves }])
-    .played(4)
-}
-
-// The logs hold what the model has written by this second.
-fn Rig.watching(model: Model, now: Int, described: RunJson = RunJson {}) -> Rig {
-  write_config(described)
-  for index, name in described.components {
-    Fs.write_file("run/{name}.log", model.log_at(index, at(now)))
-  }
-
-  Rig.open(at(now))
-}
-
-// Checks the summary, and what `s` then saves.
-fn Rig.expect_stop(edit self, date: Str, finishes: Int) {
-  expect @screen("s").contains("Stop at {date} (margin 5m 00s) saved: {date} on track")
-  saved = Fs.files["run/stop.json"]
-  expect saved.contains(`"stop_date": "` + date)
-  expect saved.contains(`"save_finishes": "` + "{at(finishes)}")
 }
 
 test "a restart costs both saves when one comes before the exchange and one after" {
@@ -518,7 +547,7 @@ test "a preview takes nothing off computing that was done around a damaged line"
   save_line = "{at(4090)} save"
   Fs.write_file("run/ocean.log", model.log_at(1, at(4100)).replace(save_line, "oops\n" + save_line))
   _ = rig.screen("4")
-  rig.session.advance(poll_interval)
+  rig.poll()
   expect rig.screen().contains("1 line skipped") and rig.screen().contains("If ocean computed")
   expect rig.screen().contains("Next restart TOO LATE TOO LATE")
 }
@@ -527,46 +556,8 @@ test "the preview goes on when run.json loses the chosen component" {
   var rig = Rig.new(steady_logs(7), 100)
   expect rig.screen("4" + down).contains("If ice computed")
   write_config(RunJson { ..ocean_and_ice, components: ["ocean"] })
-  rig.session.advance(poll_interval)
+  rig.poll()
   expect rig.screen().contains("If ocean computed")
-}
-
-// The atmosphere computes for twice as long as the ocean, and each takes a second to start.
-fn uneven(transfer: Int = 0) -> Model {
-  from_1850([
-    Component { step: 20, save: 60, saves: :after, startup: 1, transfer },
-    Component { step: 10, save: 60, saves: :after, startup: 1, transfer },
-  ]).played(4)
-}
-
-// Each log as far as its `wait` for the exchange that ends this many days.
-fn lines_until(model: Model, days: Int) -> List<List<Entry>> {
-  model.logs.map(log => {
-    end = log.find_where(line => line.event is :wait and line.date == model.plan.start + day(days))
-    copy log[..(end else panic("the run is too short")) + 1]
-  })
-}
-
-// The atmosphere has just written its last line, and the booking has 8 hours left.
-fn Rig.reading(model: Model, logs: [List<Entry>], described: RunJson = RunJson {}) -> Rig {
-  now = logs[0][logs[0].size - 1].time
-  write_config(RunJson { ..described, booking_ends: (now + 8h).seconds() })
-  for index, name in described.components {
-    Fs.write_file("run/{name}.log", model.text(logs[index]))
-  }
-
-  Rig.open(now)
-}
-
-// Enough screens for each warning to have had its turn.
-fn Rig.all_turns(edit self) -> Text {
-  var screens = ""
-  for _ in 0..4 {
-    screens += @screen() + "\n"
-    @session.advance(3s)
-  }
-
-  screens
 }
 
 test "a wait whose line is missing isn't charged as computing, and the board says where" {
@@ -574,7 +565,7 @@ test "a wait whose line is missing isn't charged as computing, and the board say
   var logs = lines_until(model, 10)
   _ = logs[1].remove(10)
   var rig = Rig.reading(model, logs)
-  ocean = rig.board.folder.run.timelines[1].totals
+  ocean = rig.run().timelines[1].totals
   expect ocean == Times { computing: 90s, waiting: 80s, other: 21s }
   screens = rig.all_turns()
   expect screens.contains("47% 42% 0%") and screens.contains("Pace 12.00")
@@ -681,16 +672,6 @@ test "whatever the run and its clocks, the board warns of just the gap that the 
     or screens.contains("{names[behind]} left {duration(gap)} before {names[ahead]} arrived")
 }
 
-fn write_stop(date: Str) {
-  Fs.write_file(
-    "run/stop.json",
-    """
-      \{"stop_date": "{date}", "calendar": "360_day", "is_complete": false,
-      "save_finishes": "{at(0)}", "booking_ends": "{at(0)}", "recommended_at": "{at(0)}"}
-      """,
-  )
-}
-
 // `uneven` after 100 days, with each of its dates later by `offset` seconds.
 fn Rig.offset_by(offset: Int, margin: Str = "5m") -> Rig {
   model = uneven()
@@ -699,8 +680,6 @@ fn Rig.offset_by(offset: Int, margin: Str = "5m") -> Rig {
   start = model.plan.calendar.format(model.plan.start + offset)
   Rig.reading(model, logs, RunJson { start, margin })
 }
-
-fn Rig.stop_row(edit self, keys: Str = "") -> Text { @screen(keys).lines()[6] }
 
 test "the mark on a saved date is whole at 80 columns, with dates that have a time" {
   write_stop("1860-01-01T12:00")
@@ -718,7 +697,7 @@ test "the mark on a saved date is whole at 80 columns, with dates that have a ti
 test "both dates and the whole mark fit in 80 columns, however long each is" {
   offset = day(360 * each(0, 1_000_000)) + each(0, 12 * 3600, 12 * 3600 + 1)
   var rig = Rig.offset_by(offset, margin: each("0s", "1h 30m"))
-  current = rig.board.folder.run
+  plan = rig.run().config.plan
 
   (running, stalled, ended) = (rig.now, rig.now + 1h, rig.now + 9h)
   marks = [
@@ -732,11 +711,11 @@ test "both dates and the whole mark fit in 80 columns, however long each is" {
     (ended, 120, "AT RISK"),
   ]
   for (now, days, mark) in marks {
-    saved = date_text(current, current.config.plan.start + day(days))
+    saved = plan.calendar.format(plan.start + day(days))
     write_stop(saved)
-    rig.board.folder.refresh()
+    rig.refresh()
     rig.now = now
-    recommended = stop.recommend(current, now).map(point => date_text(current, point.date))
+    recommended = stop.recommend(rig.run(), now).map(point => plan.calendar.format(point.date))
     expect rig.stop_row().starts_with("Stop at {recommended else "no date to recommend"} ")
     expect rig.stop_row().ends_with(" {saved} {mark}")
   }
@@ -752,7 +731,7 @@ test "s refuses to replace a log that's a link to stop.json, but not one that le
   var rig = Rig.reading(model, logs)
   io.rename("run/ocean.log", "run/{name}")
   file_details.make_symlink_below(io.Folder.open_to_edit("run"), "ocean.log", name)
-  rig.board = Board.new(Folder.open("run"))
+  rig = Rig.open(rig.now)
   screen = rig.screen("s")
   expect io.read_text("run/ocean.log") == model.text(logs[1])
   expect screen.contains(notice)
@@ -792,22 +771,18 @@ fn Layout.seen_at(self, now: Int, booking_ends: Int = 30_500) -> Rig {
 }
 
 fn Rig.waiting_listed(self) -> List<Duration> {
-  @board.folder.run.history.exchanges.map(exchange => exchange.total_waiting())
+  @run().history.exchanges.map(exchange => exchange.total_waiting())
 }
 
 test "a wait for a turn is listed at the exchange that its step leads to, and stays in the bars" {
   var rig = Layout.usual().after_days(10)
   expect rig.waiting_listed() == [15s] + List.filled(9, 30s)
-  expect rig.board.folder.run.timelines[0].totals.waiting == 150s
+  expect rig.run().timelines[0].totals.waiting == 150s
   screen = rig.screen("2")
   expect screen.contains("Slowest of 10 exchanges") and screen.contains("On the way to 1850-01-03")
   details = screen.lines().filter(line => line.contains(" 0s "))
   expect details[0].starts_with("│ atmosphere") and details[0].contains("5.0s 15s 0s last")
   expect details[2].starts_with("│ ice") and details[2].contains("15s 5.0s 0s 5.0s early")
-}
-
-fn Rig.waiting_caused(self) -> List<Duration> {
-  @board.folder.run.history.blame.map(blame => blame.waiting)
 }
 
 test "those that take turns share the blame by how long each took" {
@@ -818,7 +793,7 @@ test "those that take turns share the blame by how long each took" {
   expect rig.waiting_caused() == [71_250ms, 0s, 213_750ms]
   expect rig.screen("2o").contains("1850-01-11 1970-01-01 00:03:21 30s ice computing")
   expect rig.screen(down.repeat(9)).contains("1850-01-02 1970-01-01 00:00:21 15s ice computing")
-  history = rig.board.folder.run.history.exchanges
+  history = rig.run().history.exchanges
   for position in 0..10 {
     expect exchanges.cause_of(history, position) == :late(2, :computing)
   }
@@ -861,7 +836,7 @@ test "an order takes effect for past exchanges when it's added while the board i
   var rig = Layout { ..Layout.usual(), runs_after: each(`{}`, `{"atmosphere": []}`) }.after_days(10)
   expect rig.screen().contains("Bottleneck atmosphere kept")
   write_config(Layout.usual().described())
-  rig.session.advance(poll_interval)
+  rig.poll()
   expect rig.screen().contains("Bottleneck ice kept others waiting at 10 of the last 10 exchanges")
 }
 
@@ -902,7 +877,7 @@ test "the warning about an order comes only once it counts at fewer than half of
     Fs.write_file("run/{layout_names[index]}.log", model.text(model.logs[index]))
   }
 
-  expect Folder.open("run").run.doubtful_orders().size == if warns { 1 } else { 0 }
+  expect Rig.open(at(0)).run().doubtful_orders().size == if warns { 1 } else { 0 }
 }
 
 test "a run that takes its turns raises no warning of its order or of clocks" {
@@ -920,7 +895,7 @@ test "a run that takes its turns raises no warning of its order or of clocks" {
 
 fn Layout.preview(self, component: Size, percent: Int = 20) -> Text {
   var rig = @after_days(10)
-  rig.board.trial = Trial { component, percent }
+  rig.choose_trial(component, percent)
   rig.screen("4")
 }
 
@@ -969,8 +944,8 @@ test "saves that come in turns add up, and the dates keep still all through the 
       Fs.write_file("run/{layout_names[index]}.log", model.log_at(index, at(now)))
     }
 
-    rig.board.folder.refresh()
-    current = rig.board.folder.run
+    rig.refresh()
+    current = rig.run()
     expect current.last_restart_by(at(30_500), at(now))?.finished == at(30_241 + later)
     expect stop.recommend(current, at(now))?.finished == at(29_521 + later)
   }
@@ -991,7 +966,7 @@ test "a late turn puts the predictions back only as the exchange that it leads t
   // Nothing is logged after 211 s, and the next exchange is due at 221 s.
   var rig = Layout.usual().seen_at(211)
   (now, overdue) = each((221, 0s), (230, 9s))
-  expect rig.board.folder.run.forecast?.overdue(at(now)) == overdue
+  expect rig.run().forecast?.overdue(at(now)) == overdue
 }
 
 test "a restart is passed over if a lost line hides a turn in its steps" {
@@ -1000,7 +975,7 @@ test "a restart is passed over if a lost line hides a turn in its steps" {
   log = io.read_text("run/{name}.log")
   lost = log.lines().first_where(line => line.ends_with("wait 1850-03-30")) else panic("it's there")
   Fs.write_file("run/{name}.log", log.replace(lost, each("torn", "", lost + "\ntorn")))
-  expect Folder.open("run").run.forecast?.cost == rig.board.folder.run.forecast?.cost
+  expect Rig.open(rig.now).run().forecast?.cost == rig.run().forecast?.cost
 }
 
 test "a preview brings forward a save that waits for the quicker component's turn to end" {
@@ -1125,7 +1100,7 @@ test "the date stays unrounded if a component passed the end of the year without
   var rig = Rig.archiving(date: "1853-01-11")
   lines = Fs.files["run/ocean.log"].utf8_lossy().lines().map(line => "{line}\n")
   Fs.write_file("run/ocean.log", lines.filter(line => not line.contains("saved 1853-01")).join(""))
-  rig.board = Board.new(Folder.open("run"))
+  rig = Rig.open(rig.now)
   expect rig.screen().contains("Last complete 1852-12-01")
   rig.expect_stop("1853-10-01", 29_701)
   expect rig.stop_warning() == "1853-10-01 isn't at the end of an interval"
@@ -1137,7 +1112,7 @@ test "stop_every takes effect while the board is open, and leaves the saved date
   expect rig.stop_warning() is none
   before = copy Fs.files["run/stop.json"]
   write_config(RunJson { stop_every: "1 year" })
-  rig.session.advance(poll_interval)
+  rig.poll()
   expect rig.stop_row() == "Stop at 1853-01-01 (margin 5m 00s) saved: 1853-10-01 on track"
   expect Fs.files["run/stop.json"] == before
 }
@@ -1163,13 +1138,6 @@ test "nothing else on the screen depends on stop_every" {
   expect screens.all(screen => screen.contains("← stop here") == (page == "3"))
   unmarked = screens.map(screen => screen.replace(" ← stop here", ""))
   expect unmarked[1] == unmarked[0].replace("Stop at 1853-10-01", "Stop at 1853-01-01")
-}
-
-const usual_air = Component { step: 20, save: 60, saves: :after }
-const usual_ocean = Component { step: 10, save: 60, saves: :after }
-
-fn saving_on(component: Component, take days: List<Int>, seconds: Int = 60) -> Component {
-  Component { ..component, extras: :days_of_month(days), extra_save: seconds }
 }
 
 test "saves between restarts put the predictions back, and stay out of the pace" {
@@ -1338,7 +1306,7 @@ test "with whole seconds, my stop date is complete within the margin of its time
 
   var rig =
     Rig.watching(model.in_whole_seconds(), now, RunJson { booking_ends: now + 3600 * hours })
-  told = stop.recommend(rig.board.folder.run, rig.now) else panic("there's no date")
+  told = stop.recommend(rig.run(), rig.now) else panic("there's no date")
   real = first.finished + month * ((told.date - first.date) / day(30))
   expect -5m <= real - told.finished <= 5m or rig.all_turns().contains(seconds_warning)
 }
@@ -1351,7 +1319,7 @@ test "a line with a far-future date is skipped with a warning, and doesn't stop 
     "run/ocean.log",
     log + "{at(2180)} {each("saved 999999-01-01", "wait 2850-04-12")}\n",
   )
-  rig.board.folder.refresh()
+  rig.refresh()
   expect rig.stop_row() == "Stop at 1853-10-01 (margin 5m 00s)"
   screens = rig.all_turns()
   expect screens.contains("ocean.log:{log.lines().size + 1}: the date jumped by over 100 years")
