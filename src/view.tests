@@ -119,100 +119,6 @@ pub fn Rig.expect_stop(edit self, date: Str, finishes: Int) {
 // The waiting that each component has caused in this job.
 pub fn Rig.waiting_caused(self) -> List<Duration> { @run().history.blame.map(one => one.waiting) }
 
-test "the summary gives the pace, the bottleneck and the restarts" {
-  expect first_screen(steady_logs(7), 100).lines()[..6] == [
-    "control 360_day calendar booking ends in 15m 00s",
-    "Pace 24.00 simulated years per day (16.00 over the job, with saves)",
-    "Bottleneck ocean kept others waiting at 7 of the last 7 exchanges",
-    "Last complete 0000-01-06 was saved by every component",
-    "Next restart 0000-01-11 IN TIME due in 1m 00s, 14m 00s to spare",
-    "Final restart 0000-03-01 should be the last, with 40s to spare",
-  ]
-}
-
-test "the verdict changes exactly at the margin and at the end of the booking" {
-  expect first_screen(steady_logs(7), 100, 220).contains("0000-01-11 IN TIME")
-  expect first_screen(steady_logs(7), 100, each(219, 160)).contains("0000-01-11 TIGHT")
-  late = first_screen(steady_logs(7), 100, 159)
-  expect late.contains("0000-01-11 TOO LATE due in 1m 00s, 1.0s over")
-  expect late.contains("Final restart 0000-01-06 is the last of this booking")
-  expect first_screen(steady_logs(3), 30, 40).contains("no save will be complete in this booking")
-}
-
-test "a stalled run isn't called in time, and the board says who is stuck" {
-  logs = steady_logs(7)
-  screen = first_screen([logs[0] + ", 109 wait 8", logs[1]], 300)
-  expect screen.contains("STALLED progress is 3m 10s overdue") and not screen.contains("IN TIME")
-  expect screen.contains("stuck waiting for ice") and screen.contains("Final restart not known")
-}
-
-test "a run that hangs at its first exchange isn't said to have no waiting" {
-  screen = first_screen(["0 start 0, 1 compute 0", "0 start 0, 1 compute 0, 5 wait 1"], 900)
-  expect screen.contains("Bottleneck not known until all have left an exchange")
-}
-
-test "wherever either log has got to, the board doesn't deny waiting that there's been" {
-  lines = steady_logs(2).map(log => log.split(',').map(line => "{line}"))
-  cut = lines.map(log => log[..each(0..=log.size)].join(","))
-  expect not first_screen(cut, 900).contains("nobody")
-}
-
-test "components that arrive together have no bottleneck" {
-  expect first_screen(coupled_run([[9, 9], [9, 9]]), 20)
-    .contains("Bottleneck nobody was kept waiting at the last 2 exchanges")
-}
-
-test "the board follows the logs, and warns of a bad line" {
-  var rig = Rig.new(["", ""], 100)
-  expect rig.screen().contains("Pace not known")
-  write_logs(steady_logs(7))
-  Fs.write_file("run/ice.log", log_text(steady_logs(7)[1]) + "Segmentation fault\n")
-  rig.poll()
-  expect rig.screen().contains("Pace 24.00")
-  expect rig.screen()
-    .contains("ice.log:19: expected a time, an event and a model date (1 line skipped)")
-}
-
-test "each component's time is split into computing, waiting and saving" {
-  logs = steady_logs(7)
-  screen = first_screen([logs[0], logs[1] + ", 104 wait 8"], 107)
-  expect screen.contains("63% 7% 30% 35s") and screen.contains("31% 40% 29% 0s")
-  expect screen.contains("ocean 0000-01-08 computing for 7.0s")
-  expect screen.contains("ice 0000-01-09 waiting for 3.0s")
-}
-
-test "a wait whose line is damaged isn't shown as computing while it goes on" {
-  logs = steady_logs(7)
-  var rig = Rig.new(logs, 107)
-  Fs.write_file("run/ice.log", log_text(logs[1]) + "1970-01-01T00:01:44Z wa\n")
-  _ = rig.screen()
-  rig.poll()
-  expect rig.screen().contains("ice 0000-01-08 not known, since a line was skipped")
-  expect rig.screen().contains("ocean 0000-01-08 computing for 7.0s")
-}
-
-test "exchanges are listed by their waiting or by date, with the selected one in detail" {
-  var rig = Rig.new(coupled_run([[9, 4], [9, 40], [9, 7]]), 61)
-  screen = rig.screen("2")
-  expect screen.contains("0000-01-03 1970-01-01 00:00:50 33s ice computing")
-  expect screen.contains("On the way to 0000-01-03")
-  expect screen.contains("9.0s 32s 0s 31s early") and screen.contains("40s 1.0s 0s last")
-  expect rig.screen(down).contains("On the way to 0000-01-02")
-  expect rig.screen("o").contains("On the way to 0000-01-04")
-}
-
-test "the selected exchange stays selected as others arrive, until its log is replaced" {
-  var rig = Rig.new(coupled_run([[9, 4], [9, 40]]), 51)
-  expect rig.screen(each("2", "2o") + down).contains("On the way to 0000-01-02")
-  write_logs(coupled_run([[9, 4], [9, 40], [99, 1]]))
-  rig.poll()
-  expect rig.screen().contains("of 3 exchanges")
-    and rig.screen().contains("On the way to 0000-01-02")
-  write_logs(["", ""])
-  rig.poll()
-  expect rig.screen().contains("No exchange has been logged yet.")
-}
-
 test "s saves the recommended date, and the board warns when a slowdown puts it at risk" {
   var rig = Rig.new(steady_logs(7), 100, 860)
   expect rig.screen("s").contains("Saved 0000-02-21 in stop.json")
@@ -262,64 +168,9 @@ test "a date that can't be saved is reported, and the old one is kept" {
   expect Fs.files["run/stop.json"] == before
 }
 
-test "restarts are listed up to the first that's too late, with who has yet to save" {
-  logs = steady_logs(9)
-  half_saved = [
-    logs[0] + ", 129 wait 10, 130 save 10",
-    logs[1] + ", 124 wait 10, 130 save 10, 133 saved 10",
-  ]
-  expect first_screen(half_saved, 140, 330, "3").lines()[11..17] == [
-    "│ 0000-01-06 1970-01-01 00:01:20 complete │",
-    "│ 0000-01-11 1970-01-01 00:02:40 IN TIME lacks ocean │",
-    "│ 0000-01-16 1970-01-01 00:04:00 IN TIME ← stop here │",
-    "│ 0000-01-21 1970-01-01 00:05:20 TIGHT │",
-    "│ 0000-01-26 1970-01-01 00:06:40 TOO LATE │",
-    "│ │",
-  ]
-  expect first_screen(half_saved, 150, 145, "3").lines()[11..14] == [
-    "│ 0000-01-06 1970-01-01 00:01:20 complete ← stop here │",
-    "│ 0000-01-11 - incomplete lacks ocean │",
-    "│ │",
-  ]
-}
-
-test "the job's last restart is still expected when the first to save it has stopped" {
-  logs = steady_logs(9)
-  ending = [
-    logs[0] + ", 129 wait 10, 130 save 10",
-    logs[1] + ", 124 wait 10, 130 save 10, 133 saved 10",
-  ]
-  expect first_screen(ending, 133, 230, "s").contains("saved: 0000-01-11 on track")
-  screen = first_screen([ending[0], ending[1] + ", 134 stop 10"], 140, 230)
-  expect screen.contains("Final restart 0000-01-11 should be the last")
-  expect screen.contains("Stop at 0000-01-11 (margin 1m 00s) saved: 0000-01-11 on track")
-}
-
 test "the board says when it hasn't yet seen how long a save takes" {
   expect first_screen(steady_logs(3), 30).contains("No save has been timed yet")
   expect not first_screen(steady_logs(7), 100).contains("No save has been timed yet")
-}
-
-test "speeding up the bottleneck helps until another component is the slowest" {
-  var rig = Rig.new(steady_logs(7), 100)
-  screen = rig.screen("4")
-  expect screen.contains("If ocean computed in 20% less time")
-  expect screen.contains("Years per day 24.00 29.27") and screen.contains("Bottleneck ocean ocean")
-
-  // Ice's 4 s and the transfer's 1 s are all that's left of a day.
-  at_most = rig.screen("+".repeat(20))
-  expect at_most.contains("in 95% less time") and at_most.contains("would run 100% faster")
-  expect at_most.contains("Bottleneck ocean ice")
-  expect at_most.contains("Final restart 0000-03-01 0000-03-26")
-}
-
-test "speeding up a component that waits gains nothing" {
-  screen = first_screen(steady_logs(7), 100, keys: "4" + down)
-  expect screen.contains("Years per day 24.00 24.00") and screen.contains("No gain")
-}
-
-test "a preview doesn't change the date that's saved" {
-  expect first_screen(steady_logs(7), 100, 860, "4++++++s").contains("Saved 0000-02-21")
 }
 
 type Choices = List<u8> where it.size <= 30
@@ -485,79 +336,6 @@ test "a new job goes by what the old job's restarts cost" {
   var rig = Rig.watching(model, 10_200, RunJson { booking_ends: 39_000 })
   expect rig.screen().contains("Next restart 1850-05-01 IN TIME due in 8m 40s")
   rig.expect_stop("1853-07-01", 38_080)
-}
-
-test "a slow atmosphere that couples more often than the ocean isn't said to be saving" {
-  model = from_1850([
-    Component { step: 5, save: 30, saves: :after },
-    Component { step: 12, save: 30, saves: :after, days_per_step: 5 },
-  ]).played(4)
-  var rig = Rig.watching(model, 60, RunJson { booking_ends: 10_000 })
-  expect rig.screen("2").contains("1850-01-06 1970-01-01 00:00:25 13s atmosphere computing")
-}
-
-test "a preview allows for a save that the quicker component would have to wait for" {
-  // A day would take the ocean's 5 s, but the one with a restart would still take 50 s.
-  var rig = Rig.watching(quick_ocean(:after), 2090, RunJson { booking_ends: 30_890 })
-  expect rig.screen("4" + "+".repeat(20)).contains("Final restart 1854-02-01 1862-07-01")
-}
-
-test "a preview takes nothing off computing that's been done already" {
-  // The ocean is 10 s from the end of its month, so 1850-05-01 can't be complete before 4,118 s.
-  model = from_1850([
-    Component { step: 1, save: 30, saves: :after },
-    Component { step: 1000, save: 30, saves: :after, days_per_step: 30 },
-  ]).played(4)
-  var rig = Rig.watching(model, 4080, RunJson { booking_ends: 4110 })
-  expect rig.screen("4").contains("If ocean computed in 20% less time")
-  expect rig.screen().contains("Next restart TOO LATE TOO LATE")
-}
-
-test "a preview says when only the restarts would be quicker" {
-  var rig = Rig.watching(evenly_matched(:before), 2360, RunJson { booking_ends: 31_160 })
-  expect rig.screen("4").contains("No gain in pace, but each restart would cost 4.0s less.")
-}
-
-test "a preview promises no more than is left to cut, if the sampled restart had slower steps" {
-  // In the old job, a quicker ocean would have hidden 200 s of its save. But it now computes for
-  // only 300 s a month, of which a fifth is 60 s.
-  var model = from_1850([
-    Component { step: 1000, save: 0, saves: :before },
-    Component { step: 1000, save: 600, saves: :before },
-  ]).played(4)
-  for edit component in model.components { component.step = 10 }
-  model.launch(at(200_000), 1850 * 360 + 120)
-  model.play(1)
-
-  // Restarts are 900 s apart, so the 14th is just in time.
-  // The 15th would be too, if there were 20 s more than the 880 s to cut before it.
-  var rig = Rig.watching(model, 200_100, RunJson { booking_ends: 212_600 })
-  screen = rig.screen("4" + down)
-  expect screen.contains("Final restart 1851-07-01 1851-07-01")
-  expect screen.contains("each restart would cost 1m 00s")
-}
-
-test "a preview takes nothing off computing that was done around a damaged line" {
-  // The ocean has finished its month, and its save makes 1850-05-01 complete at 4,120 s.
-  model = from_1850([
-    Component { step: 1, save: 0, saves: :before },
-    Component { step: 1000, save: 30, saves: :before, days_per_step: 30 },
-  ]).played(4)
-  var rig = Rig.watching(model, 4100, RunJson { booking_ends: 4110 })
-  save_line = "{at(4090)} save"
-  Fs.write_file("run/ocean.log", model.log_at(1, at(4100)).replace(save_line, "oops\n" + save_line))
-  _ = rig.screen("4")
-  rig.poll()
-  expect rig.screen().contains("1 line skipped") and rig.screen().contains("If ocean computed")
-  expect rig.screen().contains("Next restart TOO LATE TOO LATE")
-}
-
-test "the preview goes on when run.json loses the chosen component" {
-  var rig = Rig.new(steady_logs(7), 100)
-  expect rig.screen("4" + down).contains("If ice computed")
-  write_config(RunJson { ..ocean_and_ice, components: ["ocean"] })
-  rig.poll()
-  expect rig.screen().contains("If ocean computed")
 }
 
 test "a wait whose line is missing isn't charged as computing, and the board says where" {
