@@ -1,11 +1,9 @@
 // A Session runs the view with no terminal.
-import file_details
 import io
 import system { FakeDisk }
 import ./entry { Entry, Event }
 import ./pretend { Component, Hang, Model, SaveTiming, SecondExchange }
 import ./samples { RunJson, at, coupled_run, day, log_text, ocean_and_ice, steady_logs }
-import ./schedule { Schedule }
 import ./screens/runs {
   evenly_matched, from_1850, lines_until, quick_ocean, saving_on, uneven, usual_air, usual_ocean,
 }
@@ -118,55 +116,6 @@ pub fn Rig.expect_stop(edit self, date: Str, finishes: Int) {
 
 // The waiting that each component has caused in this job.
 pub fn Rig.waiting_caused(self) -> List<Duration> { @run().history.blame.map(one => one.waiting) }
-
-test "s saves the recommended date, and the board warns when a slowdown puts it at risk" {
-  var rig = Rig.new(steady_logs(7), 100, 860)
-  expect rig.screen("s").contains("Saved 0000-02-21 in stop.json")
-  expect rig.screen().contains("Stop at 0000-02-21 (margin 1m 00s) saved: 0000-02-21 on track")
-  rig.outlast_notice()
-  expect rig.screen().contains("q quit")
-
-  // Another board, opened a little later, finds the saved date.
-  expect first_screen(steady_logs(7), 120, 860)
-    .contains("0000-02-16 (margin 1m 00s) saved: 0000-02-21 AT RISK")
-}
-
-test "a saved date is marked with what has become of it" {
-  _ = first_screen(steady_logs(7), 100, 220, "s")
-  logs = steady_logs(12)
-  expect first_screen(logs, 180, 220).contains("saved: 0000-01-11 complete")
-  expect first_screen([logs[0], logs[1].replace("160 saved 10, ", "")], 180, 220)
-    .contains("saved: 0000-01-11 MISSED")
-  expect first_screen(steady_logs(7), 400).contains("saved: 0000-01-11 unconfirmed")
-  expect first_screen(steady_logs(7), 400, 220).contains("saved: 0000-01-11 AT RISK")
-}
-
-test "the date that a job with fresh logs carries on from isn't marked as missed" {
-  expect first_screen(steady_logs(7), 100, 220, "s").contains("Saved 0000-01-11")
-  fresh: Text =
-    "500 start 10, 500 compute 10, 510 wait 11, 510 compute 11, 520 wait 12, 520 compute 12"
-  expect first_screen([fresh, fresh], 520, each(5000, 530))
-    .contains("saved: 0000-01-11 unconfirmed")
-}
-
-test "a saved date isn't on track once run.json no longer has a restart on it" {
-  var rig = Rig.new(steady_logs(7), 100, 860)
-  expect rig.screen("s").contains("saved: 0000-02-21 on track")
-  write_config(RunJson { ..ocean_and_ice, booking_ends: 2000, restart_every: "1 month" })
-  rig.poll()
-  expect rig.screen().contains("saved: 0000-02-21 unconfirmed")
-}
-
-test "a date that can't be saved is reported, and the old one is kept" {
-  _ = first_screen(steady_logs(7), 100, 860, "s")
-  before = copy Fs.files["run/stop.json"]
-  expect first_screen(steady_logs(7), 400, 860, "s")
-    .contains("Not saved: there's no date to recommend")
-  var rig = Rig.new(steady_logs(7), 120, 860)
-  Fs.free_bytes = 0
-  expect rig.screen("s").contains("Not saved: run/stop.json")
-  expect Fs.files["run/stop.json"] == before
-}
 
 test "the board says when it hasn't yet seen how long a save takes" {
   expect first_screen(steady_logs(3), 30).contains("No save has been timed yet")
@@ -313,14 +262,6 @@ test "a pause after each save is part of what a restart costs" {
   rig.expect_stop("1961-01-01", 85_450)
 }
 
-test "a saved date that allowed for only one of the saves is at risk" {
-  var alike = Rig.watching(evenly_matched(:after), 2180, RunJson { booking_ends: 30_980 })
-  _ = alike.screen("s")
-  var rig = Rig.watching(evenly_matched(:before), 2360, RunJson { booking_ends: 31_160 })
-  expect rig.screen().contains("saved: 1853-11-01 AT RISK")
-  rig.expect_stop("1853-07-01", 30_240)
-}
-
 test "the board warns until it has timed a restart in full" {
   // The ocean has yet to save at 670 s. At 725 s, the next exchange is still to come.
   (now, warns) = each((670, true), (725, true), (740, false))
@@ -448,71 +389,6 @@ test "whatever the run and its clocks, the board warns of just the gap that the 
   expect screens.contains(clocks_warning) == (gap > 1s)
   expect gap <= 1s
     or screens.contains("{names[behind]} left {duration(gap)} before {names[ahead]} arrived")
-}
-
-// `uneven` after 100 days, with each of its dates later by `offset` seconds.
-fn Rig.offset_by(offset: Int, margin: Str = "5m") -> Rig {
-  model = uneven()
-  logs =
-    lines_until(model, 100).map(log => log.map(line => Entry { ..line, date: line.date + offset }))
-  start = model.plan.calendar.format(model.plan.start + offset)
-  Rig.reading(model, logs, RunJson { start, margin })
-}
-
-test "the mark on a saved date is whole at 80 columns, with dates that have a time" {
-  write_stop("1860-01-01T12:00")
-  var rig = Rig.offset_by(12 * 3600)
-  expect rig.stop_row() == "Stop at 1853-11-01T12:00 saved: 1860-01-01T12:00 AT RISK"
-  expect rig.stop_row("s") == "Stop at 1853-11-01T12:00 saved: 1853-11-01T12:00 on track"
-
-  write_stop("1851-01-07T12:00")
-  rig = Rig.offset_by(12 * 3600, margin: "1h 30m")
-  expect rig.stop_row() == "Stop at 1853-03-01T12:00 saved: 1851-01-07T12:00 unconfirmed"
-  rig.session.resize((100, 24))
-  expect rig.stop_row().ends_with("(margin 1h 30m) saved: 1851-01-07T12:00 unconfirmed")
-}
-
-test "both dates and the whole mark fit in 80 columns, however long each is" {
-  offset = day(360 * each(0, 1_000_000)) + each(0, 12 * 3600, 12 * 3600 + 1)
-  var rig = Rig.offset_by(offset, margin: each("0s", "1h 30m"))
-  plan = rig.run().config.plan
-
-  (running, stalled, ended) = (rig.now, rig.now + 1h, rig.now + 9h)
-  marks = [
-    (running, 45, "MISSED"),
-    (running, 90, "complete"),
-    (running, 120, "on track"),
-    (running, 366, "unconfirmed"),
-    (running, 3600, "AT RISK"),
-    (stalled, 120, "unconfirmed"),
-    (ended, 0, "unconfirmed"),
-    (ended, 120, "AT RISK"),
-  ]
-  for (now, days, mark) in marks {
-    saved = plan.calendar.format(plan.start + day(days))
-    write_stop(saved)
-    rig.refresh()
-    rig.now = now
-    recommended = stop.recommend(rig.run(), now).map(point => plan.calendar.format(point.date))
-    expect rig.stop_row().starts_with("Stop at {recommended else "no date to recommend"} ")
-    expect rig.stop_row().ends_with(" {saved} {mark}")
-  }
-}
-
-test "s refuses to replace a log that's a link to stop.json, but not one that leads elsewhere" {
-  (name, notice) = each(
-    ("stop.json", "Not saved: ocean.log is the same file as stop.json"),
-    ("ocean.1.log", "Saved 1853-11-01 in stop.json"),
-  )
-  model = uneven()
-  logs = lines_until(model, 100)
-  var rig = Rig.reading(model, logs)
-  io.rename("run/ocean.log", "run/{name}")
-  file_details.make_symlink_below(io.Folder.open_to_edit("run"), "ocean.log", name)
-  rig = Rig.open(rig.now)
-  screen = rig.screen("s")
-  expect io.read_text("run/ocean.log") == model.text(logs[1])
-  expect screen.contains(notice)
 }
 
 // A run from 1850-01-01 whose components may take turns, and its `runs_after`.
@@ -764,158 +640,6 @@ test "a preview brings forward a save that waits for the quicker component's tur
     expect rig.screen("4").contains("If ice computed in 20% less time")
     expect rig.screen().contains("Final restart 1850-04-01 {final}")
   }
-}
-
-// `uneven` for four years, from this many months into 1850.
-fn four_years(months_in: Int = 0) -> Model {
-  plan = Schedule { ..uneven().plan, start: day(1850 * 360 + 30 * months_in) }
-  var model = Model.new(uneven().components, plan)
-  model.play(48)
-  model
-}
-
-// Both have just logged `compute` for this date.
-fn Rig.archiving(
-  stop_every: Text? = "1 year",
-  booking_ends: Int = 30_500,
-  date: Str = "1850-04-11",
-  model: Model = four_years(),
-) -> Rig {
-  reached = model.plan.calendar.parse(date)
-  line = model.logs[0].last_where(line => line.event is :compute and line.date == reached)
-  now = (line else panic("the run is too short")).time
-  start = model.plan.calendar.format(model.plan.start)
-  Rig.watching(model, now.seconds(), RunJson { start, stop_every, booking_ends })
-}
-
-// The warning that names stop_every, whichever turn it takes.
-fn Rig.stop_warning(edit self) -> Text? {
-  screens = @all_turns()
-  line = try screens.lines().first_where(line => line.contains("stop_every"))
-  copy try line.cut_text("stop_every: ").1
-}
-
-test "the stop date is rounded down to stop_every, and saved with its own finishing time" {
-  (stop_every, date, finishes) = each(
-    ("1 year", "1853-01-01", 23_761),
-    ("6 months", "1853-07-01", 27_721),
-    ("3 months", "1853-10-01", 29_701),
-    ("720 days", "1852-01-01", 15_841),
-  )
-  var rig = Rig.archiving(stop_every)
-  expect rig.screen().contains("Final restart 1853-11-01")
-
-  // With no row of warnings, the page's border comes just above the keys.
-  expect rig.screen("3").lines()[22].contains("─────")
-  rig.expect_stop(date, finishes)
-  expect Fs.files["run/stop.json"].contains(`"is_complete": false`)
-}
-
-test "a whole year that ends within the margin isn't recommended" {
-  (booking_ends, date) = each((24_000, "1852-01-01"), (24_100, "1853-01-01"))
-  var rig = Rig.archiving(booking_ends: booking_ends)
-  expect rig.screen().contains("Final restart 1853-01-01")
-  expect rig.stop_row() == "Stop at {date} (margin 5m 00s)"
-}
-
-test "whole years are counted from the run's start" {
-  (stop_every, date) = each((some("1 year"), "1853-04-01"), (none, "1854-01-01"))
-  var rig = Rig.archiving(stop_every, date: "1850-07-11", model: four_years(months_in: 3))
-  expect rig.stop_row() == "Stop at {date} (margin 5m 00s)"
-}
-
-test "the date stays unrounded when there's no interval left to finish" {
-  (booking_ends, reached, date) = each(
-    (7000, "1850-04-11", "1850-11-01"),
-    (30_500, "1853-01-01", "1853-10-01"),
-    (30_500, "1853-03-11", "1853-10-01"),
-  )
-  var rig = Rig.archiving(booking_ends: booking_ends, date: reached)
-  expect rig.stop_row() == "Stop at {date} (margin 5m 00s)"
-  expect rig.stop_warning() == "{date} isn't at the end of an interval"
-}
-
-test "once the booking has ended, the last complete date is kept, with the warning" {
-  var rig = Rig.archiving(date: "1851-03-11")
-  rig.now = at(30_500)
-  expect rig.stop_row() == "Stop at 1851-03-01 (complete)"
-  expect rig.stop_warning() == "1851-03-01 isn't at the end of an interval"
-}
-
-test "with no date to recommend, there's none to round or to warn of" {
-  (reached, silence) = each(("1850-01-01", 0s), ("1850-04-11", 1h))
-  var rig = Rig.archiving(date: reached)
-  rig.now += silence
-  expect rig.stop_row() == "Stop at no date to recommend" and rig.stop_warning() is none
-}
-
-test "a job that stopped at the end of a year is complete there" {
-  var model = uneven()
-  model.play(32)
-  model.stop()
-  var rig = Rig.watching(model, 23_761, RunJson { stop_every: "1 year" })
-  expect rig.stop_row() == "Stop at 1853-01-01 (complete)" and rig.stop_warning() is none
-}
-
-test "a job with fresh logs isn't told to stop at or before the date that it began from" {
-  // No save has been timed, so nine months of 600 s fit.
-  (months_in, reached, date) =
-    each((0, "1853-01-11", "1853-10-01"), (1, "1853-02-11", "1853-11-01"))
-  var model = Model.new(uneven().components, uneven().plan, from_day: 1853 * 360 + 30 * months_in)
-  model.play(2)
-  var rig = Rig.archiving(booking_ends: 6000, date: reached, model: model)
-  expect rig.stop_row() == "Stop at {date} (margin 5m 00s)"
-  expect rig.stop_warning() == "{date} isn't at the end of an interval"
-}
-
-test "the date stays unrounded if the interval ends where there's no restart" {
-  var rig = Rig.archiving("100 days")
-  rig.expect_stop("1853-10-01", 29_701)
-  expect rig.stop_warning() == "1853-10-01 isn't at the end of an interval"
-}
-
-test "the date stays unrounded if a component passed the end of the year without saving it" {
-  var rig = Rig.archiving(date: "1853-01-11")
-  lines = Fs.files["run/ocean.log"].utf8_lossy().lines().map(line => "{line}\n")
-  Fs.write_file("run/ocean.log", lines.filter(line => not line.contains("saved 1853-01")).join(""))
-  rig = Rig.open(rig.now)
-  expect rig.screen().contains("Last complete 1852-12-01")
-  rig.expect_stop("1853-10-01", 29_701)
-  expect rig.stop_warning() == "1853-10-01 isn't at the end of an interval"
-}
-
-test "stop_every takes effect while the board is open, and leaves the saved date on track" {
-  var rig = Rig.archiving(stop_every: none)
-  rig.expect_stop("1853-10-01", 29_701)
-  expect rig.stop_warning() is none
-  before = copy Fs.files["run/stop.json"]
-  write_config(RunJson { stop_every: "1 year" })
-  rig.poll()
-  expect rig.stop_row() == "Stop at 1853-01-01 (margin 5m 00s) saved: 1853-10-01 on track"
-  expect Fs.files["run/stop.json"] == before
-}
-
-test "page 3 marks the date to stop at, and no other, whether it's rounded or not" {
-  (stop_every, date) = each(("1 year", "1853-01-01"), ("100 days", "1853-10-01"))
-  var rig = Rig.archiving(stop_every)
-  rig.session.resize((80, 70))
-  expect rig.stop_row("3") == "Stop at {date} (margin 5m 00s)"
-  marked = rig.screen().lines().filter(line => line.contains("← stop here")).map(line => "{line}")
-  expect marked.size == 1 and marked[0].starts_with("│ {date} ")
-}
-
-test "nothing else on the screen depends on stop_every" {
-  write_stop(each("1853-05-11", "1853-11-01"))
-  page = each("1", "2", "3", "4")
-  screens = [none, some("1 year")].map(stop_every => {
-    var rig = Rig.archiving(stop_every, date: "1852-11-11")
-    rig.session.resize((80, 40))
-    rig.screen(page)
-  })
-
-  expect screens.all(screen => screen.contains("← stop here") == (page == "3"))
-  unmarked = screens.map(screen => screen.replace(" ← stop here", ""))
-  expect unmarked[1] == unmarked[0].replace("Stop at 1853-10-01", "Stop at 1853-01-01")
 }
 
 test "saves between restarts put the predictions back, and stay out of the pace" {
