@@ -7,6 +7,7 @@ import ./samples { RunJson, at, coupled_run, day, log_text, ocean_and_ice, stead
 import ./screens/runs {
   evenly_matched, from_1850, lines_until, quick_ocean, saving_on, uneven, usual_air, usual_ocean,
 }
+import ./screens/warnings { clocks_warning }
 
 with Fs, Disk, FileInfo, FileControl = FakeDisk.new()
 
@@ -117,11 +118,6 @@ pub fn Rig.expect_stop(edit self, date: Str, finishes: Int) {
 // The waiting that each component has caused in this job.
 pub fn Rig.waiting_caused(self) -> List<Duration> { @run().history.blame.map(one => one.waiting) }
 
-test "the board says when it hasn't yet seen how long a save takes" {
-  expect first_screen(steady_logs(3), 30).contains("No save has been timed yet")
-  expect not first_screen(steady_logs(7), 100).contains("No save has been timed yet")
-}
-
 type Choices = List<u8> where it.size <= 30
 
 test "any keys work on a screen of any size, at any stage of a run" (
@@ -173,222 +169,6 @@ test "every page can be drawn, whatever the logs go on to say" (days: Jump, line
   Fs.write_file("run/ice.log", logs[1])
   rig.refresh()
   for keys in ["s", "2", "o", "3", "4", down] { expect rig.screen(keys).contains("Stop at") }
-}
-
-test "a scheduled restart that a component skipped doesn't count, and is reported" {
-  logs = steady_logs(7)
-  screen = first_screen([logs[0], logs[1].replace("80 saved 5, ", "")], 100)
-  expect screen.contains("no date has been saved by every component")
-  expect screen.contains("The restart at 0000-01-06 wasn't saved by ice")
-  expect not first_screen(logs, 100).contains("wasn't saved")
-}
-
-test "a restart costs both saves when one comes before the exchange and one after" {
-  var rig = Rig.watching(evenly_matched(:before), 2360, RunJson { booking_ends: 31_160 })
-  summary = rig.screen()
-  expect summary.contains("Pace 12.00 simulated years per day")
-  expect summary.contains("Next restart 1850-05-01 IN TIME due in 8m 40s")
-  expect summary.contains("Final restart 1853-08-01 should be the last, with 3m 20s to spare")
-  expect rig.screen("4").contains("Final restart 1853-08-01 ")
-  expect rig.screen("3").contains("1850-05-01 1970-01-01 00:48:00 IN TIME")
-  last_rows = rig.screen(down.repeat(50))
-  expect last_rows.contains("1853-07-01 1970-01-01 08:24:00 IN TIME ← stop here")
-  expect last_rows.contains("1853-08-01 1970-01-01 08:36:00 TIGHT")
-  rig.expect_stop("1853-07-01", 30_240)
-}
-
-test "a slow save costs less when its component would have been waiting" {
-  var after = Rig.watching(quick_ocean(:after), 2090, RunJson { booking_ends: 30_890 })
-  expect after.screen().contains("Next restart 1850-05-01 IN TIME due in 7m 25s")
-  after.expect_stop("1854-01-01", 30_255)
-
-  var before = Rig.watching(quick_ocean(:before), 2090, RunJson { booking_ends: 30_890 })
-  expect before.screen().contains("Next restart 1850-05-01 IN TIME due in 7m 10s")
-  before.expect_stop("1854-01-01", 30_240)
-}
-
-test "saves that are alike cost as long as one of them" {
-  var rig = Rig.watching(evenly_matched(:after), 2180, RunJson { booking_ends: 30_980 })
-  rig.expect_stop("1853-11-01", 30_360)
-}
-
-test "the stop date is the same in the middle of a restart" {
-  (now, next) = each(
-    (2790, "1850-05-01 IN TIME due in 1m 30s"),
-    (2850, "1850-05-01 IN TIME due in 30s"),
-    (2890, "1850-06-01 IN TIME due in 11m 50s"),
-  )
-  var rig = Rig.watching(evenly_matched(:before), now, RunJson { booking_ends: 31_160 })
-  expect rig.screen().contains("Next restart {next}")
-  rig.expect_stop("1853-07-01", 30_240)
-}
-
-test "the stop date is the same after either of a date's two exchanges" {
-  // Restart n is complete at 630n.
-  model = from_1850(
-    [
-      Component { step: 4, second_step: 16, save: 30, saves: :after_second },
-      Component { step: 3, second_step: 10, save: 30, saves: :after_second },
-    ],
-    second_exchange: :on_every_date,
-  ).played(4)
-  var rig = Rig.watching(model, each(1461, 1466), RunJson { booking_ends: 86_400 })
-  expect rig.screen().contains("Pace 12.00 simulated years per day")
-  rig.expect_stop("1861-05-01", 85_680)
-}
-
-test "a restart isn't due at once when the components meet again after saving it" {
-  // Restart n is complete at 1000n, so the 20th is a second too late.
-  model = from_1850(
-    [
-      Component { step: 20, save: 400, saves: :after },
-      Component { step: 10, save: 30, saves: :after },
-    ],
-    second_exchange: :on_restarts,
-  ).played(4)
-  var rig = Rig.watching(model, 2610, RunJson { booking_ends: 20_299 })
-  expect rig.screen().contains("Next restart 1850-04-01 IN TIME due in 6m 30s")
-  rig.expect_stop("1851-08-01", 19_000)
-}
-
-test "a pause after each save is part of what a restart costs" {
-  // A year takes 720 s, then its save 30 s and the pause 20 s, so restart n is complete at
-  // 770n - 20.
-  components: List<Component> =
-    [2, 1].map(step => Component { step, save: 30, saves: :after, pause: 20 })
-  model = from_1850(components, :months(12)).played(3)
-  described = RunJson { restart_every: "1 year", booking_ends: 86_400 }
-  var rig = Rig.watching(model, each(1560, 1820), described)
-  rig.expect_stop("1961-01-01", 85_450)
-}
-
-test "the board warns until it has timed a restart in full" {
-  // The ocean has yet to save at 670 s. At 725 s, the next exchange is still to come.
-  (now, warns) = each((670, true), (725, true), (740, false))
-  var rig = Rig.watching(evenly_matched(:before), now, RunJson { booking_ends: 31_160 })
-  expect rig.screen().contains("No restart has been timed in full yet") == warns
-}
-
-test "a new job goes by what the old job's restarts cost" {
-  var model = evenly_matched(:before)
-  model.kill(at(2360))
-  model.launch(at(10_000), 1850 * 360 + 90)
-  model.play(1)
-  var rig = Rig.watching(model, 10_200, RunJson { booking_ends: 39_000 })
-  expect rig.screen().contains("Next restart 1850-05-01 IN TIME due in 8m 40s")
-  rig.expect_stop("1853-07-01", 38_080)
-}
-
-test "a wait whose line is missing isn't charged as computing, and the board says where" {
-  model = uneven()
-  var logs = lines_until(model, 10)
-  _ = logs[1].remove(10)
-  var rig = Rig.reading(model, logs)
-  ocean = rig.run().timelines[1].totals
-  expect ocean == Times { computing: 90s, waiting: 80s, other: 21s }
-  screens = rig.all_turns()
-  expect screens.contains("47% 42% 0%") and screens.contains("Pace 12.00")
-  expect screens.contains("ocean.log:11: a line is missing") and not screens.contains("skipped")
-}
-
-test "no line is said to be missing from a whole log, even if it repeats a compute" {
-  model = uneven()
-  var logs = lines_until(model, 10)
-  if each(false, true) {
-    logs[1].insert(10, Entry { ..logs[1][9], time: logs[1][9].time + 3s })
-  }
-
-  var rig = Rig.reading(model, logs)
-  screens = rig.all_turns()
-  expect screens.contains("52% 47% 0%") and not screens.contains("missing")
-}
-
-// The first `count` lines, or all, are written by a clock that's this far ahead.
-fn skewed(log: [Entry], ahead: Duration, count: Size? = none) -> List<Entry> {
-  end = count else log.size
-  log[..end].map(line => Entry { ..line, time: line.time + ahead }) + log[end..]
-}
-
-const clocks_warning = "arrived\nClocks may differ, or coupling may lag"
-
-test "the board warns when one component left an exchange before another arrived" {
-  (ahead, gap, blamed) = each(
-    (15s, "atmosphere left 4.0s before ocean", "ocean"),
-    (-15s, "ocean left 14s before atmosphere", "atmosphere"),
-  )
-  model = uneven(transfer: 1)
-  logs = lines_until(model, 10)
-  var rig = Rig.reading(model, [logs[0], skewed(logs[1], ahead)])
-  screens = rig.all_turns()
-  expect screens.contains("{gap} {clocks_warning}")
-  expect screens.contains("Pace 11.43") and screens.contains("Bottleneck {blamed} kept")
-}
-
-test "a gap of exactly a second isn't warned of" {
-  (ahead, warns) = each((-2s, false), (-2001ms, true))
-  model = uneven(transfer: 1)
-  logs = lines_until(model, 10)
-  var rig = Rig.reading(model, [logs[0], skewed(logs[1], ahead)])
-  expect rig.all_turns().contains(clocks_warning) == warns
-}
-
-test "the warning about clocks goes once the bottleneck no longer goes by those exchanges" {
-  (days, warns) = each((10, true), (70, false))
-  model = uneven(transfer: 1)
-  logs = lines_until(model, days)
-
-  // The eighth line leaves the exchange for 1850-01-04.
-  var rig = Rig.reading(model, [logs[0], skewed(logs[1], -15s, count: 8)])
-  expect rig.all_turns().contains(clocks_warning) == warns
-}
-
-type Seconds = Int where 1 <= it <= 20
-type Days = Int where 1 <= it <= 3
-type Skew = Int where -20 <= it <= 20
-
-data Drawn { step: Seconds, save: Seconds, saves: SaveTiming, days_per_step: Days, transfer: Jump }
-
-// When it arrived at each exchange and left it, by the date and how many came before on that date.
-fn visits(log: [Entry]) -> Map<(Int, Int), (Moment, Moment)> {
-  var found = Map<(Int, Int), (Moment, Moment)>()
-  for index, line in log[..log.size - 1] {
-    if line.event is not :wait { continue }
-    before = log[..index].count(earlier => earlier.event is :wait and earlier.date == line.date)
-    found[(line.date, before)] = (line.time, log[index + 1].time)
-  }
-
-  found
-}
-
-test "whatever the run and its clocks, the board warns of just the gap that the logs show" (
-  drawn: (Drawn, Drawn),
-  meets_twice: Bool,
-  skew: Skew,
-) {
-  components = [drawn.0, drawn.1].map(own => Component {
-    step: own.step,
-    save: own.save,
-    saves: own.saves,
-    days_per_step: own.days_per_step,
-    transfer: own.transfer + 1,
-  })
-
-  model = from_1850(components, :days(6), if meets_twice { :on_every_date } else { :on_no_date })
-    .played(3)
-  whole = lines_until(model, 18)
-  logs = [whole[0], skewed(whole[1], 1s * skew)]
-
-  // Only the one whose clock is behind can seem to leave early.
-  (behind, ahead) = if skew > 0 { (0, 1) } else { (1, 0) }
-  arrivals = visits(logs[ahead])
-  gaps = visits(logs[behind]).filter_map((key, visit) => (try arrivals.get(key)).0 - visit.1)
-  gap = gaps.max() else panic("they met")
-  names = ["atmosphere", "ocean"]
-  var rig = Rig.reading(model, logs)
-  screens = rig.all_turns()
-  expect screens.contains(clocks_warning) == (gap > 1s)
-  expect gap <= 1s
-    or screens.contains("{names[behind]} left {duration(gap)} before {names[ahead]} arrived")
 }
 
 // A run from 1850-01-01 whose components may take turns, and its `runs_after`.
@@ -642,29 +422,6 @@ test "a preview brings forward a save that waits for the quicker component's tur
   }
 }
 
-test "saves between restarts put the predictions back, and stay out of the pace" {
-  model = from_1850([saving_on(usual_air, [11, 21]), usual_ocean]).played(4)
-  var rig = Rig.watching(model, 2620)
-  expect rig.screen().contains("Pace 12.00") and rig.screen().contains("Final restart 1853-04-01")
-  rig.expect_stop("1853-03-01", 29_640)
-}
-
-test "saves between restarts cost nothing if they hold nobody up" {
-  model = from_1850([usual_air, saving_on(usual_ocean, [11, 21], 5)]).played(4)
-  var rig = Rig.watching(model, 2200)
-  rig.expect_stop("1853-10-01", 29_700)
-}
-
-test "monthly saves count when restarts are yearly, whether one component makes them or both" {
-  components: List<Component> = [
-    saving_on(usual_air, [1]),
-    each(usual_ocean, saving_on(usual_ocean, [1])),
-  ]
-  described = RunJson { restart_every: "1 year", booking_ends: 38_400 }
-  var rig = Rig.watching(from_1850(components, :months(12)).played(2), 8800, described)
-  rig.expect_stop("1854-01-01", 31_680)
-}
-
 // It exchanges only on each 1 January, when there's a restart.
 fn with_ice_sheet(computing: Int = 5) -> Model {
   ice_sheet = Component { step: computing, save: 60, saves: :after, days_per_step: 360 }
@@ -756,74 +513,4 @@ test "a delay counts even before the exchange that it holds up has been left" {
   // A year takes 7,980 s. The ocean arrives at 28,220 s, an hour late, and leaves 2 s later.
   var rig = Rig.yearly(hanging(model, 3610s), 28_221)
   rig.expect_stop("1855-01-01", 43_500)
-}
-
-// The atmosphere computes for 1.3 s a day and the ocean for 0.7 s, and both save for 6 s.
-fn fast_run() -> Model {
-  components: List<Component> = [13, 7].map(step => Component { step, save: 60, saves: :after })
-  from_1850(components, tick: 100ms).played(81)
-}
-
-const seconds_warning = "Times are in whole seconds, but the logs need fractions of a second"
-
-test "the board warns when whole seconds are too coarse for a fast run" {
-  var rig = Rig.watching(fast_run().in_whole_seconds(), each(3612, 3614, 3615), RunJson {
-    booking_ends: 86_400,
-  })
-
-  expect rig.all_turns().contains(seconds_warning)
-}
-
-test "there's no warning of whole seconds if the logs have fractions, or the run is slow enough" {
-  (model, now, booking_ends, date, finishes) = each(
-    (fast_run(), 3612, 86_400, "2009-06-01", 86_085),
-    (from_1850([usual_air, usual_ocean]).played(4), 2180, 30_500, "1853-10-01", 29_700),
-  )
-  var rig = Rig.watching(model, now, RunJson { booking_ends })
-  expect not rig.all_turns().contains("whole seconds")
-  rig.expect_stop(date, finishes)
-}
-
-type Hours = Int where 1 <= it <= 48
-
-test "with whole seconds, my stop date is complete within the margin of its time, or I'm warned" (
-  drawn: (Drawn, Drawn),
-  extra_save: Seconds?,
-  look: u8,
-  hours: Hours,
-) {
-  var components: List<Component> = [drawn.0, drawn.1].map(own => Component {
-    step: own.step,
-    save: own.save,
-    saves: own.saves,
-    days_per_step: own.days_per_step,
-    transfer: own.transfer + 1,
-  })
-
-  if extra_save is some(ticks) { components[0] = saving_on(components[0], [7, 19], ticks) }
-  model = from_1850(components, tick: 130ms).played(12)
-  (first, second) = (model.complete[0], model.complete[1])
-  month = second.finished - first.finished
-  now = (second.finished + month * Int(look) / 64 - at(0)).seconds() + 5
-
-  var rig =
-    Rig.watching(model.in_whole_seconds(), now, RunJson { booking_ends: now + 3600 * hours })
-  told = stop.recommend(rig.run(), rig.now) else panic("there's no date")
-  real = first.finished + month * ((told.date - first.date) / day(30))
-  expect -5m <= real - told.finished <= 5m or rig.all_turns().contains(seconds_warning)
-}
-
-test "a line with a far-future date is skipped with a warning, and doesn't stop a healthy run" {
-  model = from_1850([usual_air, usual_ocean]).played(4)
-  var rig = Rig.watching(model, 2180)
-  log = model.log_at(1, at(2180))
-  Fs.write_file(
-    "run/ocean.log",
-    log + "{at(2180)} {each("saved 999999-01-01", "wait 2850-04-12")}\n",
-  )
-  rig.refresh()
-  expect rig.stop_row() == "Stop at 1853-10-01 (margin 5m 00s)"
-  screens = rig.all_turns()
-  expect screens.contains("ocean.log:{log.lines().size + 1}: the date jumped by over 100 years")
-  expect not screens.contains("wasn't saved")
 }
