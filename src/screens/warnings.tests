@@ -6,13 +6,12 @@ import ../pretend { Component, Model, SaveTiming }
 import ../samples { RunJson, at, day, steady_logs }
 import ../stop
 import ../timeline { Times }
-import ../view { Rig, first_screen }
+import ../view { Rig, clocks_warning, first_screen }
 import ../wording { duration }
 import ./runs { evenly_matched, from_1850, lines_until, saving_on, uneven, usual_air, usual_ocean }
 
 with Fs, Disk, FileInfo, FileControl = FakeDisk.new()
 
-pub const clocks_warning = "arrived\nClocks may differ, or coupling may lag"
 const seconds_warning = "Times are in whole seconds, but the logs need fractions of a second"
 
 type Seconds = Int where 1 <= it <= 20
