@@ -1,7 +1,8 @@
 // Page 1, which shows where each component's time has gone.
 import system { FakeDisk }
-import ../samples { log_text, steady_logs }
+import ../samples { at, log_text, steady_logs }
 import ../view { Rig, first_screen }
+import ./runs { usual_run }
 
 with Fs, Disk, FileInfo, FileControl = FakeDisk.new()
 
@@ -21,4 +22,17 @@ test "a wait whose line is damaged isn't shown as computing while it goes on" {
   rig.poll()
   expect rig.screen().contains("ice 0000-01-08 not known, since a line was skipped")
   expect rig.screen().contains("ocean 0000-01-08 computing for 7.0s")
+}
+
+test "with empty logs, each component has nothing logged yet" {
+  screen = first_screen(["", ""], 100)
+  expect screen.contains("ocean - nothing logged yet")
+  expect screen.contains("ice - nothing logged yet")
+}
+
+test "a line that's ahead of the board's clock is shown with no length of time" {
+  var rig = Rig.watching(usual_run(), 2180)
+  Fs.write_file("run/ocean.log", usual_run().log_at(1, at(2190)))
+  rig.refresh()
+  expect rig.screen().contains("ocean 1850-04-12 waiting │")
 }

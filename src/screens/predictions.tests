@@ -118,3 +118,15 @@ test "monthly saves count when restarts are yearly, whether one component makes 
   var rig = Rig.watching(from_1850(components, :months(12)).played(2), 8800, described)
   rig.expect_stop("1854-01-01", 31_680)
 }
+
+test "a single extra save is taken to recur, until a whole interval has gone by without one" {
+  var model = from_1850([usual_air, usual_ocean]).played(2)
+  model.components[0] = saving_on(usual_air, [11])
+  model.play(1)
+  model.components[0] = usual_air
+  model.play(2)
+
+  (now, date, finishes) = each((2240, "1853-07-01", 30_120), (2900, "1853-10-01", 29_760))
+  var rig = Rig.watching(model, now)
+  rig.expect_stop(date, finishes)
+}

@@ -3,7 +3,7 @@ import system { FakeDisk }
 import ../pretend { Component }
 import ../samples { RunJson, at, day, ocean_and_ice, steady_logs }
 import ../view { Rig, down, first_screen, write_config }
-import ./runs { evenly_matched, from_1850, quick_ocean }
+import ./runs { evenly_matched, from_1850, quick_ocean, usual_run }
 
 with Fs, Disk, FileInfo, FileControl = FakeDisk.new()
 
@@ -18,6 +18,27 @@ test "speeding up the bottleneck helps until another component is the slowest" {
   expect at_most.contains("in 95% less time") and at_most.contains("would run 100% faster")
   expect at_most.contains("Bottleneck ocean ice")
   expect at_most.contains("Final restart 0000-03-01 0000-03-26")
+}
+
+test "the arrows change the speed-up as + and - do, and it goes no lower than 5%" {
+  var rig = Rig.watching(usual_run(), 2180)
+  (left, right) = ("\x1b[D", "\x1b[C")
+  trials = [
+    ("4", 20, "15.00"),
+    (right, 25, "16.00"),
+    (left.repeat(2), 15, "14.12"),
+    ("-".repeat(9), 5, "12.63"),
+  ]
+  for (keys, percent, pace) in trials {
+    screen = rig.screen(keys)
+    expect screen.contains("If atmosphere computed in {percent}% less time")
+    expect screen.contains("Years per day 12.00 {pace}")
+  }
+}
+
+test "with empty logs, there's no preview" {
+  expect first_screen(["", ""], 100, keys: "4")
+    .contains("A preview needs a run that's making progress.")
 }
 
 test "speeding up a component that waits gains nothing" {

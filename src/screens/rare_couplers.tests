@@ -100,3 +100,28 @@ test "a delay counts even before the exchange that it holds up has been left" {
   var rig = Rig.yearly(hanging(model, 3610s), 28_221)
   rig.expect_stop("1855-01-01", 43_500)
 }
+
+test "a long first save shows as STALLED, with the ice sheet or without" {
+  var model = each(with_ice_sheet(), from_1850([usual_air, usual_ocean], :months(12)))
+  for edit component in model.components[..2] { component.save = 300 }
+  (now, is_stalled) = each((7230, false), (7450, true), (7510, false))
+  var rig = Rig.yearly(model.played(2), now)
+  expect rig.screen().contains("STALLED") == is_stalled
+  expect rig.screen().contains("STALLED progress is 4m 10s overdue") == is_stalled
+}
+
+test "a hang in the ice sheet itself is a stall only after three of its steps" {
+  // It logs `compute 1853-01-01` at 21,780 s, and hangs.
+  healthy = with_ice_sheet().played(4)
+  line = healthy.logs[2].find_where(line => line.time > at(21_780)) else panic("it goes on")
+  model = with_ice_sheet().played(4, Hang { component: 2, line, lasts: 24h })
+
+  var rig = Rig.yearly(model, 50_600, booking_ends: 86_400)
+  expect not rig.screen().contains("STALLED")
+  expect rig.stop_row() == "Stop at 1858-01-01 (margin 5m 00s)"
+
+  rig.now = at(50_750)
+  expect rig.screen().contains("STALLED")
+  expect rig.screen().contains("the others are stuck waiting for icesheet\n")
+  expect rig.stop_row() == "Stop at no date to recommend"
+}

@@ -25,3 +25,8 @@ test "restarts are listed up to the first that's too late, with who has yet to s
     "│ │",
   ]
 }
+
+test "with empty logs, there are no restarts to list" {
+  expect first_screen(["", ""], 100, keys: "3")
+    .contains("No save has been logged, and none can be predicted.")
+}

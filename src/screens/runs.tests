@@ -20,6 +20,9 @@ pub fn from_1850(
   model
 }
 
+// Both log `compute 1850-04-11` at 2,180 s.
+pub fn usual_run() -> Model { from_1850([usual_air, usual_ocean]).played(4) }
+
 pub fn saving_on(component: Component, take days: List<Int>, seconds: Int = 60) -> Component {
   Component { ..component, extras: :days_of_month(days), extra_save: seconds }
 }

@@ -8,7 +8,7 @@ import ../stop
 import ../timeline { Times }
 import ../view { Rig, clocks_warning, first_screen }
 import ../wording { duration }
-import ./runs { evenly_matched, from_1850, lines_until, saving_on, uneven, usual_air, usual_ocean }
+import ./runs { evenly_matched, from_1850, lines_until, saving_on, uneven, usual_run }
 
 with Fs, Disk, FileInfo, FileControl = FakeDisk.new()
 
@@ -62,6 +62,33 @@ fn fast_run() -> Model {
   from_1850(components, tick: 100ms).played(81)
 }
 
+test "warnings take turns, for 3 s each, and then the first comes again" {
+  model = usual_run()
+  var rig = Rig.watching(model, 2180)
+  (air_wait, ocean_wait) = ("{at(20)} wait 1850-01-02\n", "{at(10)} wait 1850-01-02\n")
+  Fs.write_file(
+    "run/atmosphere.log",
+    model.log_at(0, rig.now).replace(air_wait, "oops\n" + air_wait),
+  )
+  Fs.write_file(
+    "run/ocean.log",
+    model.log_at(1, rig.now).replace(ocean_wait, "").replace("{at(1980)} saved 1850-04-01\n", ""),
+  )
+  rig.refresh()
+
+  turns = [
+    "[1/3] atmosphere.log:3: expected a time",
+    "[2/3] ocean.log:3: a line is missing before this one",
+    "[3/3] The restart at 1850-04-01 wasn't saved by ocean",
+  ]
+  for turn in 0..4 {
+    for shown_for in [2999ms, 1ms] {
+      expect rig.screen().lines()[22].starts_with(turns[turn % 3])
+      rig.session.advance(shown_for)
+    }
+  }
+}
+
 test "a wait whose line is missing isn't charged as computing, and the board says where" {
   model = uneven()
   var logs = lines_until(model, 10)
@@ -87,7 +114,7 @@ test "no line is said to be missing from a whole log, even if it repeats a compu
 }
 
 test "a line with a far-future date is skipped with a warning, and doesn't stop a healthy run" {
-  model = from_1850([usual_air, usual_ocean]).played(4)
+  model = usual_run()
   var rig = Rig.watching(model, 2180)
   log = model.log_at(1, at(2180))
   Fs.write_file(
@@ -187,7 +214,7 @@ test "the board warns when whole seconds are too coarse for a fast run" {
 test "there's no warning of whole seconds if the logs have fractions, or the run is slow enough" {
   (model, now, booking_ends, date, finishes) = each(
     (fast_run(), 3612, 86_400, "2009-06-01", 86_085),
-    (from_1850([usual_air, usual_ocean]).played(4), 2180, 30_500, "1853-10-01", 29_700),
+    (usual_run(), 2180, 30_500, "1853-10-01", 29_700),
   )
   var rig = Rig.watching(model, now, RunJson { booking_ends })
   expect not rig.all_turns().contains("whole seconds")
