@@ -5,6 +5,7 @@ import ./exchanges { Exchange }
 import ./order { Order }
 import ./replay { Speedup }
 import ./schedule { Schedule }
+import ./tallies
 import ./timeline { Span, Timeline }
 
 // Saves can overlap, follow each other or fill time that was spent waiting, so the time that a run
@@ -201,7 +202,7 @@ fn Sample.of(job: [read Timeline], plan: Schedule, order: Order, date: ModelTime
 // Saves in a step whose turn is hidden would seem to overlap, and so to cost too little. The sign
 // is an order that counts at only some of these steps, along with time that the logs don't explain.
 fn may_hide_a_turn(around: [Exchange], order: Order) -> Bool {
-  exchanges.tally_orders(around, order).any(tally => 0 < tally.counted < tally.steps)
+  tallies.of_orders(around, order).any(tally => 0 < tally.counted < tally.steps)
     and around.any(
       exchange => exchange.parts.any(
         part => part.times.saving + part.times.other > part.lost_to_saves

@@ -5,7 +5,6 @@ import ./timeline { Activity, Span, Timeline, Times }
 import ./turns
 
 const slowest_listed = 100
-const tolerated_gap = 1s
 
 // One component's part in an exchange. `times` covers its whole leg, and so does `lost_to_saves`,
 // which is its saving and the pauses after that. But a wait for a turn belongs to the exchange that
@@ -27,7 +26,7 @@ pub fn Part.times_in_step(self) -> Times {
 }
 
 // The latest that the component can have left.
-fn Part.left_by(self) -> Moment { @arrived + @times.waiting + @stayed_on }
+pub fn Part.left_by(self) -> Moment { @arrived + @times.waiting + @stayed_on }
 
 // Components may couple at different rates, so some may have no part in an exchange. A follower's
 // part comes later than those that it ran after.
@@ -279,62 +278,6 @@ fn add_blame(edit blame: [Blame], exchange: Exchange) {
 pub fn bottleneck(blame: [Blame]) -> Size? {
   worst = try blame.find_max_by(item => item.waiting)
   if blame[worst].waiting > 0s { worst } else { none }
-}
-
-// At how many of the follower's steps its order after the leader counts.
-pub data Tally { follower: Size, leader: Size, counted: Size, steps: Size }
-
-// Returns an item for each order between two components.
-pub fn tally_orders(window: [Exchange], order: Order) -> List<Tally> {
-  order.followers.flat_map(follower => follower.after.map(leader => Tally {
-    follower: follower.component,
-    leader,
-    counted: window.count(exchange => exchange.has_turn(follower.component, leader)),
-    steps: window.count(exchange => exchange.has(follower.component)),
-  }))
-}
-
-fn Exchange.has_turn(self, follower: Size, leader: Size) -> Bool {
-  @parts.any(
-    part => part.component == follower and part.after.any(one => @parts[one].component == leader)
-  )
-}
-
-// One component left an exchange `gap` before another arrived. Either their clocks differ or their
-// coupling lags, and the logs can't tell which.
-pub data Mismatch { leaver: Size, arriver: Size, gap: Duration }
-
-// Returns the largest that's over a second, and of equals the latest.
-pub fn worst_mismatch(window: [Exchange]) -> Mismatch? {
-  claim (result is none) == every exchange in window {
-    every one in exchange.parts {
-      every other in exchange.parts { other.arrived - one.left_by() <= 1s }
-    }
-  }
-
-  claim if result is some(worst) {
-    every exchange in window {
-      every one in exchange.parts {
-        every other in exchange.parts { other.arrived - one.left_by() <= worst.gap }
-      }
-    }
-  }
-
-  var worst: Mismatch? = none
-  for exchange in window {
-    found = exchange.mismatch()
-    if found.gap > tolerated_gap and found.gap >= (worst?.gap else 0s) { worst = found }
-  }
-
-  worst
-}
-
-// The gap is zero or less if all of them were there at once.
-fn Exchange.mismatch(self) -> Mismatch {
-  first =
-    @parts.min_by(part => (part.left_by(), part.component)) else panic("an exchange has a part")
-  last = @parts.max_by(part => (part.arrived, -part.component)) else panic("an exchange has a part")
-  Mismatch { leaver: first.component, arriver: last.component, gap: last.arrived - first.left_by() }
 }
 
 // The job's exchanges so far, in the order of their dates.

@@ -118,19 +118,6 @@ test "the slowest exchanges are those that a sort puts first" {
   expect history.slowest == sorted[..100]
 }
 
-test "the worst mismatch is the largest, and of equals the latest" {
-  (third, worst) = each(
-    (32, Mismatch { leaver: 0, arriver: 1, gap: 5s }),
-    (35, Mismatch { leaver: 1, arriver: 2, gap: 5s }),
-  )
-  history = history_of([
-    "2 wait 1, 5 compute 1, 28 wait 2, 36 compute 2",
-    "10 wait 1, 11 compute 1, 29 wait 2, 30 compute 2",
-    "1 wait 1, 7 compute 1, {third} wait 2, 36 compute 2",
-  ])
-  expect worst_mismatch(history.exchanges) == worst
-}
-
 test "the latest exchange is corrected if the follower turns out not to have taken its turn" {
   follower = timeline_of("0 start 0, 16 compute 0, 21 wait 1, 30 compute 1")
   ice = "0 start 0, 1 compute 0, 16 wait 1, 21 compute 1"

@@ -1,10 +1,11 @@
 // All that's known about a run. It takes in the logs' lines, and knows nothing of files or screens.
 import ./calendar { ModelTime }
+import ./clocks { Mismatch }
 import ./config { Config, Name }
 import ./cost { Sample }
 import ./delay { Delay }
 import ./entry { Entry, Problem }
-import ./exchanges { Blame, Exchange, History, Mismatch, Tally }
+import ./exchanges { Blame, Exchange, History }
 import ./forecast { Forecast }
 import ./jobs { Earlier }
 import ./order { Order }
@@ -12,6 +13,7 @@ import ./pace
 import ./restarts { RestartPoint }
 import ./schedule { Schedule }
 import ./tail { News }
+import ./tallies { Tally }
 import ./timeline { Timeline }
 import ./turns
 import ./vouched { Vouched }
@@ -182,14 +184,14 @@ pub fn Run.recent_blame(self) -> List<Blame> { exchanges.blame_over(@recent(), @
 
 // While the logs are being read, one may have got to a later job than another.
 pub fn Run.recent_mismatch(self) -> Mismatch? {
-  if @logs.any(log => log.has_more) { none } else { exchanges.worst_mismatch(@recent()) }
+  if @logs.any(log => log.has_more) { none } else { clocks.worst_mismatch(@recent()) }
 }
 
 // The orders that count at fewer than half of their followers' recent steps. These wait for the
 // logs to be read, as a mismatch does.
 pub fn Run.doubtful_orders(self) -> List<Tally> {
   if @logs.any(log => log.has_more) { return [] }
-  exchanges.tally_orders(@recent(), @config.order).filter(tally => 2 * tally.counted < tally.steps)
+  tallies.of_orders(@recent(), @config.order).filter(tally => 2 * tally.counted < tally.steps)
 }
 
 // When the component began to wait for its turn, if it's doing that now.
