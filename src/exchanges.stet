@@ -1,7 +1,8 @@
 // Matches up the components' waits into exchanges, and works out who kept whom waiting.
+import ./blame { Blame }
 import ./calendar { ModelTime }
 import ./order { Order }
-import ./timeline { Activity, Span, Timeline, Times }
+import ./timeline { Span, Timeline, Times }
 import ./turns
 
 const slowest_listed = 100
@@ -63,172 +64,8 @@ pub fn Exchange.held_up(self, part: Part) -> Duration {
 
 pub fn Exchange.total_waiting(self) -> Duration { @parts.sum(part => part.times_in_step().waiting) }
 
-// A chain is a last arrival, the one that it waited for, and so on back. Each is a list of
-// positions in `parts`.
-fn Exchange.chains(self) -> List<List<Size>> {
-  claim every chain in result {
-    every member in chain { is_in_a_chain(self, member) }
-  }
-
-  met = @met()
-  var chains = List<List<Size>>()
-  for position, part in @parts {
-    if part.arrived == met { chains.push(@chain_from(position)) }
-  }
-
-  chains
-}
-
-fn Exchange.chain_from(self, last: Size) -> List<Size> {
-  claim if is_in_a_chain(self, last) {
-    every member in result { is_in_a_chain(self, member) }
-  }
-
-  var chain: List<Size> = [last], member = last
-  while @parts[member].after.max_by(leader => @parts[leader].arrived) is some(awaited) {
-    invariant if is_in_a_chain(self, last) {
-      is_in_a_chain(self, member) and every one in chain { is_in_a_chain(self, one) }
-    }
-
-    member = awaited
-    chain.push(member)
-  }
-
-  chain
-}
-
-// The waiting that each part caused. Last arrivals that tie take equal portions for their chains.
-pub fn Exchange.waiting_caused(self) -> List<Span> {
-  claim result.size == @parts.size
-  claim every position, caused in result { caused == 0s or is_in_a_chain(self, position) }
-
-  // No more is blamed than the waiting that's listed for this exchange.
-  claim result.sum(caused => caused.micros())
-    <= @parts.sum(part => part.turn_wait.micros() + part.times.waiting.micros())
-
-  chains = @chains()
-  var to_blame: Span = 0s
-  for position, part in @parts {
-    invariant to_blame.micros()
-      <= @parts[..position].sum(one => one.turn_wait.micros() + one.times.waiting.micros())
-
-    to_blame += @held_up(part)
-    if chains.any(chain => chain.has(position)) { to_blame += part.turn_wait }
-  }
-
-  var caused = List<Span>.filled(@parts.size, 0s)
-  portion = to_blame / chains.size
-  for done, chain in chains {
-    invariant caused.sum(own => own.micros()) <= done * portion.micros()
-
-    @share_out(portion, chain, edit caused)
-  }
-
-  caused
-}
-
-// Shares go by how long each member took, and are equal if none took any time.
-fn Exchange.share_out(self, waiting: Span, chain: [Size], edit caused: [Span]) {
-  claim caused.sum(own => own.micros()) <= (old caused).sum(own => own.micros()) + waiting.micros()
-  claim every position, own in caused {
-    own == (old caused)[position] or any member in chain { member == position }
-  }
-
-  is_equal = chain.all(member => @parts[member].took == 0s)
-  weights = chain.map(member => if is_equal { i128(1) } else { i128(@parts[member].took.micros()) })
-  whole = weights.sum()
-  spec var given = 0
-  for done, member in chain {
-    invariant caused.sum(own => own.micros()) <= (old caused).sum(own => own.micros()) + given
-    invariant given * whole <= waiting.micros() * weights[..done].sum()
-    invariant done == 0 or whole > 0
-    invariant every position, own in caused {
-      own == (old caused)[position] or any one in chain { one == position }
-    }
-
-    share = Int(waiting.micros() * weights[done] / whole)
-    caused[member] += 1us * share
-    spec given += share
-  }
-}
-
-// It's a last arrival, or a member of a chain waited for it.
-spec fn is_in_a_chain(exchange: Exchange, position: Int) -> Bool {
-  decreases exchange.parts.size - position
-
-  own = exchange.parts.get(position) else return false
-  (every other in exchange.parts { other.arrived <= own.arrived })
-    or any follower in position + 1..exchange.parts.size {
-      has_waited_for(exchange.parts, follower, position) and is_in_a_chain(exchange, follower)
-    }
-}
-
-// Of those whose order counts, none arrived later.
-spec fn has_waited_for(parts: [Part], follower: Int, leader: Int) -> Bool {
-  waiter = parts.get(follower) else return false
-  awaited = parts.get(leader) else return false
-  (any one in waiter.after { one == leader }) and every other in waiter.after {
-    parts.get(other) is some(part) and part.arrived <= awaited.arrived
-  }
-}
-
-pub type Cause = transfer | late(component: Size, activity: Activity)
-
-// Names what the last arrival at this exchange spent longer on than the first, unless the transfer
-// took longer still. They may couple at different rates, so it counts from when they last met.
-pub fn cause_of(history: [Exchange], position: Size) -> Cause {
-  exchange = history[position]
-  if exchange.cause_in_turns() is some(cause) { return cause }
-
-  by_arrival = exchange.parts.sorted_by(part => (part.arrived, part.component))
-  (first, last) = (by_arrival[0], by_arrival[by_arrival.size - 1])
-  if exchange.held_up(first) <= last.times.waiting { return :transfer }
-
-  met_before = history[..position].find_last_where(
-    earlier => earlier.has(first.component) and earlier.has(last.component)
-  )
-  since = history[(met_before else -1) + 1..position + 1]
-  var longer_by = Activity.all.map(
-    activity => time_spent(since, last.component, activity)
-      - time_spent(since, first.component, activity)
-  )
-
-  // Their waits at this exchange aren't a cause. What's left of the delay is that one of them set
-  // out later, from a longer wait at that meeting or from a later launch.
-  longer_by[Int(Activity.waiting)] -= last.times.waiting - first.times.waiting
-  set_out_later = (last.arrived - first.arrived) - longer_by.sum()
-  longer_by[Int(if met_before is none { Activity.other } else { :waiting })] += set_out_later
-
-  activity = Activity.all.max_by(activity => longer_by[Int(activity)])
-  :late(last.component, activity else panic("there are activities"))
-}
-
-// Names the most computing or saving in a chain of two or more. Returns none if there's no such
-// chain.
-fn Exchange.cause_in_turns(self) -> Cause? {
-  chains = @chains().filter(chain => chain.size > 1)
-  members = chains.flat_map(chain => chain.reversed()).map(member => @parts[member])
-  work = members
-    .sorted_by(part => part.arrived - part.took)
-    .flat_map(part => [(part, Activity.computing), (part, Activity.saving)])
-  (part, activity) = try work.max_by(((one, doing)) => one.times.spent(doing))
-  if chains.any(chain => @parts[chain[0]].times.waiting > part.times.spent(activity)) {
-    return :transfer
-  }
-
-  :late(part.component, activity)
-}
-
 pub fn Exchange.has(self, component: Size) -> Bool {
   @parts.any(part => part.component == component)
-}
-
-fn time_spent(window: [Exchange], component: Size, activity: Activity) -> Duration {
-  window.sum(exchange => exchange.parts.sum(part => if part.component == component {
-    part.times_in_step().spent(activity)
-  } else {
-    0s
-  }))
 }
 
 // A step ends at a date's first exchange, if all attend it. More may follow on the same date, but
@@ -252,32 +89,6 @@ pub fn own_step_ends(history: [Exchange], component: Size) -> List<Size> {
     .filter(position => history[position].has(component))
   ends.dedup_by(position => history[position].date)
   ends
-}
-
-// How often, and for how long, one component has kept others waiting.
-pub data Blame { exchanges: Size = 0, waiting: Duration = 0s }
-
-// Returns an item for each component.
-pub fn blame_over(window: [Exchange], components: Size) -> List<Blame> {
-  var blame = List.filled(components, Blame {})
-  for exchange in window { add_blame(edit blame, exchange) }
-  blame
-}
-
-fn add_blame(edit blame: [Blame], exchange: Exchange) {
-  for position, caused in exchange.waiting_caused() {
-    if caused > 0s {
-      edit own = blame[exchange.parts[position].component]
-      own.exchanges += 1
-      own.waiting += caused
-    }
-  }
-}
-
-// Returns the component that has caused the most waiting, or none if nobody has caused any.
-pub fn bottleneck(blame: [Blame]) -> Size? {
-  worst = try blame.find_max_by(item => item.waiting)
-  if blame[worst].waiting > 0s { worst } else { none }
 }
 
 // The job's exchanges so far, in the order of their dates.
@@ -321,7 +132,7 @@ pub fn History.catch_up(edit self, timelines: [Timeline], order: Order) {
 
 fn History.extend(edit self, job: [read Timeline], order: Order, last: Int) {
   while next_exchange(job, order, edit @legs_used, last) is some(exchange) {
-    add_blame(edit @blame, exchange)
+    blame.add(edit @blame, exchange)
     @rank(exchange.total_waiting())
     @exchanges.push(exchange)
   }

@@ -1,5 +1,5 @@
 // What the rest of the job would be like if one component were faster from now on.
-import ./exchanges
+import ./blame
 import ./forecast { Forecast }
 import ./pace { Pace }
 import ./replay { Percent, Speedup }
@@ -31,7 +31,7 @@ pub fn Preview.as_is(current: Run, actual: Forecast) -> Preview {
   claim result.actual == actual and result.pace() == actual.pace
   claim every number: RestartNumber { result.predict(number) == actual.predict(number) }
 
-  bottleneck = exchanges.bottleneck(current.recent_blame())
+  bottleneck = blame.bottleneck(current.recent_blame())
   Preview { actual, faster: actual, workload: Workload {}, bottleneck }
 }
 
@@ -84,7 +84,7 @@ pub fn Preview.of(current: Run, speedup: Speedup, now: Moment) -> Preview? {
   proof replay.gain_is_limited(current.recent(), speedup, plain, window, both, window.size)
   proof replay.cut_is_a_share(current.recent()[1..], speedup)
 
-  bottleneck = exchanges.bottleneck(exchanges.blame_over(window, components))
+  bottleneck = blame.bottleneck(blame.over(window, components))
   recent = replay.time_computing(current.recent()[1..], speedup.component)
 
   // A follower that saves as its turn begins has waited for the others' step after the exchange.

@@ -1,11 +1,12 @@
 // All that's known about a run. It takes in the logs' lines, and knows nothing of files or screens.
+import ./blame { Blame }
 import ./calendar { ModelTime }
 import ./clocks { Mismatch }
 import ./config { Config, Name }
 import ./cost { Sample }
 import ./delay { Delay }
 import ./entry { Entry, Problem }
-import ./exchanges { Blame, Exchange, History }
+import ./exchanges { Exchange, History }
 import ./forecast { Forecast }
 import ./jobs { Earlier }
 import ./order { Order }
@@ -180,7 +181,7 @@ fn read_lines(
 // The exchanges that the pace, the bottleneck and the preview go by.
 pub fn Run.recent(self) -> [Exchange] { pace.recent_window(@history.exchanges, @timelines.size) }
 
-pub fn Run.recent_blame(self) -> List<Blame> { exchanges.blame_over(@recent(), @timelines.size) }
+pub fn Run.recent_blame(self) -> List<Blame> { blame.over(@recent(), @timelines.size) }
 
 // While the logs are being read, one may have got to a later job than another.
 pub fn Run.recent_mismatch(self) -> Mismatch? {

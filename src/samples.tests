@@ -48,6 +48,17 @@ pub fn history_of(scripts: [Text]) -> History {
   history
 }
 
+// The first exchange of components that begin, arrive and leave at these seconds.
+pub fn first_in_turns(lists: [List<Size>], seconds: [(Int, Int, Int)]) -> History {
+  var history = History.new(seconds.size)
+  logs = seconds.map(((began, arrived, left)) => {
+    timeline_of("0 start 0, {began} compute 0, {arrived} wait 1, {left} stop 1")
+  })
+
+  history.catch_up(logs, order_of(lists))
+  history
+}
+
 // The logs of a run with an exchange each day, whose transfer takes a second. `days` has the
 // seconds that each component computes for on each day. After every `save_every` days, all of them
 // save.

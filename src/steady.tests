@@ -1,7 +1,7 @@
 // Watches steady runs of every shape, and compares what the board says with what really happens.
+import ./blame
 import ./config { Config }
 import ./entry { Entry }
-import ./exchanges
 import ./precision
 import ./pretend { Component, Hang, Model, SaveTiming }
 import ./preview { Preview }
@@ -405,7 +405,7 @@ test "an exchange is listed whole, once every log has passed its date, however t
     reached = watcher.run.timelines.map(own => own.last?.date else 0).min() else 0
     expect listed == real[..listed.size] and listed.all(((date, _)) => date <= reached)
     expect listed.size >= real.count(((date, _)) => date < reached)
-    expect history.blame == exchanges.blame_over(history.exchanges, model.logs.size)
+    expect history.blame == blame.over(history.exchanges, model.logs.size)
   }
 }
 

@@ -3,7 +3,9 @@ part view_summary, view_components, view_exchanges, view_restarts, view_preview
 
 import extra/term_ui as ui
 import extra/tui { Style }
+import ./blame
 import ./calendar { ModelTime }
+import ./causes
 import ./exchanges { Exchange, History }
 import ./folder { Folder }
 import ./forecast { Forecast }

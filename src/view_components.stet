@@ -28,7 +28,7 @@ fn time_table(current: Run) {
       )
     }
 
-    text_column("Wait caused", current.history.blame.map(blame => duration(blame.waiting)), :right)
+    text_column("Wait caused", current.history.blame.map(one => duration(one.waiting)), :right)
   })
 }
 

@@ -65,7 +65,7 @@ fn exchange_cell(current: Run, position: Size, column: Size) -> Text {
     0 => date_text(current, exchange.date)
     1 => wording.utc(exchange.met())
     2 => duration(exchange.total_waiting())
-    else => match exchanges.cause_of(current.history.exchanges, position) {
+    else => match causes.cause_of(current.history.exchanges, position) {
       :transfer => "the transfer"
       :late(component, :other) => "{current.names()[component]} starting or idle"
       :late(component, activity) => "{current.names()[component]} {activity.name}"

@@ -59,13 +59,13 @@ fn bottleneck_words(current: Run, now: Moment) -> List<tui.Run> {
 
   window = current.recent()
   if window.is_empty() { return [styled("not known until all have left an exchange")] }
-  blame = current.recent_blame()
-  worst = exchanges.bottleneck(blame) else return [
+  blamed = current.recent_blame()
+  worst = blame.bottleneck(blamed) else return [
     styled("nobody was kept waiting at the last {window.size.with_noun("exchange", "exchanges")}"),
   ]
   [
     styled(current.names()[worst], doubtful),
-    styled(" kept others waiting at {blame[worst].exchanges} of the last {window.size} exchanges"),
+    styled(" kept others waiting at {blamed[worst].exchanges} of the last {window.size} exchanges"),
   ]
 }
 

@@ -1,7 +1,7 @@
 // Components that take turns, as `runs_after` says: their blame, warnings, previews and saves.
 import io
 import system { FakeDisk }
-import ../exchanges
+import ../causes
 import ../pretend { Component, Model, SaveTiming }
 import ../samples { RunJson, at, day }
 import ../stop
@@ -90,7 +90,7 @@ test "those that take turns share the blame by how long each took" {
   expect rig.screen(down.repeat(9)).contains("1850-01-02 1970-01-01 00:00:21 15s ice computing")
   history = rig.run().history.exchanges
   for position in 0..10 {
-    expect exchanges.cause_of(history, position) == :late(2, :computing)
+    expect causes.cause_of(history, position) == :late(2, :computing)
   }
 }
 
