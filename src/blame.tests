@@ -1,5 +1,5 @@
 // src/blame_model.tests compares the blame with a slow model too.
-import ./exchanges { History }
+import ./history { History }
 import ./samples { first_in_turns, history_of, order_of, timeline_of }
 
 test "the last to arrive is blamed for the others' waiting, but not for the transfer" {

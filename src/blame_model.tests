@@ -2,7 +2,7 @@
 // of the rules. The model knows when each component began and arrived, and reads no logs.
 import ./blame
 import ./causes { Cause }
-import ./exchanges { History }
+import ./history { History }
 import ./replay { Speedup }
 import ./samples { entries, order_of }
 import ./timeline { Timeline }

@@ -1,5 +1,5 @@
 import ./entry { Entry }
-import ./exchanges { History }
+import ./history { History }
 import ./order { Order }
 import ./pretend { Component, Model }
 import ./samples { at, first_in_turns, history_of }

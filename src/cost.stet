@@ -2,6 +2,7 @@
 // saves between restarts cost, going by the latest whole interval.
 import ./calendar { ModelTime }
 import ./exchanges { Exchange }
+import ./matching
 import ./order { Order }
 import ./replay { Speedup }
 import ./schedule { Schedule }
@@ -168,7 +169,7 @@ fn Sample.of(job: [read Timeline], plan: Schedule, order: Order, date: ModelTime
     }
   }
 
-  around = exchanges.match_up(job, order, first, last)
+  around = matching.between(job, order, first, last, :finished)
   if may_hide_a_turn(around, order) { return none }
   shared = exchanges.step_ends(around, job.size)
   own = try shared.last_where(index => around[index].date == date)

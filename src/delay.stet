@@ -3,6 +3,7 @@
 import ./calendar { ModelTime }
 import ./cost { Sample, SaveTimes }
 import ./exchanges { Exchange }
+import ./matching
 import ./order { Order }
 import ./replay
 import ./schedule { Schedule }
@@ -113,7 +114,7 @@ fn under_way(
   dates = recent.ends.map(end => recent.real[end].date)
   longest = List.filled_by(dates.size - 1, step => dates[step + 1] - dates[step]).max()
     else panic("a pace has a step")
-  var met = exchanges.arrivals_between(job, order, latest.date, latest.date + longest)
+  var met = matching.between(job, order, latest.date, latest.date + longest, :begun)
   if exchanges.step_ends(met, job.size).get(1) is some(end) { met.truncate(end) }
   met.map(exchange => Exchange {
     ..exchange,

@@ -6,9 +6,11 @@ import ./config { Config, Name }
 import ./cost { Sample }
 import ./delay { Delay }
 import ./entry { Entry, Problem }
-import ./exchanges { Exchange, History }
+import ./exchanges { Exchange }
 import ./forecast { Forecast }
+import ./history { History }
 import ./jobs { Earlier }
+import ./matching
 import ./order { Order }
 import ./pace
 import ./restarts { RestartPoint }
@@ -211,7 +213,7 @@ fn forecast_from(
   window = pace.recent_window(history.exchanges, timelines.size)
   measured = try pace.between_saves(window, timelines.size)
   job: List<read Timeline> = timelines.map(source => source)
-  latest = exchanges.just_ended(job, order) else try window.last()
+  latest = matching.just_ended(job, order) else try window.last()
   delayed = Delay.since(latest, window, job, order, watches, plan, sample)
   Forecast.new(timelines, plan, latest, measured, sample, delayed)
 }

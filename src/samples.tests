@@ -1,7 +1,7 @@
 // Builds logs for other modules' tests.
 import ./calendar { Calendar, seconds_per_day }
 import ./entry { Entry, Event }
-import ./exchanges { History }
+import ./history { History }
 import ./config { Config }
 import ./order { Order }
 import ./run { Run }

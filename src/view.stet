@@ -6,9 +6,10 @@ import extra/tui { Style }
 import ./blame
 import ./calendar { ModelTime }
 import ./causes
-import ./exchanges { Exchange, History }
+import ./exchanges { Exchange }
 import ./folder { Folder }
 import ./forecast { Forecast }
+import ./history { History }
 import ./pace
 import ./precision
 import ./preview { Preview }

@@ -3,6 +3,7 @@
 import ./calendar { ModelTime, seconds_per_day }
 import ./cost { Sample, SaveTimes }
 import ./exchanges { Exchange }
+import ./matching
 import ./order { Order }
 import ./pace
 import ./replay
@@ -43,7 +44,7 @@ pub fn frequent_in(
     .filter(recent => recent.peers.size < job.size)
   first = frequent.map(recent => recent.first).min() else return []
   last = frequent.map(recent => recent.last).max() else return []
-  met = exchanges.arrivals_between(job, order, first, last)
+  met = matching.between(job, order, first, last, :begun)
   frequent.map(recent => Watch.of(job, plan, order, sample, recent, met))
 }
 
