@@ -1,6 +1,6 @@
 // src/blame_model.tests compares the blame with a slow model too.
 import ./history { History }
-import ./samples { first_in_turns, history_of, order_of, timeline_of }
+import ./samples { first_in_turns, history_of, job_of, order_of, timeline_of }
 
 test "the last to arrive is blamed for the others' waiting, but not for the transfer" {
   history = history_of([
@@ -36,6 +36,6 @@ test "the blame for a turn stays with the other, though a line hides when it beg
   for line in samples.entries("36 wait 2, 41 compute 2") { ice.add(line) }
   air = timeline_of("0 start 0, 16 compute 0, 21 wait 1, 36 compute 1, 41 wait 2, 56 compute 2")
   var history = History.new(2)
-  history.catch_up([air, ice], order_of([[1], []]))
+  history.catch_up(job_of([air, ice]), order_of([[1], []]))
   expect over(history.exchanges[1..], 2).map(item => item.waiting) == [5s, 15s]
 }

@@ -4,7 +4,7 @@ import ./blame
 import ./causes { Cause }
 import ./history { History }
 import ./replay { Speedup }
-import ./samples { entries, order_of }
+import ./samples { entries, job_of, order_of }
 import ./timeline { Timeline }
 
 // Times are small so that ties are common.
@@ -142,7 +142,7 @@ fn history_from(model: Model, flushes: [u8]) -> History {
   while not unread.all(lines => lines.is_empty()) {
     component = next.pop() else unread.find_max_by(lines => lines.size) else 0
     if unread[component].pop() is some(line) { timelines[component].add(line) }
-    history.catch_up(timelines, order_of(model.lists))
+    history.catch_up(job_of(timelines), order_of(model.lists))
   }
 
   history

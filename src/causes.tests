@@ -2,7 +2,7 @@ import ./entry { Entry }
 import ./history { History }
 import ./order { Order }
 import ./pretend { Component, Model }
-import ./samples { at, first_in_turns, history_of }
+import ./samples { at, first_in_turns, history_of, job_of }
 import ./schedule { Schedule }
 import ./timeline { Timeline }
 
@@ -54,7 +54,7 @@ test "whatever makes one of two equal components late is given as the cause, at 
   }
 
   var history = History.new(2)
-  history.catch_up(timelines, Order.side_by_side())
+  history.catch_up(job_of(timelines), Order.side_by_side())
   causes = List
     .filled_by(history.exchanges.size, position => cause_of(history.exchanges, position))
     .filter(cause => cause != :transfer)

@@ -7,7 +7,7 @@ import ./order { Order }
 import ./replay { Speedup }
 import ./schedule { Schedule }
 import ./tallies
-import ./timeline { Span, Timeline }
+import ./timeline { Job, Span, Timeline }
 
 // Saves can overlap, follow each other or fill time that was spent waiting, so the time that a run
 // loses to them isn't the length of any one. A date's exchange is its first, if it has several.
@@ -22,11 +22,11 @@ pub data Cost {
 
 // What's assumed until there's a sample: everyone saves after the exchange, for as long as it last
 // did, and in the same turns as on the way to `latest`.
-pub fn Cost.assumed(timelines: [Timeline], latest: Exchange) -> Cost {
+pub fn Cost.assumed(job: Job, latest: Exchange) -> Cost {
   var saved_after = List<Span>()
   for part in latest.parts {
     begins = part.after.map(leader => saved_after[leader]).max() else 0s
-    saved_after.push(begins + (timelines[part.component].latest_save_took else 0s))
+    saved_after.push(begins + (job[part.component].latest_save_took else 0s))
   }
 
   longest = saved_after.max() else panic("an exchange has a part")
@@ -48,12 +48,7 @@ pub data Extras {
 pub data SaveTimes { restart: Span, extra: Span, pause: Span, in_a_step: Span }
 
 // Goes by the sample, or until there is one by this interval and the one before.
-pub fn SaveTimes.usual(
-  sample: Sample?,
-  job: [read Timeline],
-  plan: Schedule,
-  component: Size,
-) -> SaveTimes {
+pub fn SaveTimes.usual(sample: Sample?, job: Job, plan: Schedule, component: Size) -> SaveTimes {
   if sample is some(known) { return known.save_times[component] }
   reached = job[component].last?.date else 0
   since = plan.interval_from(plan.interval_from(reached).0 - 1).0
@@ -94,8 +89,8 @@ pub type Sample {
 
 pub fn Sample.has_extras(self) -> Bool { not @extra_places.is_empty() }
 
-// Returns the latest restart that a job shows in full. `job` has an item for each component.
-pub fn latest_in(job: [read Timeline], plan: Schedule, order: Order) -> Sample? {
+// Returns the latest restart that a job shows in full.
+pub fn latest_in(job: Job, plan: Schedule, order: Order) -> Sample? {
   for _, save in reverse (try job.first()).job_saves {
     if Sample.of(job, plan, order, save.date) is some(sample) { return sample }
   }
@@ -104,7 +99,7 @@ pub fn latest_in(job: [read Timeline], plan: Schedule, order: Order) -> Sample? 
 }
 
 // The same, but only a scheduled restart that the job shows a whole interval for.
-pub fn latest_whole_in(job: [read Timeline], plan: Schedule, order: Order) -> Sample? {
+pub fn latest_whole_in(job: Job, plan: Schedule, order: Order) -> Sample? {
   saves = (try job.first()).job_saves
   numbers = (plan.first_from((try saves.first()).date), plan.first_from((try saves.last()).date))
   for number in reverse numbers.0..=numbers.1 {
@@ -119,14 +114,14 @@ pub fn latest_whole_in(job: [read Timeline], plan: Schedule, order: Order) -> Sa
 }
 
 // The date that the interval began, if this one ends it and the job has run all of it.
-fn whole_interval_to(job: [read Timeline], plan: Schedule, date: ModelTime) -> ModelTime? {
+fn whole_interval_to(job: Job, plan: Schedule, date: ModelTime) -> ModelTime? {
   (began, ended) = plan.interval_from(date - 1)
   if ended == date and not job.any(own => own.has_begun_since(began + 1)) { began } else { none }
 }
 
 // Returns none unless every component has saved this date, and has left both its exchange and the
 // next that all attend.
-fn Sample.of(job: [read Timeline], plan: Schedule, order: Order, date: ModelTime) -> Sample? {
+fn Sample.of(job: Job, plan: Schedule, order: Order, date: ModelTime) -> Sample? {
   if not all_attend(job, date) { return none }
   saved = job.filter_map(component => component.saves.get(date))
   if saved.size < job.size { return none }
@@ -211,13 +206,13 @@ fn may_hide_a_turn(around: [Exchange], order: Order) -> Bool {
     )
 }
 
-fn all_attend(job: [read Timeline], date: ModelTime) -> Bool {
+fn all_attend(job: Job, date: ModelTime) -> Bool {
   job.all(component => not component.legs_between(date, date).is_empty())
 }
 
 // How long there would be from the last save until `saving` is met, had the components been on
 // course to arrive as they do at `usual`. All attend both, and all have saved on the way.
-fn time_since_saves(job: [read Timeline], saving: Exchange, usual: Exchange) -> Duration {
+fn time_since_saves(job: Job, saving: Exchange, usual: Exchange) -> Duration {
   later = put_back_by_saves(saving, usual)
   times = List.filled_by(saving.parts.size, index => {
     part = saving.parts[index]
@@ -291,17 +286,15 @@ pub fn Sample.cost(self) -> Cost {
 // For a run that has got to this date's first exchange. Intervals can differ in length, so its
 // extra saves are matched with the sample's by counting them, and by date only before the job
 // began.
-pub fn Sample.extras(self, timelines: [Timeline], plan: Schedule, date: ModelTime) -> Extras {
+pub fn Sample.extras(self, job: Job, plan: Schedule, date: ModelTime) -> Extras {
   if not @has_extras() or @extras_made.is_empty() { return Extras {} }
   (began, ends) = plan.interval_from(date)
-  since = max(began, timelines.filter_map(own => own.first?.date).max() else began)
+  since = max(began, job.filter_map(own => own.first?.date).max() else began)
   skipped = @extra_places.count(place => place <= plan.place_of(since))
-  done = skipped + timelines.sum(own => own.saves_on_way(since, date))
+  done = skipped + job.sum(own => own.saves_on_way(since, date))
   begun = skipped
-    + timelines.sum(own => own.saves_between(since + 1, ends - 1).size)
-    + timelines.count(
-      own => own.last is some(last) and last.event is :save and since < last.date < ends
-    )
+    + job.sum(own => own.saves_between(since + 1, ends - 1).size)
+    + job.count(own => own.last is some(last) and last.event is :save and since < last.date < ends)
 
   unsaved = replay.replay(@around, @components, :no_saves)
   gained = exchanges.step_ends(@around, @components)[..@extras_made.size]

@@ -7,18 +7,17 @@ import ./matching
 import ./order { Order }
 import ./replay
 import ./schedule { Schedule }
-import ./timeline { Span, Timeline }
+import ./timeline { Job, Span, Timeline }
 import ./watch { Watch }
 
 // `logged` is what the logs show. It grows from `grows_from` on, unless they show more progress.
 pub data Delay { logged: Span = 0s, grows_from: Moment? = none }
 
-// `window` has the steps that the pace goes by, and `latest` ended the last step. `job` has an item
-// for each component.
+// `window` has the steps that the pace goes by, and `latest` ended the last step.
 pub fn Delay.since(
   latest: Exchange,
   window: [Exchange],
-  job: [read Timeline],
+  job: Job,
   order: Order,
   watches: [Watch],
   plan: Schedule,
@@ -107,7 +106,7 @@ fn Steps.slack(self, place: Place, late: [Size]) -> Duration {
 fn under_way(
   latest: Exchange,
   recent: Steps,
-  job: [read Timeline],
+  job: Job,
   order: Order,
   save_times: [SaveTimes],
 ) -> List<Exchange> {
@@ -133,7 +132,7 @@ data Current { real: List<Exchange>, unsaved: List<Exchange> }
 fn Current.time_to_spare(
   self,
   recent: Steps,
-  job: [read Timeline],
+  job: Job,
   one: Watch,
   save_times: [SaveTimes],
 ) -> Duration {
@@ -169,12 +168,7 @@ fn Current.time_to_spare(
 }
 
 // The most that saves since this date's first exchange can have held a watched component up for.
-fn time_for_saves(
-  job: [read Timeline],
-  one: Watch,
-  date: ModelTime,
-  save_times: [SaveTimes],
-) -> Span {
+fn time_for_saves(job: Job, one: Watch, date: ModelTime, save_times: [SaveTimes]) -> Span {
   var total: Span = 0s
   for component, other in job {
     last = if one.peers.has(component) { Int.max_value() } else { date }

@@ -6,7 +6,7 @@ import ./exchanges { Exchange }
 import ./pace { Pace }
 import ./restarts { RestartPoint }
 import ./schedule { RestartNumber, Schedule }
-import ./timeline { Span, Timeline }
+import ./timeline { Job, Span, Timeline }
 import ./watch
 
 // The exchange for `from_date` is taken to end at `from_time`, and the run to keep its pace from
@@ -27,7 +27,7 @@ pub data Forecast {
 
 // `latest` is the exchange that ended the last step.
 pub fn Forecast.new(
-  timelines: [Timeline],
+  job: Job,
   plan: Schedule,
   latest: Exchange,
   pace: Pace,
@@ -35,21 +35,21 @@ pub fn Forecast.new(
   delayed: Delay = Delay {},
 ) -> Forecast {
   claim result.plan == plan and result.pace == pace
-  claim result.next == restarts.next_due(timelines, plan)
-  claim result.is_ending == restarts.has_a_stop(timelines)
+  claim result.next == restarts.next_due(job, plan)
+  claim result.is_ending == restarts.has_a_stop(job)
 
   // Until a save has been timed, only the margin allows for them, and the board says so.
-  save_time = restarts.save_time(timelines) else 0s
-  cost = sample?.cost() else Cost.assumed(timelines, latest)
-  next = restarts.next_due(timelines, plan)
+  save_time = restarts.save_time(job) else 0s
+  cost = sample?.cost() else Cost.assumed(job, latest)
+  next = restarts.next_due(job, plan)
   var from_date = latest.date, from_time = latest.ended()
   var is_from_restart = plan.date(next) == from_date
 
   // A date that all have saved costs what a restart does, unless `extras` allows for it.
   complete = if sample?.has_extras() == true {
-    plan.date(next - 1).map(date => restarts.complete(timelines, date)) else none
+    plan.date(next - 1).map(date => restarts.complete(job, date)) else none
   } else {
-    restarts.last_complete(timelines)
+    restarts.last_complete(job)
   }
 
   // A restart that has ended since then moves the run on by as much as it was early or late. But
@@ -66,8 +66,8 @@ pub fn Forecast.new(
     from_time = max(from_time, latest.ended() + delayed.logged)
   }
 
-  is_ending = restarts.has_a_stop(timelines)
-  extras = sample?.extras(timelines, plan, from_date) else Extras {}
+  is_ending = restarts.has_a_stop(job)
+  extras = sample?.extras(job, plan, from_date) else Extras {}
   Forecast {
     plan,
     next,

@@ -1,17 +1,17 @@
 import ./order { Order }
-import ./samples { at, coupled_run, day, history_of, steady_logs, timeline_of }
+import ./samples { at, coupled_run, day, history_of, job_of, steady_logs, timeline_of }
 
 fn forecast_from(logs: [Text]) -> Forecast {
   history = history_of(logs)
   window = pace.recent_window(history.exchanges, logs.size)
-  timelines = logs.map(log => timeline_of(log))
+  job = job_of(logs.map(log => timeline_of(log)))
   plan = Schedule { calendar: :equal_months, start: 0, interval: :days(5) }
   Forecast.new(
-    timelines,
+    job,
     plan,
     window[window.size - 1],
     pace.between_saves(window, logs.size) else panic("the run is too short"),
-    cost.latest_in(timelines.map(item => item), plan, Order.side_by_side()),
+    cost.latest_in(job, plan, Order.side_by_side()),
   )
 }
 
@@ -25,7 +25,7 @@ test "a steady run finishes each save exactly when that was predicted" (
 ) {
   days = List<List<Int>>.filled(60, [ocean, ice])
   early = forecast_from(coupled_run(days[..5 + extra_days % 50], 5, save_seconds))
-  finished = coupled_run(days, 5, save_seconds).map(log => timeline_of(log))
+  finished = job_of(coupled_run(days, 5, save_seconds).map(log => timeline_of(log)))
   expect early.next == 2 + extra_days % 50 / 5
   for number in early.next..=12 {
     expect early.predict(number) == restarts.complete(finished, day(5 * number))

@@ -3,7 +3,7 @@ import ./blame { Blame }
 import ./exchanges { Exchange }
 import ./matching { Cursor }
 import ./order { Order }
-import ./timeline { Timeline }
+import ./timeline { Job, Timeline }
 import ./turns
 
 const slowest_listed = 100
@@ -26,14 +26,13 @@ pub fn History.new(components: Size) -> History {
 
 // Takes in the legs that are new since the last call. Logs are flushed at different times, so an
 // exchange is held back until every log has reached its date.
-pub fn History.catch_up(edit self, timelines: [Timeline], order: Order) {
+pub fn History.catch_up(edit self, job: Job, order: Order) {
   // Whether a wait was for a turn depends on the step after it, so the latest exchanges are redone.
   if @settled.take() is some(earlier) {
     @exchanges.truncate(earlier.exchanges)
     (@blame, @slowest, @cursor) = (earlier.blame, earlier.slowest, earlier.cursor)
   }
 
-  job: List<read Timeline> = timelines.map(source => source)
   if turns.settled_before(job, order) is some(date) {
     @extend(job, order, last: date - 1)
     @settled = Checkpoint {
@@ -47,7 +46,7 @@ pub fn History.catch_up(edit self, timelines: [Timeline], order: Order) {
   @extend(job, order, last: Int.max_value())
 }
 
-fn History.extend(edit self, job: [read Timeline], order: Order, last: Int) {
+fn History.extend(edit self, job: Job, order: Order, last: Int) {
   while @cursor.next(job, order, last, :finished) is some(exchange) {
     blame.add(edit @blame, exchange)
     @rank(exchange.total_waiting())

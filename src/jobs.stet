@@ -5,15 +5,15 @@
 import ./cost { Sample }
 import ./order { Order }
 import ./schedule { Schedule }
-import ./timeline { Timeline }
+import ./timeline { Job, Timeline }
 
 // One component's earlier jobs, oldest first.
-pub type Earlier { jobs: List<Timeline> = [] }
+pub type Earlier { jobs: List<Frozen<Timeline>> = [] }
 
 pub fn Earlier.new() -> Earlier { Earlier {} }
 
 pub fn Earlier.keep(edit self, ended: Timeline) {
-  if not ended.job_saves.is_empty() { @jobs.push(ended.job_alone()) }
+  if not ended.job_saves.is_empty() { @jobs.push(Frozen.of(ended.job_alone())) }
 }
 
 // Returns the restart of the latest whole interval if that has extra saves, or else the latest that
@@ -21,7 +21,7 @@ pub fn Earlier.keep(edit self, ended: Timeline) {
 // `earlier` and `current` have an item for each component.
 pub fn latest_sample(
   edit earlier: [Earlier],
-  current: [Timeline],
+  current: Job,
   plan: Schedule,
   order: Order,
 ) -> Sample? {
@@ -32,16 +32,11 @@ pub fn latest_sample(
 
 // Also returns the place of the oldest job that matters among each component's jobs, of which the
 // current one is the last.
-fn search(
-  earlier: [Earlier],
-  current: [Timeline],
-  plan: Schedule,
-  order: Order,
-) -> (Sample, List<Size>)? {
+fn search(earlier: [Earlier], current: Job, plan: Schedule, order: Order) -> (Sample, List<Size>)? {
   var places: List<Size> = earlier.map(own => own.jobs.size)
   var latest: (Sample, List<Size>)? = none
   loop {
-    var job = List<read Timeline>()
+    var job = List<Frozen<Timeline>>()
     for component, place in places {
       job.push(earlier[component].jobs.get(place) else current[component])
     }

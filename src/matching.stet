@@ -1,8 +1,8 @@
-// Matches up the components' waits into exchanges. `job` has an item for each component.
+// Matches up the components' waits into exchanges.
 import ./calendar { ModelTime }
 import ./exchanges { Exchange, Part }
 import ./order { Order }
-import ./timeline { Timeline, Times }
+import ./timeline { Job, Timeline, Times }
 import ./turns
 
 // How far an exchange has to have got before it's matched up. Logs are flushed at different times.
@@ -12,7 +12,7 @@ pub type Stage =
 
 // A job's exchanges between these dates, which are included.
 pub fn between(
-  job: [read Timeline],
+  job: Job,
   order: Order,
   first: ModelTime,
   last: Int,
@@ -30,13 +30,7 @@ pub type Cursor { steps: List<Size> }
 pub fn Cursor.new(components: Size) -> Cursor { Cursor { steps: List.filled(components, Size(0)) } }
 
 // Returns none if the next exchange hasn't got to this stage, or if its date is after `last`.
-pub fn Cursor.next(
-  edit self,
-  job: [read Timeline],
-  order: Order,
-  last: Int,
-  stage: Stage,
-) -> Exchange? {
+pub fn Cursor.next(edit self, job: Job, order: Order, last: Int, stage: Stage) -> Exchange? {
   date = try @next_date(job)
   if date > last or (stage is :finished and not @is_finished(job, date)) { return none }
   exchange = exchange_on(job, order, @steps, date)
@@ -44,7 +38,7 @@ pub fn Cursor.next(
   exchange
 }
 
-fn Cursor.next_date(self, job: [read Timeline]) -> ModelTime? {
+fn Cursor.next_date(self, job: Job) -> ModelTime? {
   var earliest: ModelTime? = none
   for component, own in job {
     if own.leg(@steps[component]) is some(leg) { earliest = min(leg.date, earliest else leg.date) }
@@ -54,7 +48,7 @@ fn Cursor.next_date(self, job: [read Timeline]) -> ModelTime? {
 }
 
 // Each component has left its next exchange, or has a line for a later date than this.
-fn Cursor.is_finished(self, job: [read Timeline], date: ModelTime) -> Bool {
+fn Cursor.is_finished(self, job: Job, date: ModelTime) -> Bool {
   for component, own in job {
     has_passed = own.last is some(last) and last.date > date
     if @steps[component] >= own.legs.size and not has_passed { return false }
@@ -66,7 +60,7 @@ fn Cursor.is_finished(self, job: [read Timeline], date: ModelTime) -> Bool {
 // An exchange isn't listed until each follower's turn has come, which can take most of the next
 // step. This returns the one that ends a step on the latest date that all have reached, as soon as
 // nobody is still at it but those that took their turns on the way.
-pub fn just_ended(job: [read Timeline], order: Order) -> Exchange? {
+pub fn just_ended(job: Job, order: Order) -> Exchange? {
   date = turns.reached_by_all(job)
   steps = job.map(own => own.first_step_to(date))
   if not job.all(own => own.leg(own.first_step_to(date))?.date == date) { return none }
@@ -78,7 +72,7 @@ pub fn just_ended(job: [read Timeline], order: Order) -> Exchange? {
 }
 
 // `steps` has each component's step. Any that isn't known to end on this date is left out.
-fn exchange_on(job: [read Timeline], order: Order, steps: [Size], date: ModelTime) -> Exchange {
+fn exchange_on(job: Job, order: Order, steps: [Size], date: ModelTime) -> Exchange {
   var parts = List<Part>()
   for component in order.sequence(job.size) {
     step = steps[component]

@@ -1,4 +1,4 @@
-import ./samples { at, day, history_of, order_of, timeline_of }
+import ./samples { at, day, history_of, job_of, order_of, timeline_of }
 
 test "a component that couples less often has no part in the exchanges between" {
   history = history_of([
@@ -18,7 +18,7 @@ test "an exchange has ended once only followers are still at it, whichever log l
     (", 36 wait 2", none),
     (", 36 wait 2, 43 compute 2", at(43)),
   )
-  job = [air, timeline_of("0 start 0, 1 compute 0, 16 wait 1, 21 compute 1" + more)]
-  expect just_ended(job.map(own => own), order_of([[1], []]))?.ended() == ended
-  expect just_ended(job.map(own => own), Order.side_by_side()) is none
+  job = job_of([air, timeline_of("0 start 0, 1 compute 0, 16 wait 1, 21 compute 1" + more)])
+  expect just_ended(job, order_of([[1], []]))?.ended() == ended
+  expect just_ended(job, Order.side_by_side()) is none
 }

@@ -1,9 +1,9 @@
-import ./samples { at, day, timeline_of }
+import ./samples { at, day, job_of, timeline_of }
 
 const every_five_days = Schedule { calendar: :equal_months, start: 0, interval: :days(5) }
 
 fn last_day(ocean: Str, ice: Str) -> Int? {
-  (try last_complete([timeline_of(ocean), timeline_of(ice)])).date / day(1)
+  (try last_complete(job_of([timeline_of(ocean), timeline_of(ice)]))).date / day(1)
 }
 
 test last_day {
@@ -16,13 +16,13 @@ test last_day {
 }
 
 test "a restart is finished when its slowest component is" {
-  both = [timeline_of("1 save 5, 9 saved 5"), timeline_of("2 save 5, 4 saved 5")]
+  both = job_of([timeline_of("1 save 5, 9 saved 5"), timeline_of("2 save 5, 4 saved 5")])
   expect last_complete(both) == RestartPoint { date: day(5), finished: at(9) }
   expect save_time(both) == 8s
 }
 
 fn next_day(ocean: Str, ice: Str) -> Int {
-  5 * next_due([timeline_of(ocean), timeline_of(ice)], every_five_days)
+  5 * next_due(job_of([timeline_of(ocean), timeline_of(ice)]), every_five_days)
 }
 
 test next_day {

@@ -17,7 +17,7 @@ import ./restarts { RestartPoint }
 import ./schedule { Schedule }
 import ./tail { News }
 import ./tallies { Tally }
-import ./timeline { Timeline }
+import ./timeline { Job, Timeline }
 import ./turns
 import ./vouched { Vouched }
 import ./watch { Watch }
@@ -48,7 +48,7 @@ pub fn Outlook.is_known(self) -> Bool { self is :running(_) | :stopped | :out_of
 pub type Run {
   pub readonly config: Config,
   pub readonly logs: List<LogState>,
-  pub readonly timelines: List<Timeline>,
+  pub readonly timelines: List<Frozen<Timeline>>,
   pub readonly history: History,
   pub readonly last_complete: RestartPoint? = none,
   pub readonly last_missed: ModelTime? = none,
@@ -87,7 +87,7 @@ pub fn Run.new(take config: Config) -> Run {
   Run {
     config,
     logs: List.filled(count, LogState {}),
-    timelines: List.filled(count, Timeline.new()),
+    timelines: List.filled(count, Frozen.of(Timeline.new())),
     history: History.new(count),
     earlier: List.filled(count, Earlier.new()),
   }
@@ -108,16 +108,18 @@ pub fn Run.take_in(edit self, component: Size, news: News) {
   if news.lines.is_empty() and not news.is_replaced and not had_more { return }
 
   if news.is_replaced {
-    @timelines[component] = Timeline.new()
+    @timelines[component] = Frozen.of(Timeline.new())
     @earlier[component] = Earlier.new()
   }
 
-  began_job = read_lines(
-    edit @timelines[component],
-    edit @earlier[component],
-    edit @logs[component],
-    news.lines,
-    @config,
+  began_job = @timelines[component].edit_value(
+    own => read_lines(
+      edit own,
+      edit @earlier[component],
+      edit @logs[component],
+      news.lines,
+      @config,
+    )
   )
   if began_job or news.is_replaced { @history = History.new(@timelines.size) }
   @history.catch_up(@timelines, @config.order)
@@ -130,7 +132,7 @@ pub fn Run.take_in(edit self, component: Size, news: News) {
   @watches = if @logs.any(log => log.has_more) {
     []
   } else {
-    watch.frequent_in(@timelines.map(source => source), @config.plan, @config.order, @sample)
+    watch.frequent_in(@timelines, @config.plan, @config.order, @sample)
   }
 
   @forecast = forecast_from(@history, @timelines, @config.plan, @config.order, @sample, @watches)
@@ -199,23 +201,22 @@ pub fn Run.doubtful_orders(self) -> List<Tally> {
 
 // When the component began to wait for its turn, if it's doing that now.
 pub fn Run.turn_awaited_since(self, component: Size) -> Moment? {
-  turns.waiting_since(@timelines.map(source => source), @config.order, component)
+  turns.waiting_since(@timelines, @config.order, component)
 }
 
 fn forecast_from(
   history: History,
-  timelines: [Timeline],
+  job: Job,
   plan: Schedule,
   order: Order,
   sample: Sample?,
   watches: [Watch],
 ) -> Forecast? {
-  window = pace.recent_window(history.exchanges, timelines.size)
-  measured = try pace.between_saves(window, timelines.size)
-  job: List<read Timeline> = timelines.map(source => source)
+  window = pace.recent_window(history.exchanges, job.size)
+  measured = try pace.between_saves(window, job.size)
   latest = matching.just_ended(job, order) else try window.last()
   delayed = Delay.since(latest, window, job, order, watches, plan, sample)
-  Forecast.new(timelines, plan, latest, measured, sample, delayed)
+  Forecast.new(job, plan, latest, measured, sample, delayed)
 }
 
 // The board has read all that the logs hold.

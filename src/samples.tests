@@ -34,6 +34,10 @@ pub fn timeline_of(script: Str) -> Timeline {
   built
 }
 
+pub fn job_of(timelines: [Timeline]) -> List<Frozen<Timeline>> {
+  timelines.map(own => Frozen.of(own))
+}
+
 // `lists` has the components that each one runs after, by their positions.
 pub fn order_of(lists: [List<Size>]) -> Order {
   names = List.filled_by(lists.size, index => "{index}")
@@ -44,7 +48,7 @@ pub fn order_of(lists: [List<Size>]) -> Order {
 
 pub fn history_of(scripts: [Text]) -> History {
   var history = History.new(scripts.size)
-  history.catch_up(scripts.map(script => timeline_of(script)), Order.side_by_side())
+  history.catch_up(job_of(scripts.map(script => timeline_of(script))), Order.side_by_side())
   history
 }
 
@@ -55,7 +59,7 @@ pub fn first_in_turns(lists: [List<Size>], seconds: [(Int, Int, Int)]) -> Histor
     timeline_of("0 start 0, {began} compute 0, {arrived} wait 1, {left} stop 1")
   })
 
-  history.catch_up(logs, order_of(lists))
+  history.catch_up(job_of(logs), order_of(lists))
   history
 }
 

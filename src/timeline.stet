@@ -55,6 +55,11 @@ pub type Timeline {
   claim @totals.computing
     <= if @first is some(first) and @last is some(last) { last.time - first.time } else { 0s }
 
+// One job's timelines, with an item for each component. They're shared so that src/jobs.stet can
+// put an earlier job together without copying its legs. Don't keep a second owner of a timeline
+// that's still growing, since it would then be copied each time that its log grows.
+pub type Job = [Frozen<Timeline>]
+
 pub fn Timeline.new() -> Timeline { Timeline {} }
 
 // Charges the time since the last line to what that line began.

@@ -1,14 +1,14 @@
 // Whether the logs bear out the order in run.json, step by step, and how long each turn was waited
-// for. `job` has an item for each component.
+// for.
 import ./calendar { ModelTime }
 import ./order { Order }
-import ./timeline { Span, Timeline }
+import ./timeline { Job, Span, Timeline }
 
 // `after` has those in the follower's list whose order counts at this step.
 pub data Turn { after: List<Size> = [], waited: Span = 0s }
 
 // The step may still be under way, in which case later lines can change the answer.
-pub fn turn_for(job: [read Timeline], order: Order, component: Size, step: Size) -> Turn {
+pub fn turn_for(job: Job, order: Order, component: Size, step: Size) -> Turn {
   own = job[component]
   began = own.began(step) else return Turn {}
   after = order.list_of(component).filter(leader => counts(job[leader], own, step, began))
@@ -17,7 +17,7 @@ pub fn turn_for(job: [read Timeline], order: Order, component: Size, step: Size)
 }
 
 // Returns none unless the component is still at an exchange that one in its list has left.
-pub fn waiting_since(job: [read Timeline], order: Order, component: Size) -> Moment? {
+pub fn waiting_since(job: Job, order: Order, component: Size) -> Moment? {
   own = job[component]
   step = own.legs.size
   has_left = order.list_of(component).any(
@@ -27,7 +27,7 @@ pub fn waiting_since(job: [read Timeline], order: Order, component: Size) -> Mom
 }
 
 // How long the component took from beginning this step to arriving.
-pub fn time_taken(job: [read Timeline], order: Order, component: Size, step: Size) -> Span {
+pub fn time_taken(job: Job, order: Order, component: Size, step: Size) -> Span {
   own = job[component]
   arrived = (own.leg(step) else panic("it arrived")).arrived
   if own.began(step) is some(began) { return arrived - began }
@@ -43,7 +43,7 @@ pub fn time_taken(job: [read Timeline], order: Order, component: Size, step: Siz
 
 // No later line can change the turns that lead to or from an exchange before this date. Returns
 // none if there are no turns to change.
-pub fn settled_before(job: [read Timeline], order: Order) -> ModelTime? {
+pub fn settled_before(job: Job, order: Order) -> ModelTime? {
   dates = order.followers.map(follower => {
     own = job[follower.component]
     own.legs[..own.first_step_to(reached_by_all(job))].last()?.date else 0
@@ -52,7 +52,7 @@ pub fn settled_before(job: [read Timeline], order: Order) -> ModelTime? {
   dates.min()
 }
 
-pub fn reached_by_all(job: [read Timeline]) -> ModelTime {
+pub fn reached_by_all(job: Job) -> ModelTime {
   job.map(component => component.last?.date else 0).min() else panic("a run has a component")
 }
 
@@ -80,12 +80,12 @@ fn has_arrived(component: Timeline, step: Size, by_time: Moment) -> Bool {
 }
 
 // When a wait for a turn would begin, at the exchange that ends this step.
-fn wait_began(job: [read Timeline], order: Order, own: Timeline, step: Size) -> Moment {
+fn wait_began(job: Job, order: Order, own: Timeline, step: Size) -> Moment {
   max(first_leaving(job, order, own, step), (own.leg(step) else panic("it arrived")).arrived)
 }
 
 // When the first component left the exchange that ends this step.
-fn first_leaving(job: [read Timeline], order: Order, own: Timeline, step: Size) -> Moment {
+fn first_leaving(job: Job, order: Order, own: Timeline, step: Size) -> Moment {
   var arrivals = List<Moment>(), leavings = List<Moment>()
   var is_any_hidden = false, are_all_followers = true
   for component, other in job {

@@ -1,4 +1,4 @@
-import ./samples { entries, order_of }
+import ./samples { entries, job_of, order_of }
 
 // The word "torn" stands for a line that can't be read.
 fn damaged(script: Str) -> Timeline {
@@ -19,8 +19,8 @@ fn damaged(script: Str) -> Timeline {
 
 // The second component runs after the first. Returns its wait, if the order counts at the step.
 fn waited(scripts: [Str], step: Size) -> Duration? {
-  job = scripts.map(script => damaged(script))
-  turn = turn_for(job.map(item => item), order_of([[], [0]]), 1, step)
+  job = job_of(scripts.map(script => damaged(script)))
+  turn = turn_for(job, order_of([[], [0]]), 1, step)
   if turn.after == [0] { turn.waited } else { none }
 }
 

@@ -1,5 +1,5 @@
 // Notices a hang in a component that couples more often than another. The forecast goes by the
-// exchanges that all attend, which may be a model year apart. `job` has an item for each component.
+// exchanges that all attend, which may be a model year apart.
 import ./calendar { ModelTime, seconds_per_day }
 import ./cost { Sample, SaveTimes }
 import ./exchanges { Exchange }
@@ -8,7 +8,7 @@ import ./order { Order }
 import ./pace
 import ./replay
 import ./schedule { Schedule }
-import ./timeline { Span, Timeline }
+import ./timeline { Job, Span, Timeline }
 
 // A month is at most this much shorter than another, and so is a season or a year.
 const month_variation = 3 * seconds_per_day
@@ -32,12 +32,7 @@ pub fn Watch.stalled_for(self, now: Moment) -> Duration? {
 data Recent { component: Size, peers: List<Size>, first: ModelTime, last: ModelTime }
 
 // Returns a watch for each component that couples more often than another.
-pub fn frequent_in(
-  job: [read Timeline],
-  plan: Schedule,
-  order: Order,
-  sample: Sample?,
-) -> List<Watch> {
+pub fn frequent_in(job: Job, plan: Schedule, order: Order, sample: Sample?) -> List<Watch> {
   frequent = List
     .filled_by(job.size, component => Recent.of(job, component))
     .filter_map(recent => recent)
@@ -50,7 +45,7 @@ pub fn frequent_in(
 
 // `met` includes the exchanges of the recent steps.
 fn Watch.of(
-  job: [read Timeline],
+  job: Job,
   plan: Schedule,
   order: Order,
   sample: Sample?,
@@ -84,7 +79,7 @@ fn Watch.of(
 }
 
 // Returns none until the component has made a step, and all have been launched in its job.
-fn Recent.of(job: [read Timeline], component: Size) -> Recent? {
+fn Recent.of(job: Job, component: Size) -> Recent? {
   own = job[component]
   written = (try own.last).time
   if not job.all(other => other.first is some(launch) and launch.time <= written) { return none }
@@ -129,7 +124,7 @@ fn work_due(own: Timeline, plan: Schedule, saves: SaveTimes, computing_left: Spa
 }
 
 // When a waiting component should leave. Returns none while somebody may be on the way.
-fn leaving_due(job: [read Timeline], plan: Schedule, order: Order, component: Size) -> Moment? {
+fn leaving_due(job: Job, plan: Schedule, order: Order, component: Size) -> Moment? {
   own = job[component]
   step = own.legs.size
   date = (try own.leg(step)).date
@@ -160,7 +155,7 @@ fn leaving_due(job: [read Timeline], plan: Schedule, order: Order, component: Si
 }
 
 // When the last of those that are seen to attend had arrived, and the component's turn had come.
-fn freed(job: [read Timeline], order: Order, component: Size, step: Size) -> Moment? {
+fn freed(job: Job, order: Order, component: Size, step: Size) -> Moment? {
   var arrivals = List<Moment>()
   for index, other in job {
     same = other.step_meeting(job[component], step) else continue
