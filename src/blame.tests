@@ -33,7 +33,7 @@ test "a chain whose members took no time shares the blame equally" {
 test "the blame for a turn stays with the other, though a line hides when it began" {
   var ice = timeline_of("0 start 0, 1 compute 0, 16 wait 1")
   ice.mark_lost_line()
-  for line in samples.entries("36 wait 2, 41 compute 2") { ice.add(line) }
+  for line in samples.entries("36 wait 2, 41 compute 2") { ice.add(line, :equal_months) }
   air = timeline_of("0 start 0, 16 compute 0, 21 wait 1, 36 compute 1, 41 wait 2, 56 compute 2")
   var history = History.new(2)
   history.catch_up(job_of([air, ice]), order_of([[1], []]))

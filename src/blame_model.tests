@@ -141,7 +141,7 @@ fn history_from(model: Model, flushes: [u8]) -> History {
   var next = flushes.map(choice => choice % 4)
   while not unread.all(lines => lines.is_empty()) {
     component = next.pop() else unread.find_max_by(lines => lines.size) else 0
-    if unread[component].pop() is some(line) { timelines[component].add(line) }
+    if unread[component].pop() is some(line) { timelines[component].add(line, :equal_months) }
     history.catch_up(job_of(timelines), order_of(model.lists))
   }
 

@@ -49,7 +49,10 @@ test "whatever makes one of two equal components late is given as the cause, at 
   for component, log in model.logs {
     for line in log {
       is_late = slowness is :launched_late and component == 1 and line.event is :start
-      timelines[component].add(if is_late { Entry { ..line, time: at(extra) } } else { line })
+      timelines[component].add(
+        if is_late { Entry { ..line, time: at(extra) } } else { line },
+        :equal_months,
+      )
     }
   }
 

@@ -40,7 +40,7 @@ test "a restart with a line lost in a save is passed over for the one before" {
   model.play(2)
   var damaged = Timeline.new()
   for line in model.logs[0] {
-    damaged.add(line)
+    damaged.add(line, :equal_months)
     if line.event is :save and line.date == day(10) { damaged.mark_lost_line() }
   }
 

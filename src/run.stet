@@ -52,7 +52,7 @@ pub type Run {
   pub readonly history: History,
   pub readonly last_complete: RestartPoint? = none,
   pub readonly last_missed: ModelTime? = none,
-  pub readonly sample: Sample? = none,  // The latest restart that the logs show in full.
+  pub readonly sample: Sample? = none,  // The restart that the predictions go by.
   pub readonly forecast: Forecast? = none,
   watches: List<Watch> = [],
   earlier: List<Earlier>,
@@ -95,6 +95,9 @@ pub fn Run.new(take config: Config) -> Run {
 
 pub fn Run.names(self) -> [Name] { @config.components }
 
+// A log has more in it than has been read, so what's known is out of date.
+fn Run.is_reading(self) -> Bool { @logs.any(log => log.has_more) }
+
 pub fn Run.take_in(edit self, component: Size, news: News) {
   // Whatever bytes arrive, no more is charged as computing than the lines vouch for.
   spec before = if news.is_replaced { Timeline.new() } else { (old @timelines)[component] }
@@ -129,7 +132,7 @@ pub fn Run.take_in(edit self, component: Size, news: News) {
 
   // While the logs are being read, one can be decades behind another, and would seem to couple
   // rarely.
-  @watches = if @logs.any(log => log.has_more) {
+  @watches = if @is_reading() {
     []
   } else {
     watch.frequent_in(@timelines, @config.plan, @config.order, @sample)
@@ -160,16 +163,18 @@ fn read_lines(
     log.lines_read += 1
     {
       if Entry.parse(line, config.plan.calendar) is some(parsed) {
-        if component.is_too_far_ahead(parsed, config.plan.calendar) { fail Problem.date_jumped }
         has_lost_start = component.has_lost_start(parsed)
         if has_lost_start or parsed.event is :start {
           earlier.keep(component)
           began_job = true
         }
 
-        if has_lost_start { component.add(Entry { ..parsed, event: :start }) }
+        if has_lost_start {
+          component.add(Entry { ..parsed, event: :start }, config.plan.calendar)
+        }
+
         has_lost_wait = component.has_lost_wait(parsed)
-        component.add(parsed)
+        component.add(parsed, config.plan.calendar)
         if has_lost_wait { log.latest_after_missing = log.lines_read }
       }
     } catch problem {
@@ -189,13 +194,13 @@ pub fn Run.recent_blame(self) -> List<Blame> { blame.over(@recent(), @timelines.
 
 // While the logs are being read, one may have got to a later job than another.
 pub fn Run.recent_mismatch(self) -> Mismatch? {
-  if @logs.any(log => log.has_more) { none } else { clocks.worst_mismatch(@recent()) }
+  if @is_reading() { none } else { clocks.worst_mismatch(@recent()) }
 }
 
 // The orders that count at fewer than half of their followers' recent steps. These wait for the
 // logs to be read, as a mismatch does.
 pub fn Run.doubtful_orders(self) -> List<Tally> {
-  if @logs.any(log => log.has_more) { return [] }
+  if @is_reading() { return [] }
   tallies.of_orders(@recent(), @config.order).filter(tally => 2 * tally.counted < tally.steps)
 }
 
@@ -255,7 +260,7 @@ pub fn Run.outlook(self, now: Moment) -> Outlook {
       and @hung_for(now) is none)
   claim if result is :running(expected) { @forecast?.as_of(now) == expected }
 
-  if @logs.any(log => log.has_more) { return :reading }
+  if @is_reading() { return :reading }
   if restarts.has_a_stop(@timelines) and not @can_complete_next() { return :stopped }
   if now >= @config.booking_ends { return :out_of_time }
   if @hung_for(now) is some(overdue) { return :stalled(overdue) }

@@ -28,7 +28,7 @@ pub fn entries(script: Str) -> List<Entry> {
 pub fn timeline_of(script: Str) -> Timeline {
   var built = Timeline.new()
   for line in entries(script) {
-    built.add(line) catch _ { panic("the script is out of order") }
+    built.add(line, :equal_months) catch _ { panic("the script is out of order") }
   }
 
   built

@@ -62,13 +62,13 @@ pub type Job = [Frozen<Timeline>]
 
 pub fn Timeline.new() -> Timeline { Timeline {} }
 
-// Charges the time since the last line to what that line began.
-pub fn Timeline.add(edit self, entry: Entry) {
+// Charges the time since the last line to what that line began. Fails if the line is refused.
+pub fn Timeline.add(edit self, entry: Entry, calendar: Calendar) {
   claim if fails { identical(self, old self) }
   claim fails
     == (entry.event != :start
       and old @last is some(last)
-      and (entry.time < last.time or entry.date < last.date))
+      and (entry.time < last.time or entry.date < last.date or has_jumped(last, entry, calendar)))
   claim if entry.event == :start { @totals == Times {} }
   claim if succeeds and entry.event != :start {
     @totals.computing == old @totals.computing + time_in(old self, :compute, entry)
@@ -82,6 +82,7 @@ pub fn Timeline.add(edit self, entry: Entry) {
     }
   }
 
+  if @refusal(entry, calendar) is some(problem) { fail problem }
   if entry.event is :start {
     // The new job will write the later saves again, and they mustn't be mixed with the old job's.
     @saves.retain((date, _) => date <= entry.date)
@@ -89,9 +90,6 @@ pub fn Timeline.add(edit self, entry: Entry) {
   }
 
   if @last is some(last) {
-    if entry.time < last.time { fail Problem.time_went_back }
-    if entry.date < last.date { fail Problem.date_went_back }
-
     // A repeated line only says that the same wait or save is still going on.
     if entry.event == last.event and entry.date == last.date { return }
 
@@ -134,6 +132,23 @@ pub fn Timeline.add(edit self, entry: Entry) {
   @has_gap = false
 }
 
+// Why a well-formed line can't be the next. A `start` always can, since a new job begins anywhere.
+fn Timeline.refusal(self, next: Entry, calendar: Calendar) -> Problem? {
+  last = try @last
+  if next.event is :start { return none }
+  if is_too_far_ahead(last.date, next.date, calendar) { return :date_jumped }
+  if next.time < last.time { return :time_went_back }
+  if next.date < last.date { :date_went_back } else { none }
+}
+
+// A line that's this far on would seem to pass every restart between.
+fn is_too_far_ahead(last: ModelTime, next: ModelTime, calendar: Calendar) -> Bool {
+  // No year has fewer than 360 days, which spares nearly every line the calendar's arithmetic.
+  next - last > longest_step_years * 360 * seconds_per_day
+    and calendar.plus_months(last, longest_step_years * 12) is some(limit)
+    and next > limit
+}
+
 // The lost line may have begun a wait, so the time around it can't count as computing.
 pub fn Timeline.mark_lost_line(edit self) {
   claim identical(self, Timeline { ..old self, has_gap: true })
@@ -154,17 +169,6 @@ pub fn Timeline.has_begun_since(self, date: ModelTime) -> Bool {
 // A job that's killed can leave half a line, which then spoils the next job's `start`.
 pub fn Timeline.has_lost_start(self, next: Entry) -> Bool {
   @has_gap and @last is some(last) and next.time >= last.time and next.date < last.date
-}
-
-// Only a new job can be this far on. Any other such line would seem to pass every restart between.
-pub fn Timeline.is_too_far_ahead(self, next: Entry, calendar: Calendar) -> Bool {
-  last = @last else return false
-
-  // No year has fewer than 360 days, which spares nearly every line the calendar's arithmetic.
-  next.event is not :start
-    and next.date - last.date > longest_step_years * 360 * seconds_per_day
-    and calendar.plus_months(last.date, longest_step_years * 12) is some(limit)
-    and next.date > limit
 }
 
 // No model logs `compute` twice in a row, so a line is missing, unless it's one that was skipped.
@@ -281,6 +285,11 @@ pub fn Times.total(self) -> Span { @computing + @waiting + @saving + @other }
 
 spec fn is_repeat(timeline: Timeline, entry: Entry) -> Bool {
   timeline.last is some(last) and last.event == entry.event and last.date == entry.date
+}
+
+// Its date is more than 100 calendar years after the last line's.
+spec fn has_jumped(last: Entry, entry: Entry, calendar: Calendar) -> Bool {
+  calendar.plus_months(last.date, 1200) is some(limit) and entry.date > limit
 }
 
 // How long the log shows that the component was doing what `event` begins, just before `entry`.

@@ -10,7 +10,7 @@ fn damaged(script: Str) -> Timeline {
     }
 
     for entry in entries(line) {
-      built.add(entry) catch _ { panic("the script is out of order") }
+      built.add(entry, :equal_months) catch _ { panic("the script is out of order") }
     }
   }
 
