@@ -2,6 +2,7 @@
 // saves between restarts cost, going by the latest whole interval.
 import ./calendar { ModelTime }
 import ./exchanges { Exchange }
+import ./lateness/save_times { SaveTimes }
 import ./matching
 import ./order { Order }
 import ./replay { Speedup }
@@ -43,34 +44,10 @@ pub data Extras {
   under_way: Span = 0s,  // The part of `left` that's for saves which have begun.
 }
 
-// The longest that one component has taken over each kind of save, paused after one, and lost to
-// them on its way from one exchange to the next.
-pub data SaveTimes { restart: Span, extra: Span, pause: Span, in_a_step: Span }
-
-// Goes by the sample, or until there is one by this interval and the one before.
-pub fn SaveTimes.usual(sample: Sample?, job: Job, plan: Schedule, component: Size) -> SaveTimes {
+// Goes by the sample, or until there is one by the component's latest saves.
+pub fn usual_save_times(sample: Sample?, job: Job, plan: Schedule, component: Size) -> SaveTimes {
   if sample is some(known) { return known.save_times[component] }
-  reached = job[component].last?.date else 0
-  since = plan.interval_from(plan.interval_from(reached).0 - 1).0
-  SaveTimes.between(job[component], plan, min(since, reached), reached)
-}
-
-fn SaveTimes.between(
-  own: Timeline,
-  plan: Schedule,
-  first: ModelTime,
-  last: ModelTime,
-) -> SaveTimes {
-  timed =
-    own.saves_between(first, last).filter_map(save => (plan.is_restart(save.date), try save.took))
-  restart = timed.filter(save => save.0).map(save => save.1).max()
-  legs = own.legs_between(first, last)
-  SaveTimes {
-    restart: restart else own.latest_save_took else 0s,
-    extra: timed.filter(save => not save.0).map(save => save.1).max() else 0s,
-    pause: legs.map(leg => leg.pauses).max() else 0s,
-    in_a_step: legs.map(leg => leg.times.saving + leg.pauses).max() else 0s,
-  }
+  SaveTimes.lately(job[component], plan)
 }
 
 // A complete restart, and the exchanges that its saves could hold up. If it ends a whole interval

@@ -1,13 +1,13 @@
 // Predicts when each coming restart point will be complete.
 import ./calendar { ModelTime }
 import ./cost { Cost, Extras, Sample }
-import ./delay { Delay }
+import ./lateness/delay { Delay }
 import ./exchanges { Exchange }
 import ./pace { Pace }
 import ./restarts { RestartPoint }
 import ./schedule { RestartNumber, Schedule }
 import ./timeline { Job, Span, Timeline }
-import ./watch
+import ./lateness/watch
 
 // The exchange for `from_date` is taken to end at `from_time`, and the run to keep its pace from
 // there. `save_time` only says how long a silence counts as a stall.

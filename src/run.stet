@@ -4,7 +4,7 @@ import ./calendar { ModelTime }
 import ./clocks { Mismatch }
 import ./config { Config, Name }
 import ./cost { Sample }
-import ./delay { Delay }
+import ./lateness/delay { Delay }
 import ./entry { Entry, Problem }
 import ./exchanges { Exchange }
 import ./forecast { Forecast }
@@ -20,7 +20,7 @@ import ./tallies { Tally }
 import ./timeline { Job, Timeline }
 import ./turns
 import ./vouched { Vouched }
-import ./watch { Watch }
+import ./lateness/watch { Watch }
 
 pub data BadLine { number: Size, problem: Problem }
 

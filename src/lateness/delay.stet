@@ -1,13 +1,14 @@
 // How much the next exchange that all attend has been put back by what's happened since the last.
 // It compares the step that's under way with the recent ones, at the same model time into each.
-import ./calendar { ModelTime }
-import ./cost { Sample, SaveTimes }
-import ./exchanges { Exchange }
-import ./matching
-import ./order { Order }
-import ./replay
-import ./schedule { Schedule }
-import ./timeline { Job, Span, Timeline }
+import ../calendar { ModelTime }
+import ../cost { Sample }
+import ../exchanges { Exchange }
+import ../matching
+import ../order { Order }
+import ../replay
+import ../schedule { Schedule }
+import ../timeline { Job, Span, Timeline }
+import ./save_times { SaveTimes }
 import ./watch { Watch }
 
 // `logged` is what the logs show. It grows from `grows_from` on, unless they show more progress.
@@ -24,7 +25,8 @@ pub fn Delay.since(
   sample: Sample?,
 ) -> Delay {
   if watches.is_empty() { return Delay {} }
-  save_times = List.filled_by(job.size, component => SaveTimes.usual(sample, job, plan, component))
+  save_times =
+    List.filled_by(job.size, component => cost.usual_save_times(sample, job, plan, component))
   recent = Steps.of(window, job.size)
   real = under_way(latest, recent, job, order, save_times)
   current = Current { real, unsaved: replay.replay(real, job.size, :no_saves) }

@@ -1,14 +1,15 @@
 // Notices a hang in a component that couples more often than another. The forecast goes by the
 // exchanges that all attend, which may be a model year apart.
-import ./calendar { ModelTime, seconds_per_day }
-import ./cost { Sample, SaveTimes }
-import ./exchanges { Exchange }
-import ./matching
-import ./order { Order }
-import ./pace
-import ./replay
-import ./schedule { Schedule }
-import ./timeline { Job, Span, Timeline }
+import ../calendar { ModelTime, seconds_per_day }
+import ../cost { Sample }
+import ../exchanges { Exchange }
+import ../matching
+import ../order { Order }
+import ../pace
+import ../replay
+import ../schedule { Schedule }
+import ../timeline { Job, Span, Timeline }
+import ./save_times { SaveTimes }
 
 // A month is at most this much shorter than another, and so is a season or a year.
 const month_variation = 3 * seconds_per_day
@@ -63,7 +64,7 @@ fn Watch.of(
     leaving_due(job, plan, order, component)
   } else {
     computing_left = own.computing_left(ends[..steps].map(index => met[index].date))
-    work_due(own, plan, SaveTimes.usual(sample, job, plan, component), computing_left)
+    work_due(own, plan, cost.usual_save_times(sample, job, plan, component), computing_left)
   }
 
   // Nothing's overdue until its next exchange is, unless there's a restart to complete first.
