@@ -7,7 +7,7 @@ import ./matching
 import ./order { Order }
 import ./replay { Speedup }
 import ./schedule { Schedule }
-import ./tallies
+import ./stretch { Stretch }
 import ./timeline { Job, Span, Timeline }
 
 // Saves can overlap, follow each other or fill time that was spent waiting, so the time that a run
@@ -69,7 +69,8 @@ pub fn Sample.has_extras(self) -> Bool { not @extra_places.is_empty() }
 // Returns the latest restart that a job shows in full.
 pub fn latest_in(job: Job, plan: Schedule, order: Order) -> Sample? {
   for _, save in reverse (try job.first()).job_saves {
-    if Sample.of(job, plan, order, save.date) is some(sample) { return sample }
+    stretch = Stretch.around(job, plan, save.date) else continue
+    if Sample.of(job, plan, order, stretch) is some(sample) { return sample }
   }
 
   none
@@ -81,8 +82,8 @@ pub fn latest_whole_in(job: Job, plan: Schedule, order: Order) -> Sample? {
   numbers = (plan.first_from((try saves.first()).date), plan.first_from((try saves.last()).date))
   for number in reverse numbers.0..=numbers.1 {
     date = plan.date(number) else continue
-    if Sample.of(job, plan, order, date) is some(sample)
-        and (sample.is_back_to_back or whole_interval_to(job, plan, date) is not none) {
+    stretch = Stretch.around(job, plan, date) else continue
+    if stretch.whole is not none and Sample.of(job, plan, order, stretch) is some(sample) {
       return sample
     }
   }
@@ -90,59 +91,17 @@ pub fn latest_whole_in(job: Job, plan: Schedule, order: Order) -> Sample? {
   none
 }
 
-// The date that the interval began, if this one ends it and the job has run all of it.
-fn whole_interval_to(job: Job, plan: Schedule, date: ModelTime) -> ModelTime? {
-  (began, ended) = plan.interval_from(date - 1)
-  if ended == date and not job.any(own => own.has_begun_since(began + 1)) { began } else { none }
-}
-
-// Returns none unless every component has saved this date, and has left both its exchange and the
-// next that all attend.
-fn Sample.of(job: Job, plan: Schedule, order: Order, date: ModelTime) -> Sample? {
-  if not all_attend(job, date) { return none }
-  saved = job.filter_map(component => component.saves.get(date))
-  if saved.size < job.size { return none }
+// Returns none unless the logs show the stretch clearly.
+fn Sample.of(job: Job, plan: Schedule, order: Order, stretch: Stretch) -> Sample? {
+  Stretch { date, first, last, is_back_to_back, opens_job, whole } = stretch
+  around = try stretch.vetted(job, plan, order)
+  saved = job.map(component => component.saves[date])
   var finished = try saved.max()
-
-  fewest_legs = (try job.min_by(component => component.legs.size)).legs
-  place = fewest_legs.partition_point(leg => leg.date <= date)
-  last = (try fewest_legs[place..].first_where(leg => all_attend(job, leg.date))).date
-  previous = fewest_legs[..place].last_where(leg => leg.date < date and all_attend(job, leg.date))
-  number = plan.first_from(date)
-  is_back_to_back = plan.date(number) == date and plan.date(number + 1) == last
-  (began, ended) = if is_back_to_back {
-    (date, last)
-  } else {
-    (whole_interval_to(job, plan, date) else date, date)
-  }
-
+  (began, ended) = whole.map(interval => (interval.began, interval.ended)) else (date, date)
   extra_places = job.flat_map(
     component => component.saves_between(began + 1, ended - 1).map(save => plan.place_of(save.date))
   )
-  has_extras = not extra_places.is_empty()
-  var first = if is_back_to_back { date } else { previous?.date else 0 }
-  if has_extras
-      and fewest_legs.first_where(leg => leg.date > began and all_attend(job, leg.date))
-        is some(leg) {
-    first = min(first, leg.date)
-  }
 
-  // A save with a line lost would spoil the measurement. So would one for another date, unless the
-  // whole interval shows that it's one of the extra saves.
-  following = plan.interval_from(date).1
-  for component in job {
-    saves = component.saves_between(first, last)
-    if not saves.any(save => save.date == date) { return none }
-    for save in saves {
-      is_expected = save.date == date
-        or (is_back_to_back and save.date == last)
-        or (has_extras and began < save.date < following)
-      if not is_expected or save.took is none { return none }
-    }
-  }
-
-  around = matching.between(job, order, first, last, :finished)
-  if may_hide_a_turn(around, order) { return none }
   shared = exchanges.step_ends(around, job.size)
   own = try shared.last_where(index => around[index].date == date)
   next = try shared.last()
@@ -150,7 +109,7 @@ fn Sample.of(job: Job, plan: Schedule, order: Order, date: ModelTime) -> Sample?
   // Starting up has skewed the arrivals at a job's first exchange, and so any saves before it.
   is_saved_first =
     job.all(component => component.saves_between(date, date).all(save => save.is_before_exchange))
-  if previous is none and is_saved_first {
+  if opens_job and is_saved_first {
     usual = replay.replay(around, job.size, :no_saves)[next]
     finished = around[own].met() - time_since_saves(job, around[own], usual)
   }
@@ -170,21 +129,6 @@ fn Sample.of(job: Job, plan: Schedule, order: Order, date: ModelTime) -> Sample?
     extra_places,
     extras_made,
   }
-}
-
-// Saves in a step whose turn is hidden would seem to overlap, and so to cost too little. The sign
-// is an order that counts at only some of these steps, along with time that the logs don't explain.
-fn may_hide_a_turn(around: [Exchange], order: Order) -> Bool {
-  tallies.of_orders(around, order).any(tally => 0 < tally.counted < tally.steps)
-    and around.any(
-      exchange => exchange.parts.any(
-        part => part.times.saving + part.times.other > part.lost_to_saves
-      )
-    )
-}
-
-fn all_attend(job: Job, date: ModelTime) -> Bool {
-  job.all(component => not component.legs_between(date, date).is_empty())
 }
 
 // How long there would be from the last save until `saving` is met, had the components been on
