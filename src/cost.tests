@@ -1,10 +1,14 @@
+import ./order { Order }
 import ./pretend { Component, Model }
 import ./samples { day, job_of, timeline_of }
+import ./sampling
+import ./schedule { Schedule }
+import ./timeline { Timeline }
 
 const every_5_days = Schedule { calendar: :equal_months, start: 0, interval: :days(5) }
 
 fn cost_of(timelines: [Timeline]) -> Cost? {
-  latest_in(job_of(timelines), every_5_days, Order.side_by_side())?.cost()
+  sampling.latest_in(job_of(timelines), every_5_days, Order.side_by_side())?.cost()
 }
 
 fn cost_in(logs: [Text]) -> Cost? { cost_of(logs.map(log => timeline_of(log))) }

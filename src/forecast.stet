@@ -1,13 +1,15 @@
 // Predicts when each coming restart point will be complete.
 import ./calendar { ModelTime }
-import ./cost { Cost, Extras, Sample }
-import ./lateness/delay { Delay }
+import ./cost { Cost }
 import ./exchanges { Exchange }
+import ./extras { Extras }
+import ./lateness/delay { Delay }
+import ./lateness/watch
 import ./pace { Pace }
 import ./restarts { RestartPoint }
+import ./sampling { Sample }
 import ./schedule { RestartNumber, Schedule }
 import ./timeline { Job, Span, Timeline }
-import ./lateness/watch
 
 // The exchange for `from_date` is taken to end at `from_time`, and the run to keep its pace from
 // there. `save_time` only says how long a silence counts as a stall.

@@ -11,7 +11,7 @@ fn forecast_from(logs: [Text]) -> Forecast {
     plan,
     window[window.size - 1],
     pace.between_saves(window, logs.size) else panic("the run is too short"),
-    cost.latest_in(job, plan, Order.side_by_side()),
+    sampling.latest_in(job, plan, Order.side_by_side()),
   )
 }
 

@@ -2,8 +2,8 @@
 //
 // The logs are read one after another, so a job may have ended in one before another has been
 // opened. Each component's jobs are therefore kept, and matched up by when they ran.
-import ./cost { Sample }
 import ./order { Order }
+import ./sampling { Sample }
 import ./schedule { Schedule }
 import ./timeline { Job, Timeline }
 
@@ -47,9 +47,9 @@ fn search(earlier: [Earlier], current: Job, plan: Schedule, order: Order) -> (Sa
     newest = try launches.find_max_by(launch => launch)
     is_one_job = job.all(source => source.last is some(last) and last.time > launches[newest])
     if is_one_job {
-      whole = cost.latest_whole_in(job, plan, order)
+      whole = sampling.latest_whole_in(job, plan, order)
       if whole is some(sample) and sample.has_extras() { return (sample, places) }
-      if latest is none and cost.latest_in(job, plan, order) is some(sample) {
+      if latest is none and sampling.latest_in(job, plan, order) is some(sample) {
         latest = (sample, places)
       }
 

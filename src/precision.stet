@@ -33,7 +33,7 @@ fn most_seconds_out(current: Run, expected: Forecast, point: RestartPoint) -> F6
   paces = F64(point.date - expected.from_date) / F64(expected.pace.model_seconds)
   intervals = F64(expected.plan.first_from(point.date) - expected.next + 1)
 
-  sampled: [Exchange] = if current.sample is some(sample) { sample.around[1..] } else { [] }
+  sampled: [Exchange] = if current.sample is some(sample) { sample.restart.around[1..] } else { [] }
   older = sampled.partition_point(one => one.date <= window[0].date or one.met() < window[0].met())
   in_both = saves_in(sampled[older..])
   in_window = saves_in(window[1..]) - in_both

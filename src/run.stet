@@ -3,24 +3,24 @@ import ./blame { Blame }
 import ./calendar { ModelTime }
 import ./clocks { Mismatch }
 import ./config { Config, Name }
-import ./cost { Sample }
-import ./lateness/delay { Delay }
 import ./entry { Entry, Problem }
 import ./exchanges { Exchange }
 import ./forecast { Forecast }
 import ./history { History }
 import ./jobs { Earlier }
+import ./lateness/delay { Delay }
+import ./lateness/watch { Watch }
 import ./matching
 import ./order { Order }
 import ./pace
 import ./restarts { RestartPoint }
+import ./sampling { Sample }
 import ./schedule { Schedule }
 import ./tail { News }
 import ./tallies { Tally }
 import ./timeline { Job, Timeline }
 import ./turns
 import ./vouched { Vouched }
-import ./lateness/watch { Watch }
 
 pub data BadLine { number: Size, problem: Problem }
 

@@ -1,11 +1,11 @@
 // How much the next exchange that all attend has been put back by what's happened since the last.
 // It compares the step that's under way with the recent ones, at the same model time into each.
 import ../calendar { ModelTime }
-import ../cost { Sample }
 import ../exchanges { Exchange }
 import ../matching
 import ../order { Order }
 import ../replay
+import ../sampling { Sample }
 import ../schedule { Schedule }
 import ../timeline { Job, Span, Timeline }
 import ./save_times { SaveTimes }
@@ -26,7 +26,7 @@ pub fn Delay.since(
 ) -> Delay {
   if watches.is_empty() { return Delay {} }
   save_times =
-    List.filled_by(job.size, component => cost.usual_save_times(sample, job, plan, component))
+    List.filled_by(job.size, component => sampling.usual_save_times(sample, job, plan, component))
   recent = Steps.of(window, job.size)
   real = under_way(latest, recent, job, order, save_times)
   current = Current { real, unsaved: replay.replay(real, job.size, :no_saves) }

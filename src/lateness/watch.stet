@@ -1,12 +1,12 @@
 // Notices a hang in a component that couples more often than another. The forecast goes by the
 // exchanges that all attend, which may be a model year apart.
 import ../calendar { ModelTime, seconds_per_day }
-import ../cost { Sample }
 import ../exchanges { Exchange }
 import ../matching
 import ../order { Order }
 import ../pace
 import ../replay
+import ../sampling { Sample }
 import ../schedule { Schedule }
 import ../timeline { Job, Span, Timeline }
 import ./save_times { SaveTimes }
@@ -64,7 +64,7 @@ fn Watch.of(
     leaving_due(job, plan, order, component)
   } else {
     computing_left = own.computing_left(ends[..steps].map(index => met[index].date))
-    work_due(own, plan, cost.usual_save_times(sample, job, plan, component), computing_left)
+    work_due(own, plan, sampling.usual_save_times(sample, job, plan, component), computing_left)
   }
 
   // Nothing's overdue until its next exchange is, unless there's a restart to complete first.

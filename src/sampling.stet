@@ -1,0 +1,75 @@
+// Chooses the restart that the predictions go by, and keeps what was measured of it.
+import ./calendar { ModelTime }
+import ./cost { Cost, Timing }
+import ./extras { ExtraSaves, Extras }
+import ./lateness/save_times { SaveTimes }
+import ./order { Order }
+import ./replay { Speedup }
+import ./schedule { Schedule }
+import ./stretch { Stretch }
+import ./timeline { Job }
+
+// A restart that the logs show in full.
+pub type Sample {
+  pub readonly restart: Timing,
+  extra_saves: ExtraSaves?,     // Those of its whole interval, if it has one with any.
+  save_times: List<SaveTimes>,  // An item for each component.
+}
+
+// Returns the latest restart that a job shows in full.
+pub fn latest_in(job: Job, plan: Schedule, order: Order) -> Sample? {
+  for _, save in reverse (try job.first()).job_saves {
+    stretch = Stretch.around(job, plan, save.date) else continue
+    if Sample.of(job, plan, order, stretch) is some(sample) { return sample }
+  }
+
+  none
+}
+
+// The same, but only a scheduled restart that the job shows a whole interval for.
+pub fn latest_whole_in(job: Job, plan: Schedule, order: Order) -> Sample? {
+  saves = (try job.first()).job_saves
+  numbers = (plan.first_from((try saves.first()).date), plan.first_from((try saves.last()).date))
+  for number in reverse numbers.0..=numbers.1 {
+    date = plan.date(number) else continue
+    stretch = Stretch.around(job, plan, date) else continue
+    if stretch.whole is not none and Sample.of(job, plan, order, stretch) is some(sample) {
+      return sample
+    }
+  }
+
+  none
+}
+
+// Returns none unless the logs show the stretch clearly.
+fn Sample.of(job: Job, plan: Schedule, order: Order, stretch: Stretch) -> Sample? {
+  restart = Timing.of(job, stretch, try stretch.vetted(job, plan, order))
+  extra_saves = if stretch.whole is some(interval) and interval.has_extras {
+    ExtraSaves.of(job, plan, interval, restart)
+  } else {
+    none
+  }
+
+  since = min(stretch.first, stretch.whole?.began else stretch.first)
+  save_times = job.map(own => SaveTimes.between(own, plan, since, stretch.last))
+  Sample { restart, extra_saves, save_times }
+}
+
+pub fn Sample.has_extras(self) -> Bool { @extra_saves is not none }
+
+pub fn Sample.cost(self) -> Cost { @restart.cost() }
+
+// For a job that has got to this date's first exchange.
+pub fn Sample.extras(self, job: Job, plan: Schedule, date: ModelTime) -> Extras {
+  @extra_saves?.cost(@restart, job, plan, date) else Extras {}
+}
+
+pub fn Sample.sped_up(self, speedup: Speedup) -> Sample {
+  Sample { ..self, restart: @restart.sped_up(speedup) }
+}
+
+// Goes by the sample, or until there is one by the component's latest saves.
+pub fn usual_save_times(sample: Sample?, job: Job, plan: Schedule, component: Size) -> SaveTimes {
+  if sample is some(known) { return known.save_times[component] }
+  SaveTimes.lately(job[component], plan)
+}
