@@ -128,7 +128,7 @@ pub fn Run.take_in(edit self, component: Size, news: News) {
   @history.catch_up(@timelines, @config.order)
   @last_complete = restarts.last_complete(@timelines)
   @last_missed = restarts.last_missed(@timelines, @config.plan)
-  @sample = jobs.latest_sample(edit @earlier, @timelines, @config.plan, @config.order)
+  @sample = sampling.latest(edit @earlier, @timelines, @config.plan, @config.order)
 
   // While the logs are being read, one can be decades behind another, and would seem to couple
   // rarely.

@@ -2,6 +2,7 @@
 import ./calendar { ModelTime }
 import ./cost { Cost, Timing }
 import ./extras { ExtraSaves, Extras }
+import ./jobs { Earlier }
 import ./lateness/save_times { SaveTimes }
 import ./order { Order }
 import ./replay { Speedup }
@@ -16,6 +17,41 @@ pub type Sample {
   save_times: List<SaveTimes>,  // An item for each component.
 }
 
+// Returns the restart of the latest whole interval if that has extra saves, or else the latest that
+// any job shows in full. It forgets the jobs that are too old to be gone by again. `earlier` has an
+// item for each component.
+pub fn latest(edit earlier: [Earlier], current: Job, plan: Schedule, order: Order) -> Sample? {
+  Choice { sample, oldest_needed } = try choose(earlier, current, plan, order)
+  jobs.forget_before(edit earlier, oldest_needed)
+  sample
+}
+
+// `oldest_needed` has the places of the oldest job that a later choice could still depend on.
+data Choice { sample: Sample, oldest_needed: List<Size> }
+
+fn choose(earlier: [Earlier], current: Job, plan: Schedule, order: Order) -> Choice? {
+  var search = jobs.Search.new(earlier), shown_in_full: Choice? = none
+  while search.next(earlier, current) is some(found) {
+    whole = latest_whole_in(found.job, plan, order)
+    if whole is some(sample) and sample.has_extras() {
+      return Choice { sample, oldest_needed: found.places }
+    }
+
+    if shown_in_full is none and latest_in(found.job, plan, order) is some(sample) {
+      shown_in_full = Choice { sample, oldest_needed: found.places }
+    }
+
+    // The latest whole interval has no extra saves, which settles the choice. The sample may be a
+    // later job's, but this job is what ended the search, so it's still needed.
+    if whole is not none {
+      settled = shown_in_full else panic("a whole interval's restart is shown in full")
+      return Choice { ..settled, oldest_needed: found.places }
+    }
+  }
+
+  shown_in_full
+}
+
 // Returns the latest restart that a job shows in full.
 pub fn latest_in(job: Job, plan: Schedule, order: Order) -> Sample? {
   for _, save in reverse (try job.first()).job_saves {
@@ -27,7 +63,7 @@ pub fn latest_in(job: Job, plan: Schedule, order: Order) -> Sample? {
 }
 
 // The same, but only a scheduled restart that the job shows a whole interval for.
-pub fn latest_whole_in(job: Job, plan: Schedule, order: Order) -> Sample? {
+fn latest_whole_in(job: Job, plan: Schedule, order: Order) -> Sample? {
   saves = (try job.first()).job_saves
   numbers = (plan.first_from((try saves.first()).date), plan.first_from((try saves.last()).date))
   for number in reverse numbers.0..=numbers.1 {
