@@ -4,7 +4,7 @@ import ./cost { Cost }
 import ./exchanges { Exchange }
 import ./extras { Extras }
 import ./lateness/delay { Delay }
-import ./lateness/watch
+import ./lateness/due { Due }
 import ./pace { Pace }
 import ./restarts { RestartPoint }
 import ./sampling { Sample }
@@ -183,16 +183,16 @@ fn Forecast.fits(self, number: RestartNumber, deadline: Moment) -> Bool {
   @predict(number) is some(point) and point.finished <= deadline
 }
 
-// How long ago the next exchange or restart should have shown up in the logs.
-pub fn Forecast.overdue(self, now: Moment) -> Span {
+// When the next exchange or restart should show up in the logs.
+pub fn Forecast.due(self) -> Due {
   exchange_due = @from_time + @hold_up_left() + @extras.under_way + @step_time()
-  due = match @predict(@next) {
+  predicted = match @predict(@next) {
     some(point) if @is_within_a_step(point.date) => point.finished
     some(point) => min(point.finished, exchange_due)
     none => exchange_due
   }
 
-  max(now - min(due, @held_up_from else due), 0s)
+  Due.new(min(predicted, @held_up_from else predicted), @step_time(), @save_time)
 }
 
 // Months differ in length, so a step from one restart to the next may be longer than the mean.
@@ -205,11 +205,7 @@ pub fn Forecast.as_of(self, now: Moment) -> Forecast {
   claim result == Forecast { ..self, from_time: result.from_time }
   claim result.from_time >= @from_time
 
-  Forecast { ..self, from_time: @from_time + @overdue(now) }
-}
-
-pub fn Forecast.is_stalled(self, now: Moment) -> Bool {
-  @overdue(now) > watch.patience(@step_time(), @save_time)
+  Forecast { ..self, from_time: @from_time + @due().overdue(now) }
 }
 
 // The model time from the next restart to the one after, or 0 if the calendar ends first.

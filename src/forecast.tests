@@ -44,7 +44,8 @@ test "silence puts the predictions back, and then counts as a stall" {
   // Seven days and a save took 100 s, so the next exchange is due at 110 s.
   expect steady(7).as_of(at(110)).predict(2)?.finished == at(160)
   expect steady(7).as_of(at(130)).predict(2)?.finished == at(180)
-  expect not steady(7).is_stalled(at(170)) and steady(7).is_stalled(at(171))
+  expect steady(7).due().stalled_for(at(170)) is none
+  expect steady(7).due().stalled_for(at(171)) == 61s
 }
 
 test "a save that overruns is never predicted to have finished already" {

@@ -18,7 +18,7 @@ import ./sampling { Sample }
 import ./schedule { Schedule }
 import ./tail { News }
 import ./tallies { Tally }
-import ./timeline { Job, Timeline }
+import ./timeline { Job, Span, Timeline }
 import ./turns
 import ./vouched { Vouched }
 
@@ -244,9 +244,15 @@ pub fn Run.can_complete_next(self) -> Bool {
     and not restarts.is_missed(@timelines, due)
 }
 
-// How long progress is overdue, if a component has hung between the exchanges that all attend.
-pub fn Run.hung_for(self, now: Moment) -> Duration? {
-  @watches.filter_map(one => one.stalled_for(now)).max()
+// How long progress is overdue, if that's a stall. A hang in a watched component comes first, since
+// the forecast only knows of the exchanges that all attend.
+fn Run.stalled_for(self, now: Moment) -> Span? {
+  @hung_for(now) else @forecast?.due().stalled_for(now)
+}
+
+// The same, but only for a hang between those exchanges.
+pub fn Run.hung_for(self, now: Moment) -> Span? {
+  @watches.filter_map(one => one.due?.stalled_for(now)).max()
 }
 
 pub fn Run.outlook(self, now: Moment) -> Outlook {
@@ -256,16 +262,16 @@ pub fn Run.outlook(self, now: Moment) -> Outlook {
     == (@is_up_to_date()
       and not @has_ended(now)
       and @forecast is some(known)
-      and not known.is_stalled(now)
+      and known.due().stalled_for(now) is none
       and @hung_for(now) is none)
   claim if result is :running(expected) { @forecast?.as_of(now) == expected }
 
   if @is_reading() { return :reading }
   if restarts.has_a_stop(@timelines) and not @can_complete_next() { return :stopped }
   if now >= @config.booking_ends { return :out_of_time }
-  if @hung_for(now) is some(overdue) { return :stalled(overdue) }
+  if @stalled_for(now) is some(overdue) { return :stalled(overdue) }
   known = @forecast else return :measuring
-  if known.is_stalled(now) { :stalled(known.overdue(now)) } else { :running(known.as_of(now)) }
+  :running(known.as_of(now))
 }
 
 // The latest restart point that there should be at the deadline. It's a coming one only while the
@@ -282,7 +288,7 @@ pub fn Run.last_restart_by(self, deadline: Moment, now: Moment) -> RestartPoint?
 // the hang is among the rest.
 pub fn Run.awaited(self, now: Moment) -> List<Text> {
   if @timelines.all(component => component.last?.event != :wait) { return [] }
-  hung = @watches.filter(one => one.stalled_for(now) is not none)
+  hung = @watches.filter(one => one.due?.stalled_for(now) is not none)
   var names = List<Text>()
   for component, source in @timelines {
     is_involved = hung.is_empty() or hung.any(one => one.peers.has(component))

@@ -35,7 +35,7 @@ pub fn Delay.since(
   for one in watches {
     spare = current.time_to_spare(recent, job, one, save_times)
     logged = max(logged, -spare)
-    if one.due is some(due) { deadlines.push(due + spare) }
+    if one.due is some(due) { deadlines.push(due.time + spare) }
   }
 
   Delay { logged, grows_from: deadlines.min().map(deadline => deadline + logged) }

@@ -9,6 +9,7 @@ import ../replay
 import ../sampling { Sample }
 import ../schedule { Schedule }
 import ../timeline { Job, Span, Timeline }
+import ./due { Due }
 import ./save_times { SaveTimes }
 
 // A month is at most this much shorter than another, and so is a season or a year.
@@ -16,18 +17,7 @@ const month_variation = 3 * seconds_per_day
 
 // `peers` are those that couple about as often or more, including the component itself. `due` is
 // when its next line should be written, and is none while it may be waiting for somebody.
-pub data Watch { component: Size, peers: List<Size>, due: Moment?, patience: Duration }
-
-// How long progress may be overdue before it counts as a stall.
-pub fn patience(step_time: Duration, save_time: Span) -> Duration {
-  max(step_time * 3 + save_time, 1m)
-}
-
-// How long the component's next line is overdue, if that's a stall.
-pub fn Watch.stalled_for(self, now: Moment) -> Duration? {
-  overdue = now - try @due
-  if overdue > @patience { overdue } else { none }
-}
+pub data Watch { component: Size, peers: List<Size>, due: Due? }
 
 // A component's latest steps, which go from the first exchange of one date to that of another.
 data Recent { component: Size, peers: List<Size>, first: ModelTime, last: ModelTime }
@@ -71,12 +61,8 @@ fn Watch.of(
   is_at_restart = plan.interval_from(last - 1).1 - last <= (last - first) / steps
   exchange_due = met[ends[steps]].met() + step_time
   save_time = peers.filter_map(peer => job[peer].latest_save_took).max() else 0s
-  Watch {
-    component,
-    peers,
-    due: line_due.map(due => if is_at_restart { due } else { max(due, exchange_due) }),
-    patience: patience(step_time, save_time),
-  }
+  due = line_due.map(time => if is_at_restart { time } else { max(time, exchange_due) })
+  Watch { component, peers, due: due.map(time => Due.new(time, step_time, save_time)) }
 }
 
 // Returns none until the component has made a step, and all have been launched in its job.

@@ -239,7 +239,7 @@ test "a late turn puts the predictions back only as the exchange that it leads t
   // Nothing is logged after 211 s, and the next exchange is due at 221 s.
   var rig = Layout.usual().seen_at(211)
   (now, overdue) = each((221, 0s), (230, 9s))
-  expect rig.run().forecast?.overdue(at(now)) == overdue
+  expect rig.run().forecast?.due().overdue(at(now)) == overdue
 }
 
 test "a restart is passed over if a lost line hides a turn in its steps" {
