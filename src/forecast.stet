@@ -40,49 +40,60 @@ pub fn Forecast.new(
   claim result.next == restarts.next_due(job, plan)
   claim result.is_ending == restarts.has_a_stop(job)
 
-  // Until a save has been timed, only the margin allows for them, and the board says so.
-  save_time = restarts.save_time(job) else 0s
   cost = sample?.cost() else Cost.assumed(job, latest)
   next = restarts.next_due(job, plan)
-  var from_date = latest.date, from_time = latest.ended()
-  var is_from_restart = plan.date(next) == from_date
+  saved = restart_since(latest.date, job, plan, next, sample)
+  from_date = saved?.date else latest.date
 
-  // A date that all have saved costs what a restart does, unless `extras` allows for it.
-  complete = if sample?.has_extras() == true {
-    plan.date(next - 1).map(date => restarts.complete(job, date)) else none
-  } else {
-    restarts.last_complete(job)
-  }
-
-  // A restart that has ended since then moves the run on by as much as it was early or late. But
-  // an early one gains nothing while its saves still take as long as the usual hold-up.
-  if complete is some(saved) and saved.date >= from_date {
-    soonest = from_time - cost.after + (saved.finished - from_time).clamp(0s, cost.after)
-    (from_date, from_time) = (saved.date, max(soonest, saved.finished - cost.finish))
-    is_from_restart = true
-  }
-
-  // A delay since `latest` includes any lateness of its restart.
-  held_up_from = if from_date == latest.date { delayed.grows_from } else { none }
-  if from_date == latest.date and delayed.logged > 0s {
-    from_time = max(from_time, latest.ended() + delayed.logged)
-  }
-
-  is_ending = restarts.has_a_stop(job)
-  extras = sample?.extras(job, plan, from_date) else Extras {}
+  // A delay is measured from `latest`, so a restart on a later date has overtaken it.
+  delay = if from_date == latest.date { delayed } else { Delay {} }
   Forecast {
     plan,
     next,
     from_date,
-    from_time,
-    is_from_restart,
-    is_ending,
+    from_time: starting_time(latest.ended(), saved, cost, delay),
+    is_from_restart: saved is not none or plan.date(next) == from_date,
+    is_ending: restarts.has_a_stop(job),
     pace,
     cost,
-    extras,
-    held_up_from,
-    save_time,
+    extras: sample?.extras(job, plan, from_date) else Extras {},
+    held_up_from: delay.grows_from,
+    // Until a save has been timed, only the margin allows for them, and the board says so.
+    save_time: restarts.save_time(job) else 0s,
   }
+}
+
+// The latest complete restart, if it's for this date or a later one. Any date that all have saved
+// costs what a restart does, unless the sample allows for it as an extra save.
+fn restart_since(
+  date: ModelTime,
+  job: Job,
+  plan: Schedule,
+  next: RestartNumber,
+  sample: Sample?,
+) -> RestartPoint? {
+  point = if sample?.has_extras() == true {
+    try restarts.complete(job, try plan.date(next - 1))
+  } else {
+    try restarts.last_complete(job)
+  }
+
+  if point.date >= date { point } else { none }
+}
+
+// When the forecast's first exchange is taken to end. The last step ended at `ended`, but a restart
+// or a delay since then says more. A delay includes any lateness of the restart, so they don't add.
+fn starting_time(ended: Moment, saved: RestartPoint?, cost: Cost, delay: Delay) -> Moment {
+  by_restart = saved.map(point => moved_by_restart(ended, point, cost))
+  by_delay = if delay.logged > 0s { some(ended + delay.logged) } else { none }
+  [by_restart, by_delay].filter_map(time => time).max() else ended
+}
+
+// A restart moves the run on by as much as it was early or late. But an early one gains nothing
+// while its saves still take as long as the usual hold-up.
+fn moved_by_restart(ended: Moment, saved: RestartPoint, cost: Cost) -> Moment {
+  soonest = ended - cost.after + (saved.finished - ended).clamp(0s, cost.after)
+  max(soonest, saved.finished - cost.finish)
 }
 
 // Predicts restart `next` or a later one. Returns none if it's beyond either calendar, or if the
