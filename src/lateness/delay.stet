@@ -27,9 +27,9 @@ pub fn Delay.since(
   if watches.is_empty() { return Delay {} }
   save_times =
     List.filled_by(job.size, component => sampling.usual_save_times(sample, job, plan, component))
-  recent = Steps.of(window, job.size)
+  recent = RecentSteps.of(window, job.size)
   real = under_way(latest, recent, job, order, save_times)
-  current = Current { real, unsaved: replay.replay(real, job.size, :no_saves) }
+  current = CurrentStep { real, unsaved: replay.replay(real, job.size, :no_saves) }
 
   var logged: Span = 0s, deadlines = List<Moment>()
   for one in watches {
@@ -42,10 +42,10 @@ pub fn Delay.since(
 }
 
 // Whole steps as they were, and with their saves taken out. `ends` has positions in both.
-data Steps { real: [Exchange], unsaved: List<Exchange>, ends: List<Size> }
+data RecentSteps { real: [Exchange], unsaved: List<Exchange>, ends: List<Size> }
 
-fn Steps.of(window: [Exchange], components: Size) -> Steps {
-  Steps {
+fn RecentSteps.of(window: [Exchange], components: Size) -> RecentSteps {
+  RecentSteps {
     real: window,
     unsaved: replay.replay(window, components, :no_saves),
     ends: exchanges.step_ends(window, components),
@@ -56,7 +56,7 @@ fn Steps.of(window: [Exchange], components: Size) -> Steps {
 data Place { began: Size, position: Size, ended: Size }
 
 // The component's first exchange at this model time into each step, where it has one.
-fn Steps.places(self, component: Size, model_seconds: Int) -> List<Place> {
+fn RecentSteps.places(self, component: Size, model_seconds: Int) -> List<Place> {
   var places = List<Place>()
   for step in 1..@ends.size {
     (began, ended) = (@ends[step - 1], @ends[step])
@@ -72,24 +72,24 @@ fn Steps.places(self, component: Size, model_seconds: Int) -> List<Place> {
 }
 
 // The position of the component's first exchange on this date or a later one.
-fn Steps.first_attended(self, component: Size, date: Int) -> Size? {
+fn RecentSteps.first_attended(self, component: Size, date: Int) -> Size? {
   from = @real.partition_point(exchange => exchange.date < date)
   from + try @real[from..].find_where(exchange => exchange.has(component))
 }
 
 // The place of the component's first exchange on a later date.
-fn Steps.following(self, place: Place, component: Size) -> Place {
+fn RecentSteps.following(self, place: Place, component: Size) -> Place {
   position = @first_attended(component, @real[place.position].date + 1)
   Place { ..place, position: position else panic("all attend the end of a step") }
 }
 
 // The mean time into their steps at which these exchanges were met, without the saves.
-fn Steps.usual_time(self, places: [Place]) -> Duration {
+fn RecentSteps.usual_time(self, places: [Place]) -> Duration {
   places.sum(place => @unsaved[place.position].met() - @unsaved[place.began].met()) / places.size
 }
 
 // How much later these components could have left this exchange, without the step ending later.
-fn Steps.slack(self, place: Place, late: [Size]) -> Duration {
+fn RecentSteps.slack(self, place: Place, late: [Size]) -> Duration {
   var room = Map.of(late, component => (component, 0s))
   for exchange in @real[place.position + 1..place.ended + 1] {
     met = exchange.met()
@@ -107,7 +107,7 @@ fn Steps.slack(self, place: Place, late: [Size]) -> Duration {
 // A save counts as one only for as long as is usual, so that the rest is a delay.
 fn under_way(
   latest: Exchange,
-  recent: Steps,
+  recent: RecentSteps,
   job: Job,
   order: Order,
   save_times: [SaveTimes],
@@ -127,46 +127,61 @@ fn under_way(
 }
 
 // The step that's under way as it has been, and with its saves taken out.
-data Current { real: List<Exchange>, unsaved: List<Exchange> }
+data CurrentStep { real: List<Exchange>, unsaved: List<Exchange> }
 
 // How much later the component could be without putting back the end of the step. It's negative if
 // it has done so already.
-fn Current.time_to_spare(
+fn CurrentStep.time_to_spare(
   self,
-  recent: Steps,
+  recent: RecentSteps,
   job: Job,
   one: Watch,
   save_times: [SaveTimes],
 ) -> Duration {
   own = job[one.component]
-  left = max(own.legs.last()?.date else 0, @real[0].date)
-  for _, position in reverse exchanges.own_step_ends(@real, one.component) {
-    exchange = @real[position]
-    if exchange.date > left { continue }
-    places = recent.places(one.component, exchange.date - @real[0].date)
-    latest = places.last() else continue
-    taken = @unsaved[position].met() - @unsaved[0].met()
-    var late = taken - recent.usual_time(places)
+  last_date_left = max(own.legs.last()?.date else 0, @real[0].date)
+  Comparison { position, places } = @latest_comparison(recent, one.component, last_date_left)
+  exchange = @real[position]
+  taken = @unsaved[position].met() - @unsaved[0].met()
+  var late = taken - recent.usual_time(places)
 
-    // Its last line may show that its next exchange will be later still.
-    if exchange.date == left and own.last is some(last) {
-      since = last.time - exchange.met() - time_for_saves(job, one, exchange.date, save_times)
-      next = places.map(place => recent.following(place, one.component))
-      late = max(late, taken + since - recent.usual_time(next))
-    }
+  // Its last line may show that its next exchange will be later still.
+  if exchange.date == last_date_left and own.last is some(last) {
+    since = last.time - exchange.met() - time_for_saves(job, one, exchange.date, save_times)
+    next = places.map(place => recent.following(place, one.component))
+    late = max(late, taken + since - recent.usual_time(next))
+  }
 
-    delayed = if position == 0 {
-      copy one.peers
-    } else {
-      exchange.parts.map(part => part.component)
-    }
+  // A restart can be complete before a pause that follows its saves, so that may be no slack.
+  pause = save_times.map(times => times.pause).max() else 0s
+  slack = recent.slack(places[places.size - 1], @late_with(one, position))
+  max(slack - pause, 0s) - late
+}
 
-    // A restart can be complete before a pause that follows its saves, so that may be no slack.
-    pause = save_times.map(times => times.pause).max() else 0s
-    return max(recent.slack(latest, delayed) - pause, 0s) - late
+// An exchange of the step that's under way, and those at the same model time into the recent steps.
+data Comparison { position: Size, places: List<Place> } where not places.is_empty()
+
+// The component's latest exchange, up to this date, that a recent step has a match for.
+fn CurrentStep.latest_comparison(
+  self,
+  recent: RecentSteps,
+  component: Size,
+  last_date: ModelTime,
+) -> Comparison {
+  for _, position in reverse exchanges.own_step_ends(@real, component) {
+    date = @real[position].date
+    if date > last_date { continue }
+    places = recent.places(component, date - @real[0].date)
+    if not places.is_empty() { return Comparison { position, places } }
   }
 
   panic("every step begins with an exchange that it attends")
+}
+
+// The components that are late if the watched one is late from this exchange on. All attend the one
+// that begins the step, but a rare coupler goes its own way from there.
+fn CurrentStep.late_with(self, one: Watch, position: Size) -> List<Size> {
+  if position == 0 { copy one.peers } else { @real[position].parts.map(part => part.component) }
 }
 
 // The most that saves since this date's first exchange can have held a watched component up for.

@@ -1,6 +1,6 @@
 // Notices a hang in a component that couples more often than another. The forecast goes by the
 // exchanges that all attend, which may be a model year apart.
-import ../calendar { ModelTime, seconds_per_day }
+import ../calendar { Calendar, ModelTime, seconds_per_day }
 import ../exchanges { Exchange }
 import ../matching
 import ../order { Order }
@@ -47,7 +47,7 @@ fn Watch.of(
   ends = exchanges.own_step_ends(met, component).filter(index => first <= met[index].date <= last)
   steps = ends.size - 1
   unsaved = replay.replay(met[ends[0]..ends[steps] + 1], job.size, :no_saves)
-  step_time = time_across(unsaved, component, peers) / steps
+  step_time = time_among_peers(unsaved, component, peers) / steps
 
   own = job[component]
   line_due = if own.last?.event == :wait {
@@ -85,7 +85,7 @@ fn Recent.of(job: Job, component: Size) -> Recent? {
 }
 
 // From the first of these exchanges to the last, less the component's waits for any but its peers.
-fn time_across(history: [Exchange], component: Size, peers: [Size]) -> Span {
+fn time_among_peers(history: [Exchange], component: Size, peers: [Size]) -> Span {
   var total = 0s, since = history[0].met()
   for exchange in history[1..] {
     if not exchange.has(component) { continue }
@@ -167,6 +167,13 @@ fn may_attend(other: Timeline, plan: Schedule, date: ModelTime) -> Bool {
   if dates.size == 1 and other.first is some(first) { dates.insert(0, first.date) }
   shortest = List.filled_by(max(dates.size - 1, 0), step => dates[step + 1] - dates[step]).min()
     else return true
-  leeway = if plan.calendar is :equal_months { 0 } else { min(month_variation, shortest / 4) }
-  date - dates[dates.size - 1] >= shortest - leeway
+  date - dates[dates.size - 1] >= shortest - leeway(plan.calendar, shortest)
+}
+
+// How much shorter the next step may be than this one, since months differ in length. Steps of a
+// few days don't go by months. With the whole leeway, such a component could be heading for any
+// exchange, and a hang would never show. So it's at most a quarter of the step, which is all of it
+// from 12 days on.
+fn leeway(calendar: Calendar, step: Int) -> Int {
+  if calendar is :equal_months { 0 } else { min(month_variation, step / 4) }
 }
