@@ -1,5 +1,5 @@
 // What the screen shows, and what each key does.
-part view_summary, view_components, view_exchanges, view_restarts, view_preview
+part view_summary, view_components, view_exchanges, view_restarts, view_preview, view_warnings
 
 import extra/term_ui as ui
 import extra/tui { Style }
@@ -11,13 +11,13 @@ import ./folder { Folder }
 import ./forecast { Forecast }
 import ./history { History }
 import ./pace
-import ./precision
 import ./preview { Preview }
 import ./replay { Percent, Speedup }
 import ./restarts
 import ./run { Run }
 import ./stop
 import ./timeline { Activity, Timeline, Times }
+import ./warnings { Warning }
 import ./wording { duration }
 
 const poll_interval = 500ms
@@ -64,7 +64,7 @@ pub fn show(edit board: Board, now: Moment) {
       :preview => preview_page(board.folder.run, now, edit board.trial)
     }
 
-    warning_line(board.folder, now)
+    warning_line(board.folder.run, warnings.find(board.folder, now))
     notice_line(edit board.notice)
   })
 
@@ -97,66 +97,6 @@ fn page_tabs(edit shown: Page) {
 
 fn empty_page(reason: Str) {
   ui.panel("", height: :fill, padding: (1, 0), () => ui.text(reason))
-}
-
-fn warning_line(source: Folder, now: Moment) {
-  var warnings = copy source.problems
-  for component, log in source.run.logs {
-    name = "{source.run.names()[component]}.log"
-    if log.latest_bad_line is some(line) {
-      skipped = log.bad_lines.with_noun("line", "lines")
-      warnings.push("{name}:{line.number}: {line.problem.message} ({skipped} skipped)")
-    }
-
-    if log.latest_after_missing is some(number) {
-      warnings.push("{name}:{number}: a line is missing before this one")
-    }
-  }
-
-  if source.run.recent_mismatch() is some(found) {
-    (leaver, arriver) = (source.run.names()[found.leaver], source.run.names()[found.arriver])
-    warnings.push(
-      "{leaver} left {duration(found.gap)} before {arriver} arrived\n"
-        + "Clocks may differ, or coupling may lag"
-    )
-  }
-
-  for tally in source.run.doubtful_orders() {
-    (follower, leader) = (source.run.names()[tally.follower], source.run.names()[tally.leader])
-    steps = tally.steps.with_noun("step", "steps")
-    warnings.push(
-      "runs_after: {follower} ran after {leader} at only {tally.counted} of its last {steps}"
-    )
-  }
-
-  if source.run.last_missed is some(date) {
-    lacking = source.run.names_where(component => not component.saves.has(date)).join(", ")
-    warnings.push("The restart at {date_text(source.run, date)} wasn't saved by {lacking}")
-  }
-
-  if source.run.forecast is not none and restarts.save_time(source.run.timelines) is none {
-    warnings.push("No save has been timed yet, so the predictions allow no time for saving")
-  } else if source.run.forecast is not none and source.run.sample is none {
-    warnings.push("No restart has been timed in full yet, so the predictions may be too early")
-  }
-
-  if precision.is_too_coarse(source.run, now) {
-    warnings.push("Times are in whole seconds, but the logs need fractions of a second")
-  }
-
-  if stop.odd_date(source.run, now) is some(date) {
-    warnings.push("stop_every: {date_text(source.run, date)} isn't at the end of an interval")
-  }
-
-  if warnings.is_empty() { return }
-
-  // They take turns, in room for the tallest, so that the page above keeps still.
-  rows = warnings.map(warning => warning.lines().size).max() else panic("there's a warning")
-  turn = ui.elapsed() / 3s % warnings.size
-  count = if warnings.size > 1 { "[{turn + 1}/{warnings.size}] " } else { "" }
-  ui.column(height: :fixed(rows), () => {
-    for line in (count + warnings[turn]).lines() { ui.label(line, style: doubtful) }
-  })
 }
 
 fn text_column(heading: Str, cells: [Text], align: ui.Align = :left, width: ui.Length = :auto) {
