@@ -95,8 +95,9 @@ pub fn Run.new(take config: Config) -> Run {
 
 pub fn Run.names(self) -> [Name] { @config.components }
 
-// A log has more in it than has been read, so what's known is out of date.
-fn Run.is_reading(self) -> Bool { @logs.any(log => log.has_more) }
+// A log has more in it than has been read, so what's known is out of date. This isn't a method,
+// since `take_in` asks it before the run's claims hold again.
+fn is_reading(logs: [LogState]) -> Bool { logs.any(log => log.has_more) }
 
 pub fn Run.take_in(edit self, component: Size, news: News) {
   // Whatever bytes arrive, no more is charged as computing than the lines vouch for.
@@ -132,7 +133,7 @@ pub fn Run.take_in(edit self, component: Size, news: News) {
 
   // While the logs are being read, one can be decades behind another, and would seem to couple
   // rarely.
-  @watches = if @is_reading() {
+  @watches = if is_reading(@logs) {
     []
   } else {
     watch.frequent_in(@timelines, @config.plan, @config.order, @sample)
@@ -194,13 +195,13 @@ pub fn Run.recent_blame(self) -> List<Blame> { blame.over(@recent(), @timelines.
 
 // While the logs are being read, one may have got to a later job than another.
 pub fn Run.recent_mismatch(self) -> Mismatch? {
-  if @is_reading() { none } else { clocks.worst_mismatch(@recent()) }
+  if is_reading(@logs) { none } else { clocks.worst_mismatch(@recent()) }
 }
 
 // The orders that count at fewer than half of their followers' recent steps. These wait for the
 // logs to be read, as a mismatch does.
 pub fn Run.doubtful_orders(self) -> List<Tally> {
-  if @is_reading() { return [] }
+  if is_reading(@logs) { return [] }
   tallies.of_orders(@recent(), @config.order).filter(tally => 2 * tally.counted < tally.steps)
 }
 
@@ -266,7 +267,7 @@ pub fn Run.outlook(self, now: Moment) -> Outlook {
       and @hung_for(now) is none)
   claim if result is :running(expected) { @forecast?.as_of(now) == expected }
 
-  if @is_reading() { return :reading }
+  if is_reading(@logs) { return :reading }
   if restarts.has_a_stop(@timelines) and not @can_complete_next() { return :stopped }
   if now >= @config.booking_ends { return :out_of_time }
   if @stalled_for(now) is some(overdue) { return :stalled(overdue) }
