@@ -31,21 +31,21 @@ data Choice { sample: Sample, oldest_needed: List<Size> }
 
 fn choose(earlier: [Earlier], current: Job, plan: Schedule, order: Order) -> Choice? {
   var search = jobs.Search.new(earlier), shown_in_full: Choice? = none
-  while search.next(earlier, current) is some(found) {
-    whole = latest_whole_in(found.job, plan, order)
+  while search.next(earlier, current) is some(job) {
+    whole = latest_whole_in(job, plan, order)
     if whole is some(sample) and sample.has_extras() {
-      return Choice { sample, oldest_needed: found.places }
+      return Choice { sample, oldest_needed: search.places }
     }
 
-    if shown_in_full is none and latest_in(found.job, plan, order) is some(sample) {
-      shown_in_full = Choice { sample, oldest_needed: found.places }
+    if shown_in_full is none and latest_in(job, plan, order) is some(sample) {
+      shown_in_full = Choice { sample, oldest_needed: search.places }
     }
 
     // The latest whole interval has no extra saves, which settles the choice. The sample may be a
     // later job's, but this job is what ended the search, so it's still needed.
     if whole is not none {
       settled = shown_in_full else panic("a whole interval's restart is shown in full")
-      return Choice { ..settled, oldest_needed: found.places }
+      return Choice { ..settled, oldest_needed: search.places }
     }
   }
 
