@@ -25,7 +25,7 @@ These are the ones that neither SPEC.md nor README.md gives.
 ### Logs
 - **Lines.** A line counts only once its newline is written, and one that repeats the event and date of the line before is ignored. One whose time or date goes backward is skipped, like one that can't be read. So is one that's been commented out, or whose comment holds another line's time, event and date, or a zero byte, since a torn comment swallows the next line. Until the next good line, what that component is doing is shown as not known.
 - **Dotted time.** The bars dot starting up, idling, a pause after a save, the time around a skipped or missing line, and the time from `compute` straight to `saved`, which has no warning. Where a line is missing between two `compute` lines, both count, and the warning names the log and the second line of the latest such pair.
-- **Jobs.** A `start` line begins a new job, and so does an earlier date straight after a skipped line, which may have been the `start`. That resets the pace, the blame and the totals, and forgets the component's saves after its date. It's no proof that its date was saved, since the board never looks at the restart files. Logs belong to the same job if they overlap in time.
+- **Jobs.** A `start` line begins a new job, and so does an earlier date straight after a skipped line, which may have been the `start`. That resets the pace, the blame and the totals, and forgets the component's saves after its date. It's no proof that its date was saved, since the board never looks at the restart files, so a job with fresh logs has no last complete restart until it saves one. Logs belong to the same job if they overlap in time.
 - **A replaced log** is read afresh, and its old saves are forgotten. That's noticed by the last 256 bytes read, so an earlier edit that keeps the length shows only when the board is opened again.
 
 ### Exchanges and blame
@@ -37,9 +37,9 @@ These are the ones that neither SPEC.md nor README.md gives.
 - **The main cause** is what the last arrival spent longer on than the first, since those two last met. That may be waiting at an earlier exchange. If any chain has two or more members, it's instead the most time that a member of such a chain spent computing, or saving, in that step. Of equals it's the earliest member's, and computing before saving. Either way, it's the transfer if that took longer still.
 
 ### Predictions
-- **A restart's cost.** Each coming restart holds the run up for as long as the measured one's saves did, with any pause between `saved` and the next line for that date, and is complete as long after its exchange. The pace leaves those pauses out. A restart isn't measured if a line was lost during one of its saves, or may have hidden a turn in its steps. Nor is it if another date was saved in the step before or after it, unless every exchange that all attend has a restart, or it ends a whole interval that has extra saves, none of which lost a line. One that's complete but not yet shown in full moves the predictions once, by as much as it was early or late. Until one is measured, saves add up by the orders that counted in the latest step.
+- **A restart's cost.** Each coming restart holds the run up for as long as the measured one's saves did, with any pause between `saved` and the next line for that date, and is complete as long after its exchange. The pace leaves those pauses out. A restart isn't measured if a line was lost during one of its saves, or may have hidden a turn in its steps. Nor is it if another date was saved in the step before or after it, unless every exchange that all attend has a restart, or it ends a whole interval that has extra saves, none of which lost a line. One that's complete but not yet shown in full moves the predictions once, by as much as it was early or late. Saves that come in turns add up, and until a restart is measured they go by the orders that counted in the latest step.
 - **Extra saves** are those for dates that aren't scheduled restarts. If the latest whole interval has any, each coming interval is held up for as long as that one was, and its restart is the measured one even if a later one is shown in full. Those still to come in the current interval are the whole one's, less as many as have been made, and less those up to the job's first date.
-- **A preview** speeds up only the computing that's still to do, and measures the restart's cost again with the quicker component. Dotted time since the last exchange counts as computing that's done, unless it's a pause after a save. A follower's save at the beginning of its turn comes forward with the turn. A previewed restart is complete no sooner than the last arrival at its exchange, and may leave out the gain in the step that's under way and between a restart date's own exchanges.
+- **A preview** speeds up only the computing that's still to do, and measures the restart's cost again with the quicker component. Dotted time since the last exchange counts as computing that's done, unless it's a pause after a save. Those that run after the component begin that much sooner, until another in their list is the last to arrive, and a save at the beginning of their turn comes forward too. A previewed restart is complete no sooner than the last arrival at its exchange, and may leave out the gain in the step that's under way and between a restart date's own exchanges.
 
 ### Lateness
 - **A stall.** Time by which progress is overdue puts every prediction back. The run is stalled once that's over a minute, and over three steps and the slowest of the latest saves. Progress is the next exchange that all attend, or a watched component's next line, for which the steps are its own and a rare coupler's saves and any waiting for it are left out. That rare coupler isn't named as the one that the others are stuck waiting for. An exchange isn't overdue for the usual hold-up of an extra save that has begun, or once the only ones still at it are followers whose order counted on the way there.
