@@ -9,7 +9,7 @@ import ./pace { Pace }
 import ./restarts { RestartPoint }
 import ./sampling { Sample }
 import ./schedule { RestartNumber, Schedule }
-import ./timeline { Job, Span, Timeline }
+import ./timeline { Job, Span }
 
 // The exchange for `from_date` is taken to end at `from_time`, and the run to keep its pace from
 // there. `save_time` only says how long a silence counts as a stall.

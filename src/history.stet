@@ -3,7 +3,7 @@ import ./blame { Blame }
 import ./exchanges { Exchange }
 import ./matching { Cursor }
 import ./order { Order }
-import ./timeline { Job, Timeline }
+import ./timeline { Job }
 import ./turns
 
 const slowest_listed = 100

@@ -2,7 +2,7 @@
 import ./calendar { ModelTime }
 import ./exchanges { Exchange, Part }
 import ./order { Order }
-import ./timeline { Job, Timeline, Times }
+import ./timeline { Job, Times }
 import ./turns
 
 // How far an exchange has to have got before it's matched up. Logs are flushed at different times.

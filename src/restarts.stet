@@ -1,7 +1,7 @@
 // Which dates the whole model can restart from.
 import ./calendar { ModelTime }
 import ./schedule { RestartNumber, Schedule }
-import ./timeline { Job, Span, Timeline }
+import ./timeline { Job, Span }
 
 // `finished` is when the last component finished saving, or is predicted to.
 pub data RestartPoint { date: ModelTime, finished: Moment }

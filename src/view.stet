@@ -16,7 +16,7 @@ import ./replay { Percent, Speedup }
 import ./restarts
 import ./run { Run }
 import ./stop
-import ./timeline { Activity, Timeline, Times }
+import ./timeline { Activity, Times }
 import ./warnings { Warning }
 import ./wording { duration }
 

@@ -7,7 +7,7 @@ import ../order { Order }
 import ../replay
 import ../sampling { Sample }
 import ../schedule { Schedule }
-import ../timeline { Job, Span, Timeline }
+import ../timeline { Job, Span }
 import ./save_times { SaveTimes }
 import ./watch { Watch }
 
